@@ -1,0 +1,108 @@
+// Reads reports.csv, which another program keeps adding to. Its lines are in the order that they
+// arrived, so of two for the same campaign and moment, the later is a revision.
+import csv
+import zone { Zone }
+import ./clients { Client, Problem }
+import ./ledger { Ledger, Report }
+import ./money { Amount }
+
+pub const reports_file: Str = "reports.csv"
+
+pub type Feed {
+  // The keys are a client's name, and then a campaign's.
+  ledgers: Map<Text, Map<Text, Ledger>> = Map(),
+  // Each line that can't be used. It may hide some spending.
+  pub readonly problems: List<Problem> = [],
+  // The clients that have reports, but aren't in clients.csv.
+  pub readonly unlisted: Set<Text> = Set(),
+}
+
+data Row is csv.Csv { client: Text, campaign: Text, as_of: Text, spent: Amount }
+
+type BadLine { message: Text }
+
+// A bad line doesn't stop the others from being read.
+pub fn Feed.parse(contents: [u8], clients: Map<Text, Client>) -> Feed {
+  var feed = Feed {}, reader = csv.named_line_reader(','), rest = contents, line_number = 0
+  while not rest.is_empty() {
+    line_number += 1
+
+    // Half of a line that's being written can look like a whole one with a smaller total.
+    end = rest.find('\n') else {
+      feed.add_problem(line_number, "it isn't finished, since it has no line break")
+      break
+    }
+
+    feed.add_line(edit reader, rest[..end + 1], line_number, clients) catch bad {
+      feed.add_problem(line_number, bad.message)
+    }
+
+    rest = rest[end + 1..]
+  }
+
+  feed
+}
+
+// A campaign's reports, from the oldest to the newest.
+pub fn Feed.history(self, client: Str, campaign: Str) -> List<Report> {
+  ledgers = @ledgers.get(client) else return []
+  ledger = ledgers.get(campaign) else return []
+  ledger.history()
+}
+
+fn Feed.add_problem(edit self, line_number: Int, message: Str) {
+  @problems.push(Problem { file: reports_file, message: "line {line_number}: {message}" })
+}
+
+fn Feed.add_line(
+  edit self,
+  edit reader: csv.LineReader,
+  line: [u8],
+  line_number: Size,
+  clients: Map<Text, Client>,
+) {
+  had_header = not reader.names.is_empty()
+  var outcome = reader.add_line(line)
+  if reader.is_mid_row() { outcome = reader.end() }
+  match outcome {
+    :row => {}
+    :need_input if had_header or reader.names.is_empty() => return
+    :need_input => return check_header(reader.names)
+    :invalid(reason) => fail BadLine { message: "{reason.message()}" }
+  }
+
+  row = reader.decode<Row>(csv.RecordOptions { trim_cells: true }) catch e {
+    fail BadLine { message: "{e.column}: {e.message}" }
+  }
+
+  client = clients.get(row.client) else {
+    _ = @unlisted.add(row.client)
+    return
+  }
+
+  if not client.campaigns.any(campaign => campaign.name == row.campaign) {
+    fail BadLine { message: "{row.campaign} isn't one of {row.client}'s campaigns" }
+  }
+
+  as_of = parse_as_of(row.as_of, client.clocks)
+  edit ledgers = @ledgers.get_or_insert(row.client, Map())
+  ledgers.get_or_insert(row.campaign, Ledger.new()).record(as_of, row.spent, line_number)
+}
+
+fn check_header(names: [Text]) {
+  needed = csv.column_names<Row>()
+  if not needed.all(column => names.any(name => name.trim() == column)) {
+    fail BadLine { message: "it should name the columns {needed.join(",")}" }
+  }
+}
+
+// A time with no offset is on the client's clocks.
+fn parse_as_of(text: Str, clocks: Zone) -> Moment {
+  // A date alone could mean either end of that day.
+  parsed = (if text.has(':') { zone.parse_iso8601(text) } else { none })
+    else fail BadLine { message: "as_of should be a date and a time, such as 2027-01-04 09:00" }
+
+  :unique(moment) = parsed.moment_in(clocks)
+    else fail BadLine { message: "the clocks change at that time, so as_of needs an offset" }
+  moment
+}
