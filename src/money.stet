@@ -2,10 +2,19 @@
 
 pub type Money = Decimal(2)
 
+const largest_amount: Money = 1_000_000_000_000
+
 // An amount that comes from outside. Its limit leaves room to add up many of them.
-pub type Amount = Money where 0 <= it <= 1_000_000_000_000
+pub type Amount = Money where 0 <= it <= largest_amount
 
 pub fn show(amount: Money) -> Text { amount.text().with_commas() }
+
+// Turns an estimate into money. One that's more than any budget could be stops at that limit, since
+// it leaves nothing to share out either way.
+pub fn round_up_cents(cents: F64) -> Amount {
+  // The nudge keeps a float's own error from adding a cent to a whole number of them.
+  Money.units((cents - 1e-6).ceil().to_int_clamped(0, largest_amount.units))
+}
 
 // Divides `amount` in proportion to the weights, into parts that add up to it exactly. If no weight
 // is above zero, all of the parts are zero.
@@ -23,3 +32,7 @@ pub fn divide(amount: Money, weights: [Int]) -> List<Money> {
 expect show(1234567.5) == "1,234,567.50" and show(-1000) == "-1,000.00"
 expect divide(1, [1, 0, 1, 1]) == [0.34, 0, 0.33, 0.33]
 expect divide(1, [0, 0]) == [0, 0]
+
+expect round_up_cents(100.2) == 1.01
+  and round_up_cents(0.0) == 0
+  and round_up_cents(1e30) == largest_amount

@@ -1,0 +1,143 @@
+// What a campaign has spent so far: what's reported, and an estimate of the rest.
+import ./clients { Campaign, Client }
+import ./ledger { Report, Standing }
+import ./money { Amount, Money }
+import ./rhythm { Observation, Rhythm }
+import ./week { hours_in_week, seconds_in_hour }
+
+// The rhythm is learned from eight weeks of reports, and the level of spending from the last one.
+const rhythm_memory = 24h * 56
+const level_memory = 24h * 7
+
+pub data Spending {
+  // Every report, from the oldest to the newest, whichever period it's from.
+  reports: List<Report>,
+  // It's none until the first report in the client's period.
+  standing: Standing?,
+  // The highest total that's reported for the period, but for a time that hasn't come yet.
+  postdated: Amount?,
+  rhythm: Rhythm,
+  // How much the campaign has lately spent for each unit of its rhythm's weight.
+  cents_per_weight: F64,
+}
+
+// What was spent up to a report, since the one before.
+data Interval { end: Moment, observation: Observation }
+
+// `planned` is the campaign's share of the budget, which stands in until there are reports.
+pub fn Spending.of(
+  client: Client,
+  campaign: Campaign,
+  take reports: List<Report>,
+  planned: Money,
+  now: Moment,
+) -> Spending {
+  start = client.start()
+  end = client.end()
+  known_until = min(now, end)
+  seen = intervals(client, campaign, reports, known_until)
+  learned = rhythm.learn(campaign.schedule, latest(seen, rhythm_memory))
+
+  whole = learned.weigh(client.spans(campaign, start, end))
+  planned_rate = if whole == 0 { 0.0 } else { F64(planned.units) / F64(whole) }
+  future = reports.filter(report => max(now, start) < report.as_of <= end)
+  Spending {
+    standing: ledger.standing(reports, start, known_until),
+    postdated: future.max_by(report => report.total)?.total,
+    cents_per_weight: recent_rate(learned, latest(seen, level_memory), planned_rate),
+    rhythm: learned,
+    reports,
+  }
+}
+
+// A postdated report counts, since that money may really be gone.
+pub fn Spending.reported(self) -> Amount { max(@standing?.total else 0, @postdated else 0) }
+
+// What has probably been spent by `now`, beyond what's reported.
+pub fn Spending.unreported(self, client: Client, campaign: Campaign, now: Moment) -> Money {
+  claim result >= 0
+
+  max(@total_at(client, campaign, now) - @reported(), 0)
+}
+
+// The best guess at the period's total at any moment. It follows the rhythm between two reports,
+// and after the last one.
+pub fn Spending.total_at(self, client: Client, campaign: Campaign, moment: Moment) -> Money {
+  start = client.start()
+  at = min(moment, client.end())
+  if at <= start { return 0 }
+
+  newest = @standing else Standing { as_of: start, total: 0 }
+  if at >= newest.as_of {
+    weight = @rhythm.weigh(client.spans(campaign, newest.as_of, at))
+    return newest.total + money.round_up_cents(@cents_per_weight * F64(weight))
+  }
+
+  next = @reports.partition_point(report => report.as_of <= at)
+  after = @reports[next]
+  before = if next > 0 and @reports[next - 1].as_of > start {
+    Standing { as_of: @reports[next - 1].as_of, total: @reports[next - 1].total }
+  } else {
+    Standing { as_of: start, total: 0 }
+  }
+
+  whole = @rhythm.weigh(client.spans(campaign, before.as_of, after.as_of))
+  if whole == 0 { return before.total }
+
+  part = @rhythm.weigh(client.spans(campaign, before.as_of, at))
+  step = (after.total - before.total).mul_div(part, whole, :down) else panic("it's only a part")
+  before.total + step
+}
+
+// The intervals up to `until` in which the campaign ran at all.
+fn intervals(
+  client: Client,
+  campaign: Campaign,
+  reports: [Report],
+  until: Moment,
+) -> List<Interval> {
+  start = client.start()
+  var found = List<Interval>(), previous: Standing? = none
+  for report in reports {
+    if report.as_of > until { break }
+
+    // Totals begin again from zero with the period.
+    if report.as_of > start and (previous?.as_of else start) <= start {
+      previous = Standing { as_of: start, total: 0 }
+    }
+
+    // A total that falls is a credit, or the start of an earlier period, and hides what was spent.
+    if previous is some(earlier) and earlier.total <= report.total {
+      spans = client.spans(campaign, earlier.as_of, report.as_of)
+      if spans.any(span => campaign.schedule.has(span.hour)) {
+        cents = (report.total - earlier.total).units
+        found.push(Interval { end: report.as_of, observation: Observation { cents, spans } })
+      }
+    }
+
+    previous = Standing { as_of: report.as_of, total: report.total }
+  }
+
+  found
+}
+
+// This counts back from the last interval and not from now, so that nothing is forgotten while a
+// campaign is off or its reports are late.
+fn latest(seen: [Interval], memory: Duration) -> List<Observation> {
+  last = seen.last() else return []
+  seen.filter(each => each.end > last.end - memory).map(each => each.observation)
+}
+
+// If the reports cover less than an average day, the plan fills in the rest of that day. Otherwise
+// a first report of 0.00 at five past midnight would say that nothing is ever spent.
+fn recent_rate(learned: Rhythm, recent: [Observation], planned_rate: F64) -> F64 {
+  var cents = 0.0, weight = 0.0
+  for observation in recent {
+    cents += F64(observation.cents)
+    weight += F64(learned.weigh(observation.spans))
+  }
+
+  average_day = F64(learned.weights.sum() * seconds_in_hour * 24 / hours_in_week)
+  missing = max(average_day - weight, 0.0)
+  (cents + planned_rate * missing) / (weight + missing)
+}

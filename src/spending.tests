@@ -1,0 +1,64 @@
+import ./fixtures { acme, utc }
+import ./ledger { Ledger }
+
+data Case { client: Client, spending: Spending, now: Moment }
+
+// One campaign has the whole budget, which comes to 100.00 a day.
+fn case(reports: [(Text, Amount)], now: Str, schedule: Str = "") -> Case {
+  client = acme(["Search,1,{schedule},,"])
+  var recorded = Ledger.new()
+  for arrival, (as_of, total) in reports { recorded.record(utc(as_of), total, arrival) }
+  spending = Spending.of(client, client.campaigns[0], recorded.history(), 1400, utc(now))
+  Case { client, spending, now: utc(now) }
+}
+
+fn Case.unreported(self) -> Money { @spending.unreported(@client, @client.campaigns[0], @now) }
+
+fn Case.total_at(self, moment: Str) -> Money {
+  @spending.total_at(@client, @client.campaigns[0], utc(moment))
+}
+
+test "the estimate carries on at the level that was reported" {
+  busy = case([("2027-01-06 00:00", 480)], "2027-01-06 06:00")
+  expect busy.spending.reported() == 480 and busy.unreported() == 60
+  expect case([("2027-01-06 00:00", 480)], "2027-01-06 00:00").unreported() == 0
+}
+
+test "the plan stands in until there's a day of reports" {
+  expect case([], "2027-01-05 12:00").unreported() == 150
+  expect 99 < case([("2027-01-04 00:05", 0)], "2027-01-05 00:05").unreported() < 100
+}
+
+test "nothing is estimated for hours off, or outside the period" {
+  expect case([("2027-01-08 17:00", 700)], "2027-01-11 09:00", "mon-fri 9-17").unreported() == 0
+  expect case([], "2027-01-01 00:00").unreported() == 0
+  expect case([], "2030-01-01 00:00").unreported() == 1400
+}
+
+test "an earlier period's reports teach the rhythm, and aren't counted as spent" {
+  // In December it spent 10.00 each morning and 90.00 each afternoon. Its total restarted once.
+  var reports = List<(Text, Amount)>()
+  for day in 1..=28 {
+    so_far = Money(100) * ((day - 1) % 14)
+    reports.push(("2026-12-{day.zero_pad(2)} 00:00", so_far))
+    reports.push(("2026-12-{day.zero_pad(2)} 12:00", so_far + 10))
+  }
+
+  fresh = case(reports, "2027-01-05 00:00")
+  expect fresh.spending.reported() == 0
+  expect 9 < fresh.total_at("2027-01-04 12:00") < 11 and 98 < fresh.unreported() < 102
+}
+
+test "between two reports, the total rises only in scheduled hours" {
+  office = case([("2027-01-06 00:00", 160)], "2027-01-07 00:00", "9-17")
+  expect office.total_at("2027-01-04 09:00") == 0 and office.total_at("2027-01-04 13:00") == 40
+  expect office.total_at("2027-01-05 03:00") == 80 and office.total_at("2027-01-06 00:00") == 160
+}
+
+test "a postdated report counts as spent, and isn't estimated again" {
+  early = case([("2027-01-05 00:00", 100), ("2027-01-06 00:00", 130)], "2027-01-05 06:00")
+  expect early.spending.reported() == 130 and early.unreported() == 0
+
+  later = case([("2027-01-05 00:00", 100), ("2027-01-06 00:00", 130)], "2027-01-05 12:00")
+  expect later.unreported() == 20
+}
