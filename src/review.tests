@@ -1,0 +1,97 @@
+import ./fixtures { acme, utc }
+
+// Each row is a line of reports.csv without its client.
+fn review_of(client: Client, rows: [Text], now: Moment, locks: [(Text, Amount)] = []) -> Review {
+  contents = "client,campaign,as_of,spent\n" + rows.map(row => "Acme,{row}\n").join("")
+  reports = Feed.parse(contents, Map.of_pairs([("Acme", client)]))
+  expect reports.problems.is_empty()
+  Review.of(client, reports, Map.of_pairs(locks), now)
+}
+
+fn pair() -> Client { acme(["Search,1,,,", "Office,1,mon-fri 9-17,,"]) }
+
+const first_week: List<Text> = ["Search,2027-01-11 00:00,350", "Office,2027-01-11 00:00,300"]
+
+test "the estimate is held back, and today's limit is for the rest of today" {
+  review = review_of(pair(), first_week, utc("2027-01-11 06:00"))
+  expect review.reported() == 650 and review.estimated() == 12.50 and review.left() == 737.50
+  expect review.lines[0].limits == [37.50, 50, 50, 50, 50, 50, 50]
+  expect review.lines[1].limits == [80, 80, 80, 80, 80, 0, 0]
+  expect review.lines.map(line => line.pace?.verdict) == [some(:on_pace), some(:behind)]
+}
+
+test "a revision changes what's left by the difference" {
+  review = review_of(pair(), first_week + ["Office,2027-01-11 00:00,350"], utc("2027-01-11 00:00"))
+  expect review.left() == 700 and review.proposed() == 700
+  expect review.lines[1].pace?.verdict == :on_pace
+}
+
+test "a lock moves the goals, and not the estimates" {
+  review = review_of(pair(), [], utc("2027-01-11 00:00"), [("Search", 400)])
+  expect review.lines.map(line => line.goal) == [400, 1000]
+  expect review.lines.map(line => line.estimated) == [350, 350]
+  expect review.lines.map(line => line.limits.sum()) == [50, 650]
+}
+
+test "a late report doesn't make a campaign behind" {
+  review = review_of(pair(), ["Search,2027-01-05 00:00,50"], utc("2027-01-15 00:00"))
+  expect review.lines.map(line => line.pace?.verdict) == [some(:on_pace), none]
+}
+
+test "a campaign isn't behind before its first day, and is given nothing for those days" {
+  client = acme(["Search,1,,,", "Sale,1,,2027-01-16,", "Last year,5,,,2026-12-31"])
+  review = review_of(client, ["Sale,2027-01-14 00:00,0"], utc("2027-01-14 00:00"))
+  expect review.lines[1].pace == Pace { due: 0, verdict: :on_pace }
+  expect review.lines[1].limits == [0, 0, 350, 350] and review.lines[2].goal == 0
+}
+
+test "reports that keep coming while a campaign is off don't change its pace" (totals: [u8; 5]) {
+  var rows = List<Text>(), total = 0
+  for day, spent in totals {
+    total += spent
+    rows.push("Office,2027-01-0{4 + day} 17:00,{total}")
+  }
+
+  friday = utc("2027-01-08 17:00")
+  before = review_of(pair(), rows, friday).lines[1].pace
+  for hours in 1..=64 by 9 {
+    rows.push("Office,{friday + 1h * hours},{total}")
+    expect review_of(pair(), rows, friday + 1h * hours).lines[1].pace == before
+  }
+}
+
+test "before the period everything is left, and after it there are no days" {
+  early = review_of(pair(), [], utc("2026-12-01 00:00"))
+  expect early.days_left.size == 14 and early.proposed() == 1400
+  expect review_of(pair(), first_week, utc("2027-01-18 00:00")).days_left.is_empty()
+}
+
+test "a client that's over its budget is proposed nothing" {
+  review = review_of(pair(), ["Search,2027-01-05 00:00,1500"], utc("2027-01-05 00:00"))
+  expect review.left() < -100 and review.proposed() == 0
+}
+
+type Name = search | office
+type Hour = Int where -48 <= it <= 400
+
+// The model knows only that the last line for a campaign's newest moment is money that's gone.
+test "the limits never pass the budget less the newest figures" (
+  reports: List<(Name, Hour, Amount)>,
+  lock: Amount?,
+  hour: Hour,
+) {
+  start = utc("2027-01-04 00:00")
+  var rows = List<Text>(), newest = Map<Name, (Int, Money)>()
+  for (name, at, total) in reports {
+    rows.push("{name.name},{start + 1h * at},{total}")
+    if 0 < at <= min(hour, 336) and at >= (newest.get(name)?.0 else 0) {
+      newest[name] = (at, total)
+    }
+  }
+
+  client = acme(["search,3,,,", "office,1,mon-fri 9-17,,"])
+  locks: List<(Text, Amount)> = if lock is some(total) { [("office", total)] } else { [] }
+  review = review_of(client, rows, start + 1h * hour, locks)
+  expect review.proposed() <= max(Money(1400) - newest.values().sum(figure => figure.1), 0)
+  if hour < 336 { expect review.proposed() == max(review.left(), 0) }
+}
