@@ -55,6 +55,11 @@ pub fn Client.spans(self, campaign: Campaign, start: Moment, end: Moment) -> Lis
   week.spans_between(@clocks, from, to)
 }
 
+// Whether the campaign is scheduled for any of this time.
+pub fn Client.runs_between(self, campaign: Campaign, start: Moment, end: Moment) -> Bool {
+  @spans(campaign, start, end).any(span => campaign.schedule.has(span.hour))
+}
+
 type Name = Text where not it.is_blank(), "can't be blank"
 
 data ClientRow is csv.Csv {

@@ -1,4 +1,5 @@
 // Values that several modules' tests need.
+import system { FakeDisk }
 import time
 import tzdata
 import zone { Zone }
@@ -21,3 +22,41 @@ pub fn acme(campaign_rows: [Str]) -> Client {
   )
   listed["Acme"]
 }
+
+// A folder called "books", as it stands at the end of the first of Acme's two weeks.
+pub fn disk_with_books() -> FakeDisk {
+  var disk = FakeDisk.new()
+  for (name, text) in books { disk.files["books/{name}"] = copy text.bytes }
+  disk
+}
+
+pub const books: List<(Text, Text)> = [
+  (
+    "clients.csv",
+    """
+      client,budget,first_day,last_day,time_zone
+      Acme,1400,2027-01-04,2027-01-17,UTC
+      Birch,900,2027-02-01,2027-02-03,Asia/Tokyo
+
+      """,
+  ),
+  (
+    "campaigns.csv",
+    """
+      client,campaign,share,schedule
+      Acme,Search,1,
+      Acme,Office,1,mon-fri 9-17
+      Birch,Video,1,
+
+      """,
+  ),
+  (
+    "reports.csv",
+    """
+      client,campaign,as_of,spent
+      Acme,Search,2027-01-11 00:00,350
+      Acme,Office,2027-01-11 00:00,300
+
+      """,
+  ),
+]

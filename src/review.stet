@@ -57,11 +57,6 @@ pub fn Review.proposed(self) -> Money { @lines.sum(line => line.limits.sum()) }
 
 pub fn Line.used(self) -> Money { @reported + @estimated }
 
-// Whether the campaign is scheduled for any of this time.
-pub fn runs_between(client: Client, campaign: Campaign, start: Moment, end: Moment) -> Bool {
-  client.spans(campaign, start, end).any(span => campaign.schedule.has(span.hour))
-}
-
 fn days_from(client: Client, now: Moment) -> List<Date> {
   max(client.first_day, client.day_of(now)).through(client.last_day)
 }
@@ -93,7 +88,7 @@ fn assess(client: Client, reports: Feed, locks: Map<Text, Amount>, now: Moment) 
 fn goals(client: Client, locks: Map<Text, Amount>) -> List<Money> {
   locked = client.campaigns.sum(campaign => Money(locks.get(campaign.name) else 0))
   shares = client.campaigns.map(campaign => {
-    is_scheduled = runs_between(client, campaign, client.start(), client.end())
+    is_scheduled = client.runs_between(campaign, client.start(), client.end())
     if is_scheduled and not locks.has(campaign.name) { campaign.share.units } else { 0 }
   })
 

@@ -1,0 +1,28 @@
+// Reads the files in the folder that the program was started on.
+import io
+import ./clients { Client, Problem, campaigns_file, clients_file }
+import ./feed { Feed, reports_file }
+
+// What the program is given, and never changes.
+pub data Books { clients: Map<Text, Client>, feed: Feed }
+
+pub fn read_books(folder: Path) -> Books {
+  listed = clients.parse(read_text(folder, clients_file), read_text(folder, campaigns_file))
+  reports = io.read("{folder}/{reports_file}") catch e { fail problem_with(reports_file, e) }
+  Books { feed: Feed.parse(reports, listed), clients: listed }
+}
+
+// These change whenever the books do, and are much quicker to read.
+pub fn stamps_of_books(folder: Path) -> List<io.Stat?> {
+  [clients_file, campaigns_file, reports_file].map(file => {
+    io.stat("{folder}/{file}") catch e { fail problem_with(file, e) }
+  })
+}
+
+fn read_text(folder: Path, file: Str) -> Text {
+  io.read_text("{folder}/{file}") catch e { fail problem_with(file, e) }
+}
+
+fn problem_with(file: Str, error: io.Error) -> Problem {
+  Problem { file, message: "{error.reason.text()}" }
+}
