@@ -1,4 +1,4 @@
-// pace FOLDER
+// pace [--sample] FOLDER
 //
 // Follows the spending reports in FOLDER on the terminal, until the user quits.
 import cli
@@ -8,11 +8,13 @@ import system
 import terminal
 import extra/term_ui as ui
 import ./app { App }
+import ./sample
 import ./view
 
 // Compares advertising spending with each campaign's weekly rhythm, and proposes daily limits.
 data Options {
   folder: cli.File,  // has clients.csv, campaigns.csv and reports.csv
+  sample: Bool,      // first fill FOLDER, which has to be new or empty, with made-up figures
 }
 
 Options is cli.Cli { folder as "FOLDER" }
@@ -35,6 +37,12 @@ fn run_on_screen(edit app: App) -> ui.Ending {
 
 fn main() -> u8 {
   options = cli.read<Options>("pace") catch e { return cli.report(e) }
+  if options.sample {
+    sample.write(options.folder.path(), Clock.now()) catch e {
+      return io.report(1, "pace: can't write the sample: {e}")
+    }
+  }
+
   var app = App.open(options.folder.path(), Clock.now()) catch problem {
     return io.report(1, "pace: {system.unquoted_line("{problem}")}")
   }

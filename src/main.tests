@@ -43,3 +43,10 @@ test "it names a file that's missing" {
   io.remove("books/reports.csv")
   expect main() == 1 and Log.lines == ["pace: reports.csv: no such file or folder"]
 }
+
+test "the sample isn't written over real files" {
+  run_as_written()
+  Env.arguments = ["--sample", "books"]
+  expect main() == 1 and Log.lines.any(line => line.contains("can't write the sample"))
+  expect io.read_text("books/clients.csv").contains("Acme")
+}
