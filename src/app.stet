@@ -1,6 +1,7 @@
 // The state of the interface, and what the user can do to it. The caller says what time it is.
 import io
 import ./clients { Client, Problem }
+import ./curve { Zoom }
 import ./folder { Books }
 import ./review { Review }
 
@@ -15,6 +16,7 @@ pub type App {
   pub readonly review: Frozen<Review>,
   // A campaign's position in the review.
   pub selected: Size = 0,
+  pub zoom: Zoom = :period,
 }
 
 pub fn App.open(path: Path, now: Moment) -> App {

@@ -2,6 +2,7 @@
 import extra/term_ui as ui
 import extra/tui { Run }
 import ./app { App }
+import ./curve
 import ./money
 import ./review { Line, Review }
 import ./wording { alarm, caution, muted, plain, strong }
@@ -25,8 +26,12 @@ pub fn show(edit app: App, now: Moment) {
 
   heading(app)
   balance(app.review.value)
-  campaign_table(edit app)
-  ui.spacer()
+  ui.with_size((_, rows) => {
+    if app.review.lines.is_empty() { return ui.label("It has no campaigns in campaigns.csv.") }
+    campaign_table(edit app, max(rows * 2 / 5, 2))
+    details(edit app)
+  })
+
   status_line(app)
   ui.key_help()
 
@@ -65,10 +70,8 @@ fn balance(review: Review) {
   ])
 }
 
-fn campaign_table(edit app: App) {
+fn campaign_table(edit app: App, most_rows: Size) {
   review = app.review.value
-  if review.lines.is_empty() { return ui.label("It has no campaigns in campaigns.csv.") }
-
   columns = Column.all.map(column => match column {
     :campaign => ui.TableColumn { title: column.title }
     :pace => ui.TableColumn { title: column.title, width: :fit }
@@ -80,7 +83,7 @@ fn campaign_table(edit app: App) {
     columns,
     review.lines.size,
     app.selected,
-    height: :at_most(8),
+    height: :at_most(most_rows),
     cell: (row, column) => {
       content = cell(review, review.lines[row], Column.all[column])
       ui.label(content.text, style: content.style, align: columns[column].align)
@@ -106,6 +109,12 @@ fn cell(review: Review, line: Line, column: Column) -> Run {
       Run { text: "-" }
     }
   }
+}
+
+fn details(edit app: App) {
+  ui.separator()
+  curve.show(app.review.value, app.review.lines[app.selected], app.zoom)
+  if ui.is_pressed(:char('z'), help: "zoom") { app.zoom = app.zoom.next }
 }
 
 fn status_line(app: App) {

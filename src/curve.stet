@@ -1,0 +1,125 @@
+// The chart of a campaign's spending, against the curve that its rhythm would take to its goal.
+import extra/term_ui as ui
+import extra/tui { Frame, Run, Style }
+import ./money { Money }
+import ./pace
+import ./plot { Plot, dots_across }
+import ./review { Line, Review }
+import ./wording { muted }
+
+// How far back the chart looks. It looks a quarter as far ahead.
+pub table Zoom | reach: Duration? | next: Zoom {
+  period       | none             | :week
+  week         | 168h             | :two_days
+  two_days     | 48h              | :period
+}
+
+// They're drawn in this order, so what's known covers what's only planned.
+table Series | style: Style             | mark: Str {
+  normal     | Style { dim: true }      | "⠂⠂"
+  proposed   | Style { color: :green }  | "⠂⠂"
+  reported   | Style { color: :cyan }   | "⠒⠒"
+  estimated  | Style { color: :yellow } | "⠒⠒"
+}
+
+// The columns between one date on the axis and the next.
+const columns_per_date = 13
+
+pub fn show(review: Review, line: Line, zoom: Zoom) {
+  ui.canvas((edit frame) => draw(edit frame, review, line, zoom))
+  ui.styled_text(
+    Series.all.map(series => Run { text: "{series.mark} {series.name}  ", style: series.style })
+      + [Run { text: summary(line) }],
+    wraps: false,
+  )
+}
+
+fn summary(line: Line) -> Text {
+  judged = line.pace else return ""
+  "due at last report {money.show(judged.due)}"
+}
+
+// The first and last moments that the chart shows.
+fn window(review: Review, zoom: Zoom) -> (Moment, Moment) {
+  (start, end) = (review.client.start(), review.client.end())
+  reach = zoom.reach else return (start, end)
+  from = max(min(review.now + reach / 4, end) - reach - reach / 4, start)
+  (from, min(from + reach + reach / 4, end))
+}
+
+// It's none outside the time that the series covers.
+fn value_at(review: Review, line: Line, series: Series, at: Moment) -> Money? {
+  client = review.client
+  known_until = line.spending.standing?.as_of else client.start()
+  match series {
+    :normal => part_by(review, line, line.goal, client.start(), at)
+    :proposed if at > review.now and not line.limits.is_empty() => {
+      line.used() + part_by(review, line, line.limits.sum(), max(review.now, client.start()), at)
+    }
+    :reported if at <= known_until => line.spending.total_at(client, line.campaign, at)
+    :estimated if known_until < at <= review.now =>
+      line.spending.total_at(client, line.campaign, at)
+    else => none
+  }
+}
+
+// How much of `amount` has gone by `at`, if the rhythm spends it from `from` to the period's end.
+fn part_by(review: Review, line: Line, amount: Money, from: Moment, at: Moment) -> Money {
+  client = review.client
+  elapsed = client.spans(line.campaign, from, at)
+  pace.due(amount, line.spending.rhythm, elapsed, client.spans(line.campaign, from, client.end()))
+}
+
+fn draw(edit frame: Frame, review: Review, line: Line, zoom: Zoom) {
+  label_width = money.show(max(line.goal, line.used() + line.limits.sum())).size
+  left = label_width + 1
+  (columns, rows) = (frame.columns - left, frame.rows - 1)
+  if columns < columns_per_date or rows < 2 { return frame.put(0, 0, "No room for a chart", muted) }
+
+  (from, to) = window(review, zoom)
+  last_dot = columns * dots_across - 1
+  moments = List.filled_by(
+    last_dot + 1,
+    x => from + Duration.from_seconds((to - from).seconds() * x / last_dot),
+  )
+  lines = Series.all.map(series => moments.map(at => value_at(review, line, series, at)))
+
+  amounts = lines.flat_map(values => values.filter_map(value => value))
+  low = amounts.min() else panic("the normal curve covers the whole period")
+  high = max(amounts.max() else low, low + 1)
+  var plot = Plot.new(columns, rows, F64(low), F64(high))
+  for index, series in Series.all {
+    values = lines[index].map(value => value.map(amount => F64(amount)))
+    plot.add_line(values, series.style, is_dotted: series is :normal | :proposed)
+  }
+
+  for row in 0..rows {
+    is_marked = (rows - 1 - row) % 3 == 0 and row > 1 or row == 0
+    level = high - ((high - low).mul_div(row, rows - 1, :half_up) else never)
+    label = if is_marked { "{money.show(level)}┤" } else { "│" }
+    frame.put(left - label.char_count(), row, label, muted)
+  }
+
+  draw_dates(edit frame, review, moments, left, rows)
+  plot.draw(edit frame, left, 0)
+}
+
+// Marks midnights along the bottom row, as many as there's room for, and rules a line at now.
+fn draw_dates(edit frame: Frame, review: Review, moments: [Moment], left: Int, row: Int) {
+  client = review.client
+  var free_from = 0
+  for x, at in moments {
+    column = left + x / dots_across
+    before = if x > 0 { moments[x - 1] } else { at - 1s }
+    if before <= review.now < at and x > 0 {
+      for above in 0..row { frame.put(column, above, "┊", muted) }
+    }
+
+    label = "╵{wording.day(client.day_of(at))}"
+    is_new_day = client.day_of(at) != client.day_of(before)
+    if is_new_day and column >= free_from and column + label.char_count() <= frame.columns {
+      frame.put(column, row, label, muted)
+      free_from = column + columns_per_date
+    }
+  }
+}

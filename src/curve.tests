@@ -1,0 +1,36 @@
+import ./feed { Feed }
+import ./fixtures { acme, utc }
+
+// It runs in office hours, and has spent 500.00 of 1,400.00 in the first of two weeks.
+fn office_review() -> Review {
+  client = acme(["Office,1,mon-fri 9-17,,"])
+  contents = "client,campaign,as_of,spent\nAcme,Office,2027-01-09 00:00,500\n"
+  reports = Feed.parse(contents, Map.of_pairs([("Acme", client)]))
+  Review.of(client, reports, Map(), utc("2027-01-11 13:00"))
+}
+
+fn values(at: Str) -> List<Money?> {
+  review = office_review()
+  Series.all.map(series => value_at(review, review.lines[0], series, utc(at)))
+}
+
+test "each series covers its own part of the period" {
+  expect values("2027-01-05 00:00") == [140, none, 100, none]
+  expect values("2027-01-10 00:00") == [700, none, none, 500]
+  expect values("2027-01-11 13:00") == [770, none, none, 550]
+  expect values("2027-01-18 00:00") == [1400, 1400, none, none]
+}
+
+test "a closer look stays inside the period" {
+  expect window(office_review(), :two_days) == (utc("2027-01-09 13:00"), utc("2027-01-12 01:00"))
+  expect window(office_review(), :week) == (utc("2027-01-04 13:00"), utc("2027-01-13 07:00"))
+}
+
+test "the chart has its axes, and a line at now" {
+  review = office_review()
+  var frame = Frame.new((60, 8))
+  draw(edit frame, review, review.lines[0], :period)
+  rows = frame.text().lines().map(row => Text(row))
+  expect rows[0].starts_with("1,400.00┤") and rows[6].starts_with("    0.00┤⣀")
+  expect rows[7].starts_with("         ╵Mon 4 Jan") and rows[0].char_list()[36] == '┊'
+}
