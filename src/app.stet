@@ -3,13 +3,22 @@ import io
 import ./clients { Client, Problem }
 import ./curve { Zoom }
 import ./folder { Books }
-import ./review { Review }
+import ./locks { Locks }
+import ./money { Amount, Money }
+import ./review { Line, Review }
+
+// What came of the user's last action.
+pub data Notice { text: Text, is_failure: Bool = false }
+
+// A total that's being typed. It names its campaign, since the list may change meanwhile.
+pub data Draft { client: Text, campaign: Text, typed: Text = "", is_refused: Bool = false }
 
 // The state is copied for each key, so its large parts are shared.
 pub type App {
   path: Path,
   stamps: List<io.Stat?>,
   pub readonly books: Frozen<Books>,
+  locks: Frozen<Locks>,
   // Why the files couldn't be read the last time. The screen then keeps the figures that it had.
   pub readonly trouble: Problem? = none,
   // The client that's on the screen.
@@ -17,13 +26,17 @@ pub type App {
   // A campaign's position in the review.
   pub selected: Size = 0,
   pub zoom: Zoom = :period,
+  pub draft: Draft? = none,
+  pub notice: Notice? = none,
 }
 
 pub fn App.open(path: Path, now: Moment) -> App {
   stamps = folder.stamps_of_books(path)
   books = folder.read_books(path)
-  review = Review.of(books.clients.values()[0], books.feed, Map(), now)
-  App { path, stamps, books: Frozen.of(books), review: Frozen.of(review) }
+  saved = folder.read_locks(path)
+  client = books.clients.values()[0]
+  review = Review.of(client, books.feed, saved.of(client), now)
+  App { path, stamps, books: Frozen.of(books), locks: Frozen.of(saved), review: Frozen.of(review) }
 }
 
 // Takes in any files that have changed, and keeps the estimates up to the minute.
@@ -39,32 +52,88 @@ pub fn App.turn_client(edit self, step: Int, now: Moment) {
   @show((@position() + step).floor_mod(@books.clients.size), now)
 }
 
-// The same campaign stays selected, even if the list has changed around it.
-fn App.show(edit self, position: Size, now: Moment) {
-  client = @books.clients[@books.clients.keys()[position]]
-  was_selected = if client.name == @review.client.name {
-    @review.lines.get(@selected)?.campaign.name
+pub fn App.line(self) -> Line? { @review.lines.get(@selected) }
+
+// Locking a campaign holds it at the total that's proposed for it now.
+pub fn App.toggle_lock(edit self, now: Moment) {
+  line = @line() else return
+  total = if line.lock is none { some(line.planned_total()) } else { none }
+  @set_lock(line.campaign.name, total, now)
+}
+
+// Moves a campaign's total by this many hundredths of the client's budget, and locks it there.
+pub fn App.nudge(edit self, percent: Int, now: Moment) {
+  line = @line() else return
+  step = Money(@review.client.budget).div(100, :up) * percent
+  @set_lock(line.campaign.name, max((line.lock else line.planned_total()) + step, 0), now)
+}
+
+pub fn App.begin_draft(edit self) {
+  line = @line() else return
+  @draft = Draft { client: @review.client.name, campaign: line.campaign.name }
+}
+
+pub fn App.finish_draft(edit self, now: Moment) {
+  edit draft = @draft else return
+  total = money.parse(draft.typed) else {
+    draft.is_refused = true
+    return
+  }
+
+  campaign = copy draft.campaign
+  @draft = none
+  @set_lock(campaign, total, now)
+}
+
+// A lock is saved at once, and the screen then shows what the file holds.
+fn App.set_lock(edit self, campaign: Str, total: Money?, now: Moment) {
+  if @trouble is some(problem) { return @report_failure("Nothing was changed. {problem}") }
+
+  amount: Amount? = if total is some(wanted) {
+    Amount.of(wanted) else return @report_failure("That total is too large.")
   } else {
     none
   }
 
-  @selected = client.campaigns.find_where(campaign => campaign.name == was_selected) else 0
-  @review = Frozen.of(Review.of(client, @books.feed, Map(), now))
+  folder.save_lock(@path, @review.client, campaign, amount) catch problem {
+    return @report_failure("The lock may not be saved. {problem}")
+  }
+
+  @notice = none
+  @follow(now)
 }
 
-// Returns whether there's anything new.
+fn App.report_failure(edit self, text: Str) { @notice = Notice { text, is_failure: true } }
+
+// The same campaign stays selected, even if the list has changed around it.
+fn App.show(edit self, position: Size, now: Moment) {
+  books = copy @books
+  client = books.clients[books.clients.keys()[position]]
+  was_selected = if client.name == @review.client.name { @line()?.campaign.name } else { none }
+
+  @selected = client.campaigns.find_where(campaign => campaign.name == was_selected) else 0
+  if @draft is some(draft)
+      and not (draft.client == client.name
+        and client.campaigns.any(each => each.name == draft.campaign)) {
+    @draft = none
+    @report_failure("That campaign is no longer listed.")
+  }
+
+  @review = Frozen.of(Review.of(client, @books.feed, @locks.of(client), now))
+}
+
+// Returns whether there's anything new. Nothing is taken in unless every file can be read.
 fn App.read_changes(edit self) -> Bool {
   {
     // The stamps come first, so that a change during the read is noticed the next time.
     stamps = folder.stamps_of_books(@path)
-    if stamps == @stamps and @trouble is none { return false }
-
-    @books = Frozen.of(folder.read_books(@path))
-    (@stamps, @trouble) = (stamps, none)
+    saved = folder.read_locks(@path)
+    has_changed = stamps != @stamps or saved != @locks.value
+    if stamps != @stamps { @books = Frozen.of(folder.read_books(@path)) }
+    (@stamps, @locks, @trouble) = (stamps, Frozen.of(saved), none)
+    has_changed
   } catch problem {
     @trouble = problem
-    return false
+    false
   }
-
-  true
 }

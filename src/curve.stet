@@ -71,7 +71,7 @@ fn part_by(review: Review, line: Line, amount: Money, from: Moment, at: Moment) 
 }
 
 fn draw(edit frame: Frame, review: Review, line: Line, zoom: Zoom) {
-  label_width = money.show(max(line.goal, line.used() + line.limits.sum())).size
+  label_width = money.show(max(line.goal, line.planned_total())).size
   left = label_width + 1
   (columns, rows) = (frame.columns - left, frame.rows - 1)
   if columns < columns_per_date or rows < 2 { return frame.put(0, 0, "No room for a chart", muted) }

@@ -1,7 +1,12 @@
-// Reads the files in the folder that the program was started on.
+// Reads and writes the files in the folder that the program was started on.
 import io
 import ./clients { Client, Problem, campaigns_file, clients_file }
 import ./feed { Feed, reports_file }
+import ./locks { Locks, locks_file }
+import ./money { Amount }
+
+// How long to wait for another manager who is saving the same file.
+const longest_wait = 2s
 
 // What the program is given, and never changes.
 pub data Books { clients: Map<Text, Client>, feed: Feed }
@@ -17,6 +22,26 @@ pub fn stamps_of_books(folder: Path) -> List<io.Stat?> {
   [clients_file, campaigns_file, reports_file].map(file => {
     io.stat("{folder}/{file}") catch e { fail problem_with(file, e) }
   })
+}
+
+pub fn read_locks(folder: Path) -> Locks { Locks.parse(read_if_there(folder, locks_file)) }
+
+// It changes the file as it is now, so it keeps the locks that others have set meanwhile.
+pub fn save_lock(folder: Path, client: Client, campaign: Str, total: Amount?) {
+  io.update("{folder}/{locks_file}", wait: longest_wait, f: contents => {
+    var saved = Locks.parse(contents)
+    saved.set(client, campaign, total)
+    saved.text().into_bytes()
+  }) catch io.Error(e) {
+    fail problem_with(locks_file, e)
+  }
+}
+
+fn read_if_there(folder: Path, file: Str) -> List<u8>? {
+  io.read("{folder}/{file}") catch e {
+    if e.reason is :missing { return none }
+    fail problem_with(file, e)
+  }
 }
 
 fn read_text(folder: Path, file: Str) -> Text {

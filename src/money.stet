@@ -9,6 +9,13 @@ pub type Amount = Money where 0 <= it <= largest_amount
 
 pub fn show(amount: Money) -> Text { amount.text().with_commas() }
 
+// Reads an amount that a person typed. Commas have to separate thousands, since 12,50 isn't 1,250.
+pub fn parse(text: Str) -> Amount? {
+  digits = text.trim().replace(",", "")
+  if text.has(',') and digits.with_commas() != text.trim() { return none }
+  Amount.of(try Money.read(digits))
+}
+
 // Turns an estimate into money. One that's more than any budget could be stops at that limit, since
 // it leaves nothing to share out either way.
 pub fn round_up_cents(cents: F64) -> Amount {
@@ -30,6 +37,8 @@ pub fn divide(amount: Money, weights: [Int]) -> List<Money> {
 }
 
 expect show(1234567.5) == "1,234,567.50" and show(-1000) == "-1,000.00"
+expect parse(" 1,200.5 ") == 1200.50 and parse("1200") == 1200
+expect ["12,50", "-1", "0.001", "", "1e13"].all(text => parse(text) is none)
 expect divide(1, [1, 0, 1, 1]) == [0.34, 0, 0.33, 0.33]
 expect divide(1, [0, 0]) == [0, 0]
 

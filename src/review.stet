@@ -19,6 +19,8 @@ pub data Line {
   goal: Amount,
   // It's none until there's a report.
   pace: Pace?,
+  // What its lock asks for in the days left.
+  held: Money = 0,
   // One for each of the days left. Today's is for the rest of today.
   limits: List<Money> = [],
 }
@@ -42,7 +44,12 @@ pub fn Review.of(client: Client, reports: Feed, locks: Map<Text, Amount>, now: M
   asks = assessed.map(line => line.ask(client, days_left, now))
   left = max(client.budget - assessed.sum(line => line.reported + line.estimated), 0)
   proposed = limits.propose(left, asks)
-  lines = List.filled_by(assessed.size, i => Line { ..assessed[i], limits: proposed[i] })
+  lines = List.filled_by(assessed.size, i => Line {
+    ..assessed[i],
+    held: asks[i].held(),
+    limits: proposed[i],
+  })
+
   Review { client, now, days_left, lines }
 }
 
@@ -55,7 +62,16 @@ pub fn Review.left(self) -> Money { @client.budget - @reported() - @estimated() 
 
 pub fn Review.proposed(self) -> Money { @lines.sum(line => line.limits.sum()) }
 
+// How much more the locks need than is left.
+pub fn Review.lock_shortfall(self) -> Money {
+  @lines.sum(line => line.held)
+    - @lines.sum(line => if line.lock is none { Money(0) } else { line.limits.sum() })
+}
+
 pub fn Line.used(self) -> Money { @reported + @estimated }
+
+// What it will have spent in the period if it uses all of its limits.
+pub fn Line.planned_total(self) -> Money { @used() + @limits.sum() }
 
 fn days_from(client: Client, now: Moment) -> List<Date> {
   max(client.first_day, client.day_of(now)).through(client.last_day)

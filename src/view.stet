@@ -5,9 +5,10 @@ import ./app { App }
 import ./curve
 import ./money
 import ./review { Line, Review }
-import ./wording { alarm, caution, muted, plain, strong }
+import ./wording { alarm, caution, locked, muted, plain, strong }
 
 const follow_interval = 1s
+const notice_time = 8s
 
 table Column | title: Str {
   campaign   | "Campaign"
@@ -32,12 +33,17 @@ pub fn show(edit app: App, now: Moment) {
     details(edit app)
   })
 
-  status_line(app)
+  status_line(edit app)
   ui.key_help()
 
+  if ui.is_pressed(:char('l'), help: "lock") { app.toggle_lock(now) }
+  if ui.is_pressed(:char('e'), help: "set total") { app.begin_draft() }
+  if ui.is_pressed(:char('+')) or ui.is_pressed(:char('=')) { app.nudge(1, now) }
+  if ui.is_pressed(:char('-')) { app.nudge(-1, now) }
   if ui.is_pressed(:left) { app.turn_client(-1, now) }
   if ui.is_pressed(:right, help: "client") { app.turn_client(1, now) }
   if ui.is_pressed(:char('q'), help: "quit") { ui.quit() }
+  draft_dialog(edit app, now)
 }
 
 fn heading(app: App) {
@@ -101,7 +107,8 @@ fn cell(review: Review, line: Line, column: Column) -> Run {
       none => Run { text: "-" }
     }
     :estimated => Run { text: "~{money.show(line.estimated)}" }
-    :goal => Run { text: money.show(line.goal) }
+    :goal if line.lock is none => Run { text: money.show(line.goal) }
+    :goal => Run { text: "lock {money.show(line.goal)}", style: locked }
     :proposed => Run { text: money.show(line.limits.sum()) }
     :today => if review.now >= review.client.start() and line.limits.first() is some(limit) {
       Run { text: money.show(limit) }
@@ -117,9 +124,25 @@ fn details(edit app: App) {
   if ui.is_pressed(:char('z'), help: "zoom") { app.zoom = app.zoom.next }
 }
 
-fn status_line(app: App) {
-  content = status(app)
-  ui.styled_text([content])
+fn draft_dialog(edit app: App, now: Moment) {
+  campaign = copy app.draft?.campaign else return
+  ui.dialog("total", "Lock {campaign}", () => {
+    edit draft = app.draft else return
+    ui.text("Its total for the whole period, including what it has spent:")
+    is_entered = ui.text_input("amount", edit draft.typed)
+    if draft.is_refused { ui.label("Type an amount such as 1,250.00", style: alarm) }
+    ui.label("enter lock  esc cancel", style: muted)
+    if is_entered { app.finish_draft(now) }
+    if ui.is_pressed(:escape) { app.draft = none }
+  })
+}
+
+fn status_line(edit app: App) {
+  notice = app.notice else return ui.styled_text([status(app)])
+  ui.text(notice.text, style: if notice.is_failure { alarm } else { wording.good })
+
+  // The timer is named after the notice, so a new one gets its full time.
+  if ui.after(notice.text, notice_time) { app.notice = none }
 }
 
 // The one thing that most needs saying.
@@ -134,7 +157,19 @@ fn status(app: App) -> Run {
     return Run { text: "{problem}{more}", style: alarm }
   }
 
-  if app.review.lines.first_where(line => line.spending.postdated is not none) is some(line) {
+  review = app.review.value
+  if review.lock_shortfall() > 0 {
+    text = "The locks need {money.show(review.lock_shortfall())} more than is left, so they're cut."
+    return Run { text, style: alarm }
+  }
+
+  unshared = review.left() - review.proposed()
+  if unshared > 0 and not review.days_left.is_empty() {
+    text = "{money.show(unshared)} will go unspent, since no unlocked campaign can run."
+    return Run { text, style: caution }
+  }
+
+  if review.lines.first_where(line => line.spending.postdated is not none) is some(line) {
     text = "{line.campaign.name} has a report that's dated in the future. It counts as spent."
     return Run { text, style: caution }
   }

@@ -8,6 +8,7 @@ pub const plain = Style {}
 pub const muted = Style { dim: true }
 pub const strong = Style { bold: true }
 pub const good = Style { color: :green }
+pub const locked = Style { color: :magenta }
 pub const caution = Style { color: :yellow }
 pub const alarm = Style { color: :red, bold: true }
 

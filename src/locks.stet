@@ -1,0 +1,40 @@
+// The totals that managers have fixed for campaigns, as locks.json holds them.
+import json { Json }
+import time { Date }
+import ./clients { Client, Problem }
+import ./money { Amount }
+
+pub const locks_file: Str = "locks.json"
+
+// A lock is for the budget that begins on `first_day`, so the next budget starts without it.
+pub data Lock { client: Text, campaign: Text, first_day: Date, total: Amount }
+
+pub data Locks { locks: List<Lock> = [] }
+pub Locks is Json { is_saved = true }
+
+// `contents` is none if there's no file yet.
+pub fn Locks.parse(contents: [u8]?) -> Locks {
+  saved = contents else return Locks {}
+  json.decode_saved<Locks>(saved) catch e { fail Problem { file: locks_file, message: "{e}" } }
+}
+
+pub fn Locks.text(self) -> Text { json.pretty(json.encode(self)) + "\n" }
+
+// The total for each of the client's campaigns that's locked, by its name.
+pub fn Locks.of(self, client: Client) -> Map<Text, Amount> {
+  current = @locks.filter(lock => lock.client == client.name and lock.first_day == client.first_day)
+  Map.of(current, lock => (lock.campaign, lock.total))
+}
+
+// Locks the campaign at `total`, or unlocks it if that's none.
+pub fn Locks.set(edit self, client: Client, campaign: Str, total: Amount?) {
+  // No other campaign's lock is lost.
+  claim every lock in old @locks {
+    (lock.client == client.name and lock.campaign == campaign) or @locks.has(lock)
+  }
+
+  @locks.retain(lock => lock.client != client.name or lock.campaign != campaign)
+  if total is some(amount) {
+    @locks.push(Lock { client: client.name, campaign, first_day: client.first_day, total: amount })
+  }
+}
