@@ -1,11 +1,11 @@
 // The state of the interface, and what the user can do to it. The caller says what time it is.
-import io
 import ./clients { Client, Problem }
 import ./curve { Zoom }
-import ./folder { Books }
+import ./folder { Books, Stamps }
 import ./locks { Locks }
 import ./money { Amount, Money }
 import ./review { Line, Review }
+import ./saved_limits { Row, Summary }
 
 // What came of the user's last action.
 pub data Notice { text: Text, is_failure: Bool = false }
@@ -16,13 +16,15 @@ pub data Draft { client: Text, campaign: Text, typed: Text = "", is_refused: Boo
 // The state is copied for each key, so its large parts are shared.
 pub type App {
   path: Path,
-  stamps: List<io.Stat?>,
+  stamps: Stamps,
   pub readonly books: Frozen<Books>,
   locks: Frozen<Locks>,
+  saved_rows: Frozen<List<Row>>,
   // Why the files couldn't be read the last time. The screen then keeps the figures that it had.
   pub readonly trouble: Problem? = none,
   // The client that's on the screen.
   pub readonly review: Frozen<Review>,
+  pub readonly saved: Summary?,
   // A campaign's position in the review.
   pub selected: Size = 0,
   pub zoom: Zoom = :period,
@@ -31,12 +33,21 @@ pub type App {
 }
 
 pub fn App.open(path: Path, now: Moment) -> App {
-  stamps = folder.stamps_of_books(path)
+  stamps = folder.read_stamps(path)
   books = folder.read_books(path)
-  saved = folder.read_locks(path)
+  locked = folder.read_locks(path)
+  rows = folder.read_limits(path)
   client = books.clients.values()[0]
-  review = Review.of(client, books.feed, saved.of(client), now)
-  App { path, stamps, books: Frozen.of(books), locks: Frozen.of(saved), review: Frozen.of(review) }
+  review = Review.of(client, books.feed, locked.of(client), now)
+  App {
+    path,
+    stamps,
+    saved: saved_limits.summarize(rows, review),
+    books: Frozen.of(books),
+    locks: Frozen.of(locked),
+    saved_rows: Frozen.of(rows),
+    review: Frozen.of(review),
+  }
 }
 
 // Takes in any files that have changed, and keeps the estimates up to the minute.
@@ -85,6 +96,33 @@ pub fn App.finish_draft(edit self, now: Moment) {
   @set_lock(campaign, total, now)
 }
 
+// Saves the limits for the client on the screen, once they've been worked out again from the files
+// as they are now.
+pub fn App.save(edit self, now: Moment) {
+  name = copy @review.client.name
+  @stamps.books.clear()
+  @follow(now)
+  if @refusal_to_save(name) is some(reason) { return @report_failure("Not saved. {reason}") }
+
+  folder.save_limits(@path, @review.value) catch problem {
+    return @report_failure("The limits may not be saved. {problem}")
+  }
+
+  @follow(now)
+  days = @review.days_left.size.with_noun("day", "days")
+  @notice = Notice {
+    text: "Saved {name}'s limits for {days}: {money.show(@review.proposed())} in all.",
+  }
+}
+
+// A line that can't be read may be spending, and limits that left it out could pass the budget.
+fn App.refusal_to_save(self, name: Str) -> Text? {
+  if (@trouble else @books.feed.problems.first()) is some(problem) { return "{problem}" }
+  if @review.client.name != name { return "{name} is no longer listed." }
+  if @review.days_left.is_empty() { return "There are no days left." }
+  none
+}
+
 // A lock is saved at once, and the screen then shows what the file holds.
 fn App.set_lock(edit self, campaign: Str, total: Money?, now: Moment) {
   if @trouble is some(problem) { return @report_failure("Nothing was changed. {problem}") }
@@ -120,17 +158,24 @@ fn App.show(edit self, position: Size, now: Moment) {
   }
 
   @review = Frozen.of(Review.of(client, @books.feed, @locks.of(client), now))
+  @saved = saved_limits.summarize(@saved_rows.value, @review.value)
 }
 
 // Returns whether there's anything new. Nothing is taken in unless every file can be read.
 fn App.read_changes(edit self) -> Bool {
   {
     // The stamps come first, so that a change during the read is noticed the next time.
-    stamps = folder.stamps_of_books(@path)
-    saved = folder.read_locks(@path)
-    has_changed = stamps != @stamps or saved != @locks.value
-    if stamps != @stamps { @books = Frozen.of(folder.read_books(@path)) }
-    (@stamps, @locks, @trouble) = (stamps, Frozen.of(saved), none)
+    stamps = folder.read_stamps(@path)
+    locked = folder.read_locks(@path)
+    has_changed = stamps != @stamps or locked != @locks.value
+    rows = if stamps.limits == @stamps.limits {
+      copy @saved_rows
+    } else {
+      Frozen.of(folder.read_limits(@path))
+    }
+
+    if stamps.books != @stamps.books { @books = Frozen.of(folder.read_books(@path)) }
+    (@stamps, @locks, @saved_rows, @trouble) = (stamps, Frozen.of(locked), rows, none)
     has_changed
   } catch problem {
     @trouble = problem

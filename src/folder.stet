@@ -4,6 +4,8 @@ import ./clients { Client, Problem, campaigns_file, clients_file }
 import ./feed { Feed, reports_file }
 import ./locks { Locks, locks_file }
 import ./money { Amount }
+import ./review { Review }
+import ./saved_limits { Row, limits_file }
 
 // How long to wait for another manager who is saving the same file.
 const longest_wait = 2s
@@ -17,11 +19,14 @@ pub fn read_books(folder: Path) -> Books {
   Books { feed: Feed.parse(reports, listed), clients: listed }
 }
 
-// These change whenever the books do, and are much quicker to read.
-pub fn stamps_of_books(folder: Path) -> List<io.Stat?> {
-  [clients_file, campaigns_file, reports_file].map(file => {
-    io.stat("{folder}/{file}") catch e { fail problem_with(file, e) }
-  })
+// These change whenever their files do, and are much quicker to read.
+pub data Stamps { books: List<io.Stat?>, limits: io.Stat? }
+
+pub fn read_stamps(folder: Path) -> Stamps {
+  Stamps {
+    books: [clients_file, campaigns_file, reports_file].map(file => stat(folder, file)),
+    limits: stat(folder, limits_file),
+  }
 }
 
 pub fn read_locks(folder: Path) -> Locks { Locks.parse(read_if_there(folder, locks_file)) }
@@ -35,6 +40,24 @@ pub fn save_lock(folder: Path, client: Client, campaign: Str, total: Amount?) {
   }) catch io.Error(e) {
     fail problem_with(locks_file, e)
   }
+}
+
+pub fn read_limits(folder: Path) -> List<Row> {
+  saved_limits.parse(read_if_there(folder, limits_file))
+}
+
+// It changes the file as it is now, so it keeps the limits that others have saved meanwhile.
+pub fn save_limits(folder: Path, review: Review) {
+  io.update("{folder}/{limits_file}", wait: longest_wait, f: contents => {
+    rows = saved_limits.replace_client(saved_limits.parse(contents), review)
+    saved_limits.text(rows).into_bytes()
+  }) catch io.Error(e) {
+    fail problem_with(limits_file, e)
+  }
+}
+
+fn stat(folder: Path, file: Str) -> io.Stat? {
+  io.stat("{folder}/{file}") catch e { fail problem_with(file, e) }
 }
 
 fn read_if_there(folder: Path, file: Str) -> List<u8>? {

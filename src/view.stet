@@ -5,7 +5,7 @@ import ./app { App }
 import ./curve
 import ./money
 import ./review { Line, Review }
-import ./wording { alarm, caution, locked, muted, plain, strong }
+import ./wording { alarm, caution, locked, muted, strong }
 
 const follow_interval = 1s
 const notice_time = 8s
@@ -40,6 +40,7 @@ pub fn show(edit app: App, now: Moment) {
   if ui.is_pressed(:char('e'), help: "set total") { app.begin_draft() }
   if ui.is_pressed(:char('+')) or ui.is_pressed(:char('=')) { app.nudge(1, now) }
   if ui.is_pressed(:char('-')) { app.nudge(-1, now) }
+  if ui.is_pressed(:char('s'), help: "save") { app.save(now) }
   if ui.is_pressed(:left) { app.turn_client(-1, now) }
   if ui.is_pressed(:right, help: "client") { app.turn_client(1, now) }
   if ui.is_pressed(:char('q'), help: "quit") { ui.quit() }
@@ -163,6 +164,11 @@ fn status(app: App) -> Run {
     return Run { text, style: alarm }
   }
 
+  if app.saved is some(saved) and saved.excess > 0 {
+    text = "The saved limits would now pass the budget by {money.show(saved.excess)}. Save again."
+    return Run { text, style: alarm }
+  }
+
   unshared = review.left() - review.proposed()
   if unshared > 0 and not review.days_left.is_empty() {
     text = "{money.show(unshared)} will go unspent, since no unlocked campaign can run."
@@ -182,5 +188,6 @@ fn status(app: App) -> Run {
     }
   }
 
-  Run { text: "", style: plain }
+  saved = app.saved else return Run { text: "No limits are saved for the days left.", style: muted }
+  Run { text: "Limits were last saved on {wording.moment(review, saved.saved_at)}.", style: muted }
 }

@@ -4,7 +4,6 @@ import extra/tui { Run, Style }
 import ./review { Line, Review }
 import ./week { day_names }
 
-pub const plain = Style {}
 pub const muted = Style { dim: true }
 pub const strong = Style { bold: true }
 pub const good = Style { color: :green }
