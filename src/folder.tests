@@ -1,0 +1,70 @@
+import sim
+import tasks
+import ./fixtures { disk_with_books, utc }
+
+with Fs, Disk, FileInfo, FileControl = disk_with_books()
+
+fn reviews() -> List<Review> {
+  books = read_books("books")
+  books.clients.values()
+    .map(client => Review.of(client, books.feed, Map(), utc("2027-01-11 06:00")))
+}
+
+fn rows_for(client: Str) -> Size { read_limits("books").count(row => row.client == client) }
+
+test "managers who save at the same time don't lose each other's limits or locks" {
+  shown = reviews()
+  var outcomes = List<(Bool, Bool)>()
+  simulate(() => {
+    outcomes = tasks.map(shown, review => {
+      has_limits = {
+        save_limits("books", review)
+        true
+      } catch _ {
+        false
+      }
+
+      has_lock = {
+        save_lock("books", review.client, "Search", 5)
+        true
+      } catch _ {
+        false
+      }
+
+      (has_limits, has_lock)
+    })
+  })
+
+  for i, review in shown {
+    (has_limits, has_lock) = outcomes[i]
+    if has_limits {
+      expect rows_for(review.client.name) == review.lines.size * review.days_left.size
+    }
+
+    if has_lock {
+      expect read_locks("books").of(review.client).get("Search") == 5
+    }
+  }
+}
+
+test "if nothing fails, managers who save at the same time both succeed" {
+  run_as_written()
+  shown = reviews()
+  _ = tasks.map(shown, review => {
+    save_limits("books", review)
+    save_lock("books", review.client, "Search", 5)
+  })
+
+  expect rows_for("Acme") == 14 and rows_for("Birch") == 3 and read_locks("books").locks.size == 2
+}
+
+test "a save that's cut short leaves all of the client's limits or none, and keeps the others" {
+  shown = reviews()
+  io.save("books/limits.csv", saved_limits.text(saved_limits.replace_client([], shown[1])))
+  simulate(() => sim.with_crashes(() => {
+    save_limits("books", shown[0]) catch _ {}
+  }))
+
+  Disk.restart(Sim.below(9))
+  expect rows_for("Acme") is 0 | 14 and rows_for("Birch") == 3
+}
