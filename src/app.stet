@@ -7,6 +7,14 @@ import ./money { Amount, Money }
 import ./review { Line, Review }
 import ./saved_limits { Row, Summary }
 
+// What's shown of the selected campaign.
+pub table Page | title: Str {
+  curve        | "Curve"
+  rhythm       | "Rhythm"
+  limits       | "Limits"
+  reports      | "Reports"
+}
+
 // What came of the user's last action.
 pub data Notice { text: Text, is_failure: Bool = false }
 
@@ -27,6 +35,7 @@ pub type App {
   pub readonly saved: Summary?,
   // A campaign's position in the review.
   pub selected: Size = 0,
+  pub page: Page = :curve,
   pub zoom: Zoom = :period,
   pub draft: Draft? = none,
   pub notice: Notice? = none,

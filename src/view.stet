@@ -1,11 +1,12 @@
 // What the screen shows, and what each key does.
 import extra/term_ui as ui
 import extra/tui { Run }
-import ./app { App }
+import ./app { App, Page }
 import ./curve
+import ./details
 import ./money
 import ./review { Line, Review }
-import ./wording { alarm, caution, locked, muted, strong }
+import ./wording { alarm, caution, chosen, locked, muted, strong }
 
 const follow_interval = 1s
 const notice_time = 8s
@@ -30,7 +31,8 @@ pub fn show(edit app: App, now: Moment) {
   ui.with_size((_, rows) => {
     if app.review.lines.is_empty() { return ui.label("It has no campaigns in campaigns.csv.") }
     campaign_table(edit app, max(rows * 2 / 5, 2))
-    details(edit app)
+    page_tabs(edit app)
+    page(edit app)
   })
 
   status_line(edit app)
@@ -119,10 +121,43 @@ fn cell(review: Review, line: Line, column: Column) -> Run {
   }
 }
 
-fn details(edit app: App) {
-  ui.separator()
-  curve.show(app.review.value, app.review.lines[app.selected], app.zoom)
-  if ui.is_pressed(:char('z'), help: "zoom") { app.zoom = app.zoom.next }
+fn page_tabs(edit app: App) {
+  ui.row(() => {
+    for index, each in Page.all {
+      ui.label("─", style: muted)
+      ui.row(() => {
+        ui.label(" {index + 1} {each.title} ", style: if each == app.page { chosen } else { muted })
+        if ui.is_clicked() { app.page = each }
+      })
+
+      if ui.is_pressed(:char(Char(u8('1' + index)))) { app.page = each }
+    }
+
+    ui.column(width: :fill, children: () => ui.separator())
+  })
+}
+
+fn page(edit app: App) {
+  (review, line) = (app.review.value, app.review.lines[app.selected])
+  ui.component("{review.client.name} {line.campaign.name} {app.page}", () => match app.page {
+    :curve => curve.show(review, line, app.zoom)
+    :rhythm => details.rhythm_page(review, line)
+    :limits => details.limits_page(review, line)
+    :reports => details.reports_page(review, line)
+  })
+
+  // The table has the focus, and would otherwise take these keys.
+  if app.page is :limits | :reports {
+    ui.intercept_keys(event => {
+      :key(key, :plain) = event else return false
+      (first, end) = ui.visible_items(details.list_name)
+      if key is :page_down { ui.scroll_by(details.list_name, end - first) }
+      if key is :page_up { ui.scroll_by(details.list_name, first - end) }
+      key is :page_down | :page_up
+    })
+  }
+
+  if app.page is :curve and ui.is_pressed(:char('z'), help: "zoom") { app.zoom = app.zoom.next }
 }
 
 fn draft_dialog(edit app: App, now: Moment) {

@@ -215,3 +215,32 @@ test "nothing is saved for a client that has gone, or a budget that has ended" {
   _ = desk.wait(24h * 7)
   expect desk.press("s").contains("no days left") and not io.exists("books/limits.csv")
 }
+
+test "the rhythm page marks the hours off" {
+  var desk = Desk.new()
+  screen = desk.press("{down}2")
+  expect screen.contains("Mon {"· ".repeat(9)}{"█".repeat(16)}· · · · · · · 20%")
+  expect screen.contains("Sun {"· ".repeat(24)}0%")
+}
+
+test "the limits page is a calendar" {
+  var desk = Desk.new()
+  _ = desk.wait(24h * 3)
+  expect desk.press("{down}3").contains("Sat Sun\n14 Jan 110.00 110.00 0.00 0.00\n")
+}
+
+test "the reports page shows what was revised, and scrolls" {
+  var desk = Desk.new()
+  for hour in 10..24 {
+    append("reports.csv", "Acme,Search,2027-01-10 {hour}:00,{300 + hour}\n")
+  }
+
+  append("reports.csv", "Acme,Search,2027-01-01 00:00,9\nAcme,Search,2027-01-02 00:00,19\n")
+  append("reports.csv", "Acme,Search,2027-01-11 00:00,340\n")
+  _ = desk.wait()
+  top = desk.press("4")
+  expect top.contains("Mon 11 Jan 00:00 340.00 revised from 350.00")
+    and not top.contains("Fri 1 Jan")
+  expect desk.press("\x1b[6~").contains("Fri 1 Jan 00:00 9.00 outside this budget")
+  expect desk.press("\x1b[5~") == top
+}

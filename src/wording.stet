@@ -6,6 +6,7 @@ import ./week { day_names }
 
 pub const muted = Style { dim: true }
 pub const strong = Style { bold: true }
+pub const chosen = Style { bold: true, underline: true }
 pub const good = Style { color: :green }
 pub const locked = Style { color: :magenta }
 pub const caution = Style { color: :yellow }

@@ -1,0 +1,100 @@
+// The pages below the table, other than the chart: a campaign's rhythm, its limits and its reports.
+import extra/term_ui as ui
+import extra/tui { Frame, Run, Style }
+import ./money
+import ./review { Line, Review }
+import ./rhythm { Weight, top_weight }
+import ./week { day_names }
+import ./wording { caution, muted, strong }
+
+// The list on whichever page is showing.
+pub const list_name: Str = "page"
+
+const bars: [Str; 8] = ["▁", "▂", "▃", "▄", "▅", "▆", "▇", "█"]
+
+// A bar for each hour of the week, and each day's part of the week's spending.
+pub fn rhythm_page(review: Review, line: Line) {
+  ui.canvas((edit frame) => draw_rhythm(edit frame, review, line))
+  ui.label("A taller bar is a costlier hour, and a dot is an hour off.", style: muted)
+}
+
+fn draw_rhythm(edit frame: Frame, review: Review, line: Line) {
+  weights = line.spending.rhythm.weights
+  left = 4
+  hour_width = ((frame.columns - left - 5) / 24).clamp(1, 4)
+  row_height = if frame.rows >= 15 { 2 } else { 1 }
+  today = review.client.day_of(review.now).weekday() - 1
+  for hour in 0..24 by 3 {
+    frame.put(left + hour * hour_width, 0, hour.zero_pad(2), muted)
+  }
+
+  for day, name in day_names {
+    row = (day + 1) * row_height
+    hours = weights[day * 24..(day + 1) * 24]
+    frame.put(0, row, name, if day == today { strong } else { muted })
+    for hour, weight in hours {
+      frame.put(left + hour * hour_width, row, bar(weight, hour_width), heat(weight))
+    }
+
+    percent = (hours.sum() * 200 / weights.sum() + 1) / 2
+    frame.put(left + 24 * hour_width, row, "{percent}%".pad_start(5), Style {})
+  }
+}
+
+fn bar(weight: Weight, width: Size) -> Text {
+  if weight == 0 { return "·" }
+  bars[(weight * bars.size - 1) / top_weight].repeat(width)
+}
+
+fn heat(weight: Weight) -> Style {
+  if weight == 0 { return muted }
+  Style { color: if weight * 3 > top_weight * 2 { :yellow } else { :cyan } }
+}
+
+// The limits as a calendar, with a row for each week.
+pub fn limits_page(review: Review, line: Line) {
+  first = review.days_left.first() else return ui.label("There are no days left.")
+  blanks = first.weekday() - 1
+  calendar_row("From", weekday => Run { text: day_names[weekday], style: muted })
+  weeks = (blanks + line.limits.size).ceil_div(7)
+  ui.scroll_list(list_name, weeks, takes_focus: false, item: row => {
+    from = review.days_left[max(row * 7 - blanks, 0)]
+    calendar_row(wording.day(from)[4..], weekday => {
+      limit = line.limits.get(row * 7 + weekday - blanks) else return Run { text: "" }
+      Run { text: money.show(limit), style: if limit == 0 { muted } else { Style {} } }
+    })
+  })
+
+  rest = if review.now >= review.client.start() { " Today's is for the rest of today." } else { "" }
+  ui.label("{money.show(line.limits.sum())} in all.{rest}", style: muted)
+}
+
+fn calendar_row(title: Str, day: fn(Size) -> Run) {
+  ui.row(gap: 1, () => {
+    ui.label(title, style: muted, width: :fixed(6))
+    for weekday in 0..7 {
+      content = day(weekday)
+      ui.label(content.text, style: content.style, align: :right, width: :fill)
+    }
+  })
+}
+
+// The newest comes first.
+pub fn reports_page(review: Review, line: Line) {
+  reports = line.spending.reports
+  if reports.is_empty() { return ui.label("It has no reports yet.") }
+
+  ui.scroll_list(list_name, reports.size, takes_focus: false, item: row => {
+    report = reports[reports.size - 1 - row]
+    is_in_period = review.client.start() < report.as_of <= review.client.end()
+    ui.row(gap: 2, style: if is_in_period { Style {} } else { muted }, children: () => {
+      ui.label(wording.moment(review, report.as_of), width: :fixed(16))
+      ui.label(money.show(report.total), align: :right, width: :fixed(20))
+      if report.replaced is some(earlier) {
+        ui.label("revised from {money.show(earlier)}", style: caution)
+      }
+
+      if not is_in_period { ui.label("outside this budget") }
+    })
+  })
+}
