@@ -4,6 +4,7 @@ import ./curve { Zoom }
 import ./folder { Books, Stamps }
 import ./locks { Locks }
 import ./money { Amount, Money }
+import ./overview { Entry }
 import ./review { Line, Review }
 import ./saved_limits { Row, Summary }
 
@@ -21,6 +22,8 @@ pub data Notice { text: Text, is_failure: Bool = false }
 // A total that's being typed. It names its campaign, since the list may change meanwhile.
 pub data Draft { client: Text, campaign: Text, typed: Text = "", is_refused: Bool = false }
 
+pub data Overview { entries: List<Entry>, selected: Size }
+
 // The state is copied for each key, so its large parts are shared.
 pub type App {
   path: Path,
@@ -37,6 +40,9 @@ pub type App {
   pub selected: Size = 0,
   pub page: Page = :curve,
   pub zoom: Zoom = :period,
+  // Every client, while they're being listed in place of the one.
+  pub overview: Overview? = none,
+  pub shows_help: Bool = false,
   pub draft: Draft? = none,
   pub notice: Notice? = none,
 }
@@ -62,7 +68,12 @@ pub fn App.open(path: Path, now: Moment) -> App {
 // Takes in any files that have changed, and keeps the estimates up to the minute.
 pub fn App.follow(edit self, now: Moment) {
   has_changed = @read_changes()
-  if has_changed or now.round_down(1m) != @review.now.round_down(1m) { @show(@position(), now) }
+  if not has_changed and now.round_down(1m) == @review.now.round_down(1m) { return }
+
+  @show(@position(), now)
+  if @overview is some(listed) {
+    @list_clients(copy listed.entries[listed.selected].name, now)
+  }
 }
 
 // Where the client on the screen is in clients.csv, or 0 if it's no longer there.
@@ -70,6 +81,22 @@ pub fn App.position(self) -> Size { @books.clients.keys().find(@review.client.na
 
 pub fn App.turn_client(edit self, step: Int, now: Moment) {
   @show((@position() + step).floor_mod(@books.clients.size), now)
+}
+
+pub fn App.open_overview(edit self, now: Moment) { @list_clients(copy @review.client.name, now) }
+
+pub fn App.open_listed_client(edit self, now: Moment) {
+  if @overview.take() is some(listed) { @show(listed.selected, now) }
+}
+
+fn App.list_clients(edit self, selected_name: Str, now: Moment) {
+  entries = @books.clients.map((_, client) => {
+    review = Review.of(client, @books.feed, @locks.of(client), now)
+    Entry.of(review, saved_limits.summarize(@saved_rows.value, review))
+  })
+
+  selected = entries.find_where(entry => entry.name == selected_name) else 0
+  @overview = Overview { entries, selected }
 }
 
 pub fn App.line(self) -> Line? { @review.lines.get(@selected) }

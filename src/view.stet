@@ -4,7 +4,9 @@ import extra/tui { Run }
 import ./app { App, Page }
 import ./curve
 import ./details
+import ./help
 import ./money
+import ./overview
 import ./review { Line, Review }
 import ./wording { alarm, caution, chosen, locked, muted, strong }
 
@@ -26,6 +28,21 @@ table Column | title: Str {
 pub fn show(edit app: App, now: Moment) {
   if ui.every("follow", follow_interval) { app.follow(now) }
 
+  if app.overview is none { client_screen(edit app, now) } else { overview_screen(edit app, now) }
+  if ui.is_pressed(:char('q')) { ui.quit() }
+}
+
+fn overview_screen(edit app: App, now: Moment) {
+  edit listed = app.overview else return
+  listed.selected = overview.show(listed.entries, listed.selected)
+  if file_trouble(app) is some(warning) { ui.styled_text([warning]) }
+  help.key_line(help.overview_keys)
+
+  if ui.is_pressed(:enter) { app.open_listed_client(now) }
+  if ui.is_pressed(:escape) or ui.is_pressed(:char('a')) { app.overview = none }
+}
+
+fn client_screen(edit app: App, now: Moment) {
   heading(app)
   balance(app.review.value)
   ui.with_size((_, rows) => {
@@ -36,16 +53,18 @@ pub fn show(edit app: App, now: Moment) {
   })
 
   status_line(edit app)
-  ui.key_help()
+  help.key_line(help.client_keys)
 
-  if ui.is_pressed(:char('l'), help: "lock") { app.toggle_lock(now) }
-  if ui.is_pressed(:char('e'), help: "set total") { app.begin_draft() }
+  if ui.is_pressed(:char('l')) { app.toggle_lock(now) }
+  if ui.is_pressed(:char('e')) { app.begin_draft() }
   if ui.is_pressed(:char('+')) or ui.is_pressed(:char('=')) { app.nudge(1, now) }
   if ui.is_pressed(:char('-')) { app.nudge(-1, now) }
-  if ui.is_pressed(:char('s'), help: "save") { app.save(now) }
+  if ui.is_pressed(:char('s')) { app.save(now) }
   if ui.is_pressed(:left) { app.turn_client(-1, now) }
-  if ui.is_pressed(:right, help: "client") { app.turn_client(1, now) }
-  if ui.is_pressed(:char('q'), help: "quit") { ui.quit() }
+  if ui.is_pressed(:right) { app.turn_client(1, now) }
+  if ui.is_pressed(:char('a')) { app.open_overview(now) }
+  if ui.is_pressed(:char('?')) { app.shows_help = true }
+  if app.shows_help { help.dialog(edit app.shows_help) }
   draft_dialog(edit app, now)
 }
 
@@ -157,7 +176,7 @@ fn page(edit app: App) {
     })
   }
 
-  if app.page is :curve and ui.is_pressed(:char('z'), help: "zoom") { app.zoom = app.zoom.next }
+  if app.page is :curve and ui.is_pressed(:char('z')) { app.zoom = app.zoom.next }
 }
 
 fn draft_dialog(edit app: App, now: Moment) {
@@ -181,19 +200,22 @@ fn status_line(edit app: App) {
   if ui.after(notice.text, notice_time) { app.notice = none }
 }
 
-// The one thing that most needs saying.
-fn status(app: App) -> Run {
+fn file_trouble(app: App) -> Run? {
   feed = app.books.feed
   if app.trouble is some(problem) {
     return Run { text: "These figures are out of date. {problem}", style: alarm }
   }
 
-  if feed.problems.first() is some(problem) {
-    more = if feed.problems.size > 1 { " (and {feed.problems.size - 1} more)" } else { "" }
-    return Run { text: "{problem}{more}", style: alarm }
-  }
+  problem = try feed.problems.first()
+  more = if feed.problems.size > 1 { " (and {feed.problems.size - 1} more)" } else { "" }
+  Run { text: "{problem}{more}", style: alarm }
+}
 
-  review = app.review.value
+// The one thing that most needs saying.
+fn status(app: App) -> Run {
+  if file_trouble(app) is some(warning) { return warning }
+
+  (review, feed) = (app.review.value, app.books.feed)
   if review.lock_shortfall() > 0 {
     text = "The locks need {money.show(review.lock_shortfall())} more than is left, so they're cut."
     return Run { text, style: alarm }

@@ -1,0 +1,53 @@
+// The keys, and what the table's columns mean.
+import extra/term_ui as ui
+import extra/tui { Run }
+import ./wording { muted, strong }
+
+pub const client_keys: List<(Text, Text)> = [
+  ("←→", "client"),
+  ("l", "lock"),
+  ("e", "set total"),
+  ("+-", "nudge"),
+  ("s", "save"),
+  ("a", "all"),
+  ("?", "help"),
+  ("q", "quit"),
+]
+
+pub const overview_keys: List<(Text, Text)> = [("enter", "open"), ("esc", "back"), ("q", "quit")]
+
+const topics: List<(Text, Text)> = [
+  ("↑↓ ←→ a", "Choose a campaign or a client, or list all of the clients"),
+  ("1-4", "Choose a page. z zooms the curve, and PgUp and PgDn scroll"),
+  ("l", "Lock the campaign at its proposed total, or unlock it"),
+  ("e", "Lock it at a total that you type"),
+  ("+ -", "Lock it higher or lower, by 1% of the client's budget"),
+  ("s", "Save this client's daily limits to limits.csv"),
+  ("", ""),
+  ("Pace", "Its last report, against what its rhythm made due by then"),
+  ("Age", "How old that report is"),
+  ("Since", "An estimate of what it has spent since"),
+  ("Goal", "Its lock, or else its share of what the locks leave"),
+  ("Proposed", "Its limits for all of the days left, added up"),
+  ("Today", "Its limit for the rest of today"),
+]
+
+pub fn key_line(keys: [(Text, Text)]) {
+  runs = keys.flat_map(((key, action)) => {
+    [Run { text: key, style: strong }, Run { text: " {action}  ", style: muted }]
+  })
+
+  ui.styled_text(runs, wraps: false)
+}
+
+pub fn dialog(edit is_open: Bool) {
+  ui.dialog("help", "Help", width: :fixed(74), children: () => {
+    for (term, meaning) in topics {
+      ui.styled_text([Run { text: term.pad_end(10), style: strong }, Run { text: meaning }])
+    }
+
+    if [tui.Key.escape, :enter, :char('?'), :char('q')].any(key => ui.is_pressed(key)) {
+      is_open = false
+    }
+  })
+}
