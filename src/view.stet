@@ -2,27 +2,17 @@
 import extra/term_ui as ui
 import extra/tui { Run }
 import ./app { App, Page }
+import ./campaign_table
 import ./curve
 import ./details
 import ./help
 import ./money
 import ./overview
-import ./review { Line, Review }
-import ./wording { alarm, caution, chosen, locked, muted, strong }
+import ./review { Review }
+import ./wording { alarm, caution, chosen, muted, strong }
 
 const follow_interval = 1s
 const notice_time = 8s
-
-table Column | title: Str {
-  campaign   | "Campaign"
-  pace       | "Pace"
-  reported   | "Reported"
-  age        | "Age"
-  estimated  | "Since"
-  goal       | "Goal"
-  proposed   | "Proposed"
-  today      | "Today"
-}
 
 // This runs again after every key or timer, so it changes the state only inside a handler.
 pub fn show(edit app: App, now: Moment) {
@@ -45,9 +35,10 @@ fn overview_screen(edit app: App, now: Moment) {
 fn client_screen(edit app: App, now: Moment) {
   heading(app)
   balance(app.review.value)
-  ui.with_size((_, rows) => {
+  ui.with_size((columns, rows) => {
     if app.review.lines.is_empty() { return ui.label("It has no campaigns in campaigns.csv.") }
-    campaign_table(edit app, max(rows * 2 / 5, 2))
+    app.selected =
+      campaign_table.show(app.review.value, app.selected, columns, max(rows * 2 / 5, 2))
     page_tabs(edit app)
     page(edit app)
   })
@@ -96,48 +87,6 @@ fn balance(review: Review) {
       Run { text: "{money.show(left)} left", style: strong }
     },
   ])
-}
-
-fn campaign_table(edit app: App, most_rows: Size) {
-  review = app.review.value
-  columns = Column.all.map(column => match column {
-    :campaign => ui.TableColumn { title: column.title }
-    :pace => ui.TableColumn { title: column.title, width: :fit }
-    else => ui.TableColumn { title: column.title, width: :fit, align: :right }
-  })
-
-  app.selected = ui.table_list(
-    "campaigns of {review.client.name}",
-    columns,
-    review.lines.size,
-    app.selected,
-    height: :at_most(most_rows),
-    cell: (row, column) => {
-      content = cell(review, review.lines[row], Column.all[column])
-      ui.label(content.text, style: content.style, align: columns[column].align)
-    },
-  )
-}
-
-fn cell(review: Review, line: Line, column: Column) -> Run {
-  match column {
-    :campaign => Run { text: line.campaign.name }
-    :pace => wording.pace(review, line)
-    :reported => Run { text: money.show(line.reported) }
-    :age => match line.spending.standing {
-      some(known) => Run { text: wording.age(review.now - known.as_of) }
-      none => Run { text: "-" }
-    }
-    :estimated => Run { text: "~{money.show(line.estimated)}" }
-    :goal if line.lock is none => Run { text: money.show(line.goal) }
-    :goal => Run { text: "lock {money.show(line.goal)}", style: locked }
-    :proposed => Run { text: money.show(line.limits.sum()) }
-    :today => if review.now >= review.client.start() and line.limits.first() is some(limit) {
-      Run { text: money.show(limit) }
-    } else {
-      Run { text: "-" }
-    }
-  }
 }
 
 fn page_tabs(edit app: App) {
@@ -244,6 +193,8 @@ fn status(app: App) -> Run {
       style: muted,
     }
   }
+
+  if review.days_left.is_empty() { return Run { text: "This budget has ended.", style: muted } }
 
   saved = app.saved else return Run { text: "No limits are saved for the days left.", style: muted }
   Run { text: "Limits were last saved on {wording.moment(review, saved.saved_at)}.", style: muted }

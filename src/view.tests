@@ -285,3 +285,9 @@ test "whatever is done, the screen draws and the saved limits fit the budget" (s
   _ = desk.wait()
   expect saved_total("Acme") <= 1100 and saved_total("Birch") <= 900
 }
+
+test "a narrow screen leaves out columns, and not names or digits" {
+  var desk = Desk.new((52, 24))
+  expect desk.press("")
+    .contains("Campaign Pace Reported Goal Proposed\nSearch on pace 350.00 700.00 337.50")
+}

@@ -1,0 +1,84 @@
+// The table of one client's campaigns.
+import extra/term_ui as ui
+import extra/tui { Run }
+import ./money
+import ./review { Line, Review }
+import ./wording { locked }
+
+table Column | title: Str {
+  campaign   | "Campaign"
+  pace       | "Pace"
+  reported   | "Reported"
+  age        | "Age"
+  estimated  | "Since"
+  goal       | "Goal"
+  proposed   | "Proposed"
+  today      | "Today"
+}
+
+// If the screen is too narrow, these are left out in turn, since half of an amount would mislead.
+const optional_columns: [Column; 5] = [:age, :estimated, :today, :reported, :proposed]
+
+const narrowest_name = 12
+
+// Returns the position of the campaign that's selected.
+pub fn show(review: Review, selected: Size, width: Size, most_rows: Size) -> Size {
+  shown = columns_that_fit(review, width)
+  columns = shown.map(((column, needed)) => ui.TableColumn {
+    title: column.title,
+    width: if column is :campaign { :fill } else { :fixed(needed) },
+    align: if column is :campaign | :pace { :left } else { :right },
+  })
+
+  ui.table_list(
+    "campaigns of {review.client.name}",
+    columns,
+    review.lines.size,
+    selected,
+    height: :at_most(most_rows),
+    cell: (row, column) => {
+      content = cell(review, review.lines[row], shown[column].0)
+      ui.label(content.text, style: content.style, align: columns[column].align)
+    },
+  )
+}
+
+// Each column comes with the width that it needs.
+fn columns_that_fit(review: Review, width: Size) -> List<(Column, Size)> {
+  var shown = Column.all.map(column => (column, width_of(review, column)))
+  for dropped in optional_columns {
+    // Each column is followed by a gap, or by the scrollbar.
+    if shown.sum(((_, needed)) => needed + 1) <= width { break }
+    shown.retain(((column, _)) => column != dropped)
+  }
+
+  shown
+}
+
+fn width_of(review: Review, column: Column) -> Size {
+  if column is :campaign { return narrowest_name }
+
+  widths = review.lines.map(line => tui.display_width(cell(review, line, column).text))
+  max(widths.max() else 0, column.title.size)
+}
+
+fn cell(review: Review, line: Line, column: Column) -> Run {
+  match column {
+    :campaign => Run { text: line.campaign.name }
+    :pace => wording.pace(review, line)
+    :reported => Run { text: money.show(line.reported) }
+    :age => match line.spending.standing {
+      some(known) => Run { text: wording.age(review.now - known.as_of) }
+      none => Run { text: "-" }
+    }
+    :estimated => Run { text: "~{money.show(line.estimated)}" }
+    :goal if line.lock is none => Run { text: money.show(line.goal) }
+    :goal => Run { text: "lock {money.show(line.goal)}", style: locked }
+    :proposed => Run { text: money.show(line.limits.sum()) }
+    :today => if review.now >= review.client.start() and line.limits.first() is some(limit) {
+      Run { text: money.show(limit) }
+    } else {
+      Run { text: "-" }
+    }
+  }
+}
