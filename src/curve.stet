@@ -2,7 +2,6 @@
 import extra/term_ui as ui
 import extra/tui { Frame, Run, Style }
 import ./money { Money }
-import ./pace
 import ./plot { Plot, dots_across }
 import ./review { Line, Review }
 import ./wording { muted }
@@ -47,27 +46,51 @@ fn window(review: Review, zoom: Zoom) -> (Moment, Moment) {
   (from, min(from + reach + reach / 4, end))
 }
 
-// It's none outside the time that the series covers.
-fn value_at(review: Review, line: Line, series: Series, at: Moment) -> Money? {
+// The series at each of these moments, which are in order. It's none outside the time that it
+// covers.
+fn values_at(review: Review, line: Line, series: Series, moments: [Moment]) -> List<Money?> {
   client = review.client
   known_until = line.spending.standing?.as_of else client.start()
   match series {
-    :normal => part_by(review, line, line.goal, client.start(), at)
-    :proposed if at > review.now and not line.limits.is_empty() => {
-      line.used() + part_by(review, line, line.limits.sum(), max(review.now, client.start()), at)
+    :normal => along_rhythm(review, line, line.goal, client.start(), moments)
+    :proposed => {
+      from = max(review.now, client.start())
+      along_rhythm(review, line, line.limits.sum(), from, moments)
+        .map(spent => spent.map(amount => line.used() + amount))
     }
-    :reported if at <= known_until => line.spending.total_at(client, line.campaign, at)
-    :estimated if known_until < at <= review.now =>
-      line.spending.total_at(client, line.campaign, at)
-    else => none
+    :reported => moments.map(at => total_if(at <= known_until, review, line, at))
+    :estimated => moments.map(at => total_if(known_until < at <= review.now, review, line, at))
   }
 }
 
-// How much of `amount` has gone by `at`, if the rhythm spends it from `from` to the period's end.
-fn part_by(review: Review, line: Line, amount: Money, from: Moment, at: Moment) -> Money {
-  client = review.client
-  elapsed = client.spans(line.campaign, from, at)
-  pace.due(amount, line.spending.rhythm, elapsed, client.spans(line.campaign, from, client.end()))
+fn total_if(is_covered: Bool, review: Review, line: Line, at: Moment) -> Money? {
+  if is_covered { line.spending.total_at(review.client, line.campaign, at) } else { none }
+}
+
+// How much of `amount` has gone by each moment, if the rhythm spends it from `from` to the period's
+// end. It's none before `from`.
+fn along_rhythm(
+  review: Review,
+  line: Line,
+  amount: Money,
+  from: Moment,
+  moments: [Moment],
+) -> List<Money?> {
+  (client, rhythm) = (review.client, line.spending.rhythm)
+  whole = rhythm.weigh(client.spans(line.campaign, from, client.end()))
+  var amounts = List<Money?>(), weight = 0, reached = from
+  for at in moments {
+    if at < from {
+      amounts.push(none)
+      continue
+    }
+
+    weight += rhythm.weigh(client.spans(line.campaign, reached, at))
+    reached = at
+    amounts.push(if whole == 0 { Money(0) } else { amount.mul_div(weight, whole, :down) })
+  }
+
+  amounts
 }
 
 fn draw(edit frame: Frame, review: Review, line: Line, zoom: Zoom) {
@@ -82,7 +105,7 @@ fn draw(edit frame: Frame, review: Review, line: Line, zoom: Zoom) {
     last_dot + 1,
     x => from + Duration.from_seconds((to - from).seconds() * x / last_dot),
   )
-  lines = Series.all.map(series => moments.map(at => value_at(review, line, series, at)))
+  lines = Series.all.map(series => values_at(review, line, series, moments))
 
   amounts = lines.flat_map(values => values.filter_map(value => value))
   low = amounts.min() else panic("the normal curve covers the whole period")

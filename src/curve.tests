@@ -11,13 +11,15 @@ fn office_review() -> Review {
 
 fn values(at: Str) -> List<Money?> {
   review = office_review()
-  Series.all.map(series => value_at(review, review.lines[0], series, utc(at)))
+  Series.all.map(
+    series => values_at(review, review.lines[0], series, [utc("2027-01-04 12:00"), utc(at)])[1]
+  )
 }
 
 test "each series covers its own part of the period" {
   expect values("2027-01-05 00:00") == [140, none, 100, none]
   expect values("2027-01-10 00:00") == [700, none, none, 500]
-  expect values("2027-01-11 13:00") == [770, none, none, 550]
+  expect values("2027-01-11 13:00") == [770, 550, none, 550]
   expect values("2027-01-18 00:00") == [1400, 1400, none, none]
 }
 

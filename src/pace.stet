@@ -11,7 +11,7 @@ pub type Verdict = behind | on_pace | ahead
 pub data Pace { due: Money, verdict: Verdict }
 
 // The part of `goal` that's normally spent in the `elapsed` part of a whole `period`.
-pub fn due(goal: Amount, rhythm: Rhythm, elapsed: [Span], period: [Span]) -> Money {
+fn due(goal: Amount, rhythm: Rhythm, elapsed: [Span], period: [Span]) -> Money {
   require rhythm.weigh(elapsed) <= rhythm.weigh(period)
 
   claim result.units == cents_due(goal, rhythm, elapsed, period)
