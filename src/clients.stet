@@ -20,14 +20,12 @@ pub data Client {
   campaigns: List<Campaign> = [],
 }
 
-// `share` is its part of the budget, in proportion to the other campaigns' shares.
-pub data Campaign {
-  name: Text,
-  share: Amount,
-  schedule: Schedule,
-  first_day: Date? = none,
-  last_day: Date? = none,
-}
+// `share` is its part of the budget, in proportion to the other campaigns' shares. `schedule` has
+// every hour of the week that any of its flights has.
+pub data Campaign { name: Text, share: Amount, schedule: Schedule, flights: List<Flight> }
+
+// A stretch of time in which a campaign has one schedule. An end that's none is open.
+pub data Flight { schedule: Schedule, start: Moment?, end: Moment? }
 
 // Something in a file that can't be used.
 pub data Problem { file: Text, message: Text }
@@ -48,16 +46,29 @@ pub fn Client.end_of(self, day: Date) -> Moment {
 
 pub fn Client.day_of(self, moment: Moment) -> Date { @clocks.to_local(moment).date }
 
-// The time from `start` to `end` that's within the campaign's own dates.
+// The time from `start` to `end` in which the campaign is scheduled to run.
 pub fn Client.spans(self, campaign: Campaign, start: Moment, end: Moment) -> List<Span> {
-  from = if campaign.first_day is some(day) { max(start, @clocks.start_of_day(day)) } else { start }
-  to = if campaign.last_day is some(day) { min(end, @end_of(day)) } else { end }
-  week.spans_between(@clocks, from, to)
+  var spans = List<Span>()
+  for flight in campaign.flights {
+    from = max(start, flight.start else start)
+    var within = week.spans_between(@clocks, from, min(end, flight.end else end))
+    within.retain(span => flight.schedule.has(span.hour))
+    spans.append(within)
+  }
+
+  spans
 }
 
-// Whether the campaign is scheduled for any of this time.
 pub fn Client.runs_between(self, campaign: Campaign, start: Moment, end: Moment) -> Bool {
-  @spans(campaign, start, end).any(span => campaign.schedule.has(span.hour))
+  not @spans(campaign, start, end).is_empty()
+}
+
+fn Flight.overlaps(self, other: Flight) -> Bool {
+  not @ends_before(other) and not other.ends_before(self)
+}
+
+fn Flight.ends_before(self, other: Flight) -> Bool {
+  @end is some(end) and other.start is some(start) and end <= start
 }
 
 type Name = Text where not it.is_blank(), "can't be blank"
@@ -138,14 +149,35 @@ fn add_client(edit clients: Map<Text, Client>, row: ClientRow) {
   }
 }
 
+// A campaign that's listed again gets another flight. That's how its schedule changes without
+// rewriting the past, and how it takes a break.
 fn add_campaign(edit clients: Map<Text, Client>, row: CampaignRow) {
   edit client = clients.get(row.client)
     else fail BadRow { message: "{row.client} isn't in {clients_file}" }
-  if client.campaigns.any(campaign => campaign.name == row.campaign) {
-    fail BadRow { message: "{row.campaign} is listed twice" }
+  if row.share == 0 { fail BadRow { message: "share has to be above 0" } }
+
+  flight = flight_of(client, row)
+  edit campaign = client.campaigns.first_where(each => each.name == row.campaign)
+    else return client.campaigns.push(Campaign {
+      name: row.campaign,
+      share: row.share,
+      schedule: flight.schedule,
+      flights: [flight],
+    })
+
+  if campaign.flights.any(other => other.overlaps(flight)) {
+    fail BadRow { message: "{row.campaign} is listed twice for the same days" }
   }
 
-  if row.share == 0 { fail BadRow { message: "share has to be above 0" } }
+  if campaign.share != row.share {
+    fail BadRow { message: "{row.campaign} needs the same share on each of its lines" }
+  }
+
+  campaign.schedule.add(flight.schedule)
+  campaign.flights.push(flight)
+}
+
+fn flight_of(client: Client, row: CampaignRow) -> Flight {
   if row.first_day is some(first) and row.last_day is some(last) and last < first {
     fail BadRow { message: "last_day is before first_day" }
   }
@@ -153,11 +185,9 @@ fn add_campaign(edit clients: Map<Text, Client>, row: CampaignRow) {
   schedule = Schedule.parse(row.schedule)
     else fail BadRow { message: "schedule should be blank, or like mon-fri 9-17; sat 10-14" }
 
-  client.campaigns.push(Campaign {
-    name: row.campaign,
-    share: row.share,
+  Flight {
     schedule,
-    first_day: row.first_day,
-    last_day: row.last_day,
-  })
+    start: row.first_day.map(day => client.clocks.start_of_day(day)),
+    end: row.last_day.map(day => client.end_of(day)),
+  }
 }

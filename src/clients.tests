@@ -33,7 +33,10 @@ test "a mistake in clients.csv is named with its line" {
 
 test "a mistake in campaigns.csv is named with its line" {
   expect refusal(acme, "Acne,A,1,,,\n") == "campaigns.csv: line 2: Acne isn't in clients.csv"
-  expect refusal(acme, "Acme,A,1,,,\nAcme,A,2,,,\n").ends_with("line 3: A is listed twice")
+  expect refusal(acme, "Acme,A,1,,,\nAcme,A,2,,,\n")
+    .ends_with("line 3: A is listed twice for the same days")
+  expect refusal(acme, "Acme,A,1,,,2027-01-05\nAcme,A,1,,2027-01-05,\n").ends_with("the same days")
+  expect refusal(acme, "Acme,A,1,,,2027-01-05\nAcme,A,2,,2027-01-06,\n").contains("the same share")
   expect refusal(acme, "Acme,A,0,,,\n").ends_with("share has to be above 0")
   expect refusal(acme, "Acme,A,1,often,,\n").contains("line 2: schedule should be")
   expect refusal(acme, "Acme,A,1,,2027-01-06,2027-01-05\n").ends_with("is before first_day")

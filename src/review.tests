@@ -45,6 +45,14 @@ test "a campaign isn't behind before its first day, and is given nothing for tho
   expect review.lines[1].limits == [0, 0, 350, 350] and review.lines[2].goal == 0
 }
 
+test "a campaign isn't behind for a weekend before it began to run on them, or for a break" {
+  client = acme(["Office,1,mon-fri,,2027-01-10", "Office,1,,2027-01-13,"])
+  as_of = each("2027-01-09 00:00", "2027-01-11 00:00", "2027-01-13 00:00")
+  review = review_of(client, ["Office,{as_of},700"], utc(as_of))
+  expect review.lines[0].pace == Pace { due: 700, verdict: :on_pace }
+  expect review.lines[0].limits.filter(limit => limit > 0) == [140, 140, 140, 140, 140]
+}
+
 test "reports that keep coming while a campaign is off don't change its pace" (totals: [u8; 5]) {
   var rows = List<Text>(), total = 0
   for day, spent in totals {

@@ -33,6 +33,12 @@ pub fn Schedule.parse(text: Str) -> Schedule? {
 
 pub fn Schedule.has(self, hour: Hour) -> Bool { @is_on[hour] }
 
+pub fn Schedule.add(edit self, other: Schedule) {
+  for hour in 0..hours_in_week {
+    if other.has(hour) { @is_on[hour] = true }
+  }
+}
+
 // Returns the first day, where 0 is Monday, and the number of days.
 fn parse_days(text: Str) -> (Int, Int)? {
   (from, to) = text.cut('-')

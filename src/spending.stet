@@ -109,7 +109,7 @@ fn intervals(
     // A total that falls is a credit, or the start of an earlier period, and hides what was spent.
     if previous is some(earlier) and earlier.total <= report.total {
       spans = client.spans(campaign, earlier.as_of, report.as_of)
-      if spans.any(span => campaign.schedule.has(span.hour)) {
+      if not spans.is_empty() {
         cents = (report.total - earlier.total).units
         found.push(Interval { end: report.as_of, observation: Observation { cents, spans } })
       }
