@@ -21,6 +21,13 @@ pub fn Ask.is_open(self) -> Bool { @lock is none and @can_run() }
 
 // What its lock still needs.
 pub fn Ask.held(self) -> Money {
+  claim result >= 0
+  claim if @lock is some(total) and total >= @used and @day_weights.any(weight => weight > 0) {
+    @used + result == total
+  } else {
+    result == 0
+  }
+
   if @lock is some(total) and @can_run() { max(total - @used, 0) } else { 0 }
 }
 
