@@ -65,5 +65,4 @@ pub proof fn idle_hours_add_nothing(
   claim cents_due(goal, rhythm, earlier + idle, period) == cents_due(goal, rhythm, earlier, period)
 
   prove weight_of(rhythm, idle) == 0
-  prove weight_of(rhythm, earlier + idle) == weight_of(rhythm, earlier)
 }

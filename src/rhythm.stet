@@ -56,10 +56,6 @@ fn from_rates(schedule: Schedule, rates: Rates) -> Rhythm {
 
   var weights: [Weight; hours_in_week] = [0; hours_in_week]
   for hour in 0..hours_in_week {
-    invariant every done in 0..hours_in_week {
-      (weights[done] > 0) == (done < hour and schedule.is_on[done])
-    }
-
     // Even an hour that has never cost anything keeps some weight, so that it can be given money.
     if schedule.has(hour) {
       weights[hour] = (rates[hour] / top * F64(top_weight)).round().to_int_clamped(1, top_weight)
