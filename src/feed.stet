@@ -40,6 +40,11 @@ pub fn Feed.parse(contents: [u8], clients: Map<Text, Client>) -> Feed {
     rest = rest[end + 1..]
   }
 
+  // The file may be about to be written again, so it doesn't mean that nothing was spent.
+  if contents.trim().is_empty() {
+    feed.add_problem(1, "it's empty, and should name the columns")
+  }
+
   feed
 }
 
@@ -80,11 +85,13 @@ fn Feed.add_line(
     return
   }
 
+  as_of = parse_as_of(row.as_of, client.clocks)
   if not client.campaigns.any(campaign => campaign.name == row.campaign) {
+    // A campaign that was retired before this budget began can't have spent any of it.
+    if as_of <= client.start() { return }
     fail BadLine { message: "{row.campaign} isn't one of {row.client}'s campaigns" }
   }
 
-  as_of = parse_as_of(row.as_of, client.clocks)
   edit ledgers = @ledgers.get_or_insert(row.client, Map())
   ledgers.get_or_insert(row.campaign, Ledger.new()).record(as_of, row.spent, line_number)
 }

@@ -53,6 +53,14 @@ test "a file with no header doesn't pass for an empty one" {
   expect not feed_of("Acme,Search,2027-01-04 09:00,100\n").problems.is_empty()
 }
 
+test "a file needs its header even if there are no reports" {
+  expect feed_of("").problems.size == 1 and feed_of("\u{feff}{header}").problems.is_empty()
+}
+
+test "a retired campaign's old reports are no problem" {
+  expect feed_of("{header}Acme,Radio,2027-01-04 00:00,100\n").problems.is_empty()
+}
+
 test "a damaged byte costs at most its own two lines" (position: u8, byte: u8) {
   var lines = copy "Acme,Search,2027-01-04 09:00,10\nAcme,Search,2027-01-04 10:00,20\n".bytes
   lines[position % lines.size] = byte
