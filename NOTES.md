@@ -7,6 +7,7 @@ SPEC.md is silent on these. Each has the answer that the program uses today.
 - **What is "remaining" while reports are late?** The budget, less what's reported, less the estimate of what's been spent since. That's the safer of the two readings.
 - **Does today get a limit?** Yes, for the rest of today. An ad platform that counts from midnight needs today's spending added to it.
 - **When does a cumulative total start?** At the start of the client's first day. A feed of lifetime totals would make the budget look more spent than it is.
+- **What if an older report is revised to more than the newest one says?** The higher figure counts until the newest is sent again or a newer one comes. That's the safer reading.
 
 ## What must always hold
 1. The limits proposed for a client never add up to more than what's left of its budget, to the cent, whatever is locked.
@@ -15,3 +16,20 @@ SPEC.md is silent on these. Each has the answer that the program uses today.
 4. A revised report replaces the earlier figure. It's never added to it, and a late report never hides a newer one.
 5. A campaign is never called behind for hours in which it wasn't scheduled to run, and it's given no money for a day on which it doesn't run.
 6. Saving one client's limits or one lock never loses another's, even if two managers save at once.
+
+## Other rules
+- A campaign is behind or ahead if it's more than 5% from what was due at its newest report. So a late report doesn't change its pace, and one with no report has none.
+- Its goal is its lock, or else its share of the budget less the locks. A campaign that's never scheduled in the period has no share.
+- The rhythm comes from the last eight weeks of reports. With none, all scheduled hours are alike.
+- The estimate follows the rhythm at the level of the last week of reports, and is rounded up. Until there's a day of reports, the campaign's share of the budget fills in. Locks don't change it.
+- A total may fall, as after a credit. The newest figure counts, and that interval teaches nothing.
+- A report that's dated in the future, but within the period, counts as spent and is pointed out. One as of the period's very start belongs to the period before, and one after its end is ignored.
+- If the locks need more than is left, they're all cut in the same proportion, and the other campaigns get nothing. A campaign that can't run again leaves its money to the others, even if it's locked.
+- A lock lasts until it's removed or the client's first day changes. It's saved at once, and other managers' screens follow it.
+- Saving works the limits out again from the files as they are then, and replaces all of that client's rows. If two managers save one client, the later wins.
+- Saved limits don't change by themselves. The screen warns once later reports show that they'd pass the budget.
+- A line of reports.csv that can't be read is named, and the others are used, but no limits can be saved until it's mended. That includes an empty file, a last line with no line break, a date with no time, a time that the clocks skip or repeat unless it has an offset, and this period's spending by a campaign that isn't listed.
+- Reports for a client that isn't listed are ignored, and pointed out.
+- A mistake in any other file stops the program from starting. If it's already running, it keeps its last figures, says that they're out of date and saves nothing. A damaged file is never written over.
+- Schedules are in whole hours. Hours such as 22-2 run into the next day.
+- Amounts have two decimal places and no currency, and are at most 1,000,000,000,000, so that sums can't overflow.
