@@ -22,19 +22,44 @@ pub fn Locks.text(self) -> Text { json.pretty(json.encode(self)) + "\n" }
 
 // The total for each of the client's campaigns that's locked, by its name.
 pub fn Locks.of(self, client: Client) -> Map<Text, Amount> {
+  // It has each campaign that's locked for this budget, at a total of its own, and no other.
+  claim every lock in @locks {
+    if lock.client == client.name and lock.first_day == client.first_day {
+      result.has(lock.campaign)
+    }
+  }
+
+  claim every campaign, total in result {
+    @locks.has(Lock { client: client.name, campaign, first_day: client.first_day, total })
+  }
+
   current = @locks.filter(lock => lock.client == client.name and lock.first_day == client.first_day)
   Map.of(current, lock => (lock.campaign, lock.total))
 }
 
 // Locks the campaign at `total`, or unlocks it if that's none.
 pub fn Locks.set(edit self, client: Client, campaign: Str, total: Amount?) {
-  // No other campaign's lock is lost.
-  claim every lock in old @locks {
-    (lock.client == client.name and lock.campaign == campaign) or @locks.has(lock)
+  // The campaign is left with just the lock that was asked for, or with none.
+  claim @locks.filter(lock => is_for(lock, client, campaign)) == match total {
+    some(amount) => [
+      Lock { client: client.name, campaign, first_day: client.first_day, total: amount },
+    ]
+    none => []
   }
+
+  // So that's what a review is given.
+  claim @of(client).get(campaign) == total
+
+  // No other campaign's lock is lost, changed or added.
+  claim @locks.filter(lock => not is_for(lock, client, campaign))
+    == (old @locks).filter(lock => not is_for(lock, client, campaign))
 
   @locks.retain(lock => lock.client != client.name or lock.campaign != campaign)
   if total is some(amount) {
     @locks.push(Lock { client: client.name, campaign, first_day: client.first_day, total: amount })
   }
+}
+
+spec fn is_for(lock: Lock, client: Client, campaign: Str) -> Bool {
+  lock.client == client.name and lock.campaign == campaign
 }
