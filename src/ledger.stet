@@ -16,6 +16,10 @@ pub fn Ledger.record(edit self, as_of: Moment, total: Amount, arrival: Size) {
     other == as_of or @reports.get(other) == (old @reports).get(other)
   }
 
+  // It's marked as revised exactly if some earlier figure for that time was different.
+  claim (@reports[as_of].replaced is not none)
+    == ((old @reports).get(as_of) is some(was) and (was.total != total or was.replaced is not none))
+
   replaced: Amount? = match @reports.get(as_of) {
     some(earlier) if earlier.total != total => earlier.total
     some(repeated) => repeated.replaced
@@ -26,7 +30,16 @@ pub fn Ledger.record(edit self, as_of: Moment, total: Amount, arrival: Size) {
 }
 
 // The reports, from the oldest to the newest.
-pub fn Ledger.history(self) -> List<Report> { @reports.values().sorted_by(report => report.as_of) }
+pub fn Ledger.history(self) -> List<Report> {
+  // It has the current figure for each time, once, and no figure that was replaced.
+  claim every _, report in @reports { result.has(report) }
+  claim every report in result { @reports.get(report.as_of) == report }
+  claim every later in 0..result.size {
+    every earlier in 0..later { result[earlier].as_of < result[later].as_of }
+  }
+
+  @reports.values().sorted_by(report => report.as_of)
+}
 
 // What a campaign is known to have spent in a period, as of its newest report.
 pub data Standing { as_of: Moment, total: Amount }
@@ -53,10 +66,38 @@ pub fn standing(reports: [Report], start: Moment, end: Moment) -> Standing? {
     )
   }
 
+  // Which of those it is depends on when they arrived.
+  claim is_standing(result, reports, start, end)
+
   within = reports.filter(report => start < report.as_of <= end)
   newest = try within.max_by(report => report.as_of)
   revisions =
     within.filter(report => report.replaced is not none and report.arrival > newest.arrival)
   highest = revisions.max_by(report => report.total) else newest
   Standing { as_of: newest.as_of, total: max(newest.total, highest.total) }
+}
+
+// A standing is as of the period's newest report, and has the highest figure that still counts.
+pub spec fn is_standing(found: Standing?, reports: [Report], start: Moment, end: Moment) -> Bool {
+  known = found else return every report in reports { not (start < report.as_of <= end) }
+  any newest in reports {
+    is_newest(newest, reports, start, end)
+      and known.as_of == newest.as_of
+      and reports.all(
+        report => not still_counts(report, newest, start) or report.total <= known.total
+      )
+      and reports.any(report => still_counts(report, newest, start) and report.total == known.total)
+  }
+}
+
+pub spec fn is_newest(report: Report, reports: [Report], start: Moment, end: Moment) -> Bool {
+  start < report.as_of <= end and every other in reports { not (report.as_of < other.as_of <= end) }
+}
+
+// An older report counts exactly if it has been revised, and last arrived after the newest one did.
+spec fn still_counts(report: Report, newest: Report, start: Moment) -> Bool {
+  report == newest
+    or (start < report.as_of <= newest.as_of
+      and report.replaced is not none
+      and report.arrival > newest.arrival)
 }

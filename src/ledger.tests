@@ -40,3 +40,18 @@ test "a repeated report isn't a revision, and doesn't hide one" {
   for arrival in 2..4 { ledger.record(at_hour(9), 120, arrival) }
   expect ledger.history().map(report => report.replaced) == [some(100)]
 }
+
+test "a higher revision stops counting at a newer report, or at the newest one unchanged" {
+  expect standing_after([(9, 100), (11, 150), (9, 200), (12, 160)])?.total == 160
+  expect standing_after([(9, 100), (11, 150), (9, 200), (11, 150)])?.total == 150
+}
+
+test "a higher revision counts again if it's sent again" {
+  expect standing_after([(9, 100), (9, 200), (11, 150)])?.total == 150
+  expect standing_after([(9, 100), (9, 200), (11, 150), (9, 200)])?.total == 200
+}
+
+test "the highest of several revisions counts, unless it's from another period" {
+  expect standing_after([(8, 1), (9, 2), (11, 150), (8, 300), (9, 200)])?.total == 300
+  expect standing_after([(0, 1), (25, 2), (11, 150), (0, 300), (25, 200)])?.total == 150
+}
