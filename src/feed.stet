@@ -50,9 +50,24 @@ pub fn Feed.parse(contents: [u8], clients: Map<Text, Client>) -> Feed {
 
 // A campaign's reports, from the oldest to the newest.
 pub fn Feed.history(self, client: Str, campaign: Str) -> List<Report> {
+  claim @is_history(result, client, campaign)
+
   ledgers = @ledgers.get(client) else return []
   ledger = ledgers.get(campaign) else return []
   ledger.history()
+}
+
+// The reports are all of this campaign's current figures, and none of another's.
+pub spec fn Feed.is_history(self, reports: [Report], client: Str, campaign: Str) -> Bool {
+  reports.all(report => @report_for(client, campaign, report.as_of) == report)
+    and every as_of: Moment {
+      if @report_for(client, campaign, as_of) is some(report) { reports.has(report) }
+    }
+}
+
+pub spec fn Feed.report_for(self, client: Str, campaign: Str, as_of: Moment) -> Report? {
+  ledgers = try @ledgers.get(client)
+  (try ledgers.get(campaign)).reports.get(as_of)
 }
 
 fn Feed.add_problem(edit self, line_number: Int, message: Str) {
@@ -78,6 +93,30 @@ fn Feed.add_line(
 
   row = reader.decode<Row>(csv.RecordOptions { trim_cells: true }) catch e {
     fail BadLine { message: "{e.column}: {e.message}" }
+  }
+
+  @add_row(row, line_number, clients)
+}
+
+fn Feed.add_row(edit self, row: Row, line_number: Size, clients: Map<Text, Client>) {
+  // A listed campaign's row becomes its figure for that time, if the time can be read.
+  claim if clients.get(row.client) is some(listed)
+      and listed.campaigns.any(campaign => campaign.name == row.campaign)
+      and parse_as_of(row.as_of, listed.clocks) returns moment {
+    succeeds
+      and @report_for(row.client, row.campaign, moment) is some(report)
+      and report.total == row.spent
+      and report.arrival == line_number
+  }
+
+  // No other campaign's figures change.
+  claim every name: Text {
+    every campaign: Text {
+      every moment: Moment {
+        (name == row.client and campaign == row.campaign)
+          or @report_for(name, campaign, moment) == (old self).report_for(name, campaign, moment)
+      }
+    }
   }
 
   client = clients.get(row.client) else {

@@ -36,9 +36,14 @@ pub type Review {
   claim @lines.sum(line => line.limits.sum())
     <= max(@client.budget - @lines.sum(line => line.reported + line.estimated), 0)
   claim every line in @lines { line.estimated >= 0 and line.limits.all(limit => limit >= 0) }
+  // What's reported is what the campaign's reports say.
+  claim every line in @lines { line.is_true_to_reports(@client, @now) }
 
 // `locks` has the total for each campaign that's locked, by its name.
 pub fn Review.of(client: Client, reports: Feed, locks: Map<Text, Amount>, now: Moment) -> Review {
+  claim identical(result.client, client) and result.now == now
+  claim has_each_campaign(result.lines, client, reports, locks)
+
   days_left = days_from(client, now)
   assessed = assess(client, reports, locks, now)
   asks = assessed.map(line => line.ask(client, days_left, now))
@@ -79,7 +84,8 @@ fn days_from(client: Client, now: Moment) -> List<Date> {
 
 // Everything about each campaign but its limits.
 fn assess(client: Client, reports: Feed, locks: Map<Text, Amount>, now: Moment) -> List<Line> {
-  claim every line in result { line.estimated >= 0 }
+  claim has_each_campaign(result, client, reports, locks)
+  claim every line in result { line.estimated >= 0 and line.is_true_to_reports(client, now) }
 
   // The estimates don't depend on the locks, or a lock could free money that's already spent.
   planned = goals(client, Map())
@@ -130,4 +136,57 @@ fn Line.ask(self, client: Client, days_left: [Date], now: Moment) -> Ask {
   })
 
   Ask { used: @used(), lock: @lock, share: @campaign.share.units, day_weights }
+}
+
+// There's a line for each of the client's campaigns, with that campaign's own reports and lock.
+spec fn has_each_campaign(
+  lines: [Line],
+  client: Client,
+  reports: Feed,
+  locks: Map<Text, Amount>,
+) -> Bool {
+  lines.size == client.campaigns.size and every i, campaign in client.campaigns {
+    lines[i].campaign == campaign
+      and reports.is_history(lines[i].spending.reports, client.name, campaign.name)
+      and lines[i].lock == locks.get(campaign.name)
+  }
+}
+
+spec fn Line.is_true_to_reports(self, client: Client, now: Moment) -> Bool {
+  @spending.is_true_to_reports(client, now)
+    and @reported == max(@spending.standing?.total else 0, @spending.postdated else 0)
+}
+
+// **Money that's reported is never offered again,** whatever the rules for revisions and estimates
+// are. `gone` has what the feed last says that each campaign has spent, or 0.
+pub proof fn reported_money_is_never_offered(
+  review: Review,
+  reports: Feed,
+  locks: Map<Text, Amount>,
+  gone: [Money],
+) {
+  require has_each_campaign(review.lines, review.client, reports, locks)  // as `Review.of` claims
+  require gone.size == review.client.campaigns.size
+  require every i, campaign in review.client.campaigns {
+    gone[i] == 0 or is_newest_figure(gone[i], reports, review.client, campaign)
+  }
+
+  claim review.lines.sum(line => line.limits.sum()) <= max(review.client.budget - gone.sum(), 0)
+
+  prove every i, line in review.lines { gone[i] <= line.reported }
+  prove gone.sum() <= review.lines.sum(line => line.reported + line.estimated)
+}
+
+// The report may be for any time in the period, even one that hasn't come yet.
+spec fn is_newest_figure(total: Money, reports: Feed, client: Client, campaign: Campaign) -> Bool {
+  any as_of: Moment {
+    client.start() < as_of <= client.end()
+      and reports.report_for(client.name, campaign.name, as_of) is some(report)
+      and report.total == total
+      and every later: Moment {
+        if as_of < later <= client.end() {
+          reports.report_for(client.name, campaign.name, later) is none
+        }
+      }
+  }
 }

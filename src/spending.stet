@@ -32,6 +32,9 @@ pub fn Spending.of(
   planned: Money,
   now: Moment,
 ) -> Spending {
+  claim result.reports == old reports
+  claim result.is_true_to_reports(client, now)
+
   start = client.start()
   end = client.end()
   known_until = min(now, end)
@@ -48,6 +51,18 @@ pub fn Spending.of(
     rhythm: learned,
     reports,
   }
+}
+
+// The period's reports up to `now` give the standing, and the later ones give the postdated total.
+pub spec fn Spending.is_true_to_reports(self, client: Client, now: Moment) -> Bool {
+  future =
+    @reports.filter(report => report.as_of > now and client.start() < report.as_of <= client.end())
+  ledger.is_standing(@standing, @reports, client.start(), min(now, client.end()))
+    and match @postdated {
+      some(highest) => future.any(report => report.total == highest)
+        and future.all(report => report.total <= highest)
+      none => future.is_empty()
+    }
 }
 
 // A postdated report counts, since that money may really be gone.
