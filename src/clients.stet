@@ -5,7 +5,9 @@ import tzdata
 import zone { Zone }
 import ./money { Amount }
 import ./schedule { Schedule }
-import ./week { Span }
+import ./week { Hour, Span, hour_at, hours_in_week, seconds_between, seconds_in }
+
+part proofs/clients
 
 pub const clients_file: Str = "clients.csv"
 pub const campaigns_file: Str = "campaigns.csv"
@@ -20,9 +22,19 @@ pub data Client {
   campaigns: List<Campaign> = [],
 }
 
-// `share` is its part of the budget, in proportion to the other campaigns' shares. `schedule` has
-// every hour of the week that any of its flights has.
-pub data Campaign { name: Text, share: Amount, schedule: Schedule, flights: List<Flight> }
+pub type Campaign {
+  pub readonly name: Text,
+  // Its part of the budget, in proportion to the other campaigns' shares.
+  pub readonly share: Amount,
+  pub readonly schedule: Schedule,
+  pub readonly flights: List<Flight>,
+}
+  // `schedule` has every hour of the week that any of its flights has.
+  claim every hour in 0..hours_in_week {
+    @schedule.is_on[hour] == @flights.any(flight => flight.schedule.is_on[hour])
+  }
+  // No time is in two flights, or it would be counted twice.
+  claim every second: Int { @flights.count(flight => flight.covers(second)) <= 1 }
 
 // A stretch of time in which a campaign has one schedule. An end that's none is open.
 pub data Flight { schedule: Schedule, start: Moment?, end: Moment? }
@@ -39,6 +51,11 @@ pub fn Client.start(self) -> Moment { @clocks.start_of_day(@first_day) }
 pub fn Client.end(self) -> Moment { @end_of(@last_day) }
 
 pub fn Client.end_of(self, day: Date) -> Moment {
+  // It's the first moment at which the client's clocks show a later date.
+  claim if 0 < day.year < 9998 {
+    day < @day_of(result) and every earlier: Moment { earlier >= result or @day_of(earlier) <= day }
+  }
+
   // The calendar has no day after the last one in 9999.
   next = day.plus_days(1) else return @clocks.start_of_day(day) + 24h
   @clocks.start_of_day(next)
@@ -48,19 +65,86 @@ pub fn Client.day_of(self, moment: Moment) -> Date { @clocks.to_local(moment).da
 
 // The time from `start` to `end` in which the campaign is scheduled to run.
 pub fn Client.spans(self, campaign: Campaign, start: Moment, end: Moment) -> List<Span> {
+  claim result.all(span => span.seconds > 0 and campaign.schedule.is_on[span.hour])
+  claim every hour: Hour {
+    seconds_in(result, hour)
+      == @scheduled_seconds(campaign.flights, hour, start.seconds(), end.seconds())
+  }
+
+  claim result.is_empty() != @has_time(campaign, start, end)
+
   var spans = List<Span>()
-  for flight in campaign.flights {
+  for done, flight in campaign.flights {
+    invariant spans.all(span => span.seconds > 0 and campaign.schedule.is_on[span.hour])
+    invariant every hour: Hour {
+      seconds_in(spans, hour)
+        == @scheduled_seconds(campaign.flights[..done], hour, start.seconds(), end.seconds())
+    }
+
     from = max(start, flight.start else start)
     var within = week.spans_between(@clocks, from, min(end, flight.end else end))
     within.retain(span => flight.schedule.has(span.hour))
+    prove every hour: Hour {
+      seconds_in(within, hour)
+        == if flight.schedule.is_on[hour] {
+          seconds_between(from, min(end, flight.end else end))
+            .count(second => hour_at(@clocks, second) == hour)
+        } else {
+          0
+        }
+    }
+
+    prove every hour: Hour {
+      seconds_in(within, hour) == @scheduled_seconds([flight], hour, start.seconds(), end.seconds())
+    } by {
+      seconds_of_one_flight(self, flight, hour, start.seconds(), end.seconds())
+    }
+
+    prove every hour: Hour {
+      @scheduled_seconds(campaign.flights[..done + 1], hour, start.seconds(), end.seconds())
+        == @scheduled_seconds(campaign.flights[..done], hour, start.seconds(), end.seconds())
+          + seconds_in(within, hour)
+    } by {
+      flights_add_up(self, campaign, done, hour, start.seconds(), end.seconds())
+    }
+
     spans.append(within)
   }
 
+  proof spans_show_any_time(self, campaign, spans, start.seconds(), end.seconds())
   spans
 }
 
 pub fn Client.runs_between(self, campaign: Campaign, start: Moment, end: Moment) -> Bool {
+  claim result == @has_time(campaign, start, end)
+
   not @spans(campaign, start, end).is_empty()
+}
+
+// Whether this second is within the dates of one of the flights, and in that flight's own hours.
+pub spec fn Client.is_scheduled(self, flights: [Flight], second: Int) -> Bool {
+  flights.any(flight => flight.covers(second) and flight.schedule.is_on[hour_at(@clocks, second)])
+}
+
+pub spec fn Client.has_time(self, campaign: Campaign, start: Moment, end: Moment) -> Bool {
+  any second in start.seconds()..end.seconds() { @is_scheduled(campaign.flights, second) }
+}
+
+// How many of the scheduled seconds in `from..to` are in this hour of the week.
+pub spec fn Client.scheduled_seconds(
+  self,
+  flights: [Flight],
+  hour: Int,
+  from: Int,
+  to: Int,
+) -> Int {
+  range_list(from, to)
+    .count(second => hour_at(@clocks, second) == hour and @is_scheduled(flights, second))
+}
+
+spec fn Flight.covers(self, second: Int) -> Bool {
+  (if @start is some(start) { start.seconds() <= second } else { true })
+    and (if @end is some(end) { second < end.seconds() } else { true })
 }
 
 fn Flight.overlaps(self, other: Flight) -> Bool {
@@ -178,6 +262,12 @@ fn add_campaign(edit clients: Map<Text, Client>, row: CampaignRow) {
 }
 
 fn flight_of(client: Client, row: CampaignRow) -> Flight {
+  // Both of its dates are included whole.
+  claim if succeeds {
+    result.start == row.first_day.map(day => client.clocks.start_of_day(day))
+      and result.end == row.last_day.map(day => client.end_of(day))
+  }
+
   if row.first_day is some(first) and row.last_day is some(last) and last < first {
     fail BadRow { message: "last_day is before first_day" }
   }

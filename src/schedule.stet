@@ -34,6 +34,8 @@ pub fn Schedule.parse(text: Str) -> Schedule? {
 pub fn Schedule.has(self, hour: Hour) -> Bool { @is_on[hour] }
 
 pub fn Schedule.add(edit self, other: Schedule) {
+  claim every hour in 0..hours_in_week { @is_on[hour] == ((old @is_on)[hour] or other.is_on[hour]) }
+
   for hour in 0..hours_in_week {
     if other.has(hour) { @is_on[hour] = true }
   }
