@@ -38,6 +38,8 @@ pub type Review {
   claim every line in @lines { line.estimated >= 0 and line.limits.all(limit => limit >= 0) }
   // What's reported is what the campaign's reports say.
   claim every line in @lines { line.is_true_to_reports(@client, @now) }
+  // Each pace is judged by the time in which that campaign was scheduled to run.
+  claim every line in @lines { line.has_fair_pace(@client) }
 
 // `locks` has the total for each campaign that's locked, by its name.
 pub fn Review.of(client: Client, reports: Feed, locks: Map<Text, Amount>, now: Moment) -> Review {
@@ -86,6 +88,7 @@ fn days_from(client: Client, now: Moment) -> List<Date> {
 fn assess(client: Client, reports: Feed, locks: Map<Text, Amount>, now: Moment) -> List<Line> {
   claim has_each_campaign(result, client, reports, locks)
   claim every line in result { line.estimated >= 0 and line.is_true_to_reports(client, now) }
+  claim every line in result { line.has_fair_pace(client) }
 
   // The estimates don't depend on the locks, or a lock could free money that's already spent.
   planned = goals(client, Map())
@@ -100,7 +103,7 @@ fn assess(client: Client, reports: Feed, locks: Map<Text, Amount>, now: Moment) 
       estimated: spent.unreported(client, campaign, now),
       lock: locks.get(campaign.name),
       goal: aims[i],
-      pace: pace_of(client, campaign, spent, aims[i]),
+      pace: spent.standing.map(known => Pace.of(client, campaign, spent.rhythm, aims[i], known)),
       spending: spent,
     }
   })
@@ -120,13 +123,6 @@ fn goals(client: Client, locks: Map<Text, Amount>) -> List<Money> {
   }
 
   amounts
-}
-
-fn pace_of(client: Client, campaign: Campaign, spent: Spending, goal: Amount) -> Pace? {
-  known = try spent.standing
-  elapsed = client.spans(campaign, client.start(), known.as_of)
-  period = client.spans(campaign, client.start(), client.end())
-  pace.judge(known.total, goal, spent.rhythm, elapsed, period)
 }
 
 fn Line.ask(self, client: Client, days_left: [Date], now: Moment) -> Ask {
@@ -155,6 +151,11 @@ spec fn has_each_campaign(
 spec fn Line.is_true_to_reports(self, client: Client, now: Moment) -> Bool {
   @spending.is_true_to_reports(client, now)
     and @reported == max(@spending.standing?.total else 0, @spending.postdated else 0)
+}
+
+spec fn Line.has_fair_pace(self, client: Client) -> Bool {
+  known = @spending.standing else return @pace is none
+  @pace is some(judged) and judged.is_fair(client, @campaign, @spending.rhythm, @goal, known)
 }
 
 // **Money that's reported is never offered again,** whatever the rules for revisions and estimates
