@@ -40,6 +40,28 @@ pub type Review {
   claim every line in @lines { line.is_true_to_reports(@client, @now) }
   // Each pace is judged by the time in which that campaign was scheduled to run.
   claim every line in @lines { line.has_fair_pace(@client) }
+  // Each campaign has a limit for each of the period's days, from today on.
+  claim every day: Date {
+    @days_left.has(day)
+      == (@client.first_day <= day <= @client.last_day and @client.day_of(@now) <= day)
+  }
+  claim @days_left.all_distinct(day => day)
+  claim every line in @lines { line.limits.size == @days_left.size }
+  // **A day off gets nothing.**
+  claim every line in @lines {
+    every i, day in @days_left {
+      runs_on(@client, line.campaign, day, @now) or line.limits.get(i) == 0
+    }
+  }
+  // **Nothing is stranded** while an unlocked campaign can run.
+  claim if @lines.any(line => line.lock is none and line.can_run(@client, @days_left, @now)) {
+    @lines.sum(line => line.limits.sum()) == unspent(@client, @lines)
+  }
+  // **Locks hold** if there's enough for all of them.
+  claim every line in @lines { line.held == line.lock_needs(@client, @days_left, @now) }
+  claim if @lines.sum(line => line.held) <= unspent(@client, @lines) {
+    every line in @lines { line.lock is none or line.limits.sum() == line.held }
+  }
 
 // `locks` has the total for each campaign that's locked, by its name.
 pub fn Review.of(client: Client, reports: Feed, locks: Map<Text, Amount>, now: Moment) -> Review {
@@ -57,6 +79,10 @@ pub fn Review.of(client: Client, reports: Feed, locks: Map<Text, Amount>, now: M
     limits: proposed[i],
   })
 
+  prove every i, line in lines { asks[i].can_run() == line.can_run(client, days_left, now) }
+  prove lines.sum(line => line.held) == asks.sum(ask => ask.held())
+  prove lines.sum(line => line.limits.sum()) == proposed.sum(days => days.sum())
+  prove unspent(client, lines) == left
   Review { client, now, days_left, lines }
 }
 
@@ -89,6 +115,7 @@ fn assess(client: Client, reports: Feed, locks: Map<Text, Amount>, now: Moment) 
   claim has_each_campaign(result, client, reports, locks)
   claim every line in result { line.estimated >= 0 and line.is_true_to_reports(client, now) }
   claim every line in result { line.has_fair_pace(client) }
+  claim every line in result { line.spending.rhythm.schedule == line.campaign.schedule }
 
   // The estimates don't depend on the locks, or a lock could free money that's already spent.
   planned = goals(client, Map())
@@ -126,6 +153,16 @@ fn goals(client: Client, locks: Map<Text, Amount>) -> List<Money> {
 }
 
 fn Line.ask(self, client: Client, days_left: [Date], now: Moment) -> Ask {
+  proved require @spending.rhythm.schedule == @campaign.schedule
+
+  claim result.used == @reported + @estimated and result.lock == @lock
+  claim result.day_weights.size == days_left.size
+  claim every i, day in days_left {
+    (result.day_weights[i] > 0) == runs_on(client, @campaign, day, now)
+  }
+
+  claim result.can_run() == @can_run(client, days_left, now)
+
   day_weights: List<Size> = days_left.map(day => {
     from = max(client.clocks.start_of_day(day), now)
     Size(@spending.rhythm.weigh(client.spans(@campaign, from, client.end_of(day))))
@@ -156,6 +193,25 @@ spec fn Line.is_true_to_reports(self, client: Client, now: Moment) -> Bool {
 spec fn Line.has_fair_pace(self, client: Client) -> Bool {
   known = @spending.standing else return @pace is none
   @pace is some(judged) and judged.is_fair(client, @campaign, @spending.rhythm, @goal, known)
+}
+
+// Whether the campaign is scheduled for any of that day that's still to come.
+pub spec fn runs_on(client: Client, campaign: Campaign, day: Date, now: Moment) -> Bool {
+  client.has_time(campaign, max(client.clocks.start_of_day(day), now), client.end_of(day))
+}
+
+pub spec fn Line.can_run(self, client: Client, days_left: [Date], now: Moment) -> Bool {
+  days_left.any(day => runs_on(client, @campaign, day, now))
+}
+
+// What would bring it to its locked total, if it hasn't passed that and can still run.
+spec fn Line.lock_needs(self, client: Client, days_left: [Date], now: Moment) -> Money {
+  total = @lock else return 0
+  if @can_run(client, days_left, now) { max(total - @reported - @estimated, 0) } else { 0 }
+}
+
+pub spec fn unspent(client: Client, lines: [Line]) -> Money {
+  max(client.budget - lines.sum(line => line.reported + line.estimated), 0)
 }
 
 // **Money that's reported is never offered again,** whatever the rules for revisions and estimates

@@ -32,7 +32,7 @@ pub fn Spending.of(
   planned: Money,
   now: Moment,
 ) -> Spending {
-  claim result.reports == old reports
+  claim result.reports == old reports and result.rhythm.schedule == campaign.schedule
   claim result.is_true_to_reports(client, now)
 
   start = client.start()
