@@ -1,5 +1,5 @@
 // Shares what's left of a client's budget among its campaigns, and then among the days left.
-import ./money { Amount, Money, divide }
+import ./money { Amount, Money, divide, is_share }
 
 pub type Share = Int where it > 0
 
@@ -50,6 +50,13 @@ pub fn propose(left: Money, asks: [Ask]) -> List<List<Money>> {
     every i in 0..asks.size { asks[i].lock is none or result[i].sum() == asks[i].held() }
   }
 
+  // Otherwise they take all that's left, and are cut in the same proportion.
+  claim if asks.sum(ask => ask.held()) > left {
+    result.sum(days => days.sum()) == left and every i in 0..asks.size {
+      is_share(result[i].sum(), left, asks[i].held().units, asks.sum(ask => ask.held()).units)
+    }
+  }
+
   // **A day off gets nothing.**
   claim every i in 0..asks.size {
     every day in 0..result[i].size { asks[i].day_weights[day] > 0 or result[i][day] == 0 }
@@ -68,6 +75,12 @@ fn allot(left: Money, asks: [Ask]) -> List<Money> {
   claim if asks.any(ask => ask.is_open()) { result.sum() == left }
   claim if asks.sum(ask => ask.held()) <= left {
     every i in 0..asks.size { asks[i].lock is none or result[i] == asks[i].held() }
+  }
+
+  claim if asks.sum(ask => ask.held()) > left {
+    result.sum() == left and every i in 0..asks.size {
+      is_share(result[i], left, asks[i].held().units, asks.sum(ask => ask.held()).units)
+    }
   }
 
   held = asks.map(ask => ask.held())

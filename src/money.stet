@@ -32,8 +32,18 @@ pub fn divide(amount: Money, weights: [Int]) -> List<Money> {
   claim result.sum() == if weights.any(weight => weight > 0) { amount } else { 0 }
   claim every i in 0..weights.size { result[i] >= 0 and (weights[i] > 0 or result[i] == 0) }
 
+  // Each part is within a cent of its exact share.
+  claim if weights.sum() > 0 {
+    every i in 0..weights.size { is_share(result[i], amount, weights[i], weights.sum()) }
+  }
+
   if weights.all(weight => weight == 0) { return List.filled(weights.size, Money(0)) }
   amount.split_by_weights(weights) else panic("some weight is above zero")
+}
+
+// Whether `part` is less than a cent from `amount * weight / whole`.
+pub spec fn is_share(part: Money, amount: Money, weight: Int, whole: Int) -> Bool {
+  (part.units - 1) * whole < amount.units * weight < (part.units + 1) * whole
 }
 
 expect show(1234567.5) == "1,234,567.50" and show(-1000) == "-1,000.00"

@@ -3,7 +3,7 @@ import time { Date }
 import ./clients { Campaign, Client }
 import ./feed { Feed }
 import ./limits { Ask }
-import ./money { Amount, Money, divide }
+import ./money { Amount, Money, divide, is_share }
 import ./pace { Pace }
 import ./spending { Spending }
 
@@ -57,10 +57,20 @@ pub type Review {
   claim if @lines.any(line => line.lock is none and line.can_run(@client, @days_left, @now)) {
     @lines.sum(line => line.limits.sum()) == unspent(@client, @lines)
   }
-  // **Locks hold** if there's enough for all of them.
+  // **Locks hold** if there's enough for all of them. Otherwise they're cut in proportion, which
+  // leaves nothing for the other campaigns.
   claim every line in @lines { line.held == line.lock_needs(@client, @days_left, @now) }
   claim if @lines.sum(line => line.held) <= unspent(@client, @lines) {
     every line in @lines { line.lock is none or line.limits.sum() == line.held }
+  } else {
+    every line in @lines {
+      is_share(
+        line.limits.sum(),
+        unspent(@client, @lines),
+        line.held.units,
+        @lines.sum(each => each.held).units,
+      )
+    }
   }
 
 // `locks` has the total for each campaign that's locked, by its name.
