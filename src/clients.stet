@@ -13,14 +13,16 @@ pub const clients_file: Str = "clients.csv"
 pub const campaigns_file: Str = "campaigns.csv"
 
 // A client has `budget` to spend from the start of `first_day` to the end of `last_day`.
-pub data Client {
-  name: Text,
-  budget: Amount,
-  first_day: Date,
-  last_day: Date,
-  clocks: Zone,
-  campaigns: List<Campaign> = [],
+pub type Client {
+  pub name: Text,
+  pub budget: Amount,
+  pub first_day: Date,
+  pub last_day: Date,
+  pub clocks: Zone,
+  pub readonly campaigns: List<Campaign> = [],
 }
+  // Reports, locks and saved limits all know a campaign by its name.
+  claim @campaigns.all_distinct(campaign => campaign.name)
 
 pub type Campaign {
   pub readonly name: Text,

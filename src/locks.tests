@@ -14,6 +14,8 @@ test "a lock doesn't reach another client, or the next budget" {
   var saved = Locks {}
   client = acme([])
   saved.set(client, "Search", 10)
-  expect saved.of(Client { ..client, name: "Birch" }).is_empty()
-  expect saved.of(Client { ..client, first_day: client.last_day }).is_empty()
+  var other = copy client, renewed = copy client
+  other.name = "Birch"
+  renewed.first_day = client.last_day
+  expect saved.of(other).is_empty() and saved.of(renewed).is_empty()
 }

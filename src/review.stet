@@ -36,6 +36,7 @@ pub type Review {
   claim @lines.sum(line => line.limits.sum())
     <= max(@client.budget - @lines.sum(line => line.reported + line.estimated), 0)
   claim every line in @lines { line.estimated >= 0 and line.limits.all(limit => limit >= 0) }
+  claim @lines.all_distinct(line => line.campaign.name)
   // What's reported is what the campaign's reports say.
   claim every line in @lines { line.is_true_to_reports(@client, @now) }
   // Each pace is judged by the time in which that campaign was scheduled to run.

@@ -3,7 +3,7 @@ import csv
 import time { Date }
 import ./clients { Problem }
 import ./money { Amount, Money }
-import ./review { Line, Review }
+import ./review { Line, Review, runs_on, unspent }
 
 pub const limits_file: Str = "limits.csv"
 
@@ -39,9 +39,14 @@ pub fn text(rows: [Row]) -> Text {
 
 // Puts the review's limits in place of its client's.
 pub fn replace_client(rows: [Row], review: Review) -> List<Row> {
-  // **Never over.** The client's rows add up to no more than what's left of its budget.
+  // **Never over.** The client's rows add up to what's proposed, which is no more than what's left.
+  claim result.filter(row => row.client == review.client.name).sum(row => Money(row.limit))
+    == review.lines.sum(line => line.limits.sum())
   claim result.filter(row => row.client == review.client.name).sum(row => Money(row.limit))
     <= max(review.client.budget - review.lines.sum(line => line.reported + line.estimated), 0)
+
+  // Each campaign has one row for each of the days left, with its own limit for that date.
+  claim are_rows_of(result.filter(row => row.client == review.client.name), review)
 
   // The other clients' rows are kept as they are.
   claim result.filter(row => row.client != review.client.name)
@@ -53,15 +58,31 @@ pub fn replace_client(rows: [Row], review: Review) -> List<Row> {
 fn rows_of(review: Review) -> List<Row> {
   claim result.all(row => row.client == review.client.name)
   claim result.sum(row => Money(row.limit)) == review.lines.sum(line => line.limits.sum())
+  claim are_rows_of(result, review)
 
   var rows = List<Row>()
-  for line in review.lines { rows.append(rows_of_line(review, line)) }
+  for done, line in review.lines {
+    invariant every row in rows {
+      review.lines[..done].any(each => each.campaign.name == row.campaign)
+    }
+
+    invariant every i in 0..done {
+      are_rows_of_line(rows_for(rows, review.lines[i]), review, review.lines[i])
+    }
+
+    added = rows_of_line(review, line)
+    prove rows_for(rows, line) == [] and rows_for(added, line) == added
+    prove every i in 0..done { rows_for(added, review.lines[i]) == [] }
+    rows.append(added)
+  }
+
   rows
 }
 
 fn rows_of_line(review: Review, line: Line) -> List<Row> {
   claim result.all(row => row.client == review.client.name)
   claim result.sum(row => Money(row.limit)) == line.limits.sum()
+  claim if line.limits.size == review.days_left.size { are_rows_of_line(result, review, line) }
 
   saved_at = review.now.round_down(1s)
   List.filled_by(line.limits.size, day => Row {
@@ -95,4 +116,53 @@ pub fn summarize(rows: [Row], review: Review) -> Summary? {
   // Limits of nothing can't be lowered, even if the budget has been passed.
   excess = if current.all(row => row.limit == 0) { Money(0) } else { max(total - client.budget, 0) }
   Summary { saved_at: first.saved_at, excess }
+}
+
+spec fn are_rows_of(rows: [Row], review: Review) -> Bool {
+  rows.all(row => review.lines.any(line => line.campaign.name == row.campaign))
+    and every line in review.lines { are_rows_of_line(rows_for(rows, line), review, line) }
+}
+
+spec fn rows_for(rows: [Row], line: Line) -> List<Row> {
+  rows.filter(row => row.campaign == line.campaign.name)
+}
+
+spec fn are_rows_of_line(rows: [Row], review: Review, line: Line) -> Bool {
+  rows.size == review.days_left.size and rows.size == line.limits.size and every i, row in rows {
+    row.campaign == line.campaign.name
+      and row.date == review.days_left[i]
+      and row.limit == line.limits[i]
+      and row.saved_at == review.now.round_down(1s)
+      and row.counts_from == max(review.client.clocks.start_of_day(row.date), row.saved_at)
+  }
+}
+
+// The rules for sharing, as they'd be seen by someone who has only a client's saved rows.
+pub proof fn saved_rows_keep_the_rules(rows: [Row], review: Review) {
+  spec saved = replace_client(rows, review).filter(row => row.client == review.client.name)
+  spec left = unspent(review.client, review.lines)
+
+  // **Nothing is stranded** while an unlocked campaign can run.
+  claim if review.lines.any(
+    line => line.lock is none and line.can_run(review.client, review.days_left, review.now)
+  ) {
+    saved.sum(row => Money(row.limit)) == left
+  }
+
+  // **Locks hold** if there's enough for all of them.
+  claim every line in review.lines {
+    if review.lines.sum(each => each.held) <= left
+        and line.lock is some(total)
+        and line.can_run(review.client, review.days_left, review.now) {
+      rows_for(saved, line).sum(row => Money(row.limit))
+        == max(total - line.reported - line.estimated, 0)
+    }
+  }
+
+  // **A day off gets nothing.**
+  claim every line in review.lines {
+    every row in rows_for(saved, line) {
+      row.limit == 0 or runs_on(review.client, line.campaign, row.date, review.now)
+    }
+  }
 }
