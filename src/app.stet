@@ -135,6 +135,11 @@ pub fn App.finish_draft(edit self, now: Moment) {
 // Saves the limits for the client on the screen, once they've been worked out again from the files
 // as they are now.
 pub fn App.save(edit self, now: Moment) {
+  // What's saved is the review that has just been found fit to save.
+  claim before folder.save_limits(_, review) {
+    last App.refusal_to_save(checked, _) returned none and identical(checked.review.value, review)
+  }
+
   name = copy @review.client.name
   @stamps.books.clear()
   @follow(now)
@@ -153,6 +158,10 @@ pub fn App.save(edit self, now: Moment) {
 
 // A line that can't be read may be spending, and limits that left it out could pass the budget.
 fn App.refusal_to_save(self, name: Str) -> Text? {
+  claim if result is none {
+    @trouble is none and @books.feed.problems.is_empty() and @review.client.name == name
+  }
+
   if (@trouble else @books.feed.problems.first()) is some(problem) { return "{problem}" }
   if @review.client.name != name { return "{name} is no longer listed." }
   if @review.days_left.is_empty() { return "There are no days left." }

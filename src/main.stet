@@ -8,6 +8,7 @@ import system
 import terminal
 import extra/term_ui as ui
 import ./app { App }
+import ./folder
 import ./sample
 import ./view
 
@@ -21,6 +22,9 @@ Options is cli.Cli { folder as "FOLDER" }
 
 // How long the program has to finish after a signal such as SIGTERM.
 const time_to_stop = 5s
+
+// No other code writes a file, so none can get round the rules for locks and limits.
+claim never uses files except [files.read, folder.save_lock, folder.save_limits, sample.write]
 
 // Takes over the terminal, runs the view until it ends, and then puts the terminal back.
 fn run_on_screen(edit app: App) -> ui.Ending {
