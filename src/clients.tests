@@ -1,4 +1,4 @@
-import ./fixtures { utc }
+import ./fixtures { date, utc }
 
 const client_header = "client,budget,first_day,last_day,time_zone\n"
 const campaign_header = "client,campaign,share,schedule,first_day,last_day\n"
@@ -47,5 +47,59 @@ test "a misspelled column is refused" {
   expect parse(client_header + acme, "client,campaign,share,schedule,lastday\n") fails Problem {
     file: "campaigns.csv",
     ..,
+  }
+}
+
+test "hours that run past midnight stop at the edges of their line's dates" {
+  client = fixtures.acme(["Night,1,22-2,2027-01-05,2027-01-05"])
+  spans = client.spans(client.campaigns[0], client.start(), client.end())
+  expect spans.map(span => span.hour) == [24, 25, 46, 47]
+}
+
+test "a campaign can run to the end of the calendar" {
+  client = fixtures.acme(["Search,1,,2027-01-17,9999-12-31"])
+  expect client.spans(client.campaigns[0], client.start(), client.end()).size == 24
+}
+
+type Few = Int where 0 <= it < 7
+type HourOfDay = Int where 0 <= it < 24
+
+// A line of campaigns.csv, which begins `days_off` after the campaign's line before has ended.
+data Stint { days_off: Few, more_days: Few, weekday: Few, hour: HourOfDay, is_listed_first: Bool }
+
+// The clocks change in each of these: by half an hour on Lord Howe, and at midnight in the others.
+const changing_clocks: List<(Text, Text)> = [
+  ("Australia/Lord_Howe", "2027-04-01"),
+  ("America/Santiago", "2027-04-01"),
+  ("America/Havana", "2027-03-11"),
+  ("America/Havana", "2027-11-04"),
+]
+
+test "a campaign runs just when the clocks show a date and an hour of one of its lines" (
+  stints: [Stint; 3],
+) {
+  (zone_name, first_day) = changing_clocks[each(0..changing_clocks.size)]
+  days = List.filled_by(40, i => date(first_day).plus_days(i) else never)
+  var rows = "Acme,Other,1,,,\n", by_day = Map<Date, Stint>(), next = 0
+  for stint in stints {
+    first = next + stint.days_off
+    next = first + stint.more_days + 1
+    for day in days[first..next] { by_day[day] = stint }
+
+    hours = "{week.day_names[stint.weekday]}; {stint.hour}-{stint.hour + 1}"
+    row = "Acme,Sale,1,{hours},{days[first]},{days[next - 1]}\n"
+    rows = if stint.is_listed_first { row + rows } else { rows + row }
+  }
+
+  listed = parse("{client_header}Acme,1,{days[0]},{days[39]},{zone_name}\n", campaign_header + rows)
+  client = listed["Acme"]
+  sale = client.campaigns.first_where(campaign => campaign.name == "Sale") else never
+  var at = client.start()
+  while at < client.end() {
+    local = client.clocks.to_local(at)
+    is_on = by_day.get(local.date) is some(stint)
+      and (local.date.weekday() - 1 == stint.weekday or local.time.hour == stint.hour)
+    expect client.runs_between(sale, at, at + 30m) == is_on
+    at += 30m
   }
 }

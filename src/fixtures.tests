@@ -10,6 +10,8 @@ pub fn utc(text: Str) -> Moment {
   time.parse("{text.replace(" ", "T")}:00Z") else panic("that isn't a time")
 }
 
+pub fn date(text: Str) -> time.Date { time.date(utc("{text} 00:00")) }
+
 pub fn zone_named(name: Str) -> Zone { tzdata.load(name) else panic("that isn't a zone") }
 
 // A client in UTC, with 1,400.00 to spend in the two weeks from Monday the 4th. Each row describes

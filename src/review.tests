@@ -68,6 +68,28 @@ test "reports that keep coming while a campaign is off don't change its pace" (t
   }
 }
 
+// The proofs take the rhythm as given, but here it's learned again with each report.
+test "a break changes no pace, whatever was learned before it" (
+  totals: [u8; 8],
+  lock: Amount?,
+  is_reported: Bool,
+) {
+  client = acme(["Search,1,,,", "Sale,1,sat-sun,2027-01-13,", "Sale,1,6-24,,2027-01-07"])
+  locks: List<(Text, Amount)> = if lock is some(total) { [("Sale", total)] } else { [] }
+  var rows = List<Text>(), so_far = 0
+  for half_day, spent in totals {
+    so_far += spent
+    rows.push("Sale,{client.start() + 12h * (half_day + 1)},{so_far}")
+  }
+
+  stopped = utc("2027-01-08 00:00")
+  before = review_of(client, rows, stopped, locks).lines[1].pace
+  for hours in 12..=192 by 36 {
+    if is_reported { rows.push("Sale,{stopped + 1h * hours},{so_far}") }
+    expect review_of(client, rows, stopped + 1h * hours, locks).lines[1].pace == before
+  }
+}
+
 test "before the period everything is left, and after it there are no days" {
   early = review_of(pair(), [], utc("2026-12-01 00:00"))
   expect early.days_left.size == 14 and early.proposed() == 1400
