@@ -78,6 +78,8 @@ pub fn Client.spans(self, campaign: Campaign, start: Moment, end: Moment) -> Lis
   var spans = List<Span>()
   for done, flight in campaign.flights {
     invariant spans.all(span => span.seconds > 0 and campaign.schedule.is_on[span.hour])
+
+    // Flights never share a second, so each one adds just its own.
     invariant every hour: Hour {
       seconds_in(spans, hour)
         == @scheduled_seconds(campaign.flights[..done], hour, start.seconds(), end.seconds())
@@ -86,15 +88,6 @@ pub fn Client.spans(self, campaign: Campaign, start: Moment, end: Moment) -> Lis
     from = max(start, flight.start else start)
     var within = week.spans_between(@clocks, from, min(end, flight.end else end))
     within.retain(span => flight.schedule.has(span.hour))
-    prove every hour: Hour {
-      seconds_in(within, hour)
-        == if flight.schedule.is_on[hour] {
-          seconds_between(from, min(end, flight.end else end))
-            .count(second => hour_at(@clocks, second) == hour)
-        } else {
-          0
-        }
-    }
 
     prove every hour: Hour {
       seconds_in(within, hour) == @scheduled_seconds([flight], hour, start.seconds(), end.seconds())

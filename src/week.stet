@@ -78,7 +78,6 @@ fn add_spans(edit spans: List<Span>, start: Int, end: Int) {
 
   var at = start + weeks * seconds_in_week
   while at < end {
-    invariant at <= end
     invariant every hour: Hour {
       seconds_in(spans, hour) - seconds_in(old spans, hour)
         == seconds_before(at, hour) - seconds_before(start, hour)

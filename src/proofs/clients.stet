@@ -38,10 +38,6 @@ proof fn flights_add_up(
     prove every i in 0..done {
       not (campaign.flights[i].covers(to - 1) and campaign.flights[done].covers(to - 1))
     }
-
-    prove client.is_scheduled(campaign.flights[..done + 1], to - 1)
-      == (client.is_scheduled(campaign.flights[..done], to - 1)
-        or client.is_scheduled([campaign.flights[done]], to - 1))
   }
 }
 
@@ -64,7 +60,5 @@ proof fn spans_show_any_time(
     if client.is_scheduled(campaign.flights, second) { spans.size > 0 }
   } by {
     prove range_list(from, to)[second - from] == second
-    prove client.scheduled_seconds(campaign.flights, hour_at(client.clocks, second), from, to) > 0
-    prove seconds_in(spans, hour_at(client.clocks, second)) > 0
   }
 }
