@@ -154,6 +154,19 @@ test "a damaged locks.json isn't written over" {
   expect desk.press("l").contains("locks.json") and io.read_text("books/locks.json") == "[oops"
 }
 
+test "no lock is changed while a file is broken" {
+  var desk = Desk.new()
+  append("clients.csv", "Cedar")
+  _ = desk.wait()
+  expect desk.press("l").contains("Nothing was changed.") and not io.exists("books/locks.json")
+}
+
+test "a lock that would pass the largest amount stays as it was" {
+  var desk = Desk.new()
+  expect desk.press("e1000000000000\r+").contains("That total is too large.")
+  expect folder.read_locks("books").locks.map(lock => lock.total) == [1_000_000_000_000]
+}
+
 fn saved_total(client: Str) -> money.Money {
   folder.read_limits("books").filter(row => row.client == client).sum(row => money.Money(row.limit))
 }
@@ -203,6 +216,15 @@ test "a damaged limits.csv isn't written over" {
   io.save("books/limits.csv", "a,b\n1,2\n")
   expect desk.press("s").contains("Not saved. limits.csv")
   expect io.read_text("books/limits.csv") == "a,b\n1,2\n"
+}
+
+test "limits that can't be written aren't called saved, and the earlier ones stay" {
+  var desk = Desk.new()
+  _ = desk.press("s")
+  append("reports.csv", "Acme,Office,2027-01-11 00:00,400\n")
+  Fs.free_bytes = 0
+  expect desk.press("s").contains("The limits may not be saved.") and saved_total("Acme") == 737.50
+  expect desk.wait(10s).contains("would now pass the budget by 100.00")
 }
 
 test "nothing is saved for a client that has gone, or a budget that has ended" {
