@@ -158,9 +158,11 @@ pub fn App.save(edit self, now: Moment) {
 
 // A line that can't be read may be spending, and limits that left it out could pass the budget.
 fn App.refusal_to_save(self, name: Str) -> Text? {
-  claim if result is none {
-    @trouble is none and @books.feed.problems.is_empty() and @review.client.name == name
-  }
+  claim (result is none)
+    == (@trouble is none
+      and @books.feed.problems.is_empty()
+      and @review.client.name == name
+      and @review.days_left.size > 0)
 
   if (@trouble else @books.feed.problems.first()) is some(problem) { return "{problem}" }
   if @review.client.name != name { return "{name} is no longer listed." }

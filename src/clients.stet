@@ -48,15 +48,20 @@ pub Problem is Shown {
   fn text(self) -> Text { "{@file}: {@message}" }
 }
 
-pub fn Client.start(self) -> Moment { @clocks.start_of_day(@first_day) }
+pub fn Client.start(self) -> Moment {
+  claim @is_start_of(result, @first_day)
 
-pub fn Client.end(self) -> Moment { @end_of(@last_day) }
+  @clocks.start_of_day(@first_day)
+}
+
+pub fn Client.end(self) -> Moment {
+  claim @is_end_of(result, @last_day)
+
+  @end_of(@last_day)
+}
 
 pub fn Client.end_of(self, day: Date) -> Moment {
-  // It's the first moment at which the client's clocks show a later date.
-  claim if 0 < day.year < 9998 {
-    day < @day_of(result) and every earlier: Moment { earlier >= result or @day_of(earlier) <= day }
-  }
+  claim @is_end_of(result, day)
 
   // The calendar has no day after the last one in 9999.
   next = day.plus_days(1) else return @clocks.start_of_day(day) + 24h
@@ -114,6 +119,21 @@ pub fn Client.runs_between(self, campaign: Campaign, start: Moment, end: Moment)
   claim result == @has_time(campaign, start, end)
 
   not @spans(campaign, start, end).is_empty()
+}
+
+// It's the first moment at which the clocks have reached that date. The zone library says nothing
+// of the calendar's first and last years.
+spec fn Client.is_start_of(self, moment: Moment, day: Date) -> Bool {
+  if day.year is not 1..=9998 { return true }
+  day <= @clocks.to_local(moment).date
+    and every earlier: Moment { earlier >= moment or @clocks.to_local(earlier).date < day }
+}
+
+// It's the first moment at which the clocks show a later date.
+spec fn Client.is_end_of(self, moment: Moment, day: Date) -> Bool {
+  if day.year is not 1..=9997 { return true }
+  day < @clocks.to_local(moment).date
+    and every earlier: Moment { earlier >= moment or @clocks.to_local(earlier).date <= day }
 }
 
 // Whether this second is within the dates of one of the flights, and in that flight's own hours.

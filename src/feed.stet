@@ -99,7 +99,7 @@ fn Feed.add_line(
 }
 
 fn Feed.add_row(edit self, row: Row, line_number: Size, clients: Map<Text, Client>) {
-  // A listed campaign's row becomes its figure for that time, if the time can be read.
+  // A listed campaign's row becomes its figure for that time and no other, if the time can be read.
   claim if clients.get(row.client) is some(listed)
       and listed.campaigns.any(campaign => campaign.name == row.campaign)
       and parse_as_of(row.as_of, listed.clocks) returns moment {
@@ -107,6 +107,11 @@ fn Feed.add_row(edit self, row: Row, line_number: Size, clients: Map<Text, Clien
       and @report_for(row.client, row.campaign, moment) is some(report)
       and report.total == row.spent
       and report.arrival == line_number
+      and every other: Moment {
+        other == moment
+          or @report_for(row.client, row.campaign, other)
+            == (old self).report_for(row.client, row.campaign, other)
+      }
   }
 
   // No other campaign's figures change.
