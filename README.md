@@ -42,13 +42,21 @@ You provide three files. The screen takes in any change to them within about a s
 The program writes **locks.json** whenever a lock changes, and **limits.csv** at `s`. That has a `limit` for each `client`, `campaign` and `date`, which applies from `counts_from`. So the limit for the day when you save is for the rest of that day, on top of what it had already spent.
 
 ## What's proved
-- **Never over.** A client's limits, as they're worked out and as they go into the rows of limits.csv, add up to no more than its budget less the reported and estimated spending, to the cent. None is negative, and all are zero once the budget has been passed.
-- **Sharing.** While an unlocked campaign can run, the limits add up to exactly what's left. If there's enough for all of the locks, a locked campaign that can still run is brought to exactly its total, or gets nothing if it has passed that. A day with no weight gets nothing. Finding each campaign's lock and days for this is only tested.
-- **Revisions.** Recording a report replaces the figure for that time and no other. The figure that's picked from a campaign's reports is that of its newest one, or a higher one from an older report that was revised. It's never a sum.
-- **Hours off.** An hour outside a campaign's weekly schedule has no weight in its rhythm. For a given rhythm and goal, such hours add nothing to what's due, and a campaign is behind exactly when it has spent under 95% of that.
-- Changing one lock keeps the others, and replacing one client's limits keeps the other clients'.
+The proofs begin with the rows that were parsed from the files, and end with the rows that go into limits.csv. They cover the calls that return, so they don't rule out a crash. They take the time zone library's word for what the clocks show, and cover the edges of a day in the years 1 to 9997.
+
+- **Never over.** A client's limits, as they're worked out and as they go into the rows of limits.csv, add up to no more than its budget less the reported and estimated spending, to the cent. None is negative, and all are zero once the budget has been passed. Every campaign is counted, from its own reports, and never at less than its newest figure for the period. Of the estimate, it's only proved that it isn't negative.
+- **Revisions.** A report replaces its campaign's figure for that time, and no other figure. What's reported is never a sum. It's the highest of these in the period: the newest report up to now, any older one that has been revised and last arrived after that one did, and any that's dated in the future.
+- **Sharing.** This too holds of both the proposal and the saved rows. While an unlocked campaign is scheduled on one of the days left, the limits add up to exactly what's left. If there's enough for all of the locks, a locked campaign that can still run is brought to exactly its total, or gets nothing if it has passed that. If there isn't, the locks are cut in proportion, to within a cent, and the others get nothing. A campaign gets nothing for a day on which it has no scheduled time left.
+- **Saved rows.** Each campaign has one row for each of the period's days from today on, with its own limit for that date and the time from which that counts. The client has no other rows, and the other clients' rows are kept.
+- **Hours off.** What's due counts just the seconds, up to the newest report, that are within the dates of one of the campaign's lines and in that line's own hours. A campaign is behind exactly when it has spent under 95% of that, and has no pace without a report. So it isn't behind before it has been scheduled to run. For a given rhythm and goal, and a total that doesn't fall, no night, weekend, break or time after its last day can make it behind.
+- **Locks.** Setting a lock leaves the campaign locked at just that total, and removing it leaves none. The other locks stay as they were. A client is given only its own locks, for its current budget.
+- **Saving.** `s` saves nothing while a problem with a file is on record. Only saving a lock, saving limits and `--sample` write files.
 
 ## What's only tested
-Reading and writing the files, including saves that happen at once or are cut short. Turning times, clock changes and a campaign's dates into hours of the week. Passing reports from the file to the rules above. How well the rhythm and the estimate fit, and how the remainder is divided. The screen and its keys.
+- Parsing and writing the files' text, which includes reading schedules and times, gathering a campaign's lines, numbering the reports as they arrived and noticing a problem. Generated reports and locks are followed from text to text and compared with a plain model. Generated dates and breaks are compared with the clocks, across clock changes.
+- That a save reads the files again first, and that saves which happen at once or are cut short leave the file whole and keep what others have saved.
+- How well the rhythm and the estimate fit, and that reports during time off don't change the rhythm.
+- Each campaign's goal, and how the remainder is divided among the unlocked campaigns and their days.
+- The screen, its keys and its warnings.
 
 With a million reports for 500 campaigns, it starts in under a second and uses about 350 MB. The screen pauses for about as long whenever reports.csv changes, since it's read again in full.
