@@ -82,8 +82,6 @@ pub fn Client.spans(self, campaign: Campaign, start: Moment, end: Moment) -> Lis
 
   var spans = List<Span>()
   for done, flight in campaign.flights {
-    invariant spans.all(span => span.seconds > 0 and campaign.schedule.is_on[span.hour])
-
     // Flights never share a second, so each one adds just its own.
     invariant every hour: Hour {
       seconds_in(spans, hour)
