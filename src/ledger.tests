@@ -55,3 +55,8 @@ test "the highest of several revisions counts, unless it's from another period" 
   expect standing_after([(8, 1), (9, 2), (11, 150), (8, 300), (9, 200)])?.total == 300
   expect standing_after([(0, 1), (25, 2), (11, 150), (0, 300), (25, 200)])?.total == 150
 }
+
+test "a credit isn't undone when an older report is lowered or sent again" {
+  expect standing_after([(9, 500), (11, 300), (9, 499)])?.total == 300
+  expect standing_after([(9, 400), (9, 500), (11, 300), (9, 500)])?.total == 300
+}
