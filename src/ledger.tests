@@ -60,3 +60,19 @@ test "a credit isn't undone when an older report is lowered or sent again" {
   expect standing_after([(9, 500), (11, 300), (9, 499)])?.total == 300
   expect standing_after([(9, 400), (9, 500), (11, 300), (9, 500)])?.total == 300
 }
+
+test "a line for an older report adds to what's spent only if it raises that report's figure" {
+  sent = List.filled_by(3, _ => (each(9, 11), Amount(each(100, 200, 300))))
+  figure = sent.last_where(line => line.0 == 9)?.1 else return
+  total: Amount = each(100, 200, 300)
+
+  was = standing_after(sent)?.total else never
+  now = standing_after(sent + [(9, total)])?.total else never
+  expect if total < figure {
+    now <= was
+  } else if total == figure {
+    now == was
+  } else {
+    now >= total
+  }
+}
