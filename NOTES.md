@@ -7,7 +7,7 @@ SPEC.md is silent on these. Each has the answer that the program uses today.
 - **What is "remaining" while reports are late?** The budget, less what's reported, less the estimate of what's been spent since. That's the safer of the two readings.
 - **Does today get a limit?** Yes, for the rest of today. An ad platform that counts from midnight needs today's spending added to it.
 - **When does a cumulative total start?** At the start of the client's first day. A feed of lifetime totals would make the budget look more spent than it is.
-- **What if an older report is revised to more than the newest one says?** The higher figure counts until the newest is sent again or a newer one comes, and it counts again if the revised line is then repeated. That's the safer reading.
+- **What if an older report is raised to more than the newest one says?** The higher figure counts until the newest is sent again or a newer one comes. That's the safer reading, though a raise of a cent can then undo a later credit. An older report that's only late, lowered or repeated doesn't count.
 
 ## What must always hold
 1. The limits proposed for a client never add up to more than what's left of its budget, to the cent, whatever is locked.

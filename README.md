@@ -45,7 +45,7 @@ The program writes **locks.json** whenever a lock changes, and **limits.csv** at
 The proofs begin with the rows that were parsed from the files, and end with the rows that go into limits.csv. They cover the calls that return, so they don't rule out a crash. They take the time zone library's word for what the clocks show, and cover the edges of a day in the years 1 to 9997.
 
 - **Never over.** A client's limits, as they're worked out and as they go into the rows of limits.csv, add up to no more than its budget less the reported and estimated spending, to the cent. None is negative, and all are zero once the budget has been passed. Every campaign is counted, from its own reports, and never at less than its newest figure for the period. Of the estimate, it's only proved that it isn't negative.
-- **Revisions.** A report replaces its campaign's figure for that time, and no other figure. What's reported is never a sum. It's the highest of these in the period: the newest report up to now, any older one that has been revised and last arrived after that one did, and any that's dated in the future.
+- **Revisions.** A report replaces its campaign's figure for that time, and no other figure. What's reported is never a sum. It's the highest of these in the period: the newest report up to now, any older one that a revision has raised since that one last arrived, and any that's dated in the future.
 - **Sharing.** This too holds of both the proposal and the saved rows. While an unlocked campaign is scheduled on one of the days left, the limits add up to exactly what's left. If there's enough for all of the locks, a locked campaign that can still run is brought to exactly its total, or gets nothing if it has passed that. If there isn't, the locks are cut in proportion, to within a cent, and the others get nothing. A campaign gets nothing for a day on which it has no scheduled time left.
 - **Saved rows.** Each campaign has one row for each of the period's days from today on, with its own limit for that date and the time from which that counts. The client has no other rows, and the other clients' rows are kept.
 - **Hours off.** What's due counts just the seconds, up to the newest report, that are within the dates of one of the campaign's lines and in that line's own hours. A campaign is behind exactly when it has spent under 95% of that, and has no pace without a report. So it isn't behind before it has been scheduled to run. For a given rhythm and goal, and a total that doesn't fall, no night, weekend, break or time after its last day can make it behind.

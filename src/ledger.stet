@@ -1,8 +1,16 @@
 // One campaign's spending reports. Each gives the total that had been spent as of some moment.
 import ./money { Amount }
 
-// `arrival` puts reports in the order that they came. `replaced` is the total before a revision.
-pub data Report { as_of: Moment, total: Amount, arrival: Size, replaced: Amount? = none }
+pub data Report {
+  as_of: Moment,
+  total: Amount,
+  // This puts reports in the order that they last came.
+  arrival: Size,
+  // The total before a revision.
+  replaced: Amount? = none,
+  // The arrival of the last revision that raised the total.
+  raised: Size? = none,
+}
 
 pub type Ledger { pub readonly reports: Map<Moment, Report> = Map() }
   claim every as_of, report in @reports { report.as_of == as_of }
@@ -20,13 +28,21 @@ pub fn Ledger.record(edit self, as_of: Moment, total: Amount, arrival: Size) {
   claim (@reports[as_of].replaced is not none)
     == ((old @reports).get(as_of) is some(was) and (was.total != total or was.replaced is not none))
 
+  // Only a higher figure is a raise. A lower or a repeated one isn't, and doesn't hide one.
+  claim @reports[as_of].raised == match (old @reports).get(as_of) {
+    some(was) => if total > was.total { some(arrival) } else { was.raised }
+    none => none
+  }
+
   replaced: Amount? = match @reports.get(as_of) {
     some(earlier) if earlier.total != total => earlier.total
     some(repeated) => repeated.replaced
     none => none
   }
 
-  @reports[as_of] = Report { as_of, total, arrival, replaced }
+  is_raise = @reports.get(as_of) is some(earlier) and earlier.total < total
+  raised = if is_raise { some(arrival) } else { @reports.get(as_of)?.raised }
+  @reports[as_of] = Report { as_of, total, arrival, replaced, raised }
 }
 
 // The reports, from the oldest to the newest.
@@ -46,7 +62,7 @@ pub data Standing { as_of: Moment, total: Amount }
 
 // Looks at the reports from after `start` up to `end`. One as of `start` closes the period before.
 //
-// If an older report has since been revised to more than the newest one says, the newest is out of
+// If an older report has since been raised to more than the newest one says, the newest is out of
 // date, so the higher figure counts.
 pub fn standing(reports: [Report], start: Moment, end: Moment) -> Standing? {
   claim (result is not none) == reports.any(report => start < report.as_of <= end)
@@ -57,12 +73,12 @@ pub fn standing(reports: [Report], start: Moment, end: Moment) -> Standing? {
       and reports.any(report => report.as_of == known.as_of and report.total <= known.total)
   }
 
-  // The total is one report's current figure: the newest one's, or else a revised one's.
+  // The total is one report's current figure: the newest one's, or else a raised one's.
   claim if result is some(known) {
     reports.any(
       report => start < report.as_of <= end
         and report.total == known.total
-        and (report.as_of == known.as_of or report.replaced is not none)
+        and (report.as_of == known.as_of or report.raised is not none)
     )
   }
 
@@ -71,8 +87,7 @@ pub fn standing(reports: [Report], start: Moment, end: Moment) -> Standing? {
 
   within = reports.filter(report => start < report.as_of <= end)
   newest = try within.max_by(report => report.as_of)
-  revisions =
-    within.filter(report => report.replaced is not none and report.arrival > newest.arrival)
+  revisions = within.filter(report => report.raised is some(arrival) and arrival > newest.arrival)
   highest = revisions.max_by(report => report.total) else newest
   Standing { as_of: newest.as_of, total: max(newest.total, highest.total) }
 }
@@ -94,10 +109,10 @@ pub spec fn is_newest(report: Report, reports: [Report], start: Moment, end: Mom
   start < report.as_of <= end and every other in reports { not (report.as_of < other.as_of <= end) }
 }
 
-// An older report counts exactly if it has been revised, and last arrived after the newest one did.
+// An older report counts exactly if a revision has raised it since the newest one last arrived.
 spec fn still_counts(report: Report, newest: Report, start: Moment) -> Bool {
   report == newest
     or (start < report.as_of <= newest.as_of
-      and report.replaced is not none
-      and report.arrival > newest.arrival)
+      and report.raised is some(arrival)
+      and arrival > newest.arrival)
 }

@@ -25,6 +25,7 @@ test "a total can fall, as after a credit" {
 test "an older report that's revised above the newest counts until the newest catches up" {
   expect standing_after([(9, 100), (11, 150), (9, 200)])?.total == 200
   expect standing_after([(9, 100), (11, 150), (9, 200), (11, 160)])?.total == 160
+  expect standing_after([(9, 100), (11, 150), (9, 200), (9, 190)])?.total == 190
   expect standing_after([(9, 100), (11, 150), (9, 200), (9, 110)])?.total == 150
 }
 
@@ -46,9 +47,9 @@ test "a higher revision stops counting at a newer report, or at the newest one u
   expect standing_after([(9, 100), (11, 150), (9, 200), (11, 150)])?.total == 150
 }
 
-test "a higher revision counts again if it's sent again" {
+test "a higher revision doesn't count again just because it's sent again" {
   expect standing_after([(9, 100), (9, 200), (11, 150)])?.total == 150
-  expect standing_after([(9, 100), (9, 200), (11, 150), (9, 200)])?.total == 200
+  expect standing_after([(9, 100), (9, 200), (11, 150), (9, 200)])?.total == 150
 }
 
 test "the highest of several revisions counts, unless it's from another period" {

@@ -39,14 +39,16 @@ fn runs_in(name: Name, from: Int, to: Int) -> Bool {
 fn reported_by(sent: [Sent], name: Name, hour: Int) -> Money {
   own = sent.filter(report => report.name == name and 1 <= report.day <= 14)
   newest_day = own.map(report => Int(report.day)).filter(day => day * 24 <= hour).max()
-  var highest = 0
+  var highest = 0, raised_days = Set<Day>()
   for i, report in own {
-    later = own[i + 1..]
+    (earlier, later) = (own[..i], own[i + 1..])
+    is_raise = earlier.last_where(other => other.day == report.day) is some(was)
+      and was.fifties < report.fifties
+    is_overtaken = later.any(other => Int(other.day) == newest_day)
+    if is_raise and not is_overtaken { _ = raised_days.add(report.day) }
     if later.any(other => other.day == report.day) { continue }
 
-    is_revised = own.any(other => other.day == report.day and other.fifties != report.fifties)
-    is_overtaken = later.any(other => Int(other.day) == newest_day)
-    if report.day >= (newest_day else 0) or (is_revised and not is_overtaken) {
+    if report.day >= (newest_day else 0) or raised_days.has(report.day) {
       highest = max(highest, report.fifties)
     }
   }
