@@ -205,6 +205,13 @@ test "it warns when a revision takes the saved limits past the budget" {
   expect desk.wait(10s).contains("Limits were last saved")
 }
 
+test "a lock that's cut doesn't hide that the saved limits pass the budget" {
+  var desk = Desk.new()
+  _ = desk.press("ls")
+  append("reports.csv", "Acme,Office,2027-01-11 00:00,900\n")
+  expect desk.wait(10s).contains("would now pass the budget by 600.00")
+}
+
 test "nothing is saved while a file is in doubt" {
   var desk = Desk.new()
   append(each("reports.csv", "clients.csv", "campaigns.csv"), "Acme,Office,2027-01-11 01:00,9")
