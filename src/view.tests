@@ -212,6 +212,28 @@ test "a lock that's cut doesn't hide that the saved limits pass the budget" {
   expect desk.wait(10s).contains("would now pass the budget by 600.00")
 }
 
+test "each warning is shown exactly if it applies, whatever else there is to say" {
+  causes = [
+    ("Acme,Office,2027-01-11 00:00,400", "would now pass the budget"),
+    ("Acme,Search,2027-01-12 00:00,351", "dated in the future"),
+    ("Zenith,Search,2027-01-11 00:00,1", "aren't listed: Zenith"),
+    ("Acme,Search,soon,1", "as_of should be"),
+  ].map(((line, warning)) => (line, warning, each(false, true)))
+  is_cut = each(false, true)
+
+  var desk = Desk.new()
+  _ = desk.press(if is_cut { "e2000\rs" } else { "s" })
+  for (line, _, applies) in causes {
+    if applies { append("reports.csv", "{line}\n") }
+  }
+
+  // The notice of the save is still there after the first wait.
+  for screen in [desk.wait(), desk.wait(10s)] {
+    expect screen.contains("so they're cut") == is_cut
+    for (_, warning, applies) in causes { expect screen.contains(warning) == applies }
+  }
+}
+
 test "nothing is saved while a file is in doubt" {
   var desk = Desk.new()
   append(each("reports.csv", "clients.csv", "campaigns.csv"), "Acme,Office,2027-01-11 01:00,9")
