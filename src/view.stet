@@ -43,6 +43,7 @@ fn client_screen(edit app: App, now: Moment) {
     page(edit app)
   })
 
+  for warning in warnings(app) { ui.styled_text([warning]) }
   status_line(edit app)
   help.key_line(help.client_keys)
 
@@ -142,7 +143,7 @@ fn draft_dialog(edit app: App, now: Moment) {
 }
 
 fn status_line(edit app: App) {
-  notice = app.notice else return ui.styled_text([status(app)])
+  notice = app.notice else return ui.text(status(app), style: muted)
   ui.text(notice.text, style: if notice.is_failure { alarm } else { wording.good })
 
   // The timer is named after the notice, so a new one gets its full time.
@@ -160,42 +161,45 @@ fn file_trouble(app: App) -> Run? {
   Run { text: "{problem}{more}", style: alarm }
 }
 
-// The one thing that most needs saying.
-fn status(app: App) -> Run {
-  if file_trouble(app) is some(warning) { return warning }
-
+// All that needs saying, with the costliest first.
+fn warnings(app: App) -> List<Run> {
   (review, feed) = (app.review.value, app.books.feed)
-  if review.lock_shortfall() > 0 {
-    text = "The locks need {money.show(review.lock_shortfall())} more than is left, so they're cut."
-    return Run { text, style: alarm }
-  }
-
+  var found = List<Run>()
   if app.saved is some(saved) and saved.excess > 0 {
     text = "The saved limits would now pass the budget by {money.show(saved.excess)}. Save again."
-    return Run { text, style: alarm }
+    found.push(Run { text, style: alarm })
+  }
+
+  if file_trouble(app) is some(warning) { found.push(warning) }
+
+  if review.lock_shortfall() > 0 {
+    text = "The locks need {money.show(review.lock_shortfall())} more than is left, so they're cut."
+    found.push(Run { text, style: alarm })
   }
 
   unshared = review.left() - review.proposed()
   if unshared > 0 and not review.days_left.is_empty() {
     text = "{money.show(unshared)} will go unspent, since no unlocked campaign can run."
-    return Run { text, style: caution }
+    found.push(Run { text, style: caution })
   }
 
   if review.lines.first_where(line => line.spending.postdated is not none) is some(line) {
     text = "{line.campaign.name} has a report that's dated in the future. It counts as spent."
-    return Run { text, style: caution }
+    found.push(Run { text, style: caution })
   }
 
-  if not feed.unlisted.is_empty() {
-    text = "Reports are ignored for clients that aren't listed: {feed.unlisted.keys()[0]}"
-    return Run {
-      text: if feed.unlisted.size > 1 { text + " and others" } else { text },
-      style: muted,
-    }
+  if feed.unlisted.keys().first() is some(name) {
+    others = if feed.unlisted.size > 1 { " and others" } else { "" }
+    text = "Reports are ignored for clients that aren't listed: {name}{others}"
+    found.push(Run { text, style: muted })
   }
 
-  if review.days_left.is_empty() { return Run { text: "This budget has ended.", style: muted } }
+  found
+}
 
-  saved = app.saved else return Run { text: "No limits are saved for the days left.", style: muted }
-  Run { text: "Limits were last saved on {wording.moment(review, saved.saved_at)}.", style: muted }
+fn status(app: App) -> Text {
+  if app.review.days_left.is_empty() { return "This budget has ended." }
+
+  saved = app.saved else return "No limits are saved for the days left."
+  "Limits were last saved on {wording.moment(app.review.value, saved.saved_at)}."
 }
