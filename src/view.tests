@@ -240,6 +240,12 @@ test "nothing is saved while a file is in doubt" {
   expect desk.press("s").contains("Not saved.") and not io.exists("books/limits.csv")
 }
 
+test "nothing is saved while a report names its client in capitals, or not at all" {
+  var desk = Desk.new()
+  append("reports.csv", "{each("ACME", "")},Office,2027-01-11 01:00,900\n")
+  expect desk.press("s").contains("Not saved.") and not io.exists("books/limits.csv")
+}
+
 test "a damaged limits.csv isn't written over" {
   var desk = Desk.new()
   io.save("books/limits.csv", "a,b\n1,2\n")
