@@ -49,6 +49,17 @@ test "reports for other clients are set aside" {
   expect feed.unlisted.keys() == ["Zenith"] and feed.problems.is_empty()
 }
 
+test "however a client's name is written, its report is either counted or a problem" {
+  var client = fixtures.acme(["Search,1,,,"])
+  client.name = "Café"
+  word = each("Café", "café", "CAFÉ", "Cafe\u{301}", "CAFE\u{301}", "")
+  padding = each("", " ", "\t", "\u{a0}")
+  feed = Feed.parse("{header}{padding}{word}{padding},Search,2027-01-04 09:00,100\n", Map.of_pairs([
+    ("Café", client),
+  ]))
+  expect feed.history("Café", "Search").size + feed.problems.size == 1
+}
+
 test "a file with no header doesn't pass for an empty one" {
   expect not feed_of("Acme,Search,2027-01-04 09:00,100\n").problems.is_empty()
 }
