@@ -29,7 +29,7 @@ SPEC.md is silent on these. Each has the answer that the program uses today.
 - Saving works the limits out again from the files as they are then, and replaces all of that client's rows. If two managers save one client, the later wins.
 - Saved limits don't change by themselves. The screen warns once later reports show that they'd pass the budget.
 - A line of reports.csv that can't be read is named, and the others are used, but no limits can be saved until it's mended. That includes an empty file, a last line with no line break, a date with no time, a time that the clocks skip or repeat unless it has an offset, and this period's spending by a campaign that isn't listed.
-- Reports for a client that isn't listed are ignored, and pointed out.
+- Reports for a client that isn't listed are ignored, and pointed out. But a blank client, or one that differs from a listed one only in case, padding or how an accent is encoded, is a line that can't be read.
 - A mistake in any other file stops the program from starting. If it's already running, it keeps its last figures, says that they're out of date and saves nothing. A damaged file is never written over.
 - Schedules are in whole hours. Hours such as 22-2 run into the next day.
 - Amounts have two decimal places and no currency, and are at most 1,000,000,000,000, so that sums can't overflow.

@@ -1,8 +1,9 @@
 // Reads reports.csv, which another program keeps adding to. Its lines are in the order that they
 // arrived, so of two for the same campaign and moment, the later is a revision.
 import csv
+import unicode
 import zone { Zone }
-import ./clients { Client, Problem }
+import ./clients { Client, Problem, clients_file }
 import ./ledger { Ledger, Report }
 import ./money { Amount }
 
@@ -125,7 +126,8 @@ fn Feed.add_row(edit self, row: Row, line_number: Size, clients: Map<Text, Clien
   }
 
   client = clients.get(row.client) else {
-    _ = @unlisted.add(row.client)
+    is_new = @unlisted.add(row.client)
+    if is_new { check_unlisted(row.client, clients) }
     return
   }
 
@@ -138,6 +140,17 @@ fn Feed.add_row(edit self, row: Row, line_number: Size, clients: Map<Text, Clien
 
   edit ledgers = @ledgers.get_or_insert(row.client, Map())
   ledgers.get_or_insert(row.campaign, Ledger.new()).record(as_of, row.spent, line_number)
+}
+
+// Fails if a name that isn't listed may still mean a client that is.
+fn check_unlisted(name: Str, clients: Map<Text, Client>) {
+  key = unicode.name_key(name)
+  if key.is_empty() { fail BadLine { message: "client can't be blank" } }
+  if clients.keys().first_where(listed => unicode.name_key(listed) == key) is some(listed) {
+    fail BadLine {
+      message: "\"{name}\" should be written just as \"{listed}\" is in {clients_file}",
+    }
+  }
 }
 
 fn check_header(names: [Text]) {
