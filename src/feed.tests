@@ -72,6 +72,11 @@ test "a retired campaign's old reports are no problem" {
   expect feed_of("{header}Acme,Radio,2027-01-04 00:00,100\n").problems.is_empty()
 }
 
+test "a campaign that only starts with the next budget is no problem" {
+  expect feed_of("{header}Acme,Radio,2027-01-18 00:01,100\n").problems.is_empty()
+  expect feed_of("{header}Acme,Radio,2027-01-18 00:00,100\n").problems.size == 1
+}
+
 test "a damaged byte costs at most its own two lines" (position: u8, byte: u8) {
   var lines = copy "Acme,Search,2027-01-04 09:00,10\nAcme,Search,2027-01-04 10:00,20\n".bytes
   lines[position % lines.size] = byte
