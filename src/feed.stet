@@ -115,6 +115,13 @@ fn Feed.add_row(edit self, row: Row, line_number: Size, clients: Map<Text, Clien
       }
   }
 
+  // An unlisted campaign's row is refused exactly if it's spending from the client's budget.
+  claim if clients.get(row.client) is some(listed)
+      and listed.campaigns.all(campaign => campaign.name != row.campaign)
+      and parse_as_of(row.as_of, listed.clocks) returns moment {
+    fails == (listed.start() < moment <= listed.end())
+  }
+
   // No other campaign's figures change.
   claim every name: Text {
     every campaign: Text {
