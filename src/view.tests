@@ -246,6 +246,14 @@ test "nothing is saved while a report names its client in capitals, or not at al
   expect desk.press("s").contains("Not saved.") and not io.exists("books/limits.csv")
 }
 
+test "an empty campaigns.csv doesn't wipe out the saved limits" {
+  io.save("books/reports.csv", "client,campaign,as_of,spent\n")
+  var desk = Desk.new()
+  _ = desk.press("{right}s")
+  io.save("books/campaigns.csv", "")
+  expect desk.press("s").contains("Not saved. campaigns.csv") and saved_total("Birch") == 900
+}
+
 test "a damaged limits.csv isn't written over" {
   var desk = Desk.new()
   io.save("books/limits.csv", "a,b\n1,2\n")
