@@ -68,3 +68,15 @@ test "a save that's cut short leaves all of the client's limits or none, and kee
   Disk.restart(Sim.below(9))
   expect rows_for("Acme") is 0 | 14 and rows_for("Birch") == 3
 }
+
+test "a file with no rows is trusted only if it names its columns" {
+  run_as_written()
+  io.save("books/reports.csv", "client,campaign,as_of,spent\n")
+  file = each(campaigns_file, reports_file)
+  header = Text(io.read_text("books/{file}").lines()[0])
+  first_line = each(header, "", " ", ",,,", "client,campaign")
+  io.save("books/{file}", "{each("", "\u{feff}")}{first_line}{each("\n", "\r\n", "\n\n")}")
+
+  is_trusted = read_books("books").feed.problems.is_empty() catch _ { false }
+  expect is_trusted == (first_line == header)
+}
