@@ -215,6 +215,11 @@ fn each_row<T: csv.Csv + Owned>(file: Str, text: Str, optional: [Str], add: fn(T
       fail BadRow { message: "\"{name}\" isn't one of its columns, which are {known.join(", ")}" }
     }
 
+    needed = known.filter(name => not optional.has(name))
+    if not needed.all(name => reader.names.has(name)) {
+      fail BadRow { message: "it should name the columns {needed.join(",")}" }
+    }
+
     while reader.next() {
       row = reader.decode<T>(csv.RecordOptions { allow_missing: optional, trim_cells: true })
       add(row) catch bad { fail BadRow { message: "line {reader.line}: {bad.message}" } }

@@ -42,7 +42,7 @@ pub fn Feed.parse(contents: [u8], clients: Map<Text, Client>) -> Feed {
   }
 
   // The file may be about to be written again, so it doesn't mean that nothing was spent.
-  if contents.trim().is_empty() {
+  if reader.names.is_empty() and feed.problems.is_empty() {
     feed.add_problem(1, "it's empty, and should name the columns")
   }
 
