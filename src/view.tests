@@ -234,6 +234,18 @@ test "each warning is shown exactly if it applies, whatever else there is to say
   }
 }
 
+fn replace_in(file: Str, was: Str, now: Str) {
+  io.save("books/{file}", io.read_text("books/{file}").replace(was, now))
+}
+
+test "the last budget's limits aren't taken for the next one's" {
+  var desk = Desk.new()
+  _ = desk.press("s")
+  replace_in("clients.csv", "1400,2027-01-04,2027-01-17", "{each(1400, 100)},2027-01-18,2027-01-31")
+  screen = desk.wait(10s)
+  expect screen.contains("No limits are saved") and not screen.contains("pass the budget")
+}
+
 test "nothing is saved while a file is in doubt" {
   var desk = Desk.new()
   append(each("reports.csv", "clients.csv", "campaigns.csv"), "Acme,Office,2027-01-11 01:00,9")
