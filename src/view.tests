@@ -246,6 +246,30 @@ test "the last budget's limits aren't taken for the next one's" {
   expect screen.contains("No limits are saved") and not screen.contains("pass the budget")
 }
 
+test "a client is listed as saved only if each campaign has a limit for each day left" {
+  var desk = Desk.new()
+  _ = desk.press("{right}s")
+
+  // Birch's limits are for the 1st to the 3rd.
+  first = each(1..=4)
+  last = each(first..=4)
+  has_new_campaign = each(false, true)
+  replace_in("clients.csv", "2027-02-01,2027-02-03", "2027-02-0{first},2027-02-0{last}")
+  if has_new_campaign { append("campaigns.csv", "Birch,Radio,1,\n") }
+
+  state = if first > 3 {
+    "none"
+  } else if last > 3 or has_new_campaign {
+    "partial"
+  } else {
+    "saved"
+  }
+
+  screen = desk.wait(10s)
+  expect desk.press("a").lines()[2].ends_with(state)
+  expect screen.contains("no saved limit") == (state == "partial")
+}
+
 test "nothing is saved while a file is in doubt" {
   var desk = Desk.new()
   append(each("reports.csv", "clients.csv", "campaigns.csv"), "Acme,Office,2027-01-11 01:00,9")
