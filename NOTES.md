@@ -27,7 +27,7 @@ SPEC.md is silent on these. Each has the answer that the program uses today.
 - If the locks need more than is left, they're all cut in the same proportion, and the other campaigns get nothing. A campaign that can't run again leaves its money to the others, even if it's locked.
 - A lock lasts until it's removed or the client's first day changes. It's saved at once, and other managers' screens follow it.
 - Saving works the limits out again from the files as they are then, and replaces all of that client's rows. If two managers save one client, the later wins.
-- Saved limits don't change by themselves. The screen warns once later reports show that they'd pass the budget.
+- Saved limits don't change by themselves. The screen warns once later reports or estimates show that they'd pass the budget, and if a campaign or a day has been added that has none.
 - A line of reports.csv that can't be read is named, and the others are used, but no limits can be saved until it's mended. That includes an empty file, a last line with no line break, a date with no time, a time that the clocks skip or repeat unless it has an offset, and this period's spending by a campaign that isn't listed.
 - Reports for a client that isn't listed are ignored, and pointed out. But a blank client, or one that differs from a listed one only in case, padding or how an accent is encoded, is a line that can't be read.
 - A mistake in any other file stops the program from starting. If it's already running, it keeps its last figures, says that they're out of date and saves nothing. A damaged file is never written over.

@@ -63,6 +63,7 @@ fn cell(entry: Entry, column: Column) -> Run {
     :unreported => count(entry.unreported, caution)
     :limits => match entry.saved {
       some(saved) if saved.excess > 0 => Run { text: "too high", style: alarm }
+      some(saved) if not saved.is_complete => Run { text: "partial", style: caution }
       some(_) => Run { text: "saved", style: good }
       none => Run { text: "none", style: muted }
     }

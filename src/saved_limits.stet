@@ -95,15 +95,21 @@ fn rows_of_line(review: Review, line: Line) -> List<Row> {
   })
 }
 
-// `excess` is how far past its budget the saved limits would take the client, going by what has
-// been learned since they were saved.
-pub data Summary { saved_at: Moment, excess: Money }
+pub data Summary {
+  saved_at: Moment,
+  // How far past its budget the saved limits would take the client, going by what has been learned
+  // since they were saved.
+  excess: Money,
+  // Whether each campaign has a limit for each of the days left.
+  is_complete: Bool,
+}
 
-// It's none if the client has no limits saved for today or later.
+// It's none if the client has no limits saved, other than for days gone or before this budget.
 pub fn summarize(rows: [Row], review: Review) -> Summary? {
   client = review.client
   today = client.day_of(review.now)
-  current = rows.filter(row => row.client == client.name and row.date >= today)
+  from = max(today, client.first_day)
+  current = rows.filter(row => row.client == client.name and row.date >= from)
   first = try current.min_by(row => row.counts_from)
 
   var total = current.filter(row => row.date > today).sum(row => Money(row.limit))
@@ -115,7 +121,12 @@ pub fn summarize(rows: [Row], review: Review) -> Summary? {
 
   // Limits of nothing can't be lowered, even if the budget has been passed.
   excess = if current.all(row => row.limit == 0) { Money(0) } else { max(total - client.budget, 0) }
-  Summary { saved_at: first.saved_at, excess }
+  Summary { saved_at: first.saved_at, excess, is_complete: covers(current, review) }
+}
+
+fn covers(rows: [Row], review: Review) -> Bool {
+  saved = Set.of(rows.map(row => (row.campaign, row.date)))
+  review.lines.all(line => review.days_left.all(day => saved.has((line.campaign.name, day))))
 }
 
 spec fn are_rows_of(rows: [Row], review: Review) -> Bool {

@@ -177,6 +177,11 @@ fn warnings(app: App) -> List<Run> {
     found.push(Run { text, style: alarm })
   }
 
+  if app.saved is some(saved) and not saved.is_complete {
+    text = "Some campaigns or days have no saved limit. Save again."
+    found.push(Run { text, style: caution })
+  }
+
   unshared = review.left() - review.proposed()
   if unshared > 0 and not review.days_left.is_empty() {
     text = "{money.show(unshared)} will go unspent, since no unlocked campaign can run."
