@@ -392,3 +392,15 @@ test "a narrow screen leaves out columns, and not names or digits" {
   expect desk.press("")
     .contains("Campaign Pace Reported Goal Proposed\nSearch on pace 350.00 700.00 337.50")
 }
+
+test "the chart's axis has room for a total that has since fallen" {
+  append("reports.csv", "Acme,Search,2027-01-08 00:00,1200\nAcme,Search,2027-01-09 00:00,1200\n")
+  var desk = Desk.new()
+  expect desk.press("").contains("1,200.00┤")
+}
+
+test "the limits page has room for a million a day" {
+  replace_in("clients.csv", "Birch,900", "Birch,3000000")
+  var desk = Desk.new()
+  expect desk.press("{right}3").count("1,000,000.00") == 3
+}
