@@ -404,3 +404,21 @@ test "the limits page has room for a million a day" {
   var desk = Desk.new()
   expect desk.press("{right}3").count("1,000,000.00") == 3
 }
+
+test "amounts of every size are shown whole" {
+  budget = 10.pow(each(3..=12))
+  peak = min(budget * each(1, 100), 1_000_000_000_000)
+  replace_in("clients.csv", "1400", "{budget}")
+  for day in [8, 9] {
+    append("reports.csv", "Acme,Search,2027-01-0{day} 00:00,{peak}\n")
+  }
+
+  var desk = Desk.new((each(64, 80), 24))
+  expect desk.press("").contains("{money.show(money.Money(peak))}┤")
+  screen = desk.press("3")
+  limits = screen.cut_text("4 Reports").1 else never
+  expect desk.app.review.lines[0].limits.all(limit => limits.words().has(money.show(limit)))
+  expect not limits.contains("…")
+  expect desk.press("4").contains(money.show(money.Money(peak)))
+  expect desk.press("a").contains(money.show(desk.app.review.left()))
+}
