@@ -24,6 +24,9 @@ table Series | style: Style             | mark: Str {
 // The columns between one date on the axis and the next.
 const columns_per_date = 13
 
+// From the bottom of the chart to its top, even if every line is flat.
+const least_height: Money = 1
+
 pub fn show(review: Review, line: Line, zoom: Zoom) {
   ui.canvas((edit frame) => draw(edit frame, review, line, zoom))
   ui.styled_text(
@@ -93,8 +96,17 @@ fn along_rhythm(
   amounts
 }
 
+// No label on the axis is higher. An earlier report may be the highest point, since a total can
+// fall.
+fn ceiling(review: Review, line: Line) -> Money {
+  (start, end) = (review.client.start(), review.client.end())
+  reports = line.spending.reports.filter(report => start < report.as_of <= end)
+  peak = reports.max_by(report => report.total)?.total else 0
+  max(max(line.goal, peak), line.planned_total()) + least_height
+}
+
 fn draw(edit frame: Frame, review: Review, line: Line, zoom: Zoom) {
-  label_width = money.show(max(line.goal, line.planned_total())).size
+  label_width = money.show(ceiling(review, line)).size
   left = label_width + 1
   (columns, rows) = (frame.columns - left, frame.rows - 1)
   if columns < columns_per_date or rows < 2 { return frame.put(0, 0, "No room for a chart", muted) }
@@ -109,7 +121,7 @@ fn draw(edit frame: Frame, review: Review, line: Line, zoom: Zoom) {
 
   amounts = lines.flat_map(values => values.filter_map(value => value))
   low = amounts.min() else panic("the normal curve covers the whole period")
-  high = max(amounts.max() else low, low + 1)
+  high = max(amounts.max() else low, low + least_height)
   var plot = Plot.new(columns, rows, F64(low), F64(high))
   for index, series in Series.all {
     values = lines[index].map(value => value.map(amount => F64(amount)))

@@ -10,6 +10,9 @@ import ./wording { caution, muted, strong }
 // The list on whichever page is showing.
 pub const list_name: Str = "page"
 
+// Of the date that begins each row of the calendar.
+const title_width = 6
+
 const bars: [Str; 8] = ["▁", "▂", "▃", "▄", "▅", "▆", "▇", "█"]
 
 // A bar for each hour of the week, and each day's part of the week's spending.
@@ -51,10 +54,33 @@ fn heat(weight: Weight) -> Style {
   Style { color: if weight * 3 > top_weight * 2 { :yellow } else { :cyan } }
 }
 
-// The limits as a calendar, with a row for each week.
+// The limits as a calendar, or as a list if there's no room for a week of them in a row.
 pub fn limits_page(review: Review, line: Line) {
-  first = review.days_left.first() else return ui.label("There are no days left.")
-  blanks = first.weekday() - 1
+  widest = line.limits.max() else return ui.label("There are no days left.")
+  amount_width = money.show(widest).size
+  ui.with_size((columns, _) => {
+    has_room = title_width + 7 * (amount_width + 1) <= columns
+    if has_room { calendar(review, line) } else { day_list(review, line, amount_width) }
+  })
+
+  rest = if review.now >= review.client.start() { " Today's is for the rest of today." } else { "" }
+  ui.label("{money.show(line.limits.sum())} in all.{rest}", style: muted)
+}
+
+fn day_list(review: Review, line: Line, amount_width: Size) {
+  ui.scroll_list(
+    list_name,
+    line.limits.size,
+    takes_focus: false,
+    item: row => ui.row(gap: 2, () => {
+      ui.label(wording.day(review.days_left[row]), style: muted, width: :fixed(10))
+      ui.label(money.show(line.limits[row]), align: :right, width: :fixed(amount_width))
+    }),
+  )
+}
+
+fn calendar(review: Review, line: Line) {
+  blanks = review.days_left[0].weekday() - 1
   calendar_row("From", weekday => Run { text: day_names[weekday], style: muted })
   weeks = (blanks + line.limits.size).ceil_div(7)
   ui.scroll_list(list_name, weeks, takes_focus: false, item: row => {
@@ -64,14 +90,11 @@ pub fn limits_page(review: Review, line: Line) {
       Run { text: money.show(limit), style: if limit == 0 { muted } else { Style {} } }
     })
   })
-
-  rest = if review.now >= review.client.start() { " Today's is for the rest of today." } else { "" }
-  ui.label("{money.show(line.limits.sum())} in all.{rest}", style: muted)
 }
 
 fn calendar_row(title: Str, day: fn(Size) -> Run) {
   ui.row(gap: 1, () => {
-    ui.label(title, style: muted, width: :fixed(6))
+    ui.label(title, style: muted, width: :fixed(title_width))
     for weekday in 0..7 {
       content = day(weekday)
       ui.label(content.text, style: content.style, align: :right, width: :fill)

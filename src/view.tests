@@ -416,9 +416,9 @@ test "amounts of every size are shown whole" {
   var desk = Desk.new((each(64, 80), 24))
   expect desk.press("").contains("{money.show(money.Money(peak))}┤")
   screen = desk.press("3")
-  limits = screen.cut_text("4 Reports").1 else never
+  limits = screen.cut_text("←→ client").0.cut_text("4 Reports").1 else never
   expect desk.app.review.lines[0].limits.all(limit => limits.words().has(money.show(limit)))
   expect not limits.contains("…")
   expect desk.press("4").contains(money.show(money.Money(peak)))
-  expect desk.press("a").contains(money.show(desk.app.review.left()))
+  expect desk.press("a").contains(money.show(desk.app.review.left().abs()))
 }
