@@ -149,11 +149,13 @@ pub fn App.save(edit self, now: Moment) {
     return @report_failure("The limits may not be saved. {problem}")
   }
 
-  @follow(now)
   days = @review.days_left.size.with_noun("day", "days")
   @notice = Notice {
     text: "Saved {name}'s limits for {days}: {money.show(@review.proposed())} in all.",
   }
+
+  // This comes last, since it may bring in figures that are newer than what was saved.
+  @follow(now)
 }
 
 // A line that can't be read may be spending, and limits that left it out could pass the budget.
