@@ -205,6 +205,15 @@ test "it warns when a revision takes the saved limits past the budget" {
   expect desk.wait(10s).contains("Limits were last saved")
 }
 
+test "it warns when an older report is raised past one that came after the save" {
+  append("reports.csv", "Acme,Search,2027-01-10 00:00,300\n")
+  var desk = Desk.new()
+  _ = desk.press("s")
+  append("reports.csv", "Acme,Search,2027-01-11 12:00,375\nAcme,Search,2027-01-10 00:00,390\n")
+  screen = desk.wait(6h)
+  expect screen.contains("reported 690.00") and screen.contains("pass the budget by 27.50")
+}
+
 test "a lock that's cut doesn't hide that the saved limits pass the budget" {
   var desk = Desk.new()
   _ = desk.press("ls")
