@@ -56,15 +56,19 @@ fn reported_by(sent: [Sent], name: Name, hour: Int) -> Money {
   Money(50) * highest
 }
 
+const header = "client,campaign,as_of,spent\n"
+
+fn lines_of(sent: [Sent]) -> Text {
+  start = utc("2027-01-04 00:00")
+  sent
+    .map(report => "Acme,{report.name.name},{start + 24h * report.day},{50 * report.fifties}\n")
+    .join("")
+}
+
 fn review_of(sent: [Sent], locked: [(Name, Amount?)], hour: Int) -> Review {
   client = acme(campaign_rows)
-  var reports = "client,campaign,as_of,spent\n", saved = Locks {}
-  for report in sent {
-    reports.add(
-      "Acme,{report.name.name},{client.start() + 24h * report.day},{50 * report.fifties}\n"
-    )
-  }
-
+  reports = header + lines_of(sent)
+  var saved = Locks {}
   for (name, total) in locked { saved.set(client, name.name, total) }
 
   feed = Feed.parse(reports, Map.of_pairs([("Acme", client)]))
@@ -119,6 +123,24 @@ test "the saved file agrees with a plain reading of the rules" (
 test "it agrees for every order of four reports, of two times and two figures" {
   sent = List.filled_by(4, _ => Sent { name: :search, day: each(1, 2), fifties: each(1, 2) })
   check_saved_file(sent, [(:office, some(300))], 60)
+}
+
+test "a raise to any report from before the save is held against the saved limits" {
+  sent = List.filled_by(3, i => Sent { name: :search, day: Day(i + 1), fifties: Fifties(i + 1) })
+  rows = replace_client([], review_of(sent + idle_until(3), [], 3 * 24))
+
+  // The newest report is from the moment of the save, or from later that day.
+  client = acme(campaign_rows)
+  now = client.start() + 24h * 3 + each(0h, 1h, 12h)
+  raised = Sent { name: :search, day: each(1, 2, 3), fifties: each(4, 5, 12) }
+  newest = "Acme,search,{now},150\n"
+  reports = header + lines_of(sent + idle_until(3)) + newest + lines_of([raised])
+  review = Review.of(client, Feed.parse(reports, Map.of_pairs([("Acme", client)])), Map(), now)
+  expect summarize(rows, review)?.excess == Money(50) * (raised.fifties - 3)
+}
+
+fn idle_until(day: Day) -> List<Sent> {
+  [Name.office, :sale].map(name => Sent { name, day, fifties: 0 })
 }
 
 test "awkward names come back as they were, so another client's save can't change them" {
