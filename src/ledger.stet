@@ -12,6 +12,10 @@ pub data Report {
   raised: Size? = none,
 }
 
+pub fn Report.is_raised_since(self, other: Report) -> Bool {
+  @raised is some(arrival) and arrival > other.arrival
+}
+
 pub type Ledger { pub readonly reports: Map<Moment, Report> = Map() }
   claim every as_of, report in @reports { report.as_of == as_of }
 
@@ -87,7 +91,7 @@ pub fn standing(reports: [Report], start: Moment, end: Moment) -> Standing? {
 
   within = reports.filter(report => start < report.as_of <= end)
   newest = try within.max_by(report => report.as_of)
-  revisions = within.filter(report => report.raised is some(arrival) and arrival > newest.arrival)
+  revisions = within.filter(report => report.is_raised_since(newest))
   highest = revisions.max_by(report => report.total) else newest
   Standing { as_of: newest.as_of, total: max(newest.total, highest.total) }
 }

@@ -114,7 +114,7 @@ pub fn summarize(rows: [Row], review: Review) -> Summary? {
 
   var total = current.filter(row => row.date > today).sum(row => Money(row.limit))
   for line in review.lines {
-    before = line.spending.total_at(client, line.campaign, min(first.counts_from, review.now))
+    before = line.spending.counted_by(client, line.campaign, min(first.counts_from, review.now))
     todays = current.filter(row => row.date == today and row.campaign == line.campaign.name)
     total += max(before + todays.sum(row => Money(row.limit)), line.reported)
   }

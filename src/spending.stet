@@ -104,6 +104,17 @@ pub fn Spending.total_at(self, client: Client, campaign: Campaign, moment: Momen
   before.total + step
 }
 
+// What's counted as spent by a moment. Unlike `total_at`, it heeds an older report that has been
+// raised since the newest came, as the standing does.
+pub fn Spending.counted_by(self, client: Client, campaign: Campaign, moment: Moment) -> Money {
+  guess = @total_at(client, campaign, moment)
+  newest = @reports.last_where(report => report.as_of == @standing?.as_of) else return guess
+  (start, until) = (client.start(), min(moment, newest.as_of))
+  raised =
+    @reports.filter(report => start < report.as_of <= until and report.is_raised_since(newest))
+  max(guess, raised.max_by(report => report.total)?.total else 0)
+}
+
 // The intervals up to `until` in which the campaign ran at all.
 fn intervals(
   client: Client,
