@@ -26,6 +26,9 @@ const time_to_stop = 5s
 // No other code writes a file, so none can get round the rules for locks and limits.
 claim never uses files except [files.read, folder.save_lock, folder.save_limits, sample.write]
 
+// And limits are saved only by `App.save`, which first checks that no file is in doubt.
+claim never uses files except [files.read, folder.save_lock, App.save, sample.write]
+
 // Takes over the terminal, runs the view until it ends, and then puts the terminal back.
 fn run_on_screen(edit app: App) -> ui.Ending {
   (ending, received) = terminal.full_screen(time_to_stop, screen => with ScreenIo = screen.io() {

@@ -44,7 +44,8 @@ pub type Review {
   // Each campaign has a limit for each of the period's days, from today on.
   claim every day: Date {
     @days_left.has(day)
-      == (@client.first_day <= day <= @client.last_day and @client.day_of(@now) <= day)
+      == (@client.first_day <= day <= @client.last_day
+        and @client.clocks.to_local(@now).date <= day)
   }
   claim @days_left.all_distinct(day => day)
   claim every line in @lines { line.limits.size == @days_left.size }
