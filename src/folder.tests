@@ -69,6 +69,16 @@ test "a save that's cut short leaves all of the client's limits or none, and kee
   expect rows_for("Acme") is 0 | 14 and rows_for("Birch") == 3
 }
 
+test "a save keeps every row of a large agency's other clients" {
+  run_as_written()
+  shown = reviews()
+  rows = saved_limits.replace_client([], shown[0])
+  others = List.filled_by(1400, i => Row { ..rows[i % 14], client: "Client {i / 14}" })
+  io.save("books/limits.csv", saved_limits.text(others))
+  save_limits("books", shown[0])
+  expect read_limits("books") == others + rows
+}
+
 test "a file with no rows is trusted only if it names its columns" {
   run_as_written()
   io.save("books/reports.csv", "client,campaign,as_of,spent\n")

@@ -90,6 +90,13 @@ test "a break changes no pace, whatever was learned before it" (
   }
 }
 
+test "nothing is estimated for a break, or after a campaign's last day" {
+  client = acme(["Sale,1,,,2027-01-07", "Sale,1,,2027-01-13,", "Launch,1,,,2027-01-07"])
+  rows = ["Sale", "Launch"].map(name => "{name},2027-01-08 00:00,400")
+  expect review_of(client, rows, utc("2027-01-13 00:00")).estimated() == 0
+  expect review_of(client, rows, utc("2027-01-14 00:00")).estimated() == 100
+}
+
 test "before the period everything is left, and after it there are no days" {
   early = review_of(pair(), [], utc("2026-12-01 00:00"))
   expect early.days_left.size == 14 and early.proposed() == 1400

@@ -205,6 +205,19 @@ test "it warns when a revision takes the saved limits past the budget" {
   expect desk.wait(10s).contains("Limits were last saved")
 }
 
+test "it warns by just what a campaign has spent past its saved limits" {
+  var desk = Desk.new()
+  _ = desk.press("s")
+
+  // Monday's limits would bring Search to 400.00, and Office to 380.00.
+  (as_of, delay) = each(("2027-01-11 18:00", 12h), ("2027-01-12 00:00", 18h))
+  append("reports.csv", "Acme,Search,2027-01-11 06:00,362.50\n")
+  append("reports.csv", "Acme,Search,{as_of},400\nAcme,Office,{as_of},380\n")
+  expect not desk.wait(delay).contains("pass the budget")
+  append("reports.csv", "Acme,Search,{as_of},410\n")
+  expect desk.wait().contains("would now pass the budget by 10.00")
+}
+
 test "it warns when an older report is raised past one that came after the save" {
   append("reports.csv", "Acme,Search,2027-01-10 00:00,300\n")
   var desk = Desk.new()
@@ -368,6 +381,11 @@ test "a lists all of the clients, keeps up with the reports, and opens one" {
   expect desk.wait().contains("Acme 962.51 over 7 - 1 - too high")
   expect desk.press("\r").starts_with("Birch 2/2")
   expect desk.press("a\x1b").starts_with("Birch 2/2")
+}
+
+test "the list of clients judges each pace by the locks" {
+  var desk = Desk.new()
+  expect desk.press("{down}e500\ra").contains("Acme 737.50 7 1 1 - none")
 }
 
 test "? explains the screen, and q closes that before it quits" {
