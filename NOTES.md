@@ -3,6 +3,10 @@
 ## Open questions
 SPEC.md is silent on these. Each has the answer that the program uses today.
 
+- **Should the estimate assume that saved limits are being spent?** It goes only by reports, even last period's. So if a campaign that spent 10.00 a day is given 136.00, and its reports are three days late, saving again offers up to 378.00 that may be gone. And one that spent nothing in its last week of reports is estimated at nothing. Holding back the saved limits would be safer, but would starve a campaign that isn't using them.
+- **Should a break or an early end lower a campaign's goal?** It keeps its whole share, to be spent in the hours that remain. So ending one that's on pace halfway through makes it 50% behind, and the others are called ahead as they spend what it left. The files don't tell that from a short run that was planned. Locking it with `l` resets the goals.
+- **Is a total that falls and rebounds, or jumps and falls back, a mistake?** Each rise is taken as real. So one stray report of 0.00 can double the estimate, and draw half of the limits to its weekday, until it's revised. The alternative is to learn nothing from a report that's out of line with both of its neighbors.
+- **How long may a budget run?** There's no limit. With a last day of 9999-12-31, saving writes 450 MB for two campaigns, and the screen freezes meanwhile. The alternative is to refuse more than a few years.
 - **What does a lock hold?** The campaign's total for the whole budget period. Its daily limits are what's left of that total, so they still move when its own spending does.
 - **What is "remaining" while reports are late?** The budget, less what's reported, less the estimate of what's been spent since. That's the safer of the two readings.
 - **Does today get a limit?** Yes, for the rest of today. An ad platform that counts from midnight needs today's spending added to it.
@@ -31,5 +35,7 @@ SPEC.md is silent on these. Each has the answer that the program uses today.
 - A line of reports.csv that can't be read is named, and the others are used, but no limits can be saved until it's mended. That includes an empty file, a last line with no line break, a date with no time, a time that the clocks skip or repeat unless it has an offset, and this period's spending by a campaign that isn't listed.
 - Reports for a client that isn't listed are ignored, and pointed out. But a blank client, or one that differs from a listed one only in case, padding or how an accent is encoded, is a line that can't be read.
 - A mistake in any other file stops the program from starting. If it's already running, it keeps its last figures, says that they're out of date and saves nothing. A damaged file is never written over.
-- Schedules are in whole hours. Hours such as 22-2 run into the next day.
+- Schedules are in whole hours. Hours such as 22-2 run into the next day, but a line's dates cut them at midnight, so its first day includes 0-2.
+- Saving drops any column that someone has added to limits.csv.
+- A file can't be a link to somewhere outside the folder.
 - Amounts have two decimal places and no currency, and are at most 1,000,000,000,000, so that sums can't overflow.

@@ -49,14 +49,14 @@ The proofs begin with the rows that were parsed from the files, and end with the
 - **Sharing.** This too holds of both the proposal and the saved rows. While an unlocked campaign is scheduled on one of the days left, the limits add up to exactly what's left. If there's enough for all of the locks, a locked campaign that can still run is brought to exactly its total, or gets nothing if it has passed that. If there isn't, the locks are cut in proportion, to within a cent, and the others get nothing. A campaign gets nothing for a day on which it has no scheduled time left.
 - **Saved rows.** Each campaign has one row for each of the period's days from today on, with its own limit for that date and the time from which that counts. The client has no other rows, and the other clients' rows are kept.
 - **Hours off.** What's due counts just the seconds, up to the newest report, that are within the dates of one of the campaign's lines and in that line's own hours. A campaign is behind exactly when it has spent under 95% of that, and has no pace without a report. So it isn't behind before it has been scheduled to run. For a given rhythm and goal, and a total that doesn't fall, no night, weekend, break or time after its last day can make it behind.
-- **Locks.** Setting a lock leaves the campaign locked at just that total, and removing it leaves none. The other locks stay as they were. A client is given only its own locks, for its current budget.
-- **Saving.** `s` saves nothing while a problem with a file is on record. Only saving a lock, saving limits and `--sample` write files.
+- **Locks.** Setting a lock leaves the campaign locked at just that total, and removing it leaves none. The other locks stay as they were. Looking up a client's locks gives only its own, for its current budget.
+- **Saving.** `s` saves nothing while a problem with a file is on record. A report of this period's spending by a listed client's unlisted campaign is refused. Only `s` saves limits, and only that, saving a lock and `--sample` write files.
 
 ## What's only tested
 - Parsing and writing the files' text, which includes reading schedules and times, gathering a campaign's lines, numbering the reports as they arrived and noticing a problem. Generated reports and locks are followed from text to text and compared with a plain model. Generated dates and breaks are compared with the clocks, across clock changes.
 - That a save reads the files again first, and that saves which happen at once or are cut short leave the file whole and keep what others have saved.
-- How well the rhythm and the estimate fit, and that reports during time off don't change the rhythm.
+- How well the rhythm and the estimate fit, that nothing is estimated for time off, and that reports during it don't change the rhythm.
 - Each campaign's goal, and how the remainder is divided among the unlocked campaigns and their days.
-- The screen, its keys and its warnings.
+- The screen, its keys and its warnings. That includes the balance that it shows, whether saved limits still fit, and that it uses the current reports and locks.
 
 With a million reports for 500 campaigns, it starts in under a second and uses about 350 MB. The screen pauses for about as long whenever reports.csv changes, since it's read again in full.
