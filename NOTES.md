@@ -6,12 +6,6 @@ SPEC.md is silent on these. Each has the answer that the program uses today.
 - **Should the estimate assume that saved limits are being spent?** It goes only by reports, even last period's. So if a campaign that spent 10.00 a day is given 136.00, and its reports are three days late, saving again offers up to 378.00 that may be gone. And one that spent nothing in its last week of reports is estimated at nothing. Holding back the saved limits would be safer, but would starve a campaign that isn't using them.
 - **Should a break or an early end lower a campaign's goal?** It keeps its whole share, to be spent in the hours that remain. So ending one that's on pace halfway through makes it 50% behind, and the others are called ahead as they spend what it left. The files don't tell that from a short run that was planned. Locking it with `l` resets the goals.
 - **Is a total that falls and rebounds, or jumps and falls back, a mistake?** Each rise is taken as real. So one stray report of 0.00 can double the estimate, and draw half of the limits to its weekday, until it's revised. The alternative is to learn nothing from a report that's out of line with both of its neighbors.
-- **How long may a budget run?** There's no limit. With a last day of 9999-12-31, saving writes 450 MB for two campaigns, and the screen freezes meanwhile. The alternative is to refuse more than a few years.
-- **What does a lock hold?** The campaign's total for the whole budget period. Its daily limits are what's left of that total, so they still move when its own spending does.
-- **What is "remaining" while reports are late?** The budget, less what's reported, less the estimate of what's been spent since. That's the safer of the two readings.
-- **Does today get a limit?** Yes, for the rest of today. An ad platform that counts from midnight needs today's spending added to it.
-- **When does a cumulative total start?** At the start of the client's first day. A feed of lifetime totals would make the budget look more spent than it is.
-- **What if an older report is raised to more than the newest one says?** The higher figure counts until the newest is sent again or a newer one comes. That's the safer reading, though a raise of a cent can then undo a later credit. An older report that's only late, lowered or repeated doesn't count.
 
 ## What must always hold
 1. The limits proposed for a client never add up to more than what's left of its budget, to the cent, whatever is locked.
@@ -22,6 +16,12 @@ SPEC.md is silent on these. Each has the answer that the program uses today.
 6. Saving one client's limits or one lock never loses another's, even if two managers save at once.
 
 ## Other rules
+- A budget runs for at most 1,096 days, counting both ends. A longer one is a mistake in clients.csv, and the message names the client and the limit.
+- What's left of a budget is the budget, less what's reported, less the estimate of what's been spent since.
+- A cumulative total starts with the client's first day. A feed of lifetime totals would make the budget look more spent than it is.
+- If an older report is raised to more than the newest one says, the higher figure counts until the newest is sent again or a newer one comes, even if that undoes a credit. An older report that's only late, lowered or repeated doesn't count.
+- A lock holds the campaign's total for the whole period. Its daily limits are what's left of that total, so they still move when its own spending does.
+- Today gets a limit, for the rest of today. An ad platform that counts from midnight needs today's spending added to it.
 - A campaign is behind or ahead if it's more than 5% from what was due at its newest report. So a late report doesn't change its pace, and one with no report has none.
 - Its goal is its lock, or else its share of the budget less the locks. A campaign that's never scheduled in the period has no share.
 - The rhythm comes from the last eight weeks of reports. With none, all scheduled hours are alike.
