@@ -20,7 +20,7 @@ The unlocked campaigns always share what the locks leave. Each is brought as nea
 ## The folder
 You provide three files. The screen takes in any change to them within about a second.
 
-**clients.csv** has each budget. Days and hours are on the client's clocks.
+**clients.csv** has each budget, which runs for at most 1,096 days. Days and hours are on the client's clocks.
 
     client,budget,first_day,last_day,time_zone
     Acme,3100.00,2027-01-01,2027-01-31,Europe/Berlin

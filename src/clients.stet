@@ -12,6 +12,9 @@ part proofs/clients
 pub const clients_file: Str = "clients.csv"
 pub const campaigns_file: Str = "campaigns.csv"
 
+// The longest that a budget may run, counting both its first day and its last.
+const most_days = 1096
+
 // A client has `budget` to spend from the start of `first_day` to the end of `last_day`.
 pub type Client {
   pub name: Text,
@@ -239,6 +242,12 @@ fn each_row<T: csv.Csv + Owned>(file: Str, text: Str, optional: [Str], add: fn(T
 fn add_client(edit clients: Map<Text, Client>, row: ClientRow) {
   if clients.has(row.client) { fail BadRow { message: "{row.client} is listed twice" } }
   if row.last_day < row.first_day { fail BadRow { message: "last_day is before first_day" } }
+  if row.last_day.day_number() - row.first_day.day_number() + 1 > most_days {
+    fail BadRow {
+      message: "{row.client}'s budget can run for at most {most_days.with_commas()} days",
+    }
+  }
+
   clocks = tzdata.load(row.time_zone)
     else fail BadRow { message: "time_zone should be a name such as Europe/Berlin or UTC" }
 

@@ -31,6 +31,12 @@ test "a mistake in clients.csv is named with its line" {
   expect refusal(acme.replace("1000.50", each("-1", "0.001", "1e13", "")), "").contains("budget")
 }
 
+test "a budget runs for at most 1,096 days, counting both ends" {
+  expect refusal("A,1,2027-01-01,2029-12-31,UTC\n", "") == "accepted"
+  expect refusal("A,1,2027-01-01,{each("2030-01-01", "9999-12-31")},UTC\n", "")
+    == "clients.csv: line 2: A's budget can run for at most 1,096 days"
+}
+
 test "a mistake in campaigns.csv is named with its line" {
   expect refusal(acme, "Acne,A,1,,,\n") == "campaigns.csv: line 2: Acne isn't in clients.csv"
   expect refusal(acme, "Acme,A,1,,,\nAcme,A,2,,,\n")
