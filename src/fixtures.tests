@@ -1,4 +1,5 @@
 // Values that several modules' tests need.
+import io
 import system { FakeDisk }
 import time
 import tzdata
@@ -30,6 +31,29 @@ pub fn disk_with_books() -> FakeDisk {
   var disk = FakeDisk.new()
   for (name, text) in books { disk.files["books/{name}"] = copy text.bytes }
   disk
+}
+
+// Puts one client in "books": A, whose budget is for January in UTC. The rows are lines of
+// campaigns.csv and reports.csv without their client.
+pub fn write_january(budget: Int, campaign_rows: [Text], report_rows: [Text]) {
+  io.save(
+    "books/clients.csv",
+    "client,budget,first_day,last_day,time_zone\nA,{budget},2027-01-01,2027-01-31,UTC\n",
+  )
+  io.save(
+    "books/campaigns.csv",
+    "client,campaign,share,schedule,first_day,last_day\n"
+      + campaign_rows.map(row => "A,{row}\n").join(""),
+  )
+  io.save(
+    "books/reports.csv",
+    "client,campaign,as_of,spent\n" + report_rows.map(row => "A,{row}\n").join(""),
+  )
+}
+
+// A campaign's reports for each midnight from the 2nd of January on.
+pub fn daily_reports(campaign: Str, totals: [Int]) -> List<Text> {
+  List.filled_by(totals.size, i => "{campaign},2027-01-{(i + 2).zero_pad(2)} 00:00,{totals[i]}")
 }
 
 pub const books: List<(Text, Text)> = [

@@ -1,18 +1,25 @@
 // A Session runs the view with no terminal, on a disk in memory.
 import io
-import ./fixtures { disk_with_books, utc }
+import ./fixtures { daily_reports, disk_with_books, utc, write_january }
 import ./folder
 
 with Fs, Disk, FileInfo, FileControl = disk_with_books()
 
 type Desk { app: App, session: ui.Session, now: Moment }
 
-fn Desk.new(size: (Int, Int) = (80, 24)) -> Desk {
+fn Desk.new(size: (Int, Int) = (80, 24), at: Str = "2027-01-11 06:00") -> Desk {
   run_as_written()
-  now = utc("2027-01-11 06:00")
+  now = utc(at)
   var desk = Desk { app: App.open("books", now), session: ui.Session.new(size), now }
   _ = desk.press("")
   desk
+}
+
+// Opens client A's January as this day of it begins.
+fn Desk.in_january(day: Int, budget: Int, campaign_rows: [Text], report_rows: [Text]) -> Desk {
+  run_as_written()
+  write_january(budget, campaign_rows, report_rows)
+  Desk.new(at: "2027-01-{day.zero_pad(2)} 00:00")
 }
 
 // Types the keys, and returns the screen with each run of spaces cut to one.
@@ -448,4 +455,37 @@ test "amounts of every size are shown whole" {
   expect not limits.contains("…")
   expect desk.press("4").contains(money.show(money.Money(peak)))
   expect desk.press("a").contains(money.show(desk.app.review.left().abs()))
+}
+
+// S has spent 10.00 a day, and on the 4th it's given 100.00 a day.
+fn desk_with_raised_limits() -> Desk {
+  var desk = Desk.in_january(4, 2830, ["S,1,,,"], daily_reports("S", [10, 20, 30]))
+  expect desk.press("s").contains("28 days: 2,800.00 in all")
+  desk
+}
+
+test "what saved limits allowed since the newest report is held back, with no warning" {
+  var desk = desk_with_raised_limits()
+  midnight = desk.wait(24h * 3)
+  expect midnight.contains("~300.00 2,830.00 2,500.00") and not midnight.contains("pass the budget")
+  noon = desk.wait(12h)
+  expect noon.contains("~350.00 2,830.00 2,450.00") and not noon.contains("pass the budget")
+}
+
+test "it's still held after another save and a restart, until a report frees it" {
+  var desk = desk_with_raised_limits()
+  _ = desk.wait(24h * 3)
+  _ = desk.press("e330\rsl")
+  expect saved_total("A") == 0
+
+  var restarted = Desk.new(at: "2027-01-07 00:00")
+  expect restarted.press("").contains("~300.00 2,830.00 2,500.00")
+  append("reports.csv", "A,S,2027-01-07 00:00,60\n")
+  expect restarted.press("s").contains("~0.00 2,830.00 2,770.00")
+}
+
+test "limits below a campaign's usual spending don't lower its estimate" {
+  var desk = Desk.in_january(4, 580, ["S,1,,,"], daily_reports("S", [100, 200, 300]))
+  expect desk.press("s").contains("28 days: 280.00 in all")
+  expect desk.wait(24h).contains("~100.00 580.00 180.00")
 }
