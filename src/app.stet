@@ -53,7 +53,8 @@ pub fn App.open(path: Path, now: Moment) -> App {
   locked = folder.read_locks(path)
   rows = folder.read_limits(path)
   client = books.clients.values()[0]
-  review = Review.of(client, books.feed, locked.of(client), now)
+  allowed = saved_limits.allowed_for(rows, client.name)
+  review = Review.of(client, books.feed, locked.of(client), allowed, now)
   App {
     path,
     stamps,
@@ -91,12 +92,17 @@ pub fn App.open_listed_client(edit self, now: Moment) {
 
 fn App.list_clients(edit self, selected_name: Str, now: Moment) {
   entries = @books.clients.map((_, client) => {
-    review = Review.of(client, @books.feed, @locks.of(client), now)
+    review = @review_of(client, now)
     Entry.of(review, saved_limits.summarize(@saved_rows.value, review))
   })
 
   selected = entries.find_where(entry => entry.name == selected_name) else 0
   @overview = Overview { entries, selected }
+}
+
+fn App.review_of(self, client: Client, now: Moment) -> Review {
+  allowed = saved_limits.allowed_for(@saved_rows.value, client.name)
+  Review.of(client, @books.feed, @locks.of(client), allowed, now)
 }
 
 pub fn App.line(self) -> Line? { @review.lines.get(@selected) }
@@ -206,7 +212,7 @@ fn App.show(edit self, position: Size, now: Moment) {
     @report_failure("That campaign is no longer listed.")
   }
 
-  @review = Frozen.of(Review.of(client, @books.feed, @locks.of(client), now))
+  @review = Frozen.of(@review_of(client, now))
   @saved = saved_limits.summarize(@saved_rows.value, @review.value)
 }
 

@@ -67,7 +67,11 @@ fn values_at(review: Review, line: Line, series: Series, moments: [Moment]) -> L
 }
 
 fn total_if(is_covered: Bool, review: Review, line: Line, at: Moment) -> Money? {
-  if is_covered { line.spending.total_at(review.client, line.campaign, at) } else { none }
+  if is_covered {
+    line.spending.held_total_at(review.client, line.campaign, at)
+  } else {
+    none
+  }
 }
 
 // How much of `amount` has gone by each moment, if the rhythm spends it from `from` to the period's

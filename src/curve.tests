@@ -1,12 +1,13 @@
 import ./feed { Feed }
 import ./fixtures { acme, utc }
+import ./saved_limits
 
 // It runs in office hours, and has spent 500.00 of 1,400.00 in the first of two weeks.
 fn office_review() -> Review {
   client = acme(["Office,1,mon-fri 9-17,,"])
   contents = "client,campaign,as_of,spent\nAcme,Office,2027-01-09 00:00,500\n"
   reports = Feed.parse(contents, Map.of_pairs([("Acme", client)]))
-  Review.of(client, reports, Map(), utc("2027-01-11 13:00"))
+  Review.of(client, reports, Map(), [], utc("2027-01-11 13:00"))
 }
 
 fn values(at: Str) -> List<Money?> {
@@ -35,4 +36,19 @@ test "the chart has its axes, and a line at now" {
   rows = frame.text().lines().map(row => Text(row))
   expect rows[0].starts_with("1,400.00┤") and rows[6].starts_with("    0.00┤⣀")
   expect rows[7].starts_with("         ╵Mon 4 Jan") and rows[0].char_list()[36] == '┊'
+}
+
+test "the estimate climbs by what saved limits allowed, to where the proposal begins" {
+  client = acme(["Search,1,,,"])
+  contents = "client,campaign,as_of,spent\nAcme,Search,2027-01-08 00:00,40\n"
+  reports = Feed.parse(contents, Map.of_pairs([("Acme", client)]))
+  rows =
+    saved_limits.replace_client([], Review.of(client, reports, Map(), [], utc("2027-01-08 00:00")))
+  now = utc("2027-01-11 00:00")
+  review = Review.of(client, reports, Map(), saved_limits.allowed_for(rows, "Acme"), now)
+
+  moments = [utc("2027-01-06 00:00"), utc("2027-01-09 12:00"), now]
+  expect values_at(review, review.lines[0], :reported, moments) == [20, none, none]
+  expect values_at(review, review.lines[0], :estimated, moments) == [none, 244, 448]
+  expect values_at(review, review.lines[0], :proposed, moments) == [none, none, 448]
 }

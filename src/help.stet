@@ -26,7 +26,7 @@ const topics: List<(Text, Text)> = [
   ("", ""),
   ("Pace", "Its last report, against what its rhythm made due by then"),
   ("Age", "How old that report is"),
-  ("Since", "An estimate of what it has spent since"),
+  ("Since", "Its usual spending since, or more if saved limits allowed it"),
   ("Goal", "Its lock, or else its share of what the locks leave"),
   ("Proposed", "Its limits for all of the days left, added up"),
   ("Today", "Its limit for the rest of today"),

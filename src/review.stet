@@ -1,5 +1,6 @@
 // Where one client stands at one moment, and the limits that are proposed for it.
 import time { Date }
+import ./allowances { Allowance }
 import ./clients { Campaign, Client }
 import ./feed { Feed }
 import ./limits { Ask }
@@ -12,7 +13,7 @@ pub data Line {
   campaign: Campaign,
   spending: Spending,
   reported: Amount,
-  // What it has probably spent since its last report.
+  // What it may have spent since its last report, going by its rhythm and its saved limits.
   estimated: Money,
   lock: Amount?,
   // The total that it's aiming for: its lock, or else its share of what the locks leave.
@@ -75,13 +76,20 @@ pub type Review {
     }
   }
 
-// `locks` has the total for each campaign that's locked, by its name.
-pub fn Review.of(client: Client, reports: Feed, locks: Map<Text, Amount>, now: Moment) -> Review {
+// `locks` has the total for each campaign that's locked, by its name, and `allowed` has the limits
+// that have been saved for the client.
+pub fn Review.of(
+  client: Client,
+  reports: Feed,
+  locks: Map<Text, Amount>,
+  allowed: [Allowance],
+  now: Moment,
+) -> Review {
   claim identical(result.client, client) and result.now == now
   claim has_each_campaign(result.lines, client, reports, locks)
 
   days_left = days_from(client, now)
-  assessed = assess(client, reports, locks, now)
+  assessed = assess(client, reports, locks, allowed, now)
   asks = assessed.map(line => line.ask(client, days_left, now))
   left = max(client.budget - assessed.sum(line => line.reported + line.estimated), 0)
   proposed = limits.propose(left, asks)
@@ -123,7 +131,13 @@ fn days_from(client: Client, now: Moment) -> List<Date> {
 }
 
 // Everything about each campaign but its limits.
-fn assess(client: Client, reports: Feed, locks: Map<Text, Amount>, now: Moment) -> List<Line> {
+fn assess(
+  client: Client,
+  reports: Feed,
+  locks: Map<Text, Amount>,
+  allowed: [Allowance],
+  now: Moment,
+) -> List<Line> {
   claim has_each_campaign(result, client, reports, locks)
   claim every line in result { line.estimated >= 0 and line.is_true_to_reports(client, now) }
   claim every line in result { line.has_fair_pace(client) }
@@ -132,10 +146,12 @@ fn assess(client: Client, reports: Feed, locks: Map<Text, Amount>, now: Moment) 
   // The estimates don't depend on the locks, or a lock could free money that's already spent.
   planned = goals(client, Map())
   aims = goals(client, locks)
+  by_campaign = allowed.group_by(allowance => allowance.campaign)
   List.filled_by(client.campaigns.size, i => {
     campaign = client.campaigns[i]
     history = reports.history(client.name, campaign.name)
-    spent = Spending.of(client, campaign, history, planned[i], now)
+    own = by_campaign.get(campaign.name) else []
+    spent = Spending.of(client, campaign, history, own, planned[i], now)
     Line {
       campaign,
       reported: spent.reported(),

@@ -5,7 +5,7 @@ fn review_of(client: Client, rows: [Text], now: Moment, locks: [(Text, Amount)] 
   contents = "client,campaign,as_of,spent\n" + rows.map(row => "Acme,{row}\n").join("")
   reports = Feed.parse(contents, Map.of_pairs([("Acme", client)]))
   expect reports.problems.is_empty()
-  Review.of(client, reports, Map.of_pairs(locks), now)
+  Review.of(client, reports, Map.of_pairs(locks), [], now)
 }
 
 fn pair() -> Client { acme(["Search,1,,,", "Office,1,mon-fri 9-17,,"]) }

@@ -1,6 +1,7 @@
 // The daily limits that managers have saved, as limits.csv holds them for all of the clients.
 import csv
 import time { Date }
+import ./allowances { Allowance }
 import ./clients { Problem }
 import ./money { Amount, Money }
 import ./review { Line, Review, runs_on, unspent }
@@ -35,6 +36,20 @@ pub fn text(rows: [Row]) -> Text {
   }
 
   writer.take_text()
+}
+
+pub fn allowed_for(rows: [Row], client: Str) -> List<Allowance> {
+  rows.filter(row => row.client == client).map(row => row.allowance(none))
+}
+
+fn Row.allowance(self, replaced_at: Moment?) -> Allowance {
+  Allowance {
+    campaign: @campaign,
+    date: @date,
+    limit: @limit,
+    counts_from: @counts_from,
+    replaced_at,
+  }
 }
 
 // Puts the review's limits in place of its client's.

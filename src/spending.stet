@@ -1,4 +1,5 @@
 // What a campaign has spent so far: what's reported, and an estimate of the rest.
+import ./allowances { Allowance, Coverage }
 import ./clients { Campaign, Client }
 import ./ledger { Report, Standing }
 import ./money { Amount, Money }
@@ -19,6 +20,8 @@ pub data Spending {
   rhythm: Rhythm,
   // How much the campaign has lately spent for each unit of its rhythm's weight.
   cents_per_weight: F64,
+  // The time since the standing that saved limits have covered.
+  coverage: Coverage,
 }
 
 // What was spent up to a report, since the one before.
@@ -29,6 +32,7 @@ pub fn Spending.of(
   client: Client,
   campaign: Campaign,
   take reports: List<Report>,
+  allowed: [Allowance],
   planned: Money,
   now: Moment,
 ) -> Spending {
@@ -44,8 +48,11 @@ pub fn Spending.of(
   whole = learned.weigh(client.spans(campaign, start, end))
   planned_rate = if whole == 0 { 0.0 } else { F64(planned.units) / F64(whole) }
   future = reports.filter(report => max(now, start) < report.as_of <= end)
+  standing = ledger.standing(reports, start, known_until)
+  since = standing?.as_of else start
   Spending {
-    standing: ledger.standing(reports, start, known_until),
+    standing,
+    coverage: Coverage.of(client, campaign, learned, allowed, since, known_until),
     postdated: future.max_by(report => report.total)?.total,
     cents_per_weight: recent_rate(learned, latest(seen, level_memory), planned_rate),
     rhythm: learned,
@@ -68,11 +75,28 @@ pub spec fn Spending.is_true_to_reports(self, client: Client, now: Moment) -> Bo
 // A postdated report counts, since that money may really be gone.
 pub fn Spending.reported(self) -> Amount { max(@standing?.total else 0, @postdated else 0) }
 
-// What has probably been spent by `now`, beyond what's reported.
+// What may have been spent by `now`, beyond what's reported.
 pub fn Spending.unreported(self, client: Client, campaign: Campaign, now: Moment) -> Money {
   claim result >= 0
 
-  max(@total_at(client, campaign, now) - @reported(), 0)
+  max(@held_total_at(client, campaign, now) - @reported(), 0)
+}
+
+// The total to hold back from the budget, at a moment up to now. It's like `total_at`, but the time
+// that saved limits covered counts for at least what they allowed, taken as a whole.
+pub fn Spending.held_total_at(self, client: Client, campaign: Campaign, moment: Moment) -> Money {
+  at = min(moment, client.end())
+  usual = @total_at(client, campaign, at)
+  if @standing is some(known) and at < known.as_of { return usual }
+
+  uncovered =
+    @coverage.gaps(at).sum(((from, to)) => @rhythm.weigh(client.spans(campaign, from, to)))
+  allowed = @coverage.allowed_by(client, campaign, @rhythm, at)
+  max(usual, (@standing?.total else 0) + allowed + @usual_cost(uncovered))
+}
+
+fn Spending.usual_cost(self, weight: Int) -> Amount {
+  money.round_up_cents(@cents_per_weight * F64(weight))
 }
 
 // The best guess at the period's total at any moment. It follows the rhythm between two reports,
@@ -85,7 +109,7 @@ pub fn Spending.total_at(self, client: Client, campaign: Campaign, moment: Momen
   newest = @standing else Standing { as_of: start, total: 0 }
   if at >= newest.as_of {
     weight = @rhythm.weigh(client.spans(campaign, newest.as_of, at))
-    return newest.total + money.round_up_cents(@cents_per_weight * F64(weight))
+    return newest.total + @usual_cost(weight)
   }
 
   next = @reports.partition_point(report => report.as_of <= at)
@@ -105,7 +129,8 @@ pub fn Spending.total_at(self, client: Client, campaign: Campaign, moment: Momen
 }
 
 // What's counted as spent by a moment. Unlike `total_at`, it heeds an older report that has been
-// raised since the newest came, as the standing does.
+// raised since the newest came, as the standing does. It leaves out what's only held back for saved
+// limits, since that's no sign that they'd pass the budget.
 pub fn Spending.counted_by(self, client: Client, campaign: Campaign, moment: Moment) -> Money {
   guess = @total_at(client, campaign, moment)
   newest = @reports.last_where(report => report.as_of == @standing?.as_of) else return guess

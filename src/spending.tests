@@ -1,14 +1,20 @@
+import time
 import ./fixtures { acme, utc }
 import ./ledger { Ledger }
 
 data Case { client: Client, spending: Spending, now: Moment }
 
 // One campaign has the whole budget, which comes to 100.00 a day.
-fn case(reports: [(Text, Amount)], now: Str, schedule: Str = "") -> Case {
+fn case(
+  reports: [(Text, Amount)],
+  now: Str,
+  schedule: Str = "",
+  allowed: [Allowance] = [],
+) -> Case {
   client = acme(["Search,1,{schedule},,"])
   var recorded = Ledger.new()
   for arrival, (as_of, total) in reports { recorded.record(utc(as_of), total, arrival) }
-  spending = Spending.of(client, client.campaigns[0], recorded.history(), 1400, utc(now))
+  spending = Spending.of(client, client.campaigns[0], recorded.history(), allowed, 1400, utc(now))
   Case { client, spending, now: utc(now) }
 }
 
@@ -61,4 +67,53 @@ test "a postdated report counts as spent, and isn't estimated again" {
 
   later = case([("2027-01-05 00:00", 100), ("2027-01-06 00:00", 130)], "2027-01-05 12:00")
   expect later.unreported() == 20
+}
+
+fn limit_from(from: Str, limit: Amount, replaced_at: Moment? = none) -> Allowance {
+  counts_from = utc(from)
+  Allowance { campaign: "Search", date: time.date(counts_from), limit, counts_from, replaced_at }
+}
+
+const slow_start: List<(Text, Amount)> = [("2027-01-05 00:00", 24)]
+
+test "the time that limits covered is taken as a whole, and the rest is estimated as usual" {
+  // It usually spends 24.00 a day, and has no limit for the 6th.
+  for (limit, estimate) in [(Amount(30), Money(72)), (100, 134)] {
+    allowed = [limit_from("2027-01-07 00:00", 10), limit_from("2027-01-05 00:00", limit)]
+    expect case(slow_start, "2027-01-08 00:00", "", allowed).unreported() == estimate
+  }
+}
+
+test "a part of a limit's time counts by the rhythm, rounded up" {
+  allowed = [limit_from("2027-01-05 00:00", 1000)]
+  expect case(slow_start, "2027-01-05 08:00", "", allowed).unreported() == 333.34
+
+  mornings = case([("2027-01-04 12:00", 24)] + slow_start, "2027-01-05 12:00", "", allowed)
+  weights = mornings.spending.rhythm.weights
+  expect mornings.unreported() > 800
+  expect mornings.unreported().units
+    == (100_000 * weights[24..36].sum()).ceil_div(weights[24..48].sum())
+}
+
+test "a report frees a limit's time before it, and a later save ends it" {
+  allowed = [limit_from("2027-01-05 00:00", 240, utc("2027-01-05 18:00"))]
+  reports = slow_start + [("2027-01-05 06:00", 30)]
+  expect case(reports, "2027-01-06 00:00", "", allowed).unreported() == 120 + 6
+}
+
+test "a limit allows nothing on a day off, or outside the period" {
+  allowed = ["01-03", "01-09", "01-18"].map(day => limit_from("2027-{day} 00:00", 5000))
+  expect case([], "2027-01-20 00:00", "sun-fri", allowed).unreported() == 1400
+}
+
+test "limits that overlap both count, and hide none of the other time" {
+  allowed = [limit_from("2027-01-05 00:00", 100), limit_from("2027-01-05 12:00", 100)]
+  expect case(slow_start, "2027-01-07 00:00", "", allowed).unreported() == 224
+}
+
+test "a postdated report frees nothing until its time has come" {
+  reports = slow_start + [("2027-01-06 00:00", 48)]
+  allowed = [limit_from("2027-01-05 00:00", 200)]
+  expect case(reports, "2027-01-05 12:00", "", allowed).unreported() == 24 + 100 - 48
+  expect case(reports, "2027-01-06 00:00", "", allowed).unreported() == 0
 }
