@@ -3,7 +3,6 @@
 ## Open questions
 SPEC.md is silent on these. Each has the answer that the program uses today.
 
-- **Should the estimate assume that saved limits are being spent?** It goes only by reports, even last period's. So if a campaign that spent 10.00 a day is given 136.00, and its reports are three days late, saving again offers up to 378.00 that may be gone. And one that spent nothing in its last week of reports is estimated at nothing. Holding back the saved limits would be safer, but would starve a campaign that isn't using them.
 - **Should a break or an early end lower a campaign's goal?** It keeps its whole share, to be spent in the hours that remain. So ending one that's on pace halfway through makes it 50% behind, and the others are called ahead as they spend what it left. The files don't tell that from a short run that was planned. Locking it with `l` resets the goals.
 - **Is a total that falls and rebounds, or jumps and falls back, a mistake?** Each rise is taken as real. So one stray report of 0.00 can double the estimate, and draw half of the limits to its weekday, until it's revised. The alternative is to learn nothing from a report that's out of line with both of its neighbors.
 
@@ -14,6 +13,7 @@ SPEC.md is silent on these. Each has the answer that the program uses today.
 4. A revised report replaces the earlier figure. It's never added to it, and a late report never hides a newer one.
 5. A campaign is never called behind for hours in which it wasn't scheduled to run, and it's given no money for a day on which it doesn't run.
 6. Saving one client's limits or one lock never loses another's, even if two managers save at once.
+7. Proposed limits never include money that saved limits have let a campaign spend since its newest report, however often anyone saves.
 
 ## Other rules
 - A budget runs for at most 1,096 days, counting both ends. A longer one is a mistake in clients.csv, and the message names the client and the limit.
@@ -25,13 +25,15 @@ SPEC.md is silent on these. Each has the answer that the program uses today.
 - A campaign is behind or ahead if it's more than 5% from what was due at its newest report. So a late report doesn't change its pace, and one with no report has none.
 - Its goal is its lock, or else its share of the budget less the locks. A campaign that's never scheduled in the period has no share.
 - The rhythm comes from the last eight weeks of reports. With none, all scheduled hours are alike.
-- The estimate follows the rhythm at the level of the last week of reports, and is rounded up. Until there's a day of reports, the campaign's share of the budget fills in. Locks don't change it.
+- The usual estimate follows the rhythm at the level of the last week of reports, and is rounded up. Until there's a day of reports, the campaign's share of the budget fills in. Locks don't change it.
+- For the time since a campaign's newest report (or the budget's start) that saved limits covered, taken as a whole, the estimate is the larger of the usual one and what those limits allowed. Other time gets the usual estimate.
+- A limit covers its campaign's scheduled hours, as campaigns.csv now gives them, from `counts_from` to the end of its day or until a later save replaced it. Part of that time counts in proportion to the rhythm, and each part is rounded up. A save's time is by the clock of whoever saved.
 - A total may fall, as after a credit. The newest figure counts, and that interval teaches nothing.
-- A report that's dated in the future, but within the period, counts as spent and is pointed out. One as of the period's very start belongs to the period before, and one after its end is ignored.
+- A report that's dated in the future, but within the period, counts as spent and is pointed out, but frees nothing that's held until its time comes. One as of the period's very start belongs to the period before, and one after its end is ignored.
 - If the locks need more than is left, they're all cut in the same proportion, and the other campaigns get nothing. A campaign that can't run again leaves its money to the others, even if it's locked.
 - A lock lasts until it's removed or the client's first day changes. It's saved at once, and other managers' screens follow it.
 - Saving works the limits out again from the files as they are then, and replaces all of that client's rows. If two managers save one client, the later wins.
-- Saved limits don't change by themselves. The screen warns once later reports or estimates show that they'd pass the budget, and if a campaign or a day has been added that has none.
+- Saved limits don't change by themselves. The screen warns once later reports or estimates show that they'd pass the budget, and if a campaign or a day has been added that has none. That first warning goes by the usual estimate, so money that's held for saved limits never sets it off.
 - A line of reports.csv that can't be read is named, and the others are used, but no limits can be saved until it's mended. That includes an empty file, a last line with no line break, a date with no time, a time that the clocks skip or repeat unless it has an offset, and this period's spending by a campaign that isn't listed.
 - Reports for a client that isn't listed are ignored, and pointed out. But a blank client, or one that differs from a listed one only in case, padding or how an accent is encoded, is a line that can't be read.
 - A mistake in any other file stops the program from starting. If it's already running, it keeps its last figures, says that they're out of date and saves nothing. A damaged file is never written over.

@@ -41,6 +41,8 @@ You provide three files. The screen takes in any change to them within about a s
 
 The program writes **locks.json** whenever a lock changes, and **limits.csv** at `s`. That has a `limit` for each `client`, `campaign` and `date`, which applies from `counts_from`. So the limit for the day when you save is for the rest of that day, on top of what it had already spent.
 
+Until a report covers it, the time that saved limits covered is estimated at no less than they allowed, so that money isn't offered again. A campaign that isn't using its limits gets it back with its next report. To remember them, a save copies the rows that it replaces to **replaced_limits.csv**, if they had begun to count. They're dropped once they're from before the client's first day and their campaign has reported since. Keep that file with limits.csv, since removing either forgets what its limits allowed.
+
 ## What's proved
 The proofs begin with the rows that were parsed from the files, and end with the rows that go into limits.csv. They cover the calls that return, so they don't rule out a crash. They take the time zone library's word for what the clocks show, and cover the edges of a day in the years 1 to 9997.
 

@@ -2,11 +2,12 @@
 import ./clients { Client, Problem }
 import ./curve { Zoom }
 import ./folder { Books, Stamps }
+import ./limit_history { History }
 import ./locks { Locks }
 import ./money { Amount, Money }
 import ./overview { Entry }
 import ./review { Line, Review }
-import ./saved_limits { Row, Summary }
+import ./saved_limits { Summary }
 
 // What's shown of the selected campaign.
 pub table Page | title: Str {
@@ -30,7 +31,7 @@ pub type App {
   stamps: Stamps,
   pub readonly books: Frozen<Books>,
   locks: Frozen<Locks>,
-  saved_rows: Frozen<List<Row>>,
+  history: Frozen<History>,
   // Why the files couldn't be read the last time. The screen then keeps the figures that it had.
   pub readonly trouble: Problem? = none,
   // The client that's on the screen.
@@ -51,17 +52,16 @@ pub fn App.open(path: Path, now: Moment) -> App {
   stamps = folder.read_stamps(path)
   books = folder.read_books(path)
   locked = folder.read_locks(path)
-  rows = folder.read_limits(path)
+  history = folder.read_history(path)
   client = books.clients.values()[0]
-  allowed = saved_limits.allowed_for(rows, client.name)
-  review = Review.of(client, books.feed, locked.of(client), allowed, now)
+  review = Review.of(client, books.feed, locked.of(client), history.allowances(client.name), now)
   App {
     path,
     stamps,
-    saved: saved_limits.summarize(rows, review),
+    saved: saved_limits.summarize(history.rows, review),
     books: Frozen.of(books),
     locks: Frozen.of(locked),
-    saved_rows: Frozen.of(rows),
+    history: Frozen.of(history),
     review: Frozen.of(review),
   }
 }
@@ -93,7 +93,7 @@ pub fn App.open_listed_client(edit self, now: Moment) {
 fn App.list_clients(edit self, selected_name: Str, now: Moment) {
   entries = @books.clients.map((_, client) => {
     review = @review_of(client, now)
-    Entry.of(review, saved_limits.summarize(@saved_rows.value, review))
+    Entry.of(review, saved_limits.summarize(@history.rows, review))
   })
 
   selected = entries.find_where(entry => entry.name == selected_name) else 0
@@ -101,8 +101,7 @@ fn App.list_clients(edit self, selected_name: Str, now: Moment) {
 }
 
 fn App.review_of(self, client: Client, now: Moment) -> Review {
-  allowed = saved_limits.allowed_for(@saved_rows.value, client.name)
-  Review.of(client, @books.feed, @locks.of(client), allowed, now)
+  Review.of(client, @books.feed, @locks.of(client), @history.allowances(client.name), now)
 }
 
 pub fn App.line(self) -> Line? { @review.lines.get(@selected) }
@@ -149,9 +148,14 @@ pub fn App.save(edit self, now: Moment) {
   name = copy @review.client.name
   @stamps.books.clear()
   @follow(now)
+
+  // The reports can be slow to read, so other managers are kept waiting only from here.
+  turn = folder.take_turn(@path) catch problem { return @report_failure("Not saved. {problem}") }
+  @history = turn.history
+  @show(@position(), now)
   if @refusal_to_save(name) is some(reason) { return @report_failure("Not saved. {reason}") }
 
-  folder.save_limits(@path, @review.value) catch problem {
+  folder.save_limits(turn, @review.value) catch problem {
     return @report_failure("The limits may not be saved. {problem}")
   }
 
@@ -213,7 +217,7 @@ fn App.show(edit self, position: Size, now: Moment) {
   }
 
   @review = Frozen.of(@review_of(client, now))
-  @saved = saved_limits.summarize(@saved_rows.value, @review.value)
+  @saved = saved_limits.summarize(@history.rows, @review.value)
 }
 
 // Returns whether there's anything new. Nothing is taken in unless every file can be read.
@@ -223,14 +227,14 @@ fn App.read_changes(edit self) -> Bool {
     stamps = folder.read_stamps(@path)
     locked = folder.read_locks(@path)
     has_changed = stamps != @stamps or locked != @locks.value
-    rows = if stamps.limits == @stamps.limits {
-      copy @saved_rows
+    history = if stamps.limits == @stamps.limits {
+      copy @history
     } else {
-      Frozen.of(folder.read_limits(@path))
+      Frozen.of(folder.read_history(@path))
     }
 
     if stamps.books != @stamps.books { @books = Frozen.of(folder.read_books(@path)) }
-    (@stamps, @locks, @saved_rows, @trouble) = (stamps, Frozen.of(locked), rows, none)
+    (@stamps, @locks, @history, @trouble) = (stamps, Frozen.of(locked), history, none)
     has_changed
   } catch problem {
     @trouble = problem

@@ -1,6 +1,7 @@
 import io
+import sim
 import tasks
-import ./fixtures { disk_with_books, utc, write_january }
+import ./fixtures { daily_reports, disk_with_books, utc, write_january }
 
 with Fs, Disk, FileInfo, FileControl = disk_with_books()
 
@@ -104,4 +105,75 @@ test "whoever saves and however often, each screen holds back what the platform 
       }
     }
   }
+}
+
+// S has spent 10.00 a day. On the 4th it's given 100.00 a day, and on the 7th it's locked at less
+// than it may have spent, so the next save will stop it.
+fn app_about_to_stop() -> App {
+  write_january(2830, ["S,1,,,"], daily_reports("S", [10, 20, 30]))
+  var app = App.open("books", utc("2027-01-04 00:00"))
+  app.save(utc("2027-01-04 00:00"))
+  app.set_lock("S", 330, utc("2027-01-07 00:00"))
+  app
+}
+
+fn estimate_on_opening(at: Str) -> Money { App.open("books", utc(at)).review.estimated() }
+
+test "a save that's cut short forgets no limit, and counts none twice" {
+  var app = app_about_to_stop()
+  simulate(() => sim.with_crashes(() => {
+    var running = copy app
+    running.save(utc("2027-01-07 12:00"))
+  }))
+
+  Disk.restart(Sim.below(9))
+  is_stopped = folder.read_limits("books").all(row => row.limit == 0)
+  allowed = Money(if is_stopped { 350 } else { 500 })
+  expect estimate_on_opening("2027-01-09 00:00") == allowed
+
+  app.save(utc("2027-01-09 00:00"))
+  expect estimate_on_opening("2027-01-10 00:00") == allowed
+}
+
+test "managers who save one client at once don't offer what each other's limits allowed" {
+  write_january(2830, ["S,1,,,"], daily_reports("S", [10, 20, 30]))
+
+  // Their clocks are far apart, so that the first one's limits allow more than a few cents.
+  times = [utc("2027-01-04 00:00"), utc("2027-01-04 12:00")]
+  opened = App.open("books", times[0])
+  _ = simulate(only: [], () => tasks.map(times, now => {
+    var app = copy opened
+    app.save(now)
+  }))
+
+  expect estimate_on_opening("2027-01-04 12:00") == 50
+  expect estimate_on_opening("2027-02-01 00:00") == 2800
+}
+
+test "a save keeps what other clients' replaced limits allowed" {
+  run_as_written()
+  var app = app_about_to_stop()
+  app.save(utc("2027-01-07 00:00"))
+  io.append_lines("books/clients.csv", "B,310,2027-01-01,2027-01-31,UTC\n")
+  io.append_lines("books/campaigns.csv", "B,S,1,,,\n")
+  app.follow(utc("2027-01-08 00:00"))
+  app.turn_client(1, utc("2027-01-08 00:00"))
+  for at in ["2027-01-08 00:00", "2027-01-09 00:00"] { app.save(utc(at)) }
+  expect app.review.estimated() == 80 and estimate_on_opening("2027-01-09 00:00") == 300
+}
+
+test "replaced limits are dropped only if they're before the budget, and a report covers them" {
+  run_as_written()
+  var app = app_about_to_stop()
+  listed = io.read_text("books/clients.csv")
+  io.save("books/clients.csv", listed.replace("2027-01-01", "2027-01-06"))
+  app.save(utc("2027-01-07 00:00"))
+  expect folder.read_history("books").replaced.map(earlier => Int(earlier.date.day)) == [4, 5, 6]
+
+  io.append_lines("books/reports.csv", "A,S,2027-01-07 00:00,10\n")
+  app.save(utc("2027-01-07 00:00"))
+  expect io.read_text("books/replaced_limits.csv").lines() == [
+    "client,campaign,date,limit,counts_from,replaced_at",
+    "A,S,2027-01-06,100.00,2027-01-06T00:00:00.000Z,2027-01-07T00:00:00.000Z",
+  ]
 }

@@ -2,6 +2,7 @@
 import io
 import ./clients { Client, Problem, campaigns_file, clients_file }
 import ./feed { Feed, reports_file }
+import ./limit_history { History, Replaced, replaced_file }
 import ./locks { Locks, locks_file }
 import ./money { Amount }
 import ./review { Review }
@@ -20,12 +21,12 @@ pub fn read_books(folder: Path) -> Books {
 }
 
 // These change whenever their files do, and are much quicker to read.
-pub data Stamps { books: List<io.Stat?>, limits: io.Stat? }
+pub data Stamps { books: List<io.Stat?>, limits: List<io.Stat?> }
 
 pub fn read_stamps(folder: Path) -> Stamps {
   Stamps {
     books: [clients_file, campaigns_file, reports_file].map(file => stat(folder, file)),
-    limits: stat(folder, limits_file),
+    limits: [limits_file, replaced_file].map(file => stat(folder, file)),
   }
 }
 
@@ -46,8 +47,34 @@ pub fn read_limits(folder: Path) -> List<Row> {
   saved_limits.parse(read_if_there(folder, limits_file))
 }
 
-// It changes the file as it is now, so it keeps the limits that others have saved meanwhile.
-pub fn save_limits(folder: Path, review: Review) {
+// This reads the files in the opposite order to a save, so it misses no row that's being moved.
+pub fn read_history(folder: Path) -> History {
+  rows = read_limits(folder)
+  replaced = saved_limits.parse_as<Replaced>(replaced_file, read_if_there(folder, replaced_file))
+  History { rows, replaced }
+}
+
+// No other manager can save limits until this is dropped, so `history` is what a save will replace.
+pub type Turn { folder: Path, lock: io.Lock, pub readonly history: Frozen<History> }
+
+pub fn take_turn(folder: Path) -> Turn {
+  claim never uses files except [files.read, io.lock]
+
+  lock = io.lock("{folder}/", longest_wait) catch e { fail problem_with(limits_file, e) }
+  Turn { folder, lock, history: Frozen.of(read_history(folder)) }
+}
+
+// The rows that it replaces are copied first, so a save that's cut short can't forget them.
+pub fn save_limits(take turn: Turn, review: Review) {
+  folder = turn.folder
+  replaced = turn.history.replaced_by(review)
+  if replaced != turn.history.replaced {
+    io.save("{folder}/{replaced_file}", saved_limits.text(replaced)) catch e {
+      fail problem_with(replaced_file, e)
+    }
+  }
+
+  // This changes the file as it is now, so it keeps what another program has changed meanwhile.
   io.update("{folder}/{limits_file}", wait: longest_wait, f: contents => {
     rows = saved_limits.replace_client(saved_limits.parse(contents), review)
     saved_limits.text(rows).into_bytes()

@@ -18,7 +18,7 @@ test "managers who save at the same time don't lose each other's limits or locks
   simulate(() => {
     outcomes = tasks.map(shown, review => {
       has_limits = {
-        save_limits("books", review)
+        save_limits(take_turn("books"), review)
         true
       } catch _ {
         false
@@ -51,7 +51,7 @@ test "if nothing fails, managers who save at the same time both succeed" {
   run_as_written()
   shown = reviews()
   _ = tasks.map(shown, review => {
-    save_limits("books", review)
+    save_limits(take_turn("books"), review)
     save_lock("books", review.client, "Search", 5)
   })
 
@@ -62,7 +62,7 @@ test "a save that's cut short leaves all of the client's limits or none, and kee
   shown = reviews()
   io.save("books/limits.csv", saved_limits.text(saved_limits.replace_client([], shown[1])))
   simulate(() => sim.with_crashes(() => {
-    save_limits("books", shown[0]) catch _ {}
+    save_limits(take_turn("books"), shown[0]) catch _ {}
   }))
 
   Disk.restart(Sim.below(9))
@@ -75,7 +75,7 @@ test "a save keeps every row of a large agency's other clients" {
   rows = saved_limits.replace_client([], shown[0])
   others = List.filled_by(1400, i => Row { ..rows[i % 14], client: "Client {i / 14}" })
   io.save("books/limits.csv", saved_limits.text(others))
-  save_limits("books", shown[0])
+  save_limits(take_turn("books"), shown[0])
   expect read_limits("books") == others + rows
 }
 

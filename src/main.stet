@@ -24,7 +24,13 @@ Options is cli.Cli { folder as "FOLDER" }
 const time_to_stop = 5s
 
 // No other code writes a file, so none can get round the rules for locks and limits.
-claim never uses files except [files.read, folder.save_lock, folder.save_limits, sample.write]
+claim never uses files except [
+  files.read,
+  folder.save_lock,
+  folder.take_turn,
+  folder.save_limits,
+  sample.write,
+]
 
 // And limits are saved only by `App.save`, which first checks that no file is in doubt.
 claim never uses files except [files.read, folder.save_lock, App.save, sample.write]

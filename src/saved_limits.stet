@@ -19,37 +19,30 @@ pub data Row {
   saved_at: Moment,
 }
 
-Row is csv.Csv { is_saved = true }
+pub Row is csv.Csv { is_saved = true }
 
-// `contents` is none if there's no file yet.
-pub fn parse(contents: [u8]?) -> List<Row> {
-  saved = contents else return []
-  text = saved.utf8() else fail Problem { file: limits_file, message: "it isn't UTF-8" }
-  csv.decode<Row>(text, ',') catch e { fail Problem { file: limits_file, message: "{e}" } }
+pub fn Row.allowance(self) -> Allowance {
+  Row { campaign, date, limit, counts_from, .. } = self
+  Allowance { campaign, date, limit, counts_from, replaced_at: none }
 }
 
-pub fn text(rows: [Row]) -> Text {
+// `contents` is none if there's no file yet.
+pub fn parse(contents: [u8]?) -> List<Row> { parse_as<Row>(limits_file, contents) }
+
+pub fn parse_as<T: csv.Csv + Owned>(file: Str, contents: [u8]?) -> List<T> {
+  saved = contents else return []
+  text = saved.utf8() else fail Problem { file, message: "it isn't UTF-8" }
+  csv.decode<T>(text, ',') catch e { fail Problem { file, message: "{e}" } }
+}
+
+pub fn text<T: csv.Csv>(rows: [T]) -> Text {
   var writer = csv.Writer.for_programs(',', line_ending: :lf)
-  writer.write_header<Row>()
+  writer.write_header<T>()
   for row in rows {
-    writer.write_record(row) catch _ { panic("a Row fits its own header") }
+    writer.write_record(row) catch _ { panic("a row fits its own header") }
   }
 
   writer.take_text()
-}
-
-pub fn allowed_for(rows: [Row], client: Str) -> List<Allowance> {
-  rows.filter(row => row.client == client).map(row => row.allowance(none))
-}
-
-fn Row.allowance(self, replaced_at: Moment?) -> Allowance {
-  Allowance {
-    campaign: @campaign,
-    date: @date,
-    limit: @limit,
-    counts_from: @counts_from,
-    replaced_at,
-  }
 }
 
 // Puts the review's limits in place of its client's.

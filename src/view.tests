@@ -326,6 +326,15 @@ test "a damaged limits.csv isn't written over" {
   expect io.read_text("books/limits.csv") == "a,b\n1,2\n"
 }
 
+test "a damaged replaced_limits.csv isn't written over, or taken for no limits" {
+  var desk = Desk.new()
+  damaged = each("", "a,b\n1,2\n")
+  io.save("books/replaced_limits.csv", damaged)
+  expect desk.wait().contains("out of date. replaced_limits.csv")
+  expect desk.press("s").contains("Not saved. replaced_limits.csv")
+  expect io.read_text("books/replaced_limits.csv") == damaged and not io.exists("books/limits.csv")
+}
+
 test "limits that can't be written aren't called saved, and the earlier ones stay" {
   var desk = Desk.new()
   _ = desk.press("s")
