@@ -498,3 +498,15 @@ test "limits below a campaign's usual spending don't lower its estimate" {
   expect desk.press("s").contains("28 days: 280.00 in all")
   expect desk.wait(24h).contains("~100.00 580.00 180.00")
 }
+
+test "one stray report changes neither the estimate nor the limits, and is marked" {
+  stray = each(0, 3000)
+  var desk = Desk.in_january(7, 3100, ["S,1,,,"], daily_reports("S", [100, 200, stray, 400, 500]))
+  expect desk.app.review.lines[0].limits == List.filled(25, money.Money(100))
+  screen = desk.press("4")
+  expect screen.contains("reported 500.00 - since 100.00") and screen.count("out of line") == 1
+  expect screen.contains("Mon 4 Jan 00:00 {stray.with_commas()}.00 out of line")
+
+  append("reports.csv", "A,S,2027-01-04 00:00,300\n")
+  expect not desk.wait().contains("out of line")
+}
