@@ -117,3 +117,37 @@ test "a postdated report frees nothing until its time has come" {
   expect case(reports, "2027-01-05 12:00", "", allowed).unreported() == 24 + 100 - 48
   expect case(reports, "2027-01-06 00:00", "", allowed).unreported() == 0
 }
+
+type Gap = Int where 8 <= it <= 30
+type Position = Int where 0 <= it < 7
+
+test "a steady campaign stays steady, wherever a stray report is and whatever it says" (
+  gaps: [Gap; 8],
+  position: Position,
+  cents: u16,
+  is_from_last_budget: Bool,
+) {
+  // It spends 1.00 an hour.
+  hours = List.filled_by(gaps.size, i => gaps[..i + 1].sum())
+  before = if position > 0 { hours[position - 1] } else { 0 }
+  if before * 100 <= cents <= hours[position + 1] * 100 { return }
+
+  // Nothing is known to come before an earlier budget's first report.
+  if is_from_last_budget and position == 0 { return }
+
+  client = acme(["Search,1,,,"])
+  start = client.start() - if is_from_last_budget { 24h * 14 } else { 0h }
+  var recorded = Ledger.new()
+  for i, hour in hours {
+    recorded.record(
+      start + 1h * hour,
+      Money.units(if i == position { Int(cents) } else { hour * 100 }),
+      i,
+    )
+  }
+
+  now = client.start() + 300h
+  spent = Spending.of(client, client.campaigns[0], recorded.history(), [], 1400, now)
+  expect spent.rhythm.weights.all(weight => weight == rhythm.top_weight)
+  expect spent.reported() + spent.unreported(client, client.campaigns[0], now) == 300
+}
