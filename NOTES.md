@@ -4,7 +4,6 @@
 SPEC.md is silent on these. Each has the answer that the program uses today.
 
 - **Should a break or an early end lower a campaign's goal?** It keeps its whole share, to be spent in the hours that remain. So ending one that's on pace halfway through makes it 50% behind, and the others are called ahead as they spend what it left. The files don't tell that from a short run that was planned. Locking it with `l` resets the goals.
-- **Is a total that falls and rebounds, or jumps and falls back, a mistake?** Each rise is taken as real. So one stray report of 0.00 can double the estimate, and draw half of the limits to its weekday, until it's revised. The alternative is to learn nothing from a report that's out of line with both of its neighbors.
 
 ## What must always hold
 1. The limits proposed for a client never add up to more than what's left of its budget, to the cent, whatever is locked.
@@ -14,6 +13,7 @@ SPEC.md is silent on these. Each has the answer that the program uses today.
 5. A campaign is never called behind for hours in which it wasn't scheduled to run, and it's given no money for a day on which it doesn't run.
 6. Saving one client's limits or one lock never loses another's, even if two managers save at once.
 7. Proposed limits never include money that saved limits have let a campaign spend since its newest report, however often anyone saves.
+8. A report that's out of line teaches nothing.
 
 ## Other rules
 - A budget runs for at most 1,096 days, counting both ends. A longer one is a mistake in clients.csv, and the message names the client and the limit.
@@ -29,6 +29,8 @@ SPEC.md is silent on these. Each has the answer that the program uses today.
 - For the time since a campaign's newest report (or the budget's start) that saved limits covered, taken as a whole, the estimate is the larger of the usual one and what those limits allowed. Other time gets the usual estimate.
 - A limit covers its campaign's scheduled hours, as campaigns.csv now gives them, from `counts_from` to the end of its day or until a later save replaced it. Part of that time counts in proportion to the rhythm, and each part is rounded up. A save's time is by the clock of whoever saved.
 - A total may fall, as after a credit. The newest figure counts, and that interval teaches nothing.
+- A report is out of line if the total before it in time is no more than the total after it, and its own is below the first or above the second. The intervals on both sides of it teach neither the rhythm nor the estimate, and the reports page marks it. It counts as reported like any other.
+- That compares current figures within one period. This budget's start counts as 0.00. The reports from before it are compared only with each other, as are those from after it, and neither has a known start.
 - A report that's dated in the future, but within the period, counts as spent and is pointed out, but frees nothing that's held until its time comes. One as of the period's very start belongs to the period before, and one after its end is ignored.
 - If the locks need more than is left, they're all cut in the same proportion, and the other campaigns get nothing. A campaign that can't run again leaves its money to the others, even if it's locked.
 - A lock lasts until it's removed or the client's first day changes. It's saved at once, and other managers' screens follow it.

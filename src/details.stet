@@ -1,6 +1,7 @@
 // The pages below the table, other than the chart: a campaign's rhythm, its limits and its reports.
 import extra/term_ui as ui
 import extra/tui { Frame, Run, Style }
+import ./ledger
 import ./money
 import ./review { Line, Review }
 import ./rhythm { Weight, top_weight }
@@ -107,12 +108,18 @@ pub fn reports_page(review: Review, line: Line) {
   reports = line.spending.reports
   if reports.is_empty() { return ui.label("It has no reports yet.") }
 
+  (start, end) = (review.client.start(), review.client.end())
   ui.scroll_list(list_name, reports.size, takes_focus: false, item: row => {
-    report = reports[reports.size - 1 - row]
-    is_in_period = review.client.start() < report.as_of <= review.client.end()
+    position = reports.size - 1 - row
+    report = reports[position]
+    is_in_period = start < report.as_of <= end
     ui.row(gap: 2, style: if is_in_period { Style {} } else { muted }, children: () => {
       ui.label(wording.moment(review, report.as_of), width: :fixed(16))
       ui.label(money.show(report.total), align: :right, width: :fixed(20))
+      if ledger.is_out_of_line(reports, position, start, end) {
+        ui.label("out of line", style: caution)
+      }
+
       if report.replaced is some(earlier) {
         ui.label("revised from {money.show(earlier)}", style: caution)
       }

@@ -96,6 +96,31 @@ pub fn standing(reports: [Report], start: Moment, end: Moment) -> Standing? {
   Standing { as_of: newest.as_of, total: max(newest.total, highest.total) }
 }
 
+// Only the current period's start is known.
+type Period = earlier | current | later
+
+fn Report.period(self, start: Moment, end: Moment) -> Period {
+  if @as_of <= start { :earlier } else if @as_of <= end { :current } else { :later }
+}
+
+// Whether the totals on each side of a report agree with each other, and its own doesn't lie
+// between them. `reports` go from the oldest to the newest, and the current period from `start` to
+// `end`.
+pub fn is_out_of_line(reports: [Report], position: Size, start: Moment, end: Moment) -> Bool {
+  report = reports[position]
+  period = report.period(start, end)
+  after = reports.get(position + 1) else return false
+  if after.period(start, end) != period { return false }
+
+  before: Amount = match reports.get(position - 1) {
+    some(earlier) if earlier.period(start, end) == period => earlier.total
+    _ if period is :current => 0
+    else => return false
+  }
+
+  before <= after.total and not (before <= report.total <= after.total)
+}
+
 // A standing is as of the period's newest report, and has the highest figure that still counts.
 pub spec fn is_standing(found: Standing?, reports: [Report], start: Moment, end: Moment) -> Bool {
   known = found else return every report in reports { not (start < report.as_of <= end) }

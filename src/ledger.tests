@@ -77,3 +77,43 @@ test "a line for an older report adds to what's spent only if it raises that rep
     now >= total
   }
 }
+
+// The hours of the reports that are out of line, in the same period.
+fn marked(arrivals: [(Int, Amount)]) -> List<Int> {
+  var ledger = Ledger.new()
+  for arrival, (hour, total) in arrivals { ledger.record(at_hour(hour), total, arrival) }
+
+  reports = ledger.history()
+  var hours = List<Int>()
+  for i, report in reports {
+    if is_out_of_line(reports, i, at_hour(0), at_hour(24)) {
+      hours.push((report.as_of - at_hour(0)) / 1h)
+    }
+  }
+
+  hours
+}
+
+test "a report is out of line if it's outside its neighbors, and they agree" {
+  expect marked([(3, 300), (1, 0), (2, 200), (5, 500), (4, each(199.99, 500.01))]) == [4]
+  expect marked([(1, 100), (2, 100), (3, each(99.99, 100.01)), (4, 100)]) == [3]
+  expect marked([(1, 100), (2, each(100, 300)), (3, 300)]) == []
+}
+
+test "a credit and the newest report aren't out of line" {
+  expect marked([(1, 400), (2, 500), (3, 300), (4, 350), (5, 9000)]) == []
+}
+
+test "the period's start counts as 0.00, and an earlier one's isn't known" {
+  expect marked([(0, 900), (1, 500), (2, 200)]) == [1]
+  expect marked([(-3, 500), (-2, 200)]) == []
+}
+
+test "if either of two reports may be the wrong one, both are out of line" {
+  expect marked([(1, 100), (2, 0), (3, 300)]) == [1, 2]
+}
+
+test "reports are compared only within a period" {
+  expect marked([(-1, 10), (0, 900), (1, 20), (24, 900), (25, 30), (26, 950)]) == []
+  expect marked([(-2, 10), (-1, 900), (0, 30)]) == [-1]
+}

@@ -140,16 +140,17 @@ pub fn Spending.counted_by(self, client: Client, campaign: Campaign, moment: Mom
   max(guess, raised.max_by(report => report.total)?.total else 0)
 }
 
-// The intervals up to `until` in which the campaign ran at all.
+// The intervals up to `until` in which the campaign ran at all, other than those on each side of a
+// report that's out of line.
 fn intervals(
   client: Client,
   campaign: Campaign,
   reports: [Report],
   until: Moment,
 ) -> List<Interval> {
-  start = client.start()
-  var found = List<Interval>(), previous: Standing? = none
-  for report in reports {
+  (start, end) = (client.start(), client.end())
+  var found = List<Interval>(), previous: Standing? = none, was_in_line = true
+  for position, report in reports {
     if report.as_of > until { break }
 
     // Totals begin again from zero with the period.
@@ -157,8 +158,10 @@ fn intervals(
       previous = Standing { as_of: start, total: 0 }
     }
 
+    is_in_line = not ledger.is_out_of_line(reports, position, start, end)
+
     // A total that falls is a credit, or the start of an earlier period, and hides what was spent.
-    if previous is some(earlier) and earlier.total <= report.total {
+    if was_in_line and is_in_line and previous is some(earlier) and earlier.total <= report.total {
       spans = client.spans(campaign, earlier.as_of, report.as_of)
       if not spans.is_empty() {
         cents = (report.total - earlier.total).units
@@ -167,6 +170,7 @@ fn intervals(
     }
 
     previous = Standing { as_of: report.as_of, total: report.total }
+    was_in_line = is_in_line
   }
 
   found

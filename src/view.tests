@@ -510,3 +510,11 @@ test "one stray report changes neither the estimate nor the limits, and is marke
   append("reports.csv", "A,S,2027-01-04 00:00,300\n")
   expect not desk.wait().contains("out of line")
 }
+
+test "a report that's revised out of line says both, and still counts as reported" {
+  rows = daily_reports("S", [100, 200, 300, 400, 500]) + ["S,2027-01-04 00:00,3000"]
+  var desk = Desk.in_january(7, 9000, ["S,1,,,"], rows)
+  screen = desk.press("4")
+  expect screen.contains("3,000.00 out of line revised from 300.00")
+  expect screen.contains("reported 3,000.00 - since 100.00")
+}
