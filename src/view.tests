@@ -518,3 +518,27 @@ test "a report that's revised out of line says both, and still counts as reporte
   expect screen.contains("3,000.00 out of line revised from 300.00")
   expect screen.contains("reported 3,000.00 - since 100.00")
 }
+
+// On the 7th, S and T have each spent 50.00 a day of 3,100.00.
+fn desk_where_t_runs_to(last_day: Str) -> Desk {
+  rows = ["S", "T"].flat_map(name => daily_reports(name, [50, 100, 150, 200, 250, 300]))
+  Desk.in_january(7, 3100, ["S,1,,,", "T,1,,,{last_day}"], rows)
+}
+
+test "a campaign that has ended isn't behind, and leaves the rest of its goal to the others" {
+  var desk = desk_where_t_runs_to("2027-01-06")
+  screen = desk.press(each("", "{down}e1000\r\x1b[A"))
+  expect screen.contains("T ended 300.00 0m ~0.00 300.00 0.00 0.00")
+  expect screen.contains("S behind 44% 300.00 0m ~0.00 2,800.00 2,500.00")
+
+  // It's 541.935..., and what's due is rounded down.
+  expect screen.contains("due at last report 541.93")
+  expect desk.press("a").contains("A 2,500.00 25 1 - - none")
+}
+
+test "a campaign that will run again keeps its whole share" {
+  var desk = desk_where_t_runs_to("2027-01-14")
+  screen = desk.press("")
+  expect screen.contains("S on pace 300.00 0m ~0.00 1,550.00")
+  expect screen.contains("T behind 54% 300.00 0m ~0.00 1,550.00")
+}
