@@ -1,4 +1,6 @@
 import ./fixtures { acme, utc }
+import ./overview { Entry }
+import ./wording
 
 // Each row is a line of reports.csv without its client.
 fn review_of(client: Client, rows: [Text], now: Moment, locks: [(Text, Amount)] = []) -> Review {
@@ -131,4 +133,42 @@ test "the limits never pass the budget less the newest figures" (
   review = review_of(client, rows, start + 1h * hour, locks)
   expect review.proposed() <= max(Money(1400) - newest.values().sum(figure => figure.1), 0)
   if hour < 336 { expect review.proposed() == max(review.left(), 0) }
+}
+
+type DayOfMonth = Int where 1 <= it <= 19
+
+test "a campaign is ended just when its time in a running budget is over, and then has no pace" (
+  last_day: DayOfMonth,
+  is_office: Bool,
+  report: (Hour, u8)?,
+  lock: u16?,
+  hour: Hour,
+) {
+  schedule = if is_office { "mon-fri 9-17" } else { "" }
+  client = acme(["Sale,1,{schedule},,2027-01-{last_day.zero_pad(2)}", "Search,1,,,", "Video,1,,,"])
+  var rows = List<Text>(), locks: List<(Text, Amount)> = [("Video", 200)]
+  if report is some((at, total)) { rows.push("Sale,{client.start() + 1h * at},{total}") }
+  if lock is some(total) { locks.push(("Sale", Money(Int(total)))) }
+
+  review = review_of(client, rows, client.start() + 1h * hour, locks)
+  (sale, search) = (review.lines[0], review.lines[1])
+  hours_on = List
+    .filled_by(336, at => at)
+    .filter(
+      at => 4 + at / 24 <= last_day and (not is_office or (at / 24 % 7 < 5 and 9 <= at % 24 < 17))
+    )
+  has_ended = hours_on.last() is some(last) and last < hour < 336
+  expect (wording.pace(review, sale).text == "ended") == has_ended
+
+  if has_ended {
+    entry = Entry.of(review, none)
+    expect entry.behind == 0 and entry.ahead == 0
+    expect entry.unreported
+      == if sale.spending.standing is none and sale.estimated > 0 { 3 } else { 2 }
+    expect sale.goal == sale.reported + sale.estimated
+  } else {
+    expect sale.goal == (sale.lock else if hours_on.is_empty() { 0 } else { 600 })
+  }
+
+  expect search.goal == max(Money(1200) - sale.goal, 0) and review.lines[2].goal == 200
 }
