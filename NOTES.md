@@ -1,9 +1,10 @@
 # Notes
 
 ## Open questions
-SPEC.md is silent on these. Each has the answer that the program uses today.
+Each has the answer that the program uses today.
 
-- **Should a break or an early end lower a campaign's goal?** It keeps its whole share, to be spent in the hours that remain. So ending one that's on pace halfway through makes it 50% behind, and the others are called ahead as they spend what it left. The files don't tell that from a short run that was planned. Locking it with `l` resets the goals.
+- **Should what's due be rounded to the nearest cent?** It's rounded down, so 6 of 31 days at a goal of 2,800.00 shows 541.93, where the owner's example says 541.94. Changing it would move the figure by a cent for every campaign and budget.
+- **Should money be held for a campaign that's taken out of campaigns.csv, or renamed, before it reports?** Its schedule is then unknown, so nothing is held for what its saved limits allowed. Giving it a last day keeps the money held. Once it has reported in this budget, taking it out stops all saving.
 
 ## What must always hold
 1. The limits proposed for a client never add up to more than what's left of its budget, to the cent, whatever is locked.
@@ -14,6 +15,7 @@ SPEC.md is silent on these. Each has the answer that the program uses today.
 6. Saving one client's limits or one lock never loses another's, even if two managers save at once.
 7. Proposed limits never include money that saved limits have let a campaign spend since its newest report, however often anyone saves.
 8. A report that's out of line teaches nothing.
+9. While a budget runs, a campaign that has ended is never called behind.
 
 ## Other rules
 - A budget runs for at most 1,096 days, counting both ends. A longer one is a mistake in clients.csv, and the message names the client and the limit.
@@ -23,7 +25,8 @@ SPEC.md is silent on these. Each has the answer that the program uses today.
 - A lock holds the campaign's total for the whole period. Its daily limits are what's left of that total, so they still move when its own spending does.
 - Today gets a limit, for the rest of today. An ad platform that counts from midnight needs today's spending added to it.
 - A campaign is behind or ahead if it's more than 5% from what was due at its newest report. So a late report doesn't change its pace, and one with no report has none.
-- Its goal is its lock, or else its share of the budget less the locks. A campaign that's never scheduled in the period has no share.
+- Until the budget ends, a campaign that was scheduled in it and has no scheduled time left in it shows "ended", and is nowhere counted as behind or ahead. Its goal is its reported plus estimated spending, even if it's locked, and only the goal's color then shows the lock. Once the budget has ended, it's judged like any other.
+- Any other campaign's goal is its lock, or else its share of the budget less the ended campaigns' goals and the other locks. A campaign that's never scheduled in the period has no share.
 - The rhythm comes from the last eight weeks of reports. With none, all scheduled hours are alike.
 - The usual estimate follows the rhythm at the level of the last week of reports, and is rounded up. Until there's a day of reports, the campaign's share of the budget fills in. Locks don't change it.
 - For the time since a campaign's newest report (or the budget's start) that saved limits covered, taken as a whole, the estimate is the larger of the usual one and what those limits allowed. Other time gets the usual estimate.

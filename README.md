@@ -17,6 +17,8 @@ A full-screen terminal program for account managers. It follows spending reports
 
 The unlocked campaigns always share what the locks leave. Each is brought as near as it can be to its share, so one that's behind catches up.
 
+A campaign whose scheduled time in the budget is over shows "ended", and what it didn't spend goes to the others' goals. One that will run again keeps its whole share, despite a break or an early last day, since the files can't tell a cut from a short run that was planned. If you've cut it short, lower its share or lock it.
+
 ## The folder
 You provide three files. The screen takes in any change to them within about a second.
 

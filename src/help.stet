@@ -27,7 +27,7 @@ const topics: List<(Text, Text)> = [
   ("Pace", "Its last report, against what its rhythm made due by then"),
   ("Age", "How old that report is"),
   ("Since", "Its usual spending since, or more if saved limits allowed it"),
-  ("Goal", "Its lock, or else its share of what the locks leave"),
+  ("Goal", "Its spending once ended, its lock, or a share of the rest"),
   ("Proposed", "Its limits for all of the days left, added up"),
   ("Today", "Its limit for the rest of today"),
 ]

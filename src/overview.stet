@@ -24,7 +24,7 @@ pub fn Entry.of(review: Review, saved: Summary?) -> Entry {
     days_left: review.days_left.size,
     behind: review.lines.count(line => line.pace?.verdict == :behind),
     ahead: review.lines.count(line => line.pace?.verdict == :ahead),
-    unreported: review.lines.count(line => line.pace is none and line.estimated > 0),
+    unreported: review.lines.count(line => line.spending.standing is none and line.estimated > 0),
     saved,
   }
 }

@@ -10,6 +10,9 @@ part proofs/pace
 // How far from what's due a campaign can be, and still be on pace.
 const tolerance_percent = 5
 
+// It can be more than any Amount, since an ended campaign's is all that it has used.
+pub type Goal = Money where it >= 0
+
 pub type Verdict = behind | on_pace | ahead
 
 pub data Pace { due: Money, verdict: Verdict }
@@ -19,7 +22,7 @@ pub fn Pace.of(
   client: Client,
   campaign: Campaign,
   rhythm: Rhythm,
-  goal: Amount,
+  goal: Goal,
   known: Standing,
 ) -> Pace {
   claim result.is_fair(client, campaign, rhythm, goal, known)
@@ -35,7 +38,7 @@ pub fn Pace.of(
 }
 
 // The part of `goal` that's normally spent in the `elapsed` part of a whole `period`.
-fn due(goal: Amount, rhythm: Rhythm, elapsed: [Span], period: [Span]) -> Money {
+fn due(goal: Goal, rhythm: Rhythm, elapsed: [Span], period: [Span]) -> Money {
   require rhythm.weigh(elapsed) <= rhythm.weigh(period)
 
   claim result.units == cents_due(goal, rhythm, elapsed, period)
@@ -46,7 +49,7 @@ fn due(goal: Amount, rhythm: Rhythm, elapsed: [Span], period: [Span]) -> Money {
 }
 
 // `elapsed` ends at the report that gave `spent`, so a late report doesn't make a campaign behind.
-pub fn judge(spent: Amount, goal: Amount, rhythm: Rhythm, elapsed: [Span], period: [Span]) -> Pace {
+pub fn judge(spent: Amount, goal: Goal, rhythm: Rhythm, elapsed: [Span], period: [Span]) -> Pace {
   claim result.due.units == cents_due(goal, rhythm, elapsed, period)
   claim (result.verdict is :behind) == (spent.units * 100 < result.due.units * 95)
   claim (result.verdict is :ahead) == (spent.units * 100 > result.due.units * 105)
@@ -70,7 +73,7 @@ spec fn is_idle(rhythm: Rhythm, spans: [Span]) -> Bool {
   every span in spans { not rhythm.schedule.is_on[span.hour] }
 }
 
-spec fn cents_due(goal: Amount, rhythm: Rhythm, elapsed: [Span], period: [Span]) -> Int {
+spec fn cents_due(goal: Goal, rhythm: Rhythm, elapsed: [Span], period: [Span]) -> Int {
   whole = weight_of(rhythm, period)
   if whole == 0 { 0 } else { goal.units * weight_of(rhythm, elapsed) / whole }
 }
@@ -78,7 +81,7 @@ spec fn cents_due(goal: Amount, rhythm: Rhythm, elapsed: [Span], period: [Span])
 // **Unscheduled hours never count against a campaign.** However many of them go by, no more is due,
 // so `judge` gives the same spending the same verdict.
 pub proof fn idle_hours_add_nothing(
-  goal: Amount,
+  goal: Goal,
   rhythm: Rhythm,
   earlier: [Span],
   idle: [Span],
@@ -98,7 +101,7 @@ pub proof fn time_off_makes_nobody_behind(
   client: Client,
   campaign: Campaign,
   rhythm: Rhythm,
-  goal: Amount,
+  goal: Goal,
   earlier: Standing,
   later: Standing,
   was: Pace,
@@ -124,7 +127,7 @@ pub spec fn Pace.is_fair(
   client: Client,
   campaign: Campaign,
   rhythm: Rhythm,
-  goal: Amount,
+  goal: Goal,
   known: Standing,
 ) -> Bool {
   elapsed = weight_between(client, campaign, rhythm, client.start(), known.as_of)

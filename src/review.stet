@@ -5,7 +5,7 @@ import ./clients { Campaign, Client }
 import ./feed { Feed }
 import ./limits { Ask }
 import ./money { Amount, Money, divide, is_share }
-import ./pace { Pace }
+import ./pace { Goal, Pace }
 import ./spending { Spending }
 
 // A campaign's part of a review.
@@ -16,10 +16,13 @@ pub data Line {
   // What it may have spent since its last report, going by its rhythm and its saved limits.
   estimated: Money,
   lock: Amount?,
-  // The total that it's aiming for: its lock, or else its share of what the locks leave.
-  goal: Amount,
-  // It's none until there's a report.
-  pace: Pace?,
+  // Whether its scheduled time is over, in a budget that's still running.
+  has_ended: Bool,
+  // The total that it's aiming for: what it has used if it has ended, or else its lock, or else its
+  // share of what those leave.
+  goal: Goal = 0,
+  // It's none until there's a report, and if the campaign has ended.
+  pace: Pace? = none,
   // What its lock asks for in the days left.
   held: Money = 0,
   // One for each of the days left. Today's is for the rest of today.
@@ -144,10 +147,9 @@ fn assess(
   claim every line in result { line.spending.rhythm.schedule == line.campaign.schedule }
 
   // The estimates don't depend on the locks, or a lock could free money that's already spent.
-  planned = goals(client, Map())
-  aims = goals(client, locks)
+  planned = goals(client, List.filled(client.campaigns.size, none))
   by_campaign = allowed.group_by(allowance => allowance.campaign)
-  List.filled_by(client.campaigns.size, i => {
+  var lines = List.filled_by(client.campaigns.size, i => {
     campaign = client.campaigns[i]
     history = reports.history(client.name, campaign.name)
     own = by_campaign.get(campaign.name) else []
@@ -157,27 +159,48 @@ fn assess(
       reported: spent.reported(),
       estimated: spent.unreported(client, campaign, now),
       lock: locks.get(campaign.name),
-      goal: aims[i],
-      pace: spent.standing.map(known => Pace.of(client, campaign, spent.rhythm, aims[i], known)),
+      has_ended: has_ended(client, campaign, now),
       spending: spent,
     }
   })
+
+  aims = goals(client, lines.map(line => line.fixed_goal()))
+  for i, edit line in lines { line.aim_for(aims[i], client) }
+  lines
 }
 
-// A campaign that's never scheduled in the period has no share of the budget.
-fn goals(client: Client, locks: Map<Text, Amount>) -> List<Money> {
-  locked = client.campaigns.sum(campaign => Money(locks.get(campaign.name) else 0))
-  shares = client.campaigns.map(campaign => {
+fn has_ended(client: Client, campaign: Campaign, now: Moment) -> Bool {
+  (start, end) = (client.start(), client.end())
+  now < end
+    and client.runs_between(campaign, start, end)
+    and not client.runs_between(campaign, max(start, now), end)
+}
+
+// It's none if the goal is a share.
+fn Line.fixed_goal(self) -> Money? {
+  if @has_ended { @used() } else { @lock.map(total => Money(total)) }
+}
+
+fn Line.aim_for(edit self, goal: Goal, client: Client) {
+  @goal = goal
+  @pace = if @has_ended {
+    none
+  } else {
+    @spending.standing.map(known => Pace.of(client, @campaign, @spending.rhythm, goal, known))
+  }
+}
+
+// `fixed` has an entry for each campaign, and those that are none share what the others leave. A
+// campaign that's never scheduled in the period has no share of the budget.
+fn goals(client: Client, fixed: [Money?]) -> List<Money> {
+  shares = List.filled_by(client.campaigns.size, i => {
+    campaign = client.campaigns[i]
     is_scheduled = client.runs_between(campaign, client.start(), client.end())
-    if is_scheduled and not locks.has(campaign.name) { campaign.share.units } else { 0 }
+    if is_scheduled and fixed[i] is none { campaign.share.units } else { 0 }
   })
 
-  var amounts = divide(max(client.budget - locked, 0), shares)
-  for i, campaign in client.campaigns {
-    if locks.get(campaign.name) is some(total) { amounts[i] = total }
-  }
-
-  amounts
+  shared = divide(max(client.budget - fixed.sum(goal => goal else 0), 0), shares)
+  List.filled_by(shared.size, i => fixed[i] else shared[i])
 }
 
 fn Line.ask(self, client: Client, days_left: [Date], now: Moment) -> Ask {
@@ -219,6 +242,7 @@ spec fn Line.is_true_to_reports(self, client: Client, now: Moment) -> Bool {
 }
 
 spec fn Line.has_fair_pace(self, client: Client) -> Bool {
+  if @has_ended { return @pace is none }
   known = @spending.standing else return @pace is none
   @pace is some(judged) and judged.is_fair(client, @campaign, @spending.rhythm, @goal, known)
 }

@@ -172,3 +172,15 @@ test "a campaign is ended just when its time in a running budget is over, and th
 
   expect search.goal == max(Money(1200) - sale.goal, 0) and review.lines[2].goal == 200
 }
+
+test "once the budget has ended, a campaign that stopped early has its whole share again" {
+  client = acme(["Sale,1,,,2027-01-05", "Search,1,,,"])
+  sale = review_of(client, ["Sale,2027-01-06 00:00,100"], client.end()).lines[0]
+  expect sale.goal == 700 and sale.pace == Pace { due: 700, verdict: :behind }
+}
+
+test "an ended campaign's goal can pass the largest amount" {
+  client = acme(["Sale,1,,,2027-01-05", "Search,1,,,"])
+  review = review_of(client, ["Sale,2027-01-05 00:00,1000000000000"], utc("2027-01-07 00:00"))
+  expect review.lines[0].goal > 1_000_000_000_000 and review.lines[1].goal == 0
+}

@@ -41,6 +41,8 @@ pub fn period(review: Review) -> Text {
 
 // The verdict, with how far the campaign is from what's due.
 pub fn pace(review: Review, line: Line) -> Run {
+  if line.has_ended { return Run { text: "ended", style: muted } }
+
   client = review.client
   until = min(review.now, client.end())
   if line.reported == 0 and not client.runs_between(line.campaign, client.start(), until) {
