@@ -54,11 +54,12 @@ pub fn App.open(path: Path, now: Moment) -> App {
   locked = folder.read_locks(path)
   history = folder.read_history(path)
   client = books.clients.values()[0]
-  review = Review.of(client, books.feed, locked.of(client), history.allowances(client.name), now)
+  own = history.of(client.name)
+  review = Review.of(client, books.feed, locked.of(client), own.allowances(), now)
   App {
     path,
     stamps,
-    saved: saved_limits.summarize(history.rows, review),
+    saved: saved_limits.summarize(own.rows, review),
     books: Frozen.of(books),
     locks: Frozen.of(locked),
     history: Frozen.of(history),
@@ -92,16 +93,19 @@ pub fn App.open_listed_client(edit self, now: Moment) {
 
 fn App.list_clients(edit self, selected_name: Str, now: Moment) {
   entries = @books.clients.map((_, client) => {
-    review = @review_of(client, now)
-    Entry.of(review, saved_limits.summarize(@history.rows, review))
+    (review, saved) = @look_at(client, now)
+    Entry.of(review, saved)
   })
 
   selected = entries.find_where(entry => entry.name == selected_name) else 0
   @overview = Overview { entries, selected }
 }
 
-fn App.review_of(self, client: Client, now: Moment) -> Review {
-  Review.of(client, @books.feed, @locks.of(client), @history.allowances(client.name), now)
+fn App.look_at(self, client: Client, now: Moment) -> (Review, Summary?) {
+  own = @history.of(client.name)
+  review = Review.of(client, @books.feed, @locks.of(client), own.allowances(), now)
+  saved = saved_limits.summarize(own.rows, review)
+  (review, saved)
 }
 
 pub fn App.line(self) -> Line? { @review.lines.get(@selected) }
@@ -216,8 +220,8 @@ fn App.show(edit self, position: Size, now: Moment) {
     @report_failure("That campaign is no longer listed.")
   }
 
-  @review = Frozen.of(@review_of(client, now))
-  @saved = saved_limits.summarize(@history.rows, @review.value)
+  (review, saved) = @look_at(client, now)
+  (@review, @saved) = (Frozen.of(review), saved)
 }
 
 // Returns whether there's anything new. Nothing is taken in unless every file can be read.

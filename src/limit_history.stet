@@ -23,17 +23,33 @@ pub Replaced is csv.Csv { is_saved = true }
 // What the two files hold, for all of the clients.
 pub data History { rows: List<Row>, replaced: List<Replaced> }
 
-pub fn History.allowances(self, client: Str) -> List<Allowance> {
-  @replaced_for(client).map(earlier => earlier.allowance())
-    + @rows.filter(row => row.client == client).map(row => row.allowance())
+// One client's part of that.
+pub type ClientHistory { pub readonly rows: List<Row>, replaced: List<Replaced> }
+
+pub fn History.of(self, client: Str) -> ClientHistory {
+  rows = @rows.filter(row => row.client == client)
+  own = @replaced.filter(earlier => earlier.client == client)
+  saved_at = rows.map(row => row.saved_at).max() else return ClientHistory { rows, replaced: own }
+
+  // Nothing that was replaced counts past the save that limits.csv holds. So if a save was cut
+  // short between the two files, the rows that it copied aren't counted twice.
+  replaced = own
+    .filter(earlier => earlier.counts_from < saved_at)
+    .map(earlier => Replaced { ..earlier, replaced_at: min(earlier.replaced_at, saved_at) })
+  ClientHistory { rows, replaced }
+}
+
+pub fn ClientHistory.allowances(self) -> List<Allowance> {
+  @replaced.map(earlier => earlier.allowance()) + @rows.map(row => row.allowance())
 }
 
 // What `replaced_file` has to hold before the review's limits are saved.
 pub fn History.replaced_by(self, review: Review) -> List<Replaced> {
   client = review.client
   saved_at = review.now.round_down(1s)
-  begun = @rows.filter(row => row.client == client.name and row.counts_from < saved_at)
-  own = @replaced_for(client.name) + begun.map(row => Replaced.of(row, saved_at))
+  so_far = @of(client.name)
+  begun = so_far.rows.filter(row => row.counts_from < saved_at)
+  own = so_far.replaced + begun.map(row => Replaced.of(row, saved_at))
 
   // The file would grow forever, so an earlier budget's limits go once a report has come after
   // them.
@@ -42,17 +58,6 @@ pub fn History.replaced_by(self, review: Review) -> List<Replaced> {
   )
   @replaced.filter(earlier => earlier.client != client.name)
     + own.filter(earlier => earlier.date >= client.first_day or not reported.has(earlier.campaign))
-}
-
-// Nothing that was replaced counts past the save that limits.csv holds. So if a save was cut short
-// between the two files, the rows that it copied aren't counted twice.
-fn History.replaced_for(self, client: Str) -> List<Replaced> {
-  own = @replaced.filter(earlier => earlier.client == client)
-  saved_at =
-    @rows.filter(row => row.client == client).map(row => row.saved_at).max() else return own
-  own
-    .filter(earlier => earlier.counts_from < saved_at)
-    .map(earlier => Replaced { ..earlier, replaced_at: min(earlier.replaced_at, saved_at) })
 }
 
 fn Replaced.of(row: Row, replaced_at: Moment) -> Replaced {
