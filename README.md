@@ -48,19 +48,23 @@ Until a report covers it, the time that saved limits covered is estimated at no 
 ## What's proved
 The proofs begin with the rows that were parsed from the files, and end with the rows that go into limits.csv. They cover the calls that return, so they don't rule out a crash. They take the time zone library's word for what the clocks show, and cover the edges of a day in the years 1 to 9997.
 
-- **Never over.** A client's limits, as they're worked out and as they go into the rows of limits.csv, add up to no more than its budget less the reported and estimated spending, to the cent. None is negative, and all are zero once the budget has been passed. Every campaign is counted, from its own reports, and never at less than its newest figure for the period. Of the estimate, it's only proved that it isn't negative.
+- **Never over.** A client's limits, as they're worked out and as they go into the rows of limits.csv, add up to no more than its budget less the reported and estimated spending, to the cent. None is negative, and all are zero once the budget has been passed. Every campaign is counted, from its own reports, and never at less than its newest figure for the period. The estimate isn't negative.
+- **Money that may be gone.** Each campaign is counted at no less than its total at its newest report, plus what its saved limits have allowed since, going by its rhythm and scheduled seconds. So none of that is proposed. Between them, the rows that a save works out for the two files keep each of this budget's limits that had begun to count, and all of the other clients'. Getting those rows from the files to the estimate is only tested.
 - **Revisions.** A report replaces its campaign's figure for that time, and no other figure. What's reported is never a sum. It's the highest of these in the period: the newest report up to now, any older one that a revision has raised since that one last arrived, and any that's dated in the future.
 - **Sharing.** This too holds of both the proposal and the saved rows. While an unlocked campaign is scheduled on one of the days left, the limits add up to exactly what's left. If there's enough for all of the locks, a locked campaign that can still run is brought to exactly its total, or gets nothing if it has passed that. If there isn't, the locks are cut in proportion, to within a cent, and the others get nothing. A campaign gets nothing for a day on which it has no scheduled time left.
 - **Saved rows.** Each campaign has one row for each of the period's days from today on, with its own limit for that date and the time from which that counts. The client has no other rows, and the other clients' rows are kept.
-- **Hours off.** What's due counts just the seconds, up to the newest report, that are within the dates of one of the campaign's lines and in that line's own hours. A campaign is behind exactly when it has spent under 95% of that, and has no pace without a report. So it isn't behind before it has been scheduled to run. For a given rhythm and goal, and a total that doesn't fall, no night, weekend, break or time after its last day can make it behind.
+- **Hours off.** What's due counts just the seconds, up to the newest report, that are within the dates of one of the campaign's lines and in that line's own hours. A campaign that hasn't ended is behind exactly when it has spent under 95% of that, and has no pace without a report. So it isn't behind before it has been scheduled to run. For a given rhythm and goal, and a total that doesn't fall, no night, weekend, break or time after its last day can make it behind.
+- **Ended campaigns.** While a budget runs, a campaign has ended exactly if it had scheduled time in it and has none left. It then has no pace, and its goal is its reported plus estimated spending. Until the budget ends, only a campaign that can still run is behind.
 - **Locks.** Setting a lock leaves the campaign locked at just that total, and removing it leaves none. The other locks stay as they were. Looking up a client's locks gives only its own, for its current budget.
 - **Saving.** `s` saves nothing while a problem with a file is on record. A report of this period's spending by a listed client's unlisted campaign is refused. Only `s` saves limits, and only that, saving a lock and `--sample` write files.
 
 ## What's only tested
-- Parsing and writing the files' text, which includes reading schedules and times, gathering a campaign's lines, numbering the reports as they arrived and noticing a problem. Generated reports and locks are followed from text to text and compared with a plain model. Generated dates and breaks are compared with the clocks, across clock changes.
-- That a save reads the files again first, and that saves which happen at once or are cut short leave the file whole and keep what others have saved.
+- Parsing and writing the files' text, which includes reading schedules and times, gathering a campaign's lines, numbering the reports as they arrived and noticing a problem, such as a budget that's too long. Generated reports and locks are followed from text to text and compared with a plain model. Generated dates and breaks are compared with the clocks, across clock changes.
+- That a save reads the files again first, and that saves which happen at once or are cut short leave the files whole, keep what others have saved, and neither forget a limit nor count one twice.
+- That the estimate holds back no more than it should, and that managers' screens agree. Generated saves, locks, restarts and late reports are compared with a model of an ad platform.
+- Which reports are out of line, and that they teach nothing. Stray figures are generated at any time and of many sizes.
 - How well the rhythm and the estimate fit, that nothing is estimated for time off, and that reports during it don't change the rhythm.
-- Each campaign's goal, and how the remainder is divided among the unlocked campaigns and their days.
+- The goals of the campaigns that haven't ended, and how the remainder is divided among the unlocked campaigns and their days.
 - The screen, its keys and its warnings. That includes the balance that it shows, whether saved limits still fit, and that it uses the current reports and locks.
 
-With a million reports for 500 campaigns, it starts in under a second and uses about 350 MB. The screen pauses for about as long whenever reports.csv changes, since it's read again in full.
+With a million reports for 500 campaigns, it starts in under a second and uses about 350 MB. The screen pauses for about as long whenever reports.csv changes, since it's read again in full. With 1,096 days of limits saved for as many campaigns, a save takes about a second.

@@ -1,16 +1,16 @@
 // What saved limits have let a campaign spend, in time that no report covers yet.
-import time { Date }
 import ./clients { Campaign, Client }
 import ./money { Amount, Money }
+import ./pace { spans_weigh_the_same, weight_between }
 import ./rhythm { Rhythm }
 
-// A saved limit. It's for the scheduled time from `counts_from` to the end of `date`, and if a
+// A saved limit. It's for the scheduled time from `counts_from` to `day_end`, and if a
 // later save replaced it, only its part for the time before that could be spent.
 pub data Allowance {
   campaign: Text,
-  date: Date,
   limit: Amount,
   counts_from: Moment,
+  day_end: Moment,
   replaced_at: Moment?,
 }
 
@@ -23,13 +23,18 @@ fn Allowance.part(
   from: Moment,
   to: Moment,
 ) -> Money {
+  claim result >= 0 and result.units == @cents_for(client, campaign, rhythm, from, to)
+
   if to <= from { return 0 }
 
-  weight = rhythm.weigh(client.spans(campaign, from, to))
+  spans = client.spans(campaign, from, to)
+  proof spans_weigh_the_same(client, campaign, rhythm, spans, from, to)
+  weight = rhythm.weigh(spans)
   if weight == 0 { return 0 }
 
-  whole = rhythm.weigh(client.spans(campaign, @counts_from, client.end_of(@date)))
-  Money(@limit).mul_div(weight, whole, :up) else panic("it's only a part")
+  whole = client.spans(campaign, @counts_from, @day_end)
+  proof spans_weigh_the_same(client, campaign, rhythm, whole, @counts_from, @day_end)
+  Money(@limit).mul_div(weight, rhythm.weigh(whole), :up) else panic("it's only a part")
 }
 
 // The time that one limit covered, and what it allowed in all of it.
@@ -46,10 +51,13 @@ pub fn Coverage.of(
   since: Moment,
   until: Moment,
 ) -> Coverage {
+  claim result.ends_by(until)
+  claim result.cents() == cents_allowed(client, campaign, rhythm, allowances, since, until)
+
   begun = allowances.filter(allowance => allowance.counts_from < until)
   stretches = begun.map(allowance => {
     from = max(allowance.counts_from, since)
-    to = min(min(client.end_of(allowance.date), until), allowance.replaced_at else until)
+    to = min(min(allowance.day_end, until), allowance.replaced_at else until)
     Stretch { allowance, from, to, allowed: allowance.part(client, campaign, rhythm, from, to) }
   })
 
@@ -64,6 +72,8 @@ pub fn Coverage.allowed_by(
   rhythm: Rhythm,
   at: Moment,
 ) -> Money {
+  claim if @ends_by(at) { result.units == @cents() }
+
   @stretches.sum(stretch => if stretch.to <= at {
     stretch.allowed
   } else {
@@ -83,4 +93,50 @@ pub fn Coverage.gaps(self, at: Moment) -> List<(Moment, Moment)> {
 
   if reached < at { found.push((reached, at)) }
   found
+}
+
+pub spec fn Coverage.ends_by(self, at: Moment) -> Bool {
+  every stretch in @stretches { stretch.to <= at }
+}
+
+pub spec fn Coverage.cents(self) -> Int { @stretches.sum(stretch => stretch.allowed.units) }
+
+// What the limits let the campaign spend from `since` to `until`.
+pub spec fn cents_allowed(
+  client: Client,
+  campaign: Campaign,
+  rhythm: Rhythm,
+  allowances: [Allowance],
+  since: Moment,
+  until: Moment,
+) -> Int {
+  allowances
+    .filter(allowance => allowance.counts_from < until)
+    .sum(allowance => allowance.cents_between(client, campaign, rhythm, since, until))
+}
+
+spec fn Allowance.cents_between(
+  self,
+  client: Client,
+  campaign: Campaign,
+  rhythm: Rhythm,
+  since: Moment,
+  until: Moment,
+) -> Int {
+  last = min(@replaced_at else @day_end, @day_end)
+  @cents_for(client, campaign, rhythm, max(@counts_from, since), min(last, until))
+}
+
+// The limit is spread over its scheduled seconds by their weights, and a part is rounded up.
+spec fn Allowance.cents_for(
+  self,
+  client: Client,
+  campaign: Campaign,
+  rhythm: Rhythm,
+  from: Moment,
+  to: Moment,
+) -> Int {
+  part = weight_between(client, campaign, rhythm, from, to)
+  whole = weight_between(client, campaign, rhythm, @counts_from, @day_end)
+  if part > 0 and whole > 0 { (@limit.units * part + whole - 1) / whole } else { 0 }
 }

@@ -45,7 +45,7 @@ test "the estimate climbs by what saved limits allowed, to where the proposal be
   rows =
     saved_limits.replace_client([], Review.of(client, reports, Map(), [], utc("2027-01-08 00:00")))
   now = utc("2027-01-11 00:00")
-  review = Review.of(client, reports, Map(), rows.map(row => row.allowance()), now)
+  review = Review.of(client, reports, Map(), rows.map(row => row.allowance(client)), now)
 
   moments = [utc("2027-01-06 00:00"), utc("2027-01-09 12:00"), now]
   expect values_at(review, review.lines[0], :reported, moments) == [20, none, none]

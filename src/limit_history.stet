@@ -3,6 +3,7 @@
 import csv
 import time { Date }
 import ./allowances { Allowance }
+import ./clients { Client }
 import ./money { Amount }
 import ./review { Review }
 import ./saved_limits { Row }
@@ -33,18 +34,31 @@ pub fn History.of(self, client: Str) -> ClientHistory {
 
   // Nothing that was replaced counts past the save that limits.csv holds. So if a save was cut
   // short between the two files, the rows that it copied aren't counted twice.
-  replaced = own
-    .filter(earlier => earlier.counts_from < saved_at)
-    .map(earlier => Replaced { ..earlier, replaced_at: min(earlier.replaced_at, saved_at) })
+  replaced =
+    own.filter(earlier => earlier.counts_from < saved_at).map(earlier => earlier.cut_at(saved_at))
   ClientHistory { rows, replaced }
 }
 
-pub fn ClientHistory.allowances(self) -> List<Allowance> {
-  @replaced.map(earlier => earlier.allowance()) + @rows.map(row => row.allowance())
+pub fn ClientHistory.allowances(self, client: Client) -> List<Allowance> {
+  @replaced.map(earlier => earlier.allowance(client)) + @rows.map(row => row.allowance(client))
 }
 
 // What `replaced_file` has to hold before the review's limits are saved.
 pub fn History.replaced_by(self, review: Review) -> List<Replaced> {
+  claim every limit in @of(review.client.name).replaced {
+    limit.date < review.client.first_day or result.has(limit)
+  }
+
+  claim every row in @of(review.client.name).rows {
+    if row.date >= review.client.first_day and row.counts_from < review.now.round_down(1s) {
+      result.has(Replaced.of(row, review.now.round_down(1s)))
+    }
+  }
+
+  // The other clients' rows are kept as they are.
+  claim result.filter(earlier => earlier.client != review.client.name)
+    == @replaced.filter(earlier => earlier.client != review.client.name)
+
   client = review.client
   saved_at = review.now.round_down(1s)
   so_far = @of(client.name)
@@ -65,7 +79,37 @@ fn Replaced.of(row: Row, replaced_at: Moment) -> Replaced {
   Replaced { client, campaign, date, limit, counts_from, replaced_at }
 }
 
-fn Replaced.allowance(self) -> Allowance {
+fn Replaced.cut_at(self, moment: Moment) -> Replaced {
+  Replaced { ..self, replaced_at: min(@replaced_at, moment) }
+}
+
+fn Replaced.allowance(self, client: Client) -> Allowance {
   Replaced { campaign, date, limit, counts_from, replaced_at, .. } = self
-  Allowance { campaign, date, limit, counts_from, replaced_at }
+  Allowance { campaign, limit, counts_from, day_end: client.end_of(date), replaced_at }
+}
+
+// **A save forgets no limit** of this budget that had begun to count. Each one stays, up to the
+// save or to when it was replaced before that.
+pub proof fn a_save_forgets_no_limit(before: History, review: Review, after: History) {
+  require after.replaced == before.replaced_by(review)
+  require after.rows == saved_limits.replace_client(before.rows, review)
+
+  spec name = review.client.name
+  spec saved_at = review.now.round_down(1s)
+  spec limits =
+    before.of(name).replaced + before.of(name).rows.map(row => Replaced.of(row, saved_at))
+
+  claim every limit in limits {
+    if limit.counts_from < saved_at and limit.date >= review.client.first_day {
+      after.of(name).replaced.has(limit) or after.of(name).replaced.has(limit.cut_at(saved_at))
+    }
+  }
+
+  prove every row in after.rows.filter(row => row.client == name) { row.saved_at == saved_at }
+  prove every limit in limits {
+    limit.client == name
+      and if limit.counts_from < saved_at and limit.date >= review.client.first_day {
+        after.replaced.has(limit)
+      }
+  }
 }

@@ -137,7 +137,7 @@ pub spec fn Pace.is_fair(
     and (@verdict is :ahead) == (known.total.units * 100 > @due.units * 105)
 }
 
-spec fn weight_between(
+pub spec fn weight_between(
   client: Client,
   campaign: Campaign,
   rhythm: Rhythm,

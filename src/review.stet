@@ -45,6 +45,8 @@ pub type Review {
   claim every line in @lines { line.is_true_to_reports(@client, @now) }
   // Each pace is judged by the time in which that campaign was scheduled to run.
   claim every line in @lines { line.has_fair_pace(@client) }
+  // A campaign has ended just when its time in a running budget is over, and then aims for no more.
+  claim every line in @lines { line.ends_with_its_time(@client, @now) }
   // Each campaign has a limit for each of the period's days, from today on.
   claim every day: Date {
     @days_left.has(day)
@@ -90,6 +92,13 @@ pub fn Review.of(
 ) -> Review {
   claim identical(result.client, client) and result.now == now
   claim has_each_campaign(result.lines, client, reports, locks)
+  claim every line in result.lines { line.holds_back(client, allowed, now) }
+
+  // **Money that saved limits let go is never offered again.**
+  claim result.lines.sum(line => line.limits.sum()).units <= max(
+    client.budget.units - result.lines.sum(line => line.cents_let_go(client, allowed, now)),
+    0,
+  )
 
   days_left = days_from(client, now)
   assessed = assess(client, reports, locks, allowed, now)
@@ -143,16 +152,21 @@ fn assess(
 ) -> List<Line> {
   claim has_each_campaign(result, client, reports, locks)
   claim every line in result { line.estimated >= 0 and line.is_true_to_reports(client, now) }
-  claim every line in result { line.has_fair_pace(client) }
+  claim every line in result { line.holds_back(client, allowed, now) }
+  claim every line in result {
+    line.has_fair_pace(client) and line.ends_with_its_time(client, now)
+  }
+
   claim every line in result { line.spending.rhythm.schedule == line.campaign.schedule }
 
   // The estimates don't depend on the locks, or a lock could free money that's already spent.
   planned = goals(client, List.filled(client.campaigns.size, none))
   by_campaign = allowed.group_by(allowance => allowance.campaign)
-  var lines = List.filled_by(client.campaigns.size, i => {
+  lines = List.filled_by(client.campaigns.size, i => {
     campaign = client.campaigns[i]
     history = reports.history(client.name, campaign.name)
     own = by_campaign.get(campaign.name) else []
+    prove own == allowed.filter(allowance => allowance.campaign == campaign.name)
     spent = Spending.of(client, campaign, history, own, planned[i], now)
     Line {
       campaign,
@@ -164,16 +178,23 @@ fn assess(
     }
   })
 
+  prove every line in lines { line.holds_back(client, allowed, now) }
+  prove every line in lines { line.has_ended == is_over(client, line.campaign, now) }
   aims = goals(client, lines.map(line => line.fixed_goal()))
-  for i, edit line in lines { line.aim_for(aims[i], client) }
-  lines
+  List.filled_by(lines.size, i => Line {
+    ..lines[i],
+    goal: aims[i],
+    pace: lines[i].pace_toward(aims[i], client),
+  })
 }
 
 fn has_ended(client: Client, campaign: Campaign, now: Moment) -> Bool {
+  claim result == is_over(client, campaign, now)
+
   (start, end) = (client.start(), client.end())
-  now < end
+  start <= now < end
     and client.runs_between(campaign, start, end)
-    and not client.runs_between(campaign, max(start, now), end)
+    and not client.runs_between(campaign, now, end)
 }
 
 // It's none if the goal is a share.
@@ -181,13 +202,9 @@ fn Line.fixed_goal(self) -> Money? {
   if @has_ended { @used() } else { @lock.map(total => Money(total)) }
 }
 
-fn Line.aim_for(edit self, goal: Goal, client: Client) {
-  @goal = goal
-  @pace = if @has_ended {
-    none
-  } else {
-    @spending.standing.map(known => Pace.of(client, @campaign, @spending.rhythm, goal, known))
-  }
+fn Line.pace_toward(self, goal: Goal, client: Client) -> Pace? {
+  if @has_ended { return none }
+  Pace.of(client, @campaign, @spending.rhythm, goal, try @spending.standing)
 }
 
 // `fixed` has an entry for each campaign, and those that are none share what the others leave. A
@@ -241,6 +258,29 @@ spec fn Line.is_true_to_reports(self, client: Client, now: Moment) -> Bool {
     and @reported == max(@spending.standing?.total else 0, @spending.postdated else 0)
 }
 
+spec fn Line.holds_back(self, client: Client, allowed: [Allowance], now: Moment) -> Bool {
+  (@reported + @estimated).units >= @cents_let_go(client, allowed, now)
+}
+
+// Its total at its newest report, and all that its own saved limits have allowed since.
+spec fn Line.cents_let_go(self, client: Client, allowed: [Allowance], now: Moment) -> Int {
+  own = allowed.filter(allowance => allowance.campaign == @campaign.name)
+  (@spending.standing?.total else 0).units
+    + @spending.cents_allowed_since(client, @campaign, own, now)
+}
+
+spec fn Line.ends_with_its_time(self, client: Client, now: Moment) -> Bool {
+  @has_ended == is_over(client, @campaign, now)
+    and (not @has_ended or @goal == @reported + @estimated)
+}
+
+// The budget is still running, and all of the campaign's time in it has gone.
+spec fn is_over(client: Client, campaign: Campaign, now: Moment) -> Bool {
+  client.start() <= now < client.end()
+    and client.has_time(campaign, client.start(), client.end())
+    and not client.has_time(campaign, now, client.end())
+}
+
 spec fn Line.has_fair_pace(self, client: Client) -> Bool {
   if @has_ended { return @pace is none }
   known = @spending.standing else return @pace is none
@@ -264,6 +304,25 @@ spec fn Line.lock_needs(self, client: Client, days_left: [Date], now: Moment) ->
 
 pub spec fn unspent(client: Client, lines: [Line]) -> Money {
   max(client.budget - lines.sum(line => line.reported + line.estimated), 0)
+}
+
+// **While a budget runs, only a campaign that can still run is called behind.**
+pub proof fn whoever_is_behind_can_still_run(review: Review, line: Line) {
+  require review.lines.any(each => identical(each, line)), review.now < review.client.end()
+  require line.pace?.verdict == :behind
+
+  claim review.client.has_time(line.campaign, review.now, review.client.end())
+
+  spec client = review.client
+  prove line.has_fair_pace(client) and line.ends_with_its_time(client, review.now)
+  prove pace.weight_between(
+    client,
+    line.campaign,
+    line.spending.rhythm,
+    client.start(),
+    client.end(),
+  ) != 0
+  prove client.has_time(line.campaign, client.start(), client.end())
 }
 
 // **Money that's reported is never offered again,** whatever the rules for revisions and estimates

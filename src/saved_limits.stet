@@ -2,7 +2,7 @@
 import csv
 import time { Date }
 import ./allowances { Allowance }
-import ./clients { Problem }
+import ./clients { Client, Problem }
 import ./money { Amount, Money }
 import ./review { Line, Review, runs_on, unspent }
 
@@ -21,9 +21,9 @@ pub data Row {
 
 pub Row is csv.Csv { is_saved = true }
 
-pub fn Row.allowance(self) -> Allowance {
+pub fn Row.allowance(self, client: Client) -> Allowance {
   Row { campaign, date, limit, counts_from, .. } = self
-  Allowance { campaign, date, limit, counts_from, replaced_at: none }
+  Allowance { campaign, limit, counts_from, day_end: client.end_of(date), replaced_at: none }
 }
 
 // `contents` is none if there's no file yet.

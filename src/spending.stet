@@ -1,5 +1,5 @@
 // What a campaign has spent so far: what's reported, and an estimate of the rest.
-import ./allowances { Allowance, Coverage }
+import ./allowances { Allowance, Coverage, cents_allowed }
 import ./clients { Campaign, Client }
 import ./ledger { Report, Standing }
 import ./money { Amount, Money }
@@ -38,6 +38,8 @@ pub fn Spending.of(
 ) -> Spending {
   claim result.reports == old reports and result.rhythm.schedule == campaign.schedule
   claim result.is_true_to_reports(client, now)
+  claim result.coverage.ends_by(min(now, client.end()))
+  claim result.coverage.cents() == result.cents_allowed_since(client, campaign, allowed, now)
 
   start = client.start()
   end = client.end()
@@ -72,12 +74,27 @@ pub spec fn Spending.is_true_to_reports(self, client: Client, now: Moment) -> Bo
     }
 }
 
+// What the limits let the campaign spend in the period, from its newest report up to `now`.
+pub spec fn Spending.cents_allowed_since(
+  self,
+  client: Client,
+  campaign: Campaign,
+  allowed: [Allowance],
+  now: Moment,
+) -> Int {
+  since = @standing?.as_of else client.start()
+  cents_allowed(client, campaign, @rhythm, allowed, since, min(now, client.end()))
+}
+
 // A postdated report counts, since that money may really be gone.
 pub fn Spending.reported(self) -> Amount { max(@standing?.total else 0, @postdated else 0) }
 
 // What may have been spent by `now`, beyond what's reported.
 pub fn Spending.unreported(self, client: Client, campaign: Campaign, now: Moment) -> Money {
   claim result >= 0
+  claim if @is_true_to_reports(client, now) and @coverage.ends_by(min(now, client.end())) {
+    (@reported() + result).units >= (@standing?.total else 0).units + @coverage.cents()
+  }
 
   max(@held_total_at(client, campaign, now) - @reported(), 0)
 }

@@ -1,4 +1,3 @@
-import time
 import ./fixtures { acme, utc }
 import ./ledger { Ledger }
 
@@ -71,7 +70,8 @@ test "a postdated report counts as spent, and isn't estimated again" {
 
 fn limit_from(from: Str, limit: Amount, replaced_at: Moment? = none) -> Allowance {
   counts_from = utc(from)
-  Allowance { campaign: "Search", date: time.date(counts_from), limit, counts_from, replaced_at }
+  day_end = counts_from.round_down(24h) + 24h
+  Allowance { campaign: "Search", limit, counts_from, day_end, replaced_at }
 }
 
 const slow_start: List<(Text, Amount)> = [("2027-01-05 00:00", 24)]

@@ -1,7 +1,7 @@
 // The lemmas that show that weighing spans is the same as weighing each scheduled second.
 part of pace
 
-proof fn spans_weigh_the_same(
+pub proof fn spans_weigh_the_same(
   client: Client,
   campaign: Campaign,
   rhythm: Rhythm,
