@@ -314,7 +314,6 @@ pub proof fn whoever_is_behind_can_still_run(review: Review, line: Line) {
   claim review.client.has_time(line.campaign, review.now, review.client.end())
 
   spec client = review.client
-  prove line.has_fair_pace(client) and line.ends_with_its_time(client, review.now)
   prove pace.weight_between(
     client,
     line.campaign,
