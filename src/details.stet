@@ -113,18 +113,23 @@ pub fn reports_page(review: Review, line: Line) {
     position = reports.size - 1 - row
     report = reports[position]
     is_in_period = start < report.as_of <= end
+    var notes = List<Run>()
+    if ledger.is_out_of_line(reports, position, start, end) {
+      notes.push(Run { text: "out of line  ", style: caution })
+    }
+
+    if report.replaced is some(earlier) {
+      notes.push(Run { text: "revised from {money.show(earlier)}  ", style: caution })
+    }
+
+    if not is_in_period {
+      notes.push(Run { text: "outside this budget", style: muted })
+    }
+
     ui.row(gap: 2, style: if is_in_period { Style {} } else { muted }, children: () => {
       ui.label(wording.moment(review, report.as_of), width: :fixed(16))
       ui.label(money.show(report.total), align: :right, width: :fixed(20))
-      if ledger.is_out_of_line(reports, position, start, end) {
-        ui.label("out of line", style: caution)
-      }
-
-      if report.replaced is some(earlier) {
-        ui.label("revised from {money.show(earlier)}", style: caution)
-      }
-
-      if not is_in_period { ui.label("outside this budget") }
+      ui.styled_text(notes, width: :fill)
     })
   })
 }

@@ -519,6 +519,15 @@ test "a report that's revised out of line says both, and still counts as reporte
   expect screen.contains("reported 3,000.00 - since 100.00")
 }
 
+test "a report's notes wrap, so the mark cuts off no amount" {
+  totals = [(1, 100), (2, 1_000_000_000_000), (3, 300), (2, 0)]
+  rows = totals.map(((day, total)) => "S,2026-12-0{day} 00:00,{total}")
+  var desk = Desk.in_january(7, 3100, ["S,1,,,"], rows)
+  expect desk.press("4")
+    .replace("\n", " ")
+    .contains("0.00 out of line revised from 1,000,000,000,000.00 outside this budget Tue 1 Dec")
+}
+
 // On the 7th, S and T have each spent 50.00 a day of 3,100.00.
 fn desk_where_t_runs_to(last_day: Str) -> Desk {
   rows = ["S", "T"].flat_map(name => daily_reports(name, [50, 100, 150, 200, 250, 300]))
