@@ -14,10 +14,11 @@ table Column | title: Str {
   goal       | "Goal"
   proposed   | "Proposed"
   today      | "Today"
+  forecast   | "Forecast"
 }
 
 // If the screen is too narrow, these are left out in turn, since half of an amount would mislead.
-const optional_columns: [Column; 5] = [:age, :estimated, :today, :reported, :proposed]
+const optional_columns: [Column; 6] = [:forecast, :age, :estimated, :today, :reported, :proposed]
 
 const narrowest_name = 12
 
@@ -82,5 +83,6 @@ fn cell(review: Review, line: Line, column: Column) -> Run {
     } else {
       Run { text: "-" }
     }
+    :forecast => Run { text: money.show(line.forecast) }
   }
 }

@@ -8,6 +8,9 @@ import ./money { Amount, Money, divide, is_share }
 import ./pace { Goal, Pace }
 import ./spending { Spending }
 
+// How far short of the budget a forecast can be without a warning.
+const tolerated_shortfall_percent = 5
+
 // A campaign's part of a review.
 pub data Line {
   campaign: Campaign,
@@ -27,6 +30,8 @@ pub data Line {
   held: Money = 0,
   // One for each of the days left. Today's is for the rest of today.
   limits: List<Money> = [],
+  // What it's likely to have spent by the period's end, under those limits.
+  forecast: Money = 0,
 }
 
 pub type Review {
@@ -109,6 +114,7 @@ pub fn Review.of(
     ..assessed[i],
     held: asks[i].held(),
     limits: proposed[i],
+    forecast: assessed[i].spending.forecast(client, assessed[i].campaign, proposed[i].sum(), now),
   })
 
   prove every i, line in lines { asks[i].can_run() == line.can_run(client, days_left, now) }
@@ -126,6 +132,15 @@ pub fn Review.estimated(self) -> Money { @lines.sum(line => line.estimated) }
 pub fn Review.left(self) -> Money { @client.budget - @reported() - @estimated() }
 
 pub fn Review.proposed(self) -> Money { @lines.sum(line => line.limits.sum()) }
+
+pub fn Review.forecast(self) -> Money { @lines.sum(line => line.forecast) }
+
+// How far the forecast is below the budget. It's none unless that calls for a warning.
+pub fn Review.forecast_shortfall(self) -> Money? {
+  short = max(@client.budget - @forecast(), 0)
+  is_large = short * 100 > Money(@client.budget) * tolerated_shortfall_percent
+  if is_large and @now < @client.end() { short } else { none }
+}
 
 // How much more the locks need than is left.
 pub fn Review.lock_shortfall(self) -> Money {

@@ -184,3 +184,23 @@ test "an ended campaign's goal can pass the largest amount" {
   review = review_of(client, ["Sale,2027-01-05 00:00,1000000000000"], utc("2027-01-07 00:00"))
   expect review.lines[0].goal > 1_000_000_000_000 and review.lines[1].goal == 0
 }
+
+test "a forecast follows recent spending, as far as the proposal lets it" {
+  // Search has spent 20.00 a day and Office 120.00, so only Office is held back by its limits.
+  rows: List<Text> = ["Search,2027-01-11 00:00,140", "Office,2027-01-11 00:00,600"]
+  review = review_of(pair(), rows, utc("2027-01-11 06:00"))
+  expect review.lines.map(line => line.forecast) == [280, 700]
+  expect review.forecast() == 980 and review.forecast_shortfall() == 420
+}
+
+test "a forecast is short only by more than 5%, and only until the budget ends" {
+  client = acme(["Search,1,,,"])
+  now = each(client.start() - 48h, client.start() + 48h)
+  expect review_of(client, [], now).forecast() == 1400
+  expect review_of(client, [], now, [("Search", 1330)]).forecast_shortfall() is none
+  expect review_of(client, [], now, [("Search", 1329.99)]).forecast_shortfall() == 70.01
+
+  rows: List<Text> = ["Search,2027-01-11 00:00,0"]
+  expect review_of(client, rows, client.end() - 1s).forecast_shortfall() == 1400
+  expect review_of(client, rows, client.end()).forecast_shortfall() is none
+}

@@ -112,6 +112,20 @@ pub fn Spending.held_total_at(self, client: Client, campaign: Campaign, moment: 
   max(usual, (@standing?.total else 0) + allowed + @usual_cost(uncovered))
 }
 
+// The period's total if the campaign goes on as it has lately, and from now on is held to
+// `proposed`. It leaves out what's only held back for saved limits.
+pub fn Spending.forecast(
+  self,
+  client: Client,
+  campaign: Campaign,
+  proposed: Money,
+  now: Moment,
+) -> Money {
+  so_far = max(@total_at(client, campaign, now), @reported())
+  time_left = client.spans(campaign, max(now, client.start()), client.end())
+  so_far + min(proposed, @usual_cost(@rhythm.weigh(time_left)))
+}
+
 fn Spending.usual_cost(self, weight: Int) -> Amount {
   money.round_up_cents(@cents_per_weight * F64(weight))
 }

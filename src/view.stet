@@ -35,11 +35,12 @@ fn overview_screen(edit app: App, now: Moment) {
 fn client_screen(edit app: App, now: Moment) {
   heading(app)
   balance(app.review.value)
+  forecast(app.review.value)
   ui.with_size((columns, rows) => {
     if app.review.lines.is_empty() { return ui.label("It has no campaigns in campaigns.csv.") }
     app.selected =
       campaign_table.show(app.review.value, app.selected, columns, max(rows * 2 / 5, 2))
-    page_tabs(edit app)
+    page_tabs(edit app, columns)
     page(edit app)
   })
 
@@ -90,7 +91,15 @@ fn balance(review: Review) {
   ])
 }
 
-fn page_tabs(edit app: App) {
+fn forecast(review: Review) {
+  total = "Forecast {money.show(review.forecast())}"
+  short = review.forecast_shortfall() else return ui.text(total)
+  ui.text("{total}, which is {money.show(short)} short of the budget.", style: caution)
+}
+
+// The selected campaign's forecast is here too, since the table may have no room for it.
+fn page_tabs(edit app: App, columns: Size) {
+  tabs_width = Page.all.sum(each => "─ 1 {each.title} ".char_count())
   ui.row(() => {
     for index, each in Page.all {
       ui.label("─", style: muted)
@@ -103,6 +112,8 @@ fn page_tabs(edit app: App) {
     }
 
     ui.column(width: :fill, children: () => ui.separator())
+    own = " Its forecast {money.show(app.review.lines[app.selected].forecast)}"
+    if tabs_width + own.size <= columns { ui.label(own) }
   })
 }
 

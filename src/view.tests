@@ -43,12 +43,13 @@ const left = "\x1b[D"
 
 test "the screen has the client's balance and a row for each campaign" {
   var desk = Desk.new()
-  expect desk.press("").lines()[..5] == [
+  expect desk.press("").lines()[..6] == [
     "Acme 1/2 7 days left, to Sun 17 Jan Mon 11 Jan 06:00 UTC",
     "Budget 1,400.00 - reported 650.00 - since 12.50 = 737.50 left",
-    "Campaign Pace Reported Age Since Goal Proposed Today",
-    "Search on pace 350.00 6h ~12.50 700.00 337.50 37.50",
-    "Office behind 14% 300.00 6h ~0.00 700.00 400.00 80.00",
+    "Forecast 1,300.00, which is 100.00 short of the budget.",
+    "Campaign Pace Reported Age Since Goal Proposed Today Forecast",
+    "Search on pace 350.00 6h ~12.50 700.00 337.50 37.50 700.00",
+    "Office behind 14% 300.00 6h ~0.00 700.00 400.00 80.00 600.00",
   ]
 }
 
@@ -550,4 +551,28 @@ test "a campaign that will run again keeps its whole share" {
   screen = desk.press("")
   expect screen.contains("S on pace 300.00 0m ~0.00 1,550.00")
   expect screen.contains("T behind 54% 300.00 0m ~0.00 1,550.00")
+}
+
+// On the 7th, S and T have spent this much a day of 3,100.00.
+fn desk_spending(s: Int, t: Int) -> Desk {
+  rows = [("S", s), ("T", t)].flat_map(((name, daily)) => {
+    daily_reports(name, List.filled_by(6, day => daily * (day + 1)))
+  })
+
+  Desk.in_january(7, 3100, ["S,1,,,", "T,1,,,"], rows)
+}
+
+test "the forecasts are shown, with how far short of the budget they are" {
+  var desk = desk_spending(50, 5)
+  screen = desk.press("")
+  expect screen.contains("Forecast 1,705.00, which is 1,395.00 short of the budget.")
+  expect screen.contains("S on pace 300.00 0m ~0.00 1,550.00 1,250.00 50.00 1,550.00")
+  expect screen.contains("T behind 90% 30.00 0m ~0.00 1,550.00 1,520.00 60.80 155.00")
+}
+
+test "the forecasts push no column out of the table, and the selected one is still shown" {
+  var desk = desk_spending(50, 5)
+  screen = desk.press("l{down}")
+  expect screen.contains("Campaign Pace Reported Age Since Goal Proposed Today\n")
+  expect screen.contains("Its forecast 155.00")
 }
