@@ -3,6 +3,7 @@ import extra/term_ui as ui
 import extra/tui { Run }
 import ./money
 import ./review { Line, Review }
+import ./table_layout { columns_that_fit, narrowest_name }
 import ./wording { locked }
 
 table Column | title: Str {
@@ -17,14 +18,13 @@ table Column | title: Str {
   forecast   | "Forecast"
 }
 
-// If the screen is too narrow, these are left out in turn, since half of an amount would mislead.
+// If the screen is too narrow, these are left out in turn.
 const optional_columns: [Column; 6] = [:forecast, :age, :estimated, :today, :reported, :proposed]
-
-const narrowest_name = 12
 
 // Returns the position of the campaign that's selected.
 pub fn show(review: Review, selected: Size, width: Size, most_rows: Size) -> Size {
-  shown = columns_that_fit(review, width)
+  widths = Column.all.map(column => (column, width_of(review, column)))
+  shown = columns_that_fit(widths, optional_columns, width)
   columns = shown.map(((column, needed)) => ui.TableColumn {
     title: column.title,
     width: if column is :campaign { :fill } else { :fixed(needed) },
@@ -42,18 +42,6 @@ pub fn show(review: Review, selected: Size, width: Size, most_rows: Size) -> Siz
       ui.label(content.text, style: content.style, align: columns[column].align)
     },
   )
-}
-
-// Each column comes with the width that it needs.
-fn columns_that_fit(review: Review, width: Size) -> List<(Column, Size)> {
-  var shown = Column.all.map(column => (column, width_of(review, column)))
-  for dropped in optional_columns {
-    // Each column is followed by a gap, or by the scrollbar.
-    if shown.sum(((_, needed)) => needed + 1) <= width { break }
-    shown.retain(((column, _)) => column != dropped)
-  }
-
-  shown
 }
 
 fn width_of(review: Review, column: Column) -> Size {

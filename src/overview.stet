@@ -4,6 +4,7 @@ import extra/tui { Run }
 import ./money { Money }
 import ./review { Review }
 import ./saved_limits { Summary }
+import ./table_layout { columns_that_fit, narrowest_name }
 import ./wording { alarm, caution, good, muted }
 
 // The little that's kept of each client's review.
@@ -14,6 +15,7 @@ pub data Entry {
   behind: Size,
   ahead: Size,
   unreported: Size,
+  shortfall: Money?,
   saved: Summary?,
 }
 
@@ -25,6 +27,7 @@ pub fn Entry.of(review: Review, saved: Summary?) -> Entry {
     behind: review.lines.count(line => line.pace?.verdict == :behind),
     ahead: review.lines.count(line => line.pace?.verdict == :ahead),
     unreported: review.lines.count(line => line.spending.standing is none and line.estimated > 0),
+    shortfall: review.forecast_shortfall(),
     saved,
   }
 }
@@ -36,20 +39,31 @@ table Column | title: Str {
   behind     | "Behind"
   ahead      | "Ahead"
   unreported | "No report"
+  short      | "Short"
   limits     | "Limits"
 }
 
+// If the screen is too narrow, these are left out in turn.
+const optional_columns: [Column; 5] = [:days, :unreported, :ahead, :behind, :short]
+
 // Returns the position of the client that's selected.
-pub fn show(entries: [Entry], selected: Size) -> Size {
-  columns = Column.all.map(column => match column {
+pub fn show(entries: [Entry], selected: Size, width: Size) -> Size {
+  widths = Column.all.map(column => (column, width_of(entries, column)))
+  shown = columns_that_fit(widths, optional_columns, width)
+  columns = shown.map(((column, needed)) => match column {
     :client => ui.TableColumn { title: column.title }
-    else => ui.TableColumn { title: column.title, width: :fit, align: :right }
+    else => ui.TableColumn { title: column.title, width: :fixed(needed), align: :right }
   })
 
   ui.table_list("clients", columns, entries.size, selected, (row, column) => {
-    content = cell(entries[row], Column.all[column])
+    content = cell(entries[row], shown[column].0)
     ui.label(content.text, style: content.style, align: columns[column].align)
   })
+}
+
+fn width_of(entries: [Entry], column: Column) -> Size {
+  if column is :client { return narrowest_name }
+  max(entries.map(entry => cell(entry, column).text.size).max() else 0, column.title.size)
 }
 
 fn cell(entry: Entry, column: Column) -> Run {
@@ -61,6 +75,10 @@ fn cell(entry: Entry, column: Column) -> Run {
     :behind => count(entry.behind, caution)
     :ahead => count(entry.ahead, alarm)
     :unreported => count(entry.unreported, caution)
+    :short => match entry.shortfall {
+      some(short) => Run { text: money.show(short), style: caution }
+      none => Run { text: "-", style: muted }
+    }
     :limits => match entry.saved {
       some(saved) if saved.excess > 0 => Run { text: "too high", style: alarm }
       some(saved) if not saved.is_complete => Run { text: "partial", style: caution }

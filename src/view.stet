@@ -24,7 +24,10 @@ pub fn show(edit app: App, now: Moment) {
 
 fn overview_screen(edit app: App, now: Moment) {
   edit listed = app.overview else return
-  listed.selected = overview.show(listed.entries, listed.selected)
+  ui.with_size((columns, _) => {
+    listed.selected = overview.show(listed.entries, listed.selected, columns)
+  })
+
   if file_trouble(app) is some(warning) { ui.styled_text([warning]) }
   help.key_line(help.overview_keys)
 

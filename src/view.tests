@@ -388,21 +388,21 @@ test "the reports page shows what was revised, and scrolls" {
 test "a lists all of the clients, keeps up with the reports, and opens one" {
   var desk = Desk.new()
   expect desk.press("sa").lines()[..3] == [
-    "Client Left Days Behind Ahead No report Limits",
-    "Acme 737.50 7 1 - - saved",
-    "Birch 900.00 3 - - - none",
+    "Client Left Days Behind Ahead No report Short Limits",
+    "Acme 737.50 7 1 - - 100.00 saved",
+    "Birch 900.00 3 - - - - none",
   ]
 
   _ = desk.press(down)
   append("reports.csv", "Acme,Office,2027-01-11 00:00,2000\n")
-  expect desk.wait().contains("Acme 962.51 over 7 - 1 - too high")
+  expect desk.wait().contains("Acme 962.51 over 7 - 1 - - too high")
   expect desk.press("\r").starts_with("Birch 2/2")
   expect desk.press("a\x1b").starts_with("Birch 2/2")
 }
 
 test "the list of clients judges each pace by the locks" {
   var desk = Desk.new()
-  expect desk.press("{down}e500\ra").contains("Acme 737.50 7 1 1 - none")
+  expect desk.press("{down}e500\ra").contains("Acme 737.50 7 1 1 - 200.00 none")
 }
 
 test "? explains the screen, and q closes that before it quits" {
@@ -543,7 +543,7 @@ test "a campaign that has ended isn't behind, and leaves the rest of its goal to
 
   // It's 541.935..., and what's due is rounded down.
   expect screen.contains("due at last report 541.93")
-  expect desk.press("a").contains("A 2,500.00 25 1 - - none")
+  expect desk.press("a").contains("A 2,500.00 25 1 - - 1,250.00 none")
 }
 
 test "a campaign that will run again keeps its whole share" {
@@ -568,6 +568,7 @@ test "the forecasts are shown, with how far short of the budget they are" {
   expect screen.contains("Forecast 1,705.00, which is 1,395.00 short of the budget.")
   expect screen.contains("S on pace 300.00 0m ~0.00 1,550.00 1,250.00 50.00 1,550.00")
   expect screen.contains("T behind 90% 30.00 0m ~0.00 1,550.00 1,520.00 60.80 155.00")
+  expect desk.press("a").contains("A 2,770.00 25 1 - - 1,395.00 none")
 }
 
 test "the forecasts push no column out of the table, and the selected one is still shown" {
@@ -575,4 +576,9 @@ test "the forecasts push no column out of the table, and the selected one is sti
   screen = desk.press("l{down}")
   expect screen.contains("Campaign Pace Reported Age Since Goal Proposed Today\n")
   expect screen.contains("Its forecast 155.00")
+}
+
+test "the list of clients has room for a name beside the largest shortfall" {
+  var desk = Desk.in_january(7, 1_000_000_000_000, ["S,1,,,"], daily_reports("S", [0, 0]))
+  expect desk.press("a").lines()[1] == "A 1,000,000,000,000.00 1 - 1,000,000,000,000.00 none"
 }
