@@ -41,6 +41,46 @@ pub fn divide(amount: Money, weights: [Int]) -> List<Money> {
   amount.split_by_weights(weights) else panic("some weight is above zero")
 }
 
+// One part of an amount that's to be divided, and the range that it has to stay in.
+pub data Part { weight: Size, least: Money, most: Money }
+  where 0 <= least <= most and (weight > 0 or most == 0)
+
+// Divides `amount` in proportion to the weights, except that a part which would leave its range
+// stays at the edge, and the others share the difference.
+pub fn divide_within(amount: Money, parts: [Part]) -> List<Money> {
+  require parts.sum(part => part.least) <= amount <= parts.sum(part => part.most)
+
+  claim result.size == parts.size and result.sum() == amount
+  claim every i, part in parts { part.least <= result[i] <= part.most }
+
+  var narrowed = copy parts
+  loop {
+    wanted = divide_unsettled(amount, narrowed)
+    nearest = List.filled_by(parts.size, i => wanted[i].clamp(narrowed[i].least, narrowed[i].most))
+    if nearest == wanted { return wanted }
+
+    // Only one side can be settled yet. If raising the low parts takes more than the high ones give
+    // up, the rest will get less, which may bring a high one back in range but never a low one.
+    is_tight = nearest.sum() >= amount
+    narrowed = List.filled_by(parts.size, i => {
+      settles = if is_tight { wanted[i] < nearest[i] } else { wanted[i] > nearest[i] }
+      if settles {
+        Part { ..narrowed[i], least: nearest[i], most: nearest[i] }
+      } else {
+        narrowed[i]
+      }
+    })
+  }
+}
+
+// A part whose range is one amount gets that, and the others share the rest by their weights alone.
+fn divide_unsettled(amount: Money, parts: [Part]) -> List<Money> {
+  settled = parts.map(part => if part.least == part.most { part.least } else { Money(0) })
+  weights = parts.map(part => if part.least == part.most { 0 } else { Int(part.weight) })
+  shared = divide(amount - settled.sum(), weights)
+  List.filled_by(parts.size, i => settled[i] + shared[i])
+}
+
 // Whether `part` is less than a cent from `amount * weight / whole`.
 pub spec fn is_share(part: Money, amount: Money, weight: Int, whole: Int) -> Bool {
   (part.units - 1) * whole < amount.units * weight < (part.units + 1) * whole
