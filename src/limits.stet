@@ -1,7 +1,7 @@
 // Shares what's left of a client's budget among its campaigns, and then among the days left.
-import ./money { Amount, Money, divide, is_share }
+import ./money { Amount, Money, Part, divide, divide_within, is_share }
 
-pub type Share = Int where it > 0
+pub type Share = Size where it > 0
 
 // What the sharing needs to know about a campaign.
 pub data Ask {
@@ -10,25 +10,34 @@ pub data Ask {
   // The total that a manager has fixed for it, which includes `used`.
   lock: Amount?,
   share: Share,
-  // How costly each of the days left normally is. It's 0 for a day with no scheduled time.
-  day_weights: List<Size>,
+  // How costly each of the days left normally is, and its range from floor to ceiling. They're all
+  // 0 for a day with no scheduled time.
+  days: List<Part>,
 }
 
-pub fn Ask.can_run(self) -> Bool { @day_weights.any(weight => weight > 0) }
+pub fn Ask.can_run(self) -> Bool { @days.any(day => day.weight > 0) }
 
 // Whether it takes a part of what the locks leave.
 pub fn Ask.is_open(self) -> Bool { @lock is none and @can_run() }
 
-// What its lock still needs.
+// What its ceiling still allows.
+pub fn Ask.room(self) -> Money { @days.sum(day => day.most) }
+
+// What its floor asks for in all of the days left.
+pub fn Ask.floor(self) -> Money {
+  if @lock is none { @days.sum(day => day.least) } else { 0 }
+}
+
+// What its lock still needs, as far as its ceiling allows.
 pub fn Ask.held(self) -> Money {
   claim result >= 0
-  claim if @lock is some(total) and total >= @used and @day_weights.any(weight => weight > 0) {
-    @used + result == total
+  claim if @lock is some(total) and total >= @used and @days.any(day => day.weight > 0) {
+    @used + result == min(total, @used + @days.sum(day => day.most))
   } else {
     result == 0
   }
 
-  if @lock is some(total) and @can_run() { max(total - @used, 0) } else { 0 }
+  if @lock is some(total) { min(max(total - @used, 0), @room()) } else { 0 }
 }
 
 // Returns each campaign's limit for each of the days left.
@@ -36,14 +45,23 @@ pub fn propose(left: Money, asks: [Ask]) -> List<List<Money>> {
   require left >= 0, asks.all(ask => ask.used >= 0)
 
   claim result.size == asks.size
-  claim every i in 0..asks.size { result[i].size == asks[i].day_weights.size }
+  claim every i in 0..asks.size { result[i].size == asks[i].days.size }
 
   // **Never over.** No limit is negative, and together they're at most what's left.
   claim result.all(days => days.all(limit => limit >= 0))
   claim result.sum(days => days.sum()) <= left
 
-  // **Nothing is stranded** while an unlocked campaign can run.
-  claim if asks.any(ask => ask.is_open()) { result.sum(days => days.sum()) == left }
+  // **No ceiling is passed.**
+  claim every i in 0..asks.size {
+    every day in 0..result[i].size { result[i][day] <= asks[i].days[day].most }
+  }
+
+  // **Nothing is stranded** while an unlocked campaign has room.
+  claim every i in 0..asks.size {
+    if asks[i].lock is none and result[i].sum() < asks[i].room() {
+      result.sum(days => days.sum()) == left
+    }
+  }
 
   // **Locks hold** if there's enough for all of them.
   claim if asks.sum(ask => ask.held()) <= left {
@@ -57,13 +75,33 @@ pub fn propose(left: Money, asks: [Ask]) -> List<List<Money>> {
     }
   }
 
+  // **Floors hold** if the locks leave enough for all of them.
+  claim if asks.sum(ask => ask.held()) + asks.sum(ask => ask.floor()) <= left {
+    every i in 0..asks.size {
+      every day in 0..result[i].size {
+        asks[i].lock is not none or result[i][day] >= asks[i].days[day].least
+      }
+    }
+  }
+
   // **A day off gets nothing.**
   claim every i in 0..asks.size {
-    every day in 0..result[i].size { asks[i].day_weights[day] > 0 or result[i][day] == 0 }
+    every day in 0..result[i].size { asks[i].days[day].weight > 0 or result[i][day] == 0 }
   }
 
   amounts = allot(left, asks)
-  List.filled_by(asks.size, i => divide(amounts[i], asks[i].day_weights))
+  List.filled_by(asks.size, i => asks[i].spread(amounts[i]))
+}
+
+// Shares the campaign's amount among its days.
+fn Ask.spread(self, amount: Money) -> List<Money> {
+  if @lock is not none {
+    divide_within(amount, @days.map(day => Part { ..day, least: 0 }))
+  } else if amount < @floor() {
+    divide(amount, @days.map(day => day.least.units))
+  } else {
+    divide_within(amount, @days)
+  }
 }
 
 // Returns each campaign's amount for all of the days left.
@@ -71,8 +109,11 @@ fn allot(left: Money, asks: [Ask]) -> List<Money> {
   require left >= 0, asks.all(ask => ask.used >= 0)
 
   claim result.size == asks.size and result.sum() <= left
-  claim every i in 0..asks.size { result[i] >= 0 and (asks[i].can_run() or result[i] == 0) }
-  claim if asks.any(ask => ask.is_open()) { result.sum() == left }
+  claim every i in 0..asks.size { 0 <= result[i] <= asks[i].room() }
+  claim every i in 0..asks.size {
+    if asks[i].lock is none and result[i] < asks[i].room() { result.sum() == left }
+  }
+
   claim if asks.sum(ask => ask.held()) <= left {
     every i in 0..asks.size { asks[i].lock is none or result[i] == asks[i].held() }
   }
@@ -88,36 +129,42 @@ fn allot(left: Money, asks: [Ask]) -> List<Money> {
   // The budget comes before the locks, which are all cut in the same proportion.
   if held.sum() > left { return divide(left, held.map(amount => amount.units)) }
 
+  // The locks come before the floors in the same way. A floor is for each day, so the sum of many
+  // can be too large for Money.
   spare = left - held.sum()
-  shared = level_up(spare, asks)
+  floors = asks.map(ask => ask.floor().units)
+  are_floors_cut = floors.sum(cents => i128(cents)) > spare.units
+  shared = if are_floors_cut { divide(spare, floors) } else { level_up(spare, asks) }
   List.filled_by(asks.size, i => held[i] + shared[i])
 }
 
 // Gives `spare` to the open campaigns so that their totals for the period end up in proportion to
-// their shares, which lets one that's behind catch up. One that has already spent more than that
-// gets nothing, and the rest is worked out again without it.
+// their shares, which lets one that's behind catch up. But no total can be below what's been spent
+// and the floor, or above what's been spent and the ceiling.
 fn level_up(spare: Money, asks: [Ask]) -> List<Money> {
-  require spare >= 0, asks.all(ask => ask.used >= 0)
+  require spare >= asks.sum(ask => ask.floor()), asks.all(ask => ask.used >= 0)
 
-  claim result.size == asks.size
-  claim result.sum() == if asks.any(ask => ask.is_open()) { spare } else { 0 }
-  claim every i in 0..asks.size { result[i] >= 0 and (asks[i].is_open() or result[i] == 0) }
-
-  if not asks.any(ask => ask.is_open()) { return List.filled(asks.size, Money(0)) }
-
-  var shares = asks.map(ask => if ask.is_open() { Int(ask.share) } else { 0 })
-  loop {
-    invariant shares.size == asks.size and shares.any(share => share > 0)
-    invariant every i in 0..asks.size { shares[i] == 0 or shares[i] > 0 and asks[i].is_open() }
-
-    used = List.filled_by(asks.size, i => if shares[i] > 0 { asks[i].used } else { Money(0) })
-    totals = divide(spare + used.sum(), shares)
-    amounts = List.filled_by(asks.size, i => totals[i] - used[i])
-    prove amounts.sum() == spare
-    if amounts.all(amount => amount >= 0) { return amounts }
-
-    // The amounts add up to `spare`, so some campaign gets more than nothing, and stays in.
-    prove amounts.any(amount => amount > 0)
-    shares = List.filled_by(asks.size, i => if amounts[i] < 0 { 0 } else { shares[i] })
+  claim result.size == asks.size and result.sum() <= spare
+  claim every i in 0..asks.size {
+    if asks[i].is_open() {
+      asks[i].floor() <= result[i] <= asks[i].room()
+        and (result[i] == asks[i].room() or result.sum() == spare)
+    } else {
+      result[i] == 0
+    }
   }
+
+  used = asks.map(ask => if ask.is_open() { ask.used } else { Money(0) })
+  parts = asks.map(ask => if ask.is_open() {
+    Part {
+      weight: ask.share,
+      least: ask.used + ask.floor(),
+      most: ask.used + min(ask.room(), spare),
+    }
+  } else {
+    Part { weight: 0, least: 0, most: 0 }
+  })
+
+  totals = divide_within(min(spare + used.sum(), parts.sum(part => part.most)), parts)
+  List.filled_by(asks.size, i => totals[i] - used[i])
 }

@@ -1,5 +1,9 @@
-fn ask(used: Money, share: Share = 1, lock: Amount? = none, take days: List<Size> = [1]) -> Ask {
-  Ask { used, lock, share, day_weights: days }
+fn ask(used: Money, share: Share = 1, lock: Amount? = none, days: [Size] = [1]) -> Ask {
+  unbounded = days.map(weight => {
+    Part { weight, least: 0, most: if weight > 0 { money.largest_amount } else { 0 } }
+  })
+
+  Ask { used, lock, share, days: unbounded }
 }
 
 fn totals(left: Money, asks: [Ask]) -> List<Money> { propose(left, asks).map(days => days.sum()) }
@@ -34,6 +38,46 @@ test "with no open campaign, the remainder is left alone" {
   expect totals(100, [ask(0, lock: 30)]) == [30] and totals(100, []) == []
 }
 
+fn Ask.bounded(self, floor: Money, ceiling: Money = 1000) -> Ask {
+  Ask { ..self, days: @days.map(day => Part { ..day, least: floor, most: ceiling }) }
+}
+
+test "what a ceiling has no room for goes to the others by their shares, or to nobody" {
+  expect totals(100, [ask(0).bounded(0, 10), ask(0), ask(0, share: 2)]) == [10, 30, 60]
+  expect totals(100, [ask(0).bounded(0, 10), ask(500)]) == [10, 90]
+  expect totals(100, [ask(0).bounded(0, 10), ask(0).bounded(0, 0)]) == [10, 0]
+}
+
+test "a lock asks for no more than its ceiling allows, even when locks are cut" {
+  capped = ask(0, lock: 500).bounded(0, 50)
+  expect totals(100, [capped, ask(0)]) == [50, 50]
+  expect totals(100, [capped, ask(0, lock: 150)]) == [25, 75]
+}
+
+test "a floor is part of a campaign's share, and is ignored while it's locked" {
+  expect totals(100, [ask(0).bounded(30), ask(0)]) == [50, 50]
+  expect totals(100, [ask(0).bounded(70), ask(0)]) == [70, 30]
+  expect propose(100, [ask(0, lock: 40, days: [1, 3]).bounded(each(15, 70)), ask(0)])
+    == [[10, 30], [60]]
+}
+
+test "floors share what the locks leave, and are cut alike on every day" {
+  asks = [ask(0, days: [1, 9]).bounded(30), ask(0).bounded(20), ask(0, lock: 60), ask(0)]
+  expect propose(100, asks) == [[15, 15], [10], [60], [0]]
+  expect totals(50, asks) == [0, 0, 50, 0]
+}
+
+test "a day stays at its bound, and the other days share the difference by their weights" {
+  expect propose(100, [ask(0, days: [1, 2, 7]).bounded(0, 40)]) == [[20, 40, 40]]
+  expect propose(100, [ask(0, days: [1, 3, 6]).bounded(19)]) == [[19, 27, 54]]
+}
+
+test "the largest floors on the longest budget don't overflow" {
+  largest = money.largest_amount
+  asks = List.filled(100, ask(0, days: List.filled(1096, Size(1))).bounded(largest, largest))
+  expect totals(largest, asks) == List.filled(100, Money(10_000_000_000))
+}
+
 type Small = Int where 1 <= it <= 5
 
 // The model hands out a cent at a time, each to the campaign that has the least for its share.
@@ -52,4 +96,27 @@ test "the shares are those of a slow model, give or take rounding" (
   }
 
   for i, amount in totals(Money.units(cents), asks) { expect (amount.units - model[i]).abs() <= 2 }
+}
+
+// The model is the rule from before there were bounds: divide the whole by the shares, and begin
+// again without any campaign that has already spent more than its part.
+test "without bounds, the limits are those of the plain rule to the cent" (
+  cents: u8,
+  campaigns: [(u8, Small, [Small; 3]); 5],
+) {
+  left = Money.units(cents)
+  asks = campaigns.map(((used, share, days)) => {
+    ask(Money.units(used), share, days: days.map(weight => Size(weight)))
+  })
+
+  var shares = asks.map(each => Int(each.share)), amounts = List<Money>()
+  while amounts.is_empty() or amounts.any(amount => amount < 0) {
+    used = List.filled_by(5, i => if shares[i] > 0 { asks[i].used } else { Money(0) })
+    whole = divide(left + used.sum(), shares)
+    amounts = List.filled_by(5, i => whole[i] - used[i])
+    shares = List.filled_by(5, i => if amounts[i] < 0 { 0 } else { shares[i] })
+  }
+
+  expect propose(left, asks)
+    == List.filled_by(5, i => divide(amounts[i], asks[i].days.map(day => Int(day.weight))))
 }

@@ -2,7 +2,7 @@
 
 pub type Money = Decimal(2)
 
-const largest_amount: Money = 1_000_000_000_000
+pub const largest_amount: Money = 1_000_000_000_000
 
 // An amount that comes from outside. Its limit leaves room to add up many of them.
 pub type Amount = Money where 0 <= it <= largest_amount

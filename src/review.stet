@@ -4,7 +4,7 @@ import ./allowances { Allowance }
 import ./clients { Campaign, Client }
 import ./feed { Feed }
 import ./limits { Ask }
-import ./money { Amount, Money, divide, is_share }
+import ./money { Amount, Money, Part, divide, is_share, largest_amount }
 import ./pace { Goal, Pace }
 import ./spending { Spending }
 
@@ -239,19 +239,20 @@ fn Line.ask(self, client: Client, days_left: [Date], now: Moment) -> Ask {
   proved require @spending.rhythm.schedule == @campaign.schedule
 
   claim result.used == @reported + @estimated and result.lock == @lock
-  claim result.day_weights.size == days_left.size
+  claim result.days.size == days_left.size
   claim every i, day in days_left {
-    (result.day_weights[i] > 0) == runs_on(client, @campaign, day, now)
+    (result.days[i].weight > 0) == runs_on(client, @campaign, day, now)
   }
 
   claim result.can_run() == @can_run(client, days_left, now)
 
-  day_weights: List<Size> = days_left.map(day => {
+  days = days_left.map(day => {
     from = max(client.clocks.start_of_day(day), now)
-    Size(@spending.rhythm.weigh(client.spans(@campaign, from, client.end_of(day))))
+    weight = @spending.rhythm.weigh(client.spans(@campaign, from, client.end_of(day)))
+    Part { weight, least: 0, most: if weight > 0 { largest_amount } else { 0 } }
   })
 
-  Ask { used: @used(), lock: @lock, share: @campaign.share.units, day_weights }
+  Ask { used: @used(), lock: @lock, share: @campaign.share.units, days }
 }
 
 // There's a line for each of the client's campaigns, with that campaign's own reports and lock.
