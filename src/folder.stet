@@ -1,5 +1,6 @@
 // Reads and writes the files in the folder that the program was started on.
 import io
+import ./bounds { Bound }
 import ./clients { Client, Problem, campaigns_file, clients_file }
 import ./feed { Feed, reports_file }
 import ./limit_history { History, Replaced, replaced_file }
@@ -32,11 +33,19 @@ pub fn read_stamps(folder: Path) -> Stamps {
 
 pub fn read_locks(folder: Path) -> Locks { Locks.parse(read_if_there(folder, locks_file)) }
 
-// It changes the file as it is now, so it keeps the locks that others have set meanwhile.
 pub fn save_lock(folder: Path, client: Client, campaign: Str, total: Amount?) {
+  update_locks(folder, (edit saved) => saved.set(client, campaign, total))
+}
+
+pub fn save_bound(folder: Path, client: Client, campaign: Str, bound: Bound, amount: Amount?) {
+  update_locks(folder, (edit saved) => saved.set_bound(client, campaign, bound, amount))
+}
+
+// It changes the file as it is now, so it keeps and heeds what others have set meanwhile.
+fn update_locks<E>(folder: Path, change: readonly fn(edit Locks) fails E) {
   io.update("{folder}/{locks_file}", wait: longest_wait, f: contents => {
     var saved = Locks.parse(contents)
-    saved.set(client, campaign, total)
+    change(edit saved)
     saved.text().into_bytes()
   }) catch io.Error(e) {
     fail problem_with(locks_file, e)

@@ -90,3 +90,24 @@ test "a file with no rows is trusted only if it names its columns" {
   is_trusted = read_books("books").feed.problems.is_empty() catch _ { false }
   expect is_trusted == (first_line == header)
 }
+
+test "managers who set bounds at once lose nothing, and can't put a floor above a ceiling" {
+  client = reviews()[0].client
+  changes: List<(Text, Bound, Amount)> = [
+    ("Search", :ceiling, 6),
+    ("Search", :floor, 7),
+    ("Office", :floor, 1),
+  ]
+
+  accepted = simulate(only: [], () => tasks.map(changes, ((campaign, bound, amount)) => {
+    save_bound("books", client, campaign, bound, amount) catch bounds.Crossed(_) { return false }
+    save_lock("books", client, campaign, 5)
+    true
+  }))
+
+  saved = read_locks("books")
+  search = saved.bounds_of(client)["Search"]
+  expect accepted[0] != accepted[1]
+  expect (search.ceiling == 6) == accepted[0] and (search.floor == 7) == accepted[1]
+  expect saved.bounds_of(client)["Office"].floor == 1 and saved.locks.size == 2
+}

@@ -1,6 +1,7 @@
-// The totals that managers have fixed for campaigns, as locks.json holds them.
+// The totals and the daily bounds that managers have fixed for campaigns, as locks.json holds them.
 import json { Json }
 import time { Date }
+import ./bounds { Bound, Bounds }
 import ./clients { Client, Problem }
 import ./money { Amount }
 
@@ -9,7 +10,12 @@ pub const locks_file: Str = "locks.json"
 // A lock is for the budget that begins on `first_day`, so the next budget starts without it.
 pub data Lock { client: Text, campaign: Text, first_day: Date, total: Amount }
 
-pub data Locks { locks: List<Lock> = [] }
+// Bounds last as long as a lock does.
+pub data Bounded { client: Text, campaign: Text, first_day: Date, daily: Bounds }
+
+// A version from before bounds refuses a file that names them, which keeps it from saving limits
+// above a ceiling. So `bounds` is none, and isn't written, while there aren't any.
+pub data Locks { locks: List<Lock> = [], bounds: List<Bounded>? = none }
 pub Locks is Json { is_saved = true }
 
 // `contents` is none if there's no file yet.
@@ -53,11 +59,32 @@ pub fn Locks.set(edit self, client: Client, campaign: Str, total: Amount?) {
   // No other campaign's lock is lost, changed or added.
   claim @locks.filter(lock => not is_for(lock, client, campaign))
     == (old @locks).filter(lock => not is_for(lock, client, campaign))
+  claim @bounds == old @bounds
 
   @locks.retain(lock => lock.client != client.name or lock.campaign != campaign)
   if total is some(amount) {
     @locks.push(Lock { client: client.name, campaign, first_day: client.first_day, total: amount })
   }
+}
+
+// The bounds of each of the client's campaigns that has any, by its name.
+pub fn Locks.bounds_of(self, client: Client) -> Map<Text, Bounds> {
+  current = (@bounds else []).filter(
+    entry => entry.client == client.name and entry.first_day == client.first_day
+  )
+  Map.of(current, entry => (entry.campaign, entry.daily))
+}
+
+// Sets one of the campaign's bounds, or removes it if `amount` is none.
+pub fn Locks.set_bound(edit self, client: Client, campaign: Str, bound: Bound, amount: Amount?) {
+  daily = (@bounds_of(client).get(campaign) else Bounds {}).changed(bound, amount)
+  var entries =
+    (@bounds else []).filter(entry => entry.client != client.name or entry.campaign != campaign)
+  if daily != Bounds {} {
+    entries.push(Bounded { client: client.name, campaign, first_day: client.first_day, daily })
+  }
+
+  @bounds = if entries.is_empty() { none } else { entries }
 }
 
 spec fn is_for(lock: Lock, client: Client, campaign: Str) -> Bool {

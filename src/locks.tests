@@ -19,3 +19,45 @@ test "a lock doesn't reach another client, or the next budget" {
   renewed.first_day = client.last_day
   expect saved.of(other).is_empty() and saved.of(renewed).is_empty()
 }
+
+test "each bound is set, read back and removed apart from the other, and from locks" {
+  var saved = Locks {}
+  client = acme([])
+  saved.set_bound(client, "Search", :ceiling, 6)
+  saved.set(client, "Search", 10)
+  saved.set_bound(client, "Search", :floor, 6)
+  saved.set_bound(client, "Video", :ceiling, 0)
+  expect Locks.parse(saved.text()).bounds_of(client)
+    == Map.of_pairs([("Search", Bounds { ceiling: 6, floor: 6 }), ("Video", Bounds { ceiling: 0 })])
+
+  for campaign in ["Search", "Video"] { saved.set_bound(client, campaign, :ceiling, none) }
+  expect saved.bounds_of(client) == Map.of_pairs([("Search", Bounds { floor: 6 })])
+  expect saved.of(client).get("Search") == 10
+}
+
+test "a floor can't be put above a ceiling from either side, or by editing the file" {
+  var saved = Locks {}
+  saved.set_bound(acme([]), "Search", :ceiling, 6)
+  saved.set_bound(acme([]), "Search", :floor, 5)
+  expect saved.set_bound(acme([]), "Search", :floor, 6.01) fails bounds.Crossed { .. }
+  expect saved.set_bound(acme([]), "Search", :ceiling, 4.99) fails bounds.Crossed { .. }
+  expect Locks.parse(saved.text().replace("5.00", "7.00")) fails Problem { .. }
+}
+
+test "bounds don't reach another client, or the next budget" {
+  var saved = Locks {}, other = acme([])
+  saved.set_bound(acme([]), "Search", :ceiling, 6)
+  if each(false, true) { other.name = "Birch" } else { other.first_day = other.last_day }
+  expect saved.bounds_of(other).is_empty()
+  saved.set_bound(other, "Search", :floor, 7)
+  expect saved.bounds_of(other).get("Search") == Bounds { floor: 7 }
+}
+
+test "a file from before bounds keeps its locks, and is the same again once they're removed" {
+  earlier = `{"locks":[{"client":"Acme","campaign":"S","first_day":"2027-01-04","total":10.00}]}`
+  var saved = Locks.parse(earlier)
+  saved.set_bound(acme([]), "S", :floor, 1)
+  expect Locks.parse(saved.text()).of(acme([])).get("S") == 10
+  saved.set_bound(acme([]), "S", :floor, none)
+  expect json.encode(saved) == earlier
+}
