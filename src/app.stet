@@ -55,7 +55,14 @@ pub fn App.open(path: Path, now: Moment) -> App {
   history = folder.read_history(path)
   client = books.clients.values()[0]
   own = history.of(client.name)
-  review = Review.of(client, books.feed, locked.of(client), own.allowances(client), now)
+  review = Review.of(
+    client,
+    books.feed,
+    locked.of(client),
+    locked.bounds_of(client),
+    own.allowances(client),
+    now,
+  )
   App {
     path,
     stamps,
@@ -103,7 +110,14 @@ fn App.list_clients(edit self, selected_name: Str, now: Moment) {
 
 fn App.look_at(self, client: Client, now: Moment) -> (Review, Summary?) {
   own = @history.of(client.name)
-  review = Review.of(client, @books.feed, @locks.of(client), own.allowances(client), now)
+  review = Review.of(
+    client,
+    @books.feed,
+    @locks.of(client),
+    @locks.bounds_of(client),
+    own.allowances(client),
+    now,
+  )
   saved = saved_limits.summarize(own.rows, review)
   (review, saved)
 }

@@ -1,5 +1,5 @@
 // The most and the least that a manager wants a campaign to be given in a day.
-import ./money { Amount, largest_amount }
+import ./money { Amount, Money, Part, largest_amount }
 
 pub type Bound = ceiling | floor
 
@@ -21,4 +21,22 @@ pub fn Bounds.changed(self, bound: Bound, amount: Amount?) -> Bounds {
   }
 
   Bounds { ceiling, floor }
+}
+
+// The range for one day's limit. `whole` is the weight of that day's scheduled time, and `left` is
+// that of the part that's still to come.
+pub fn Bounds.for_day(self, left: Size, whole: Size) -> Part {
+  require left <= whole
+
+  if left == 0 { return Part { weight: 0, least: 0, most: 0 } }
+
+  // No budget or lock is above the largest amount, so that's as good as no ceiling.
+  most = if @ceiling is some(daily) { cut(daily, left, whole) } else { largest_amount }
+  Part { weight: left, least: cut(@floor else 0, left, whole), most }
+}
+
+fn cut(daily: Amount, left: Size, whole: Size) -> Money {
+  require 0 < left <= whole
+
+  Money(daily).mul_div(left, whole, :down) else never
 }

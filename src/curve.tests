@@ -7,7 +7,7 @@ fn office_review() -> Review {
   client = acme(["Office,1,mon-fri 9-17,,"])
   contents = "client,campaign,as_of,spent\nAcme,Office,2027-01-09 00:00,500\n"
   reports = Feed.parse(contents, Map.of_pairs([("Acme", client)]))
-  Review.of(client, reports, Map(), [], utc("2027-01-11 13:00"))
+  Review.of(client, reports, Map(), Map(), [], utc("2027-01-11 13:00"))
 }
 
 fn values(at: Str) -> List<Money?> {
@@ -42,10 +42,12 @@ test "the estimate climbs by what saved limits allowed, to where the proposal be
   client = acme(["Search,1,,,"])
   contents = "client,campaign,as_of,spent\nAcme,Search,2027-01-08 00:00,40\n"
   reports = Feed.parse(contents, Map.of_pairs([("Acme", client)]))
-  rows =
-    saved_limits.replace_client([], Review.of(client, reports, Map(), [], utc("2027-01-08 00:00")))
+  rows = saved_limits.replace_client(
+    [],
+    Review.of(client, reports, Map(), Map(), [], utc("2027-01-08 00:00")),
+  )
   now = utc("2027-01-11 00:00")
-  review = Review.of(client, reports, Map(), rows.map(row => row.allowance(client)), now)
+  review = Review.of(client, reports, Map(), Map(), rows.map(row => row.allowance(client)), now)
 
   moments = [utc("2027-01-06 00:00"), utc("2027-01-09 12:00"), now]
   expect values_at(review, review.lines[0], :reported, moments) == [20, none, none]

@@ -7,7 +7,7 @@ with Fs, Disk, FileInfo, FileControl = disk_with_books()
 fn reviews() -> List<Review> {
   books = read_books("books")
   books.clients.values()
-    .map(client => Review.of(client, books.feed, Map(), [], utc("2027-01-11 06:00")))
+    .map(client => Review.of(client, books.feed, Map(), Map(), [], utc("2027-01-11 06:00")))
 }
 
 fn rows_for(client: Str) -> Size { read_limits("books").count(row => row.client == client) }

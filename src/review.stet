@@ -1,11 +1,13 @@
 // Where one client stands at one moment, and the limits that are proposed for it.
 import time { Date }
 import ./allowances { Allowance }
+import ./bounds { Bounds }
 import ./clients { Campaign, Client }
 import ./feed { Feed }
 import ./limits { Ask }
-import ./money { Amount, Money, Part, divide, is_share, largest_amount }
+import ./money { Amount, Money, Part, divide, is_share }
 import ./pace { Goal, Pace }
+import ./rhythm { Rhythm }
 import ./spending { Spending }
 
 // How far short of the budget a forecast can be without a warning.
@@ -19,6 +21,9 @@ pub data Line {
   // What it may have spent since its last report, going by its rhythm and its saved limits.
   estimated: Money,
   lock: Amount?,
+  bounds: Bounds,
+  // For each of the days left, its weight and the range that the bounds give its limit.
+  days: List<Part>,
   // Whether its scheduled time is over, in a budget that's still running.
   has_ended: Bool,
   // The total that it's aiming for: what it has used if it has ended, or else its lock, or else its
@@ -26,8 +31,10 @@ pub data Line {
   goal: Goal = 0,
   // It's none until there's a report, and if the campaign has ended.
   pace: Pace? = none,
-  // What its lock asks for in the days left.
+  // What its lock asks for in the days left, as far as its ceiling allows.
   held: Money = 0,
+  // What its floor asks for in the days left. It's 0 while it's locked.
+  floor_total: Money = 0,
   // One for each of the days left. Today's is for the rest of today.
   limits: List<Money> = [],
   // What it's likely to have spent by the period's end, under those limits.
@@ -66,13 +73,15 @@ pub type Review {
       runs_on(@client, line.campaign, day, @now) or line.limits.get(i) == 0
     }
   }
-  // **Nothing is stranded** while an unlocked campaign can run.
-  claim if @lines.any(line => line.lock is none and line.can_run(@client, @days_left, @now)) {
+  // **Nothing is stranded** while an unlocked campaign has room.
+  claim if @lines.any(line => line.lock is none and line.has_room()) {
     @lines.sum(line => line.limits.sum()) == unspent(@client, @lines)
   }
   // **Locks hold** if there's enough for all of them. Otherwise they're cut in proportion, which
   // leaves nothing for the other campaigns.
-  claim every line in @lines { line.held == line.lock_needs(@client, @days_left, @now) }
+  claim every line in @lines {
+    line.held == min(line.lock_needs(@client, @days_left, @now), line.days.sum(day => day.most))
+  }
   claim if @lines.sum(line => line.held) <= unspent(@client, @lines) {
     every line in @lines { line.lock is none or line.limits.sum() == line.held }
   } else {
@@ -86,12 +95,13 @@ pub type Review {
     }
   }
 
-// `locks` has the total for each campaign that's locked, by its name, and `allowed` has the limits
-// that have been saved for the client.
+// `locks` has the total for each campaign that's locked, by its name, and `bounded` has the bounds
+// in the same way. `allowed` has the limits that have been saved for the client.
 pub fn Review.of(
   client: Client,
   reports: Feed,
   locks: Map<Text, Amount>,
+  bounded: Map<Text, Bounds>,
   allowed: [Allowance],
   now: Moment,
 ) -> Review {
@@ -106,13 +116,14 @@ pub fn Review.of(
   )
 
   days_left = days_from(client, now)
-  assessed = assess(client, reports, locks, allowed, now)
-  asks = assessed.map(line => line.ask(client, days_left, now))
+  assessed = assess(client, reports, locks, bounded, allowed, days_left, now)
+  asks = assessed.map(line => line.ask())
   left = max(client.budget - assessed.sum(line => line.reported + line.estimated), 0)
   proposed = limits.propose(left, asks)
   lines = List.filled_by(assessed.size, i => Line {
     ..assessed[i],
     held: asks[i].held(),
+    floor_total: asks[i].floor(),
     limits: proposed[i],
     forecast: assessed[i].spending.forecast(client, assessed[i].campaign, proposed[i].sum(), now),
   })
@@ -148,6 +159,20 @@ pub fn Review.lock_shortfall(self) -> Money {
     - @lines.sum(line => if line.lock is none { Money(0) } else { line.limits.sum() })
 }
 
+// How many more cents the floors need than the locks leave. It can be too large for Money.
+pub fn Review.floor_shortfall(self) -> i128 {
+  @lines.sum(line => i128(max(line.floor_total - line.limits.sum(), 0).units))
+}
+
+// What's left that no unlocked campaign has room for.
+pub fn Review.unplaced(self) -> Money { max(@left(), 0) - @proposed() }
+
+// How far short of its lock its ceiling leaves it.
+pub fn Line.ceiling_shortfall(self) -> Money {
+  total = @lock else return 0
+  if @days.any(day => day.weight > 0) { max(total - @used(), 0) - @held } else { 0 }
+}
+
 pub fn Line.used(self) -> Money { @reported + @estimated }
 
 // What it will have spent in the period if it uses all of its limits.
@@ -162,7 +187,9 @@ fn assess(
   client: Client,
   reports: Feed,
   locks: Map<Text, Amount>,
+  bounded: Map<Text, Bounds>,
   allowed: [Allowance],
+  days_left: [Date],
   now: Moment,
 ) -> List<Line> {
   claim has_each_campaign(result, client, reports, locks)
@@ -183,11 +210,14 @@ fn assess(
     own = by_campaign.get(campaign.name) else []
     prove own == allowed.filter(allowance => allowance.campaign == campaign.name)
     spent = Spending.of(client, campaign, history, own, planned[i], now)
+    daily = bounded.get(campaign.name) else Bounds {}
     Line {
       campaign,
       reported: spent.reported(),
       estimated: spent.unreported(client, campaign, now),
       lock: locks.get(campaign.name),
+      bounds: daily,
+      days: plan_days(client, campaign, spent.rhythm, daily, days_left, now),
       has_ended: has_ended(client, campaign, now),
       spending: spent,
     }
@@ -235,24 +265,32 @@ fn goals(client: Client, fixed: [Money?]) -> List<Money> {
   List.filled_by(shared.size, i => fixed[i] else shared[i])
 }
 
-fn Line.ask(self, client: Client, days_left: [Date], now: Moment) -> Ask {
-  proved require @spending.rhythm.schedule == @campaign.schedule
+// The weight of what's left of each day, and the range for its limit.
+fn plan_days(
+  client: Client,
+  campaign: Campaign,
+  rhythm: Rhythm,
+  daily: Bounds,
+  days_left: [Date],
+  now: Moment,
+) -> List<Part> {
+  proved require rhythm.schedule == campaign.schedule
 
-  claim result.used == @reported + @estimated and result.lock == @lock
-  claim result.days.size == days_left.size
+  claim result.size == days_left.size
   claim every i, day in days_left {
-    (result.days[i].weight > 0) == runs_on(client, @campaign, day, now)
+    (result[i].weight > 0) == runs_on(client, campaign, day, now)
   }
 
-  claim result.can_run() == @can_run(client, days_left, now)
-
-  days = days_left.map(day => {
-    from = max(client.clocks.start_of_day(day), now)
-    weight = @spending.rhythm.weigh(client.spans(@campaign, from, client.end_of(day)))
-    Part { weight, least: 0, most: if weight > 0 { largest_amount } else { 0 } }
+  days_left.map(day => {
+    (start, end) = (client.clocks.start_of_day(day), client.end_of(day))
+    whole = rhythm.weigh(client.spans(campaign, start, end))
+    left = if start < now { rhythm.weigh(client.spans(campaign, now, end)) } else { whole }
+    daily.for_day(left, whole)
   })
+}
 
-  Ask { used: @used(), lock: @lock, share: @campaign.share.units, days }
+fn Line.ask(self) -> Ask {
+  Ask { used: @used(), lock: @lock, share: @campaign.share.units, days: @days }
 }
 
 // There's a line for each of the client's campaigns, with that campaign's own reports and lock.
@@ -311,6 +349,8 @@ pub spec fn runs_on(client: Client, campaign: Campaign, day: Date, now: Moment) 
 pub spec fn Line.can_run(self, client: Client, days_left: [Date], now: Moment) -> Bool {
   days_left.any(day => runs_on(client, @campaign, day, now))
 }
+
+pub spec fn Line.has_room(self) -> Bool { @limits.sum() < @days.sum(day => day.most) }
 
 // What would bring it to its locked total, if it hasn't passed that and can still run.
 spec fn Line.lock_needs(self, client: Client, days_left: [Date], now: Moment) -> Money {

@@ -3,11 +3,17 @@ import ./overview { Entry }
 import ./wording
 
 // Each row is a line of reports.csv without its client.
-fn review_of(client: Client, rows: [Text], now: Moment, locks: [(Text, Amount)] = []) -> Review {
+fn review_of(
+  client: Client,
+  rows: [Text],
+  now: Moment,
+  locks: [(Text, Amount)] = [],
+  bounded: [(Text, Bounds)] = [],
+) -> Review {
   contents = "client,campaign,as_of,spent\n" + rows.map(row => "Acme,{row}\n").join("")
   reports = Feed.parse(contents, Map.of_pairs([("Acme", client)]))
   expect reports.problems.is_empty()
-  Review.of(client, reports, Map.of_pairs(locks), [], now)
+  Review.of(client, reports, Map.of_pairs(locks), Map.of_pairs(bounded), [], now)
 }
 
 fn pair() -> Client { acme(["Search,1,,,", "Office,1,mon-fri 9-17,,"]) }
@@ -203,4 +209,102 @@ test "a forecast is short only by more than 5%, and only until the budget ends" 
   rows: List<Text> = ["Search,2027-01-11 00:00,0"]
   expect review_of(client, rows, client.end() - 1s).forecast_shortfall() == 1400
   expect review_of(client, rows, client.end()).forecast_shortfall() is none
+}
+
+test "a short day makes up for what a bound does to the others, and a day off gets nothing" {
+  var client = acme(["Shop,1,mon-fri 9-17; sat 10-14,,"])
+  (client.budget, client.first_day) = (440, fixtures.date("2027-01-11"))
+  (daily, weekday, saturday) = each(
+    (Bounds {}, Money(80), Money(40)),
+    (Bounds { ceiling: 76 }, Money(76), Money(60)),
+    (Bounds { floor: 65 }, Money(75), Money(65)),
+  )
+
+  review = review_of(client, [], utc("2027-01-07 00:00"), bounded: [("Shop", daily)])
+  expect review.lines[0].limits == List.filled(5, weekday) + [saturday, 0]
+}
+
+test "today's bounds are cut by the rhythm, and not by the clock" {
+  // It spends three times as much after noon as before.
+  rows = List.filled_by(14, i => {
+    "Search,{utc("2027-01-04 12:00") + 12h * i},{i / 2 * 40 + if i % 2 == 0 { 10 } else { 40 }}"
+  })
+
+  bounded: List<(Text, Bounds)> = [("Search", Bounds { ceiling: 100, floor: 100 })]
+  line = review_of(acme(["Search,1,,,"]), rows, utc("2027-01-11 12:00"), [], bounded).lines[0]
+  expect 74 < line.limits[0] < 76 and line.days[0].least == line.limits[0] and line.limits[1] == 100
+}
+
+// A campaign's hours on weekdays, and whether it has them at weekends too.
+data Hours { opens: Int, closes: Int, has_weekends: Bool }
+
+const hours_of_three = [
+  Hours { opens: 0, closes: 24, has_weekends: true },
+  Hours { opens: 9, closes: 17, has_weekends: false },
+  Hours { opens: 6, closes: 13, has_weekends: true },
+]
+
+// The cents of a daily amount that are for what's left of that day, this many hours into the
+// period.
+fn Hours.cents_left(self, daily: Money, day: Date, hour: Int) -> Int {
+  if day.weekday() > 5 and not @has_weekends { return 0 }
+  from = max(hour - (Int(day.day) - 4) * 24, @opens)
+  daily.units * max(@closes - from, 0) / (@closes - @opens)
+}
+
+type Total = Int where 0 <= it <= 1500
+data Drawn { spent: u8, lock: Total?, floor: u8?, headroom: u8? }
+
+fn Drawn.bounds(self) -> Bounds {
+  floor: Amount? = @floor.map(amount => Amount(Money(Int(amount))))
+  Bounds { floor, ceiling: @headroom.map(more => Amount(Money(Int(more)) + (floor else 0))) }
+}
+
+// Each campaign's one report covers all of its hours alike, so its rhythm stays flat.
+fn review_of_three(drawn: [Drawn; 3], hour: Int) -> Review {
+  var listed = List<Text>(), rows = List<Text>()
+  var locks = List<(Text, Amount)>(), bounded = List<(Text, Bounds)>()
+  for i, hours in hours_of_three {
+    days = if hours.has_weekends { "mon-sun" } else { "mon-fri" }
+    listed.push("C{i},{i + 1},{days} {hours.opens}-{hours.closes},,")
+    rows.push("C{i},2027-01-06 00:00,{drawn[i].spent}")
+    if drawn[i].lock is some(total) { locks.push(("C{i}", Money(total))) }
+    bounded.push(("C{i}", drawn[i].bounds()))
+  }
+
+  client = acme(listed.map(row => row[..]))
+  review_of(client, rows, client.start() + 1h * hour, locks, bounded)
+}
+
+test "whatever is locked or bounded, the limits keep to the bounds and the shortfalls add up" (
+  drawn: [Drawn; 3],
+  hour: Hour,
+) {
+  review = review_of_three(drawn, hour)
+  var locks_ask = 0, floors_ask = 0, has_room = false, has_floors = true
+  for i, line in review.lines {
+    (hours, daily) = (hours_of_three[i], drawn[i].bounds())
+    var room = 0
+    for position, day in review.days_left {
+      limit = line.limits[position].units
+      ceiling = hours.cents_left(daily.ceiling else 1_000_000, day, hour)
+      floor = if line.lock is none { hours.cents_left(daily.floor else 0, day, hour) } else { 0 }
+      expect limit <= ceiling
+      room += ceiling
+      floors_ask += floor
+      if limit < ceiling and line.lock is none { has_room = true }
+      if limit < floor { has_floors = false }
+    }
+
+    runs = review.days_left.any(day => hours.cents_left(100, day, hour) > 0)
+    needs = if runs and line.lock is some(total) { max(total - line.used(), 0).units } else { 0 }
+    locks_ask += min(needs, room)
+    expect line.ceiling_shortfall().units == max(needs - room, 0)
+  }
+
+  left = max(review.left().units, 0)
+  expect review.lock_shortfall().units == max(locks_ask - left, 0)
+  expect review.floor_shortfall() == max(floors_ask - max(left - locks_ask, 0), 0)
+  expect has_floors == (review.floor_shortfall() == 0)
+  expect review.unplaced() >= 0 and (review.unplaced() == 0 or not has_room)
 }

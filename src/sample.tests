@@ -10,6 +10,6 @@ test "the sample reads back cleanly, and has a campaign for each verdict" {
   read = Feed.parse(made[2].1, listed)
   expect read.problems.is_empty() and read.unlisted.is_empty()
 
-  shown = Review.of(listed[bikes], read, Map(), [], now)
+  shown = Review.of(listed[bikes], read, Map(), Map(), [], now)
   expect shown.lines.filter_map(line => line.pace?.verdict) == [:on_pace, :ahead, :behind, :on_pace]
 }

@@ -161,10 +161,8 @@ pub proof fn saved_rows_keep_the_rules(rows: [Row], review: Review) {
   spec saved = replace_client(rows, review).filter(row => row.client == review.client.name)
   spec left = unspent(review.client, review.lines)
 
-  // **Nothing is stranded** while an unlocked campaign can run.
-  claim if review.lines.any(
-    line => line.lock is none and line.can_run(review.client, review.days_left, review.now)
-  ) {
+  // **Nothing is stranded** while an unlocked campaign has room.
+  claim if review.lines.any(line => line.lock is none and line.has_room()) {
     saved.sum(row => Money(row.limit)) == left
   }
 
@@ -174,7 +172,7 @@ pub proof fn saved_rows_keep_the_rules(rows: [Row], review: Review) {
         and line.lock is some(total)
         and line.can_run(review.client, review.days_left, review.now) {
       rows_for(saved, line).sum(row => Money(row.limit))
-        == max(total - line.reported - line.estimated, 0)
+        == min(max(total - line.reported - line.estimated, 0), line.days.sum(day => day.most))
     }
   }
 

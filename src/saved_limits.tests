@@ -72,7 +72,14 @@ fn review_of(sent: [Sent], locked: [(Name, Amount?)], hour: Int) -> Review {
   for (name, total) in locked { saved.set(client, name.name, total) }
 
   feed = Feed.parse(reports, Map.of_pairs([("Acme", client)]))
-  Review.of(client, feed, Locks.parse(saved.text()).of(client), [], client.start() + 1h * hour)
+  Review.of(
+    client,
+    feed,
+    Locks.parse(saved.text()).of(client),
+    Map(),
+    [],
+    client.start() + 1h * hour,
+  )
 }
 
 // Only the estimates are taken from the program.
@@ -135,7 +142,8 @@ test "a raise to any report from before the save is held against the saved limit
   raised = Sent { name: :search, day: each(1, 2, 3), fifties: each(4, 5, 12) }
   newest = "Acme,search,{now},150\n"
   reports = header + lines_of(sent + idle_until(3)) + newest + lines_of([raised])
-  review = Review.of(client, Feed.parse(reports, Map.of_pairs([("Acme", client)])), Map(), [], now)
+  review =
+    Review.of(client, Feed.parse(reports, Map.of_pairs([("Acme", client)])), Map(), Map(), [], now)
   expect summarize(rows, review)?.excess == Money(50) * (raised.fifties - 3)
 }
 
@@ -146,7 +154,8 @@ fn idle_until(day: Day) -> List<Sent> {
 test "awkward names come back as they were, so another client's save can't change them" {
   var client = acme(["Search,1,,,"])
   client.name = each("Smith, \"Jr\" & Co", "=Equals", "+Plus", "@Home", "'Tis", "Café")
-  rows = replace_client([], Review.of(client, Feed.parse("", Map()), Map(), [], client.start()))
+  rows =
+    replace_client([], Review.of(client, Feed.parse("", Map()), Map(), Map(), [], client.start()))
   both = replace_client(parse(text(rows)), review_of([], [], 0))
   expect rows.size == 14 and parse(text(both)).filter(row => row.client != "Acme") == rows
 }
