@@ -28,7 +28,7 @@ pub fn Bounds.changed(self, bound: Bound, amount: Amount?) -> Bounds {
 pub fn Bounds.for_day(self, left: Size, whole: Size) -> Part {
   require left <= whole
 
-  if left == 0 { return Part { weight: 0, least: 0, most: 0 } }
+  if left == 0 { return Part {} }
 
   // No budget or lock is above the largest amount, so that's as good as no ceiling.
   most = if @ceiling is some(daily) { cut(daily, left, whole) } else { largest_amount }

@@ -162,7 +162,7 @@ fn level_up(spare: Money, asks: [Ask]) -> List<Money> {
       most: ask.used + min(ask.room(), spare),
     }
   } else {
-    Part { weight: 0, least: 0, most: 0 }
+    Part {}
   })
 
   totals = divide_within(min(spare + used.sum(), parts.sum(part => part.most)), parts)

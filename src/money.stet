@@ -42,7 +42,7 @@ pub fn divide(amount: Money, weights: [Int]) -> List<Money> {
 }
 
 // One part of an amount that's to be divided, and the range that it has to stay in.
-pub data Part { weight: Size, least: Money, most: Money }
+pub data Part { weight: Size = 0, least: Money = 0, most: Money = 0 }
   where 0 <= least <= most and (weight > 0 or most == 0)
 
 // Divides `amount` in proportion to the weights, except that a part which would leave its range

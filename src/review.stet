@@ -5,7 +5,7 @@ import ./bounds { Bounds }
 import ./clients { Campaign, Client }
 import ./feed { Feed }
 import ./limits { Ask }
-import ./money { Amount, Money, Part, divide, is_share }
+import ./money { Amount, Money, Part, divide_within, is_share }
 import ./pace { Goal, Pace }
 import ./rhythm { Rhythm }
 import ./spending { Spending }
@@ -27,7 +27,7 @@ pub data Line {
   // Whether its scheduled time is over, in a budget that's still running.
   has_ended: Bool,
   // The total that it's aiming for: what it has used if it has ended, or else its lock, or else its
-  // share of what those leave.
+  // share of what those leave. A ceiling can lower it.
   goal: Goal = 0,
   // It's none until there's a report, and if the campaign has ended.
   pace: Pace? = none,
@@ -201,8 +201,9 @@ fn assess(
 
   claim every line in result { line.spending.rhythm.schedule == line.campaign.schedule }
 
-  // The estimates don't depend on the locks, or a lock could free money that's already spent.
-  planned = goals(client, List.filled(client.campaigns.size, none))
+  // The estimates don't depend on locks or bounds, or those could free money that's already spent.
+  unset: List<Money?> = List.filled(client.campaigns.size, none)
+  planned = goals(client, unset, unset)
   by_campaign = allowed.group_by(allowance => allowance.campaign)
   lines = List.filled_by(client.campaigns.size, i => {
     campaign = client.campaigns[i]
@@ -225,7 +226,11 @@ fn assess(
 
   prove every line in lines { line.holds_back(client, allowed, now) }
   prove every line in lines { line.has_ended == is_over(client, line.campaign, now) }
-  aims = goals(client, lines.map(line => line.fixed_goal()))
+  aims = goals(
+    client,
+    lines.map(line => line.fixed_goal(client, now)),
+    lines.map(line => line.goal_cap(client, now)),
+  )
   List.filled_by(lines.size, i => Line {
     ..lines[i],
     goal: aims[i],
@@ -243,8 +248,16 @@ fn has_ended(client: Client, campaign: Campaign, now: Moment) -> Bool {
 }
 
 // It's none if the goal is a share.
-fn Line.fixed_goal(self) -> Money? {
-  if @has_ended { @used() } else { @lock.map(total => Money(total)) }
+fn Line.fixed_goal(self, client: Client, now: Moment) -> Money? {
+  if @has_ended { return @used() }
+  total: Money = try @lock
+  min(@goal_cap(client, now) else total, total)
+}
+
+// The highest total that its ceiling lets it reach. It's none once the budget has ended.
+fn Line.goal_cap(self, client: Client, now: Moment) -> Money? {
+  if @bounds.ceiling is none or now >= client.end() { return none }
+  @used() + @days.sum(day => day.most)
 }
 
 fn Line.pace_toward(self, goal: Goal, client: Client) -> Pace? {
@@ -252,16 +265,20 @@ fn Line.pace_toward(self, goal: Goal, client: Client) -> Pace? {
   Pace.of(client, @campaign, @spending.rhythm, goal, try @spending.standing)
 }
 
-// `fixed` has an entry for each campaign, and those that are none share what the others leave. A
-// campaign that's never scheduled in the period has no share of the budget.
-fn goals(client: Client, fixed: [Money?]) -> List<Money> {
-  shares = List.filled_by(client.campaigns.size, i => {
+// `fixed` and `caps` have an entry for each campaign. Those with no fixed goal share what the
+// others leave, as far as their caps allow. One that's never scheduled in the period has no share.
+fn goals(client: Client, fixed: [Money?], caps: [Money?]) -> List<Money> {
+  rest = max(client.budget - fixed.sum(goal => goal else 0), 0)
+  parts = List.filled_by(client.campaigns.size, i => {
     campaign = client.campaigns[i]
-    is_scheduled = client.runs_between(campaign, client.start(), client.end())
-    if is_scheduled and fixed[i] is none { campaign.share.units } else { 0 }
+    if fixed[i] is none and client.runs_between(campaign, client.start(), client.end()) {
+      Part { weight: campaign.share.units, most: min(caps[i] else rest, rest) }
+    } else {
+      Part {}
+    }
   })
 
-  shared = divide(max(client.budget - fixed.sum(goal => goal else 0), 0), shares)
+  shared = divide_within(min(rest, parts.sum(part => part.most)), parts)
   List.filled_by(shared.size, i => fixed[i] else shared[i])
 }
 

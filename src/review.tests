@@ -1,3 +1,4 @@
+import arrays
 import ./fixtures { acme, utc }
 import ./overview { Entry }
 import ./wording
@@ -307,4 +308,40 @@ test "whatever is locked or bounded, the limits keep to the bounds and the short
   expect review.floor_shortfall() == max(floors_ask - max(left - locks_ask, 0), 0)
   expect has_floors == (review.floor_shortfall() == 0)
   expect review.unplaced() >= 0 and (review.unplaced() == 0 or not has_room)
+}
+
+test "a ceiling caps a goal until the budget ends, and the others share the difference" {
+  client = acme(["Slow,1,,,", "Search,1,,,", "Video,2,,,"])
+  locks: List<(Text, Amount)> = if each(false, true) { [("Slow", 350)] } else { [] }
+  bounded: List<(Text, Bounds)> = [("Slow", Bounds { ceiling: 10 })]
+  rows: List<Text> = ["Slow,2027-01-11 00:00,130"]
+  for (at, aims) in [("2027-01-11 00:00", [200, 400, 800]), ("2027-01-18 00:00", [350, 350, 700])] {
+    review = review_of(client, rows, utc(at), locks, bounded)
+    expect review.lines.map(line => line.goal) == aims.map(aim => Money(aim))
+  }
+}
+
+test "no goal is out of its ceiling's reach, floors change none, and bounds change no estimate" (
+  drawn: [Drawn; 3],
+  hour: Hour,
+) {
+  lines = review_of_three(drawn, hour).lines
+  unbounded =
+    review_of_three(arrays.map(drawn, one => Drawn { ..one, floor: none, headroom: none }), hour)
+  for i, line in lines {
+    plain = unbounded.lines[i]
+    expect line.estimated == plain.estimated
+
+    if hour >= 336 or lines.all(one => one.bounds.ceiling is none) {
+      expect line.goal == plain.goal
+      continue
+    }
+
+    daily = line.bounds.ceiling else 1_000_000
+    room = unbounded.days_left.sum(day => hours_of_three[i].cents_left(daily, day, hour))
+    reach = line.used() + Money.units(room)
+    expect min(plain.goal - 0.01, reach) <= line.goal <= reach
+    if line.lock is not none { expect line.goal == min(plain.goal, reach) }
+    if line.lock is none and line.goal < reach { expect lines.sum(one => Money(one.goal)) >= 1400 }
+  }
 }
