@@ -1,4 +1,5 @@
 // The state of the interface, and what the user can do to it. The caller says what time it is.
+import ./bounds { Bound, Crossed }
 import ./clients { Client, Problem }
 import ./curve { Zoom }
 import ./folder { Books, Stamps }
@@ -20,8 +21,16 @@ pub table Page | title: Str {
 // What came of the user's last action.
 pub data Notice { text: Text, is_failure: Bool = false }
 
-// A total that's being typed. It names its campaign, since the list may change meanwhile.
-pub data Draft { client: Text, campaign: Text, typed: Text = "", is_refused: Bool = false }
+// An amount that's being typed. It names its campaign, since the list may change meanwhile.
+pub data Draft {
+  client: Text,
+  campaign: Text,
+  purpose: Purpose,
+  typed: Text = "",
+  refusal: Text? = none,
+}
+
+pub type Purpose = lock | daily(Bound)
 
 pub data Overview { entries: List<Entry>, selected: Size }
 
@@ -138,22 +147,30 @@ pub fn App.nudge(edit self, percent: Int, now: Moment) {
   @set_lock(line.campaign.name, max((line.lock else line.planned_total()) + step, 0), now)
 }
 
-pub fn App.begin_draft(edit self) {
+pub fn App.begin_draft(edit self, purpose: Purpose) {
   line = @line() else return
-  @draft = Draft { client: @review.client.name, campaign: line.campaign.name }
+  @draft = Draft { client: @review.client.name, campaign: line.campaign.name, purpose }
 }
 
+// A draft that's refused stays open.
 pub fn App.finish_draft(edit self, now: Moment) {
-  edit draft = @draft else return
-  total = money.parse(draft.typed) else {
-    draft.is_refused = true
-    return
+  draft = @draft.take() else return
+  amount = money.parse(draft.typed)
+  removes_bound = draft.purpose is :daily(_) and draft.typed.is_blank()
+  if amount is none and not removes_bound {
+    return @refuse(draft, "Type an amount such as 1,250.00")
   }
 
-  campaign = copy draft.campaign
-  @draft = none
-  @set_lock(campaign, total, now)
+  match draft.purpose {
+    :lock => @set_lock(draft.campaign, amount, now)
+    :daily(bound) => @set_bound(draft.campaign, bound, amount, now) catch Crossed(crossed) {
+      (floor, ceiling) = (money.show(crossed.floor), money.show(crossed.ceiling))
+      @refuse(draft, "A floor of {floor} can't be above a ceiling of {ceiling}.")
+    }
+  }
 }
+
+fn App.refuse(edit self, draft: Draft, reason: Str) { @draft = Draft { ..draft, refusal: reason } }
 
 // Saves the limits for the client on the screen, once they've been worked out again from the files
 // as they are now.
@@ -212,6 +229,18 @@ fn App.set_lock(edit self, campaign: Str, total: Money?, now: Moment) {
 
   folder.save_lock(@path, @review.client, campaign, amount) catch problem {
     return @report_failure("The lock may not be saved. {problem}")
+  }
+
+  @notice = none
+  @follow(now)
+}
+
+// A bound is saved as a lock is. It fails with Crossed if the floor would be above the ceiling.
+fn App.set_bound(edit self, campaign: Str, bound: Bound, amount: Amount?, now: Moment) {
+  if @trouble is some(problem) { return @report_failure("Nothing was changed. {problem}") }
+
+  folder.save_bound(@path, @review.client, campaign, bound, amount) catch Problem(problem) {
+    return @report_failure("The {bound.name} may not be saved. {problem}")
   }
 
   @notice = none

@@ -6,8 +6,9 @@ import ./wording { muted, strong }
 pub const client_keys: List<(Text, Text)> = [
   ("←→", "client"),
   ("l", "lock"),
-  ("e", "set total"),
-  ("+-", "nudge"),
+  ("e+-", "total"),
+  ("c", "ceiling"),
+  ("f", "floor"),
   ("s", "save"),
   ("a", "all"),
   ("?", "help"),
@@ -34,7 +35,8 @@ const topics: List<(Text, Text)> = [
 
 pub fn key_line(keys: [(Text, Text)]) {
   runs = keys.flat_map(((key, action)) => {
-    [Run { text: key, style: strong }, Run { text: " {action}  ", style: muted }]
+    gap = if key == keys[0].0 { "" } else { "  " }
+    [Run { text: "{gap}{key}", style: strong }, Run { text: " {action}", style: muted }]
   })
 
   ui.styled_text(runs, wraps: false)

@@ -1,7 +1,7 @@
 // What the screen shows, and what each key does.
 import extra/term_ui as ui
 import extra/tui { Run }
-import ./app { App, Page }
+import ./app { App, Draft, Page }
 import ./campaign_table
 import ./curve
 import ./details
@@ -52,7 +52,9 @@ fn client_screen(edit app: App, now: Moment) {
   help.key_line(help.client_keys)
 
   if ui.is_pressed(:char('l')) { app.toggle_lock(now) }
-  if ui.is_pressed(:char('e')) { app.begin_draft() }
+  if ui.is_pressed(:char('e')) { app.begin_draft(:lock) }
+  if ui.is_pressed(:char('c')) { app.begin_draft(:daily(:ceiling)) }
+  if ui.is_pressed(:char('f')) { app.begin_draft(:daily(:floor)) }
   if ui.is_pressed(:char('+')) or ui.is_pressed(:char('=')) { app.nudge(1, now) }
   if ui.is_pressed(:char('-')) { app.nudge(-1, now) }
   if ui.is_pressed(:char('s')) { app.save(now) }
@@ -144,13 +146,23 @@ fn page(edit app: App) {
 }
 
 fn draft_dialog(edit app: App, now: Moment) {
-  campaign = copy app.draft?.campaign else return
-  ui.dialog("total", "Lock {campaign}", () => {
+  Draft { campaign, purpose, .. } = copy app.draft else return
+  (title, prompt, action) = match purpose {
+    :lock =>
+      ("Lock {campaign}", "Its total for the whole period, including what it has spent:", "lock")
+    :daily(bound) => (
+      "Daily {bound.name} for {campaign}",
+      "An amount for each day that it runs, or nothing to remove it:",
+      "set",
+    )
+  }
+
+  ui.dialog("draft", title, () => {
     edit draft = app.draft else return
-    ui.text("Its total for the whole period, including what it has spent:")
+    ui.text(prompt)
     is_entered = ui.text_input("amount", edit draft.typed)
-    if draft.is_refused { ui.label("Type an amount such as 1,250.00", style: alarm) }
-    ui.label("enter lock  esc cancel", style: muted)
+    if draft.refusal is some(reason) { ui.text(reason, style: alarm) }
+    ui.label("enter {action}  esc cancel", style: muted)
     if is_entered { app.finish_draft(now) }
     if ui.is_pressed(:escape) { app.draft = none }
   })

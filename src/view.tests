@@ -2,6 +2,7 @@
 import io
 import ./fixtures { daily_reports, disk_with_books, utc, write_january }
 import ./folder
+import ./bounds
 
 with Fs, Disk, FileInfo, FileControl = disk_with_books()
 
@@ -414,7 +415,26 @@ test "? explains the screen, and q closes that before it quits" {
 type Step = press(u8) | wait(hours: u8) | resize(u8, u8) | report(hour: u8, total: money.Amount)
 
 test "whatever is done, the screen draws and the saved limits fit the budget" (steps: List<Step>) {
-  keys = ["l", "+", "-", "s", "a", "z", "?", "e", "1", "2", "3", "4", "\r", "\x1b", down, right]
+  keys = [
+    "l",
+    "+",
+    "-",
+    "s",
+    "a",
+    "z",
+    "?",
+    "e",
+    "c",
+    "f",
+    "1",
+    "2",
+    "3",
+    "4",
+    "\r",
+    "\x1b",
+    down,
+    right,
+  ]
   var desk = Desk.new()
   for step in steps.first_items(20) {
     match step {
@@ -581,4 +601,54 @@ test "the forecasts push no column out of the table, and the selected one is sti
 test "the list of clients has room for a name beside the largest shortfall" {
   var desk = Desk.in_january(7, 1_000_000_000_000, ["S,1,,,"], daily_reports("S", [0, 0]))
   expect desk.press("a").lines()[1] == "A 1,000,000,000,000.00 1 - 1,000,000,000,000.00 none"
+}
+
+fn Desk.gives_daily(self, s: money.Money, t: money.Money) -> Bool {
+  @app.review.lines.map(line => line.limits) == [List.filled(25, s), List.filled(25, t)]
+}
+
+fn Desk.goals(self) -> List<money.Money> { @app.review.lines.map(line => money.Money(line.goal)) }
+
+test "c sets a ceiling for every manager, and an empty entry removes it" {
+  var desk = desk_spending(50, 5), other = Desk.new(at: "2027-01-07 00:00")
+  before = desk.press(down)
+  screen = desk.press("c6\r")
+  expect desk.gives_daily(104.80, 6) and desk.goals() == [2920, 180]
+  expect screen.contains("Forecast 1,705.00")
+  expect screen.ends_with("c ceiling f floor s save a all ? help q quit")
+
+  var restarted = Desk.new(at: "2027-01-07 00:00")
+  other.app.follow(other.now)
+  expect restarted.press(down) == screen and other.press(down) == screen
+
+  expect desk.press("f7\r").contains("A floor of 7.00 can't be above")
+  expect desk.press("\x1b") == screen
+  expect desk.press("c\r") == before
+}
+
+test "a bound is judged by what another manager has set since the screen was drawn" {
+  var desk = desk_spending(50, 5), other = Desk.new(at: "2027-01-07 00:00")
+  _ = desk.press("c6")
+  _ = other.press("f7\r")
+  expect desk.press("\r").contains("A floor of 7.00 can't be above")
+  _ = desk.press("0\r")
+  expect desk.app.review.lines[0].bounds == bounds.Bounds { ceiling: 60, floor: 7 }
+}
+
+test "a mistyped bound removes nothing, and neither does an empty total" {
+  var desk = desk_spending(50, 5)
+  screen = desk.press("lc0\r")
+  expect desk.gives_daily(0, 110.80)
+  expect desk.press(each("c6,5\r", "f-1\r", "e\r")).contains("Type an amount")
+  expect desk.press("\x1b") == screen
+}
+
+test "a bound isn't shown as set if it can't be saved, or while a file is broken" {
+  var desk = Desk.new()
+  is_broken = each(false, true)
+  if is_broken { append("clients.csv", "Cedar") } else { Fs.free_bytes = 0 }
+  _ = desk.wait()
+  message = if is_broken { "Nothing was changed." } else { "The ceiling may not be saved." }
+  expect desk.press("c6\r").contains(message)
+  expect desk.app.review.lines[0].bounds.ceiling is none and not io.exists("books/locks.json")
 }
