@@ -63,7 +63,10 @@ fn cell(review: Review, line: Line, column: Column) -> Run {
     :estimated => Run { text: "~{money.show(line.estimated)}" }
     :goal if line.lock is none => Run { text: money.show(line.goal) }
     // Its goal isn't the total that it's locked at.
-    :goal if line.has_ended => Run { text: money.show(line.goal), style: locked }
+    :goal if line.has_ended or line.lock != line.goal => Run {
+      text: money.show(line.goal),
+      style: locked,
+    }
     :goal => Run { text: "lock {money.show(line.goal)}", style: locked }
     :proposed => Run { text: money.show(line.limits.sum()) }
     :today => if review.now >= review.client.start() and line.limits.first() is some(limit) {

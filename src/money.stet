@@ -1,4 +1,5 @@
 // Exact amounts, in whichever currency a client uses.
+import decimal
 
 pub type Money = Decimal(2)
 
@@ -8,6 +9,8 @@ pub const largest_amount: Money = 1_000_000_000_000
 pub type Amount = Money where 0 <= it <= largest_amount
 
 pub fn show(amount: Money) -> Text { amount.text().with_commas() }
+
+pub fn show_cents(cents: i128) -> Text { decimal.text(cents, 2).with_commas() }
 
 // Reads an amount that a person typed. Commas have to separate thousands, since 12,50 isn't 1,250.
 pub fn parse(text: Str) -> Amount? {

@@ -203,14 +203,20 @@ fn warnings(app: App) -> List<Run> {
     found.push(Run { text, style: alarm })
   }
 
+  if review.floor_shortfall() > 0 {
+    missing = money.show_cents(review.floor_shortfall())
+    found.push(Run { text: "{missing} is missing for the floors, which are cut.", style: alarm })
+  }
+
   if app.saved is some(saved) and not saved.is_complete {
     text = "Some campaigns or days have no saved limit. Save again."
     found.push(Run { text, style: caution })
   }
 
-  unshared = review.left() - review.proposed()
-  if unshared > 0 and not review.days_left.is_empty() {
-    text = "{money.show(unshared)} will go unspent, since no unlocked campaign can run."
+  if ceiling_warning(review) is some(text) { found.push(Run { text, style: caution }) }
+
+  if review.unplaced() > 0 and not review.days_left.is_empty() {
+    text = "{money.show(review.unplaced())} is unplaced, since no unlocked campaign has room."
     found.push(Run { text, style: caution })
   }
 
@@ -226,6 +232,15 @@ fn warnings(app: App) -> List<Run> {
   }
 
   found
+}
+
+// It takes one line, however many locks there are.
+fn ceiling_warning(review: Review) -> Text? {
+  first = try review.lines.first_where(line => line.ceiling_shortfall() > 0)
+  short = money.show(review.lines.sum(line => line.ceiling_shortfall()))
+  count = review.lines.count(line => line.ceiling_shortfall() > 0)
+  if count > 1 { return "Ceilings leave {count} locks {short} short in all." }
+  "The ceiling leaves {first.campaign.name}'s lock {short} short."
 }
 
 fn status(app: App) -> Text {

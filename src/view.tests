@@ -147,7 +147,7 @@ test "it says when the locks ask for too much, or leave money over" {
   screen = desk.press("e2000\r")
   expect screen.contains("lock 2,000.00 737.50")
     and screen.contains("need 900.00 more than is left")
-  expect desk.press("e600\r{down}e600\r").contains("200.00 will go unspent")
+  expect desk.press("e600\r{down}e600\r").contains("200.00 is unplaced")
 }
 
 test "a lock that can't be saved isn't shown as set" {
@@ -651,4 +651,38 @@ test "a bound isn't shown as set if it can't be saved, or while a file is broken
   message = if is_broken { "Nothing was changed." } else { "The ceiling may not be saved." }
   expect desk.press("c6\r").contains(message)
   expect desk.app.review.lines[0].bounds.ceiling is none and not io.exists("books/locks.json")
+}
+
+test "money that no ceiling has room for is unplaced, and the rest can be saved" {
+  var desk = desk_spending(50, 5)
+  expect desk.press("c80\r{down}c6\r").contains("620.00 is unplaced")
+  expect desk.gives_daily(80, 6) and desk.goals() == [2300, 180]
+
+  at_noon = Desk.new(at: "2027-01-07 12:00")
+  expect at_noon.app.review.lines.map(line => line.limits[0]) == [40, 3]
+  expect desk.press("s").contains("2,150.00 in all") and saved_total("A") == 2150
+}
+
+test "it says how far short a ceiling leaves a lock" {
+  var desk = desk_spending(50, 5)
+  screen = desk.press("{down}c6\re1000\r")
+  expect desk.gives_daily(104.80, 6) and desk.goals() == [2920, 180]
+  expect screen.contains("The ceiling leaves T's lock 820.00 short.")
+  expect not screen.contains("so they're cut") and not screen.contains("lock 180.00")
+  expect desk.press("\x1b[Ac0\re400\r").contains("Ceilings leave 2 locks 920.00 short in all.")
+}
+
+test "a floor keeps a campaign going past its share, as far as the locks leave money for it" {
+  var desk = desk_spending(300, 50)
+  expect desk.gives_daily(0, 40)
+  expect not desk.press("f10\r").contains("missing")
+  expect desk.gives_daily(10, 30) and desk.goals() == [1550, 1550]
+  expect desk.press("{down}e1200\r").contains("150.00 is missing for the floors")
+  expect desk.gives_daily(4, 36)
+}
+
+test "floors that ask for more than is left are cut in proportion" {
+  var desk = desk_spending(300, 50)
+  expect desk.press("f30\r{down}f20\r").contains("250.00 is missing for the floors")
+  expect desk.gives_daily(24, 16)
 }
