@@ -110,6 +110,8 @@ pub data Summary {
   excess: Money,
   // Whether each campaign has a limit for each of the days left.
   is_complete: Bool,
+  // Whether a limit for a day after today is above its campaign's ceiling.
+  is_above_ceiling: Bool,
 }
 
 // It's none if the client has no limits saved, other than for days gone or before this budget.
@@ -129,7 +131,21 @@ pub fn summarize(rows: [Row], review: Review) -> Summary? {
 
   // Limits of nothing can't be lowered, even if the budget has been passed.
   excess = if current.all(row => row.limit == 0) { Money(0) } else { max(total - client.budget, 0) }
-  Summary { saved_at: first.saved_at, excess, is_complete: covers(current, review) }
+  Summary {
+    saved_at: first.saved_at,
+    excess,
+    is_complete: covers(current, review),
+    is_above_ceiling: passes_a_ceiling(current, review),
+  }
+}
+
+fn passes_a_ceiling(rows: [Row], review: Review) -> Bool {
+  today = review.client.day_of(review.now)
+  bounded = Map.of(review.lines, line => (line.campaign.name, line.bounds))
+  rows.any(row => {
+    ceiling = bounded.get(row.campaign)?.ceiling else return false
+    today < row.date <= review.client.last_day and row.limit > ceiling
+  })
 }
 
 fn covers(rows: [Row], review: Review) -> Bool {

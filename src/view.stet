@@ -208,6 +208,10 @@ fn warnings(app: App) -> List<Run> {
     found.push(Run { text: "{missing} is missing for the floors, which are cut.", style: alarm })
   }
 
+  if app.saved is some(saved) and saved.is_above_ceiling {
+    found.push(Run { text: "Some saved limits are above a ceiling. Save again.", style: caution })
+  }
+
   if app.saved is some(saved) and not saved.is_complete {
     text = "Some campaigns or days have no saved limit. Save again."
     found.push(Run { text, style: caution })

@@ -686,3 +686,48 @@ test "floors that ask for more than is left are cut in proportion" {
   expect desk.press("f30\r{down}f20\r").contains("250.00 is missing for the floors")
   expect desk.gives_daily(24, 16)
 }
+
+test "a ceiling changes no saved limit or held money, and is warned of until the next save" {
+  var desk = desk_spending(50, 5)
+  _ = desk.press("s")
+  _ = desk.wait(24h)
+  expect desk.press("{down}c6\r").contains("saved limits are above a ceiling")
+  [s, t] = copy desk.app.review.lines else panic("there are two")
+  expect t.estimated == 60.80 and t.forecast == 155 and saved_total("A") == 2770
+  expect t.limits.sum() == 144 and s.limits.sum() == 2515.20
+  expect not desk.press("s").contains("above a ceiling")
+}
+
+test "a saved limit isn't warned of if it's at its ceiling, or is today's" {
+  var desk = desk_spending(50, 5)
+  expect not desk.press("sc50\r").contains("above a ceiling")
+  expect desk.press("c49.99\r").contains("above a ceiling")
+  expect desk.wait(24h * 24 - 1m).contains("above a ceiling")
+  expect not desk.wait(1m).contains("above a ceiling")
+}
+
+test "the warnings fit 80 by 24 together, and none hides that the budget would be passed" {
+  var desk = desk_spending(50, 5)
+  _ = desk.press("sc150\re9000\r{down}c6\rf5\r")
+  append("campaigns.csv", "A,U,1,,2027-01-20,\n")
+  append("reports.csv", "A,T,2027-01-07 00:00,31\nA,T,2027-01-09 00:00,32\n")
+  append("reports.csv", "Z,T,2027-01-07 00:00,1\nA,T,soon,1\n")
+  _ = desk.wait()
+  screen = desk.press(each("1", "2", "3", "4"))
+  for text in [
+    "short of the budget",
+    "would now pass the budget by 1.00",
+    "as_of should be",
+    "so they're cut",
+    "missing for the floors",
+    "above a ceiling",
+    "no saved limit",
+    "The ceiling leaves S's lock",
+    "dated in the future",
+    "aren't listed: Z",
+    "Campaign Pace",
+    "q quit",
+  ] {
+    expect screen.contains(text)
+  }
+}
