@@ -1,13 +1,23 @@
 // The most and the least that a manager wants a campaign to be given in a day.
 import ./money { Amount, Money, Part, largest_amount }
 
-pub type Bound = ceiling | floor
+pub table Bound | mark: Str {
+  ceiling       | "▲"
+  floor         | "▼"
+}
 
 pub data Bounds { ceiling: Amount? = none, floor: Amount? = none }
   where (floor else 0) <= (ceiling else largest_amount), "the floor is above the ceiling"
 
 // A change that's refused, since it would put the floor above the ceiling.
 pub data Crossed { ceiling: Amount, floor: Amount }
+
+pub fn Bounds.get(self, bound: Bound) -> Amount? {
+  match bound {
+    :ceiling => @ceiling
+    :floor => @floor
+  }
+}
 
 // Sets one of the two, or removes it if `amount` is none.
 pub fn Bounds.changed(self, bound: Bound, amount: Amount?) -> Bounds {

@@ -1,6 +1,7 @@
 // The table of one client's campaigns.
 import extra/term_ui as ui
 import extra/tui { Run }
+import ./bounds { Bound }
 import ./money
 import ./review { Line, Review }
 import ./table_layout { columns_that_fit, narrowest_name }
@@ -53,7 +54,7 @@ fn width_of(review: Review, column: Column) -> Size {
 
 fn cell(review: Review, line: Line, column: Column) -> Run {
   match column {
-    :campaign => Run { text: line.campaign.name }
+    :campaign => Run { text: marked_name(line) }
     :pace => wording.pace(review, line)
     :reported => Run { text: money.show(line.reported) }
     :age => match line.spending.standing {
@@ -76,4 +77,10 @@ fn cell(review: Review, line: Line, column: Column) -> Run {
     }
     :forecast => Run { text: money.show(line.forecast) }
   }
+}
+
+// The marks come first, since a long name is cut.
+fn marked_name(line: Line) -> Text {
+  marks = Bound.all.filter(bound => line.bounds.get(bound) is not none).map(bound => bound.mark)
+  if marks.is_empty() { line.campaign.name } else { "{marks.join("")} {line.campaign.name}" }
 }

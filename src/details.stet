@@ -1,6 +1,7 @@
 // The pages below the table, other than the chart: a campaign's rhythm, its limits and its reports.
 import extra/term_ui as ui
 import extra/tui { Frame, Run, Style }
+import ./bounds { Bound, Bounds }
 import ./ledger
 import ./money
 import ./review { Line, Review }
@@ -58,7 +59,8 @@ fn heat(weight: Weight) -> Style {
 // The limits as a calendar, or as a list if there's no room for a week of them in a row.
 pub fn limits_page(review: Review, line: Line) {
   widest = line.limits.max() else return ui.label("There are no days left.")
-  amount_width = money.show(widest).size
+  mark_width = if line.bounds == Bounds {} { 0 } else { 1 }
+  amount_width = mark_width + money.show(widest).size
   ui.with_size((columns, _) => {
     has_room = title_width + 7 * (amount_width + 1) <= columns
     if has_room { calendar(review, line) } else { day_list(review, line, amount_width) }
@@ -66,6 +68,27 @@ pub fn limits_page(review: Review, line: Line) {
 
   rest = if review.now >= review.client.start() { " Today's is for the rest of today." } else { "" }
   ui.label("{money.show(line.limits.sum())} in all.{rest}", style: muted)
+  for bound in Bound.all {
+    if describe_bound(line, bound) is some(text) { ui.text(text, style: muted) }
+  }
+}
+
+fn describe_bound(line: Line, bound: Bound) -> Text? {
+  daily = try line.bounds.get(bound)
+  text = "{bound.mark} {bound.name} {money.show(daily)} a day"
+  if bound is :floor and line.lock is not none { return "{text}, ignored while it's locked" }
+
+  first = line.days[0]
+  today = match bound {
+    :ceiling => first.most
+    :floor => first.least
+  }
+
+  if first.weight > 0 and today < daily { "{text}, and {money.show(today)} today" } else { text }
+}
+
+fn marked_limit(line: Line, position: Size) -> Text {
+  "{line.bound_reached(position)?.mark else ""}{money.show(line.limits[position])}"
 }
 
 fn day_list(review: Review, line: Line, amount_width: Size) {
@@ -75,7 +98,7 @@ fn day_list(review: Review, line: Line, amount_width: Size) {
     takes_focus: false,
     item: row => ui.row(gap: 2, () => {
       ui.label(wording.day(review.days_left[row]), style: muted, width: :fixed(10))
-      ui.label(money.show(line.limits[row]), align: :right, width: :fixed(amount_width))
+      ui.label(marked_limit(line, row), align: :right, width: :fixed(amount_width))
     }),
   )
 }
@@ -87,8 +110,9 @@ fn calendar(review: Review, line: Line) {
   ui.scroll_list(list_name, weeks, takes_focus: false, item: row => {
     from = review.days_left[max(row * 7 - blanks, 0)]
     calendar_row(wording.day(from)[4..], weekday => {
-      limit = line.limits.get(row * 7 + weekday - blanks) else return Run { text: "" }
-      Run { text: money.show(limit), style: if limit == 0 { muted } else { Style {} } }
+      position = row * 7 + weekday - blanks
+      limit = line.limits.get(position) else return Run { text: "" }
+      Run { text: marked_limit(line, position), style: if limit == 0 { muted } else { Style {} } }
     })
   })
 }

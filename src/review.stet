@@ -1,7 +1,7 @@
 // Where one client stands at one moment, and the limits that are proposed for it.
 import time { Date }
 import ./allowances { Allowance }
-import ./bounds { Bounds }
+import ./bounds { Bound, Bounds }
 import ./clients { Campaign, Client }
 import ./feed { Feed }
 import ./limits { Ask }
@@ -171,6 +171,15 @@ pub fn Review.unplaced(self) -> Money { max(@left(), 0) - @proposed() }
 pub fn Line.ceiling_shortfall(self) -> Money {
   total = @lock else return 0
   if @days.any(day => day.weight > 0) { max(total - @used(), 0) - @held } else { 0 }
+}
+
+// The bound that its limit is at, on the day at this position among the days left.
+pub fn Line.bound_reached(self, position: Size) -> Bound? {
+  (day, limit) = (@days[position], @limits[position])
+  if day.weight == 0 { return none }
+  if @bounds.ceiling is not none and limit == day.most { return :ceiling }
+  if @bounds.floor is not none and @lock is none and limit == day.least { return :floor }
+  none
 }
 
 pub fn Line.used(self) -> Money { @reported + @estimated }

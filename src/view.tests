@@ -731,3 +731,30 @@ test "the warnings fit 80 by 24 together, and none hides that the budget would b
     expect screen.contains(text)
   }
 }
+
+test "a campaign's bounds are marked, and so are the days that are at one" {
+  replace_in("clients.csv", "900,2027-02-01,2027-02-03", "440,2027-01-11,2027-01-17")
+  replace_in("campaigns.csv", "Video,1,", "Video,1,mon-fri 9-17; sat 10-14")
+  var desk = Desk.new(at: "2027-01-07 00:00")
+  capped = desk.press("{right}3c76\r")
+  expect capped.contains("\n▲ Video") and capped.contains("▲ ceiling 76.00 a day\n")
+  expect capped.contains("11 Jan {"▲76.00 ".repeat(5)}60.00 0.00")
+
+  raised = desk.press("f65\r")
+  expect raised.contains("\n▲▼ Video") and raised.contains("▼ floor 65.00 a day\n")
+  expect raised.contains("11 Jan {"75.00 ".repeat(5)}▼65.00 0.00")
+
+  locked = desk.press("c\rl")
+  expect locked.contains("\n▼ Video") and locked.contains("ignored while it's locked")
+  expect locked.contains("11 Jan {"80.00 ".repeat(5)}40.00 0.00")
+}
+
+test "the limits page gives today's part of a bound, and has room for a mark on any amount" {
+  daily = money.Money(10.pow(each(2..=11)))
+  replace_in("clients.csv", "1400", "1000000000000")
+  var desk = Desk.new()
+  screen = desk.press("{down}c0\r\x1b[A3c{daily}\rf1\r")
+  (whole, part) = (money.show(daily), money.show(daily.div(4, :down) * 3))
+  expect screen.contains("▲ ceiling {whole} a day, and {part} today")
+  expect screen.count("▲{part}") == 1 and screen.count("▲{whole}") == 6
+}
