@@ -55,12 +55,8 @@ fn values_at(review: Review, line: Line, series: Series, moments: [Moment]) -> L
   client = review.client
   known_until = line.spending.standing?.as_of else client.start()
   match series {
-    :normal => along_rhythm(review, line, line.goal, client.start(), moments)
-    :proposed => {
-      from = max(review.now, client.start())
-      along_rhythm(review, line, line.limits.sum(), from, moments)
-        .map(spent => spent.map(amount => line.used() + amount))
-    }
+    :normal => along_rhythm(review, line, moments)
+    :proposed => moments.map(at => proposed_total_at(review, line, at))
     :reported => moments.map(at => total_if(at <= known_until, review, line, at))
     :estimated => moments.map(at => total_if(known_until < at <= review.now, review, line, at))
   }
@@ -74,27 +70,32 @@ fn total_if(is_covered: Bool, review: Review, line: Line, at: Moment) -> Money? 
   }
 }
 
-// How much of `amount` has gone by each moment, if the rhythm spends it from `from` to the period's
-// end. It's none before `from`.
-fn along_rhythm(
-  review: Review,
-  line: Line,
-  amount: Money,
-  from: Moment,
-  moments: [Moment],
-) -> List<Money?> {
-  (client, rhythm) = (review.client, line.spending.rhythm)
-  whole = rhythm.weigh(client.spans(line.campaign, from, client.end()))
-  var amounts = List<Money?>(), weight = 0, reached = from
-  for at in moments {
-    if at < from {
-      amounts.push(none)
-      continue
-    }
+// The total at a moment to come, if each limit is spent. It goes a day at a time, since bounds can
+// take the days away from the rhythm.
+fn proposed_total_at(review: Review, line: Line, at: Moment) -> Money? {
+  client = review.client
+  if at < max(review.now, client.start()) { return none }
 
+  date = client.day_of(at)
+  position = review.days_left.partition_point(day => day < date)
+  before = line.used() + line.limits[..position].sum()
+  if position == line.days.size or line.days[position].weight == 0 { return before }
+
+  from = max(client.clocks.start_of_day(date), review.now)
+  gone = line.spending.rhythm.weigh(client.spans(line.campaign, from, at))
+  part = line.limits[position].mul_div(gone, line.days[position].weight, :down)
+  before + (part else panic("it's only a part"))
+}
+
+// How much of the goal the rhythm has spent by each moment.
+fn along_rhythm(review: Review, line: Line, moments: [Moment]) -> List<Money?> {
+  (client, rhythm) = (review.client, line.spending.rhythm)
+  whole = rhythm.weigh(client.spans(line.campaign, client.start(), client.end()))
+  var amounts = List<Money?>(), weight = 0, reached = client.start()
+  for at in moments {
     weight += rhythm.weigh(client.spans(line.campaign, reached, at))
     reached = at
-    amounts.push(if whole == 0 { Money(0) } else { amount.mul_div(weight, whole, :down) })
+    amounts.push(if whole == 0 { Money(0) } else { Money(line.goal).mul_div(weight, whole, :down) })
   }
 
   amounts

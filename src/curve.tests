@@ -1,3 +1,4 @@
+import ./bounds { Bounds }
 import ./feed { Feed }
 import ./fixtures { acme, utc }
 import ./saved_limits
@@ -53,4 +54,12 @@ test "the estimate climbs by what saved limits allowed, to where the proposal be
   expect values_at(review, review.lines[0], :reported, moments) == [20, none, none]
   expect values_at(review, review.lines[0], :estimated, moments) == [none, 244, 448]
   expect values_at(review, review.lines[0], :proposed, moments) == [none, none, 448]
+}
+
+test "the proposal follows the daily limits, when a floor takes them away from the rhythm" {
+  client = acme(["Shop,1,mon-fri 9-17; sat 10-14,,"])
+  bounded: Map<Text, Bounds> = Map.of_pairs([("Shop", Bounds { floor: 100 })])
+  review = Review.of(client, Feed.parse("", Map()), Map(), bounded, [], client.start())
+  moments = [utc("2027-01-09 00:00"), utc("2027-01-09 12:00"), utc("2027-01-10 12:00")]
+  expect values_at(review, review.lines[0], :proposed, moments) == [600, 650, 700]
 }
