@@ -1,6 +1,7 @@
 // The chart of a campaign's spending, against the curve that its rhythm would take to its goal.
 import extra/term_ui as ui
 import extra/tui { Frame, Run, Style }
+import ./axis
 import ./money { Money }
 import ./plot { Plot, dots_across }
 import ./review { Line, Review }
@@ -23,9 +24,6 @@ table Series | style: Style             | mark: Str {
 
 // The columns between one date on the axis and the next.
 const columns_per_date = 13
-
-// From the bottom of the chart to its top, even if every line is flat.
-const least_height: Money = 1
 
 pub fn show(review: Review, line: Line, zoom: Zoom) {
   ui.canvas((edit frame) => draw(edit frame, review, line, zoom))
@@ -101,17 +99,16 @@ fn along_rhythm(review: Review, line: Line, moments: [Moment]) -> List<Money?> {
   amounts
 }
 
-// No label on the axis is higher. An earlier report may be the highest point, since a total can
-// fall.
-fn ceiling(review: Review, line: Line) -> Money {
+// No line goes higher. An earlier report may be the highest point, since a total can fall.
+fn highest_total(review: Review, line: Line) -> Money {
   (start, end) = (review.client.start(), review.client.end())
   reports = line.spending.reports.filter(report => start < report.as_of <= end)
   peak = reports.max_by(report => report.total)?.total else 0
-  max(max(line.goal, peak), line.planned_total()) + least_height
+  max(max(line.goal, peak), line.planned_total())
 }
 
 fn draw(edit frame: Frame, review: Review, line: Line, zoom: Zoom) {
-  label_width = money.show(ceiling(review, line)).size
+  label_width = axis.label_width(highest_total(review, line))
   left = label_width + 1
   (columns, rows) = (frame.columns - left, frame.rows - 1)
   if columns < columns_per_date or rows < 2 { return frame.put(0, 0, "No room for a chart", muted) }
@@ -126,18 +123,19 @@ fn draw(edit frame: Frame, review: Review, line: Line, zoom: Zoom) {
 
   amounts = lines.flat_map(values => values.filter_map(value => value))
   low = amounts.min() else panic("the normal curve covers the whole period")
-  high = max(amounts.max() else low, low + least_height)
-  var plot = Plot.new(columns, rows, F64(low), F64(high))
+
+  // Labels have a row between them, unless the chart is so low that it would be left mostly empty.
+  most_steps = max((rows - 1) / 2, min(rows - 1, 4))
+  labels = axis.labels(low, amounts.max() else low, most_steps)
+  var plot = Plot.new(columns, rows, F64(labels[0]), F64(labels[labels.size - 1]))
   for index, series in Series.all {
     values = lines[index].map(value => value.map(amount => F64(amount)))
     plot.add_line(values, series.style, is_dotted: series is :normal | :proposed)
   }
 
-  for row in 0..rows {
-    is_marked = (rows - 1 - row) % 3 == 0 and row > 1 or row == 0
-    level = high - ((high - low).mul_div(row, rows - 1, :half_up) else never)
-    label = if is_marked { "{money.show(level)}┤" } else { "│" }
-    frame.put(left - label.char_count(), row, label, muted)
+  for row in 0..rows { frame.put(label_width, row, "│", muted) }
+  for level in labels {
+    frame.put(0, plot.row_of(F64(level)), "{money.show(level).pad_start(label_width)}┤", muted)
   }
 
   draw_dates(edit frame, review, moments, left, rows)

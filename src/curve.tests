@@ -35,7 +35,8 @@ test "the chart has its axes, and a line at now" {
   var frame = Frame.new((60, 8))
   draw(edit frame, review, review.lines[0], :period)
   rows = frame.text().lines().map(row => Text(row))
-  expect rows[0].starts_with("1,400.00┤") and rows[6].starts_with("    0.00┤⣀")
+  expect rows[2].starts_with("1,000.00┤") and rows[4].starts_with("  500.00┤")
+  expect rows[0].starts_with("1,500.00┤") and rows[6].starts_with("    0.00┤⣀")
   expect rows[7].starts_with("         ╵Mon 4 Jan") and rows[0].char_list()[36] == '┊'
 }
 

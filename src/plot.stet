@@ -45,6 +45,9 @@ pub fn Plot.draw(self, edit frame: Frame, left: Int, top: Int) {
   }
 }
 
+// The row of characters in which a line passes through this value.
+pub fn Plot.row_of(self, value: F64) -> Int { @row_of_dots(value) / dots_down }
+
 fn Plot.row_of_dots(self, value: F64) -> Int {
   bottom = @rows * dots_down - 1
   ((@high - value) / (@high - @low) * F64(bottom)).round().to_int_clamped(0, bottom)
