@@ -23,14 +23,21 @@ const topics: List<(Text, Text)> = [
   ("l", "Lock the campaign at its proposed total, or unlock it"),
   ("e", "Lock it at a total that you type"),
   ("+ -", "Lock it higher or lower, by 1% of the client's budget"),
+  ("c f", "Set its daily ceiling ▲ or floor ▼. A blank removes it"),
   ("s", "Save this client's daily limits to limits.csv"),
   ("", ""),
   ("Pace", "Its last report, against what its rhythm made due by then"),
   ("Age", "How old that report is"),
   ("Since", "Its usual spending since, or more if saved limits allowed it"),
-  ("Goal", "Its spending once ended, its lock, or a share of the rest"),
+  ("Goal", "Its spending once ended, its lock, or a share of the rest,"),
+  ("", "but no more than its ceiling lets it reach"),
   ("Proposed", "Its limits for all of the days left, added up"),
   ("Today", "Its limit for the rest of today"),
+  ("Forecast", "Its final total, spending as lately but within its limits"),
+  ("Short", "How far the forecasts are below the budget, if over 5%"),
+  ("Sharing", "No ceiling is passed. Locks are paid first, then unlocked"),
+  ("", "campaigns' floors, and the rest goes by their shares"),
+  ("Unplaced", "Money that no unlocked campaign has room for"),
 ]
 
 pub fn key_line(keys: [(Text, Text)]) {

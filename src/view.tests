@@ -758,3 +758,11 @@ test "the limits page gives today's part of a bound, and has room for a mark on 
   expect screen.contains("▲ ceiling {whole} a day, and {part} today")
   expect screen.count("▲{part}") == 1 and screen.count("▲{whole}") == 6
 }
+
+test "the help explains forecasts and bounds, with no need to scroll" {
+  var desk = Desk.new()
+  screen = desk.press("?")
+  for text in ["Choose a campaign", "ceiling ▲ or floor ▼", "Forecast Its", "Unplaced Money"] {
+    expect screen.contains(text)
+  }
+}
