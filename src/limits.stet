@@ -1,7 +1,7 @@
 // Shares what's left of a client's budget among its campaigns, and then among the days left.
 import ./money { Amount, Money, Part, divide, divide_within, is_share }
 
-pub type Share = Size where it > 0
+pub type Share = Int where it > 0
 
 // What the sharing needs to know about a campaign.
 pub data Ask {
@@ -21,21 +21,22 @@ pub fn Ask.can_run(self) -> Bool { @days.any(day => day.weight > 0) }
 pub fn Ask.is_open(self) -> Bool { @lock is none and @can_run() }
 
 // What its ceiling still allows.
-pub fn Ask.room(self) -> Money { @days.sum(day => day.most) }
+pub fn Ask.room(self) -> Money {
+  claim result == @exact_room()
+
+  @days.sum(day => day.most)
+}
 
 // What its floor asks for in all of the days left.
 pub fn Ask.floor(self) -> Money {
+  claim result == @exact_floor()
+
   if @lock is none { @days.sum(day => day.least) } else { 0 }
 }
 
 // What its lock still needs, as far as its ceiling allows.
 pub fn Ask.held(self) -> Money {
-  claim result >= 0
-  claim if @lock is some(total) and total >= @used and @days.any(day => day.weight > 0) {
-    @used + result == min(total, @used + @days.sum(day => day.most))
-  } else {
-    result == 0
-  }
+  claim result == @exact_held()
 
   if @lock is some(total) { min(max(total - @used, 0), @room()) } else { 0 }
 }
@@ -58,25 +59,32 @@ pub fn propose(left: Money, asks: [Ask]) -> List<List<Money>> {
 
   // **Nothing is stranded** while an unlocked campaign has room.
   claim every i in 0..asks.size {
-    if asks[i].lock is none and result[i].sum() < asks[i].room() {
+    if asks[i].lock is none and result[i].sum() < asks[i].exact_room() {
       result.sum(days => days.sum()) == left
     }
   }
 
   // **Locks hold** if there's enough for all of them.
-  claim if asks.sum(ask => ask.held()) <= left {
-    every i in 0..asks.size { asks[i].lock is none or result[i].sum() == asks[i].held() }
+  claim if asks.sum(ask => ask.exact_held()) <= left {
+    every i in 0..asks.size {
+      asks[i].lock is none or result[i].sum() == asks[i].exact_held()
+    }
   }
 
   // Otherwise they take all that's left, and are cut in the same proportion.
-  claim if asks.sum(ask => ask.held()) > left {
+  claim if asks.sum(ask => ask.exact_held()) > left {
     result.sum(days => days.sum()) == left and every i in 0..asks.size {
-      is_share(result[i].sum(), left, asks[i].held().units, asks.sum(ask => ask.held()).units)
+      is_share(
+        result[i].sum(),
+        left,
+        asks[i].exact_held().units,
+        asks.sum(ask => ask.exact_held()).units,
+      )
     }
   }
 
   // **Floors hold** if the locks leave enough for all of them.
-  claim if asks.sum(ask => ask.held()) + asks.sum(ask => ask.floor()) <= left {
+  claim if asks.sum(ask => ask.exact_held()) + asks.sum(ask => ask.exact_floor()) <= left {
     every i in 0..asks.size {
       every day in 0..result[i].size {
         asks[i].lock is not none or result[i][day] >= asks[i].days[day].least
@@ -95,10 +103,18 @@ pub fn propose(left: Money, asks: [Ask]) -> List<List<Money>> {
 
 // Shares the campaign's amount among its days.
 fn Ask.spread(self, amount: Money) -> List<Money> {
+  proved require 0 <= amount <= @exact_room()
+
+  claim result.size == @days.size and result.sum() == amount
+  claim every i, day in @days { 0 <= result[i] <= day.most }
+  claim if @lock is none and amount >= @exact_floor() {
+    every i, day in @days { result[i] >= day.least }
+  }
+
   if @lock is not none {
     divide_within(amount, @days.map(day => Part { ..day, least: 0 }))
   } else if amount < @floor() {
-    divide(amount, @days.map(day => day.least.units))
+    cut_to(amount, @days.map(day => day.least))
   } else {
     divide_within(amount, @days)
   }
@@ -109,46 +125,79 @@ fn allot(left: Money, asks: [Ask]) -> List<Money> {
   require left >= 0, asks.all(ask => ask.used >= 0)
 
   claim result.size == asks.size and result.sum() <= left
-  claim every i in 0..asks.size { 0 <= result[i] <= asks[i].room() }
+  claim every i in 0..asks.size { 0 <= result[i] <= asks[i].exact_room() }
   claim every i in 0..asks.size {
-    if asks[i].lock is none and result[i] < asks[i].room() { result.sum() == left }
+    if asks[i].lock is none and result[i] < asks[i].exact_room() { result.sum() == left }
   }
 
-  claim if asks.sum(ask => ask.held()) <= left {
-    every i in 0..asks.size { asks[i].lock is none or result[i] == asks[i].held() }
+  claim if asks.sum(ask => ask.exact_held()) <= left {
+    every i in 0..asks.size { asks[i].lock is none or result[i] == asks[i].exact_held() }
   }
 
-  claim if asks.sum(ask => ask.held()) > left {
+  claim if asks.sum(ask => ask.exact_held()) > left {
     result.sum() == left and every i in 0..asks.size {
-      is_share(result[i], left, asks[i].held().units, asks.sum(ask => ask.held()).units)
+      is_share(result[i], left, asks[i].exact_held().units, asks.sum(ask => ask.exact_held()).units)
     }
+  }
+
+  claim if asks.sum(ask => ask.exact_held()) + asks.sum(ask => ask.exact_floor()) <= left {
+    every i in 0..asks.size { result[i] >= asks[i].exact_floor() }
   }
 
   held = asks.map(ask => ask.held())
 
   // The budget comes before the locks, which are all cut in the same proportion.
-  if held.sum() > left { return divide(left, held.map(amount => amount.units)) }
+  if held.sum() > left { return cut_to(left, held) }
 
-  // The locks come before the floors in the same way. A floor is for each day, so the sum of many
-  // can be too large for Money.
-  spare = left - held.sum()
-  floors = asks.map(ask => ask.floor().units)
-  are_floors_cut = floors.sum(cents => i128(cents)) > spare.units
-  shared = if are_floors_cut { divide(spare, floors) } else { level_up(spare, asks) }
+  shared = share_spare(left - held.sum(), asks)
   List.filled_by(asks.size, i => held[i] + shared[i])
+}
+
+// Shares what the locks leave. If it doesn't cover the floors, they're cut in the same proportion.
+fn share_spare(spare: Money, asks: [Ask]) -> List<Money> {
+  require spare >= 0, asks.all(ask => ask.used >= 0)
+
+  claim result.size == asks.size and result.sum() <= spare
+  claim every i, ask in asks {
+    0 <= result[i] <= ask.exact_room() and (ask.lock is none or result[i] == 0)
+  }
+
+  claim every i, ask in asks {
+    if ask.lock is none and result[i] < ask.exact_room() { result.sum() == spare }
+  }
+
+  claim if asks.sum(ask => ask.exact_floor()) <= spare {
+    every i, ask in asks { result[i] >= ask.exact_floor() }
+  }
+
+  // A floor is for each day, so the sum of many can be too large for Money.
+  floors = asks.map(ask => ask.floor())
+  if floors.sum(floor => i128(floor.units)) > spare.units { return cut_to(spare, floors) }
+  level_up(spare, asks)
+}
+
+// Cuts all that's asked for in the same proportion, so that it adds up to `amount`.
+fn cut_to(amount: Money, asked: [Money]) -> List<Money> {
+  proved require 0 <= amount < asked.sum(), asked.all(each => each >= 0)
+
+  claim result.size == asked.size and result.sum() == amount
+  claim every i, each in asked { is_share(result[i], amount, each.units, asked.sum().units) }
+  claim every i, each in asked { 0 <= result[i] <= each }
+
+  divide(amount, asked.map(each => each.units))
 }
 
 // Gives `spare` to the open campaigns so that their totals for the period end up in proportion to
 // their shares, which lets one that's behind catch up. But no total can be below what's been spent
 // and the floor, or above what's been spent and the ceiling.
 fn level_up(spare: Money, asks: [Ask]) -> List<Money> {
-  require spare >= asks.sum(ask => ask.floor()), asks.all(ask => ask.used >= 0)
+  proved require spare >= asks.sum(ask => ask.exact_floor()), asks.all(ask => ask.used >= 0)
 
   claim result.size == asks.size and result.sum() <= spare
   claim every i in 0..asks.size {
     if asks[i].is_open() {
-      asks[i].floor() <= result[i] <= asks[i].room()
-        and (result[i] == asks[i].room() or result.sum() == spare)
+      asks[i].exact_floor() <= result[i] <= asks[i].exact_room()
+        and (result[i] == asks[i].exact_room() or result.sum() == spare)
     } else {
       result[i] == 0
     }
@@ -167,4 +216,23 @@ fn level_up(spare: Money, asks: [Ask]) -> List<Money> {
 
   totals = divide_within(min(spare + used.sum(), parts.sum(part => part.most)), parts)
   List.filled_by(asks.size, i => totals[i] - used[i])
+}
+
+// The claims use these three, since code that adds up money isn't known to return.
+pub spec fn Ask.exact_room(self) -> Money {
+  claim result >= 0 and (@days.any(day => day.weight > 0) or result == 0)
+
+  @days.sum(day => day.most)
+}
+
+pub spec fn Ask.exact_floor(self) -> Money {
+  claim 0 <= result <= @exact_room()
+
+  if @lock is none { @days.sum(day => day.least) } else { 0 }
+}
+
+pub spec fn Ask.exact_held(self) -> Money {
+  claim 0 <= result <= @exact_room()
+
+  if @lock is some(total) and total >= @used { min(total - @used, @exact_room()) } else { 0 }
 }

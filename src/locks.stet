@@ -69,6 +69,21 @@ pub fn Locks.set(edit self, client: Client, campaign: Str, total: Amount?) {
 
 // The bounds of each of the client's campaigns that has any, by its name.
 pub fn Locks.bounds_of(self, client: Client) -> Map<Text, Bounds> {
+  claim every entry in (@bounds else []) {
+    if entry.client == client.name and entry.first_day == client.first_day {
+      result.has(entry.campaign)
+    }
+  }
+
+  claim every campaign, daily in result {
+    (@bounds else []).has(Bounded {
+      client: client.name,
+      campaign,
+      first_day: client.first_day,
+      daily,
+    })
+  }
+
   current = (@bounds else []).filter(
     entry => entry.client == client.name and entry.first_day == client.first_day
   )
@@ -77,6 +92,17 @@ pub fn Locks.bounds_of(self, client: Client) -> Map<Text, Bounds> {
 
 // Sets one of the campaign's bounds, or removes it if `amount` is none.
 pub fn Locks.set_bound(edit self, client: Client, campaign: Str, bound: Bound, amount: Amount?) {
+  claim if fails { identical(self, old self) }
+  claim if succeeds {
+    if @bounds_of(client) returns found {
+      (found.get(campaign) else Bounds {}).get(bound) == amount
+    }
+  }
+
+  // No lock, and no other campaign's bound, is lost, changed or added.
+  claim @locks == old @locks
+  claim @bounds_of_others(client, campaign) == (old self).bounds_of_others(client, campaign)
+
   daily = (@bounds_of(client).get(campaign) else Bounds {}).changed(bound, amount)
   var entries =
     (@bounds else []).filter(entry => entry.client != client.name or entry.campaign != campaign)
@@ -85,6 +111,10 @@ pub fn Locks.set_bound(edit self, client: Client, campaign: Str, bound: Bound, a
   }
 
   @bounds = if entries.is_empty() { none } else { entries }
+}
+
+spec fn Locks.bounds_of_others(self, client: Client, campaign: Str) -> List<Bounded> {
+  (@bounds else []).filter(entry => entry.client != client.name or entry.campaign != campaign)
 }
 
 spec fn is_for(lock: Lock, client: Client, campaign: Str) -> Bool {

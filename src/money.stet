@@ -58,26 +58,43 @@ pub fn divide_within(amount: Money, parts: [Part]) -> List<Money> {
 
   var narrowed = copy parts
   loop {
+    invariant narrowed.size == parts.size
+    invariant every i, part in parts {
+      part.least <= narrowed[i].least and narrowed[i].most <= part.most
+    }
+
+    invariant narrowed.sum(part => part.least) <= amount <= narrowed.sum(part => part.most)
+
     wanted = divide_unsettled(amount, narrowed)
     nearest = List.filled_by(parts.size, i => wanted[i].clamp(narrowed[i].least, narrowed[i].most))
     if nearest == wanted { return wanted }
 
     // Only one side can be settled yet. If raising the low parts takes more than the high ones give
     // up, the rest will get less, which may bring a high one back in range but never a low one.
-    is_tight = nearest.sum() >= amount
-    narrowed = List.filled_by(parts.size, i => {
-      settles = if is_tight { wanted[i] < nearest[i] } else { wanted[i] > nearest[i] }
-      if settles {
-        Part { ..narrowed[i], least: nearest[i], most: nearest[i] }
-      } else {
-        narrowed[i]
-      }
-    })
+    if nearest.sum() >= amount {
+      narrowed = List.filled_by(parts.size, i => {
+        if wanted[i] < nearest[i] { Part { ..narrowed[i], most: nearest[i] } } else { narrowed[i] }
+      })
+
+      prove every i, part in narrowed { part.least <= nearest[i] <= part.most }
+      prove nearest.sum() <= narrowed.sum(part => part.most)
+    } else {
+      narrowed = List.filled_by(parts.size, i => {
+        if wanted[i] > nearest[i] { Part { ..narrowed[i], least: nearest[i] } } else { narrowed[i] }
+      })
+
+      prove every i, part in narrowed { part.least <= nearest[i] <= part.most }
+      prove narrowed.sum(part => part.least) <= nearest.sum()
+    }
   }
 }
 
 // A part whose range is one amount gets that, and the others share the rest by their weights alone.
 fn divide_unsettled(amount: Money, parts: [Part]) -> List<Money> {
+  proved require parts.sum(part => part.least) <= amount <= parts.sum(part => part.most)
+
+  claim result.size == parts.size and result.sum() == amount
+
   settled = parts.map(part => if part.least == part.most { part.least } else { Money(0) })
   weights = parts.map(part => if part.least == part.most { 0 } else { Int(part.weight) })
   shared = divide(amount - settled.sum(), weights)

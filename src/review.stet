@@ -1,12 +1,12 @@
 // Where one client stands at one moment, and the limits that are proposed for it.
 import time { Date }
 import ./allowances { Allowance }
-import ./bounds { Bound, Bounds }
+import ./bounds { Bound, Bounds, cents_of }
 import ./clients { Campaign, Client }
 import ./feed { Feed }
 import ./limits { Ask }
 import ./money { Amount, Money, Part, divide_within, is_share }
-import ./pace { Goal, Pace }
+import ./pace { Goal, Pace, spans_weigh_the_same, weight_between }
 import ./rhythm { Rhythm }
 import ./spending { Spending }
 
@@ -67,6 +67,18 @@ pub type Review {
   }
   claim @days_left.all_distinct(day => day)
   claim every line in @lines { line.limits.size == @days_left.size }
+  // Each day's range comes from the campaign's bounds, and from how much of that day is left.
+  claim every line in @lines { line.has_true_days(@client, @days_left, @now) }
+  // **No ceiling is passed,** whatever is locked.
+  claim every line in @lines { line.keeps_to_ceiling() }
+  // **Floors hold** if the locks leave enough for all of them.
+  claim every line in @lines {
+    line.floor_total == if line.lock is none { line.days.sum(day => day.least) } else { 0 }
+  }
+  claim if @lines.sum(line => line.held) + @lines.sum(line => line.floor_total)
+      <= unspent(@client, @lines) {
+        every line in @lines { line.lock is not none or line.keeps_to_floor() }
+      }
   // **A day off gets nothing.**
   claim every line in @lines {
     every i, day in @days_left {
@@ -107,6 +119,7 @@ pub fn Review.of(
 ) -> Review {
   claim identical(result.client, client) and result.now == now
   claim has_each_campaign(result.lines, client, reports, locks)
+  claim every line in result.lines { line.has_own_bounds(bounded) }
   claim every line in result.lines { line.holds_back(client, allowed, now) }
 
   // **Money that saved limits let go is never offered again.**
@@ -128,8 +141,13 @@ pub fn Review.of(
     forecast: assessed[i].spending.forecast(client, assessed[i].campaign, proposed[i].sum(), now),
   })
 
-  prove every i, line in lines { asks[i].can_run() == line.can_run(client, days_left, now) }
-  prove lines.sum(line => line.held) == asks.sum(ask => ask.held())
+  prove every line in lines { line.has_true_days(client, days_left, now) }
+  prove every line in lines {
+    line.can_run(client, days_left, now) or line.days.all(day => day.weight == 0)
+  }
+
+  prove lines.sum(line => line.held) == asks.sum(ask => ask.exact_held())
+  prove lines.sum(line => line.floor_total) == asks.sum(ask => ask.exact_floor())
   prove lines.sum(line => line.limits.sum()) == proposed.sum(days => days.sum())
   prove unspent(client, lines) == left
   Review { client, now, days_left, lines }
@@ -165,7 +183,12 @@ pub fn Review.floor_shortfall(self) -> i128 {
 }
 
 // What's left that no unlocked campaign has room for.
-pub fn Review.unplaced(self) -> Money { max(@left(), 0) - @proposed() }
+pub fn Review.unplaced(self) -> Money {
+  claim result >= 0 and result + @lines.sum(line => line.limits.sum()) == unspent(@client, @lines)
+  claim if @lines.any(line => line.lock is none and line.has_room()) { result == 0 }
+
+  max(@left(), 0) - @proposed()
+}
 
 // How far short of its lock its ceiling leaves it.
 pub fn Line.ceiling_shortfall(self) -> Money {
@@ -208,7 +231,8 @@ fn assess(
     line.has_fair_pace(client) and line.ends_with_its_time(client, now)
   }
 
-  claim every line in result { line.spending.rhythm.schedule == line.campaign.schedule }
+  claim every line in result { line.has_own_bounds(bounded) }
+  claim every line in result { line.has_true_days(client, days_left, now) }
 
   // The estimates don't depend on locks or bounds, or those could free money that's already spent.
   unset: List<Money?> = List.filled(client.campaigns.size, none)
@@ -227,13 +251,14 @@ fn assess(
       estimated: spent.unreported(client, campaign, now),
       lock: locks.get(campaign.name),
       bounds: daily,
-      days: plan_days(client, campaign, spent.rhythm, daily, days_left, now),
+      days: days_left.map(day => plan_day(client, campaign, spent.rhythm, daily, day, now)),
       has_ended: has_ended(client, campaign, now),
       spending: spent,
     }
   })
 
   prove every line in lines { line.holds_back(client, allowed, now) }
+  prove every line in lines { line.has_true_days(client, days_left, now) }
   prove every line in lines { line.has_ended == is_over(client, line.campaign, now) }
   aims = goals(
     client,
@@ -291,28 +316,34 @@ fn goals(client: Client, fixed: [Money?], caps: [Money?]) -> List<Money> {
   List.filled_by(shared.size, i => fixed[i] else shared[i])
 }
 
-// The weight of what's left of each day, and the range for its limit.
-fn plan_days(
+// The weight of what's left of a day, and the range for its limit.
+fn plan_day(
   client: Client,
   campaign: Campaign,
   rhythm: Rhythm,
   daily: Bounds,
-  days_left: [Date],
+  day: Date,
   now: Moment,
-) -> List<Part> {
+) -> Part {
   proved require rhythm.schedule == campaign.schedule
 
-  claim result.size == days_left.size
-  claim every i, day in days_left {
-    (result[i].weight > 0) == runs_on(client, campaign, day, now)
-  }
+  claim is_plan_for_day(result, client, campaign, rhythm, daily, day, now)
 
-  days_left.map(day => {
-    (start, end) = (client.clocks.start_of_day(day), client.end_of(day))
-    whole = rhythm.weigh(client.spans(campaign, start, end))
-    left = if start < now { rhythm.weigh(client.spans(campaign, now, end)) } else { whole }
-    daily.for_day(left, whole)
-  })
+  (start, end) = (client.clocks.start_of_day(day), client.end_of(day))
+  whole = weigh(client, campaign, rhythm, start, end)
+  left = if start < now { weigh(client, campaign, rhythm, now, end) } else { whole }
+  daily.for_day(left, whole)
+}
+
+fn weigh(client: Client, campaign: Campaign, rhythm: Rhythm, start: Moment, end: Moment) -> Int {
+  proved require rhythm.schedule == campaign.schedule
+
+  claim result == weight_between(client, campaign, rhythm, start, end)
+  claim (result > 0) == client.has_time(campaign, start, end)
+
+  spans = client.spans(campaign, start, end)
+  proof spans_weigh_the_same(client, campaign, rhythm, spans, start, end)
+  rhythm.weigh(spans)
 }
 
 fn Line.ask(self) -> Ask {
@@ -331,6 +362,44 @@ spec fn has_each_campaign(
       and reports.is_history(lines[i].spending.reports, client.name, campaign.name)
       and lines[i].lock == locks.get(campaign.name)
   }
+}
+
+spec fn Line.has_own_bounds(self, bounded: Map<Text, Bounds>) -> Bool {
+  @bounds == (bounded.get(@campaign.name) else Bounds {})
+}
+
+spec fn Line.has_true_days(self, client: Client, days_left: [Date], now: Moment) -> Bool {
+  @days.size == days_left.size and every i, day in days_left {
+    is_plan_for_day(@days[i], client, @campaign, @spending.rhythm, @bounds, day, now)
+  }
+}
+
+spec fn is_plan_for_day(
+  plan: Part,
+  client: Client,
+  campaign: Campaign,
+  rhythm: Rhythm,
+  daily: Bounds,
+  day: Date,
+  now: Moment,
+) -> Bool {
+  (start, end) = (client.clocks.start_of_day(day), client.end_of(day))
+  whole = weight_between(client, campaign, rhythm, start, end)
+  left = weight_between(client, campaign, rhythm, max(start, now), end)
+  (plan.weight > 0) == runs_on(client, campaign, day, now)
+    and plan.least.units == cents_of(daily.floor else 0, left, whole)
+    and match daily.ceiling {
+      some(ceiling) => plan.most.units == cents_of(ceiling, left, whole) and plan.most <= ceiling
+      none => plan.weight == 0 or plan.most == money.largest_amount
+    }
+}
+
+spec fn Line.keeps_to_ceiling(self) -> Bool {
+  @limits.size == @days.size and every i, day in @days { @limits[i] <= day.most }
+}
+
+spec fn Line.keeps_to_floor(self) -> Bool {
+  @limits.size == @days.size and every i, day in @days { @limits[i] >= day.least }
 }
 
 spec fn Line.is_true_to_reports(self, client: Client, now: Moment) -> Bool {
@@ -388,6 +457,31 @@ pub spec fn unspent(client: Client, lines: [Line]) -> Money {
   max(client.budget - lines.sum(line => line.reported + line.estimated), 0)
 }
 
+// **Nothing is unplaced** while an unlocked campaign with no ceiling can run.
+pub proof fn no_ceiling_leaves_nothing_unplaced(review: Review, position: Int) {
+  require 0 <= position < review.lines.size
+
+  spec line = review.lines[position]
+
+  claim if line.is_unlimited(review) {
+    review.lines.sum(each => each.limits.sum()) == unspent(review.client, review.lines)
+  }
+
+  if line.is_unlimited(review) {
+    prove line.days.any(day => day.most == money.largest_amount)
+    prove line.days.sum(day => day.most) >= money.largest_amount
+    prove every each in review.lines { each.limits.sum() >= 0 }
+    prove line.limits.sum() <= review.lines.sum(each => each.limits.sum())
+    prove unspent(review.client, review.lines) <= money.largest_amount
+  }
+}
+
+pub spec fn Line.is_unlimited(self, review: Review) -> Bool {
+  @lock is none
+    and @bounds.ceiling is none
+    and @can_run(review.client, review.days_left, review.now)
+}
+
 // **While a budget runs, only a campaign that can still run is called behind.**
 pub proof fn whoever_is_behind_can_still_run(review: Review, line: Line) {
   require review.lines.any(each => identical(each, line)), review.now < review.client.end()
@@ -396,13 +490,8 @@ pub proof fn whoever_is_behind_can_still_run(review: Review, line: Line) {
   claim review.client.has_time(line.campaign, review.now, review.client.end())
 
   spec client = review.client
-  prove pace.weight_between(
-    client,
-    line.campaign,
-    line.spending.rhythm,
-    client.start(),
-    client.end(),
-  ) != 0
+  prove weight_between(client, line.campaign, line.spending.rhythm, client.start(), client.end())
+    != 0
   prove client.has_time(line.campaign, client.start(), client.end())
 }
 

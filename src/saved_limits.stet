@@ -4,7 +4,7 @@ import time { Date }
 import ./allowances { Allowance }
 import ./clients { Client, Problem }
 import ./money { Amount, Money }
-import ./review { Line, Review, runs_on, unspent }
+import ./review { Line, Review, no_ceiling_leaves_nothing_unplaced, runs_on, unspent }
 
 pub const limits_file: Str = "limits.csv"
 
@@ -180,6 +180,28 @@ pub proof fn saved_rows_keep_the_rules(rows: [Row], review: Review) {
   // **Nothing is stranded** while an unlocked campaign has room.
   claim if review.lines.any(line => line.lock is none and line.has_room()) {
     saved.sum(row => Money(row.limit)) == left
+  }
+
+  // One that can run has room for anything, if it has no ceiling.
+  claim every i in 0..review.lines.size {
+    if review.lines[i].is_unlimited(review) { saved.sum(row => Money(row.limit)) == left }
+  } by {
+    no_ceiling_leaves_nothing_unplaced(review, i)
+  }
+
+  // **No ceiling is passed.**
+  claim every line in review.lines {
+    if line.bounds.ceiling is some(ceiling) {
+      every i, row in rows_for(saved, line) { row.limit <= line.days[i].most <= ceiling }
+    }
+  }
+
+  // **Floors hold** if the locks leave enough for all of them.
+  claim every line in review.lines {
+    if review.lines.sum(each => each.held) + review.lines.sum(each => each.floor_total) <= left
+        and line.lock is none {
+      every i, row in rows_for(saved, line) { row.limit >= line.days[i].least }
+    }
   }
 
   // **Locks hold** if there's enough for all of them.
