@@ -471,8 +471,6 @@ pub proof fn no_ceiling_leaves_nothing_unplaced(review: Review, position: Int) {
     prove line.days.any(day => day.most == money.largest_amount)
     prove line.days.sum(day => day.most) >= money.largest_amount
     prove every each in review.lines { each.limits.sum() >= 0 }
-    prove line.limits.sum() <= review.lines.sum(each => each.limits.sum())
-    prove unspent(review.client, review.lines) <= money.largest_amount
   }
 }
 
@@ -492,7 +490,6 @@ pub proof fn whoever_is_behind_can_still_run(review: Review, line: Line) {
   spec client = review.client
   prove weight_between(client, line.campaign, line.spending.rhythm, client.start(), client.end())
     != 0
-  prove client.has_time(line.campaign, client.start(), client.end())
 }
 
 // **Money that's reported is never offered again,** whatever the rules for revisions and estimates

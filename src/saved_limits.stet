@@ -60,7 +60,12 @@ pub fn replace_client(rows: [Row], review: Review) -> List<Row> {
   claim result.filter(row => row.client != review.client.name)
     == rows.filter(row => row.client != review.client.name)
 
-  rows.filter(row => row.client != review.client.name) + rows_of(review)
+  others = rows.filter(row => row.client != review.client.name)
+  own = rows_of(review)
+
+  // Without this step, the first claim takes a long search.
+  prove (others + own).filter(row => row.client == review.client.name) == own
+  others + own
 }
 
 fn rows_of(review: Review) -> List<Row> {
