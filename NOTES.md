@@ -27,10 +27,10 @@ There are none.
 - What's due is rounded down, so 6 of 31 days at a goal of 2,800.00 is 541.93.
 - Until the budget ends, a campaign that was scheduled in it and has no scheduled time left in it shows "ended", and is nowhere counted as behind or ahead. Its goal is its reported plus estimated spending, even if it's locked, and only the goal's color then shows the lock. Once the budget has ended, it's judged like any other.
 - Any other campaign's goal is its lock, or else its share of the budget less the ended campaigns' goals and the other locks. A campaign that's never scheduled in the period has no share.
-- Until the budget ends, a goal, even a locked one, is at most the campaign's reported and estimated spending plus what its ceiling still allows. The other unlocked campaigns' goals share the difference. A locked goal that's lowered keeps the lock's color, but not the word "lock". Floors change no goal.
+- Until the budget ends, a goal, even a locked one, is at most the campaign's reported and estimated spending plus what its ceiling still allows. The other unlocked campaigns' goals share the difference. A locked goal that's lowered keeps the lock's color, but not the word "lock". Floors change no goal. Paces go by these goals, so they move as a ceiling's room goes unused.
 - A campaign's forecast is what's reported, plus the usual estimate (without money that's only held for saved limits), plus the lesser of its proposed total and its usual spending in the scheduled time left. A client's is the sum. Until the budget ends, and even before it begins, one that's more than 5% short of the budget is warned of, with the amount, which the list of clients shows too.
 - The rhythm comes from the last eight weeks of reports. With none, all scheduled hours are alike.
-- The usual estimate follows the rhythm at the level of the last week of reports, and is rounded up. Until there's a day of reports, the campaign's share of the budget fills in. Locks don't change it.
+- The usual estimate follows the rhythm at the level of the last week of reports, and is rounded up. Until there's a day of reports, the campaign's share of the budget fills in. Locks and bounds don't change it.
 - For the time since a campaign's newest report (or the budget's start) that saved limits covered, taken as a whole, the estimate is the larger of the usual one and what those limits allowed. Other time gets the usual estimate.
 - A limit covers its campaign's scheduled hours, as campaigns.csv now gives them, from `counts_from` to the end of its day or until a later save replaced it. Part of that time counts in proportion to the rhythm, and each part is rounded up. A save's time is by the clock of whoever saved.
 - Nothing is held for a campaign that's taken out of campaigns.csv, or renamed, before it reports, since its schedule is then unknown. Giving it a last day keeps the money held. Once it has reported in this budget, taking it out stops all saving.

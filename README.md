@@ -12,12 +12,23 @@ A full-screen terminal program for account managers. It follows spending reports
 | `1` to `4` | Show the campaign's curve (`z` zooms), rhythm, daily limits or reports (PgUp and PgDn scroll) |
 | `l` | Lock the campaign at its proposed total, or unlock it |
 | `e`, `+`, `-` | Lock it at a total that you type, or higher or lower by 1% of the budget |
+| `c`, `f` | Set its daily ceiling or floor. An empty entry removes it |
 | `s` | Save this client's limits |
 | `?`, `q` | Explain the columns, quit |
 
 The unlocked campaigns always share what the locks leave. Each is brought as near as it can be to its share, so one that's behind catches up.
 
 A campaign whose scheduled time in the budget is over shows "ended", and what it didn't spend goes to the others' goals. One that will run again keeps its whole share, despite a break or an early last day, since the files can't tell a cut from a short run that was planned. If you've cut it short, lower its share or lock it.
+
+## Forecasts
+A campaign's forecast is what it will have spent by the last day if it goes on as it has lately, within its proposed limits. Forecasts never assume faster spending than lately, so giving a campaign more than it has been spending doesn't raise its forecast, even if its old limits were all that held it back.
+
+The client's forecast is under its balance. If that's more than 5% short of the budget, the amount is shown there and in the list of clients. The chosen campaign's is beside the page titles, and the table has them all if it has room.
+
+## Ceilings and floors
+A ceiling (▲) is the most that a campaign is offered for a day, and a floor (▼) the least. Today's are cut to what's left of its scheduled time. The table marks the campaigns that have them, and the limits page gives the amounts and marks the days that are at one.
+
+No ceiling is ever passed, even for a lock. Locks are paid first, and then the unlocked campaigns' floors. Either are cut in proportion if there's too little. Otherwise each unlocked campaign is brought as near to its share as its bounds allow, and money that none has room for is shown as unplaced. A ceiling also lowers a goal that it puts out of reach. Saved limits don't change with a bound, so save again after you set one.
 
 ## The folder
 You provide three files. The screen takes in any change to them within about a second.
@@ -41,7 +52,9 @@ You provide three files. The screen takes in any change to them within about a s
     Acme,Office,2027-01-06T17:00Z,190.00
     Acme,Search,2027-01-06 18:00,352.75
 
-The program writes **locks.json** whenever a lock changes, and **limits.csv** at `s`. That has a `limit` for each `client`, `campaign` and `date`, which applies from `counts_from`. So the limit for the day when you save is for the rest of that day, on top of what it had already spent.
+The program writes **locks.json** whenever a lock or a bound changes, and **limits.csv** at `s`. That has a `limit` for each `client`, `campaign` and `date`, which applies from `counts_from`. So the limit for the day when you save is for the rest of that day, on top of what it had already spent.
+
+Every manager needs this version before anyone sets a bound, since earlier ones refuse a locks.json that has any.
 
 Until a report covers it, the time that saved limits covered is estimated at no less than they allowed, so that money isn't offered again. A campaign that isn't using its limits gets it back with its next report. To remember them, a save copies the rows that it replaces to **replaced_limits.csv**, if they had begun to count. They're dropped once they're from before the client's first day and their campaign has reported since. Keep that file with limits.csv, since removing either forgets what its limits allowed.
 
@@ -51,12 +64,14 @@ The proofs begin with the rows that were parsed from the files, and end with the
 - **Never over.** A client's limits, as they're worked out and as they go into the rows of limits.csv, add up to no more than its budget less the reported and estimated spending, to the cent. None is negative, and all are zero once the budget has been passed. Every campaign is counted, from its own reports, and never at less than its newest figure for the period. The estimate isn't negative.
 - **Money that may be gone.** Each campaign is counted at no less than its total at its newest report, plus what its saved limits have allowed since, going by its rhythm and scheduled seconds. So none of that is proposed. Between them, the rows that a save works out for the two files keep each of this budget's limits that had begun to count, and all of the other clients'. Getting those rows from the files to the estimate is only tested.
 - **Revisions.** A report replaces its campaign's figure for that time, and no other figure. What's reported is never a sum. It's the highest of these in the period: the newest report up to now, any older one that a revision has raised since that one last arrived, and any that's dated in the future.
-- **Sharing.** This too holds of both the proposal and the saved rows. While an unlocked campaign is scheduled on one of the days left, the limits add up to exactly what's left. If there's enough for all of the locks, a locked campaign that can still run is brought to exactly its total, or gets nothing if it has passed that. If there isn't, the locks are cut in proportion, to within a cent, and the others get nothing. A campaign gets nothing for a day on which it has no scheduled time left.
+- **Sharing.** This too holds of both the proposal and the saved rows. The limits and the unplaced money add up to exactly what's left. Nothing is unplaced while an unlocked campaign's limits are below its ceiling, or one with no ceiling is scheduled on any of the days left. If there's enough for all of the locks, a locked campaign that can still run is brought to exactly its total or as near as its ceiling allows, or gets nothing if it has passed that total. If there isn't, the locks are cut in proportion, to within a cent, and the others get nothing. A campaign gets nothing for a day on which it has no scheduled time left.
+- **Bounds.** No limit, as it's proposed or goes into a row, is above its ceiling, whatever is locked. If what the locks leave covers all of the floors, each unlocked campaign gets at least its floor on every day that it runs. Today's bounds are their part for the scheduled seconds that are left, by the rhythm, rounded down.
 - **Saved rows.** Each campaign has one row for each of the period's days from today on, with its own limit for that date and the time from which that counts. The client has no other rows, and the other clients' rows are kept.
 - **Hours off.** What's due counts just the seconds, up to the newest report, that are within the dates of one of the campaign's lines and in that line's own hours. A campaign that hasn't ended is behind exactly when it has spent under 95% of that, and has no pace without a report. So it isn't behind before it has been scheduled to run. For a given rhythm and goal, and a total that doesn't fall, no night, weekend, break or time after its last day can make it behind.
 - **Ended campaigns.** While a budget runs, a campaign has ended exactly if it had scheduled time in it and has none left. It then has no pace, and its goal is its reported plus estimated spending. Until the budget ends, only a campaign that can still run is behind.
 - **Locks.** Setting a lock leaves the campaign locked at just that total, and removing it leaves none. The other locks stay as they were. Looking up a client's locks gives only its own, for its current budget.
-- **Saving.** `s` saves nothing while a problem with a file is on record. A report of this period's spending by a listed client's unlisted campaign is refused. Only `s` saves limits, and only that, saving a lock and `--sample` write files.
+- **Setting a bound.** A change to a campaign's bounds is refused just when it would put the floor above the ceiling, and then changes nothing. Otherwise that bound is left at just what was entered. No lock and no other campaign's bounds change, and setting a lock changes no bound. Looking up a client's bounds gives only its own, for its current budget.
+- **Saving.** `s` saves nothing while a problem with a file is on record. A report of this period's spending by a listed client's unlisted campaign is refused. Only `s` saves limits, and only that, saving a lock or a bound, and `--sample` write files.
 
 ## What's only tested
 - Parsing and writing the files' text, which includes reading schedules and times, gathering a campaign's lines, numbering the reports as they arrived and noticing a problem, such as a budget that's too long. Generated reports and locks are followed from text to text and compared with a plain model. Generated dates and breaks are compared with the clocks, across clock changes.
@@ -64,7 +79,9 @@ The proofs begin with the rows that were parsed from the files, and end with the
 - That the estimate holds back no more than it should, and that managers' screens agree. Generated saves, locks, restarts and late reports are compared with a model of an ad platform.
 - Which reports are out of line, and that they teach nothing. Stray figures are generated at any time and of many sizes.
 - How well the rhythm and the estimate fit, that nothing is estimated for time off, and that reports during it don't change the rhythm.
-- The goals of the campaigns that haven't ended, and how the remainder is divided among the unlocked campaigns and their days.
-- The screen, its keys and its warnings. That includes the balance that it shows, whether saved limits still fit, and that it uses the current reports and locks.
+- The goals of the campaigns that haven't ended, with or without ceilings, and the forecasts.
+- How the remainder is divided among the unlocked campaigns and their days within their bounds, which is compared with a model that hands out a cent at a time. Also how floors are cut, and that without bounds the limits are those of the plain rule.
+- That bounds which are set at once keep each other, and can't cross.
+- The screen, its keys and its warnings. That includes the balance and the shortfalls that it shows, whether saved limits still fit the budget and the ceilings, and that it uses the current reports, locks and bounds.
 
 With a million reports for 500 campaigns, it starts in under a second and uses about 350 MB. The screen pauses for about as long whenever reports.csv changes, since it's read again in full. With 1,096 days of limits saved for as many campaigns, a save takes about a second.
