@@ -1,4 +1,3 @@
-import arrays
 import ./fixtures { acme, utc }
 import ./overview { Entry }
 import ./wording
@@ -262,7 +261,7 @@ fn Drawn.bounds(self) -> Bounds {
 }
 
 // Each campaign's one report covers all of its hours alike, so its rhythm stays flat.
-fn review_of_three(drawn: [Drawn; 3], hour: Int) -> Review {
+fn review_of_three(drawn: [Drawn], hour: Int) -> Review {
   var listed = List<Text>(), rows = List<Text>()
   var locks = List<(Text, Amount)>(), bounded = List<(Text, Bounds)>()
   for i, hours in hours_of_three {
@@ -326,8 +325,7 @@ test "no goal is out of its ceiling's reach, floors change none, and bounds chan
   hour: Hour,
 ) {
   lines = review_of_three(drawn, hour).lines
-  unbounded =
-    review_of_three(arrays.map(drawn, one => Drawn { ..one, floor: none, headroom: none }), hour)
+  unbounded = review_of_three(drawn.map(one => Drawn { ..one, floor: none, headroom: none }), hour)
   for i, line in lines {
     plain = unbounded.lines[i]
     expect line.estimated == plain.estimated
