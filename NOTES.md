@@ -1,7 +1,8 @@
 # Notes
 
 ## Open questions
-There are none.
+- Should a step give way to a ceiling or a floor? Rounding as the ticket words it can pass a ceiling or miss a floor: 304.00 over five days at a step of 5.00 has a day of 65.00, even under a ceiling of 64.00. The ticket doesn't mention bounds, so rules 10 and 11 win. That case gets 60.00 four times and then 64.00, and with a ceiling of 62.00 its last two days get 62.00, which isn't a multiple.
+- What if rounding up would leave the last day less than nothing? 4.50 over five days at a step of 5.00 would be 0.00, 0.00, 5.00, 0.00 and -0.50, which lets 5.00 be spent. Rule 1 wins, so that 5.00 is rounded down, and the last day gets 4.50.
 
 ## What must always hold
 1. The limits proposed for a client never add up to more than what's left of its budget, to the cent, whatever is locked.
@@ -15,6 +16,7 @@ There are none.
 9. While a budget runs, a campaign that has ended is never called behind.
 10. No proposed limit is ever above its ceiling, whatever is locked.
 11. An unlocked campaign gets at least its floor on every day that it runs, if what the locks leave covers all of the floors.
+12. A step never changes a campaign's proposed total, its goal or its forecast. Without a step, no limit is rounded.
 
 ## Other rules
 - A budget runs for at most 1,096 days, counting both ends. A longer one is a mistake in clients.csv, and the message names the client and the limit.
@@ -42,11 +44,14 @@ There are none.
 - A bound, which is a daily ceiling or floor, applies to each day on which the campaign has scheduled time left. Today's is cut to the part of today's scheduled time that's left, by the rhythm, and rounded down. Either may be 0.00. An entry that would put the floor above the ceiling is refused, going by what's saved at that moment.
 - Floors are paid from what the locks leave, and a locked campaign's is ignored. If that's too little, they take it all, cut in the same proportion for every campaign and day, and the screen says how much is missing.
 - Otherwise each unlocked campaign's total for the period is brought as near to its share as its bounds allow, and the others make up the difference by their shares. A floor is part of that total. Money that no unlocked campaign has room for is "unplaced", as it is when none can run, and doesn't stop a save.
-- A campaign's days follow its rhythm, except that a day which would pass a bound stays at it, and its other days share the difference by the rhythm.
+- A campaign's days follow its rhythm, except that a day which would pass a bound stays at it, and its other days share the difference by the rhythm. A step rounds them after that.
+- With a step, each running total of a campaign's limits, from today on, is rounded to the nearest multiple, with a half going up. A day's limit is its rounded total less the one before, and the last day with scheduled time takes what remains. That goes for locked campaigns too.
+- A limit isn't rounded that way if it would be negative, above its ceiling or below its floor, or would force a later day to be. It's then rounded the other way, or if that won't do either, gets the nearest amount that will. Later days are multiples again where they can be, and the running total stays less than a step from the unrounded one. A floor doesn't hold rounding back while its campaign is locked or the floors are cut.
+- A step that isn't blank or an amount above 0.00 is a mistake in clients.csv.
 - A lock or a bound lasts until it's removed or the client's first day changes. It's saved at once, and other managers' screens follow it.
 - Saving works the limits out again from the files as they are then, and replaces all of that client's rows. If two managers save one client, the later wins.
 - Saved limits don't change by themselves. The screen warns once later reports or estimates show that they'd pass the budget, and if a campaign or a day has been added that has none. That first warning goes by the usual estimate, so money that's held for saved limits never sets it off.
-- A bound changes neither the saved limits nor the money that's held for them. The screen warns while a saved limit for one of the budget's days after today is above its ceiling.
+- A bound or a step changes neither the saved limits nor the money that's held for them. The screen warns while a saved limit for one of the budget's days after today is above its ceiling.
 - A line of reports.csv that can't be read is named, and the others are used, but no limits can be saved until it's mended. That includes an empty file, a last line with no line break, a date with no time, a time that the clocks skip or repeat unless it has an offset, and this period's spending by a campaign that isn't listed.
 - Reports for a client that isn't listed are ignored, and pointed out. But a blank client, or one that differs from a listed one only in case, padding or how an accent is encoded, is a line that can't be read.
 - A mistake in any other file stops the program from starting. If it's already running, it keeps its last figures, says that they're out of date and saves nothing. A damaged file is never written over.
