@@ -3,7 +3,7 @@ import csv
 import time { Date }
 import tzdata
 import zone { Zone }
-import ./money { Amount }
+import ./money { Amount, Step }
 import ./schedule { Schedule }
 import ./week { Hour, Span, hour_at, hours_in_week, seconds_between, seconds_in }
 
@@ -22,6 +22,8 @@ pub type Client {
   pub first_day: Date,
   pub last_day: Date,
   pub clocks: Zone,
+  // What its daily limits are rounded to, if they are.
+  pub step: Step? = none,
   pub readonly campaigns: List<Campaign> = [],
 }
   // Reports, locks and saved limits all know a campaign by its name.
@@ -179,6 +181,7 @@ data ClientRow is csv.Csv {
   first_day: Date,
   last_day: Date,
   time_zone: Text,
+  step: Step?,
 }
 
 data CampaignRow is csv.Csv {
@@ -195,7 +198,7 @@ type BadRow { message: Text }
 // Reads the two files' text. The clients and their campaigns stay in the files' order.
 pub fn parse(clients_text: Str, campaigns_text: Str) -> Map<Text, Client> {
   var clients = Map<Text, Client>()
-  each_row<ClientRow>(clients_file, clients_text, [], row => add_client(edit clients, row))
+  each_row<ClientRow>(clients_file, clients_text, ["step"], row => add_client(edit clients, row))
   each_row<CampaignRow>(campaigns_file, campaigns_text, ["first_day", "last_day"], row => {
     add_campaign(edit clients, row)
   })
@@ -257,6 +260,7 @@ fn add_client(edit clients: Map<Text, Client>, row: ClientRow) {
     first_day: row.first_day,
     last_day: row.last_day,
     clocks,
+    step: row.step,
   }
 }
 

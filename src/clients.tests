@@ -31,6 +31,17 @@ test "a mistake in clients.csv is named with its line" {
   expect refusal(acme.replace("1000.50", each("-1", "0.001", "1e13", "")), "").contains("budget")
 }
 
+fn step_read_from(cell: Str) -> Step? {
+  listed = client_header.replace("\n", ",step\n") + acme.replace("\n", ",{cell}\n")
+  parse(listed, campaign_header)["Acme"].step
+}
+
+test "a step is an amount, and may be blank or left out" {
+  expect step_read_from("0.01") == 0.01 and step_read_from(" 5 ") == 5
+  expect step_read_from(each("", " ")) is none
+  expect parse(client_header + acme, campaign_header)["Acme"].step is none
+}
+
 test "a budget runs for at most 1,096 days, counting both ends" {
   expect refusal("A,1,2027-01-01,2029-12-31,UTC\n", "") == "accepted"
   expect refusal("A,1,2027-01-01,{each("2030-01-01", "9999-12-31")},UTC\n", "")

@@ -44,6 +44,22 @@ test "it names a file that's missing" {
   expect main() == 1 and Log.lines == ["pace: reports.csv: no such file or folder"]
 }
 
+test "it doesn't start with a step that isn't an amount above 0.00, and says why" {
+  run_as_written()
+  (step, reason) = each(
+    ("0", "0.01 to 1000000000000"),
+    ("-1.00", "0.01 to 1000000000000"),
+    ("0.005", "a number with at most 2 decimal places"),
+    ("five", "a number with at most 2 decimal places"),
+  )
+
+  io.save(
+    "books/clients.csv",
+    "client,budget,first_day,last_day,time_zone,step\nB,304,2027-01-11,2027-01-15,UTC,{step}\n",
+  )
+  expect main() == 1 and Log.lines == ["pace: clients.csv: line 2: step: must be {reason}"]
+}
+
 test "the sample isn't written over real files" {
   run_as_written()
   Env.arguments = ["--sample", "books"]

@@ -8,6 +8,9 @@ pub const largest_amount: Money = 1_000_000_000_000
 // An amount that comes from outside. Its limit leaves room to add up many of them.
 pub type Amount = Money where 0 <= it <= largest_amount
 
+// What daily limits are rounded to a multiple of.
+pub type Step = Money where 0.01 <= it <= largest_amount
+
 pub fn show(amount: Money) -> Text { amount.text().with_commas() }
 
 pub fn show_cents(cents: i128) -> Text { decimal.text(cents, 2).with_commas() }
