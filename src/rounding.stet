@@ -1,0 +1,33 @@
+// Rounds a campaign's daily limits to its client's step.
+import ./money { Money, Part, Step }
+
+// Each day makes up for how the days before it were rounded, which is the same as rounding their
+// running total. It keeps to its range and leaves the later days an amount that fits theirs, so the
+// last day with any room takes what remains.
+pub fn round_days(limits: [Money], ranges: [Part], step: Step) -> List<Money> {
+  var rounded = List<Money>(), carried = Money(0), left = limits.sum()
+  var least_later = ranges.sum(range => range.least), most_later = ranges.sum(range => range.most)
+  for day, range in ranges {
+    least_later -= range.least
+    most_later -= range.most
+    wanted = limits[day] + carried
+    least = max(range.least, left - most_later)
+    most = min(range.most, left - least_later)
+    limit = round_within(wanted, step, least, most)
+    rounded.push(limit)
+    carried = wanted - limit
+    left -= limit
+  }
+
+  rounded
+}
+
+// The nearest multiple, with a half going up. If that's out of range, it's the multiple on the
+// other side of `wanted`, or failing that the edge of the range.
+fn round_within(wanted: Money, step: Step, least: Money, most: Money) -> Money {
+  below = wanted - Money.units(wanted.units.floor_mod(step.units))
+  above = if below == wanted { below } else { below + step }
+  (nearest, other) = if wanted - below < above - wanted { (below, above) } else { (above, below) }
+  if least <= nearest <= most { return nearest }
+  if least <= other <= most { other } else { nearest.clamp(least, most) }
+}
