@@ -64,3 +64,11 @@ test "the proposal follows the daily limits, when a floor takes them away from t
   moments = [utc("2027-01-09 00:00"), utc("2027-01-09 12:00"), utc("2027-01-10 12:00")]
   expect values_at(review, review.lines[0], :proposed, moments) == [600, 650, 700]
 }
+
+test "the proposal follows the rounded limits" {
+  var client = acme(["Search,1,,,"])
+  client.step = 75
+  review = Review.of(client, Feed.parse("", Map()), Map(), Map(), [], client.start())
+  moments = [utc("2027-01-05 00:00"), utc("2027-01-06 00:00"), client.end()]
+  expect values_at(review, review.lines[0], :proposed, moments) == [75, 225, 1400]
+}

@@ -1,5 +1,6 @@
 // Shares what's left of a client's budget among its campaigns, and then among the days left.
-import ./money { Amount, Money, Part, divide, divide_within, is_share }
+import ./money { Amount, Money, Part, Step, divide, divide_within, is_share }
+import ./rounding { round_days }
 
 pub type Share = Int where it > 0
 
@@ -41,8 +42,8 @@ pub fn Ask.held(self) -> Money {
   if @lock is some(total) { min(max(total - @used, 0), @room()) } else { 0 }
 }
 
-// Returns each campaign's limit for each of the days left.
-pub fn propose(left: Money, asks: [Ask]) -> List<List<Money>> {
+// Returns each campaign's limit for each of the days left, rounded to `step` if there is one.
+pub fn propose(left: Money, asks: [Ask], step: Step? = none) -> List<List<Money>> {
   require left >= 0, asks.all(ask => ask.used >= 0)
 
   claim result.size == asks.size
@@ -98,7 +99,18 @@ pub fn propose(left: Money, asks: [Ask]) -> List<List<Money>> {
   }
 
   amounts = allot(left, asks)
-  List.filled_by(asks.size, i => asks[i].spread(amounts[i]))
+  unrounded = List.filled_by(asks.size, i => asks[i].spread(amounts[i]))
+  multiple = step else return unrounded
+
+  are_floors_paid = every i, ask in asks { amounts[i] >= ask.floor() }
+  List.filled_by(asks.size, i => {
+    round_days(unrounded[i], asks[i].ranges(are_floors_paid), multiple)
+  })
+}
+
+// The range that each day has to stay in. A floor doesn't count if it's cut, or under a lock.
+fn Ask.ranges(self, are_floors_paid: Bool) -> List<Part> {
+  if @lock is none and are_floors_paid { @days } else { @days.map(day => Part { ..day, least: 0 }) }
 }
 
 // Shares the campaign's amount among its days.

@@ -72,10 +72,24 @@ test "a day stays at its bound, and the other days share the difference by their
   expect propose(100, [ask(0, days: [1, 3, 6]).bounded(19)]) == [[19, 27, 54]]
 }
 
+test "a step gives way to a ceiling even under a lock, and to a floor that's paid" {
+  week: List<Size> = [1, 1, 1, 1, 1]
+  expect propose(304, [ask(0, lock: each(none, some(304)), days: week).bounded(0, 64)], 5)
+    == [[60, 60, 60, 60, 64]]
+  expect propose(304, [ask(0, days: week).bounded(60.80)], 1) == [List.filled(5, Money(60.80))]
+}
+
+test "a step doesn't give way to a floor that's cut, or is under a lock" {
+  week: List<Size> = [1, 1, 1, 1, 1]
+  floored = each(ask(0, days: week).bounded(70), ask(0, lock: 304, days: week).bounded(60.80))
+  expect propose(304, [floored], 1) == [[61, 61, 60, 61, 61]]
+}
+
 test "the largest floors on the longest budget don't overflow" {
   largest = money.largest_amount
   asks = List.filled(100, ask(0, days: List.filled(1096, Size(1))).bounded(largest, largest))
   expect totals(largest, asks) == List.filled(100, Money(10_000_000_000))
+  expect propose(largest, asks, largest).all(days => days.last() == 10_000_000_000)
 }
 
 type Small = Int where 1 <= it <= 5

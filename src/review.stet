@@ -132,7 +132,7 @@ pub fn Review.of(
   assessed = assess(client, reports, locks, bounded, allowed, days_left, now)
   asks = assessed.map(line => line.ask())
   left = max(client.budget - assessed.sum(line => line.reported + line.estimated), 0)
-  proposed = limits.propose(left, asks)
+  proposed = limits.propose(left, asks, client.step)
   lines = List.filled_by(assessed.size, i => Line {
     ..assessed[i],
     held: asks[i].held(),

@@ -261,7 +261,7 @@ fn Drawn.bounds(self) -> Bounds {
 }
 
 // Each campaign's one report covers all of its hours alike, so its rhythm stays flat.
-fn review_of_three(drawn: [Drawn], hour: Int) -> Review {
+fn review_of_three(drawn: [Drawn], hour: Int, step: money.Step? = none) -> Review {
   var listed = List<Text>(), rows = List<Text>()
   var locks = List<(Text, Amount)>(), bounded = List<(Text, Bounds)>()
   for i, hours in hours_of_three {
@@ -272,15 +272,19 @@ fn review_of_three(drawn: [Drawn], hour: Int) -> Review {
     bounded.push(("C{i}", drawn[i].bounds()))
   }
 
-  client = acme(listed.map(row => row[..]))
+  var client = acme(listed.map(row => row[..]))
+  client.step = step
   review_of(client, rows, client.start() + 1h * hour, locks, bounded)
 }
+
+type Cents = Int where 1 <= it <= 10_000
 
 test "whatever is locked or bounded, the limits keep to the bounds and the shortfalls add up" (
   drawn: [Drawn; 3],
   hour: Hour,
+  step: Cents,
 ) {
-  review = review_of_three(drawn, hour)
+  review = review_of_three(drawn, hour, each(none, some(money.Step(Money.units(step)))))
   var locks_ask = 0, floors_ask = 0, has_room = false, has_floors = true
   for i, line in review.lines {
     (hours, daily) = (hours_of_three[i], drawn[i].bounds())
@@ -341,5 +345,18 @@ test "no goal is out of its ceiling's reach, floors change none, and bounds chan
     expect min(plain.goal - 0.01, reach) <= line.goal <= reach
     if line.lock is not none { expect line.goal == min(plain.goal, reach) }
     if line.lock is none and line.goal < reach { expect lines.sum(one => Money(one.goal)) >= 1400 }
+  }
+}
+
+test "a step changes nothing but how a campaign's total falls on its days" (
+  drawn: [Drawn; 3],
+  hour: Hour,
+  step: Cents,
+) {
+  plain = review_of_three(drawn, hour)
+  for i, line in review_of_three(drawn, hour, Money.units(step)).lines {
+    unrounded = plain.lines[i]
+    expect line.limits.sum() == unrounded.limits.sum()
+    expect Line { ..line, limits: unrounded.limits } == unrounded
   }
 }

@@ -766,3 +766,102 @@ test "the help explains forecasts and bounds, with no need to scroll" {
     expect screen.contains(text)
   }
 }
+
+// Opens clients whose budgets begin on Monday the 11th, each with one campaign and no reports.
+// The rows give a client, its budget, its last day and its step.
+fn Desk.with_steps(rows: [Text], schedule: Str = "", at: Str = "2027-01-07 00:00") -> Desk {
+  run_as_written()
+  io.save(
+    "books/clients.csv",
+    "client,budget,last_day,step,first_day,time_zone\n"
+      + rows.map(row => "{row},2027-01-11,UTC\n").join(""),
+  )
+  io.save(
+    "books/campaigns.csv",
+    "client,campaign,share,schedule\n"
+      + rows.map(row => "{row.cut(',').0},S,1,{schedule}\n").join(""),
+  )
+  io.save("books/reports.csv", "client,campaign,as_of,spent\n")
+  Desk.new(at: at)
+}
+
+fn Desk.limits(self, campaign: Size = 0) -> List<money.Money> { @app.review.lines[campaign].limits }
+
+test "a step rounds the limits, unless it's blank, left out or a cent" {
+  expect Desk.with_steps(["B,304,2027-01-15,1.00"]).limits() == [61, 61, 60, 61, 61]
+  expect Desk.with_steps(["C,250,2027-01-14,1.00"]).limits() == [63, 62, 63, 62]
+
+  unrounded = List.filled(5, money.Money(60.80))
+  expect Desk.with_steps(["B,304,2027-01-15,{each("", "0.01")}"]).limits() == unrounded
+  io.save(
+    "books/clients.csv",
+    "client,budget,first_day,last_day,time_zone\nB,304,2027-01-11,2027-01-15,UTC\n",
+  )
+  expect Desk.new(at: "2027-01-07 00:00").limits() == unrounded
+}
+
+test "a change of step is followed, for that client alone" {
+  var desk = Desk.with_steps(["B,304,2027-01-15,1.00", "E,304,2027-01-15,"])
+  expect desk.press("3").contains("11 Jan 61.00 61.00 60.00 61.00 61.00")
+  replace_in("clients.csv", "1.00", "5.00")
+  expect desk.wait().contains("11 Jan 60.00 60.00 60.00 65.00 59.00")
+  expect desk.press(right).contains("11 Jan 60.80 60.80 60.80 60.80 60.80")
+}
+
+test "the last day with scheduled time takes the odd cents, and a day off gets none" {
+  desk = Desk.with_steps(["D,445.50,2027-01-17,5.00"], "mon-fri 9-17; sat 10-14")
+  expect desk.limits() == [80, 80, 85, 80, 80, 40.50, 0]
+}
+
+test "the rest of today is rounded like any other day" {
+  var desk = Desk.with_steps(["B,304,2027-01-15,1.00"], at: "2027-01-11 12:00")
+  expect desk.limits() == [30, 61, 61, 61, 60.60]
+  expect desk.press("").contains("~30.40 304.00 273.60 30.00")
+}
+
+// S has spent 50.00 a day and T 5.00, and the step is 1.00.
+fn desk_with_whole_amounts() -> Desk {
+  var desk = desk_spending(50, 5)
+  replace_in("clients.csv", "time_zone", "time_zone,step")
+  replace_in("clients.csv", "UTC", "UTC,1.00")
+  desk.app.follow(desk.now)
+  desk
+}
+
+fn five_times_over(limits: [money.Money]) -> List<money.Money> {
+  List.filled_by(25, day => limits[day % 5])
+}
+
+test "each campaign is rounded within its own total, even if it's locked" {
+  var desk = desk_with_whole_amounts()
+  expect desk.limits(0) == List.filled(25, money.Money(50))
+  expect desk.limits(1) == five_times_over([61, 61, 60, 61, 61])
+
+  _ = desk.press("{down}e1,000.10\r")
+  (s, t) = (desk.limits(0), desk.limits(1))
+  expect s.sum() == 1799.90 and t.sum() == 970.10 and s[24] == 71.90 and t[24] == 39.10
+  expect (s[..24] + t[..24]).all(limit => limit.units % 100 == 0)
+}
+
+test "rounded limits are saved and held back, even once the step is removed" {
+  var desk = desk_with_whole_amounts()
+  _ = desk.press("s")
+  saved = io.read_text("books/limits.csv")
+  expect saved.starts_with("client,campaign,date,limit,counts_from,saved_at\n")
+  expect folder.read_limits("books").map(row => money.Money(row.limit))
+    == List.filled(25, money.Money(50)) + five_times_over([61, 61, 60, 61, 61])
+  expect desk.wait(24h).contains("~61.00")
+
+  replace_in("clients.csv", "UTC,1.00", "UTC,")
+  desk.app.follow(desk.now)
+  expect desk.app.review.client.step is none and io.read_text("books/limits.csv") == saved
+  expect desk.app.review.lines[1].estimated == 61
+}
+
+test "a mistaken step leaves the last figures, and nothing is saved" {
+  var desk = Desk.with_steps(["B,304,2027-01-15,1.00"])
+  replace_in("clients.csv", "1.00", each("0", "-1.00", "0.005", "five"))
+  expect desk.wait().contains("out of date. clients.csv: line 2: step: must be")
+  expect desk.press("s").contains("Not saved.") and not io.exists("books/limits.csv")
+  expect desk.limits() == [61, 61, 60, 61, 61]
+}
