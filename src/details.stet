@@ -68,6 +68,12 @@ pub fn limits_page(review: Review, line: Line) {
 
   rest = if review.now >= review.client.start() { " Today's is for the rest of today." } else { "" }
   ui.label("{money.show(line.limits.sum())} in all.{rest}", style: muted)
+  if review.client.step is some(step) {
+    proviso = if line.bounds == Bounds {} { "" } else { " if its bounds allow" }
+    text = "Rounded to a step of {money.show(step)}{proviso}. Its last day takes the rest."
+    ui.text(text, style: muted)
+  }
+
   for bound in Bound.all {
     if describe_bound(line, bound) is some(text) { ui.text(text, style: muted) }
   }

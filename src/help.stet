@@ -38,6 +38,8 @@ const topics: List<(Text, Text)> = [
   ("Sharing", "No ceiling is passed. Locks are paid first, then unlocked"),
   ("", "campaigns' floors, and the rest goes by their shares"),
   ("Unplaced", "Money that no unlocked campaign has room for"),
+  ("Step", "Rounds limits, within their bounds. Set it in clients.csv."),
+  ("", "A campaign's last day takes the rest, so its total is kept"),
 ]
 
 pub fn key_line(keys: [(Text, Text)]) {

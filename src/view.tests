@@ -759,12 +759,14 @@ test "the limits page gives today's part of a bound, and has room for a mark on 
   expect screen.count("▲{part}") == 1 and screen.count("▲{whole}") == 6
 }
 
-test "the help explains forecasts and bounds, with no need to scroll" {
+test "the help explains forecasts, bounds and the step, with no need to scroll" {
   var desk = Desk.new()
   screen = desk.press("?")
   for text in ["Choose a campaign", "ceiling ▲ or floor ▼", "Forecast Its", "Unplaced Money"] {
     expect screen.contains(text)
   }
+
+  expect screen.contains("Step Rounds limits") and screen.contains("so its total is kept")
 }
 
 // Opens clients whose budgets begin on Monday the 11th, each with one campaign and no reports.
@@ -806,6 +808,15 @@ test "a change of step is followed, for that client alone" {
   replace_in("clients.csv", "1.00", "5.00")
   expect desk.wait().contains("11 Jan 60.00 60.00 60.00 65.00 59.00")
   expect desk.press(right).contains("11 Jan 60.80 60.80 60.80 60.80 60.80")
+}
+
+test "the limits page names the step, if the client has one" {
+  var desk = Desk.with_steps(["B,304,2027-01-15,5.00", "E,304,2027-01-15,"])
+  expect desk.press("3").contains("Rounded to a step of 5.00. Its last day takes the rest.")
+  capped = desk.press("c62\r")
+  expect capped.contains("11 Jan 60.00 60.00 60.00 ▲62.00 ▲62.00")
+  expect capped.contains("a step of 5.00 if its bounds allow.")
+  expect not desk.press(right).contains("step")
 }
 
 test "the last day with scheduled time takes the odd cents, and a day off gets none" {
