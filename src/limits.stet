@@ -98,6 +98,9 @@ pub fn propose(left: Money, asks: [Ask], step: Step? = none) -> List<List<Money>
     every day in 0..result[i].size { asks[i].days[day].weight > 0 or result[i][day] == 0 }
   }
 
+  // **A step moves no money between campaigns,** since their amounts are settled without it.
+  claim every i in 0..asks.size { result[i].sum() == allot(left, asks)[i] }
+
   amounts = allot(left, asks)
   unrounded = List.filled_by(asks.size, i => asks[i].spread(amounts[i]))
   multiple = step else return unrounded

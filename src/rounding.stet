@@ -5,9 +5,21 @@ import ./money { Money, Part, Step }
 // running total. It keeps to its range and leaves the later days an amount that fits theirs, so the
 // last day with any room takes what remains.
 pub fn round_days(limits: [Money], ranges: [Part], step: Step) -> List<Money> {
+  proved require limits.size == ranges.size
+  proved require every day, range in ranges { range.least <= limits[day] <= range.most }
+
+  claim result.size == ranges.size and result.sum() == limits.sum()
+  claim every day, range in ranges { range.least <= result[day] <= range.most }
+
   var rounded = List<Money>(), carried = Money(0), left = limits.sum()
   var least_later = ranges.sum(range => range.least), most_later = ranges.sum(range => range.most)
   for day, range in ranges {
+    invariant rounded.size == day and rounded.sum() + left == limits.sum()
+    invariant every i in 0..day { ranges[i].least <= rounded[i] <= ranges[i].most }
+    invariant least_later == ranges[day..].sum(later => later.least)
+    invariant most_later == ranges[day..].sum(later => later.most)
+    invariant least_later <= left <= most_later
+
     least_later -= range.least
     most_later -= range.most
     wanted = limits[day] + carried
@@ -25,6 +37,10 @@ pub fn round_days(limits: [Money], ranges: [Part], step: Step) -> List<Money> {
 // The nearest multiple, with a half going up. If that's out of range, it's the multiple on the
 // other side of `wanted`, or failing that the edge of the range.
 fn round_within(wanted: Money, step: Step, least: Money, most: Money) -> Money {
+  proved require least <= most
+
+  claim least <= result <= most
+
   below = wanted - Money.units(wanted.units.floor_mod(step.units))
   above = if below == wanted { below } else { below + step }
   (nearest, other) = if wanted - below < above - wanted { (below, above) } else { (above, below) }
