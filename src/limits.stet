@@ -1,6 +1,6 @@
 // Shares what's left of a client's budget among its campaigns, and then among the days left.
 import ./money { Amount, Money, Part, Step, divide, divide_within, is_share }
-import ./rounding { round_days }
+import ./rounding { is_rounding_of, round_days }
 
 pub type Share = Int where it > 0
 
@@ -98,8 +98,14 @@ pub fn propose(left: Money, asks: [Ask], step: Step? = none) -> List<List<Money>
     every day in 0..result[i].size { asks[i].days[day].weight > 0 or result[i][day] == 0 }
   }
 
-  // **A step moves no money between campaigns,** since their amounts are settled without it.
-  claim every i in 0..asks.size { result[i].sum() == allot(left, asks)[i] }
+  // A step rounds only after the campaigns' amounts and days have been settled without it.
+  claim every i in 0..asks.size {
+    unrounded = asks[i].spread(allot(left, asks)[i])
+    match step {
+      some(multiple) => is_rounding_of(result[i], unrounded, multiple)
+      none => result[i] == unrounded
+    }
+  }
 
   amounts = allot(left, asks)
   unrounded = List.filled_by(asks.size, i => asks[i].spread(amounts[i]))
@@ -231,6 +237,18 @@ fn level_up(spare: Money, asks: [Ask]) -> List<Money> {
 
   totals = divide_within(min(spare + used.sum(), parts.sum(part => part.most)), parts)
   List.filled_by(asks.size, i => totals[i] - used[i])
+}
+
+// **A step changes no campaign's total,** and keeps each of its running totals less than a step
+// from what it would be without one.
+pub proof fn a_step_keeps_the_totals(left: Money, asks: [Ask], step: Step, position: Int) {
+  require left >= 0, asks.all(ask => ask.used >= 0), 0 <= position < asks.size
+
+  claim if propose(left, asks, step) returns rounded {
+    if propose(left, asks) returns plain {
+      is_rounding_of(rounded[position], plain[position], step)
+    }
+  }
 }
 
 // The claims use these three, since code that adds up money isn't known to return.
