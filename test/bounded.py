@@ -1,5 +1,5 @@
 #!/usr/bin/env python3
-"""Runs the built program on the longest budgets, with all of their days left and bounded."""
+"""Runs the built program on the longest budgets, with all days left, bounds and steps."""
 import csv
 import json
 import os
@@ -21,10 +21,14 @@ names = [(f"Client {c}", f"Campaign {k}") for c in range(CLIENTS) for k in range
 bounds = {name: {"floor": 40 + i % 100, "ceiling": 70 + i % 100} for i, name in enumerate(names)}
 bounds.update({name: {"floor": LARGEST} for name in names if name[0] == "Client 1"})
 
+# The first client has no step.
+steps = ["", LARGEST, "5.00", "1.00", "0.01"]
+
 os.mkdir("books")
 with open("books/clients.csv", "w") as file:
-    file.write("client,budget,first_day,last_day,time_zone\n")
-    file.writelines(f"Client {c},9400000,{first_day},{last_day},UTC\n" for c in range(CLIENTS))
+    file.write("client,budget,first_day,last_day,time_zone,step\n")
+    for c, step in enumerate(steps):
+        file.write(f"Client {c},9400000,{first_day},{last_day},UTC,{step}\n")
 with open("books/campaigns.csv", "w") as file:
     file.write("client,campaign,share,schedule\n")
     file.writelines(f"{client},{name},1,mon-fri 9-17; sat 10-14\n" for client, name in names)
@@ -44,6 +48,8 @@ with Program("books") as program:
     program.wait_for("9,400,000.00 in all")
     program.press("\x1b[C")
     program.wait_for("is missing for the floors")
+    program.press("\x1b[Cs")
+    program.wait_for("Saved Client 2's limits")
     program.press("a")
     program.wait_for("No report")
     program.quit()
@@ -52,8 +58,17 @@ print(f"start, bound, save and list: {time.monotonic() - began:.2f} s")
 bounds[names[0]]["ceiling"] = 50
 with open("books/limits.csv") as file:
     rows = list(csv.DictReader(file))
-assert sum(Decimal(row["limit"]) for row in rows) == 9_400_000
+for client in ["Client 0", "Client 2"]:
+    assert sum(Decimal(row["limit"]) for row in rows if row["client"] == client) == 9_400_000
+assert len(rows) == 2 * CAMPAIGNS * DAYS
 for row in rows:
     daily, limit = bounds[row["client"], row["campaign"]], Decimal(row["limit"])
     is_sunday = date.fromisoformat(row["date"]).isoweekday() == 7
     assert limit == 0 if is_sunday else daily["floor"] <= limit <= daily["ceiling"], row
+
+# Other than in the last week, which has to make the total come out, a rounded limit is a multiple
+# or is at a bound.
+for row in rows:
+    if row["client"] == "Client 2" and (last_day - date.fromisoformat(row["date"])).days >= 7:
+        limit = Decimal(row["limit"])
+        assert limit % 5 == 0 or limit in bounds[row["client"], row["campaign"]].values(), row
