@@ -30,13 +30,20 @@ A ceiling (â–²) is the most that a campaign is offered for a day, and a floor (â
 
 No ceiling is ever passed, even for a lock. Locks are paid first, and then the unlocked campaigns' floors. Either are cut in proportion if there's too little. Otherwise each unlocked campaign is brought as near to its share as its bounds allow, and money that none has room for is shown as unplaced. A ceiling also lowers a goal that it puts out of reach. Saved limits don't change with a bound, so save again after you set one.
 
+## Round limits
+Give a client a `step` in clients.csv, such as 1.00 or 5.00, to get limits that are quick to type. Each campaign's limits are worked out as usual, and their running total is then rounded to the nearest multiple of the step, so the rounding doesn't pile up. Its last day with scheduled time takes whatever remains, odd cents and all. So 304.00 over five days at a step of 5.00 is 60.00, 60.00, 60.00, 65.00 and 59.00. Locked campaigns are rounded too, and no total, goal or forecast changes.
+
+Ceilings, floors and the campaign's total come before the step. A day is rounded the other way if they need it, and gets an amount that isn't a multiple if neither way will do, as when it's held at a ceiling of 62.00.
+
+The rounded limits are what's shown and saved, and the limits page names the step. Saved limits don't change with it, so save again after you change one.
+
 ## The folder
 You provide three files. The screen takes in any change to them within about a second.
 
-**clients.csv** has each budget, which runs for at most 1,096 days. Days and hours are on the client's clocks.
+**clients.csv** has each budget, which runs for at most 1,096 days. Days and hours are on the client's clocks. The step is an amount above 0.00, and may be blank or left out.
 
-    client,budget,first_day,last_day,time_zone
-    Acme,3100.00,2027-01-01,2027-01-31,Europe/Berlin
+    client,budget,first_day,last_day,time_zone,step
+    Acme,3100.00,2027-01-01,2027-01-31,Europe/Berlin,1.00
 
 **campaigns.csv** has each campaign's share of the budget, as any numbers in proportion, and the hours in which it runs. A blank schedule means always. The two date columns may be blank or left out. To change a schedule or take a break, end the campaign's line and add another, as Office does here, since editing a schedule applies it to the past too.
 
@@ -54,7 +61,7 @@ You provide three files. The screen takes in any change to them within about a s
 
 The program writes **locks.json** whenever a lock or a bound changes, and **limits.csv** at `s`. That has a `limit` for each `client`, `campaign` and `date`, which applies from `counts_from`. So the limit for the day when you save is for the rest of that day, on top of what it had already spent.
 
-Every manager needs this version before anyone sets a bound, since earlier ones refuse a locks.json that has any.
+Every manager needs this version before anyone adds the `step` column or sets a bound, since older ones refuse files that have what they don't know.
 
 Until a report covers it, the time that saved limits covered is estimated at no less than they allowed, so that money isn't offered again. A campaign that isn't using its limits gets it back with its next report. To remember them, a save copies the rows that it replaces to **replaced_limits.csv**, if they had begun to count. They're dropped once they're from before the client's first day and their campaign has reported since. Keep that file with limits.csv, since removing either forgets what its limits allowed.
 
@@ -66,6 +73,7 @@ The proofs begin with the rows that were parsed from the files, and end with the
 - **Revisions.** A report replaces its campaign's figure for that time, and no other figure. What's reported is never a sum. It's the highest of these in the period: the newest report up to now, any older one that a revision has raised since that one last arrived, and any that's dated in the future.
 - **Sharing.** This too holds of both the proposal and the saved rows. The limits and the unplaced money add up to exactly what's left. Nothing is unplaced while an unlocked campaign's limits are below its ceiling, or one with no ceiling is scheduled on any of the days left. If there's enough for all of the locks, a locked campaign that can still run is brought to exactly its total or as near as its ceiling allows, or gets nothing if it has passed that total. If there isn't, the locks are cut in proportion, to within a cent, and the others get nothing. A campaign gets nothing for a day on which it has no scheduled time left.
 - **Bounds.** No limit, as it's proposed or goes into a row, is above its ceiling, whatever is locked. If what the locks leave covers all of the floors, each unlocked campaign gets at least its floor on every day that it runs. Today's bounds are their part for the scheduled seconds that are left, by the rhythm, rounded down.
+- **Steps.** All of these rules hold with any step. For the same money left, locks and bounds, a step changes no campaign's proposed total, and each of its running totals stays less than a step from what it would be without one. With no step, nothing is rounded.
 - **Saved rows.** Each campaign has one row for each of the period's days from today on, with its own limit for that date and the time from which that counts. The client has no other rows, and the other clients' rows are kept.
 - **Hours off.** What's due counts just the seconds, up to the newest report, that are within the dates of one of the campaign's lines and in that line's own hours. A campaign that hasn't ended is behind exactly when it has spent under 95% of that, and has no pace without a report. So it isn't behind before it has been scheduled to run. For a given rhythm and goal, and a total that doesn't fall, no night, weekend, break or time after its last day can make it behind.
 - **Ended campaigns.** While a budget runs, a campaign has ended exactly if it had scheduled time in it and has none left. It then has no pace, and its goal is its reported plus estimated spending. Until the budget ends, only a campaign that can still run is behind.
@@ -81,6 +89,7 @@ The proofs begin with the rows that were parsed from the files, and end with the
 - How well the rhythm and the estimate fit, that nothing is estimated for time off, and that reports during it don't change the rhythm.
 - The goals of the campaigns that haven't ended, with or without ceilings, and the forecasts.
 - How the remainder is divided among the unlocked campaigns and their days within their bounds, which is compared with a model that hands out a cent at a time. Also how floors are cut, and that without bounds the limits are those of the plain rule.
+- That a client's limits are rounded to its own step, by the rule for running totals wherever that fits the bounds, and that a step changes no estimate, goal or forecast. Generated limits, bounds and days off are compared with that rule as it's worded.
 - That bounds which are set at once keep each other, and can't cross.
 - The screen, its keys and its warnings. That includes the balance and the shortfalls that it shows, whether saved limits still fit the budget and the ceilings, and that it uses the current reports, locks and bounds.
 
