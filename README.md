@@ -88,8 +88,8 @@ The proofs begin with the rows that were parsed from the files, and end with the
 - Which reports are out of line, and that they teach nothing. Stray figures are generated at any time and of many sizes.
 - How well the rhythm and the estimate fit, that nothing is estimated for time off, and that reports during it don't change the rhythm.
 - The goals of the campaigns that haven't ended, with or without ceilings, and the forecasts.
-- How the remainder is divided among the unlocked campaigns and their days within their bounds, which is compared with a model that hands out a cent at a time. Also how floors are cut, and that without bounds the limits are those of the plain rule.
-- That a client's limits are rounded to its own step, by the rule for running totals wherever that fits the bounds, and that a step changes no estimate, goal or forecast. Generated limits, bounds and days off are compared with that rule as it's worded.
+- How the remainder is divided among the unlocked campaigns and their days within their bounds, which is compared with a model that hands out a cent at a time. Also how floors are cut, and that without bounds or a step the limits are those of the plain rule.
+- That a client's limits are rounded to its own step, by the rule for running totals wherever that fits the bounds, and that a step changes no goal or forecast. Generated limits, bounds and days off are compared with that rule as it's worded.
 - That bounds which are set at once keep each other, and can't cross.
 - The screen, its keys and its warnings. That includes the balance and the shortfalls that it shows, whether saved limits still fit the budget and the ceilings, and that it uses the current reports, locks and bounds.
 
