@@ -66,20 +66,23 @@ Every manager needs this version before anyone adds the `step` column or sets a 
 Until a report covers it, the time that saved limits covered is estimated at no less than they allowed, so that money isn't offered again. A campaign that isn't using its limits gets it back with its next report. To remember them, a save copies the rows that it replaces to **replaced_limits.csv**, if they had begun to count. They're dropped once they're from before the client's first day and their campaign has reported since. Keep that file with limits.csv, since removing either forgets what its limits allowed.
 
 ## What's proved
-The proofs begin with the rows that were parsed from the files, and end with the rows that go into limits.csv. They cover the calls that return, so they don't rule out a crash. They take the time zone library's word for what the clocks show, and cover the edges of a day in the years 1 to 9997.
+The proofs begin with a client's budget, campaigns, reports, locks, bounds and saved limits, and end with the rows that go into limits.csv. Reading those from the files, and handing the right ones to the proposal, is only tested. The proofs don't rule out a crash. They take the time zone library's word for what the clocks show, and cover the years 1 to 9997.
 
-- **Never over.** A client's limits, as they're worked out and as they go into the rows of limits.csv, add up to no more than its budget less the reported and estimated spending, to the cent. None is negative, and all are zero once the budget has been passed. Every campaign is counted, from its own reports, and never at less than its newest figure for the period. The estimate isn't negative.
-- **Money that may be gone.** Each campaign is counted at no less than its total at its newest report, plus what its saved limits have allowed since, going by its rhythm and scheduled seconds. So none of that is proposed. Between them, the rows that a save works out for the two files keep each of this budget's limits that had begun to count, and all of the other clients'. Getting those rows from the files to the estimate is only tested.
-- **Revisions.** A report replaces its campaign's figure for that time, and no other figure. What's reported is never a sum. It's the highest of these in the period: the newest report up to now, any older one that a revision has raised since that one last arrived, and any that's dated in the future.
-- **Sharing.** This too holds of both the proposal and the saved rows. The limits and the unplaced money add up to exactly what's left. Nothing is unplaced while an unlocked campaign's limits are below its ceiling, or one with no ceiling is scheduled on any of the days left. If there's enough for all of the locks, a locked campaign that can still run is brought to exactly its total or as near as its ceiling allows, or gets nothing if it has passed that total. If there isn't, the locks are cut in proportion, to within a cent, and the others get nothing. A campaign gets nothing for a day on which it has no scheduled time left.
-- **Bounds.** No limit, as it's proposed or goes into a row, is above its ceiling, whatever is locked. If what the locks leave covers all of the floors, each unlocked campaign gets at least its floor on every day that it runs. Today's bounds are their part for the scheduled seconds that are left, by the rhythm, rounded down.
-- **Steps.** All of these rules hold with any step. For the same money left, locks and bounds, a step changes no campaign's proposed total, and each of its running totals stays less than a step from what it would be without one. With no step, nothing is rounded.
-- **Saved rows.** Each campaign has one row for each of the period's days from today on, with its own limit for that date and the time from which that counts. The client has no other rows, and the other clients' rows are kept.
-- **Hours off.** What's due counts just the seconds, up to the newest report, that are within the dates of one of the campaign's lines and in that line's own hours. A campaign that hasn't ended is behind exactly when it has spent under 95% of that, and has no pace without a report. So it isn't behind before it has been scheduled to run. For a given rhythm and goal, and a total that doesn't fall, no night, weekend, break or time after its last day can make it behind.
+The rules for limits hold both of the proposal and of the rows that a save works out, with or without a step.
+
+- **Never over.** A client's limits add up to no more than its budget less the reported and estimated spending, to the cent. None is negative, and all are zero once the budget has been passed. Every listed campaign is counted, from its own reports, and never at less than its newest figure for the period. The estimate isn't negative.
+- **Money that may be gone.** What a campaign's saved limits have allowed since its newest report isn't proposed again. That goes by its rhythm and by campaigns.csv as it is now, so removing or renaming the campaign, or editing its schedule, can free that money. A save keeps a record of each of this budget's limits that had begun to count.
+- **Revisions.** A report replaces its campaign's figure for that time, and no other figure. What's reported is never a sum. It's the highest of these in the period: the newest report up to now, any older one that was raised after that one last arrived, and any that's dated in the future.
+- **Sharing.** The limits and the unplaced money add up to exactly what's left. Nothing is unplaced while an unlocked campaign can still run and has no ceiling, or has room under it. A campaign gets nothing for a day on which it has no scheduled time left.
+- **Paying locks.** If there's enough for all of the locks, a locked campaign that can still run is brought to exactly its total, or as near as its ceiling allows. One that has passed its total gets nothing. If there isn't enough, what the locks still need is cut in proportion, to within a cent, and the other campaigns get nothing.
+- **Bounds.** No limit is above its ceiling, whatever is locked. If what the locks leave covers all of the floors, each unlocked campaign gets at least its floor on every day that it runs. Today's bounds are cut to the scheduled time that's left, by the rhythm, and rounded down.
+- **Steps.** Rounding to a step changes no campaign's proposed total, and moves each of its running totals by less than a step. That limits come out as multiples of the client's step, and stay as they were if it has none, is only tested.
+- **Saved rows.** Each campaign has one row for each of the period's days from today on, with its own limit for that date and the time from which that counts. The client has no other rows in limits.csv. The other clients' rows are kept, there and in replaced_limits.csv.
+- **Hours off.** What's due counts only the time in which the campaign was scheduled to run, up to its newest report. A campaign that hasn't ended is behind exactly when it has spent under 95% of that, and has no pace without a report. So no night, weekend or break makes it behind by itself. It can still become behind while it's off, if its goal rises, its rhythm changes or its reported total falls.
 - **Ended campaigns.** While a budget runs, a campaign has ended exactly if it had scheduled time in it and has none left. It then has no pace, and its goal is its reported plus estimated spending. Until the budget ends, only a campaign that can still run is behind.
-- **Locks.** Setting a lock leaves the campaign locked at just that total, and removing it leaves none. The other locks stay as they were. Looking up a client's locks gives only its own, for its current budget.
-- **Setting a bound.** A change to a campaign's bounds is refused just when it would put the floor above the ceiling, and then changes nothing. Otherwise that bound is left at just what was entered. No lock and no other campaign's bounds change, and setting a lock changes no bound. Looking up a client's bounds gives only its own, for its current budget.
-- **Saving.** `s` saves nothing while a problem with a file is on record. A report of this period's spending by a listed client's unlisted campaign is refused. Only `s` saves limits, and only that, saving a lock or a bound, and `--sample` write files.
+- **Setting a lock.** The campaign is left locked at just that total, or with no lock if it's removed. No other lock and no bound changes. Looking up a client's locks gives only its own, for its current budget.
+- **Setting a bound.** An entry that's accepted leaves that bound at just what was entered, and one that's refused changes nothing. A floor is never above its ceiling. No lock and no other campaign's bounds change. Looking up a client's bounds gives only its own, for its current budget. That an entry keeps the campaign's other bound, and is refused just when it would cross that one, is only tested.
+- **Saving.** `s` saves nothing while a problem with a file is on record. A report of this period's spending by a listed client's unlisted campaign is refused. Only `s` saves limits. Nothing else writes a file, except saving a lock or a bound, and `--sample`.
 
 ## What's only tested
 - Parsing and writing the files' text, which includes reading schedules and times, gathering a campaign's lines, numbering the reports as they arrived and noticing a problem, such as a budget that's too long. Generated reports and locks are followed from text to text and compared with a plain model. Generated dates and breaks are compared with the clocks, across clock changes.
