@@ -1,8 +1,7 @@
 # Notes
 
 ## Open questions
-- Should a step give way to a ceiling or a floor? Rounding as the ticket words it can pass a ceiling or miss a floor: 304.00 over five days at a step of 5.00 has a day of 65.00, even under a ceiling of 64.00. The ticket doesn't mention bounds, so rules 10 and 11 win. That case gets 60.00 four times and then 64.00, and with a ceiling of 62.00 its last two days get 62.00, which isn't a multiple.
-- What if rounding up would leave the last day less than nothing? 4.50 over five days at a step of 5.00 would be 0.00, 0.00, 5.00, 0.00 and -0.50, which lets 5.00 be spent. Rule 1 wins, so that 5.00 is rounded down, and the last day gets 4.50.
+None.
 
 ## What must always hold
 1. The limits proposed for a client never add up to more than what's left of its budget, to the cent, whatever is locked.
@@ -46,7 +45,7 @@
 - Otherwise each unlocked campaign's total for the period is brought as near to its share as its bounds allow, and the others make up the difference by their shares. A floor is part of that total. Money that no unlocked campaign has room for is "unplaced", as it is when none can run, and doesn't stop a save.
 - A campaign's days follow its rhythm, except that a day which would pass a bound stays at it, and its other days share the difference by the rhythm. A step rounds them after that.
 - With a step, each running total of a campaign's limits, from today on, is rounded to the nearest multiple, with a half going up. A day's limit is its rounded total less the one before, and the last day with scheduled time takes what remains. That goes for locked campaigns too.
-- A limit isn't rounded that way if it would be negative, above its ceiling or below its floor, or would force a later day to be. It's then rounded the other way, or if that won't do either, gets the nearest amount that will. Later days are multiples again where they can be, and the running total stays less than a step from the unrounded one. A floor doesn't hold rounding back while its campaign is locked or the floors are cut.
+- Ceilings, floors and the budget come before the step. So a limit isn't rounded that way if it would be negative, above its ceiling or below its floor, or would force a later day to be. It's then rounded the other way, or if that won't do either, gets the nearest amount that will. Later days are multiples again where they can be, and the running total stays less than a step from the unrounded one. A floor doesn't hold rounding back while its campaign is locked or the floors are cut.
 - A step that isn't blank or an amount above 0.00 is a mistake in clients.csv.
 - A lock or a bound lasts until it's removed or the client's first day changes. It's saved at once, and other managers' screens follow it.
 - Saving works the limits out again from the files as they are then, and replaces all of that client's rows. If two managers save one client, the later wins.
