@@ -56,6 +56,16 @@ pub fn daily_reports(campaign: Str, totals: [Int]) -> List<Text> {
   List.filled_by(totals.size, i => "{campaign},2027-01-{(i + 2).zero_pad(2)} 00:00,{totals[i]}")
 }
 
+// The reports of a campaign that spends these amounts in turn, each in one `gap` from `start` on.
+pub fn reports_of_spending(
+  campaign: Str,
+  start: Moment,
+  gap: Duration,
+  amounts: [Int],
+) -> List<Text> {
+  List.filled_by(amounts.size, i => "{campaign},{start + gap * (i + 1)},{amounts[..i + 1].sum()}")
+}
+
 pub const books: List<(Text, Text)> = [
   (
     "clients.csv",

@@ -1,6 +1,6 @@
 // A Session runs the view with no terminal, on a disk in memory.
 import io
-import ./fixtures { daily_reports, disk_with_books, utc, write_january }
+import ./fixtures { daily_reports, disk_with_books, reports_of_spending, utc, write_january }
 import ./folder
 import ./bounds
 
@@ -875,4 +875,19 @@ test "a mistaken step leaves the last figures, and nothing is saved" {
   expect desk.wait().contains("out of date. clients.csv: line 2: step: must be")
   expect desk.press("s").contains("Not saved.") and not io.exists("books/limits.csv")
   expect desk.limits() == [61, 61, 60, 61, 61]
+}
+
+test "after a budget that ran out early, the share fills in" {
+  rows: List<Text> = ["S,2026-12-20 00:00,3100", "S,2026-12-27 00:00,3100"]
+  var desk = Desk.in_january(4, 3100, ["S,1,,,"], rows)
+  expect desk.press("").contains("since 300.00 = 2,800.00 left\nForecast 3,100.00\n")
+  expect desk.app.review.proposed() == 2800
+  expect desk.press("a").contains("A 2,800.00 28 - - 1 - none")
+}
+
+test "a campaign that's on plan stays so after a larger or a smaller budget" {
+  december = reports_of_spending("S", utc("2026-12-01 00:00"), 24h, List.filled(31, each(1000, 10)))
+  var desk = Desk.in_january(8, 3100, ["S,1,,,"], december + daily_reports("S", [100, 200]))
+  expect desk.press("").contains("S on pace 200.00 5d ~500.00")
+  expect desk.limits() == List.filled(24, money.Money(100))
 }
