@@ -1,4 +1,4 @@
-import ./fixtures { acme, utc }
+import ./fixtures { acme, reports_of_spending, utc }
 import ./overview { Entry }
 import ./wording
 
@@ -359,4 +359,64 @@ test "a step changes nothing but how a campaign's total falls on its days" (
     expect line.limits.sum() == unrounded.limits.sum()
     expect Line { ..line, limits: unrounded.limits } == unrounded
   }
+}
+
+// A campaign's estimate, its forecast, what's due and its limits.
+fn Line.figures(self) -> List<Money> { [@estimated, @forecast, @pace?.due else 0] + @limits }
+
+fn expect_near(amounts: [Money], others: [Money], within: Money) {
+  expect amounts.size == others.size
+  for i, amount in amounts { expect (amount - others[i]).abs() <= within }
+}
+
+// The campaign spent one of the amounts in each `gap`: `earlier` up to the budget's start, and
+// `current` from then on. It's now eight days into the budget.
+fn line_after(earlier: [Int], current: [Int], gap: Duration) -> Line {
+  client = acme(["S,1,,,"])
+  rows = reports_of_spending("S", client.start() - gap * earlier.size, gap, earlier)
+    + reports_of_spending("S", client.start(), gap, current)
+  review_of(client, rows, client.start() + 24h * 8).lines[0]
+}
+
+type Factor = Int where 2 <= it <= 1000
+type ReportCount = Int where 0 <= it <= 8
+
+test "the size of an earlier budget changes no figure" (
+  earlier: [u8; 16],
+  current: [u8; 8],
+  count: ReportCount,
+  factor: Factor,
+) {
+  spent = current[..count].map(amount => Int(amount))
+  small = line_after(earlier.map(amount => Int(amount)), spent, 12h)
+  large = line_after(earlier.map(amount => Int(amount) * factor), spent, 12h)
+  expect_near(small.figures(), large.figures(), 0.05)
+}
+
+test "a steady budget of any size and length changes nothing for a steady one after it" (
+  earlier: u16,
+  earlier_count: ReportCount,
+  current: u8,
+  count: ReportCount,
+) {
+  spent = List.filled(count, Int(current))
+  after = line_after(List.filled(earlier_count, Int(earlier)), spent, 18h)
+  expect after.figures() == line_after([], spent, 18h).figures()
+}
+
+test "an earlier budget of any size teaches which days cost more" (
+  size: Factor,
+  count: ReportCount,
+) {
+  // Weekends cost twice as much, and this budget spends its share to within 1%.
+  week = [1, 1, 1, 1, 1, 2, 2]
+  earlier = List.filled_by(28, day => week[day % 7] * size)
+  line = line_after(earlier, List.filled_by(count, day => week[day % 7] * 78), 24h)
+  expect_near(line.limits, [78, 78, 78, 78, 156, 156], 2)
+}
+
+test "spending on days that cost nothing in the earlier budget doesn't inflate the other days" {
+  // It was launched on the last Thursday before this budget, and now spends 100.00 a day.
+  earlier = List.filled(24, 0) + List.filled(4, each(1, 100, 10_000))
+  expect 700 < line_after(earlier, [100, 100], 24h).used() < 900
 }
