@@ -1,7 +1,7 @@
 # Notes
 
 ## Open questions
-None.
+- Should two earlier budgets be told apart? Their first days aren't known, so all reports from before this one are scaled together. If November was much larger than December, the weekdays that it had more of in the last eight weeks look costlier.
 
 ## What must always hold
 1. The limits proposed for a client never add up to more than what's left of its budget, to the cent, whatever is locked.
@@ -16,6 +16,7 @@ None.
 10. No proposed limit is ever above its ceiling, whatever is locked.
 11. An unlocked campaign gets at least its floor on every day that it runs, if what the locks leave covers all of the floors.
 12. A step never changes a campaign's proposed total, its goal or its forecast. Without a step, no limit is rounded.
+13. The size of the reports from before the first day changes no estimate, forecast, pace or limit, beyond rounding.
 
 ## Other rules
 - A budget runs for at most 1,096 days, counting both ends. A longer one is a mistake in clients.csv, and the message names the client and the limit.
@@ -30,8 +31,8 @@ None.
 - Any other campaign's goal is its lock, or else its share of the budget less the ended campaigns' goals and the other locks. A campaign that's never scheduled in the period has no share.
 - Until the budget ends, a goal, even a locked one, is at most the campaign's reported and estimated spending plus what its ceiling still allows. The other unlocked campaigns' goals share the difference. A locked goal that's lowered keeps the lock's color, but not the word "lock". Floors change no goal. Paces go by these goals, so they move as a ceiling's room goes unused.
 - A campaign's forecast is what's reported, plus the usual estimate (without money that's only held for saved limits), plus the lesser of its proposed total and its usual spending in the scheduled time left. A client's is the sum. Until the budget ends, and even before it begins, one that's more than 5% short of the budget is warned of, with the amount, which the list of clients shows too.
-- The rhythm comes from the last eight weeks of reports. With none, all scheduled hours are alike.
-- The usual estimate follows the rhythm at the level of the last week of reports, and is rounded up. Until there's a day of reports, the campaign's share of the budget fills in. Locks and bounds don't change it.
+- The rhythm comes from the last eight weeks of reports. With none, all scheduled hours are alike. Those from before the first day are taken as one budget, and it and this one are brought to the same size first, by comparing like hours. If either spent nothing, it teaches no rhythm.
+- The usual estimate follows the rhythm at the level of the last week of this budget's reports, and is rounded up. Until it has a day of reports, the campaign's share of the budget fills in. Locks and bounds don't change it.
 - For the time since a campaign's newest report (or the budget's start) that saved limits covered, taken as a whole, the estimate is the larger of the usual one and what those limits allowed. Other time gets the usual estimate.
 - A limit covers its campaign's scheduled hours, as campaigns.csv now gives them, from `counts_from` to the end of its day or until a later save replaced it. Part of that time counts in proportion to the rhythm, and each part is rounded up. A save's time is by the clock of whoever saved.
 - Nothing is held for a campaign that's taken out of campaigns.csv, or renamed, before it reports, since its schedule is then unknown. Giving it a last day keeps the money held. Once it has reported in this budget, taking it out stops all saving.

@@ -6,7 +6,8 @@ import ./money { Amount, Money }
 import ./rhythm { Observation, Rhythm }
 import ./week { hours_in_week, seconds_in_hour }
 
-// The rhythm is learned from eight weeks of reports, and the level of spending from the last one.
+// The rhythm is learned from eight weeks of reports, and the level of spending from the last week
+// of this budget's.
 const rhythm_memory = 24h * 56
 const level_memory = 24h * 7
 
@@ -45,7 +46,8 @@ pub fn Spending.of(
   end = client.end()
   known_until = min(now, end)
   seen = intervals(client, campaign, reports, known_until)
-  learned = rhythm.learn(campaign.schedule, latest(seen, rhythm_memory))
+  current = seen[seen.partition_point(interval => interval.end <= start)..]
+  learned = learn_rhythm(campaign, latest(seen, rhythm_memory), start)
 
   whole = learned.weigh(client.spans(campaign, start, end))
   planned_rate = if whole == 0 { 0.0 } else { F64(planned.units) / F64(whole) }
@@ -56,7 +58,7 @@ pub fn Spending.of(
     standing,
     coverage: Coverage.of(client, campaign, learned, allowed, since, known_until),
     postdated: future.max_by(report => report.total)?.total,
-    cents_per_weight: recent_rate(learned, latest(seen, level_memory), planned_rate),
+    cents_per_weight: recent_rate(learned, latest(current, level_memory), planned_rate),
     rhythm: learned,
     reports,
   }
@@ -209,18 +211,24 @@ fn intervals(
 
 // This counts back from the last interval and not from now, so that nothing is forgotten while a
 // campaign is off or its reports are late.
-fn latest(seen: [Interval], memory: Duration) -> List<Observation> {
-  last = seen.last() else return []
-  seen.filter(each => each.end > last.end - memory).map(each => each.observation)
+fn latest(seen: [Interval], memory: Duration) -> [Interval] {
+  last = seen.last() else return seen
+  seen[seen.partition_point(each => each.end <= last.end - memory)..]
+}
+
+fn learn_rhythm(campaign: Campaign, seen: [Interval], start: Moment) -> Rhythm {
+  observations = seen.map(interval => interval.observation)
+  earlier = seen.count(interval => interval.end <= start)
+  rhythm.learn(campaign.schedule, observations[earlier..], observations[..earlier])
 }
 
 // If the reports cover less than an average day, the plan fills in the rest of that day. Otherwise
 // a first report of 0.00 at five past midnight would say that nothing is ever spent.
-fn recent_rate(learned: Rhythm, recent: [Observation], planned_rate: F64) -> F64 {
+fn recent_rate(learned: Rhythm, recent: [Interval], planned_rate: F64) -> F64 {
   var cents = 0.0, weight = 0.0
-  for observation in recent {
-    cents += F64(observation.cents)
-    weight += F64(learned.weigh(observation.spans))
+  for interval in recent {
+    cents += F64(interval.observation.cents)
+    weight += F64(learned.weigh(interval.observation.spans))
   }
 
   average_day = F64(learned.weights.sum() * seconds_in_hour * 24 / hours_in_week)

@@ -149,5 +149,8 @@ test "a steady campaign stays steady, wherever a stray report is and whatever it
   now = client.start() + 300h
   spent = Spending.of(client, client.campaigns[0], recorded.history(), [], 1400, now)
   expect spent.rhythm.weights.all(weight => weight == rhythm.top_weight)
-  expect spent.reported() + spent.unreported(client, client.campaigns[0], now) == 300
+
+  // With no report in this budget, its share fills in.
+  total = Money(if is_from_last_budget { 1250 } else { 300 })
+  expect spent.reported() + spent.unreported(client, client.campaigns[0], now) == total
 }
