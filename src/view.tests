@@ -891,3 +891,28 @@ test "a campaign that's on plan stays so after a larger or a smaller budget" {
   expect desk.press("").contains("S on pace 200.00 5d ~500.00")
   expect desk.limits() == List.filled(24, money.Money(100))
 }
+
+// S had reported 500.00 by the 6th, and its report as of the 7th has this total.
+fn desk_after_a_fall_to(total: Int) -> Desk {
+  Desk.in_january(7, 3100, ["S,1,,,"], daily_reports("S", [100, 200, 300, 400, 500, total]))
+}
+
+test "a total that falls is warned of while it stays down, and still counts" {
+  var desk = desk_after_a_fall_to(0)
+  expect desk.press("").contains("S's total has fallen by 500.00.")
+  expect desk.press("s").contains("25 days: 3,100.00 in all")
+  append("reports.csv", "A,S,2027-01-08 00:00,0\n")
+  expect desk.wait(24h).contains("S's total has fallen by 500.00.")
+}
+
+test "the warning of a fall ends with a higher report, or a revision" {
+  var desk = desk_after_a_fall_to(350)
+  expect desk.press("").contains("S's total has fallen by 150.00.")
+  append("reports.csv", each("A,S,2027-01-08 00:00,550\n", "A,S,2027-01-07 00:00,600\n"))
+  expect not desk.wait(24h).contains("fallen")
+}
+
+test "a fall from a report that's out of line isn't warned of" {
+  var desk = desk_after_a_fall_to(480)
+  expect not desk.press("").contains("fallen")
+}
