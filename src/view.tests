@@ -916,3 +916,42 @@ test "a fall from a report that's out of line isn't warned of" {
   var desk = desk_after_a_fall_to(480)
   expect not desk.press("").contains("fallen")
 }
+
+type Hundreds = Int where 0 <= it <= 5
+type DayOfWeek = Int where 1 <= it <= 7
+
+// The last reports may be dated in the future.
+test "each campaign that's below an unmarked report is named, with how far" (
+  totals: [[Hundreds; 5]; 2],
+  day: DayOfWeek,
+) {
+  names = ["S", "T"]
+  rows = [0, 1].flat_map(i => {
+    daily_reports(names[i], totals[i].map(count => count * 100))
+      + ["{names[i]},2027-01-01 00:00,900"]
+  })
+
+  var desk = Desk.in_january(day, 3100, ["S,1,,,", "T,1,,,"], rows)
+  for i, name in names {
+    screen = desk.press("4")
+    unmarked = screen.lines().filter_map(line => money.parse(try line.cut_text("Jan 00:00 ").1))
+    fall = (unmarked.max() else never) - desk.app.review.lines[i].reported
+    for shown in [screen, desk.press(down)] {
+      expect shown.contains("{name}'s total has fallen") == (fall > 0)
+      expect fall <= 0 or shown.contains("{name}'s total has fallen by {money.show(fall)}.")
+    }
+  }
+}
+
+test "however many totals fall, each can be seen and the keys stay, until the budget ends" {
+  names = List.filled_by(30, i => "C{i}")
+  rows = names.flat_map(name => daily_reports(name, [10, 20, 0]))
+  var desk = Desk.in_january(31, 3100, names.map(name => "{name},1,,,"), rows)
+  for i, name in names {
+    screen = desk.press(if i == 0 { "" } else { down })
+    expect screen.contains("{name}'s total has fallen by 20.00.") and screen.ends_with("q quit")
+    expect screen.contains("30 totals have fallen, by 600.00 in all.")
+  }
+
+  expect not desk.wait(24h).contains("fallen")
+}
