@@ -2,6 +2,7 @@
 
 ## Open questions
 - Should two earlier budgets be told apart? Their first days aren't known, so all reports from before this one are scaled together. If November was much larger than December, the weekdays that it had more of in the last eight weeks look costlier.
+- Should a fall from a budget's first report be warned of? With only 500.00 and then 0.00, the start counts as 0.00, so the 500.00 is out of line. As the ticket words it, there's then no warning, though the whole budget is proposed again.
 
 ## What must always hold
 1. The limits proposed for a client never add up to more than what's left of its budget, to the cent, whatever is locked.
@@ -37,6 +38,7 @@
 - A limit covers its campaign's scheduled hours, as campaigns.csv now gives them, from `counts_from` to the end of its day or until a later save replaced it. Part of that time counts in proportion to the rhythm, and each part is rounded up. A save's time is by the clock of whoever saved.
 - Nothing is held for a campaign that's taken out of campaigns.csv, or renamed, before it reports, since its schedule is then unknown. Giving it a last day keeps the money held. Once it has reported in this budget, taking it out stops all saving.
 - A total may fall, as after a credit. The newest figure counts, and that interval teaches nothing.
+- While a budget runs, the screen warns of each campaign whose reported total is below one of that budget's reports that isn't out of line, with how far it's below the highest. It doesn't stop a save. Of more than five, it gives the count and the sum, and names four, which follow the chosen campaign.
 - A report is out of line if the total before it in time is no more than the total after it, and its own is below the first or above the second. The intervals on both sides of it teach neither the rhythm nor the estimate, and the reports page marks it. It counts as reported like any other.
 - That compares current figures within one period. This budget's start counts as 0.00. The reports from before it are compared only with each other, as are those from after it, and neither has a known start.
 - A report that's dated in the future, but within the period, counts as spent and is pointed out, but frees nothing that's held until its time comes. One as of the period's very start belongs to the period before, and one after its end is ignored.

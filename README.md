@@ -59,6 +59,8 @@ You provide three files. The screen takes in any change to them within about a s
     Acme,Office,2027-01-06T17:00Z,190.00
     Acme,Search,2027-01-06 18:00,352.75
 
+A total that falls counts as a credit, so that money is proposed again. A credit can't be told from a stray newest report, so the screen says which campaign's total has fallen, and how far. Check it before you save, and revise the report if it's wrong.
+
 The program writes **locks.json** whenever a lock or a bound changes, and **limits.csv** at `s`. That has a `limit` for each `client`, `campaign` and `date`, which applies from `counts_from`. So the limit for the day when you save is for the rest of that day, on top of what it had already spent.
 
 Every manager needs this version before anyone adds the `step` column or sets a bound, since older ones refuse files that have what they don't know.

@@ -121,6 +121,30 @@ pub fn is_out_of_line(reports: [Report], position: Size, start: Moment, end: Mom
   before <= after.total and not (before <= report.total <= after.total)
 }
 
+// How far `total` is below the highest of the period's reports that isn't out of line.
+pub fn fall_to(total: Amount, reports: [Report], start: Moment, end: Moment) -> Amount {
+  claim every i in 0..reports.size {
+    if is_trusted(reports, i, start, end) { reports[i].total <= total + result }
+  }
+
+  claim result == 0 or any i in 0..reports.size {
+    is_trusted(reports, i, start, end) and reports[i].total == total + result
+  }
+
+  var highest = total
+  for position, report in reports {
+    if report.total > highest and is_trusted(reports, position, start, end) {
+      highest = report.total
+    }
+  }
+
+  highest - total
+}
+
+fn is_trusted(reports: [Report], position: Size, start: Moment, end: Moment) -> Bool {
+  start < reports[position].as_of <= end and not is_out_of_line(reports, position, start, end)
+}
+
 // A standing is as of the period's newest report, and has the highest figure that still counts.
 pub spec fn is_standing(found: Standing?, reports: [Report], start: Moment, end: Moment) -> Bool {
   known = found else return every report in reports { not (start < report.as_of <= end) }

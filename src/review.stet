@@ -4,6 +4,7 @@ import ./allowances { Allowance }
 import ./bounds { Bound, Bounds, cents_of }
 import ./clients { Campaign, Client }
 import ./feed { Feed }
+import ./ledger
 import ./limits { Ask }
 import ./money { Amount, Money, Part, divide_within, is_share }
 import ./pace { Goal, Pace, spans_weigh_the_same, weight_between }
@@ -169,6 +170,16 @@ pub fn Review.forecast_shortfall(self) -> Money? {
   short = max(@client.budget - @forecast(), 0)
   is_large = short * 100 > Money(@client.budget) * tolerated_shortfall_percent
   if is_large and @now < @client.end() { short } else { none }
+}
+
+// How far a campaign's reported total has fallen. It's 0 once the budget has ended.
+pub fn Review.fall(self, line: Line) -> Money {
+  (start, end) = (@client.start(), @client.end())
+  if @now < end {
+    ledger.fall_to(line.reported, line.spending.reports, start, end)
+  } else {
+    0
+  }
 }
 
 // How much more the locks need than is left.

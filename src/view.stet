@@ -14,6 +14,9 @@ import ./wording { alarm, caution, chosen, muted, strong }
 const follow_interval = 1s
 const notice_time = 8s
 
+// With more, the other warnings and the keys could be pushed off a screen of 24 rows.
+const most_falls_named = 4
+
 // This runs again after every key or timer, so it changes the state only inside a handler.
 pub fn show(edit app: App, now: Moment) {
   if ui.every("follow", follow_interval) { app.follow(now) }
@@ -198,6 +201,8 @@ fn warnings(app: App) -> List<Run> {
 
   if file_trouble(app) is some(warning) { found.push(warning) }
 
+  for text in fall_warnings(review, app.selected) { found.push(Run { text, style: alarm }) }
+
   if review.lock_shortfall() > 0 {
     text = "The locks need {money.show(review.lock_shortfall())} more than is left, so they're cut."
     found.push(Run { text, style: alarm })
@@ -236,6 +241,22 @@ fn warnings(app: App) -> List<Run> {
   }
 
   found
+}
+
+// If there are too many to name, the ones that are named follow the selected campaign.
+fn fall_warnings(review: Review, selected: Size) -> List<Text> {
+  falls = review.lines.map(line => review.fall(line))
+  fallen = List.filled_by(falls.size, i => i).filter(i => falls[i] > 0)
+  texts = fallen.map(i => {
+    "{review.lines[i].campaign.name}'s total has fallen by {money.show(falls[i])}. It counts as a credit."
+  })
+
+  if texts.size <= most_falls_named + 1 { return texts }
+
+  first = min(fallen.count(i => i < selected), texts.size - most_falls_named)
+  in_all =
+    "{texts.size} totals have fallen, by {money.show(falls.sum())} in all. ↑↓ shows the others."
+  texts[first..first + most_falls_named] + [in_all]
 }
 
 // It takes one line, however many locks there are.

@@ -459,7 +459,7 @@ test "a narrow screen leaves out columns, and not names or digits" {
 
 test "the chart's axis has room for a total that has since fallen" {
   append("reports.csv", "Acme,Search,2027-01-08 00:00,1200\nAcme,Search,2027-01-09 00:00,1200\n")
-  var desk = Desk.new()
+  var desk = Desk.new((80, 25))
   expect desk.press("").contains("1,200.00┤")
 }
 
@@ -712,12 +712,18 @@ test "the warnings fit 80 by 24 together, and none hides that the budget would b
   append("campaigns.csv", "A,U,1,,2027-01-20,\n")
   append("reports.csv", "A,T,2027-01-07 00:00,31\nA,T,2027-01-09 00:00,32\n")
   append("reports.csv", "Z,T,2027-01-07 00:00,1\nA,T,soon,1\n")
+  for i in 0..6 {
+    append("campaigns.csv", "A,V{i},1,,,2027-01-03\n")
+    for row in daily_reports("V{i}", [10, 20, 0]) { append("reports.csv", "A,{row}\n") }
+  }
+
   _ = desk.wait()
   screen = desk.press(each("1", "2", "3", "4"))
   for text in [
     "short of the budget",
     "would now pass the budget by 1.00",
     "as_of should be",
+    "V0's total has fallen",
     "so they're cut",
     "missing for the floors",
     "above a ceiling",
