@@ -961,3 +961,27 @@ test "however many totals fall, each can be seen and the keys stay, until the bu
 
   expect not desk.wait(24h).contains("fallen")
 }
+
+test "the first report after a break doesn't lose the campaign's level" {
+  (daily, total, balance) = each(
+    (200, "2008.33", "since 391.67 = 700.00 left\nForecast 3,100.00"),
+    (10, "100.42", "since 19.59 = 2,979.99 left\nForecast 240.02"),
+  )
+  rows = reports_of_spending("S", utc("2027-01-01 00:00"), 24h, List.filled(10, daily))
+  lines: List<Text> = ["S,1,,,2027-01-10", "S,1,,2027-01-18,"]
+  var desk = Desk.in_january(20, 3100, lines, rows + ["S,2027-01-18 01:00,{total}"])
+  expect desk.press("").contains(balance)
+}
+
+// On the 18th, S has reported up to the 14th, and has spent this much in two hours of each weekday.
+fn desk_with_mornings_until(last_day: Str, daily: Int, further_lines: [Text]) -> Desk {
+  spent = List.filled_by(13, day => if day % 7 is 1 | 2 { 0 } else { daily })
+  rows = reports_of_spending("S", utc("2027-01-01 00:00"), 24h, spent)
+  Desk.in_january(18, 3100, ["S,1,mon-fri 9-11,2027-01-01,{last_day}"] + further_lines, rows)
+}
+
+test "longer hours to come don't make the share fill in again" {
+  daily = each(200, 10)
+  desk = desk_with_mornings_until("2027-01-24", daily, ["S,1,,2027-01-25,"])
+  expect desk.app.review.estimated() == money.Money(2 * daily)
+}
