@@ -420,3 +420,77 @@ test "spending on days that cost nothing in the earlier budget doesn't inflate t
   earlier = List.filled(24, 0) + List.filled(4, each(1, 100, 10_000))
   expect 700 < line_after(earlier, [100, 100], 24h).used() < 900
 }
+
+// Each runs from 9 to 10 on Mondays.
+table Week | schedule: Str {
+  always   | ""
+  office   | "mon-fri 9-17"
+  mornings | "mon-fri 9-11"
+  uneven   | "mon 9-10; tue-sun"
+  weekly   | "mon 6-12"
+}
+
+type DayCount = Int where 1 <= it <= 12
+type WeekCount = Int where 2 <= it <= 10
+type HourCount = Int where 0 <= it <= 40
+
+test "after a day of reports, a steady campaign keeps its level through any break or new hours" (
+  weeks: [Week; 2],
+  days_before: DayCount,
+  resumes_in: WeekCount,
+  hours_after: HourCount,
+  budget: u16,
+) {
+  first_day = fixtures.date("2027-01-04")
+  [stops, resumes, last_day] = [days_before - 1, resumes_in * 7, 90].map(
+    days => first_day.plus_days(days) else never
+  ) else never
+  var client = acme(["S,1,{weeks[0].schedule},,{stops}", "S,1,{weeks[1].schedule},{resumes},"])
+  (client.budget, client.last_day) = (Money(Int(budget)), last_day)
+
+  times = List.filled_by(days_before, day => client.start() + 24h * (day + 1))
+    + [resumes.start_of_day() + 1h * hours_after]
+  now = resumes.start_of_day() + 24h * 9
+  review = review_of(client, times.map(at => "S,{at},{hours_run(client, at)}"), now)
+  expect review.lines[0].used() == Money(hours_run(client, now))
+}
+
+fn hours_run(client: Client, until: Moment) -> Int {
+  client.spans(client.campaigns[0], client.start(), until).sum(span => span.seconds) / 3600
+}
+
+test "after a day of reports, the share changes no estimate, whatever came before or comes after" (
+  earlier: [u8; 7],
+  first: u8,
+  later: [u8; 3],
+  gap: DayCount,
+) {
+  var client = acme(["S,1,,,"])
+  client.last_day = fixtures.date("2027-02-28")
+  start = client.start()
+
+  // The later totals may fall or be out of line, but leave the first in line.
+  times = [24h * (gap + 1), 24h * (gap + 1) + 1h, 24h * (gap + 1) + 2h]
+  rows = reports_of_spending("S", start - 24h * 7, 24h, earlier.map(amount => Int(amount)))
+    + ["S,{start + 24h},{first}"]
+    + List.filled_by(3, i => "S,{start + times[i]},{Int(first) + later[i]}")
+  estimate = review_of(client, rows, start + 24h * 20).estimated()
+  client.budget = 1_000_000
+  expect review_of(client, rows, start + 24h * 20).estimated() == estimate
+}
+
+test "a break of some weeks leaves the estimate as it would be with none" (
+  spent: [u8; 10],
+  after: u8,
+) {
+  estimates = [14, 21, 28].map(day => {
+    var client = acme(["S,1,,,2027-01-13", "S,1,,2027-01-{day},"])
+    client.last_day = fixtures.date("2027-01-31")
+    (amounts, resumes) = (spent.map(amount => Int(amount)), utc("2027-01-{day} 00:00"))
+    rows = reports_of_spending("S", client.start(), 24h, amounts)
+      + ["S,{resumes + 1h},{amounts.sum() + after}"]
+    review_of(client, rows, resumes + 48h).estimated()
+  })
+
+  expect estimates[1] == estimates[0] and estimates[2] == estimates[0]
+}

@@ -154,3 +154,9 @@ test "a steady campaign stays steady, wherever a stray report is and whatever it
   total = Money(if is_from_last_budget { 1250 } else { 300 })
   expect spent.reported() + spent.unreported(client, client.campaigns[0], now) == total
 }
+
+test "if the last week has only minutes of usable reports, older ones help to set the level" {
+  credited: List<(Text, Amount)> = [("2027-01-15 00:00", 5), ("2027-01-15 00:05", 5)]
+  reports = slow_start + [("2027-01-06 00:00", 48)] + credited
+  expect 23.90 < case(reports, "2027-01-16 00:05").unreported() < 24
+}
