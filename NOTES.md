@@ -18,6 +18,7 @@
 11. An unlocked campaign gets at least its floor on every day that it runs, if what the locks leave covers all of the floors.
 12. A step never changes a campaign's proposed total, its goal or its forecast. Without a step, no limit is rounded.
 13. The size of the reports from before the first day changes no estimate, forecast, pace or limit, beyond rounding.
+14. Once a campaign has a day of usable reports in this budget, this budget's reports set the level of its usual estimate, whatever its share, its breaks, its lines for other dates or the size of an earlier budget.
 
 ## Other rules
 - A budget runs for at most 1,096 days, counting both ends. A longer one is a mistake in clients.csv, and the message names the client and the limit.
@@ -34,6 +35,7 @@
 - A campaign's forecast is what's reported, plus the usual estimate (without money that's only held for saved limits), plus the lesser of its proposed total and its usual spending in the scheduled time left. A client's is the sum. Until the budget ends, and even before it begins, one that's more than 5% short of the budget is warned of, with the amount, which the list of clients shows too.
 - The rhythm comes from the last eight weeks of reports. With none, all scheduled hours are alike. Those from before the first day are taken as one budget, and it and this one are brought to the same size first, by comparing like hours. If either spent nothing, it teaches no rhythm.
 - The usual estimate follows the rhythm at the level of the last week of this budget's reports, and is rounded up. Until it has a day of reports, the campaign's share of the budget fills in. Locks and bounds don't change it.
+- That week leaves out the dates that none of the campaign's lines covers, and goes further back if it has less than a day of usable reports. A day of reports is all of one date's scheduled time, or parts of several dates' that add up to a whole.
 - For the time since a campaign's newest report (or the budget's start) that saved limits covered, taken as a whole, the estimate is the larger of the usual one and what those limits allowed. Other time gets the usual estimate.
 - A limit covers its campaign's scheduled hours, as campaigns.csv now gives them, from `counts_from` to the end of its day or until a later save replaced it. Part of that time counts in proportion to the rhythm, and each part is rounded up. A save's time is by the clock of whoever saved.
 - Nothing is held for a campaign that's taken out of campaigns.csv, or renamed, before it reports, since its schedule is then unknown. Giving it a last day keeps the money held. Once it has reported in this budget, taking it out stops all saving.

@@ -124,6 +124,15 @@ pub fn Client.runs_between(self, campaign: Campaign, start: Moment, end: Moment)
   not @spans(campaign, start, end).is_empty()
 }
 
+pub fn Client.seconds_on(self, campaign: Campaign, start: Moment, end: Moment) -> Int {
+  @spans(campaign, start, end).sum(span => span.seconds)
+}
+
+// The time from `start` to `end`, less its breaks. Hours off within a flight count.
+pub fn Campaign.time_in_flights(self, start: Moment, end: Moment) -> Duration {
+  @flights.sum(flight => flight.time_between(start, end))
+}
+
 // It's the first moment at which the clocks have reached that date. The zone library says nothing
 // of the calendar's first and last years.
 spec fn Client.is_start_of(self, moment: Moment, day: Date) -> Bool {
@@ -163,6 +172,10 @@ pub spec fn Client.scheduled_seconds(
 spec fn Flight.covers(self, second: Int) -> Bool {
   (if @start is some(start) { start.seconds() <= second } else { true })
     and (if @end is some(end) { second < end.seconds() } else { true })
+}
+
+fn Flight.time_between(self, start: Moment, end: Moment) -> Duration {
+  max(min(end, @end else end) - max(start, @start else start), 0s)
 }
 
 fn Flight.overlaps(self, other: Flight) -> Bool {

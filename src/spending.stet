@@ -26,7 +26,7 @@ pub data Spending {
 }
 
 // What was spent up to a report, since the one before.
-data Interval { end: Moment, observation: Observation }
+data Interval { start: Moment, end: Moment, observation: Observation }
 
 // `planned` is the campaign's share of the budget, which stands in until there are reports.
 pub fn Spending.of(
@@ -47,7 +47,7 @@ pub fn Spending.of(
   known_until = min(now, end)
   seen = intervals(client, campaign, reports, known_until)
   current = seen[seen.partition_point(interval => interval.end <= start)..]
-  learned = learn_rhythm(campaign, latest(seen, rhythm_memory), start)
+  learned = learn_rhythm(campaign, seen, start)
 
   whole = learned.weigh(client.spans(campaign, start, end))
   planned_rate = if whole == 0 { 0.0 } else { F64(planned.units) / F64(whole) }
@@ -58,7 +58,7 @@ pub fn Spending.of(
     standing,
     coverage: Coverage.of(client, campaign, learned, allowed, since, known_until),
     postdated: future.max_by(report => report.total)?.total,
-    cents_per_weight: recent_rate(learned, latest(current, level_memory), planned_rate),
+    cents_per_weight: recent_rate(client, campaign, learned, current, planned_rate),
     rhythm: learned,
     reports,
   }
@@ -197,8 +197,8 @@ fn intervals(
     if was_in_line and is_in_line and previous is some(earlier) and earlier.total <= report.total {
       spans = client.spans(campaign, earlier.as_of, report.as_of)
       if not spans.is_empty() {
-        cents = (report.total - earlier.total).units
-        found.push(Interval { end: report.as_of, observation: Observation { cents, spans } })
+        observation = Observation { cents: (report.total - earlier.total).units, spans }
+        found.push(Interval { start: earlier.as_of, end: report.as_of, observation })
       }
     }
 
@@ -209,29 +209,62 @@ fn intervals(
   found
 }
 
-// This counts back from the last interval and not from now, so that nothing is forgotten while a
-// campaign is off or its reports are late.
-fn latest(seen: [Interval], memory: Duration) -> [Interval] {
-  last = seen.last() else return seen
-  seen[seen.partition_point(each => each.end <= last.end - memory)..]
-}
-
+// The memory counts back from the last interval and not from now, so that nothing is forgotten
+// while a campaign is off or its reports are late.
 fn learn_rhythm(campaign: Campaign, seen: [Interval], start: Moment) -> Rhythm {
-  observations = seen.map(interval => interval.observation)
-  earlier = seen.count(interval => interval.end <= start)
+  until = seen.last()?.end else start
+  recent = seen[seen.partition_point(interval => interval.end <= until - rhythm_memory)..]
+  observations = recent.map(interval => interval.observation)
+  earlier = recent.count(interval => interval.end <= start)
   rhythm.learn(campaign.schedule, observations[earlier..], observations[..earlier])
 }
 
-// If the reports cover less than an average day, the plan fills in the rest of that day. Otherwise
-// a first report of 0.00 at five past midnight would say that nothing is ever spent.
-fn recent_rate(learned: Rhythm, recent: [Interval], planned_rate: F64) -> F64 {
+// `current` has this budget's intervals. The rate is that of their last week, which leaves out any
+// break, and goes further back if that's needed to have a day of them.
+fn recent_rate(
+  client: Client,
+  campaign: Campaign,
+  learned: Rhythm,
+  current: [Interval],
+  planned_rate: F64,
+) -> F64 {
+  last = current.last() else return planned_rate
+  week_from = current.partition_point(interval => {
+    campaign.time_in_flights(interval.end, last.end) >= level_memory
+  })
+
+  day_from = find_last_day(client, campaign, current)
   var cents = 0.0, weight = 0.0
-  for interval in recent {
+  for interval in current[min(week_from, day_from else 0)..] {
     cents += F64(interval.observation.cents)
     weight += F64(learned.weigh(interval.observation.spans))
   }
 
+  if day_from is not none { return cents / weight }
+
+  // Until then, the plan fills in the rest of an average day. Otherwise a first report of 0.00 at
+  // five past midnight would say that nothing is ever spent.
   average_day = F64(learned.weights.sum() * seconds_in_hour * 24 / hours_in_week)
   missing = max(average_day - weight, 0.0)
   (cents + planned_rate * missing) / (weight + missing)
+}
+
+// The last position from which the intervals add up to a day. Each date counts for the part of its
+// own scheduled time that they cover, so neither the rhythm nor another date's hours can change it.
+fn find_last_day(client: Client, campaign: Campaign, seen: [Interval]) -> Size? {
+  var days = 0.0
+  for position, interval in reverse seen {
+    for day in client.day_of(interval.start).through(client.day_of(interval.end)) {
+      (start, end) = (client.clocks.start_of_day(day), client.end_of(day))
+      covered = client.seconds_on(campaign, max(start, interval.start), min(end, interval.end))
+      if covered > 0 {
+        days += F64(covered) / F64(client.seconds_on(campaign, start, end))
+      }
+
+      // As floats, a day's parts can add up to just under 1.
+      if days > 1.0 - 1e-9 { return position }
+    }
+  }
+
+  none
 }

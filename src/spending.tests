@@ -158,5 +158,6 @@ test "a steady campaign stays steady, wherever a stray report is and whatever it
 test "if the last week has only minutes of usable reports, older ones help to set the level" {
   credited: List<(Text, Amount)> = [("2027-01-15 00:00", 5), ("2027-01-15 00:05", 5)]
   reports = slow_start + [("2027-01-06 00:00", 48)] + credited
-  expect 23.90 < case(reports, "2027-01-16 00:05").unreported() < 24
+  later = case(reports, "2027-01-17 00:00")
+  expect 23.90 < later.total_at("2027-01-17 00:00") - later.total_at("2027-01-16 00:00") < 24
 }
