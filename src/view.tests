@@ -985,3 +985,14 @@ test "longer hours to come don't make the share fill in again" {
   desk = desk_with_mornings_until("2027-01-24", daily, ["S,1,,2027-01-25,"])
   expect desk.app.review.estimated() == money.Money(2 * daily)
 }
+
+test "a line for February or last June changes nothing in January" {
+  (daily, balance) = each(
+    (200, "since 400.00 = 900.00 left\nForecast 3,100.00"),
+    (10, "since 20.00 = 2,990.00 left\nForecast 210.00"),
+  )
+  further: Text = each("S,1,,2027-02-01,", "S,1,,,2026-06-30")
+  var desk = desk_with_mornings_until("2027-01-31", daily, [further])
+  screen = desk.press("2")
+  expect screen.contains(balance) and screen.count("·") == 168 - 10
+}
