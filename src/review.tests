@@ -494,3 +494,32 @@ test "a break of some weeks leaves the estimate as it would be with none" (
 
   expect estimates[1] == estimates[0] and estimates[2] == estimates[0]
 }
+
+// Reports cover the 21st to the 23rd of December, and the budget runs from the 4th to the 17th.
+table OtherDates | dates: Str {
+  long_ago       | ",2026-06-30"
+  before_reports | "2026-12-01,2026-12-20"
+  after_reports  | "2026-12-24,2027-01-03"
+  after_budget   | "2027-01-18,"
+}
+
+test "a line whose dates meet neither the budget nor earlier reports changes nothing" (
+  weeks: [Week; 3],
+  other: OtherDates,
+  runs_in_budget: Bool,
+  earlier: [u8; 7],
+  current: [u8; 8],
+  count: ReportCount,
+  hour: Hour,
+) {
+  start = utc("2027-01-04 00:00")
+  rows = reports_of_spending("S", utc("2026-12-20 12:00"), 12h, earlier.map(amount => Int(amount)))
+    + reports_of_spending("S", start, 10h, current[..count].map(amount => Int(amount)))
+  var listed: List<Text> = ["S,1,{weeks[0].schedule},2026-12-21,2026-12-23"]
+  if runs_in_budget { listed.push("S,1,{weeks[1].schedule},2027-01-04,2027-01-17") }
+  was = review_of(acme(listed.map(row => row[..])), rows, start + 1h * hour).lines[0]
+
+  listed.push("S,1,{weeks[2].schedule},{other.dates}")
+  line = review_of(acme(listed.map(row => row[..])), rows, start + 1h * hour).lines[0]
+  expect line.figures() == was.figures() and line.spending == was.spending
+}

@@ -996,3 +996,9 @@ test "a line for February or last June changes nothing in January" {
   screen = desk.press("2")
   expect screen.contains(balance) and screen.count("·") == 168 - 10
 }
+
+test "a campaign with no line for this budget has every hour off" {
+  var desk = Desk.in_january(7, 3100, ["S,1,mon-fri,2027-02-01,", "S,1,,,2026-06-30"], [])
+  screen = desk.press("2")
+  expect screen.count("·") == 168 and screen.count("· 0%") == 7
+}
