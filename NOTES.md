@@ -34,6 +34,7 @@
 - Until the budget ends, a goal, even a locked one, is at most the campaign's reported and estimated spending plus what its ceiling still allows. The other unlocked campaigns' goals share the difference. A locked goal that's lowered keeps the lock's color, but not the word "lock". Floors change no goal. Paces go by these goals, so they move as a ceiling's room goes unused.
 - A campaign's forecast is what's reported, plus the usual estimate (without money that's only held for saved limits), plus the lesser of its proposed total and its usual spending in the scheduled time left. A client's is the sum. Until the budget ends, and even before it begins, one that's more than 5% short of the budget is warned of, with the amount, which the list of clients shows too.
 - The rhythm comes from the last eight weeks of reports. With none, all scheduled hours are alike. Those from before the first day are taken as one budget, and it and this one are brought to the same size first, by comparing like hours. If either spent nothing, it teaches no rhythm.
+- A campaign's line changes no figure, nor the rhythm page, unless its dates meet the budget or the time between the campaign's first and last reports from before it. A campaign with no such line has every hour off on that page.
 - The usual estimate follows the rhythm at the level of the last week of this budget's reports, and is rounded up. Until it has a day of reports, the campaign's share of the budget fills in. Locks and bounds don't change it.
 - That week leaves out the dates that none of the campaign's lines covers, and goes further back if it has less than a day of usable reports. A day of reports is all of one date's scheduled time, or parts of several dates' that add up to a whole.
 - For the time since a campaign's newest report (or the budget's start) that saved limits covered, taken as a whole, the estimate is the larger of the usual one and what those limits allowed. Other time gets the usual estimate.

@@ -75,6 +75,32 @@ pub fn Client.end_of(self, day: Date) -> Moment {
 
 pub fn Client.day_of(self, moment: Moment) -> Date { @clocks.to_local(moment).date }
 
+// The campaign with only the flights that meet the budget, or the time from `from` to `to`.
+pub fn Client.narrow(self, campaign: Campaign, from: Moment, to: Moment) -> Campaign {
+  claim @is_same_in_budget(result, campaign)
+
+  (start, end) = (@start(), @end())
+  flights = campaign.flights.filter(flight => flight.meets(start, end) or flight.meets(from, to))
+  var schedule = Schedule { is_on: [false; hours_in_week] }
+  for done, flight in flights {
+    invariant every hour in 0..hours_in_week {
+      schedule.is_on[hour] == flights[..done].any(each => each.schedule.is_on[hour])
+    }
+
+    schedule.add(flight.schedule)
+  }
+
+  Campaign { ..campaign, schedule, flights }
+}
+
+pub spec fn Client.is_same_in_budget(self, campaign: Campaign, listed: Campaign) -> Bool {
+  campaign.name == listed.name
+    and campaign.share == listed.share
+    and every second in @start().seconds()..@end().seconds() {
+      @is_scheduled(campaign.flights, second) == @is_scheduled(listed.flights, second)
+    }
+}
+
 // The time from `start` to `end` in which the campaign is scheduled to run.
 pub fn Client.spans(self, campaign: Campaign, start: Moment, end: Moment) -> List<Span> {
   claim result.all(span => span.seconds > 0 and campaign.schedule.is_on[span.hour])
@@ -177,6 +203,8 @@ spec fn Flight.covers(self, second: Int) -> Bool {
 fn Flight.time_between(self, start: Moment, end: Moment) -> Duration {
   max(min(end, @end else end) - max(start, @start else start), 0s)
 }
+
+fn Flight.meets(self, start: Moment, end: Moment) -> Bool { @time_between(start, end) > 0s }
 
 fn Flight.overlaps(self, other: Flight) -> Bool {
   not @ends_before(other) and not other.ends_before(self)

@@ -41,7 +41,7 @@ fn draw_rhythm(edit frame: Frame, review: Review, line: Line) {
       frame.put(left + hour * hour_width, row, bar(weight, hour_width), heat(weight))
     }
 
-    percent = (hours.sum() * 200 / weights.sum() + 1) / 2
+    percent = if weights.sum() == 0 { 0 } else { (hours.sum() * 200 / weights.sum() + 1) / 2 }
     frame.put(left + 24 * hour_width, row, "{percent}%".pad_start(5), Style {})
   }
 }

@@ -4,7 +4,7 @@ import ./allowances { Allowance }
 import ./bounds { Bound, Bounds, cents_of }
 import ./clients { Campaign, Client }
 import ./feed { Feed }
-import ./ledger
+import ./ledger { Report }
 import ./limits { Ask }
 import ./money { Amount, Money, Part, divide_within, is_share }
 import ./pace { Goal, Pace, spans_weigh_the_same, weight_between }
@@ -16,6 +16,7 @@ const tolerated_shortfall_percent = 5
 
 // A campaign's part of a review.
 pub data Line {
+  // It has only the flights that bear on this budget.
   campaign: Campaign,
   spending: Spending,
   reported: Amount,
@@ -250,8 +251,8 @@ fn assess(
   planned = goals(client, unset, unset)
   by_campaign = allowed.group_by(allowance => allowance.campaign)
   lines = List.filled_by(client.campaigns.size, i => {
-    campaign = client.campaigns[i]
-    history = reports.history(client.name, campaign.name)
+    history = reports.history(client.name, client.campaigns[i].name)
+    campaign = without_other_dates(client, client.campaigns[i], history)
     own = by_campaign.get(campaign.name) else []
     prove own == allowed.filter(allowance => allowance.campaign == campaign.name)
     spent = Spending.of(client, campaign, history, own, planned[i], now)
@@ -281,6 +282,15 @@ fn assess(
     goal: aims[i],
     pace: lines[i].pace_toward(aims[i], client),
   })
+}
+
+// The flights that earlier reports cover are kept, since the rhythm is learned from those too.
+fn without_other_dates(client: Client, campaign: Campaign, history: [Report]) -> Campaign {
+  claim client.is_same_in_budget(result, campaign)
+
+  start = client.start()
+  earlier = history[..history.partition_point(report => report.as_of <= start)]
+  client.narrow(campaign, earlier.first()?.as_of else start, earlier.last()?.as_of else start)
 }
 
 fn has_ended(client: Client, campaign: Campaign, now: Moment) -> Bool {
@@ -369,7 +379,7 @@ spec fn has_each_campaign(
   locks: Map<Text, Amount>,
 ) -> Bool {
   lines.size == client.campaigns.size and every i, campaign in client.campaigns {
-    lines[i].campaign == campaign
+    client.is_same_in_budget(lines[i].campaign, campaign)
       and reports.is_history(lines[i].spending.reports, client.name, campaign.name)
       and lines[i].lock == locks.get(campaign.name)
   }
