@@ -1002,3 +1002,37 @@ test "a campaign with no line for this budget has every hour off" {
   screen = desk.press("2")
   expect screen.count("·") == 168 and screen.count("· 0%") == 7
 }
+
+// S has spent 100.00 a day, and is given that on the 3rd. It's now 06:00 on the 4th.
+fn desk_with_reports_since_saving(rows: [Text]) -> Desk {
+  var desk = Desk.in_january(3, 3100, ["S,1,,,"], daily_reports("S", [100, 200]))
+  _ = desk.press("s")
+  for row in rows { append("reports.csv", "A,S,2027-01-{row}\n") }
+  _ = desk.wait(30h)
+  desk
+}
+
+test "a report that's out of line doesn't hide that the saved limits pass the budget" {
+  var desk =
+    desk_with_reports_since_saving(["03 00:00,260", "03 18:00,335", "04 00:00,0", "04 06:00,385"])
+  expect desk.press("").contains("would now pass the budget by 60.")
+  expect desk.press("a").lines()[1].ends_with("too high")
+}
+
+test "a report that's out of line sets off no warning" {
+  var desk = desk_with_reports_since_saving(["04 00:00,3000", "04 06:00,325"])
+  screen = desk.press("")
+  expect not screen.contains("pass the budget") and not screen.contains("fallen")
+  expect desk.press("a").lines()[1].ends_with("saved")
+}
+
+test "limits that were saved after a fall are warned of once it proves to be a stray" {
+  var desk = desk_after_a_fall_to(0)
+  _ = desk.press("s")
+  expect desk.limits() == List.filled(25, money.Money(124))
+  append("reports.csv", "A,S,2027-01-07 06:00,625\n")
+  _ = desk.wait(6h)
+  screen = desk.press("4")
+  expect screen.contains(" 0.00 out of line") and not screen.contains("fallen")
+  expect screen.contains("would now pass the budget by 600.00")
+}
