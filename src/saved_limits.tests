@@ -1,7 +1,9 @@
 // These go from the text of the files that are read to the text of limits.csv, so they cover the
 // parsing and writing on each side of the proofs.
 import ./feed { Feed }
-import ./fixtures { acme, utc }
+import ./fixtures { acme, reports_of_spending, utc }
+import ./ledger
+import ./limit_history { History }
 import ./locks { Locks }
 
 type Name = search | office | sale
@@ -158,4 +160,68 @@ test "awkward names come back as they were, so another client's save can't chang
     replace_client([], Review.of(client, Feed.parse("", Map()), Map(), Map(), [], client.start()))
   both = replace_client(parse(text(rows)), review_of([], [], 0))
   expect rows.size == 14 and parse(text(both)).filter(row => row.client != "Acme") == rows
+}
+
+// A client with one campaign, S, and what has been saved for it.
+data Account { client: Client, history: History = History { rows: [], replaced: [] } }
+
+// Each report is a line of reports.csv without its client.
+fn Account.review(self, reports: [Text], hour: Int) -> Review {
+  contents = header + reports.map(report => "Acme,{report}\n").join("")
+  feed = Feed.parse(contents, Map.of_pairs([("Acme", @client)]))
+  allowed = @history.of("Acme").allowances(@client)
+  Review.of(@client, feed, Map(), Map(), allowed, @client.start() + 1h * hour)
+}
+
+fn Account.save(edit self, reports: [Text], hour: Int) {
+  review = @review(reports, hour)
+  @history = History {
+    rows: replace_client(@history.rows, review),
+    replaced: @history.replaced_by(review),
+  }
+}
+
+fn Account.excess(self, reports: [Text], hour: Int) -> Money {
+  summarize(@history.rows, @review(reports, hour))?.excess else panic("nothing is saved")
+}
+
+fn Account.times_out_of_line(self, reports: [Text]) -> List<Moment> {
+  listed = @review(reports, 0).lines[0].spending.reports
+  List
+    .filled_by(listed.size, i => i)
+    .filter(i => ledger.is_out_of_line(listed, i, @client.start(), @client.end()))
+    .map(i => listed[i].as_of)
+}
+
+type EarlyHour = Int where 1 <= it < 100
+
+// The stray may come as a revision, and it or the report after it may be dated in the future.
+test "the excess is the same with a report that's out of line as without it" (
+  spent: [u8; 5],
+  stray_hour: EarlyHour,
+  stray_totals: [u16; 2],
+  saved_hour: EarlyHour,
+  hours_later: EarlyHour,
+) {
+  var account = Account { client: acme(["S,1,,,"]) }
+  start = account.client.start()
+  reports = reports_of_spending("S", start, 20h, spent.map(amount => Int(amount) + 1))
+  account.save(reports[..saved_hour / 20], saved_hour)
+
+  stray_at = start + 1h * stray_hour
+  with_stray = reports + stray_totals.map(total => "S,{stray_at},{total}")
+  if stray_hour % 20 == 0 or account.times_out_of_line(with_stray) != [stray_at] { return }
+
+  hour = saved_hour + 23 + hours_later
+  expect account.excess(with_stray, hour) == account.excess(reports, hour)
+}
+
+test "saving always clears the excess, whichever reports are out of line" (
+  totals: [u8; 5],
+  hour: Hour,
+) {
+  var account = Account { client: acme(["S,1,,,"]) }
+  reports = List.filled_by(5, i => "S,{account.client.start() + 20h * (i + 1)},{totals[i]}")
+  account.save(reports, hour)
+  expect account.excess(reports, hour) == 0
 }
