@@ -1,6 +1,7 @@
 # Notes
 
 ## Open questions
+- Should a report that's revised upward, and so is out of line, set off the warning that saved limits would pass the budget? If 300.00, 350.00 and 375.00 become 390.00, 350.00 and 375.00, the 390.00 counts as reported and lowers the proposal. By rule 15 the warning skips it, so a real revision goes unwarned until another report bears it out.
 - Should two earlier budgets be told apart? Their first days aren't known, so all reports from before this one are scaled together. If November was much larger than December, the weekdays that it had more of in the last eight weeks look costlier.
 - Should a fall from a budget's first report be warned of? With only 500.00 and then 0.00, the start counts as 0.00, so the 500.00 is out of line. As the ticket words it, there's then no warning, though the whole budget is proposed again.
 
@@ -19,6 +20,7 @@
 12. A step never changes a campaign's proposed total, its goal or its forecast. Without a step, no limit is rounded.
 13. The size of the reports from before the first day changes no estimate, forecast, pace or limit, beyond rounding.
 14. Once a campaign has a day of usable reports in this budget, this budget's reports set the level of its usual estimate, whatever its share, its breaks, its lines for other dates or the size of an earlier budget.
+15. A report that's out of line neither hides nor causes the warning that saved limits would pass the budget.
 
 ## Other rules
 - A budget runs for at most 1,096 days, counting both ends. A longer one is a mistake in clients.csv, and the message names the client and the limit.
@@ -42,7 +44,7 @@
 - Nothing is held for a campaign that's taken out of campaigns.csv, or renamed, before it reports, since its schedule is then unknown. Giving it a last day keeps the money held. Once it has reported in this budget, taking it out stops all saving.
 - A total may fall, as after a credit. The newest figure counts, and that interval teaches nothing.
 - While a budget runs, the screen warns of each campaign whose reported total is below one of that budget's reports that isn't out of line, with how far it's below the highest. It doesn't stop a save. Of more than five, it gives the count and the sum, and names four, which follow the chosen campaign.
-- A report is out of line if the total before it in time is no more than the total after it, and its own is below the first or above the second. The intervals on both sides of it teach neither the rhythm nor the estimate, and the reports page marks it. It counts as reported like any other.
+- A report is out of line if the total before it in time is no more than the total after it, and its own is below the first or above the second. The intervals on both sides of it teach neither the rhythm nor the estimate, and the reports page marks it. It counts as reported like any other, except in the warnings.
 - That compares current figures within one period. This budget's start counts as 0.00. The reports from before it are compared only with each other, as are those from after it, and neither has a known start.
 - A report that's dated in the future, but within the period, counts as spent and is pointed out, but frees nothing that's held until its time comes. One as of the period's very start belongs to the period before, and one after its end is ignored.
 - A lock asks for no more than its ceiling allows, and the screen says how far short that leaves it. If the locks ask for more than is left, they're all cut in the same proportion, and the other campaigns get nothing. A campaign that can't run again leaves its money to the others, even if it's locked.
@@ -56,6 +58,7 @@
 - A lock or a bound lasts until it's removed or the client's first day changes. It's saved at once, and other managers' screens follow it.
 - Saving works the limits out again from the files as they are then, and replaces all of that client's rows. If two managers save one client, the later wins.
 - Saved limits don't change by themselves. The screen warns once later reports or estimates show that they'd pass the budget, and if a campaign or a day has been added that has none. That first warning goes by the usual estimate, so money that's held for saved limits never sets it off.
+- That warning is worked out as if this budget's reports that are out of line had never come, so its estimate does learn from the time across them. But on the day of a save, it estimates no more for the time before the save than a save would, so saving again always clears it.
 - A bound or a step changes neither the saved limits nor the money that's held for them. The screen warns while a saved limit for one of the budget's days after today is above its ceiling.
 - A line of reports.csv that can't be read is named, and the others are used, but no limits can be saved until it's mended. That includes an empty file, a last line with no line break, a date with no time, a time that the clocks skip or repeat unless it has an offset, and this period's spending by a campaign that isn't listed.
 - Reports for a client that isn't listed are ignored, and pointed out. But a blank client, or one that differs from a listed one only in case, padding or how an accent is encoded, is a line that can't be read.

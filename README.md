@@ -52,7 +52,7 @@ You provide three files. The screen takes in any change to them within about a s
     Acme,Office,40,mon-fri 9-17,,2027-01-14
     Acme,Office,40,mon-fri 9-17; sat 10-14,2027-01-18,
 
-**reports.csv** has what each campaign had spent since the client's first day, as of some time. Add lines as reports come, in any order of time. A later line for the same campaign and time is a revision. Times may have an offset. Reports from before the first day only teach the rhythm. A stray figure, such as the 0.00 in 200.00, 0.00, 400.00, teaches nothing, and the reports page marks it "out of line".
+**reports.csv** has what each campaign had spent since the client's first day, as of some time. Add lines as reports come, in any order of time. A later line for the same campaign and time is a revision. Times may have an offset. Reports from before the first day only teach the rhythm. A stray figure, such as the 0.00 in 200.00, 0.00, 400.00, teaches nothing, and the reports page marks it "out of line". The warning that saved limits would pass the budget skips it, even if it came as a revision.
 
     client,campaign,as_of,spent
     Acme,Search,2027-01-06 18:00,340.10

@@ -51,7 +51,7 @@ fn window(review: Review, zoom: Zoom) -> (Moment, Moment) {
 // covers.
 fn values_at(review: Review, line: Line, series: Series, moments: [Moment]) -> List<Money?> {
   client = review.client
-  known_until = line.spending.standing?.as_of else client.start()
+  known_until = line.spending.reported_until(client)
   match series {
     :normal => along_rhythm(review, line, moments)
     :proposed => moments.map(at => proposed_total_at(review, line, at))

@@ -121,6 +121,19 @@ pub fn is_out_of_line(reports: [Report], position: Size, start: Moment, end: Mom
   before <= after.total and not (before <= report.total <= after.total)
 }
 
+// Leaves out those of the period's reports that are out of line.
+pub fn without_strays(reports: [Report], start: Moment, end: Moment) -> List<Report> {
+  var kept = List<Report>()
+  for position, report in reports {
+    if report.period(start, end) is not :current
+        or not is_out_of_line(reports, position, start, end) {
+      kept.push(report)
+    }
+  }
+
+  kept
+}
+
 // How far `total` is below the highest of the period's reports that isn't out of line.
 pub fn fall_to(total: Amount, reports: [Report], start: Moment, end: Moment) -> Amount {
   claim every i in 0..reports.size {

@@ -129,9 +129,8 @@ pub fn summarize(rows: [Row], review: Review) -> Summary? {
 
   var total = current.filter(row => row.date > today).sum(row => Money(row.limit))
   for line in review.lines {
-    before = line.spending.counted_by(client, line.campaign, min(first.counts_from, review.now))
     todays = current.filter(row => row.date == today and row.campaign == line.campaign.name)
-    total += max(before + todays.sum(row => Money(row.limit)), line.reported)
+    total += total_by_tonight(review, line, first, todays.sum(row => Money(row.limit)))
   }
 
   // Limits of nothing can't be lowered, even if the budget has been passed.
@@ -142,6 +141,22 @@ pub fn summarize(rows: [Row], review: Review) -> Summary? {
     is_complete: covers(current, review),
     is_above_ceiling: passes_a_ceiling(current, review),
   }
+}
+
+// What a campaign will have spent if it uses all of today's limit. `first` is the client's earliest
+// row that still counts.
+fn total_by_tonight(review: Review, line: Line, first: Row, todays_limit: Money) -> Money {
+  (client, from) = (review.client, min(first.counts_from, review.now))
+  trusted = line.without_strays else line.spending
+  var before = trusted.counted_by(client, line.campaign, from)
+
+  // Skipping a stray can give a higher estimate than a save makes. The save's own stands for that
+  // day, or saving again wouldn't clear the warning.
+  if trusted.reported_until(client) <= from <= first.saved_at {
+    before = min(before, line.reported + line.spending.unreported(client, line.campaign, from))
+  }
+
+  max(before + todays_limit, trusted.reported())
 }
 
 fn passes_a_ceiling(rows: [Row], review: Review) -> Bool {

@@ -134,19 +134,21 @@ test "it agrees for every order of four reports, of two times and two figures" {
   check_saved_file(sent, [(:office, some(300))], 60)
 }
 
-test "a raise to any report from before the save is held against the saved limits" {
+test "a raise to a report from before the save counts in the excess, unless it's out of line" {
   sent = List.filled_by(3, i => Sent { name: :search, day: Day(i + 1), fifties: Fifties(i + 1) })
   rows = replace_client([], review_of(sent + idle_until(3), [], 3 * 24))
 
   // The newest report is from the moment of the save, or from later that day.
   client = acme(campaign_rows)
   now = client.start() + 24h * 3 + each(0h, 1h, 12h)
-  raised = Sent { name: :search, day: each(1, 2, 3), fifties: each(4, 5, 12) }
+  (first, fifties) = (each(0..3), each(4, 5, 12))
+  raised = sent[first..each(first + 1..=3)].map(report => Sent { ..report, fifties })
   newest = "Acme,search,{now},150\n"
-  reports = header + lines_of(sent + idle_until(3)) + newest + lines_of([raised])
+  reports = header + lines_of(sent + idle_until(3)) + newest + lines_of(raised)
   review =
     Review.of(client, Feed.parse(reports, Map.of_pairs([("Acme", client)])), Map(), Map(), [], now)
-  expect summarize(rows, review)?.excess == Money(50) * (raised.fifties - 3)
+  is_out_of_line = raised.size == 1 and client.start() + 24h * raised[0].day < now
+  expect summarize(rows, review)?.excess == Money(50) * if is_out_of_line { 0 } else { fifties - 3 }
 }
 
 fn idle_until(day: Day) -> List<Sent> {

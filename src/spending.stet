@@ -91,6 +91,10 @@ pub spec fn Spending.cents_allowed_since(
 // A postdated report counts, since that money may really be gone.
 pub fn Spending.reported(self) -> Amount { max(@standing?.total else 0, @postdated else 0) }
 
+pub fn Spending.reported_until(self, client: Client) -> Moment {
+  @standing?.as_of else client.start()
+}
+
 // What may have been spent by `now`, beyond what's reported.
 pub fn Spending.unreported(self, client: Client, campaign: Campaign, now: Moment) -> Money {
   claim result >= 0

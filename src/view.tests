@@ -228,11 +228,16 @@ test "it warns by just what a campaign has spent past its saved limits" {
 }
 
 test "it warns when an older report is raised past one that came after the save" {
-  append("reports.csv", "Acme,Search,2027-01-10 00:00,300\n")
+  append("reports.csv", "Acme,Search,2027-01-09 00:00,250\nAcme,Search,2027-01-10 00:00,300\n")
   var desk = Desk.new()
   _ = desk.press("s")
   append("reports.csv", "Acme,Search,2027-01-11 12:00,375\nAcme,Search,2027-01-10 00:00,390\n")
-  screen = desk.wait(6h)
+
+  // It's out of line until the report before it agrees.
+  alone = desk.wait(6h)
+  expect alone.contains("reported 690.00") and not alone.contains("pass the budget")
+  append("reports.csv", "Acme,Search,2027-01-09 00:00,360\n")
+  screen = desk.wait()
   expect screen.contains("reported 690.00") and screen.contains("pass the budget by 27.50")
 }
 
