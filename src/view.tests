@@ -1041,3 +1041,18 @@ test "limits that were saved after a fall are warned of once it proves to be a s
   expect screen.contains(" 0.00 out of line") and not screen.contains("fallen")
   expect screen.contains("would now pass the budget by 600.00")
 }
+
+test "a step alone doesn't set off the warning, though a report of 1.00 more does" {
+  var desk = Desk.with_steps(["B,304,2027-01-15,5.00"], at: "2027-01-10 00:00")
+  _ = desk.press("s")
+  expect desk.limits() == [60, 60, 60, 65, 59]
+  for _ in 11..=15 {
+    expect not desk.wait(24h).contains("Save again")
+    expect desk.press("a").lines()[1].ends_with("saved")
+    _ = desk.press("a")
+  }
+
+  append("reports.csv", "B,S,2027-01-12 00:00,61\n")
+  var reported = Desk.new(at: "2027-01-12 00:00")
+  expect reported.press("").contains("would now pass the budget by 1.00")
+}
