@@ -227,3 +227,38 @@ test "saving always clears the excess, whichever reports are out of line" (
   account.save(reports, hour)
   expect account.excess(reports, hour) == 0
 }
+
+type Cents = Int where 1 <= it <= 10_000
+
+// Each hour's share is a whole number of cents, so only the step rounds anything.
+test "no step gives an excess by itself, however often the limits are saved" (
+  hourly: Cents,
+  step: Cents,
+  gaps: [EarlyHour; 3],
+) {
+  var account = Account { client: acme(["S,1,,,"]) }, hour = -24
+  account.client.budget = Money.units(hourly * 14 * 24)
+  account.client.step = Money.units(step)
+  for gap in gaps {
+    hour += gap
+    account.save([], hour)
+    for later in hour..14 * 24 by 24 { expect account.excess([], later) == 0 }
+  }
+}
+
+test "a step excuses only an estimate, and only one that's less than a step over the limits" (
+  cents: Cents,
+) {
+  var account = Account { client: acme(["S,1,,,"]) }
+  account.client.step = 5
+  account.save([], 0)
+
+  // Its limits are 100.00 a day, and it goes on as its first day began.
+  over = each(Money.units(cents), 0.01, 4.99, 5)
+  reports: List<Text> = ["S,2027-01-05 00:00,{over + 100}"]
+  for days in 0..4 {
+    estimated = over * days
+    expect account.excess(reports, 24 * (days + 1))
+      == if estimated < 5 { over } else { over + estimated }
+  }
+}
