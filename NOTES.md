@@ -4,6 +4,7 @@
 - Should a report that's revised upward, and so is out of line, set off the warning that saved limits would pass the budget? If 300.00, 350.00 and 375.00 become 390.00, 350.00 and 375.00, the 390.00 counts as reported and lowers the proposal. By rule 15 the warning skips it, so a real revision goes unwarned until another report bears it out.
 - Should two earlier budgets be told apart? Their first days aren't known, so all reports from before this one are scaled together. If November was much larger than December, the weekdays that it had more of in the last eight weeks look costlier.
 - Should a fall from a budget's first report be warned of? With only 500.00 and then 0.00, the start counts as 0.00, so the 500.00 is out of line. As the ticket words it, there's then no warning, though the whole budget is proposed again.
+- Should the step also excuse what's guessed between two reports? The warning needs the total at midnight, and takes it from the rhythm. So noon reports that are exactly on limits of 60.00 and then 65.00 still warn of about 1.25. The ticket excuses only the usual estimate.
 
 ## What must always hold
 1. The limits proposed for a client never add up to more than what's left of its budget, to the cent, whatever is locked.
@@ -59,6 +60,7 @@
 - Saving works the limits out again from the files as they are then, and replaces all of that client's rows. If two managers save one client, the later wins.
 - Saved limits don't change by themselves. The screen warns once later reports or estimates show that they'd pass the budget, and if a campaign or a day has been added that has none. That first warning goes by the usual estimate, so money that's held for saved limits never sets it off.
 - That warning is worked out as if this budget's reports that are out of line had never come, so its estimate does learn from the time across them. But on the day of a save, it estimates no more for the time before the save than a save would, so saving again always clears it.
+- For that warning only, a campaign is taken to have spent what its saved limits allowed if its usual estimate passes that by less than a step. They're compared from its newest report or the last save, whichever is later. An excess that reports show is warned of, however small.
 - A bound or a step changes neither the saved limits nor the money that's held for them. The screen warns while a saved limit for one of the budget's days after today is above its ceiling.
 - A line of reports.csv that can't be read is named, and the others are used, but no limits can be saved until it's mended. That includes an empty file, a last line with no line break, a date with no time, a time that the clocks skip or repeat unless it has an offset, and this period's spending by a campaign that isn't listed.
 - Reports for a client that isn't listed are ignored, and pointed out. But a blank client, or one that differs from a listed one only in case, padding or how an accent is encoded, is a line that can't be read.

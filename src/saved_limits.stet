@@ -148,7 +148,7 @@ pub fn summarize(rows: [Row], review: Review) -> Summary? {
 fn total_by_tonight(review: Review, line: Line, first: Row, todays_limit: Money) -> Money {
   (client, from) = (review.client, min(first.counts_from, review.now))
   trusted = line.without_strays else line.spending
-  var before = trusted.counted_by(client, line.campaign, from)
+  var before = trusted.counted_by(client, line.campaign, from, first.saved_at)
 
   // Skipping a stray can give a higher estimate than a save makes. The save's own stands for that
   // day, or saving again wouldn't clear the warning.

@@ -112,10 +112,16 @@ pub fn Spending.held_total_at(self, client: Client, campaign: Campaign, moment: 
   usual = @total_at(client, campaign, at)
   if @standing is some(known) and at < known.as_of { return usual }
 
+  max(usual, @total_by_limits(client, campaign, at))
+}
+
+// The total if the campaign has spent just what its limits allowed since its newest report, and as
+// usual where it had none.
+fn Spending.total_by_limits(self, client: Client, campaign: Campaign, at: Moment) -> Money {
   uncovered =
     @coverage.gaps(at).sum(((from, to)) => @rhythm.weigh(client.spans(campaign, from, to)))
   allowed = @coverage.allowed_by(client, campaign, @rhythm, at)
-  max(usual, (@standing?.total else 0) + allowed + @usual_cost(uncovered))
+  (@standing?.total else 0) + allowed + @usual_cost(uncovered)
 }
 
 // The period's total if the campaign goes on as it has lately, and from now on is held to
@@ -168,13 +174,38 @@ pub fn Spending.total_at(self, client: Client, campaign: Campaign, moment: Momen
 // What's counted as spent by a moment. Unlike `total_at`, it heeds an older report that has been
 // raised since the newest came, as the standing does. It leaves out what's only held back for saved
 // limits, since that's no sign that they'd pass the budget.
-pub fn Spending.counted_by(self, client: Client, campaign: Campaign, moment: Moment) -> Money {
-  guess = @total_at(client, campaign, moment)
+pub fn Spending.counted_by(
+  self,
+  client: Client,
+  campaign: Campaign,
+  moment: Moment,
+  saved_at: Moment,
+) -> Money {
+  guess = @total_allowing_for_step(client, campaign, moment, saved_at)
   newest = @reports.last_where(report => report.as_of == @standing?.as_of) else return guess
   (start, until) = (client.start(), min(moment, newest.as_of))
   raised =
     @reports.filter(report => start < report.as_of <= until and report.is_raised_since(newest))
   max(guess, raised.max_by(report => report.total)?.total else 0)
+}
+
+// Like `total_at`, but it goes by the limits if the estimate passes them by less than a step.
+// They're compared from the last save on, since that made up for the estimate before it.
+fn Spending.total_allowing_for_step(
+  self,
+  client: Client,
+  campaign: Campaign,
+  moment: Moment,
+  saved_at: Moment,
+) -> Money {
+  usual = @total_at(client, campaign, moment)
+  step = client.step else return usual
+  from = max(saved_at, @reported_until(client))
+  if moment <= from { return usual }
+
+  allowed = @total_by_limits(client, campaign, moment) - @total_by_limits(client, campaign, from)
+  by_limits = @held_total_at(client, campaign, from) + allowed
+  if by_limits < usual < by_limits + step { by_limits } else { usual }
 }
 
 // The intervals up to `until` in which the campaign ran at all, other than those on each side of a
