@@ -1056,3 +1056,10 @@ test "a step alone doesn't set off the warning, though a report of 1.00 more doe
   var reported = Desk.new(at: "2027-01-12 00:00")
   expect reported.press("").contains("would now pass the budget by 1.00")
 }
+
+test "a client is listed as too high while its saved limits are above a ceiling" {
+  rows = ["S", "T"].flat_map(name => daily_reports(name, [50, 100, 150, 200, 250, 300, 350]))
+  var desk = Desk.in_january(8, 3100, ["S,1,,,", "T,1,,,"], rows)
+  expect desk.press("sc10\ra").lines()[1].ends_with("too high")
+  expect desk.press("asa").lines()[1].ends_with("saved")
+}
