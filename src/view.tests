@@ -1063,3 +1063,21 @@ test "a client is listed as too high while its saved limits are above a ceiling"
   expect desk.press("sc10\ra").lines()[1].ends_with("too high")
   expect desk.press("asa").lines()[1].ends_with("saved")
 }
+
+test "the list of clients agrees with whatever the client's screen says of its saved limits" {
+  var desk = desk_spending(50, 5)
+  _ = desk.press("s" + each("", "c50\r", "c49.99\r"))
+  if each(false, true) { append("reports.csv", "A,T,2027-01-07 00:00,31\n") }
+  if each(false, true) { append("campaigns.csv", "A,U,1,,2027-01-20,\n") }
+
+  screen = desk.wait(each(1s, 24h * 24))
+  state = if screen.contains("pass the budget") or screen.contains("above a ceiling") {
+    "too high"
+  } else if screen.contains("Save again") {
+    "partial"
+  } else {
+    "saved"
+  }
+
+  expect desk.press("a").lines()[1].ends_with(state)
+}
