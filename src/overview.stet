@@ -80,7 +80,10 @@ fn cell(entry: Entry, column: Column) -> Run {
       none => Run { text: "-", style: muted }
     }
     :limits => match entry.saved {
-      some(saved) if saved.excess > 0 => Run { text: "too high", style: alarm }
+      some(saved) if saved.excess > 0 or saved.is_above_ceiling => Run {
+        text: "too high",
+        style: alarm,
+      }
       some(saved) if not saved.is_complete => Run { text: "partial", style: caution }
       some(_) => Run { text: "saved", style: good }
       none => Run { text: "none", style: muted }
