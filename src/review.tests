@@ -415,6 +415,13 @@ test "an earlier budget of any size teaches which days cost more" (
   expect_near(line.limits, [78, 78, 78, 78, 156, 156], 2)
 }
 
+test "a budget that has seen only cheap days isn't taken for a small one" {
+  cheap = each(1, 2, 20, 50)
+  week = [cheap, cheap, 100, 100, 100, 100, 100]
+  line = line_after(List.filled_by(28, day => week[day % 7] * 10), week[..2], 24h)
+  expect_near([line.estimated], [Money(500 + cheap)], 25)
+}
+
 test "spending on days that cost nothing in the earlier budget doesn't inflate the other days" {
   // It was launched on the last Thursday before this budget, and now spends 100.00 a day.
   earlier = List.filled(24, 0) + List.filled(4, each(1, 100, 10_000))

@@ -22,7 +22,7 @@ const rounds = 6
 const hours_of_guess = 0.5
 
 // A time that normally costs less than this part of the average is no guide to a budget's size.
-const least_comparable_cost = 0.05
+const least_comparable_cost = 0.01
 
 // What an hour costs in cents, with an entry for each hour of the week.
 type Rates = [F64; hours_in_week]
