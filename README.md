@@ -20,6 +20,11 @@ The unlocked campaigns always share what the locks leave. Each is brought as nea
 
 A campaign whose scheduled time in the budget is over shows "ended", and what it didn't spend goes to the others' goals. One that will run again keeps its whole share, despite a break or an early last day, since the files can't tell a cut from a short run that was planned. If you've cut it short, lower its share or lock it.
 
+## Estimates
+What a campaign has spent since its newest report is estimated by its rhythm, at the level of this budget's last week of reports. A break doesn't use up that week. Until this budget has a day of reports, the campaign's share fills in.
+
+The list of clients says "too high" if a client's saved limits would now pass its budget, or are above a ceiling. Its own screen says which. An estimate that passes a campaign's limits by less than the client's step doesn't count toward that.
+
 ## Forecasts
 A campaign's forecast is what it will have spent by the last day if it goes on as it has lately, within its proposed limits. Forecasts never assume faster spending than lately, so giving a campaign more than it has been spending doesn't raise its forecast, even if its old limits were all that held it back.
 
@@ -45,14 +50,14 @@ You provide three files. The screen takes in any change to them within about a s
     client,budget,first_day,last_day,time_zone,step
     Acme,3100.00,2027-01-01,2027-01-31,Europe/Berlin,1.00
 
-**campaigns.csv** has each campaign's share of the budget, as any numbers in proportion, and the hours in which it runs. A blank schedule means always. The two date columns may be blank or left out. To change a schedule or take a break, end the campaign's line and add another, as Office does here, since editing a schedule applies it to the past too.
+**campaigns.csv** has each campaign's share of the budget, as any numbers in proportion, and the hours in which it runs. A blank schedule means always. The two date columns may be blank or left out. To change a schedule or take a break, end the campaign's line and add another, as Office does here, since editing a schedule applies it to the past too. A line changes nothing unless its dates meet the budget, or the time that earlier reports cover.
 
     client,campaign,share,schedule,first_day,last_day
     Acme,Search,60,,,
     Acme,Office,40,mon-fri 9-17,,2027-01-14
     Acme,Office,40,mon-fri 9-17; sat 10-14,2027-01-18,
 
-**reports.csv** has what each campaign had spent since the client's first day, as of some time. Add lines as reports come, in any order of time. A later line for the same campaign and time is a revision. Times may have an offset. Reports from before the first day only teach the rhythm. A stray figure, such as the 0.00 in 200.00, 0.00, 400.00, teaches nothing, and the reports page marks it "out of line". The warning that saved limits would pass the budget skips it, even if it came as a revision.
+**reports.csv** has what each campaign had spent since the client's first day, as of some time. Add lines as reports come, in any order of time. A later line for the same campaign and time is a revision. Times may have an offset. Reports from before the first day only teach which hours cost more than others, and their size counts for nothing. A stray figure, such as the 0.00 in 200.00, 0.00, 400.00, teaches nothing, and the reports page marks it "out of line". The warning that saved limits would pass the budget skips it, even if it came as a revision.
 
     client,campaign,as_of,spent
     Acme,Search,2027-01-06 18:00,340.10
@@ -90,12 +95,13 @@ The rules for limits hold both of the proposal and of the rows that a save works
 - Parsing and writing the files' text, which includes reading schedules and times, gathering a campaign's lines, numbering the reports as they arrived and noticing a problem, such as a budget that's too long. Generated reports and locks are followed from text to text and compared with a plain model. Generated dates and breaks are compared with the clocks, across clock changes.
 - That a save reads the files again first, and that saves which happen at once or are cut short leave the files whole, keep what others have saved, and neither forget a limit nor count one twice.
 - That the estimate holds back no more than it should, and that managers' screens agree. Generated saves, locks, restarts and late reports are compared with a model of an ad platform.
-- Which reports are out of line, and that they teach nothing. Stray figures are generated at any time and of many sizes.
+- Which reports are out of line, that they teach nothing, and that the warning about saved limits skips them. Stray figures are generated at any time and of many sizes.
+- That an earlier budget's size and a line for other dates change no figure, and that a day of reports sets the level whatever the share, breaks and hours are. Those are generated too.
 - How well the rhythm and the estimate fit, that nothing is estimated for time off, and that reports during it don't change the rhythm.
 - The goals of the campaigns that haven't ended, with or without ceilings, and the forecasts.
 - How the remainder is divided among the unlocked campaigns and their days within their bounds, which is compared with a model that hands out a cent at a time. Also how floors are cut, and that without bounds or a step the limits are those of the plain rule.
 - That a client's limits are rounded to its own step, by the rule for running totals wherever that fits the bounds, and that a step changes no goal or forecast. Generated limits, bounds and days off are compared with that rule as it's worded.
 - That bounds which are set at once keep each other, and can't cross.
-- The screen, its keys and its warnings. That includes the balance and the shortfalls that it shows, whether saved limits still fit the budget and the ceilings, and that it uses the current reports, locks and bounds.
+- The screen, its keys and its warnings. That includes the balance and the shortfalls that it shows, which totals have fallen, whether saved limits still fit the budget and the ceilings, with or without a step, and that it uses the current reports, locks and bounds.
 
 With a million reports for 500 campaigns, it starts in under a second and uses about 350 MB. The screen pauses for about as long whenever reports.csv changes, since it's read again in full. With 1,096 days of limits saved for as many campaigns, a save takes about a second.
