@@ -1,11 +1,7 @@
 # Notes
 
 ## Open questions
-- Should a report that's revised upward, and so is out of line, set off the warning that saved limits would pass the budget? If 300.00, 350.00 and 375.00 become 390.00, 350.00 and 375.00, the 390.00 counts as reported and lowers the proposal. By rule 15 the warning skips it, so a real revision goes unwarned until another report bears it out.
-- Should a day that normally costs nothing count as a day of reports? If a campaign is scheduled at weekends but never spends then, and its budget begins on a Saturday, that day's 0.00 sets its level by rule 14. Nothing is then estimated until a weekday is reported, beyond what saved limits allowed.
-- Should two earlier budgets be told apart? Their first days aren't known, so all reports from before this one are scaled together. If November was much larger than December, the weekdays that it had more of in the last eight weeks look costlier. The same goes for a December that ran out early and was reported daily.
-- Should a fall from a budget's first report be warned of? With only 500.00 and then 0.00, the start counts as 0.00, so the 500.00 is out of line. As the ticket words it, there's then no warning, though the whole budget is proposed again.
-- Should the step also excuse what's guessed between two reports? The warning needs the total at midnight, and takes it from the rhythm. So noon reports that are exactly on limits of 60.00 and then 65.00 still warn of about 1.25. The ticket excuses only the usual estimate.
+There are none.
 
 ## What must always hold
 1. The limits proposed for a client never add up to more than what's left of its budget, to the cent, whatever is locked.

@@ -72,6 +72,17 @@ Every manager needs this version before anyone adds the `step` column or sets a 
 
 Until a report covers it, the time that saved limits covered is estimated at no less than they allowed, so that money isn't offered again. A campaign that isn't using its limits gets it back with its next report. To remember them, a save copies the rows that it replaces to **replaced_limits.csv**, if they had begun to count. They're dropped once they're from before the client's first day and their campaign has reported since. Keep that file with limits.csv, since removing either forgets what its limits allowed.
 
+## Known limits
+- A real upward revision can be out of line, as when 300.00, 350.00 and 375.00 become 390.00, 350.00 and 375.00. It lowers the proposal, but the warning about saved limits skips it until another report bears it out.
+- If a budget begins on a scheduled day that normally costs nothing, that day's 0.00 sets the level. Until a costlier day is reported, nothing is estimated beyond what saved limits allowed.
+- All reports from before the first day are taken as one budget. So a November that was much larger than December, or a December that ran out early and was reported daily, makes some weekdays look costlier than they are.
+- If a budget's only reports are 500.00 and then 0.00, the 500.00 is out of line. No fall is warned of, though the whole budget is proposed again.
+- The total at midnight is guessed from the reports on each side of it. So noon reports that are exactly on rounded limits can give a small warning that the budget would be passed.
+- If a last day is moved into the past, the later saved limits stay, and `s` can't remove them.
+- Nothing warns when saved limits pass a new lock or an earlier last day, or when they and the held money pass a budget that's been cut.
+- A late launch, two stray reports in a row or a raise in limits can be learned as a rhythm.
+- At a few narrow widths, such as 55 columns, a long calendar cuts off Monday's amount.
+
 ## What's proved
 The proofs begin with a client's budget, campaigns, reports, locks, bounds and saved limits, and end with the rows that go into limits.csv. Reading those from the files, and handing the right ones to the proposal, is only tested. The proofs don't rule out a crash. They take the time zone library's word for what the clocks show, and cover the years 1 to 9997.
 
