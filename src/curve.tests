@@ -1,14 +1,11 @@
 import ./bounds { Bounds }
-import ./feed { Feed }
-import ./fixtures { acme, utc }
+import ./fixtures { acme, review_of, utc }
 import ./saved_limits
 
 // It runs in office hours, and has spent 500.00 of 1,400.00 in the first of two weeks.
 fn office_review() -> Review {
   client = acme(["Office,1,mon-fri 9-17,,"])
-  contents = "client,campaign,as_of,spent\nAcme,Office,2027-01-09 00:00,500\n"
-  reports = Feed.parse(contents, Map.of_pairs([("Acme", client)]))
-  Review.of(client, reports, Map(), Map(), [], utc("2027-01-11 13:00"))
+  review_of(client, ["Office,2027-01-09 00:00,500"], utc("2027-01-11 13:00"))
 }
 
 fn values(at: Str) -> List<Money?> {
@@ -42,14 +39,10 @@ test "the chart has its axes, and a line at now" {
 
 test "the estimate climbs by what saved limits allowed, to where the proposal begins" {
   client = acme(["Search,1,,,"])
-  contents = "client,campaign,as_of,spent\nAcme,Search,2027-01-08 00:00,40\n"
-  reports = Feed.parse(contents, Map.of_pairs([("Acme", client)]))
-  rows = saved_limits.replace_client(
-    [],
-    Review.of(client, reports, Map(), Map(), [], utc("2027-01-08 00:00")),
-  )
+  reports: List<Text> = ["Search,2027-01-08 00:00,40"]
+  rows = saved_limits.replace_client([], review_of(client, reports, utc("2027-01-08 00:00")))
   now = utc("2027-01-11 00:00")
-  review = Review.of(client, reports, Map(), Map(), rows.map(row => row.allowance(client)), now)
+  review = review_of(client, reports, now, allowed: rows.map(row => row.allowance(client)))
 
   moments = [utc("2027-01-06 00:00"), utc("2027-01-09 12:00"), now]
   expect values_at(review, review.lines[0], :reported, moments) == [20, none, none]
@@ -59,8 +52,7 @@ test "the estimate climbs by what saved limits allowed, to where the proposal be
 
 test "the proposal follows the daily limits, when a floor takes them away from the rhythm" {
   client = acme(["Shop,1,mon-fri 9-17; sat 10-14,,"])
-  bounded: Map<Text, Bounds> = Map.of_pairs([("Shop", Bounds { floor: 100 })])
-  review = Review.of(client, Feed.parse("", Map()), Map(), bounded, [], client.start())
+  review = review_of(client, [], client.start(), bounded: [("Shop", Bounds { floor: 100 })])
   moments = [utc("2027-01-09 00:00"), utc("2027-01-09 12:00"), utc("2027-01-10 12:00")]
   expect values_at(review, review.lines[0], :proposed, moments) == [600, 650, 700]
 }
@@ -68,7 +60,7 @@ test "the proposal follows the daily limits, when a floor takes them away from t
 test "the proposal follows the rounded limits" {
   var client = acme(["Search,1,,,"])
   client.step = 75
-  review = Review.of(client, Feed.parse("", Map()), Map(), Map(), [], client.start())
+  review = review_of(client, [], client.start())
   moments = [utc("2027-01-05 00:00"), utc("2027-01-06 00:00"), client.end()]
   expect values_at(review, review.lines[0], :proposed, moments) == [75, 225, 1400]
 }

@@ -4,7 +4,12 @@ import system { FakeDisk }
 import time
 import tzdata
 import zone { Zone }
+import ./allowances { Allowance }
+import ./bounds { Bounds }
 import ./clients { Client }
+import ./feed { Feed }
+import ./money { Amount }
+import ./review { Review }
 
 // A time in UTC, such as "2027-01-04 09:00". That day is a Monday.
 pub fn utc(text: Str) -> Moment {
@@ -24,6 +29,21 @@ pub fn acme(campaign_rows: [Str]) -> Client {
       + campaign_rows.map(row => "Acme,{row}\n").join(""),
   )
   listed["Acme"]
+}
+
+// Each of `reports` is a line of reports.csv without its client.
+pub fn review_of(
+  client: Client,
+  reports: [Text],
+  now: Moment,
+  locks: [(Text, Amount)] = [],
+  bounded: [(Text, Bounds)] = [],
+  allowed: [Allowance] = [],
+) -> Review {
+  contents = "client,campaign,as_of,spent\n" + reports.map(row => "{client.name},{row}\n").join("")
+  read = Feed.parse(contents, Map.of_pairs([(client.name, client)]))
+  expect read.problems.is_empty()
+  Review.of(client, read, Map.of_pairs(locks), Map.of_pairs(bounded), allowed, now)
 }
 
 // A folder called "books", as it stands at the end of the first of Acme's two weeks.

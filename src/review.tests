@@ -1,20 +1,6 @@
-import ./fixtures { acme, reports_of_spending, utc }
+import ./fixtures { acme, reports_of_spending, review_of, utc }
 import ./overview { Entry }
 import ./wording
-
-// Each row is a line of reports.csv without its client.
-fn review_of(
-  client: Client,
-  rows: [Text],
-  now: Moment,
-  locks: [(Text, Amount)] = [],
-  bounded: [(Text, Bounds)] = [],
-) -> Review {
-  contents = "client,campaign,as_of,spent\n" + rows.map(row => "Acme,{row}\n").join("")
-  reports = Feed.parse(contents, Map.of_pairs([("Acme", client)]))
-  expect reports.problems.is_empty()
-  Review.of(client, reports, Map.of_pairs(locks), Map.of_pairs(bounded), [], now)
-}
 
 fn pair() -> Client { acme(["Search,1,,,", "Office,1,mon-fri 9-17,,"]) }
 

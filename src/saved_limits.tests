@@ -1,7 +1,6 @@
 // These go from the text of the files that are read to the text of limits.csv, so they cover the
 // parsing and writing on each side of the proofs.
-import ./feed { Feed }
-import ./fixtures { acme, reports_of_spending, utc }
+import ./fixtures { acme, reports_of_spending, review_of, utc }
 import ./ledger
 import ./limit_history { History }
 import ./locks { Locks }
@@ -58,35 +57,22 @@ fn reported_by(sent: [Sent], name: Name, hour: Int) -> Money {
   Money(50) * highest
 }
 
-const header = "client,campaign,as_of,spent\n"
-
-fn lines_of(sent: [Sent]) -> Text {
-  start = utc("2027-01-04 00:00")
-  sent
-    .map(report => "Acme,{report.name.name},{start + 24h * report.day},{50 * report.fifties}\n")
-    .join("")
+fn Sent.line(self) -> Text {
+  "{@name.name},{utc("2027-01-04 00:00") + 24h * @day},{50 * @fifties}"
 }
 
-fn review_of(sent: [Sent], locked: [(Name, Amount?)], hour: Int) -> Review {
-  client = acme(campaign_rows)
-  reports = header + lines_of(sent)
+// The locks as they're read back from their file, once each of these has been set in turn.
+fn locks_after(changes: [(Name, Amount?)], client: Client) -> List<(Text, Amount)> {
   var saved = Locks {}
-  for (name, total) in locked { saved.set(client, name.name, total) }
-
-  feed = Feed.parse(reports, Map.of_pairs([("Acme", client)]))
-  Review.of(
-    client,
-    feed,
-    Locks.parse(saved.text()).of(client),
-    Map(),
-    [],
-    client.start() + 1h * hour,
-  )
+  for (name, total) in changes { saved.set(client, name.name, total) }
+  Locks.parse(saved.text()).of(client).map((campaign, total) => (campaign, total))
 }
 
 // Only the estimates are taken from the program.
 fn check_saved_file(sent: [Sent], locked: [(Name, Amount?)], hour: Int) {
-  review = review_of(sent, locked, hour)
+  client = acme(campaign_rows)
+  now = client.start() + 1h * hour
+  review = review_of(client, sent.map(report => report.line()), now, locks_after(locked, client))
   rows = parse(text(replace_client([], review)))
   var left = Money(1400), needs = Map<Name, Money>(), is_any_open = false
   for name in Name.all {
@@ -136,17 +122,16 @@ test "it agrees for every order of four reports, of two times and two figures" {
 
 test "a raise to a report from before the save counts in the excess, unless it's out of line" {
   sent = List.filled_by(3, i => Sent { name: :search, day: Day(i + 1), fifties: Fifties(i + 1) })
-  rows = replace_client([], review_of(sent + idle_until(3), [], 3 * 24))
+  reports = (sent + idle_until(3)).map(report => report.line())
+  client = acme(campaign_rows)
+  rows = replace_client([], review_of(client, reports, client.start() + 24h * 3))
 
   // The newest report is from the moment of the save, or from later that day.
-  client = acme(campaign_rows)
   now = client.start() + 24h * 3 + each(0h, 1h, 12h)
   (first, fifties) = (each(0..3), each(4, 5, 12))
   raised = sent[first..each(first + 1..=3)].map(report => Sent { ..report, fifties })
-  newest = "Acme,search,{now},150\n"
-  reports = header + lines_of(sent + idle_until(3)) + newest + lines_of(raised)
-  review =
-    Review.of(client, Feed.parse(reports, Map.of_pairs([("Acme", client)])), Map(), Map(), [], now)
+  later = ["search,{now},150"] + raised.map(report => report.line())
+  review = review_of(client, reports + later, now)
   is_out_of_line = raised.size == 1 and client.start() + 24h * raised[0].day < now
   expect summarize(rows, review)?.excess == Money(50) * if is_out_of_line { 0 } else { fifties - 3 }
 }
@@ -158,9 +143,8 @@ fn idle_until(day: Day) -> List<Sent> {
 test "awkward names come back as they were, so another client's save can't change them" {
   var client = acme(["Search,1,,,"])
   client.name = each("Smith, \"Jr\" & Co", "=Equals", "+Plus", "@Home", "'Tis", "Café")
-  rows =
-    replace_client([], Review.of(client, Feed.parse("", Map()), Map(), Map(), [], client.start()))
-  both = replace_client(parse(text(rows)), review_of([], [], 0))
+  rows = replace_client([], review_of(client, [], client.start()))
+  both = replace_client(parse(text(rows)), review_of(acme(campaign_rows), [], client.start()))
   expect rows.size == 14 and parse(text(both)).filter(row => row.client != "Acme") == rows
 }
 
@@ -169,10 +153,8 @@ data Account { client: Client, history: History = History { rows: [], replaced: 
 
 // Each report is a line of reports.csv without its client.
 fn Account.review(self, reports: [Text], hour: Int) -> Review {
-  contents = header + reports.map(report => "Acme,{report}\n").join("")
-  feed = Feed.parse(contents, Map.of_pairs([("Acme", @client)]))
   allowed = @history.of("Acme").allowances(@client)
-  Review.of(@client, feed, Map(), Map(), allowed, @client.start() + 1h * hour)
+  review_of(@client, reports, @client.start() + 1h * hour, allowed: allowed)
 }
 
 fn Account.save(edit self, reports: [Text], hour: Int) {
