@@ -1,7 +1,7 @@
 import io
 import sim
 import tasks
-import ./fixtures { daily_reports, disk_with_books, utc, write_january }
+import ./fixtures { disk_with_books, reports_of, utc, write_january }
 
 with Fs, Disk, FileInfo, FileControl = disk_with_books()
 
@@ -110,7 +110,7 @@ test "whoever saves and however often, each screen holds back what the platform 
 // S has spent 10.00 a day. On the 4th it's given 100.00 a day, and on the 7th it's locked at less
 // than it may have spent, so the next save will stop it.
 fn app_about_to_stop() -> App {
-  write_january(2830, ["S,1,,,"], daily_reports("S", [10, 20, 30]))
+  write_january(2830, ["S,1,,,"], reports_of("S", [10, 20, 30]))
   var app = App.open("books", utc("2027-01-04 00:00"))
   app.save(utc("2027-01-04 00:00"))
   app.set_lock("S", 330, utc("2027-01-07 00:00"))
@@ -136,7 +136,7 @@ test "a save that's cut short forgets no limit, and counts none twice" {
 }
 
 test "managers who save one client at once don't offer what each other's limits allowed" {
-  write_january(2830, ["S,1,,,"], daily_reports("S", [10, 20, 30]))
+  write_january(2830, ["S,1,,,"], reports_of("S", [10, 20, 30]))
 
   // Their clocks are far apart, so that the first one's limits allow more than a few cents.
   times = [utc("2027-01-04 00:00"), utc("2027-01-04 12:00")]

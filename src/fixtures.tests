@@ -71,19 +71,20 @@ pub fn write_january(budget: Int, campaign_rows: [Text], report_rows: [Text]) {
   )
 }
 
-// A campaign's reports for each midnight from the 2nd of January on.
-pub fn daily_reports(campaign: Str, totals: [Int]) -> List<Text> {
-  List.filled_by(totals.size, i => "{campaign},2027-01-{(i + 2).zero_pad(2)} 00:00,{totals[i]}")
+// A campaign's reports of these totals, one after each `gap` from `start` on. Unless they're given,
+// that's at each midnight from the 2nd of January.
+pub fn reports_of(
+  campaign: Str,
+  totals: [Int],
+  start: Moment = utc("2027-01-01 00:00"),
+  gap: Duration = 24h,
+) -> List<Text> {
+  List.filled_by(totals.size, i => "{campaign},{start + gap * (i + 1)},{totals[i]}")
 }
 
-// The reports of a campaign that spends these amounts in turn, each in one `gap` from `start` on.
-pub fn reports_of_spending(
-  campaign: Str,
-  start: Moment,
-  gap: Duration,
-  amounts: [Int],
-) -> List<Text> {
-  List.filled_by(amounts.size, i => "{campaign},{start + gap * (i + 1)},{amounts[..i + 1].sum()}")
+// The totals of a campaign that spends these amounts in turn.
+pub fn totals_of(amounts: [Int]) -> List<Int> {
+  List.filled_by(amounts.size, i => amounts[..i + 1].sum())
 }
 
 pub const books: List<(Text, Text)> = [

@@ -1,4 +1,4 @@
-import ./fixtures { acme, reports_of_spending, review_of, utc }
+import ./fixtures { acme, reports_of, review_of, totals_of, utc }
 import ./overview { Entry }
 import ./wording
 
@@ -359,8 +359,8 @@ fn expect_near(amounts: [Money], others: [Money], within: Money) {
 // `current` from then on. It's now eight days into the budget.
 fn line_after(earlier: [Int], current: [Int], gap: Duration) -> Line {
   client = acme(["S,1,,,"])
-  rows = reports_of_spending("S", client.start() - gap * earlier.size, gap, earlier)
-    + reports_of_spending("S", client.start(), gap, current)
+  rows = reports_of("S", totals_of(earlier), client.start() - gap * earlier.size, gap)
+    + reports_of("S", totals_of(current), client.start(), gap)
   review_of(client, rows, client.start() + 24h * 8).lines[0]
 }
 
@@ -464,7 +464,7 @@ test "after a day of reports, the share changes no estimate, whatever came befor
 
   // The later totals may fall or be out of line, but leave the first in line.
   times = [24h * (gap + 1), 24h * (gap + 1) + 1h, 24h * (gap + 1) + 2h]
-  rows = reports_of_spending("S", start - 24h * 7, 24h, earlier.map(amount => Int(amount)))
+  rows = reports_of("S", totals_of(earlier.map(amount => Int(amount))), start - 24h * 7)
     + ["S,{start + 24h},{first}"]
     + List.filled_by(3, i => "S,{start + times[i]},{Int(first) + later[i]}")
   estimate = review_of(client, rows, start + 24h * 20).estimated()
@@ -480,7 +480,7 @@ test "a break of some weeks leaves the estimate as it would be with none" (
     var client = acme(["S,1,,,2027-01-13", "S,1,,2027-01-{day},"])
     client.last_day = fixtures.date("2027-01-31")
     (amounts, resumes) = (spent.map(amount => Int(amount)), utc("2027-01-{day} 00:00"))
-    rows = reports_of_spending("S", client.start(), 24h, amounts)
+    rows = reports_of("S", totals_of(amounts), client.start())
       + ["S,{resumes + 1h},{amounts.sum() + after}"]
     review_of(client, rows, resumes + 48h).estimated()
   })
@@ -506,8 +506,12 @@ test "a line whose dates meet neither the budget nor earlier reports changes not
   hour: Hour,
 ) {
   start = utc("2027-01-04 00:00")
-  rows = reports_of_spending("S", utc("2026-12-20 12:00"), 12h, earlier.map(amount => Int(amount)))
-    + reports_of_spending("S", start, 10h, current[..count].map(amount => Int(amount)))
+  rows = reports_of(
+    "S",
+    totals_of(earlier.map(amount => Int(amount))),
+    utc("2026-12-20 12:00"),
+    12h,
+  ) + reports_of("S", totals_of(current[..count].map(amount => Int(amount))), start, 10h)
   var listed: List<Text> = ["S,1,{weeks[0].schedule},2026-12-21,2026-12-23"]
   if runs_in_budget { listed.push("S,1,{weeks[1].schedule},2027-01-04,2027-01-17") }
   was = review_of(acme(listed.map(row => row[..])), rows, start + 1h * hour).lines[0]

@@ -1,6 +1,6 @@
 // These go from the text of the files that are read to the text of limits.csv, so they cover the
 // parsing and writing on each side of the proofs.
-import ./fixtures { acme, reports_of_spending, review_of, utc }
+import ./fixtures { acme, reports_of, review_of, totals_of, utc }
 import ./ledger
 import ./limit_history { History }
 import ./locks { Locks }
@@ -189,7 +189,7 @@ test "the excess is the same with a report that's out of line as without it" (
 ) {
   var account = Account { client: acme(["S,1,,,"]) }
   start = account.client.start()
-  reports = reports_of_spending("S", start, 20h, spent.map(amount => Int(amount) + 1))
+  reports = reports_of("S", totals_of(spent.map(amount => Int(amount) + 1)), start, 20h)
   account.save(reports[..saved_hour / 20], saved_hour)
 
   stray_at = start + 1h * stray_hour

@@ -1,6 +1,6 @@
 // A Session runs the view with no terminal, on a disk in memory.
 import io
-import ./fixtures { daily_reports, disk_with_books, reports_of_spending, utc, write_january }
+import ./fixtures { disk_with_books, reports_of, totals_of, utc, write_january }
 import ./folder
 import ./bounds
 
@@ -494,7 +494,7 @@ test "amounts of every size are shown whole" {
 
 // S has spent 10.00 a day, and on the 4th it's given 100.00 a day.
 fn desk_with_raised_limits() -> Desk {
-  var desk = Desk.in_january(4, 2830, ["S,1,,,"], daily_reports("S", [10, 20, 30]))
+  var desk = Desk.in_january(4, 2830, ["S,1,,,"], reports_of("S", [10, 20, 30]))
   expect desk.press("s").contains("28 days: 2,800.00 in all")
   desk
 }
@@ -520,14 +520,14 @@ test "it's still held after another save and a restart, until a report frees it"
 }
 
 test "limits below a campaign's usual spending don't lower its estimate" {
-  var desk = Desk.in_january(4, 580, ["S,1,,,"], daily_reports("S", [100, 200, 300]))
+  var desk = Desk.in_january(4, 580, ["S,1,,,"], reports_of("S", [100, 200, 300]))
   expect desk.press("s").contains("28 days: 280.00 in all")
   expect desk.wait(24h).contains("~100.00 580.00 180.00")
 }
 
 test "one stray report changes neither the estimate nor the limits, and is marked" {
   stray = each(0, 3000)
-  var desk = Desk.in_january(7, 3100, ["S,1,,,"], daily_reports("S", [100, 200, stray, 400, 500]))
+  var desk = Desk.in_january(7, 3100, ["S,1,,,"], reports_of("S", [100, 200, stray, 400, 500]))
   expect desk.app.review.lines[0].limits == List.filled(25, money.Money(100))
   screen = desk.press("4")
   expect screen.contains("reported 500.00 - since 100.00") and screen.count("out of line") == 1
@@ -538,7 +538,7 @@ test "one stray report changes neither the estimate nor the limits, and is marke
 }
 
 test "a report that's revised out of line says both, and still counts as reported" {
-  rows = daily_reports("S", [100, 200, 300, 400, 500]) + ["S,2027-01-04 00:00,3000"]
+  rows = reports_of("S", [100, 200, 300, 400, 500]) + ["S,2027-01-04 00:00,3000"]
   var desk = Desk.in_january(7, 9000, ["S,1,,,"], rows)
   screen = desk.press("4")
   expect screen.contains("3,000.00 out of line revised from 300.00")
@@ -556,7 +556,7 @@ test "a report's notes wrap, so the mark cuts off no amount" {
 
 // On the 7th, S and T have each spent 50.00 a day of 3,100.00.
 fn desk_where_t_runs_to(last_day: Str) -> Desk {
-  rows = ["S", "T"].flat_map(name => daily_reports(name, [50, 100, 150, 200, 250, 300]))
+  rows = ["S", "T"].flat_map(name => reports_of(name, [50, 100, 150, 200, 250, 300]))
   Desk.in_january(7, 3100, ["S,1,,,", "T,1,,,{last_day}"], rows)
 }
 
@@ -581,7 +581,7 @@ test "a campaign that will run again keeps its whole share" {
 // On the 7th, S and T have spent this much a day of 3,100.00.
 fn desk_spending(s: Int, t: Int) -> Desk {
   rows = [("S", s), ("T", t)].flat_map(((name, daily)) => {
-    daily_reports(name, List.filled_by(6, day => daily * (day + 1)))
+    reports_of(name, List.filled_by(6, day => daily * (day + 1)))
   })
 
   Desk.in_january(7, 3100, ["S,1,,,", "T,1,,,"], rows)
@@ -604,7 +604,7 @@ test "the forecasts push no column out of the table, and the selected one is sti
 }
 
 test "the list of clients has room for a name beside the largest shortfall" {
-  var desk = Desk.in_january(7, 1_000_000_000_000, ["S,1,,,"], daily_reports("S", [0, 0]))
+  var desk = Desk.in_january(7, 1_000_000_000_000, ["S,1,,,"], reports_of("S", [0, 0]))
   expect desk.press("a").lines()[1] == "A 1,000,000,000,000.00 1 - 1,000,000,000,000.00 none"
 }
 
@@ -719,7 +719,7 @@ test "the warnings fit 80 by 24 together, and none hides that the budget would b
   append("reports.csv", "Z,T,2027-01-07 00:00,1\nA,T,soon,1\n")
   for i in 0..6 {
     append("campaigns.csv", "A,V{i},1,,,2027-01-03\n")
-    for row in daily_reports("V{i}", [10, 20, 0]) { append("reports.csv", "A,{row}\n") }
+    for row in reports_of("V{i}", [10, 20, 0]) { append("reports.csv", "A,{row}\n") }
   }
 
   _ = desk.wait()
@@ -897,15 +897,15 @@ test "after a budget that ran out early, the share fills in" {
 }
 
 test "a campaign that's on plan stays so after a larger or a smaller budget" {
-  december = reports_of_spending("S", utc("2026-12-01 00:00"), 24h, List.filled(31, each(1000, 10)))
-  var desk = Desk.in_january(8, 3100, ["S,1,,,"], december + daily_reports("S", [100, 200]))
+  december = reports_of("S", totals_of(List.filled(31, each(1000, 10))), utc("2026-12-01 00:00"))
+  var desk = Desk.in_january(8, 3100, ["S,1,,,"], december + reports_of("S", [100, 200]))
   expect desk.press("").contains("S on pace 200.00 5d ~500.00")
   expect desk.limits() == List.filled(24, money.Money(100))
 }
 
 // S had reported 500.00 by the 6th, and its report as of the 7th has this total.
 fn desk_after_a_fall_to(total: Int) -> Desk {
-  Desk.in_january(7, 3100, ["S,1,,,"], daily_reports("S", [100, 200, 300, 400, 500, total]))
+  Desk.in_january(7, 3100, ["S,1,,,"], reports_of("S", [100, 200, 300, 400, 500, total]))
 }
 
 test "a total that falls is warned of while it stays down, and still counts" {
@@ -938,8 +938,7 @@ test "each campaign that's below an unmarked report is named, with how far" (
 ) {
   names = ["S", "T"]
   rows = [0, 1].flat_map(i => {
-    daily_reports(names[i], totals[i].map(count => count * 100))
-      + ["{names[i]},2027-01-01 00:00,900"]
+    reports_of(names[i], totals[i].map(count => count * 100)) + ["{names[i]},2027-01-01 00:00,900"]
   })
 
   var desk = Desk.in_january(day, 3100, ["S,1,,,", "T,1,,,"], rows)
@@ -956,7 +955,7 @@ test "each campaign that's below an unmarked report is named, with how far" (
 
 test "however many totals fall, each can be seen and the keys stay, until the budget ends" {
   names = List.filled_by(30, i => "C{i}")
-  rows = names.flat_map(name => daily_reports(name, [10, 20, 0]))
+  rows = names.flat_map(name => reports_of(name, [10, 20, 0]))
   var desk = Desk.in_january(31, 3100, names.map(name => "{name},1,,,"), rows)
   for i, name in names {
     screen = desk.press(if i == 0 { "" } else { down })
@@ -972,7 +971,7 @@ test "the first report after a break doesn't lose the campaign's level" {
     (200, "2008.33", "since 391.67 = 700.00 left\nForecast 3,100.00"),
     (10, "100.42", "since 19.59 = 2,979.99 left\nForecast 240.02"),
   )
-  rows = reports_of_spending("S", utc("2027-01-01 00:00"), 24h, List.filled(10, daily))
+  rows = reports_of("S", totals_of(List.filled(10, daily)))
   lines: List<Text> = ["S,1,,,2027-01-10", "S,1,,2027-01-18,"]
   var desk = Desk.in_january(20, 3100, lines, rows + ["S,2027-01-18 01:00,{total}"])
   expect desk.press("").contains(balance)
@@ -981,7 +980,7 @@ test "the first report after a break doesn't lose the campaign's level" {
 // On the 18th, S has reported up to the 14th, and has spent this much in two hours of each weekday.
 fn desk_with_mornings_until(last_day: Str, daily: Int, further_lines: [Text]) -> Desk {
   spent = List.filled_by(13, day => if day % 7 is 1 | 2 { 0 } else { daily })
-  rows = reports_of_spending("S", utc("2027-01-01 00:00"), 24h, spent)
+  rows = reports_of("S", totals_of(spent))
   Desk.in_january(18, 3100, ["S,1,mon-fri 9-11,2027-01-01,{last_day}"] + further_lines, rows)
 }
 
@@ -1010,7 +1009,7 @@ test "a campaign with no line for this budget has every hour off" {
 
 // S has spent 100.00 a day, and is given that on the 3rd. It's now 06:00 on the 4th.
 fn desk_with_reports_since_saving(rows: [Text]) -> Desk {
-  var desk = Desk.in_january(3, 3100, ["S,1,,,"], daily_reports("S", [100, 200]))
+  var desk = Desk.in_january(3, 3100, ["S,1,,,"], reports_of("S", [100, 200]))
   _ = desk.press("s")
   for row in rows { append("reports.csv", "A,S,2027-01-{row}\n") }
   _ = desk.wait(30h)
@@ -1058,7 +1057,7 @@ test "a step alone doesn't set off the warning, though a report of 1.00 more doe
 }
 
 test "a client is listed as too high while its saved limits are above a ceiling" {
-  rows = ["S", "T"].flat_map(name => daily_reports(name, [50, 100, 150, 200, 250, 300, 350]))
+  rows = ["S", "T"].flat_map(name => reports_of(name, [50, 100, 150, 200, 250, 300, 350]))
   var desk = Desk.in_january(8, 3100, ["S,1,,,", "T,1,,,"], rows)
   expect desk.press("sc10\ra").lines()[1].ends_with("too high")
   expect desk.press("asa").lines()[1].ends_with("saved")
