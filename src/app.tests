@@ -1,7 +1,7 @@
 import io
 import sim
 import tasks
-import ./fixtures { disk_with_books, reports_of, utc, write_january }
+import ./fixtures { Account, disk_with_books, reports_of, utc, write_books }
 
 with Fs, Disk, FileInfo, FileControl = disk_with_books()
 
@@ -71,7 +71,8 @@ test "whoever saves and however often, each screen holds back what the platform 
   steps: [Step; 10],
 ) {
   run_as_written()
-  write_january(6200, Name.all.map(name => "{name.name},1,{name.opens}-{name.closes},,"), [])
+  campaigns = Name.all.map(name => "{name.name},1,{name.opens}-{name.closes},,")
+  write_books([Account { budget: 6200, campaigns }])
   start = utc("2027-01-01 00:00")
   var managers = [App.open("books", start), App.open("books", start)]
   var platform = Platform {}, reported_days = Map<Name, Int>(), hour = 0, saves = 0
@@ -110,7 +111,7 @@ test "whoever saves and however often, each screen holds back what the platform 
 // S has spent 10.00 a day. On the 4th it's given 100.00 a day, and on the 7th it's locked at less
 // than it may have spent, so the next save will stop it.
 fn app_about_to_stop() -> App {
-  write_january(2830, ["S,1,,,"], reports_of("S", [10, 20, 30]))
+  write_books([Account { budget: 2830, reports: reports_of("S", [10, 20, 30]) }])
   var app = App.open("books", utc("2027-01-04 00:00"))
   app.save(utc("2027-01-04 00:00"))
   app.set_lock("S", 330, utc("2027-01-07 00:00"))
@@ -136,7 +137,7 @@ test "a save that's cut short forgets no limit, and counts none twice" {
 }
 
 test "managers who save one client at once don't offer what each other's limits allowed" {
-  write_january(2830, ["S,1,,,"], reports_of("S", [10, 20, 30]))
+  write_books([Account { budget: 2830, reports: reports_of("S", [10, 20, 30]) }])
 
   // Their clocks are far apart, so that the first one's limits allow more than a few cents.
   times = [utc("2027-01-04 00:00"), utc("2027-01-04 12:00")]
@@ -154,7 +155,7 @@ test "a save keeps what other clients' replaced limits allowed" {
   run_as_written()
   var app = app_about_to_stop()
   app.save(utc("2027-01-07 00:00"))
-  io.append_lines("books/clients.csv", "B,310,2027-01-01,2027-01-31,UTC\n")
+  io.append_lines("books/clients.csv", "B,310,2027-01-01,2027-01-31,UTC,\n")
   io.append_lines("books/campaigns.csv", "B,S,1,,,\n")
   app.follow(utc("2027-01-08 00:00"))
   app.turn_client(1, utc("2027-01-08 00:00"))

@@ -42,6 +42,13 @@ test "a step is an amount, and may be blank or left out" {
   expect parse(client_header + acme, campaign_header)["Acme"].step is none
 }
 
+test "the columns may come in any order" {
+  reordered = "client,budget,last_day,step,first_day,time_zone\nB,304,2027-01-15,5,2027-01-11,UTC\n"
+  client = parse(reordered, campaign_header)["B"]
+  expect client.first_day == date("2027-01-11") and client.last_day == date("2027-01-15")
+  expect client.budget == 304 and client.step == 5
+}
+
 test "a budget runs for at most 1,096 days, counting both ends" {
   expect refusal("A,1,2027-01-01,2029-12-31,UTC\n", "") == "accepted"
   expect refusal("A,1,2027-01-01,{each("2030-01-01", "9999-12-31")},UTC\n", "")

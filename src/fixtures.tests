@@ -53,22 +53,33 @@ pub fn disk_with_books() -> FakeDisk {
   disk
 }
 
-// Puts one client in "books": A, whose budget is for January in UTC. The rows are lines of
-// campaigns.csv and reports.csv without their client.
-pub fn write_january(budget: Int, campaign_rows: [Text], report_rows: [Text]) {
-  io.save(
-    "books/clients.csv",
-    "client,budget,first_day,last_day,time_zone\nA,{budget},2027-01-01,2027-01-31,UTC\n",
-  )
-  io.save(
-    "books/campaigns.csv",
-    "client,campaign,share,schedule,first_day,last_day\n"
-      + campaign_rows.map(row => "A,{row}\n").join(""),
-  )
-  io.save(
-    "books/reports.csv",
-    "client,campaign,as_of,spent\n" + report_rows.map(row => "A,{row}\n").join(""),
-  )
+// One client's lines in the three files, on UTC. Its campaigns and reports are given without the
+// client's name.
+pub data Account {
+  name: Text = "A",
+  budget: Amount = 3100,
+  first_day: Text = "2027-01-01",
+  last_day: Text = "2027-01-31",
+  step: Text = "",
+  campaigns: List<Text> = ["S,1,,,"],
+  reports: List<Text> = [],
+}
+
+// Puts these clients in "books", in place of those that it had.
+pub fn write_books(accounts: [Account]) {
+  var listed = "client,budget,first_day,last_day,time_zone,step\n"
+  var campaigns = "client,campaign,share,schedule,first_day,last_day\n"
+  var reports = "client,campaign,as_of,spent\n"
+  for account in accounts {
+    Account { name, budget, first_day, last_day, step, .. } = account
+    listed.add("{name},{budget},{first_day},{last_day},UTC,{step}\n")
+    for row in account.campaigns { campaigns.add("{name},{row}\n") }
+    for row in account.reports { reports.add("{name},{row}\n") }
+  }
+
+  io.save("books/clients.csv", listed)
+  io.save("books/campaigns.csv", campaigns)
+  io.save("books/reports.csv", reports)
 }
 
 // A campaign's reports of these totals, one after each `gap` from `start` on. Unless they're given,

@@ -1,6 +1,6 @@
 // A Session runs the view with no terminal, on a disk in memory.
 import io
-import ./fixtures { disk_with_books, reports_of, totals_of, utc, write_january }
+import ./fixtures { Account, disk_with_books, reports_of, totals_of, utc, write_books }
 import ./folder
 import ./bounds
 
@@ -8,19 +8,19 @@ with Fs, Disk, FileInfo, FileControl = disk_with_books()
 
 type Desk { app: App, session: ui.Session, now: Moment }
 
-fn Desk.new(size: (Int, Int) = (80, 24), at: Str = "2027-01-11 06:00") -> Desk {
+// Opens the folder at that time. If any accounts are given, they first replace what it holds.
+fn Desk.new(
+  at: Str = "2027-01-11 06:00",
+  accounts: [Account] = [],
+  size: (Int, Int) = (80, 24),
+) -> Desk {
   run_as_written()
+  if not accounts.is_empty() { write_books(accounts) }
+
   now = utc(at)
   var desk = Desk { app: App.open("books", now), session: ui.Session.new(size), now }
   _ = desk.press("")
   desk
-}
-
-// Opens client A's January as this day of it begins.
-fn Desk.in_january(day: Int, budget: Int, campaign_rows: [Text], report_rows: [Text]) -> Desk {
-  run_as_written()
-  write_january(budget, campaign_rows, report_rows)
-  Desk.new(at: "2027-01-{day.zero_pad(2)} 00:00")
 }
 
 // Types the keys, and returns the screen with each run of spaces cut to one.
@@ -457,14 +457,14 @@ test "whatever is done, the screen draws and the saved limits fit the budget" (s
 }
 
 test "a narrow screen leaves out columns, and not names or digits" {
-  var desk = Desk.new((52, 24))
+  var desk = Desk.new(size: (52, 24))
   expect desk.press("")
     .contains("Campaign Pace Reported Goal Proposed\nSearch on pace 350.00 700.00 337.50")
 }
 
 test "the chart's axis has room for a total that has since fallen" {
   append("reports.csv", "Acme,Search,2027-01-08 00:00,1200\nAcme,Search,2027-01-09 00:00,1200\n")
-  var desk = Desk.new((80, 25))
+  var desk = Desk.new(size: (80, 25))
   expect desk.press("").contains("1,200.00┤")
 }
 
@@ -482,7 +482,7 @@ test "amounts of every size are shown whole" {
     append("reports.csv", "Acme,Search,2027-01-0{day} 00:00,{peak}\n")
   }
 
-  var desk = Desk.new((each(64, 80), 24))
+  var desk = Desk.new(size: (each(64, 80), 24))
   expect desk.press("").contains("{money.show(money.Money(peak))}┤")
   screen = desk.press("3")
   limits = screen.cut_text("←→ client").0.cut_text("4 Reports").1 else never
@@ -492,15 +492,14 @@ test "amounts of every size are shown whole" {
   expect desk.press("a").contains(money.show(desk.app.review.left().abs()))
 }
 
-// S has spent 10.00 a day, and on the 4th it's given 100.00 a day.
-fn desk_with_raised_limits() -> Desk {
-  var desk = Desk.in_january(4, 2830, ["S,1,,,"], reports_of("S", [10, 20, 30]))
-  expect desk.press("s").contains("28 days: 2,800.00 in all")
-  desk
+// By the 4th, S has spent 10.00 a day, and has 100.00 a day left.
+fn slow_start() -> Account {
+  Account { budget: 2830, reports: reports_of("S", [10, 20, 30]) }
 }
 
 test "what saved limits allowed since the newest report is held back, with no warning" {
-  var desk = desk_with_raised_limits()
+  var desk = Desk.new("2027-01-04 00:00", [slow_start()])
+  expect desk.press("s").contains("28 days: 2,800.00 in all")
   midnight = desk.wait(24h * 3)
   expect midnight.contains("~300.00 2,830.00 2,500.00") and not midnight.contains("pass the budget")
   noon = desk.wait(12h)
@@ -508,26 +507,29 @@ test "what saved limits allowed since the newest report is held back, with no wa
 }
 
 test "it's still held after another save and a restart, until a report frees it" {
-  var desk = desk_with_raised_limits()
+  var desk = Desk.new("2027-01-04 00:00", [slow_start()])
+  expect desk.press("s").contains("28 days: 2,800.00 in all")
   _ = desk.wait(24h * 3)
   _ = desk.press("e330\rsl")
   expect saved_total("A") == 0
 
-  var restarted = Desk.new(at: "2027-01-07 00:00")
+  var restarted = Desk.new("2027-01-07 00:00")
   expect restarted.press("").contains("~300.00 2,830.00 2,500.00")
   append("reports.csv", "A,S,2027-01-07 00:00,60\n")
   expect restarted.press("s").contains("~0.00 2,830.00 2,770.00")
 }
 
 test "limits below a campaign's usual spending don't lower its estimate" {
-  var desk = Desk.in_january(4, 580, ["S,1,,,"], reports_of("S", [100, 200, 300]))
+  account = Account { budget: 580, reports: reports_of("S", [100, 200, 300]) }
+  var desk = Desk.new("2027-01-04 00:00", [account])
   expect desk.press("s").contains("28 days: 280.00 in all")
   expect desk.wait(24h).contains("~100.00 580.00 180.00")
 }
 
 test "one stray report changes neither the estimate nor the limits, and is marked" {
   stray = each(0, 3000)
-  var desk = Desk.in_january(7, 3100, ["S,1,,,"], reports_of("S", [100, 200, stray, 400, 500]))
+  reports = reports_of("S", [100, 200, stray, 400, 500])
+  var desk = Desk.new("2027-01-07 00:00", [Account { reports }])
   expect desk.app.review.lines[0].limits == List.filled(25, money.Money(100))
   screen = desk.press("4")
   expect screen.contains("reported 500.00 - since 100.00") and screen.count("out of line") == 1
@@ -538,8 +540,8 @@ test "one stray report changes neither the estimate nor the limits, and is marke
 }
 
 test "a report that's revised out of line says both, and still counts as reported" {
-  rows = reports_of("S", [100, 200, 300, 400, 500]) + ["S,2027-01-04 00:00,3000"]
-  var desk = Desk.in_january(7, 9000, ["S,1,,,"], rows)
+  reports = reports_of("S", [100, 200, 300, 400, 500]) + ["S,2027-01-04 00:00,3000"]
+  var desk = Desk.new("2027-01-07 00:00", [Account { budget: 9000, reports }])
   screen = desk.press("4")
   expect screen.contains("3,000.00 out of line revised from 300.00")
   expect screen.contains("reported 3,000.00 - since 100.00")
@@ -547,21 +549,20 @@ test "a report that's revised out of line says both, and still counts as reporte
 
 test "a report's notes wrap, so the mark cuts off no amount" {
   totals = [(1, 100), (2, 1_000_000_000_000), (3, 300), (2, 0)]
-  rows = totals.map(((day, total)) => "S,2026-12-0{day} 00:00,{total}")
-  var desk = Desk.in_january(7, 3100, ["S,1,,,"], rows)
+  reports = totals.map(((day, total)) => "S,2026-12-0{day} 00:00,{total}")
+  var desk = Desk.new("2027-01-07 00:00", [Account { reports }])
   expect desk.press("4")
     .replace("\n", " ")
     .contains("0.00 out of line revised from 1,000,000,000,000.00 outside this budget Tue 1 Dec")
 }
 
-// On the 7th, S and T have each spent 50.00 a day of 3,100.00.
-fn desk_where_t_runs_to(last_day: Str) -> Desk {
-  rows = ["S", "T"].flat_map(name => reports_of(name, [50, 100, 150, 200, 250, 300]))
-  Desk.in_january(7, 3100, ["S,1,,,", "T,1,,,{last_day}"], rows)
+// S and T have each spent 50.00 a day.
+fn t_runs_to(last_day: Str) -> Account {
+  Account { ..pair_spending(50, 50), campaigns: ["S,1,,,", "T,1,,,{last_day}"] }
 }
 
 test "a campaign that has ended isn't behind, and leaves the rest of its goal to the others" {
-  var desk = desk_where_t_runs_to("2027-01-06")
+  var desk = Desk.new("2027-01-07 00:00", [t_runs_to("2027-01-06")])
   screen = desk.press(each("", "{down}e1000\r\x1b[A"))
   expect screen.contains("T ended 300.00 0m ~0.00 300.00 0.00 0.00")
   expect screen.contains("S behind 44% 300.00 0m ~0.00 2,800.00 2,500.00")
@@ -572,23 +573,22 @@ test "a campaign that has ended isn't behind, and leaves the rest of its goal to
 }
 
 test "a campaign that will run again keeps its whole share" {
-  var desk = desk_where_t_runs_to("2027-01-14")
+  var desk = Desk.new("2027-01-07 00:00", [t_runs_to("2027-01-14")])
   screen = desk.press("")
   expect screen.contains("S on pace 300.00 0m ~0.00 1,550.00")
   expect screen.contains("T behind 54% 300.00 0m ~0.00 1,550.00")
 }
 
-// On the 7th, S and T have spent this much a day of 3,100.00.
-fn desk_spending(s: Int, t: Int) -> Desk {
-  rows = [("S", s), ("T", t)].flat_map(((name, daily)) => {
-    reports_of(name, List.filled_by(6, day => daily * (day + 1)))
-  })
-
-  Desk.in_january(7, 3100, ["S,1,,,", "T,1,,,"], rows)
+// S and T have spent this much a day, and have reported at each of the first `days` midnights.
+fn pair_spending(s: Int, t: Int, days: Size = 6) -> Account {
+  reports = [("S", s), ("T", t)].flat_map(
+    ((name, daily)) => reports_of(name, totals_of(List.filled(days, daily)))
+  )
+  Account { campaigns: ["S,1,,,", "T,1,,,"], reports }
 }
 
 test "the forecasts are shown, with how far short of the budget they are" {
-  var desk = desk_spending(50, 5)
+  var desk = Desk.new("2027-01-07 00:00", [pair_spending(50, 5)])
   screen = desk.press("")
   expect screen.contains("Forecast 1,705.00, which is 1,395.00 short of the budget.")
   expect screen.contains("S on pace 300.00 0m ~0.00 1,550.00 1,250.00 50.00 1,550.00")
@@ -597,14 +597,15 @@ test "the forecasts are shown, with how far short of the budget they are" {
 }
 
 test "the forecasts push no column out of the table, and the selected one is still shown" {
-  var desk = desk_spending(50, 5)
+  var desk = Desk.new("2027-01-07 00:00", [pair_spending(50, 5)])
   screen = desk.press("l{down}")
   expect screen.contains("Campaign Pace Reported Age Since Goal Proposed Today\n")
   expect screen.contains("Its forecast 155.00")
 }
 
 test "the list of clients has room for a name beside the largest shortfall" {
-  var desk = Desk.in_january(7, 1_000_000_000_000, ["S,1,,,"], reports_of("S", [0, 0]))
+  account = Account { budget: 1_000_000_000_000, reports: reports_of("S", [0, 0]) }
+  var desk = Desk.new("2027-01-07 00:00", [account])
   expect desk.press("a").lines()[1] == "A 1,000,000,000,000.00 1 - 1,000,000,000,000.00 none"
 }
 
@@ -615,14 +616,15 @@ fn Desk.gives_daily(self, s: money.Money, t: money.Money) -> Bool {
 fn Desk.goals(self) -> List<money.Money> { @app.review.lines.map(line => money.Money(line.goal)) }
 
 test "c sets a ceiling for every manager, and an empty entry removes it" {
-  var desk = desk_spending(50, 5), other = Desk.new(at: "2027-01-07 00:00")
+  var desk = Desk.new("2027-01-07 00:00", [pair_spending(50, 5)])
+  var other = Desk.new("2027-01-07 00:00")
   before = desk.press(down)
   screen = desk.press("c6\r")
   expect desk.gives_daily(104.80, 6) and desk.goals() == [2920, 180]
   expect screen.contains("Forecast 1,705.00")
   expect screen.ends_with("c ceiling f floor s save a all ? help q quit")
 
-  var restarted = Desk.new(at: "2027-01-07 00:00")
+  var restarted = Desk.new("2027-01-07 00:00")
   other.app.follow(other.now)
   expect restarted.press(down) == screen and other.press(down) == screen
 
@@ -632,7 +634,8 @@ test "c sets a ceiling for every manager, and an empty entry removes it" {
 }
 
 test "a bound is judged by what another manager has set since the screen was drawn" {
-  var desk = desk_spending(50, 5), other = Desk.new(at: "2027-01-07 00:00")
+  var desk = Desk.new("2027-01-07 00:00", [pair_spending(50, 5)])
+  var other = Desk.new("2027-01-07 00:00")
   _ = desk.press("c6")
   _ = other.press("f7\r")
   expect desk.press("\r").contains("A floor of 7.00 can't be above")
@@ -641,7 +644,7 @@ test "a bound is judged by what another manager has set since the screen was dra
 }
 
 test "a mistyped bound removes nothing, and neither does an empty total" {
-  var desk = desk_spending(50, 5)
+  var desk = Desk.new("2027-01-07 00:00", [pair_spending(50, 5)])
   screen = desk.press("lc0\r")
   expect desk.gives_daily(0, 110.80)
   expect desk.press(each("c6,5\r", "f-1\r", "e\r")).contains("Type an amount")
@@ -659,17 +662,17 @@ test "a bound isn't shown as set if it can't be saved, or while a file is broken
 }
 
 test "money that no ceiling has room for is unplaced, and the rest can be saved" {
-  var desk = desk_spending(50, 5)
+  var desk = Desk.new("2027-01-07 00:00", [pair_spending(50, 5)])
   expect desk.press("c80\r{down}c6\r").contains("620.00 is unplaced")
   expect desk.gives_daily(80, 6) and desk.goals() == [2300, 180]
 
-  at_noon = Desk.new(at: "2027-01-07 12:00")
+  at_noon = Desk.new("2027-01-07 12:00")
   expect at_noon.app.review.lines.map(line => line.limits[0]) == [40, 3]
   expect desk.press("s").contains("2,150.00 in all") and saved_total("A") == 2150
 }
 
 test "it says how far short a ceiling leaves a lock" {
-  var desk = desk_spending(50, 5)
+  var desk = Desk.new("2027-01-07 00:00", [pair_spending(50, 5)])
   screen = desk.press("{down}c6\re1000\r")
   expect desk.gives_daily(104.80, 6) and desk.goals() == [2920, 180]
   expect screen.contains("The ceiling leaves T's lock 820.00 short.")
@@ -678,7 +681,7 @@ test "it says how far short a ceiling leaves a lock" {
 }
 
 test "a floor keeps a campaign going past its share, as far as the locks leave money for it" {
-  var desk = desk_spending(300, 50)
+  var desk = Desk.new("2027-01-07 00:00", [pair_spending(300, 50)])
   expect desk.gives_daily(0, 40)
   expect not desk.press("f10\r").contains("missing")
   expect desk.gives_daily(10, 30) and desk.goals() == [1550, 1550]
@@ -687,13 +690,13 @@ test "a floor keeps a campaign going past its share, as far as the locks leave m
 }
 
 test "floors that ask for more than is left are cut in proportion" {
-  var desk = desk_spending(300, 50)
+  var desk = Desk.new("2027-01-07 00:00", [pair_spending(300, 50)])
   expect desk.press("f30\r{down}f20\r").contains("250.00 is missing for the floors")
   expect desk.gives_daily(24, 16)
 }
 
 test "a ceiling changes no saved limit or held money, and is warned of until the next save" {
-  var desk = desk_spending(50, 5)
+  var desk = Desk.new("2027-01-07 00:00", [pair_spending(50, 5)])
   _ = desk.press("s")
   _ = desk.wait(24h)
   expect desk.press("{down}c6\r").contains("saved limits are above a ceiling")
@@ -704,7 +707,7 @@ test "a ceiling changes no saved limit or held money, and is warned of until the
 }
 
 test "a saved limit isn't warned of if it's at its ceiling, or is today's" {
-  var desk = desk_spending(50, 5)
+  var desk = Desk.new("2027-01-07 00:00", [pair_spending(50, 5)])
   expect not desk.press("sc50\r").contains("above a ceiling")
   expect desk.press("c49.99\r").contains("above a ceiling")
   expect desk.wait(24h * 24 - 1m).contains("above a ceiling")
@@ -712,7 +715,7 @@ test "a saved limit isn't warned of if it's at its ceiling, or is today's" {
 }
 
 test "the warnings fit 80 by 24 together, and none hides that the budget would be passed" {
-  var desk = desk_spending(50, 5)
+  var desk = Desk.new("2027-01-07 00:00", [pair_spending(50, 5)])
   _ = desk.press("sc150\re9000\r{down}c6\rf5\r")
   append("campaigns.csv", "A,U,1,,2027-01-20,\n")
   append("reports.csv", "A,T,2027-01-07 00:00,31\nA,T,2027-01-09 00:00,32\n")
@@ -746,7 +749,7 @@ test "the warnings fit 80 by 24 together, and none hides that the budget would b
 test "a campaign's bounds are marked, and so are the days that are at one" {
   replace_in("clients.csv", "900,2027-02-01,2027-02-03", "440,2027-01-11,2027-01-17")
   replace_in("campaigns.csv", "Video,1,", "Video,1,mon-fri 9-17; sat 10-14")
-  var desk = Desk.new(at: "2027-01-07 00:00")
+  var desk = Desk.new("2027-01-07 00:00")
   capped = desk.press("{right}3c76\r")
   expect capped.contains("\n▲ Video") and capped.contains("▲ ceiling 76.00 a day\n")
   expect capped.contains("11 Jan {"▲76.00 ".repeat(5)}60.00 0.00")
@@ -780,41 +783,29 @@ test "the help explains forecasts, bounds and the step, with no need to scroll" 
   expect screen.contains("Step Rounds limits") and screen.contains("so its total is kept")
 }
 
-// Opens clients whose budgets begin on Monday the 11th, each with one campaign and no reports.
-// The rows give a client, its budget, its last day and its step.
-fn Desk.with_steps(rows: [Text], schedule: Str = "", at: Str = "2027-01-07 00:00") -> Desk {
-  run_as_written()
-  io.save(
-    "books/clients.csv",
-    "client,budget,last_day,step,first_day,time_zone\n"
-      + rows.map(row => "{row},2027-01-11,UTC\n").join(""),
-  )
-  io.save(
-    "books/campaigns.csv",
-    "client,campaign,share,schedule\n"
-      + rows.map(row => "{row.cut(',').0},S,1,{schedule}\n").join(""),
-  )
-  io.save("books/reports.csv", "client,campaign,as_of,spent\n")
-  Desk.new(at: at)
+// B has 304.00 for the five days from Monday the 11th.
+fn five_days(step: Str, name: Str = "B") -> Account {
+  Account { name, budget: 304, first_day: "2027-01-11", last_day: "2027-01-15", step }
 }
 
 fn Desk.limits(self, campaign: Size = 0) -> List<money.Money> { @app.review.lines[campaign].limits }
 
 test "a step rounds the limits, unless it's blank, left out or a cent" {
-  expect Desk.with_steps(["B,304,2027-01-15,1.00"]).limits() == [61, 61, 60, 61, 61]
-  expect Desk.with_steps(["C,250,2027-01-14,1.00"]).limits() == [63, 62, 63, 62]
+  expect Desk.new("2027-01-07 00:00", [five_days("1.00")]).limits() == [61, 61, 60, 61, 61]
+  four_days = Account { ..five_days("1.00"), budget: 250, last_day: "2027-01-14" }
+  expect Desk.new("2027-01-07 00:00", [four_days]).limits() == [63, 62, 63, 62]
 
   unrounded = List.filled(5, money.Money(60.80))
-  expect Desk.with_steps(["B,304,2027-01-15,{each("", "0.01")}"]).limits() == unrounded
+  expect Desk.new("2027-01-07 00:00", [five_days(each("", "0.01"))]).limits() == unrounded
   io.save(
     "books/clients.csv",
     "client,budget,first_day,last_day,time_zone\nB,304,2027-01-11,2027-01-15,UTC\n",
   )
-  expect Desk.new(at: "2027-01-07 00:00").limits() == unrounded
+  expect Desk.new("2027-01-07 00:00").limits() == unrounded
 }
 
 test "a change of step is followed, for that client alone" {
-  var desk = Desk.with_steps(["B,304,2027-01-15,1.00", "E,304,2027-01-15,"])
+  var desk = Desk.new("2027-01-07 00:00", [five_days("1.00"), five_days("", "E")])
   expect desk.press("3").contains("11 Jan 61.00 61.00 60.00 61.00 61.00")
   replace_in("clients.csv", "1.00", "5.00")
   expect desk.wait().contains("11 Jan 60.00 60.00 60.00 65.00 59.00")
@@ -822,7 +813,7 @@ test "a change of step is followed, for that client alone" {
 }
 
 test "the limits page names the step, if the client has one" {
-  var desk = Desk.with_steps(["B,304,2027-01-15,5.00", "E,304,2027-01-15,"])
+  var desk = Desk.new("2027-01-07 00:00", [five_days("5.00"), five_days("", "E")])
   expect desk.press("3").contains("Rounded to a step of 5.00. Its last day takes the rest.")
   capped = desk.press("c62\r")
   expect capped.contains("11 Jan 60.00 60.00 60.00 ▲62.00 ▲62.00")
@@ -831,23 +822,16 @@ test "the limits page names the step, if the client has one" {
 }
 
 test "the last day with scheduled time takes the odd cents, and a day off gets none" {
-  desk = Desk.with_steps(["D,445.50,2027-01-17,5.00"], "mon-fri 9-17; sat 10-14")
+  campaigns: List<Text> = ["S,1,mon-fri 9-17; sat 10-14,,"]
+  week = Account { ..five_days("5.00"), budget: 445.50, last_day: "2027-01-17", campaigns }
+  desk = Desk.new("2027-01-07 00:00", [week])
   expect desk.limits() == [80, 80, 85, 80, 80, 40.50, 0]
 }
 
 test "the rest of today is rounded like any other day" {
-  var desk = Desk.with_steps(["B,304,2027-01-15,1.00"], at: "2027-01-11 12:00")
+  var desk = Desk.new("2027-01-11 12:00", [five_days("1.00")])
   expect desk.limits() == [30, 61, 61, 61, 60.60]
   expect desk.press("").contains("~30.40 304.00 273.60 30.00")
-}
-
-// S has spent 50.00 a day and T 5.00, and the step is 1.00.
-fn desk_with_whole_amounts() -> Desk {
-  var desk = desk_spending(50, 5)
-  replace_in("clients.csv", "time_zone", "time_zone,step")
-  replace_in("clients.csv", "UTC", "UTC,1.00")
-  desk.app.follow(desk.now)
-  desk
 }
 
 fn five_times_over(limits: [money.Money]) -> List<money.Money> {
@@ -855,7 +839,7 @@ fn five_times_over(limits: [money.Money]) -> List<money.Money> {
 }
 
 test "each campaign is rounded within its own total, even if it's locked" {
-  var desk = desk_with_whole_amounts()
+  var desk = Desk.new("2027-01-07 00:00", [Account { ..pair_spending(50, 5), step: "1.00" }])
   expect desk.limits(0) == List.filled(25, money.Money(50))
   expect desk.limits(1) == five_times_over([61, 61, 60, 61, 61])
 
@@ -866,7 +850,7 @@ test "each campaign is rounded within its own total, even if it's locked" {
 }
 
 test "rounded limits are saved and held back, even once the step is removed" {
-  var desk = desk_with_whole_amounts()
+  var desk = Desk.new("2027-01-07 00:00", [Account { ..pair_spending(50, 5), step: "1.00" }])
   _ = desk.press("s")
   saved = io.read_text("books/limits.csv")
   expect saved.starts_with("client,campaign,date,limit,counts_from,saved_at\n")
@@ -881,7 +865,7 @@ test "rounded limits are saved and held back, even once the step is removed" {
 }
 
 test "a mistaken step leaves the last figures, and nothing is saved" {
-  var desk = Desk.with_steps(["B,304,2027-01-15,1.00"])
+  var desk = Desk.new("2027-01-07 00:00", [five_days("1.00")])
   replace_in("clients.csv", "1.00", each("0", "-1.00", "0.005", "five"))
   expect desk.wait().contains("out of date. clients.csv: line 2: step: must be")
   expect desk.press("s").contains("Not saved.") and not io.exists("books/limits.csv")
@@ -889,8 +873,8 @@ test "a mistaken step leaves the last figures, and nothing is saved" {
 }
 
 test "after a budget that ran out early, the share fills in" {
-  rows: List<Text> = ["S,2026-12-20 00:00,3100", "S,2026-12-27 00:00,3100"]
-  var desk = Desk.in_january(4, 3100, ["S,1,,,"], rows)
+  reports: List<Text> = ["S,2026-12-20 00:00,3100", "S,2026-12-27 00:00,3100"]
+  var desk = Desk.new("2027-01-04 00:00", [Account { reports }])
   expect desk.press("").contains("since 300.00 = 2,800.00 left\nForecast 3,100.00\n")
   expect desk.app.review.proposed() == 2800
   expect desk.press("a").contains("A 2,800.00 28 - - 1 - none")
@@ -898,18 +882,19 @@ test "after a budget that ran out early, the share fills in" {
 
 test "a campaign that's on plan stays so after a larger or a smaller budget" {
   december = reports_of("S", totals_of(List.filled(31, each(1000, 10))), utc("2026-12-01 00:00"))
-  var desk = Desk.in_january(8, 3100, ["S,1,,,"], december + reports_of("S", [100, 200]))
+  reports = december + reports_of("S", [100, 200])
+  var desk = Desk.new("2027-01-08 00:00", [Account { reports }])
   expect desk.press("").contains("S on pace 200.00 5d ~500.00")
   expect desk.limits() == List.filled(24, money.Money(100))
 }
 
 // S had reported 500.00 by the 6th, and its report as of the 7th has this total.
-fn desk_after_a_fall_to(total: Int) -> Desk {
-  Desk.in_january(7, 3100, ["S,1,,,"], reports_of("S", [100, 200, 300, 400, 500, total]))
+fn falling_to(total: Int) -> Account {
+  Account { reports: reports_of("S", [100, 200, 300, 400, 500, total]) }
 }
 
 test "a total that falls is warned of while it stays down, and still counts" {
-  var desk = desk_after_a_fall_to(0)
+  var desk = Desk.new("2027-01-07 00:00", [falling_to(0)])
   expect desk.press("").contains("S's total has fallen by 500.00.")
   expect desk.press("s").contains("25 days: 3,100.00 in all")
   append("reports.csv", "A,S,2027-01-08 00:00,0\n")
@@ -917,14 +902,14 @@ test "a total that falls is warned of while it stays down, and still counts" {
 }
 
 test "the warning of a fall ends with a higher report, or a revision" {
-  var desk = desk_after_a_fall_to(350)
+  var desk = Desk.new("2027-01-07 00:00", [falling_to(350)])
   expect desk.press("").contains("S's total has fallen by 150.00.")
   append("reports.csv", each("A,S,2027-01-08 00:00,550\n", "A,S,2027-01-07 00:00,600\n"))
   expect not desk.wait(24h).contains("fallen")
 }
 
 test "a fall from a report that's out of line isn't warned of" {
-  var desk = desk_after_a_fall_to(480)
+  var desk = Desk.new("2027-01-07 00:00", [falling_to(480)])
   expect not desk.press("").contains("fallen")
 }
 
@@ -937,11 +922,12 @@ test "each campaign that's below an unmarked report is named, with how far" (
   day: DayOfWeek,
 ) {
   names = ["S", "T"]
-  rows = [0, 1].flat_map(i => {
+  reports = [0, 1].flat_map(i => {
     reports_of(names[i], totals[i].map(count => count * 100)) + ["{names[i]},2027-01-01 00:00,900"]
   })
 
-  var desk = Desk.in_january(day, 3100, ["S,1,,,", "T,1,,,"], rows)
+  var desk =
+    Desk.new("2027-01-0{day} 00:00", [Account { campaigns: ["S,1,,,", "T,1,,,"], reports }])
   for i, name in names {
     screen = desk.press("4")
     unmarked = screen.lines().filter_map(line => money.parse(try line.cut_text("Jan 00:00 ").1))
@@ -953,10 +939,17 @@ test "each campaign that's below an unmarked report is named, with how far" (
   }
 }
 
+// Each of these campaigns has fallen by 20.00, as of the 4th.
+fn all_falling(names: [Text]) -> Account {
+  Account {
+    campaigns: names.map(name => "{name},1,,,"),
+    reports: names.flat_map(name => reports_of(name, [10, 20, 0])),
+  }
+}
+
 test "however many totals fall, each can be seen and the keys stay, until the budget ends" {
   names = List.filled_by(30, i => "C{i}")
-  rows = names.flat_map(name => reports_of(name, [10, 20, 0]))
-  var desk = Desk.in_january(31, 3100, names.map(name => "{name},1,,,"), rows)
+  var desk = Desk.new("2027-01-31 00:00", [all_falling(names)])
   for i, name in names {
     screen = desk.press(if i == 0 { "" } else { down })
     expect screen.contains("{name}'s total has fallen by 20.00.") and screen.ends_with("q quit")
@@ -971,22 +964,24 @@ test "the first report after a break doesn't lose the campaign's level" {
     (200, "2008.33", "since 391.67 = 700.00 left\nForecast 3,100.00"),
     (10, "100.42", "since 19.59 = 2,979.99 left\nForecast 240.02"),
   )
-  rows = reports_of("S", totals_of(List.filled(10, daily)))
-  lines: List<Text> = ["S,1,,,2027-01-10", "S,1,,2027-01-18,"]
-  var desk = Desk.in_january(20, 3100, lines, rows + ["S,2027-01-18 01:00,{total}"])
+  reports = reports_of("S", totals_of(List.filled(10, daily))) + ["S,2027-01-18 01:00,{total}"]
+  campaigns: List<Text> = ["S,1,,,2027-01-10", "S,1,,2027-01-18,"]
+  var desk = Desk.new("2027-01-20 00:00", [Account { campaigns, reports }])
   expect desk.press("").contains(balance)
 }
 
-// On the 18th, S has reported up to the 14th, and has spent this much in two hours of each weekday.
-fn desk_with_mornings_until(last_day: Str, daily: Int, further_lines: [Text]) -> Desk {
+// S has reported up to the 14th, and has spent this much in two hours of each weekday.
+fn mornings_until(last_day: Str, daily: Int, further_line: Str) -> Account {
   spent = List.filled_by(13, day => if day % 7 is 1 | 2 { 0 } else { daily })
-  rows = reports_of("S", totals_of(spent))
-  Desk.in_january(18, 3100, ["S,1,mon-fri 9-11,2027-01-01,{last_day}"] + further_lines, rows)
+  Account {
+    campaigns: ["S,1,mon-fri 9-11,2027-01-01,{last_day}", further_line],
+    reports: reports_of("S", totals_of(spent)),
+  }
 }
 
 test "longer hours to come don't make the share fill in again" {
   daily = each(200, 10)
-  desk = desk_with_mornings_until("2027-01-24", daily, ["S,1,,2027-01-25,"])
+  desk = Desk.new("2027-01-18 00:00", [mornings_until("2027-01-24", daily, "S,1,,2027-01-25,")])
   expect desk.app.review.estimated() == money.Money(2 * daily)
 }
 
@@ -996,42 +991,38 @@ test "a line for February or last June changes nothing in January" {
     (10, "since 20.00 = 2,990.00 left\nForecast 210.00"),
   )
   further: Text = each("S,1,,2027-02-01,", "S,1,,,2026-06-30")
-  var desk = desk_with_mornings_until("2027-01-31", daily, [further])
+  var desk = Desk.new("2027-01-18 00:00", [mornings_until("2027-01-31", daily, further)])
   screen = desk.press("2")
   expect screen.contains(balance) and screen.count("·") == 168 - 10
 }
 
 test "a campaign with no line for this budget has every hour off" {
-  var desk = Desk.in_january(7, 3100, ["S,1,mon-fri,2027-02-01,", "S,1,,,2026-06-30"], [])
+  campaigns: List<Text> = ["S,1,mon-fri,2027-02-01,", "S,1,,,2026-06-30"]
+  var desk = Desk.new("2027-01-07 00:00", [Account { campaigns }])
   screen = desk.press("2")
   expect screen.count("·") == 168 and screen.count("· 0%") == 7
 }
 
-// S has spent 100.00 a day, and is given that on the 3rd. It's now 06:00 on the 4th.
-fn desk_with_reports_since_saving(rows: [Text]) -> Desk {
-  var desk = Desk.in_january(3, 3100, ["S,1,,,"], reports_of("S", [100, 200]))
-  _ = desk.press("s")
-  for row in rows { append("reports.csv", "A,S,2027-01-{row}\n") }
-  _ = desk.wait(30h)
-  desk
-}
-
 test "a report that's out of line doesn't hide that the saved limits pass the budget" {
-  var desk =
-    desk_with_reports_since_saving(["03 00:00,260", "03 18:00,335", "04 00:00,0", "04 06:00,385"])
-  expect desk.press("").contains("would now pass the budget by 60.")
+  var desk = Desk.new("2027-01-03 00:00", [Account { reports: reports_of("S", [100, 200]) }])
+  _ = desk.press("s")
+  append("reports.csv", "A,S,2027-01-03 00:00,260\nA,S,2027-01-03 18:00,335\n")
+  append("reports.csv", "A,S,2027-01-04 00:00,0\nA,S,2027-01-04 06:00,385\n")
+  expect desk.wait(30h).contains("would now pass the budget by 60.")
   expect desk.press("a").lines()[1].ends_with("too high")
 }
 
 test "a report that's out of line sets off no warning" {
-  var desk = desk_with_reports_since_saving(["04 00:00,3000", "04 06:00,325"])
-  screen = desk.press("")
+  var desk = Desk.new("2027-01-03 00:00", [Account { reports: reports_of("S", [100, 200]) }])
+  _ = desk.press("s")
+  append("reports.csv", "A,S,2027-01-04 00:00,3000\nA,S,2027-01-04 06:00,325\n")
+  screen = desk.wait(30h)
   expect not screen.contains("pass the budget") and not screen.contains("fallen")
   expect desk.press("a").lines()[1].ends_with("saved")
 }
 
 test "limits that were saved after a fall are warned of once it proves to be a stray" {
-  var desk = desk_after_a_fall_to(0)
+  var desk = Desk.new("2027-01-07 00:00", [falling_to(0)])
   _ = desk.press("s")
   expect desk.limits() == List.filled(25, money.Money(124))
   append("reports.csv", "A,S,2027-01-07 06:00,625\n")
@@ -1042,7 +1033,7 @@ test "limits that were saved after a fall are warned of once it proves to be a s
 }
 
 test "a step alone doesn't set off the warning, though a report of 1.00 more does" {
-  var desk = Desk.with_steps(["B,304,2027-01-15,5.00"], at: "2027-01-10 00:00")
+  var desk = Desk.new("2027-01-10 00:00", [five_days("5.00")])
   _ = desk.press("s")
   expect desk.limits() == [60, 60, 60, 65, 59]
   for _ in 11..=15 {
@@ -1052,19 +1043,18 @@ test "a step alone doesn't set off the warning, though a report of 1.00 more doe
   }
 
   append("reports.csv", "B,S,2027-01-12 00:00,61\n")
-  var reported = Desk.new(at: "2027-01-12 00:00")
+  var reported = Desk.new("2027-01-12 00:00")
   expect reported.press("").contains("would now pass the budget by 1.00")
 }
 
 test "a client is listed as too high while its saved limits are above a ceiling" {
-  rows = ["S", "T"].flat_map(name => reports_of(name, [50, 100, 150, 200, 250, 300, 350]))
-  var desk = Desk.in_january(8, 3100, ["S,1,,,", "T,1,,,"], rows)
+  var desk = Desk.new("2027-01-08 00:00", [pair_spending(50, 50, days: 7)])
   expect desk.press("sc10\ra").lines()[1].ends_with("too high")
   expect desk.press("asa").lines()[1].ends_with("saved")
 }
 
 test "the list of clients agrees with whatever the client's screen says of its saved limits" {
-  var desk = desk_spending(50, 5)
+  var desk = Desk.new("2027-01-07 00:00", [pair_spending(50, 5)])
   _ = desk.press("s" + each("", "c50\r", "c49.99\r"))
   if each(false, true) { append("reports.csv", "A,T,2027-01-07 00:00,31\n") }
   if each(false, true) { append("campaigns.csv", "A,U,1,,2027-01-20,\n") }
