@@ -1,46 +1,12 @@
-// A Session runs the view with no terminal, on a disk in memory.
 import io
-import ./fixtures { Account, disk_with_books, reports_of, totals_of, utc, write_books }
+import ./fixtures { Account, disk_with_books, reports_of, totals_of, utc }
 import ./folder
 import ./bounds
+import ./screen/desk {
+  Desk, append, down, falling_to, five_days, left, pair_spending, replace_in, right, saved_total,
+}
 
 with Fs, Disk, FileInfo, FileControl = disk_with_books()
-
-type Desk { app: App, session: ui.Session, now: Moment }
-
-// Opens the folder at that time. If any accounts are given, they first replace what it holds.
-fn Desk.new(
-  at: Str = "2027-01-11 06:00",
-  accounts: [Account] = [],
-  size: (Int, Int) = (80, 24),
-) -> Desk {
-  run_as_written()
-  if not accounts.is_empty() { write_books(accounts) }
-
-  now = utc(at)
-  var desk = Desk { app: App.open("books", now), session: ui.Session.new(size), now }
-  _ = desk.press("")
-  desk
-}
-
-// Types the keys, and returns the screen with each run of spaces cut to one.
-fn Desk.press(edit self, keys: Str) -> Text {
-  @session.send_keys(keys)
-  frame = @session.render((edit provider) => with ui.View = edit provider { show(edit @app, @now) })
-  frame.text().lines().map(line => line.words().list().join(" ")).join("\n")
-}
-
-fn Desk.wait(edit self, time: Duration = 1s) -> Text {
-  @now += time
-  @session.advance(time)
-  @press("")
-}
-
-fn append(file: Str, text: Str) { io.save("books/{file}", io.read_text("books/{file}") + text) }
-
-const down = "\x1b[B"
-const right = "\x1b[C"
-const left = "\x1b[D"
 
 test "the screen has the client's balance and a row for each campaign" {
   var desk = Desk.new()
@@ -99,85 +65,6 @@ test "doubtful reports are pointed out" {
   expect desk.wait().contains("Search has a report that's dated in the future")
   append("reports.csv", "Acme,Search,soon,1\nAcme\n")
   expect desk.wait().contains("reports.csv: line 6: as_of should be")
-}
-
-test "l locks a campaign where it is, and unlocks it again" {
-  var desk = Desk.new()
-  expect desk.press("l").contains("Search on pace 350.00 6h ~12.50 lock 700.00 337.50")
-
-  // The other campaign takes all of a change in the budget. The second's wait costs a cent.
-  io.save("books/clients.csv", io.read_text("books/clients.csv").replace("1400", "1500"))
-  screen = desk.wait()
-  expect screen.contains("lock 700.00 337.49") and screen.contains("800.00 500.00 100.00")
-  expect desk.press("l").contains("750.00 387.49")
-}
-
-test "e locks at a typed total, which is still there after a restart" {
-  var desk = Desk.new()
-  expect desk.press("{down}e12,50\r").contains("Type an amount")
-  _ = desk.press("\x15500\r")
-
-  var restarted = Desk.new()
-  screen = restarted.press("")
-  expect screen.contains("lock 500.00 200.00 40.00") and screen.contains("900.00 537.50")
-}
-
-test "Escape drops a typed total" {
-  var desk = Desk.new()
-  expect not desk.press("e500\x1b").contains("Lock Search") and not io.exists("books/locks.json")
-}
-
-test "a total that's being typed can't land on another campaign" {
-  var desk = Desk.new()
-  _ = desk.press("e500")
-  io.save("books/campaigns.csv", "client,campaign,share,schedule\nAcme,Office,1,\n")
-  expect desk.wait().contains("no longer listed")
-  _ = desk.press("\r")
-  expect not io.exists("books/locks.json")
-}
-
-test "+ and - move a total by 1% of the budget" {
-  var desk = Desk.new()
-  expect desk.press("++").contains("lock 728.00") and desk.press("---").contains("lock 686.00")
-  expect desk.press("e5\r-").contains("lock 0.00 0.00 0.00")
-}
-
-test "it says when the locks ask for too much, or leave money over" {
-  var desk = Desk.new()
-  screen = desk.press("e2000\r")
-  expect screen.contains("lock 2,000.00 737.50")
-    and screen.contains("need 900.00 more than is left")
-  expect desk.press("e600\r{down}e600\r").contains("200.00 is unplaced")
-}
-
-test "a lock that can't be saved isn't shown as set" {
-  var desk = Desk.new()
-  Fs.free_bytes = 0
-  screen = desk.press("l")
-  expect screen.contains("may not be saved") and not screen.contains("lock 700.00")
-}
-
-test "a damaged locks.json isn't written over" {
-  var desk = Desk.new()
-  io.save("books/locks.json", "[oops")
-  expect desk.press("l").contains("locks.json") and io.read_text("books/locks.json") == "[oops"
-}
-
-test "no lock is changed while a file is broken" {
-  var desk = Desk.new()
-  append("clients.csv", "Cedar")
-  _ = desk.wait()
-  expect desk.press("l").contains("Nothing was changed.") and not io.exists("books/locks.json")
-}
-
-test "a lock that would pass the largest amount stays as it was" {
-  var desk = Desk.new()
-  expect desk.press("e1000000000000\r+").contains("That total is too large.")
-  expect folder.read_locks("books").locks.map(lock => lock.total) == [1_000_000_000_000]
-}
-
-fn saved_total(client: Str) -> money.Money {
-  folder.read_limits("books").filter(row => row.client == client).sum(row => money.Money(row.limit))
 }
 
 test "s saves a limit for each campaign and day" {
@@ -268,10 +155,6 @@ test "each warning is shown exactly if it applies, whatever else there is to say
     expect screen.contains("so they're cut") == is_cut
     for (_, warning, applies) in causes { expect screen.contains(warning) == applies }
   }
-}
-
-fn replace_in(file: Str, was: Str, now: Str) {
-  io.save("books/{file}", io.read_text("books/{file}").replace(was, now))
 }
 
 test "the last budget's limits aren't taken for the next one's" {
@@ -579,14 +462,6 @@ test "a campaign that will run again keeps its whole share" {
   expect screen.contains("T behind 54% 300.00 0m ~0.00 1,550.00")
 }
 
-// S and T have spent this much a day, and have reported at each of the first `days` midnights.
-fn pair_spending(s: Int, t: Int, days: Size = 6) -> Account {
-  reports = [("S", s), ("T", t)].flat_map(
-    ((name, daily)) => reports_of(name, totals_of(List.filled(days, daily)))
-  )
-  Account { campaigns: ["S,1,,,", "T,1,,,"], reports }
-}
-
 test "the forecasts are shown, with how far short of the budget they are" {
   var desk = Desk.new("2027-01-07 00:00", [pair_spending(50, 5)])
   screen = desk.press("")
@@ -783,13 +658,6 @@ test "the help explains forecasts, bounds and the step, with no need to scroll" 
   expect screen.contains("Step Rounds limits") and screen.contains("so its total is kept")
 }
 
-// B has 304.00 for the five days from Monday the 11th.
-fn five_days(step: Str, name: Str = "B") -> Account {
-  Account { name, budget: 304, first_day: "2027-01-11", last_day: "2027-01-15", step }
-}
-
-fn Desk.limits(self, campaign: Size = 0) -> List<money.Money> { @app.review.lines[campaign].limits }
-
 test "a step rounds the limits, unless it's blank, left out or a cent" {
   expect Desk.new("2027-01-07 00:00", [five_days("1.00")]).limits() == [61, 61, 60, 61, 61]
   four_days = Account { ..five_days("1.00"), budget: 250, last_day: "2027-01-14" }
@@ -886,11 +754,6 @@ test "a campaign that's on plan stays so after a larger or a smaller budget" {
   var desk = Desk.new("2027-01-08 00:00", [Account { reports }])
   expect desk.press("").contains("S on pace 200.00 5d ~500.00")
   expect desk.limits() == List.filled(24, money.Money(100))
-}
-
-// S had reported 500.00 by the 6th, and its report as of the 7th has this total.
-fn falling_to(total: Int) -> Account {
-  Account { reports: reports_of("S", [100, 200, 300, 400, 500, total]) }
 }
 
 test "a total that falls is warned of while it stays down, and still counts" {
