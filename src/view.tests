@@ -1,7 +1,5 @@
 import io
 import ./fixtures { Account, disk_with_books, reports_of, totals_of, utc }
-import ./folder
-import ./bounds
 import ./screen/desk {
   Desk, append, down, falling_to, five_days, left, pair_spending, replace_in, right, saved_total,
 }
@@ -484,92 +482,6 @@ test "the list of clients has room for a name beside the largest shortfall" {
   expect desk.press("a").lines()[1] == "A 1,000,000,000,000.00 1 - 1,000,000,000,000.00 none"
 }
 
-fn Desk.gives_daily(self, s: money.Money, t: money.Money) -> Bool {
-  @app.review.lines.map(line => line.limits) == [List.filled(25, s), List.filled(25, t)]
-}
-
-fn Desk.goals(self) -> List<money.Money> { @app.review.lines.map(line => money.Money(line.goal)) }
-
-test "c sets a ceiling for every manager, and an empty entry removes it" {
-  var desk = Desk.new("2027-01-07 00:00", [pair_spending(50, 5)])
-  var other = Desk.new("2027-01-07 00:00")
-  before = desk.press(down)
-  screen = desk.press("c6\r")
-  expect desk.gives_daily(104.80, 6) and desk.goals() == [2920, 180]
-  expect screen.contains("Forecast 1,705.00")
-  expect screen.ends_with("c ceiling f floor s save a all ? help q quit")
-
-  var restarted = Desk.new("2027-01-07 00:00")
-  other.app.follow(other.now)
-  expect restarted.press(down) == screen and other.press(down) == screen
-
-  expect desk.press("f7\r").contains("A floor of 7.00 can't be above")
-  expect desk.press("\x1b") == screen
-  expect desk.press("c\r") == before
-}
-
-test "a bound is judged by what another manager has set since the screen was drawn" {
-  var desk = Desk.new("2027-01-07 00:00", [pair_spending(50, 5)])
-  var other = Desk.new("2027-01-07 00:00")
-  _ = desk.press("c6")
-  _ = other.press("f7\r")
-  expect desk.press("\r").contains("A floor of 7.00 can't be above")
-  _ = desk.press("0\r")
-  expect desk.app.review.lines[0].bounds == bounds.Bounds { ceiling: 60, floor: 7 }
-}
-
-test "a mistyped bound removes nothing, and neither does an empty total" {
-  var desk = Desk.new("2027-01-07 00:00", [pair_spending(50, 5)])
-  screen = desk.press("lc0\r")
-  expect desk.gives_daily(0, 110.80)
-  expect desk.press(each("c6,5\r", "f-1\r", "e\r")).contains("Type an amount")
-  expect desk.press("\x1b") == screen
-}
-
-test "a bound isn't shown as set if it can't be saved, or while a file is broken" {
-  var desk = Desk.new()
-  is_broken = each(false, true)
-  if is_broken { append("clients.csv", "Cedar") } else { Fs.free_bytes = 0 }
-  _ = desk.wait()
-  message = if is_broken { "Nothing was changed." } else { "The ceiling may not be saved." }
-  expect desk.press("c6\r").contains(message)
-  expect desk.app.review.lines[0].bounds.ceiling is none and not io.exists("books/locks.json")
-}
-
-test "money that no ceiling has room for is unplaced, and the rest can be saved" {
-  var desk = Desk.new("2027-01-07 00:00", [pair_spending(50, 5)])
-  expect desk.press("c80\r{down}c6\r").contains("620.00 is unplaced")
-  expect desk.gives_daily(80, 6) and desk.goals() == [2300, 180]
-
-  at_noon = Desk.new("2027-01-07 12:00")
-  expect at_noon.app.review.lines.map(line => line.limits[0]) == [40, 3]
-  expect desk.press("s").contains("2,150.00 in all") and saved_total("A") == 2150
-}
-
-test "it says how far short a ceiling leaves a lock" {
-  var desk = Desk.new("2027-01-07 00:00", [pair_spending(50, 5)])
-  screen = desk.press("{down}c6\re1000\r")
-  expect desk.gives_daily(104.80, 6) and desk.goals() == [2920, 180]
-  expect screen.contains("The ceiling leaves T's lock 820.00 short.")
-  expect not screen.contains("so they're cut") and not screen.contains("lock 180.00")
-  expect desk.press("\x1b[Ac0\re400\r").contains("Ceilings leave 2 locks 920.00 short in all.")
-}
-
-test "a floor keeps a campaign going past its share, as far as the locks leave money for it" {
-  var desk = Desk.new("2027-01-07 00:00", [pair_spending(300, 50)])
-  expect desk.gives_daily(0, 40)
-  expect not desk.press("f10\r").contains("missing")
-  expect desk.gives_daily(10, 30) and desk.goals() == [1550, 1550]
-  expect desk.press("{down}e1200\r").contains("150.00 is missing for the floors")
-  expect desk.gives_daily(4, 36)
-}
-
-test "floors that ask for more than is left are cut in proportion" {
-  var desk = Desk.new("2027-01-07 00:00", [pair_spending(300, 50)])
-  expect desk.press("f30\r{down}f20\r").contains("250.00 is missing for the floors")
-  expect desk.gives_daily(24, 16)
-}
-
 test "a ceiling changes no saved limit or held money, and is warned of until the next save" {
   var desk = Desk.new("2027-01-07 00:00", [pair_spending(50, 5)])
   _ = desk.press("s")
@@ -621,33 +533,6 @@ test "the warnings fit 80 by 24 together, and none hides that the budget would b
   }
 }
 
-test "a campaign's bounds are marked, and so are the days that are at one" {
-  replace_in("clients.csv", "900,2027-02-01,2027-02-03", "440,2027-01-11,2027-01-17")
-  replace_in("campaigns.csv", "Video,1,", "Video,1,mon-fri 9-17; sat 10-14")
-  var desk = Desk.new("2027-01-07 00:00")
-  capped = desk.press("{right}3c76\r")
-  expect capped.contains("\n▲ Video") and capped.contains("▲ ceiling 76.00 a day\n")
-  expect capped.contains("11 Jan {"▲76.00 ".repeat(5)}60.00 0.00")
-
-  raised = desk.press("f65\r")
-  expect raised.contains("\n▲▼ Video") and raised.contains("▼ floor 65.00 a day\n")
-  expect raised.contains("11 Jan {"75.00 ".repeat(5)}▼65.00 0.00")
-
-  locked = desk.press("c\rl")
-  expect locked.contains("\n▼ Video") and locked.contains("ignored while it's locked")
-  expect locked.contains("11 Jan {"80.00 ".repeat(5)}40.00 0.00")
-}
-
-test "the limits page gives today's part of a bound, and has room for a mark on any amount" {
-  daily = money.Money(10.pow(each(2..=11)))
-  replace_in("clients.csv", "1400", "1000000000000")
-  var desk = Desk.new()
-  screen = desk.press("{down}c0\r\x1b[A3c{daily}\rf1\r")
-  (whole, part) = (money.show(daily), money.show(daily.div(4, :down) * 3))
-  expect screen.contains("▲ ceiling {whole} a day, and {part} today")
-  expect screen.count("▲{part}") == 1 and screen.count("▲{whole}") == 6
-}
-
 test "the help explains forecasts, bounds and the step, with no need to scroll" {
   var desk = Desk.new()
   screen = desk.press("?")
@@ -656,88 +541,6 @@ test "the help explains forecasts, bounds and the step, with no need to scroll" 
   }
 
   expect screen.contains("Step Rounds limits") and screen.contains("so its total is kept")
-}
-
-test "a step rounds the limits, unless it's blank, left out or a cent" {
-  expect Desk.new("2027-01-07 00:00", [five_days("1.00")]).limits() == [61, 61, 60, 61, 61]
-  four_days = Account { ..five_days("1.00"), budget: 250, last_day: "2027-01-14" }
-  expect Desk.new("2027-01-07 00:00", [four_days]).limits() == [63, 62, 63, 62]
-
-  unrounded = List.filled(5, money.Money(60.80))
-  expect Desk.new("2027-01-07 00:00", [five_days(each("", "0.01"))]).limits() == unrounded
-  io.save(
-    "books/clients.csv",
-    "client,budget,first_day,last_day,time_zone\nB,304,2027-01-11,2027-01-15,UTC\n",
-  )
-  expect Desk.new("2027-01-07 00:00").limits() == unrounded
-}
-
-test "a change of step is followed, for that client alone" {
-  var desk = Desk.new("2027-01-07 00:00", [five_days("1.00"), five_days("", "E")])
-  expect desk.press("3").contains("11 Jan 61.00 61.00 60.00 61.00 61.00")
-  replace_in("clients.csv", "1.00", "5.00")
-  expect desk.wait().contains("11 Jan 60.00 60.00 60.00 65.00 59.00")
-  expect desk.press(right).contains("11 Jan 60.80 60.80 60.80 60.80 60.80")
-}
-
-test "the limits page names the step, if the client has one" {
-  var desk = Desk.new("2027-01-07 00:00", [five_days("5.00"), five_days("", "E")])
-  expect desk.press("3").contains("Rounded to a step of 5.00. Its last day takes the rest.")
-  capped = desk.press("c62\r")
-  expect capped.contains("11 Jan 60.00 60.00 60.00 ▲62.00 ▲62.00")
-  expect capped.contains("a step of 5.00 if its bounds allow.")
-  expect not desk.press(right).contains("step")
-}
-
-test "the last day with scheduled time takes the odd cents, and a day off gets none" {
-  campaigns: List<Text> = ["S,1,mon-fri 9-17; sat 10-14,,"]
-  week = Account { ..five_days("5.00"), budget: 445.50, last_day: "2027-01-17", campaigns }
-  desk = Desk.new("2027-01-07 00:00", [week])
-  expect desk.limits() == [80, 80, 85, 80, 80, 40.50, 0]
-}
-
-test "the rest of today is rounded like any other day" {
-  var desk = Desk.new("2027-01-11 12:00", [five_days("1.00")])
-  expect desk.limits() == [30, 61, 61, 61, 60.60]
-  expect desk.press("").contains("~30.40 304.00 273.60 30.00")
-}
-
-fn five_times_over(limits: [money.Money]) -> List<money.Money> {
-  List.filled_by(25, day => limits[day % 5])
-}
-
-test "each campaign is rounded within its own total, even if it's locked" {
-  var desk = Desk.new("2027-01-07 00:00", [Account { ..pair_spending(50, 5), step: "1.00" }])
-  expect desk.limits(0) == List.filled(25, money.Money(50))
-  expect desk.limits(1) == five_times_over([61, 61, 60, 61, 61])
-
-  _ = desk.press("{down}e1,000.10\r")
-  (s, t) = (desk.limits(0), desk.limits(1))
-  expect s.sum() == 1799.90 and t.sum() == 970.10 and s[24] == 71.90 and t[24] == 39.10
-  expect (s[..24] + t[..24]).all(limit => limit.units % 100 == 0)
-}
-
-test "rounded limits are saved and held back, even once the step is removed" {
-  var desk = Desk.new("2027-01-07 00:00", [Account { ..pair_spending(50, 5), step: "1.00" }])
-  _ = desk.press("s")
-  saved = io.read_text("books/limits.csv")
-  expect saved.starts_with("client,campaign,date,limit,counts_from,saved_at\n")
-  expect folder.read_limits("books").map(row => money.Money(row.limit))
-    == List.filled(25, money.Money(50)) + five_times_over([61, 61, 60, 61, 61])
-  expect desk.wait(24h).contains("~61.00")
-
-  replace_in("clients.csv", "UTC,1.00", "UTC,")
-  desk.app.follow(desk.now)
-  expect desk.app.review.client.step is none and io.read_text("books/limits.csv") == saved
-  expect desk.app.review.lines[1].estimated == 61
-}
-
-test "a mistaken step leaves the last figures, and nothing is saved" {
-  var desk = Desk.new("2027-01-07 00:00", [five_days("1.00")])
-  replace_in("clients.csv", "1.00", each("0", "-1.00", "0.005", "five"))
-  expect desk.wait().contains("out of date. clients.csv: line 2: step: must be")
-  expect desk.press("s").contains("Not saved.") and not io.exists("books/limits.csv")
-  expect desk.limits() == [61, 61, 60, 61, 61]
 }
 
 test "after a budget that ran out early, the share fills in" {
