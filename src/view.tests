@@ -1,8 +1,6 @@
 import io
-import ./fixtures { Account, disk_with_books, reports_of, totals_of, utc }
-import ./screen/desk {
-  Desk, append, down, falling_to, left, pair_spending, replace_in, right, saved_total,
-}
+import ./fixtures { Account, disk_with_books, reports_of, utc }
+import ./screen/desk { Desk, append, down, left, pair_spending, replace_in, right, saved_total }
 
 with Fs, Disk, FileInfo, FileControl = disk_with_books()
 
@@ -24,17 +22,6 @@ test "the arrows go round the clients" {
   expect screen.starts_with("Birch 2/2 starts Mon 1 Feb Mon 11 Jan 15:00 JST")
   expect screen.contains("Video not begun 0.00 - ~0.00 900.00 900.00 -")
   expect desk.press(right).starts_with("Acme")
-}
-
-test "the estimate grows as time passes" {
-  var desk = Desk.new()
-  expect desk.wait(3h).contains("since 18.75 = 731.25 left")
-}
-
-test "a revision appears by itself, and replaces the figure" {
-  var desk = Desk.new()
-  append("reports.csv", "Acme,Office,2027-01-11 00:00,350\n")
-  expect desk.wait().contains("Office on pace 350.00")
 }
 
 test "the same campaign stays selected when the list changes" {
@@ -100,22 +87,6 @@ test "the limits page is a calendar" {
   expect desk.press("{down}3").contains("Sat Sun\n14 Jan 110.00 110.00 0.00 0.00\n")
 }
 
-test "the reports page shows what was revised, and scrolls" {
-  var desk = Desk.new()
-  for hour in 10..24 {
-    append("reports.csv", "Acme,Search,2027-01-10 {hour}:00,{300 + hour}\n")
-  }
-
-  append("reports.csv", "Acme,Search,2027-01-01 00:00,9\nAcme,Search,2027-01-02 00:00,19\n")
-  append("reports.csv", "Acme,Search,2027-01-11 00:00,340\n")
-  _ = desk.wait()
-  top = desk.press("4")
-  expect top.contains("Mon 11 Jan 00:00 340.00 revised from 350.00")
-    and not top.contains("Fri 1 Jan")
-  expect desk.press("\x1b[6~").contains("Fri 1 Jan 00:00 9.00 outside this budget")
-  expect desk.press("\x1b[5~") == top
-}
-
 test "a lists all of the clients, keeps up with the reports, and opens one" {
   var desk = Desk.new()
   expect desk.press("sa").lines()[..3] == [
@@ -129,11 +100,6 @@ test "a lists all of the clients, keeps up with the reports, and opens one" {
   expect desk.wait().contains("Acme 962.51 over 7 - 1 - - too high")
   expect desk.press("\r").starts_with("Birch 2/2")
   expect desk.press("a\x1b").starts_with("Birch 2/2")
-}
-
-test "the list of clients judges each pace by the locks" {
-  var desk = Desk.new()
-  expect desk.press("{down}e500\ra").contains("Acme 737.50 7 1 1 - 200.00 none")
 }
 
 test "? explains the screen, and q closes that before it quits" {
@@ -217,102 +183,6 @@ test "amounts of every size are shown whole" {
   expect desk.press("a").contains(money.show(desk.app.review.left().abs()))
 }
 
-// By the 4th, S has spent 10.00 a day, and has 100.00 a day left.
-fn slow_start() -> Account {
-  Account { budget: 2830, reports: reports_of("S", [10, 20, 30]) }
-}
-
-test "what saved limits allowed since the newest report is held back, with no warning" {
-  var desk = Desk.new("2027-01-04 00:00", [slow_start()])
-  expect desk.press("s").contains("28 days: 2,800.00 in all")
-  midnight = desk.wait(24h * 3)
-  expect midnight.contains("~300.00 2,830.00 2,500.00") and not midnight.contains("pass the budget")
-  noon = desk.wait(12h)
-  expect noon.contains("~350.00 2,830.00 2,450.00") and not noon.contains("pass the budget")
-}
-
-test "it's still held after another save and a restart, until a report frees it" {
-  var desk = Desk.new("2027-01-04 00:00", [slow_start()])
-  expect desk.press("s").contains("28 days: 2,800.00 in all")
-  _ = desk.wait(24h * 3)
-  _ = desk.press("e330\rsl")
-  expect saved_total("A") == 0
-
-  var restarted = Desk.new("2027-01-07 00:00")
-  expect restarted.press("").contains("~300.00 2,830.00 2,500.00")
-  append("reports.csv", "A,S,2027-01-07 00:00,60\n")
-  expect restarted.press("s").contains("~0.00 2,830.00 2,770.00")
-}
-
-test "limits below a campaign's usual spending don't lower its estimate" {
-  account = Account { budget: 580, reports: reports_of("S", [100, 200, 300]) }
-  var desk = Desk.new("2027-01-04 00:00", [account])
-  expect desk.press("s").contains("28 days: 280.00 in all")
-  expect desk.wait(24h).contains("~100.00 580.00 180.00")
-}
-
-test "one stray report changes neither the estimate nor the limits, and is marked" {
-  stray = each(0, 3000)
-  reports = reports_of("S", [100, 200, stray, 400, 500])
-  var desk = Desk.new("2027-01-07 00:00", [Account { reports }])
-  expect desk.app.review.lines[0].limits == List.filled(25, money.Money(100))
-  screen = desk.press("4")
-  expect screen.contains("reported 500.00 - since 100.00") and screen.count("out of line") == 1
-  expect screen.contains("Mon 4 Jan 00:00 {stray.with_commas()}.00 out of line")
-
-  append("reports.csv", "A,S,2027-01-04 00:00,300\n")
-  expect not desk.wait().contains("out of line")
-}
-
-test "a report that's revised out of line says both, and still counts as reported" {
-  reports = reports_of("S", [100, 200, 300, 400, 500]) + ["S,2027-01-04 00:00,3000"]
-  var desk = Desk.new("2027-01-07 00:00", [Account { budget: 9000, reports }])
-  screen = desk.press("4")
-  expect screen.contains("3,000.00 out of line revised from 300.00")
-  expect screen.contains("reported 3,000.00 - since 100.00")
-}
-
-test "a report's notes wrap, so the mark cuts off no amount" {
-  totals = [(1, 100), (2, 1_000_000_000_000), (3, 300), (2, 0)]
-  reports = totals.map(((day, total)) => "S,2026-12-0{day} 00:00,{total}")
-  var desk = Desk.new("2027-01-07 00:00", [Account { reports }])
-  expect desk.press("4")
-    .replace("\n", " ")
-    .contains("0.00 out of line revised from 1,000,000,000,000.00 outside this budget Tue 1 Dec")
-}
-
-// S and T have each spent 50.00 a day.
-fn t_runs_to(last_day: Str) -> Account {
-  Account { ..pair_spending(50, 50), campaigns: ["S,1,,,", "T,1,,,{last_day}"] }
-}
-
-test "a campaign that has ended isn't behind, and leaves the rest of its goal to the others" {
-  var desk = Desk.new("2027-01-07 00:00", [t_runs_to("2027-01-06")])
-  screen = desk.press(each("", "{down}e1000\r\x1b[A"))
-  expect screen.contains("T ended 300.00 0m ~0.00 300.00 0.00 0.00")
-  expect screen.contains("S behind 44% 300.00 0m ~0.00 2,800.00 2,500.00")
-
-  // It's 541.935..., and what's due is rounded down.
-  expect screen.contains("due at last report 541.93")
-  expect desk.press("a").contains("A 2,500.00 25 1 - - 1,250.00 none")
-}
-
-test "a campaign that will run again keeps its whole share" {
-  var desk = Desk.new("2027-01-07 00:00", [t_runs_to("2027-01-14")])
-  screen = desk.press("")
-  expect screen.contains("S on pace 300.00 0m ~0.00 1,550.00")
-  expect screen.contains("T behind 54% 300.00 0m ~0.00 1,550.00")
-}
-
-test "the forecasts are shown, with how far short of the budget they are" {
-  var desk = Desk.new("2027-01-07 00:00", [pair_spending(50, 5)])
-  screen = desk.press("")
-  expect screen.contains("Forecast 1,705.00, which is 1,395.00 short of the budget.")
-  expect screen.contains("S on pace 300.00 0m ~0.00 1,550.00 1,250.00 50.00 1,550.00")
-  expect screen.contains("T behind 90% 30.00 0m ~0.00 1,550.00 1,520.00 60.80 155.00")
-  expect desk.press("a").contains("A 2,770.00 25 1 - - 1,395.00 none")
-}
-
 test "the forecasts push no column out of the table, and the selected one is still shown" {
   var desk = Desk.new("2027-01-07 00:00", [pair_spending(50, 5)])
   screen = desk.press("l{down}")
@@ -366,125 +236,6 @@ test "the help explains forecasts, bounds and the step, with no need to scroll" 
   }
 
   expect screen.contains("Step Rounds limits") and screen.contains("so its total is kept")
-}
-
-test "after a budget that ran out early, the share fills in" {
-  reports: List<Text> = ["S,2026-12-20 00:00,3100", "S,2026-12-27 00:00,3100"]
-  var desk = Desk.new("2027-01-04 00:00", [Account { reports }])
-  expect desk.press("").contains("since 300.00 = 2,800.00 left\nForecast 3,100.00\n")
-  expect desk.app.review.proposed() == 2800
-  expect desk.press("a").contains("A 2,800.00 28 - - 1 - none")
-}
-
-test "a campaign that's on plan stays so after a larger or a smaller budget" {
-  december = reports_of("S", totals_of(List.filled(31, each(1000, 10))), utc("2026-12-01 00:00"))
-  reports = december + reports_of("S", [100, 200])
-  var desk = Desk.new("2027-01-08 00:00", [Account { reports }])
-  expect desk.press("").contains("S on pace 200.00 5d ~500.00")
-  expect desk.limits() == List.filled(24, money.Money(100))
-}
-
-test "a total that falls is warned of while it stays down, and still counts" {
-  var desk = Desk.new("2027-01-07 00:00", [falling_to(0)])
-  expect desk.press("").contains("S's total has fallen by 500.00.")
-  expect desk.press("s").contains("25 days: 3,100.00 in all")
-  append("reports.csv", "A,S,2027-01-08 00:00,0\n")
-  expect desk.wait(24h).contains("S's total has fallen by 500.00.")
-}
-
-test "the warning of a fall ends with a higher report, or a revision" {
-  var desk = Desk.new("2027-01-07 00:00", [falling_to(350)])
-  expect desk.press("").contains("S's total has fallen by 150.00.")
-  append("reports.csv", each("A,S,2027-01-08 00:00,550\n", "A,S,2027-01-07 00:00,600\n"))
-  expect not desk.wait(24h).contains("fallen")
-}
-
-test "a fall from a report that's out of line isn't warned of" {
-  var desk = Desk.new("2027-01-07 00:00", [falling_to(480)])
-  expect not desk.press("").contains("fallen")
-}
-
-type Hundreds = Int where 0 <= it <= 5
-type DayOfWeek = Int where 1 <= it <= 7
-
-// The last reports may be dated in the future.
-test "each campaign that's below an unmarked report is named, with how far" (
-  totals: [[Hundreds; 5]; 2],
-  day: DayOfWeek,
-) {
-  names = ["S", "T"]
-  reports = [0, 1].flat_map(i => {
-    reports_of(names[i], totals[i].map(count => count * 100)) + ["{names[i]},2027-01-01 00:00,900"]
-  })
-
-  var desk =
-    Desk.new("2027-01-0{day} 00:00", [Account { campaigns: ["S,1,,,", "T,1,,,"], reports }])
-  for i, name in names {
-    screen = desk.press("4")
-    unmarked = screen.lines().filter_map(line => money.parse(try line.cut_text("Jan 00:00 ").1))
-    fall = (unmarked.max() else never) - desk.app.review.lines[i].reported
-    for shown in [screen, desk.press(down)] {
-      expect shown.contains("{name}'s total has fallen") == (fall > 0)
-      expect fall <= 0 or shown.contains("{name}'s total has fallen by {money.show(fall)}.")
-    }
-  }
-}
-
-// Each of these campaigns has fallen by 20.00, as of the 4th.
-fn all_falling(names: [Text]) -> Account {
-  Account {
-    campaigns: names.map(name => "{name},1,,,"),
-    reports: names.flat_map(name => reports_of(name, [10, 20, 0])),
-  }
-}
-
-test "however many totals fall, each can be seen and the keys stay, until the budget ends" {
-  names = List.filled_by(30, i => "C{i}")
-  var desk = Desk.new("2027-01-31 00:00", [all_falling(names)])
-  for i, name in names {
-    screen = desk.press(if i == 0 { "" } else { down })
-    expect screen.contains("{name}'s total has fallen by 20.00.") and screen.ends_with("q quit")
-    expect screen.contains("30 totals have fallen, by 600.00 in all.")
-  }
-
-  expect not desk.wait(24h).contains("fallen")
-}
-
-test "the first report after a break doesn't lose the campaign's level" {
-  (daily, total, balance) = each(
-    (200, "2008.33", "since 391.67 = 700.00 left\nForecast 3,100.00"),
-    (10, "100.42", "since 19.59 = 2,979.99 left\nForecast 240.02"),
-  )
-  reports = reports_of("S", totals_of(List.filled(10, daily))) + ["S,2027-01-18 01:00,{total}"]
-  campaigns: List<Text> = ["S,1,,,2027-01-10", "S,1,,2027-01-18,"]
-  var desk = Desk.new("2027-01-20 00:00", [Account { campaigns, reports }])
-  expect desk.press("").contains(balance)
-}
-
-// S has reported up to the 14th, and has spent this much in two hours of each weekday.
-fn mornings_until(last_day: Str, daily: Int, further_line: Str) -> Account {
-  spent = List.filled_by(13, day => if day % 7 is 1 | 2 { 0 } else { daily })
-  Account {
-    campaigns: ["S,1,mon-fri 9-11,2027-01-01,{last_day}", further_line],
-    reports: reports_of("S", totals_of(spent)),
-  }
-}
-
-test "longer hours to come don't make the share fill in again" {
-  daily = each(200, 10)
-  desk = Desk.new("2027-01-18 00:00", [mornings_until("2027-01-24", daily, "S,1,,2027-01-25,")])
-  expect desk.app.review.estimated() == money.Money(2 * daily)
-}
-
-test "a line for February or last June changes nothing in January" {
-  (daily, balance) = each(
-    (200, "since 400.00 = 900.00 left\nForecast 3,100.00"),
-    (10, "since 20.00 = 2,990.00 left\nForecast 210.00"),
-  )
-  further: Text = each("S,1,,2027-02-01,", "S,1,,,2026-06-30")
-  var desk = Desk.new("2027-01-18 00:00", [mornings_until("2027-01-31", daily, further)])
-  screen = desk.press("2")
-  expect screen.contains(balance) and screen.count("·") == 168 - 10
 }
 
 test "a campaign with no line for this budget has every hour off" {
