@@ -1,6 +1,6 @@
-// Moving among the clients, the campaigns and the help.
+// Moving among the clients, the campaigns, the zooms and the help.
 import io
-import ../fixtures { disk_with_books, utc }
+import ../fixtures { Account, disk_with_books, utc }
 import ../money { Amount }
 import ./desk { Desk, append, down, left, right, saved_total }
 
@@ -20,6 +20,26 @@ test "the same campaign stays selected when the list changes" {
   io.save("books/campaigns.csv", "client,campaign,share,schedule\nAcme,Office,1,\nAcme,Search,1,\n")
   _ = desk.wait()
   expect desk.app.selected == 0 and desk.press(right).contains("It has no campaigns")
+}
+
+// The dates that are marked along the bottom of the chart.
+fn dates_in(screen: Str) -> Text {
+  marks = screen.lines().first_where(line => line.contains("╵")) else panic("there's no chart")
+  marks.replace("╵", "")
+}
+
+test "z goes round the curve's three zooms, and does nothing on the rhythm page" {
+  var desk = Desk.new("2027-01-08 00:00", [Account {}])
+  whole = desk.press("")
+  expect dates_in(whole) == "Fri 1 Jan Thu 7 Jan Wed 13 Jan Tue 19 Jan Mon 25 Jan"
+  week = desk.press("z")
+  expect dates_in(week) == "Fri 1 Jan Sun 3 Jan Tue 5 Jan Thu 7 Jan"
+
+  rhythm = desk.press("2")
+  expect desk.press("z") == rhythm and desk.press("1") == week
+
+  expect dates_in(desk.press("z")) == "Wed 6 Jan Thu 7 Jan Fri 8 Jan"
+  expect desk.press("z") == whole
 }
 
 test "a lists all of the clients, keeps up with the reports, and opens one" {

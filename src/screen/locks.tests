@@ -1,8 +1,9 @@
 // Locking a campaign at a total.
 import io
-import ../fixtures { disk_with_books }
+import ../fixtures { Account, disk_with_books }
 import ../folder
-import ./desk { Desk, append, down }
+import ../money { Amount, Money }
+import ./desk { Desk, append, down, replace_in }
 
 with Fs, Disk, FileInfo, FileControl = disk_with_books()
 
@@ -47,12 +48,38 @@ test "+ and - move a total by 1% of the budget" {
   expect desk.press("e5\r-").contains("lock 0.00 0.00 0.00")
 }
 
+test "= does what + does" {
+  var desk = Desk.new("2026-12-28 00:00", [Account { campaigns: ["S,1,,,", "T,1,,,"] }])
+  screen = desk.press(each("=", "+"))
+  expect screen.contains("S not begun 0.00 - ~0.00 lock 1,581.00 1,581.00")
+  expect screen.contains("T not begun 0.00 - ~0.00 1,519.00 1,519.00")
+}
+
 test "it says when the locks ask for too much, or leave money over" {
   var desk = Desk.new()
   screen = desk.press("e2000\r")
   expect screen.contains("lock 2,000.00 737.50")
     and screen.contains("need 900.00 more than is left")
   expect desk.press("e600\r{down}e600\r").contains("200.00 is unplaced")
+}
+
+// Moves A's first day, and returns S's lock, its ceiling and what's proposed.
+fn Desk.begin_on(edit self, first_day: Str) -> (Amount?, Amount?, Money) {
+  replace_in("clients.csv", "{@app.review.client.first_day}", first_day)
+  _ = @wait()
+  line = @app.review.lines[0]
+  (line.lock, line.bounds.ceiling, @app.review.proposed())
+}
+
+test "a lock and a bound come back with their first day, unless they were set for another" {
+  var desk = Desk.new("2026-12-28 00:00", [Account {}])
+  _ = desk.press("e400\rc20\r")
+  expect desk.begin_on("2027-01-02") == (none, none, 3100)
+  expect desk.begin_on("2027-01-01") == (some(400), some(20), 400)
+
+  _ = desk.begin_on("2027-01-02")
+  _ = desk.press("e500\r")
+  expect desk.begin_on("2027-01-01") == (none, some(20), 620)
 }
 
 test "a lock that would pass the largest amount stays as it was" {

@@ -27,6 +27,22 @@ test "a campaign that will run again keeps its whole share" {
   expect screen.contains("T behind 54% 300.00 0m ~0.00 1,550.00")
 }
 
+test "a pace has its percentage only up to 999" {
+  (total, pace) = each(("1099.99", "S ahead 999% 1,099.99"), ("1100", "S ahead 1,100.00"))
+  var desk = Desk.new("2027-01-02 00:00", [Account { reports: ["S,2027-01-02 00:00,{total}"] }])
+  screen = desk.press("")
+  expect screen.contains(pace) and screen.contains("due at last report 100.00")
+}
+
+test "a budget that has ended says so, and what's left of it isn't called unplaced" {
+  var desk = Desk.new("2027-02-02 00:00", [Account { reports: ["S,2027-02-01 00:00,3000"] }])
+  screen = desk.press("")
+  expect screen.starts_with("A 1/1 ended Sun 31 Jan") and screen.contains("= 100.00 left")
+  expect screen.contains("S on pace") and not screen.contains("unplaced")
+  expect screen.contains("This budget has ended.")
+  expect desk.press("3").contains("There are no days left.")
+}
+
 test "the list of clients judges each pace by the locks" {
   var desk = Desk.new()
   expect desk.press("{down}e500\ra").contains("Acme 737.50 7 1 1 - 200.00 none")

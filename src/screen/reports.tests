@@ -111,6 +111,25 @@ fn all_falling(names: [Text]) -> Account {
   }
 }
 
+// The campaigns that the screen names as having fallen by 20.00.
+fn named_in(screen: Str) -> List<Text> {
+  screen.lines()
+    .filter(line => line.contains("'s total has fallen by 20.00."))
+    .map(line => Text(line.cut('\'').0))
+}
+
+test "five falls are all named, and of six, four are, which follow the chosen campaign" {
+  names = List.filled_by(6, i => "C{i + 1}")
+  var five = Desk.new("2027-01-07 00:00", [all_falling(names[..5])])
+  expect named_in(five.press("")) == names[..5] and not five.press("").contains("totals have")
+
+  var six = Desk.new("2027-01-07 00:00", [all_falling(names)])
+  screen = six.press("")
+  expect named_in(screen) == names[..4]
+  expect screen.contains("as a credit.\n6 totals have fallen, by 120.00 in all.")
+  expect named_in(six.press(down.repeat(5))) == names[2..]
+}
+
 test "however many totals fall, each can be seen and the keys stay, until the budget ends" {
   names = List.filled_by(30, i => "C{i}")
   var desk = Desk.new("2027-01-31 00:00", [all_falling(names)])

@@ -1,5 +1,6 @@
 // Warnings about the files, and how all of the warnings share the screen.
 import ../fixtures { disk_with_books, reports_of }
+import ../folder
 import ./desk { Desk, append, down, pair_spending }
 
 with Fs, Disk, FileInfo, FileControl = disk_with_books()
@@ -44,6 +45,29 @@ test "each warning is shown exactly if it applies, whatever else there is to say
     expect screen.contains("so they're cut") == is_cut
     for (_, warning, applies) in causes { expect screen.contains(warning) == applies }
   }
+}
+
+test "the warnings come in order, with the costliest first" {
+  var desk = Desk.new("2027-01-08 00:00", [pair_spending(50, 50, days: 7)], (150, 40))
+  _ = desk.press("s")
+  expect folder.read_limits("books").all(row => row.limit == 50)
+
+  _ = desk.press("e9000\r{down}c6\rf5\r")
+  append("campaigns.csv", "A,U,1,,2027-01-20,\n")
+  append("reports.csv", "A,S,2027-01-08 00:00,500\nA,T,2027-01-08 00:00,240\n")
+  append("reports.csv", "A,S,2027-01-10 00:00,501\nA,S,soon,1\nA,T,soon,1\n")
+  append("reports.csv", "Y,S,2027-01-08 00:00,1\nZ,S,2027-01-08 00:00,1\n")
+  expect desk.wait().lines().last_items(11)[..9] == [
+    "The saved limits would now pass the budget by 40.00. Save again.",
+    "reports.csv: line 19: as_of should be a date and a time, such as 2027-01-04 09:00 (and 1 more)",
+    "T's total has fallen by 60.00. It counts as a credit.",
+    "The locks need 6,140.01 more than is left, so they're cut.",
+    "119.99 is missing for the floors, which are cut.",
+    "Some saved limits are above a ceiling. Save again.",
+    "Some campaigns or days have no saved limit. Save again.",
+    "S has a report that's dated in the future. It counts as spent.",
+    "Reports are ignored for clients that aren't listed: Y and others",
+  ]
 }
 
 test "the warnings fit 80 by 24 together, and none hides that the budget would be passed" {
