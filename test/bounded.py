@@ -2,11 +2,11 @@
 """Runs the built program on the longest budgets, with all days left, bounds and steps."""
 import csv
 import json
-import os
 import time
 from datetime import date, datetime, timedelta, timezone
 from decimal import Decimal
 
+from books import write_books
 from terminal import Program
 
 CLIENTS, CAMPAIGNS, DAYS = 5, 100, 1096
@@ -24,16 +24,10 @@ bounds.update({name: {"floor": LARGEST} for name in names if name[0] == "Client 
 # The first client has no step.
 steps = ["", LARGEST, "5.00", "1.00", "0.01"]
 
-os.mkdir("books")
-with open("books/clients.csv", "w") as file:
-    file.write("client,budget,first_day,last_day,time_zone,step\n")
-    for c, step in enumerate(steps):
-        file.write(f"Client {c},9400000,{first_day},{last_day},UTC,{step}\n")
-with open("books/campaigns.csv", "w") as file:
-    file.write("client,campaign,share,schedule\n")
-    file.writelines(f"{client},{name},1,mon-fri 9-17; sat 10-14\n" for client, name in names)
-with open("books/reports.csv", "w") as file:
-    file.write("client,campaign,as_of,spent\n")
+write_books(
+    clients=(f"Client {c},9400000,{first_day},{last_day},UTC,{steps[c]}" for c in range(CLIENTS)),
+    campaigns=(f"{client},{name},1,mon-fri 9-17; sat 10-14,," for client, name in names),
+)
 with open("books/locks.json", "w") as file:
     entries = [
         {"client": client, "campaign": campaign, "first_day": str(first_day), "daily": daily}

@@ -1,11 +1,11 @@
 #!/usr/bin/env python3
 """Runs the built program on a large agency's folder, with over a million reports."""
 import csv
-import os
 import time
 from datetime import datetime, timedelta, timezone
 from decimal import Decimal
 
+from books import write_books
 from terminal import Program
 
 CLIENTS, CAMPAIGNS, HOURS = 50, 10, 90 * 24
@@ -17,18 +17,12 @@ start = newest - timedelta(hours=HOURS)
 last_day = (newest + timedelta(days=274)).date()
 names = [f"Client {c},Campaign {k}" for c in range(CLIENTS) for k in range(CAMPAIGNS)]
 
-os.mkdir("books")
-with open("books/clients.csv", "w") as file:
-    file.write("client,budget,first_day,last_day,time_zone\n")
-    file.writelines(f"Client {c},{BUDGET},{start.date()},{last_day},UTC\n" for c in range(CLIENTS))
-with open("books/campaigns.csv", "w") as file:
-    file.write("client,campaign,share,schedule\n")
-    file.writelines(f"{name},1,\n" for name in names)
-with open("books/reports.csv", "w") as file:
-    file.write("client,campaign,as_of,spent\n")
-    for hour in range(1, HOURS + 1):
-        as_of = f"{start + timedelta(hours=hour):%Y-%m-%d %H:%M}"
-        file.writelines(f"{name},{as_of},{hour}.00\n" for name in names)
+times = {hour: f"{start + timedelta(hours=hour):%Y-%m-%d %H:%M}" for hour in range(1, HOURS + 1)}
+write_books(
+    clients=(f"Client {c},{BUDGET},{start.date()},{last_day},UTC," for c in range(CLIENTS)),
+    campaigns=(f"{name},1,,," for name in names),
+    reports=(f"{name},{as_of},{hour}.00" for hour, as_of in times.items() for name in names),
+)
 
 
 def timed(program, title, keys, text):

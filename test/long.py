@@ -1,9 +1,9 @@
 #!/usr/bin/env python3
 """Runs the built program on the longest budgets, with limits saved and years of reports missing."""
-import os
 import time
 from datetime import datetime, timedelta, timezone
 
+from books import write_books, write_csv
 from terminal import Program
 
 CLIENTS, CAMPAIGNS, DAYS = 50, 10, 1096
@@ -14,20 +14,18 @@ names = [f"Client {c},Campaign {k}" for c in range(CLIENTS) for k in range(CAMPA
 
 # Each campaign reported 10.00 for its first day. Its limits then allowed 100.00 a day for 1,000
 # days, and it's now on a break, so the figures don't depend on the time of day.
-os.mkdir("books")
-with open("books/clients.csv", "w") as file:
-    file.write("client,budget,first_day,last_day,time_zone\n")
-    file.writelines(f"Client {c},1096000,{days[0]},{days[-1]},UTC\n" for c in range(CLIENTS))
-with open("books/campaigns.csv", "w") as file:
-    file.write("client,campaign,share,schedule,first_day,last_day\n")
-    file.writelines(f"{name},1,,,{days[1000]}\n{name},1,,{days[-1]},\n" for name in names)
-with open("books/reports.csv", "w") as file:
-    file.write("client,campaign,as_of,spent\n")
-    file.writelines(f"{name},{days[1]} 00:00,10\n" for name in names)
-with open("books/limits.csv", "w") as file:
-    file.write("client,campaign,date,limit,counts_from,saved_at\n")
-    rows = [f"{day},100.00,{day}T00:00:00.000Z,{first_day}T00:00:00.000Z\n" for day in days]
-    file.writelines(f"{name},{row}" for name in names for row in rows)
+flights = [f",{days[1000]}", f"{days[-1]},"]
+write_books(
+    clients=(f"Client {c},1096000,{days[0]},{days[-1]},UTC," for c in range(CLIENTS)),
+    campaigns=(f"{name},1,,{dates}" for name in names for dates in flights),
+    reports=(f"{name},{days[1]} 00:00,10" for name in names),
+)
+rows = [f"{day},100.00,{day}T00:00:00.000Z,{first_day}T00:00:00.000Z" for day in days]
+write_csv(
+    "limits.csv",
+    "client,campaign,date,limit,counts_from,saved_at",
+    (f"{name},{row}" for name in names for row in rows),
+)
 
 # The second run has only replaced_limits.csv to go by.
 for run in ["first", "second"]:
