@@ -49,13 +49,10 @@ fn due(goal: Goal, rhythm: Rhythm, elapsed: [Span], period: [Span]) -> Money {
 }
 
 // `elapsed` ends at the report that gave `spent`, so a late report doesn't make a campaign behind.
-pub fn judge(spent: Amount, goal: Goal, rhythm: Rhythm, elapsed: [Span], period: [Span]) -> Pace {
+fn judge(spent: Amount, goal: Goal, rhythm: Rhythm, elapsed: [Span], period: [Span]) -> Pace {
   claim result.due.units == cents_due(goal, rhythm, elapsed, period)
   claim (result.verdict is :behind) == (spent.units * 100 < result.due.units * 95)
   claim (result.verdict is :ahead) == (spent.units * 100 > result.due.units * 105)
-
-  // A campaign that hasn't yet had a scheduled hour isn't behind.
-  claim if is_idle(rhythm, elapsed) { result.verdict is not :behind }
 
   expected = due(goal, rhythm, elapsed, period)
   verdict: Verdict = if spent * 100 < expected * (100 - tolerance_percent) {
@@ -69,34 +66,14 @@ pub fn judge(spent: Amount, goal: Goal, rhythm: Rhythm, elapsed: [Span], period:
   Pace { due: expected, verdict }
 }
 
-spec fn is_idle(rhythm: Rhythm, spans: [Span]) -> Bool {
-  every span in spans { not rhythm.schedule.is_on[span.hour] }
-}
-
 spec fn cents_due(goal: Goal, rhythm: Rhythm, elapsed: [Span], period: [Span]) -> Int {
   whole = weight_of(rhythm, period)
   if whole == 0 { 0 } else { goal.units * weight_of(rhythm, elapsed) / whole }
 }
 
-// **Unscheduled hours never count against a campaign.** However many of them go by, no more is due,
-// so `judge` gives the same spending the same verdict.
-pub proof fn idle_hours_add_nothing(
-  goal: Goal,
-  rhythm: Rhythm,
-  earlier: [Span],
-  idle: [Span],
-  period: [Span],
-) {
-  require is_idle(rhythm, idle)
-
-  claim cents_due(goal, rhythm, earlier + idle, period) == cents_due(goal, rhythm, earlier, period)
-
-  prove weight_of(rhythm, idle) == 0
-}
-
-// **Nor does any other time off:** before its first day, after its last, in a break, or in hours
-// that only another of its flights has. If it wasn't behind when it stopped, it isn't behind until
-// it has run again.
+// **Time off never counts against a campaign,** whether it's outside its weekly hours, before its
+// first day, after its last or in a break. No more is due after it, so a campaign that wasn't
+// behind when it stopped isn't behind until it has run again.
 pub proof fn time_off_makes_nobody_behind(
   client: Client,
   campaign: Campaign,
