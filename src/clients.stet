@@ -4,6 +4,7 @@ import time { Date }
 import tzdata
 import zone { Zone }
 import ./money { Amount, Step }
+import ./period { Period }
 import ./schedule { Schedule }
 import ./week { Hour, Span, hour_at, hours_in_week, seconds_between, seconds_in }
 
@@ -64,6 +65,8 @@ pub fn Client.end(self) -> Moment {
 
   @end_of(@last_day)
 }
+
+pub fn Client.period(self) -> Period { Period { start: @start(), end: @end() } }
 
 pub fn Client.end_of(self, day: Date) -> Moment {
   claim @is_end_of(result, day)

@@ -101,8 +101,8 @@ fn along_rhythm(review: Review, line: Line, moments: [Moment]) -> List<Money?> {
 
 // No line goes higher. An earlier report may be the highest point, since a total can fall.
 fn highest_total(review: Review, line: Line) -> Money {
-  (start, end) = (review.client.start(), review.client.end())
-  reports = line.spending.reports.filter(report => start < report.as_of <= end)
+  period = review.client.period()
+  reports = line.spending.reports.filter(report => period.has(report.as_of))
   peak = reports.max_by(report => report.total)?.total else 0
   max(max(line.goal, peak), line.planned_total())
 }

@@ -138,13 +138,13 @@ pub fn reports_page(review: Review, line: Line) {
   reports = line.spending.reports
   if reports.is_empty() { return ui.label("It has no reports yet.") }
 
-  (start, end) = (review.client.start(), review.client.end())
+  period = review.client.period()
   ui.scroll_list(list_name, reports.size, takes_focus: false, item: row => {
     position = reports.size - 1 - row
     report = reports[position]
-    is_in_period = start < report.as_of <= end
+    is_in_period = period.has(report.as_of)
     var notes = List<Run>()
-    if ledger.is_out_of_line(reports, position, start, end) {
+    if ledger.is_out_of_line(reports, position, period) {
       notes.push(Run { text: "out of line  ", style: caution })
     }
 

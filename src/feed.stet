@@ -141,7 +141,7 @@ fn Feed.add_row(edit self, row: Row, line_number: Size, clients: Map<Text, Clien
   as_of = parse_as_of(row.as_of, client.clocks)
   if not client.campaigns.any(campaign => campaign.name == row.campaign) {
     // A campaign of an earlier or a later budget can't have spent any of this one.
-    if not (client.start() < as_of <= client.end()) { return }
+    if not client.period().has(as_of) { return }
     fail BadLine { message: "{row.campaign} isn't one of {row.client}'s campaigns" }
   }
 

@@ -1,5 +1,6 @@
 // One campaign's spending reports. Each gives the total that had been spent as of some moment.
 import ./money { Amount }
+import ./period { Period }
 
 pub data Report {
   as_of: Moment,
@@ -64,11 +65,12 @@ pub fn Ledger.history(self) -> List<Report> {
 // What a campaign is known to have spent in a period, as of its newest report.
 pub data Standing { as_of: Moment, total: Amount }
 
-// Looks at the reports from after `start` up to `end`. One as of `start` closes the period before.
-//
 // If an older report has since been raised to more than the newest one says, the newest is out of
 // date, so the higher figure counts.
-pub fn standing(reports: [Report], start: Moment, end: Moment) -> Standing? {
+pub fn standing(reports: [Report], period: Period) -> Standing? {
+  spec start = period.start
+  spec end = period.end
+
   claim (result is not none) == reports.any(report => start < report.as_of <= end)
 
   // A late report never hides a newer one.
@@ -89,44 +91,41 @@ pub fn standing(reports: [Report], start: Moment, end: Moment) -> Standing? {
   // Which of those it is depends on when they arrived.
   claim is_standing(result, reports, start, end)
 
-  within = reports.filter(report => start < report.as_of <= end)
+  within = reports.filter(report => period.has(report.as_of))
   newest = try within.max_by(report => report.as_of)
   revisions = within.filter(report => report.is_raised_since(newest))
   highest = revisions.max_by(report => report.total) else newest
   Standing { as_of: newest.as_of, total: max(newest.total, highest.total) }
 }
 
-// Only the current period's start is known.
-type Period = earlier | current | later
-
-fn Report.period(self, start: Moment, end: Moment) -> Period {
-  if @as_of <= start { :earlier } else if @as_of <= end { :current } else { :later }
-}
-
 // Whether the totals on each side of a report agree with each other, and its own doesn't lie
-// between them. `reports` go from the oldest to the newest, and the current period from `start` to
-// `end`.
-pub fn is_out_of_line(reports: [Report], position: Size, start: Moment, end: Moment) -> Bool {
+// between them. `reports` go from the oldest to the newest. Those from before or after the budget
+// are compared only with each other, and only the budget's own start is known to be 0.00.
+pub fn is_out_of_line(reports: [Report], position: Size, budget: Period) -> Bool {
   report = reports[position]
-  period = report.period(start, end)
+  place = budget.place_of(report.as_of)
   after = reports.get(position + 1) else return false
-  if after.period(start, end) != period { return false }
+  if budget.place_of(after.as_of) != place { return false }
 
   before: Amount = match reports.get(position - 1) {
-    some(earlier) if earlier.period(start, end) == period => earlier.total
-    _ if period is :current => 0
+    some(earlier) if budget.place_of(earlier.as_of) == place => earlier.total
+    _ if place is :current => 0
     else => return false
   }
 
   before <= after.total and not (before <= report.total <= after.total)
 }
 
-// Leaves out those of the period's reports that are out of line.
-pub fn without_strays(reports: [Report], start: Moment, end: Moment) -> List<Report> {
+// These are the only reports of a budget that its warnings go by.
+fn is_current_and_in_line(reports: [Report], position: Size, budget: Period) -> Bool {
+  budget.has(reports[position].as_of) and not is_out_of_line(reports, position, budget)
+}
+
+// Leaves out those of the budget's reports that are out of line, and keeps any from other times.
+pub fn without_out_of_line(reports: [Report], budget: Period) -> List<Report> {
   var kept = List<Report>()
   for position, report in reports {
-    if report.period(start, end) is not :current
-        or not is_out_of_line(reports, position, start, end) {
+    if is_current_and_in_line(reports, position, budget) or not budget.has(report.as_of) {
       kept.push(report)
     }
   }
@@ -134,28 +133,24 @@ pub fn without_strays(reports: [Report], start: Moment, end: Moment) -> List<Rep
   kept
 }
 
-// How far `total` is below the highest of the period's reports that isn't out of line.
-pub fn fall_to(total: Amount, reports: [Report], start: Moment, end: Moment) -> Amount {
+// How far `total` is below the highest of the budget's reports that isn't out of line.
+pub fn fall_to(total: Amount, reports: [Report], budget: Period) -> Amount {
   claim every i in 0..reports.size {
-    if is_trusted(reports, i, start, end) { reports[i].total <= total + result }
+    if is_current_and_in_line(reports, i, budget) { reports[i].total <= total + result }
   }
 
   claim result == 0 or any i in 0..reports.size {
-    is_trusted(reports, i, start, end) and reports[i].total == total + result
+    is_current_and_in_line(reports, i, budget) and reports[i].total == total + result
   }
 
   var highest = total
   for position, report in reports {
-    if report.total > highest and is_trusted(reports, position, start, end) {
+    if report.total > highest and is_current_and_in_line(reports, position, budget) {
       highest = report.total
     }
   }
 
   highest - total
-}
-
-fn is_trusted(reports: [Report], position: Size, start: Moment, end: Moment) -> Bool {
-  start < reports[position].as_of <= end and not is_out_of_line(reports, position, start, end)
 }
 
 // A standing is as of the period's newest report, and has the highest figure that still counts.

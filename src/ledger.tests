@@ -1,10 +1,12 @@
 fn at_hour(hour: Int) -> Moment { Moment.epoch() + 1h * hour }
 
+const first_day = Period { start: at_hour(0), end: at_hour(24) }
+
 // Records each (hour, total) in turn, and looks at the period from hour 0 to hour 24.
 fn standing_after(arrivals: [(Int, Amount)]) -> Standing? {
   var ledger = Ledger.new()
   for arrival, (hour, total) in arrivals { ledger.record(at_hour(hour), total, arrival) }
-  standing(ledger.history(), at_hour(0), at_hour(24))
+  standing(ledger.history(), first_day)
 }
 
 test "a revision replaces the figure, whether it's higher or lower" {
@@ -86,9 +88,7 @@ fn marked(arrivals: [(Int, Amount)]) -> List<Int> {
   reports = ledger.history()
   var hours = List<Int>()
   for i, report in reports {
-    if is_out_of_line(reports, i, at_hour(0), at_hour(24)) {
-      hours.push((report.as_of - at_hour(0)) / 1h)
-    }
+    if is_out_of_line(reports, i, first_day) { hours.push((report.as_of - at_hour(0)) / 1h) }
   }
 
   hours

@@ -178,12 +178,8 @@ pub fn Review.forecast_shortfall(self) -> Money? {
 
 // How far a campaign's reported total has fallen. It's 0 once the budget has ended.
 pub fn Review.fall(self, line: Line) -> Money {
-  (start, end) = (@client.start(), @client.end())
-  if @now < end {
-    ledger.fall_to(line.reported, line.spending.reports, start, end)
-  } else {
-    0
-  }
+  period = @client.period()
+  if @now < period.end { ledger.fall_to(line.reported, line.spending.reports, period) } else { 0 }
 }
 
 // How much more the locks need than is left.
@@ -258,7 +254,7 @@ fn assess(
     campaign = without_other_dates(client, client.campaigns[i], history)
     own = by_campaign.get(campaign.name) else []
     prove own == allowed.filter(allowance => allowance.campaign == campaign.name)
-    in_line = ledger.without_strays(history, client.start(), client.end())
+    in_line = ledger.without_out_of_line(history, client.period())
     spent = Spending.of(client, campaign, history, own, planned[i], now)
     daily = bounded.get(campaign.name) else Bounds {}
     Line {

@@ -173,7 +173,7 @@ fn Account.times_out_of_line(self, reports: [Text]) -> List<Moment> {
   listed = @review(reports, 0).lines[0].spending.reports
   List
     .filled_by(listed.size, i => i)
-    .filter(i => ledger.is_out_of_line(listed, i, @client.start(), @client.end()))
+    .filter(i => ledger.is_out_of_line(listed, i, @client.period()))
     .map(i => listed[i].as_of)
 }
 

@@ -42,8 +42,8 @@ pub fn Spending.of(
   claim result.coverage.ends_by(min(now, client.end()))
   claim result.coverage.cents() == result.cents_allowed_since(client, campaign, allowed, now)
 
-  start = client.start()
-  end = client.end()
+  period = client.period()
+  (start, end) = (period.start, period.end)
   known_until = min(now, end)
   seen = intervals(client, campaign, reports, known_until)
   current = seen[seen.partition_point(interval => interval.end <= start)..]
@@ -51,8 +51,8 @@ pub fn Spending.of(
 
   whole = learned.weigh(client.spans(campaign, start, end))
   planned_rate = if whole == 0 { 0.0 } else { F64(planned.units) / F64(whole) }
-  future = reports.filter(report => max(now, start) < report.as_of <= end)
-  standing = ledger.standing(reports, start, known_until)
+  future = reports.filter(report => report.as_of > now and period.has(report.as_of))
+  standing = ledger.standing(reports, period.up_to(now))
   since = standing?.as_of else start
   Spending {
     standing,
@@ -183,9 +183,8 @@ pub fn Spending.counted_by(
 ) -> Money {
   guess = @total_allowing_for_step(client, campaign, moment, saved_at)
   newest = @reports.last_where(report => report.as_of == @standing?.as_of) else return guess
-  (start, until) = (client.start(), min(moment, newest.as_of))
-  raised =
-    @reports.filter(report => start < report.as_of <= until and report.is_raised_since(newest))
+  so_far = client.period().up_to(min(moment, newest.as_of))
+  raised = @reports.filter(report => so_far.has(report.as_of) and report.is_raised_since(newest))
   max(guess, raised.max_by(report => report.total)?.total else 0)
 }
 
@@ -216,7 +215,8 @@ fn intervals(
   reports: [Report],
   until: Moment,
 ) -> List<Interval> {
-  (start, end) = (client.start(), client.end())
+  period = client.period()
+  start = period.start
   var found = List<Interval>(), previous: Standing? = none, was_in_line = true
   for position, report in reports {
     if report.as_of > until { break }
@@ -226,7 +226,7 @@ fn intervals(
       previous = Standing { as_of: start, total: 0 }
     }
 
-    is_in_line = not ledger.is_out_of_line(reports, position, start, end)
+    is_in_line = not ledger.is_out_of_line(reports, position, period)
 
     // A total that falls is a credit, or the start of an earlier period, and hides what was spent.
     if was_in_line and is_in_line and previous is some(earlier) and earlier.total <= report.total {
