@@ -2,14 +2,9 @@
 import ./allowances { Allowance, Coverage, cents_allowed }
 import ./clients { Campaign, Client }
 import ./ledger { Report, Standing }
+import ./learning
 import ./money { Amount, Money }
-import ./rhythm { Observation, Rhythm }
-import ./week { hours_in_week, seconds_in_hour }
-
-// The rhythm is learned from eight weeks of reports, and the level of spending from the last week
-// of this budget's.
-const rhythm_memory = 24h * 56
-const level_memory = 24h * 7
+import ./rhythm { Rhythm }
 
 pub data Spending {
   // Every report, from the oldest to the newest, whichever period it's from.
@@ -20,21 +15,18 @@ pub data Spending {
   postdated: Amount?,
   rhythm: Rhythm,
   // How much the campaign has lately spent for each unit of its rhythm's weight.
-  cents_per_weight: F64,
+  level: F64,
   // The time since the standing that saved limits have covered.
   coverage: Coverage,
 }
 
-// What was spent up to a report, since the one before.
-data Interval { start: Moment, end: Moment, observation: Observation }
-
-// `planned` is the campaign's share of the budget, which stands in until there are reports.
+// `share` is the campaign's part of the budget, which stands in until there are reports.
 pub fn Spending.of(
   client: Client,
   campaign: Campaign,
   take reports: List<Report>,
   allowed: [Allowance],
-  planned: Money,
+  share: Money,
   now: Moment,
 ) -> Spending {
   claim result.reports == old reports and result.rhythm.schedule == campaign.schedule
@@ -43,23 +35,17 @@ pub fn Spending.of(
   claim result.coverage.cents() == result.cents_allowed_since(client, campaign, allowed, now)
 
   period = client.period()
-  (start, end) = (period.start, period.end)
-  known_until = min(now, end)
-  seen = intervals(client, campaign, reports, known_until)
-  current = seen[seen.partition_point(interval => interval.end <= start)..]
-  learned = learn_rhythm(campaign, seen, start)
-
-  whole = learned.weigh(client.spans(campaign, start, end))
-  planned_rate = if whole == 0 { 0.0 } else { F64(planned.units) / F64(whole) }
+  so_far = period.up_to(now)
+  learned = learning.learn(client, campaign, reports, share, so_far.end)
   future = reports.filter(report => report.as_of > now and period.has(report.as_of))
-  standing = ledger.standing(reports, period.up_to(now))
-  since = standing?.as_of else start
+  standing = ledger.standing(reports, so_far)
+  since = standing?.as_of else period.start
   Spending {
     standing,
-    coverage: Coverage.of(client, campaign, learned, allowed, since, known_until),
+    coverage: Coverage.of(client, campaign, learned.rhythm, allowed, since, so_far.end),
     postdated: future.max_by(report => report.total)?.total,
-    cents_per_weight: recent_rate(client, campaign, learned, current, planned_rate),
-    rhythm: learned,
+    rhythm: learned.rhythm,
+    level: learned.level,
     reports,
   }
 }
@@ -138,9 +124,7 @@ pub fn Spending.forecast(
   so_far + min(proposed, @usual_cost(@rhythm.weigh(time_left)))
 }
 
-fn Spending.usual_cost(self, weight: Int) -> Amount {
-  money.round_up_cents(@cents_per_weight * F64(weight))
-}
+fn Spending.usual_cost(self, weight: Int) -> Amount { money.round_up_cents(@level * F64(weight)) }
 
 // The best guess at the period's total at any moment. It follows the rhythm between two reports,
 // and after the last one.
@@ -205,101 +189,4 @@ fn Spending.total_allowing_for_step(
   allowed = @total_by_limits(client, campaign, moment) - @total_by_limits(client, campaign, from)
   by_limits = @held_total_at(client, campaign, from) + allowed
   if by_limits < usual < by_limits + step { by_limits } else { usual }
-}
-
-// The intervals up to `until` in which the campaign ran at all, other than those on each side of a
-// report that's out of line.
-fn intervals(
-  client: Client,
-  campaign: Campaign,
-  reports: [Report],
-  until: Moment,
-) -> List<Interval> {
-  period = client.period()
-  start = period.start
-  var found = List<Interval>(), previous: Standing? = none, was_in_line = true
-  for position, report in reports {
-    if report.as_of > until { break }
-
-    // Totals begin again from zero with the period.
-    if report.as_of > start and (previous?.as_of else start) <= start {
-      previous = Standing { as_of: start, total: 0 }
-    }
-
-    is_in_line = not ledger.is_out_of_line(reports, position, period)
-
-    // A total that falls is a credit, or the start of an earlier period, and hides what was spent.
-    if was_in_line and is_in_line and previous is some(earlier) and earlier.total <= report.total {
-      spans = client.spans(campaign, earlier.as_of, report.as_of)
-      if not spans.is_empty() {
-        observation = Observation { cents: (report.total - earlier.total).units, spans }
-        found.push(Interval { start: earlier.as_of, end: report.as_of, observation })
-      }
-    }
-
-    previous = Standing { as_of: report.as_of, total: report.total }
-    was_in_line = is_in_line
-  }
-
-  found
-}
-
-// The memory counts back from the last interval and not from now, so that nothing is forgotten
-// while a campaign is off or its reports are late.
-fn learn_rhythm(campaign: Campaign, seen: [Interval], start: Moment) -> Rhythm {
-  until = seen.last()?.end else start
-  recent = seen[seen.partition_point(interval => interval.end <= until - rhythm_memory)..]
-  observations = recent.map(interval => interval.observation)
-  earlier = recent.count(interval => interval.end <= start)
-  rhythm.learn(campaign.schedule, observations[earlier..], observations[..earlier])
-}
-
-// `current` has this budget's intervals. The rate is that of their last week, which leaves out any
-// break, and goes further back if that's needed to have a day of them.
-fn recent_rate(
-  client: Client,
-  campaign: Campaign,
-  learned: Rhythm,
-  current: [Interval],
-  planned_rate: F64,
-) -> F64 {
-  last = current.last() else return planned_rate
-  week_from = current.partition_point(interval => {
-    campaign.time_in_flights(interval.end, last.end) >= level_memory
-  })
-
-  day_from = find_last_day(client, campaign, current)
-  var cents = 0.0, weight = 0.0
-  for interval in current[min(week_from, day_from else 0)..] {
-    cents += F64(interval.observation.cents)
-    weight += F64(learned.weigh(interval.observation.spans))
-  }
-
-  if day_from is not none { return cents / weight }
-
-  // Until then, the plan fills in the rest of an average day. Otherwise a first report of 0.00 at
-  // five past midnight would say that nothing is ever spent.
-  average_day = F64(learned.weights.sum() * seconds_in_hour * 24 / hours_in_week)
-  missing = max(average_day - weight, 0.0)
-  (cents + planned_rate * missing) / (weight + missing)
-}
-
-// The last position from which the intervals add up to a day. Each date counts for the part of its
-// own scheduled time that they cover, so neither the rhythm nor another date's hours can change it.
-fn find_last_day(client: Client, campaign: Campaign, seen: [Interval]) -> Size? {
-  var days = 0.0
-  for position, interval in reverse seen {
-    for day in client.day_of(interval.start).through(client.day_of(interval.end)) {
-      (start, end) = (client.clocks.start_of_day(day), client.end_of(day))
-      covered = client.seconds_on(campaign, max(start, interval.start), min(end, interval.end))
-      if covered > 0 {
-        days += F64(covered) / F64(client.seconds_on(campaign, start, end))
-      }
-
-      // As floats, a day's parts can add up to just under 1.
-      if days > 1.0 - 1e-9 { return position }
-    }
-  }
-
-  none
 }
