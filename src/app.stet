@@ -8,7 +8,7 @@ import ./locks { Locks }
 import ./money { Amount, Money }
 import ./overview { Entry }
 import ./review { Line, Review }
-import ./saved_limits { Summary }
+import ./saved_faults { Summary }
 
 // What's shown of the selected campaign.
 pub table Page | title: Str {
@@ -75,7 +75,7 @@ pub fn App.open(path: Path, now: Moment) -> App {
   App {
     path,
     stamps,
-    saved: saved_limits.summarize(own.rows, review),
+    saved: Summary.of(own.rows, review),
     books: Frozen.of(books),
     locks: Frozen.of(locked),
     history: Frozen.of(history),
@@ -127,7 +127,7 @@ fn App.look_at(self, client: Client, now: Moment) -> (Review, Summary?) {
     own.allowances(client),
     now,
   )
-  saved = saved_limits.summarize(own.rows, review)
+  saved = Summary.of(own.rows, review)
   (review, saved)
 }
 

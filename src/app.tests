@@ -2,6 +2,7 @@ import io
 import sim
 import tasks
 import ./fixtures { Account, disk_with_books, reports_of, utc, write_books }
+import ./saved_limits
 
 with Fs, Disk, FileInfo, FileControl = disk_with_books()
 
@@ -17,7 +18,8 @@ test "whenever a revision arrives during a save, the user is told what the file 
   app.follow(now)
   total = folder.read_limits("books").sum(row => Money(row.limit))
   expect app.notice?.text == "Saved Acme's limits for 7 days: {money.show(total)} in all."
-  expect app.saved?.excess == total - 637.50
+  expect total == 637.50 or total == 737.50
+  expect app.saved?.faults == if total == 737.50 { [:past_budget(100)] } else { [] }
 }
 
 type Hours = Int where 0 <= it <= 60

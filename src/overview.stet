@@ -3,7 +3,7 @@ import extra/term_ui as ui
 import extra/tui { Run }
 import ./money { Money }
 import ./review { Review }
-import ./saved_limits { Summary }
+import ./saved_faults { Summary }
 import ./table_layout { columns_that_fit, narrowest_name }
 import ./wording { alarm, caution, good, muted }
 
@@ -79,15 +79,16 @@ fn cell(entry: Entry, column: Column) -> Run {
       some(short) => Run { text: money.show(short), style: caution }
       none => Run { text: "-", style: muted }
     }
-    :limits => match entry.saved {
-      some(saved) if saved.excess > 0 or saved.is_above_ceiling => Run {
-        text: "too high",
-        style: alarm,
-      }
-      some(saved) if not saved.is_complete => Run { text: "partial", style: caution }
-      some(_) => Run { text: "saved", style: good }
-      none => Run { text: "none", style: muted }
-    }
+    :limits => saved_state(entry.saved)
+  }
+}
+
+fn saved_state(saved: Summary?) -> Run {
+  summary = saved else return Run { text: "none", style: muted }
+  worst = summary.faults.first() else return Run { text: "saved", style: good }
+  match worst {
+    :past_budget(_) | :above_ceiling => Run { text: "too high", style: alarm }
+    :incomplete => Run { text: "partial", style: caution }
   }
 }
 

@@ -108,71 +108,6 @@ fn rows_of_line(review: Review, line: Line) -> List<Row> {
   })
 }
 
-pub data Summary {
-  saved_at: Moment,
-  // How far past its budget the saved limits would take the client, going by what has been learned
-  // since they were saved.
-  excess: Money,
-  // Whether each campaign has a limit for each of the days left.
-  is_complete: Bool,
-  // Whether a limit for a day after today is above its campaign's ceiling.
-  is_above_ceiling: Bool,
-}
-
-// It's none if the client has no limits saved, other than for days gone or before this budget.
-pub fn summarize(rows: [Row], review: Review) -> Summary? {
-  client = review.client
-  today = client.day_of(review.now)
-  from = max(today, client.first_day)
-  current = rows.filter(row => row.client == client.name and row.date >= from)
-  first = try current.min_by(row => row.counts_from)
-
-  var total = current.filter(row => row.date > today).sum(row => Money(row.limit))
-  for line in review.lines {
-    todays = current.filter(row => row.date == today and row.campaign == line.campaign.name)
-    total += total_by_tonight(review, line, first, todays.sum(row => Money(row.limit)))
-  }
-
-  // Limits of nothing can't be lowered, even if the budget has been passed.
-  excess = if current.all(row => row.limit == 0) { Money(0) } else { max(total - client.budget, 0) }
-  Summary {
-    saved_at: first.saved_at,
-    excess,
-    is_complete: covers(current, review),
-    is_above_ceiling: passes_a_ceiling(current, review),
-  }
-}
-
-// What a campaign will have spent if it uses all of today's limit. `first` is the client's earliest
-// row that still counts.
-fn total_by_tonight(review: Review, line: Line, first: Row, todays_limit: Money) -> Money {
-  (client, from) = (review.client, min(first.counts_from, review.now))
-  trusted = line.without_strays else line.spending
-  var before = trusted.counted_by(client, line.campaign, from, first.saved_at)
-
-  // Skipping a stray can give a higher estimate than a save makes. The save's own stands for that
-  // day, or saving again wouldn't clear the warning.
-  if trusted.reported_until(client) <= from <= first.saved_at {
-    before = min(before, line.reported + line.spending.unreported(client, line.campaign, from))
-  }
-
-  max(before + todays_limit, trusted.reported())
-}
-
-fn passes_a_ceiling(rows: [Row], review: Review) -> Bool {
-  today = review.client.day_of(review.now)
-  bounded = Map.of(review.lines, line => (line.campaign.name, line.bounds))
-  rows.any(row => {
-    ceiling = bounded.get(row.campaign)?.ceiling else return false
-    today < row.date <= review.client.last_day and row.limit > ceiling
-  })
-}
-
-fn covers(rows: [Row], review: Review) -> Bool {
-  saved = Set.of(rows.map(row => (row.campaign, row.date)))
-  review.lines.all(line => review.days_left.all(day => saved.has((line.campaign.name, day))))
-}
-
 spec fn are_rows_of(rows: [Row], review: Review) -> Bool {
   rows.all(row => review.lines.any(line => line.campaign.name == row.campaign))
     and every line in review.lines { are_rows_of_line(rows_for(rows, line), review, line) }

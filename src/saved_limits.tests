@@ -4,6 +4,7 @@ import ./fixtures { acme, reports_of, review_of, totals_of, utc }
 import ./ledger
 import ./limit_history { History }
 import ./locks { Locks }
+import ./saved_faults { Summary }
 
 type Name = search | office | sale
 
@@ -120,6 +121,11 @@ test "it agrees for every order of four reports, of two times and two figures" {
   check_saved_file(sent, [(:office, some(300))], 60)
 }
 
+fn excess_in(rows: [Row], review: Review) -> Money {
+  summary = Summary.of(rows, review) else panic("nothing is saved")
+  if summary.faults.first() is some(:past_budget(excess)) { excess } else { 0 }
+}
+
 test "a raise to a report from before the save counts in the excess, unless it's out of line" {
   sent = List.filled_by(3, i => Sent { name: :search, day: Day(i + 1), fifties: Fifties(i + 1) })
   reports = (sent + idle_until(3)).map(report => report.line())
@@ -133,7 +139,7 @@ test "a raise to a report from before the save counts in the excess, unless it's
   later = ["search,{now},150"] + raised.map(report => report.line())
   review = review_of(client, reports + later, now)
   is_out_of_line = raised.size == 1 and client.start() + 24h * raised[0].day < now
-  expect summarize(rows, review)?.excess == Money(50) * if is_out_of_line { 0 } else { fifties - 3 }
+  expect excess_in(rows, review) == Money(50) * if is_out_of_line { 0 } else { fifties - 3 }
 }
 
 fn idle_until(day: Day) -> List<Sent> {
@@ -166,7 +172,7 @@ fn Account.save(edit self, reports: [Text], hour: Int) {
 }
 
 fn Account.excess(self, reports: [Text], hour: Int) -> Money {
-  summarize(@history.rows, @review(reports, hour))?.excess else panic("nothing is saved")
+  excess_in(@history.rows, @review(reports, hour))
 }
 
 fn Account.times_out_of_line(self, reports: [Text]) -> List<Moment> {

@@ -9,13 +9,11 @@ import ./help
 import ./money
 import ./overview
 import ./review { Review }
+import ./warnings
 import ./wording { alarm, caution, chosen, muted, strong }
 
 const follow_interval = 1s
 const notice_time = 8s
-
-// With more, the other warnings and the keys could be pushed off a screen of 24 rows.
-const most_falls_named = 4
 
 // This runs again after every key or timer, so it changes the state only inside a handler.
 pub fn show(edit app: App, now: Moment) {
@@ -31,7 +29,7 @@ fn overview_screen(edit app: App, now: Moment) {
     listed.selected = overview.show(listed.entries, listed.selected, columns)
   })
 
-  if file_trouble(app) is some(warning) { ui.styled_text([warning]) }
+  if warnings.file_trouble(app) is some(warning) { ui.styled_text([warning]) }
   help.key_line(help.overview_keys)
 
   if ui.is_pressed(:enter) { app.open_listed_client(now) }
@@ -50,7 +48,7 @@ fn client_screen(edit app: App, now: Moment) {
     page(edit app)
   })
 
-  for warning in warnings(app) { ui.styled_text([warning]) }
+  for warning in warnings.all(app) { ui.styled_text([warning]) }
   status_line(edit app)
   help.key_line(help.client_keys)
 
@@ -177,95 +175,6 @@ fn status_line(edit app: App) {
 
   // The timer is named after the notice, so a new one gets its full time.
   if ui.after(notice.text, notice_time) { app.notice = none }
-}
-
-fn file_trouble(app: App) -> Run? {
-  feed = app.books.feed
-  if app.trouble is some(problem) {
-    return Run { text: "These figures are out of date. {problem}", style: alarm }
-  }
-
-  problem = try feed.problems.first()
-  more = if feed.problems.size > 1 { " (and {feed.problems.size - 1} more)" } else { "" }
-  Run { text: "{problem}{more}", style: alarm }
-}
-
-// All that needs saying, with the costliest first.
-fn warnings(app: App) -> List<Run> {
-  (review, feed) = (app.review.value, app.books.feed)
-  var found = List<Run>()
-  if app.saved is some(saved) and saved.excess > 0 {
-    text = "The saved limits would now pass the budget by {money.show(saved.excess)}. Save again."
-    found.push(Run { text, style: alarm })
-  }
-
-  if file_trouble(app) is some(warning) { found.push(warning) }
-
-  for text in fall_warnings(review, app.selected) { found.push(Run { text, style: alarm }) }
-
-  if review.lock_shortfall() > 0 {
-    text = "The locks need {money.show(review.lock_shortfall())} more than is left, so they're cut."
-    found.push(Run { text, style: alarm })
-  }
-
-  if review.floor_shortfall() > 0 {
-    missing = money.show_cents(review.floor_shortfall())
-    found.push(Run { text: "{missing} is missing for the floors, which are cut.", style: alarm })
-  }
-
-  if app.saved is some(saved) and saved.is_above_ceiling {
-    found.push(Run { text: "Some saved limits are above a ceiling. Save again.", style: caution })
-  }
-
-  if app.saved is some(saved) and not saved.is_complete {
-    text = "Some campaigns or days have no saved limit. Save again."
-    found.push(Run { text, style: caution })
-  }
-
-  if ceiling_warning(review) is some(text) { found.push(Run { text, style: caution }) }
-
-  if review.unplaced() > 0 and not review.days_left.is_empty() {
-    text = "{money.show(review.unplaced())} is unplaced, since no unlocked campaign has room."
-    found.push(Run { text, style: caution })
-  }
-
-  if review.lines.first_where(line => line.spending.postdated is not none) is some(line) {
-    text = "{line.campaign.name} has a report that's dated in the future. It counts as spent."
-    found.push(Run { text, style: caution })
-  }
-
-  if feed.unlisted.keys().first() is some(name) {
-    others = if feed.unlisted.size > 1 { " and others" } else { "" }
-    text = "Reports are ignored for clients that aren't listed: {name}{others}"
-    found.push(Run { text, style: muted })
-  }
-
-  found
-}
-
-// If there are too many to name, the ones that are named follow the selected campaign.
-fn fall_warnings(review: Review, selected: Size) -> List<Text> {
-  falls = review.lines.map(line => review.fall(line))
-  fallen = List.filled_by(falls.size, i => i).filter(i => falls[i] > 0)
-  texts = fallen.map(i => {
-    "{review.lines[i].campaign.name}'s total has fallen by {money.show(falls[i])}. It counts as a credit."
-  })
-
-  if texts.size <= most_falls_named + 1 { return texts }
-
-  first = min(fallen.count(i => i < selected), texts.size - most_falls_named)
-  in_all =
-    "{texts.size} totals have fallen, by {money.show(falls.sum())} in all. ↑↓ shows the others."
-  texts[first..first + most_falls_named] + [in_all]
-}
-
-// It takes one line, however many locks there are.
-fn ceiling_warning(review: Review) -> Text? {
-  first = try review.lines.first_where(line => line.ceiling_shortfall() > 0)
-  short = money.show(review.lines.sum(line => line.ceiling_shortfall()))
-  count = review.lines.count(line => line.ceiling_shortfall() > 0)
-  if count > 1 { return "Ceilings leave {count} locks {short} short in all." }
-  "The ceiling leaves {first.campaign.name}'s lock {short} short."
 }
 
 fn status(app: App) -> Text {
