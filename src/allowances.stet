@@ -64,6 +64,9 @@ pub fn Coverage.of(
   Coverage { since, stretches: stretches.sorted_by(stretch => stretch.from) }
 }
 
+// The limits that had begun to count.
+pub fn Coverage.allowances(self) -> List<Allowance> { @stretches.map(stretch => stretch.allowance) }
+
 // The chart asks this for each of its dots, so a stretch that's over by then isn't weighed again.
 pub fn Coverage.allowed_by(
   self,

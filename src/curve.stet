@@ -62,7 +62,7 @@ fn values_at(review: Review, line: Line, series: Series, moments: [Moment]) -> L
 
 fn total_if(is_covered: Bool, review: Review, line: Line, at: Moment) -> Money? {
   if is_covered {
-    line.spending.held_total_at(review.client, line.campaign, at)
+    line.spending.total_for_proposal(review.client, line.campaign, at)
   } else {
     none
   }

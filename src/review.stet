@@ -19,9 +19,6 @@ pub data Line {
   // It has only the flights that bear on this budget.
   campaign: Campaign,
   spending: Spending,
-  // The same, as if this budget's reports that are out of line had never come. It's none if there
-  // are none.
-  without_strays: Spending?,
   reported: Amount,
   // What it may have spent since its last report, going by its rhythm and its saved limits.
   estimated: Money,
@@ -254,7 +251,6 @@ fn assess(
     campaign = without_other_dates(client, client.campaigns[i], history)
     own = by_campaign.get(campaign.name) else []
     prove own == allowed.filter(allowance => allowance.campaign == campaign.name)
-    in_line = ledger.without_out_of_line(history, client.period())
     spent = Spending.of(client, campaign, history, own, planned[i], now)
     daily = bounded.get(campaign.name) else Bounds {}
     Line {
@@ -265,11 +261,6 @@ fn assess(
       bounds: daily,
       days: days_left.map(day => plan_day(client, campaign, spent.rhythm, daily, day, now)),
       has_ended: has_ended(client, campaign, now),
-      without_strays: if in_line.size < spent.reports.size {
-        Spending.of(client, campaign, in_line, own, planned[i], now)
-      } else {
-        none
-      },
       spending: spent,
     }
   })

@@ -1,6 +1,7 @@
 // What's wrong with a client's saved limits, for both its own screen and the list of clients.
+import ./excess
 import ./money { Money }
-import ./review { Line, Review }
+import ./review { Review }
 import ./saved_limits { Row }
 
 pub type Fault =
@@ -19,41 +20,11 @@ pub fn Summary.of(rows: [Row], review: Review) -> Summary? {
   first = try current.min_by(row => row.counts_from)
 
   var faults = List<Fault>()
-  over = excess_of(current, first, review)
+  over = excess.of(current, first, review)
   if over > 0 { faults.push(:past_budget(over)) }
   if passes_a_ceiling(current, review) { faults.push(:above_ceiling) }
   if not covers(current, review) { faults.push(:incomplete) }
   Summary { saved_at: first.saved_at, faults }
-}
-
-fn excess_of(rows: [Row], first: Row, review: Review) -> Money {
-  // Limits of nothing can't be lowered, even if the budget has been passed.
-  if rows.all(row => row.limit == 0) { return 0 }
-
-  today = review.client.day_of(review.now)
-  var total = rows.filter(row => row.date > today).sum(row => Money(row.limit))
-  for line in review.lines {
-    todays = rows.filter(row => row.date == today and row.campaign == line.campaign.name)
-    total += total_by_tonight(review, line, first, todays.sum(row => Money(row.limit)))
-  }
-
-  max(total - review.client.budget, 0)
-}
-
-// What a campaign will have spent if it uses all of today's limit. `first` is the client's earliest
-// row that still counts.
-fn total_by_tonight(review: Review, line: Line, first: Row, todays_limit: Money) -> Money {
-  (client, from) = (review.client, min(first.counts_from, review.now))
-  trusted = line.without_strays else line.spending
-  var before = trusted.counted_by(client, line.campaign, from, first.saved_at)
-
-  // Skipping a stray can give a higher estimate than a save makes. The save's own stands for that
-  // day, or saving again wouldn't clear the warning.
-  if trusted.reported_until(client) <= from <= first.saved_at {
-    before = min(before, line.reported + line.spending.unreported(client, line.campaign, from))
-  }
-
-  max(before + todays_limit, trusted.reported())
 }
 
 fn passes_a_ceiling(rows: [Row], review: Review) -> Bool {

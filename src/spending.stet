@@ -18,9 +18,10 @@ pub data Spending {
   level: F64,
   // The time since the standing that saved limits have covered.
   coverage: Coverage,
+  // Its part of the budget, which stands in for the level until there's a day of reports.
+  share: Money,
 }
 
-// `share` is the campaign's part of the budget, which stands in until there are reports.
 pub fn Spending.of(
   client: Client,
   campaign: Campaign,
@@ -46,8 +47,20 @@ pub fn Spending.of(
     postdated: future.max_by(report => report.total)?.total,
     rhythm: learned.rhythm,
     level: learned.level,
+    share,
     reports,
   }
+}
+
+// What it would be if these were the campaign's reports. `now` is the moment that it was made for.
+pub fn Spending.with_reports(
+  self,
+  client: Client,
+  campaign: Campaign,
+  take reports: List<Report>,
+  now: Moment,
+) -> Spending {
+  Spending.of(client, campaign, reports, @coverage.allowances(), @share, now)
 }
 
 // The period's reports up to `now` give the standing, and the later ones give the postdated total.
@@ -88,26 +101,36 @@ pub fn Spending.unreported(self, client: Client, campaign: Campaign, now: Moment
     (@reported() + result).units >= (@standing?.total else 0).units + @coverage.cents()
   }
 
-  max(@held_total_at(client, campaign, now) - @reported(), 0)
+  max(@total_for_proposal(client, campaign, now) - @reported(), 0)
 }
 
-// The total to hold back from the budget, at a moment up to now. It's like `total_at`, but the time
-// that saved limits covered counts for at least what they allowed, taken as a whole.
-pub fn Spending.held_total_at(self, client: Client, campaign: Campaign, moment: Moment) -> Money {
+// The total that a proposal holds back from the budget, at a moment up to now. It's the usual one,
+// except that the time that saved limits covered counts for at least what they allowed, taken as a
+// whole. The chart draws this, so that its estimate ends where its proposal begins.
+pub fn Spending.total_for_proposal(
+  self,
+  client: Client,
+  campaign: Campaign,
+  moment: Moment,
+) -> Money {
   at = min(moment, client.end())
-  usual = @total_at(client, campaign, at)
+  usual = @usual_total(client, campaign, at)
   if @standing is some(known) and at < known.as_of { return usual }
 
-  max(usual, @total_by_limits(client, campaign, at))
+  max(usual, (@standing?.total else 0) + @allowed_since_report(client, campaign, at))
 }
 
-// The total if the campaign has spent just what its limits allowed since its newest report, and as
-// usual where it had none.
-fn Spending.total_by_limits(self, client: Client, campaign: Campaign, at: Moment) -> Money {
+// What the campaign has spent since its newest report, if it has spent just what its saved limits
+// allowed, and as usual where it had none.
+pub fn Spending.allowed_since_report(
+  self,
+  client: Client,
+  campaign: Campaign,
+  at: Moment,
+) -> Money {
   uncovered =
     @coverage.gaps(at).sum(((from, to)) => @rhythm.weigh(client.spans(campaign, from, to)))
-  allowed = @coverage.allowed_by(client, campaign, @rhythm, at)
-  (@standing?.total else 0) + allowed + @usual_cost(uncovered)
+  @coverage.allowed_by(client, campaign, @rhythm, at) + @usual_cost(uncovered)
 }
 
 // The period's total if the campaign goes on as it has lately, and from now on is held to
@@ -119,16 +142,17 @@ pub fn Spending.forecast(
   proposed: Money,
   now: Moment,
 ) -> Money {
-  so_far = max(@total_at(client, campaign, now), @reported())
+  so_far = max(@usual_total(client, campaign, now), @reported())
   time_left = client.spans(campaign, max(now, client.start()), client.end())
   so_far + min(proposed, @usual_cost(@rhythm.weigh(time_left)))
 }
 
 fn Spending.usual_cost(self, weight: Int) -> Amount { money.round_up_cents(@level * F64(weight)) }
 
-// The best guess at the period's total at any moment. It follows the rhythm between two reports,
-// and after the last one.
-pub fn Spending.total_at(self, client: Client, campaign: Campaign, moment: Moment) -> Money {
+// The best guess at the period's total at any moment, whatever limits are saved. It follows the
+// rhythm between two reports, and after the last one. The forecast goes by this, and the proposal
+// and the warning in excess.stet each begin from it.
+pub fn Spending.usual_total(self, client: Client, campaign: Campaign, moment: Moment) -> Money {
   start = client.start()
   at = min(moment, client.end())
   if at <= start { return 0 }
@@ -153,40 +177,4 @@ pub fn Spending.total_at(self, client: Client, campaign: Campaign, moment: Momen
   part = @rhythm.weigh(client.spans(campaign, before.as_of, at))
   step = (after.total - before.total).mul_div(part, whole, :down) else panic("it's only a part")
   before.total + step
-}
-
-// What's counted as spent by a moment. Unlike `total_at`, it heeds an older report that has been
-// raised since the newest came, as the standing does. It leaves out what's only held back for saved
-// limits, since that's no sign that they'd pass the budget.
-pub fn Spending.counted_by(
-  self,
-  client: Client,
-  campaign: Campaign,
-  moment: Moment,
-  saved_at: Moment,
-) -> Money {
-  guess = @total_allowing_for_step(client, campaign, moment, saved_at)
-  newest = @reports.last_where(report => report.as_of == @standing?.as_of) else return guess
-  so_far = client.period().up_to(min(moment, newest.as_of))
-  raised = @reports.filter(report => so_far.has(report.as_of) and report.is_raised_since(newest))
-  max(guess, raised.max_by(report => report.total)?.total else 0)
-}
-
-// Like `total_at`, but it goes by the limits if the estimate passes them by less than a step.
-// They're compared from the last save on, since that made up for the estimate before it.
-fn Spending.total_allowing_for_step(
-  self,
-  client: Client,
-  campaign: Campaign,
-  moment: Moment,
-  saved_at: Moment,
-) -> Money {
-  usual = @total_at(client, campaign, moment)
-  step = client.step else return usual
-  from = max(saved_at, @reported_until(client))
-  if moment <= from { return usual }
-
-  allowed = @total_by_limits(client, campaign, moment) - @total_by_limits(client, campaign, from)
-  by_limits = @held_total_at(client, campaign, from) + allowed
-  if by_limits < usual < by_limits + step { by_limits } else { usual }
 }

@@ -19,8 +19,8 @@ fn case(
 
 fn Case.unreported(self) -> Money { @spending.unreported(@client, @client.campaigns[0], @now) }
 
-fn Case.total_at(self, moment: Str) -> Money {
-  @spending.total_at(@client, @client.campaigns[0], utc(moment))
+fn Case.usual_total(self, moment: Str) -> Money {
+  @spending.usual_total(@client, @client.campaigns[0], utc(moment))
 }
 
 test "the estimate carries on at the level that was reported" {
@@ -51,13 +51,15 @@ test "an earlier period's reports teach the rhythm, and aren't counted as spent"
 
   fresh = case(reports, "2027-01-05 00:00")
   expect fresh.spending.reported() == 0
-  expect 9 < fresh.total_at("2027-01-04 12:00") < 11 and 98 < fresh.unreported() < 102
+  expect 9 < fresh.usual_total("2027-01-04 12:00") < 11 and 98 < fresh.unreported() < 102
 }
 
 test "between two reports, the total rises only in scheduled hours" {
   office = case([("2027-01-06 00:00", 160)], "2027-01-07 00:00", "9-17")
-  expect office.total_at("2027-01-04 09:00") == 0 and office.total_at("2027-01-04 13:00") == 40
-  expect office.total_at("2027-01-05 03:00") == 80 and office.total_at("2027-01-06 00:00") == 160
+  expect office.usual_total("2027-01-04 09:00") == 0
+    and office.usual_total("2027-01-04 13:00") == 40
+  expect office.usual_total("2027-01-05 03:00") == 80
+    and office.usual_total("2027-01-06 00:00") == 160
 }
 
 test "a postdated report counts as spent, and isn't estimated again" {
@@ -159,5 +161,5 @@ test "if the last week has only minutes of usable reports, older ones help to se
   credited: List<(Text, Amount)> = [("2027-01-15 00:00", 5), ("2027-01-15 00:05", 5)]
   reports = slow_start + [("2027-01-06 00:00", 48)] + credited
   later = case(reports, "2027-01-17 00:00")
-  expect 23.90 < later.total_at("2027-01-17 00:00") - later.total_at("2027-01-16 00:00") < 24
+  expect 23.90 < later.usual_total("2027-01-17 00:00") - later.usual_total("2027-01-16 00:00") < 24
 }
