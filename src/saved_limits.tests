@@ -1,10 +1,7 @@
 // These go from the text of the files that are read to the text of limits.csv, so they cover the
 // parsing and writing on each side of the proofs.
-import ./fixtures { acme, reports_of, review_of, totals_of, utc }
-import ./ledger
-import ./limit_history { History }
+import ./fixtures { acme, review_of, utc }
 import ./locks { Locks }
-import ./saved_faults { Summary }
 
 type Name = search | office | sale
 
@@ -16,7 +13,7 @@ type Hour = Int where -24 <= it < 14 * 24
 // A report as of midnight, `day` days into Acme's two weeks.
 data Sent { name: Name, day: Day, fifties: Fifties }
 
-const campaign_rows: [Str; 4] = [
+pub const campaign_rows: [Str; 4] = [
   "search,3,,,2027-01-15",
   "sale,2,sat-sun,2027-01-13,",
   "office,1,mon-fri 9-17,,",
@@ -121,132 +118,10 @@ test "it agrees for every order of four reports, of two times and two figures" {
   check_saved_file(sent, [(:office, some(300))], 60)
 }
 
-fn excess_in(rows: [Row], review: Review) -> Money {
-  summary = Summary.of(rows, review) else panic("nothing is saved")
-  if summary.faults.first() is some(:past_budget(excess)) { excess } else { 0 }
-}
-
-test "a raise to a report from before the save counts in the excess, unless it's out of line" {
-  sent = List.filled_by(3, i => Sent { name: :search, day: Day(i + 1), fifties: Fifties(i + 1) })
-  reports = (sent + idle_until(3)).map(report => report.line())
-  client = acme(campaign_rows)
-  rows = replace_client([], review_of(client, reports, client.start() + 24h * 3))
-
-  // The newest report is from the moment of the save, or from later that day.
-  now = client.start() + 24h * 3 + each(0h, 1h, 12h)
-  (first, fifties) = (each(0..3), each(4, 5, 12))
-  raised = sent[first..each(first + 1..=3)].map(report => Sent { ..report, fifties })
-  later = ["search,{now},150"] + raised.map(report => report.line())
-  review = review_of(client, reports + later, now)
-  is_out_of_line = raised.size == 1 and client.start() + 24h * raised[0].day < now
-  expect excess_in(rows, review) == Money(50) * if is_out_of_line { 0 } else { fifties - 3 }
-}
-
-fn idle_until(day: Day) -> List<Sent> {
-  [Name.office, :sale].map(name => Sent { name, day, fifties: 0 })
-}
-
 test "awkward names come back as they were, so another client's save can't change them" {
   var client = acme(["Search,1,,,"])
   client.name = each("Smith, \"Jr\" & Co", "=Equals", "+Plus", "@Home", "'Tis", "Café")
   rows = replace_client([], review_of(client, [], client.start()))
   both = replace_client(parse(text(rows)), review_of(acme(campaign_rows), [], client.start()))
   expect rows.size == 14 and parse(text(both)).filter(row => row.client != "Acme") == rows
-}
-
-// A client with one campaign, S, and what has been saved for it.
-data Account { client: Client, history: History = History { rows: [], replaced: [] } }
-
-// Each report is a line of reports.csv without its client.
-fn Account.review(self, reports: [Text], hour: Int) -> Review {
-  allowed = @history.of("Acme").allowances(@client)
-  review_of(@client, reports, @client.start() + 1h * hour, allowed: allowed)
-}
-
-fn Account.save(edit self, reports: [Text], hour: Int) {
-  review = @review(reports, hour)
-  @history = History {
-    rows: replace_client(@history.rows, review),
-    replaced: @history.replaced_by(review),
-  }
-}
-
-fn Account.excess(self, reports: [Text], hour: Int) -> Money {
-  excess_in(@history.rows, @review(reports, hour))
-}
-
-fn Account.times_out_of_line(self, reports: [Text]) -> List<Moment> {
-  listed = @review(reports, 0).lines[0].spending.reports
-  List
-    .filled_by(listed.size, i => i)
-    .filter(i => ledger.is_out_of_line(listed, i, @client.period()))
-    .map(i => listed[i].as_of)
-}
-
-type EarlyHour = Int where 1 <= it < 100
-
-// The stray may come as a revision, and it or the report after it may be dated in the future.
-test "the excess is the same with a report that's out of line as without it" (
-  spent: [u8; 5],
-  stray_hour: EarlyHour,
-  stray_totals: [u16; 2],
-  saved_hour: EarlyHour,
-  hours_later: EarlyHour,
-) {
-  var account = Account { client: acme(["S,1,,,"]) }
-  start = account.client.start()
-  reports = reports_of("S", totals_of(spent.map(amount => Int(amount) + 1)), start, 20h)
-  account.save(reports[..saved_hour / 20], saved_hour)
-
-  stray_at = start + 1h * stray_hour
-  with_stray = reports + stray_totals.map(total => "S,{stray_at},{total}")
-  if stray_hour % 20 == 0 or account.times_out_of_line(with_stray) != [stray_at] { return }
-
-  hour = saved_hour + 23 + hours_later
-  expect account.excess(with_stray, hour) == account.excess(reports, hour)
-}
-
-test "saving always clears the excess, whichever reports are out of line" (
-  totals: [u8; 5],
-  hour: Hour,
-) {
-  var account = Account { client: acme(["S,1,,,"]) }
-  reports = List.filled_by(5, i => "S,{account.client.start() + 20h * (i + 1)},{totals[i]}")
-  account.save(reports, hour)
-  expect account.excess(reports, hour) == 0
-}
-
-type Cents = Int where 1 <= it <= 10_000
-
-// Each hour's share is a whole number of cents, so only the step rounds anything.
-test "no step gives an excess by itself, however often the limits are saved" (
-  hourly: Cents,
-  step: Cents,
-  gaps: [EarlyHour; 3],
-) {
-  var account = Account { client: acme(["S,1,,,"]) }, hour = -24
-  account.client.budget = Money.units(hourly * 14 * 24)
-  account.client.step = Money.units(step)
-  for gap in gaps {
-    hour += gap
-    account.save([], hour)
-    for later in hour..14 * 24 by 24 { expect account.excess([], later) == 0 }
-  }
-}
-
-test "a step excuses only an estimate, and only one that's less than a step over the limits" (
-  cents: Cents,
-) {
-  var account = Account { client: acme(["S,1,,,"]) }
-  account.client.step = 5
-  account.save([], 0)
-
-  // Its limits are 100.00 a day, and it goes on as its first day began.
-  over = each(Money.units(cents), 0.01, 4.99, 5)
-  reports: List<Text> = ["S,2027-01-05 00:00,{over + 100}"]
-  for days in 0..4 {
-    estimated = over * days
-    expect account.excess(reports, 24 * (days + 1))
-      == if estimated < 5 { over } else { over + estimated }
-  }
 }
