@@ -12,8 +12,7 @@ import ./review { Line, Review }
 import ./saved_limits { Row }
 import ./spending { Spending }
 
-// `rows` are the client's limits for today and later, of which `first` begins to count the
-// earliest.
+// `rows` are the client's limits for today and later, and `first` is the earliest to count.
 pub fn of(rows: [Row], first: Row, review: Review) -> Money {
   // Limits of nothing can't be lowered, even if the budget has been passed.
   if rows.all(row => row.limit == 0) { return 0 }

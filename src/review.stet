@@ -1,15 +1,17 @@
 // Where one client stands at one moment, and the limits that are proposed for it.
 import time { Date }
 import ./allowances { Allowance }
-import ./bounds { Bound, Bounds, cents_of }
+import ./bounds { Bound, Bounds }
 import ./clients { Campaign, Client }
+import ./days { days_from, is_plan_for_day, plan_day, runs_on }
 import ./feed { Feed }
 import ./ledger { Report }
 import ./limits { Ask }
 import ./money { Amount, Money, Part, divide_within, is_share }
-import ./pace { Goal, Pace, spans_weigh_the_same, weight_between }
-import ./rhythm { Rhythm }
+import ./pace { Goal, Pace, weight_between }
 import ./spending { Spending }
+
+part proofs/review
 
 // How far short of the budget a forecast can be without a warning.
 const tolerated_shortfall_percent = 5
@@ -218,10 +220,6 @@ pub fn Line.used(self) -> Money { @reported + @estimated }
 // What it will have spent in the period if it uses all of its limits.
 pub fn Line.planned_total(self) -> Money { @used() + @limits.sum() }
 
-fn days_from(client: Client, now: Moment) -> List<Date> {
-  max(client.first_day, client.day_of(now)).through(client.last_day)
-}
-
 // Everything about each campaign but its limits.
 fn assess(
   client: Client,
@@ -333,36 +331,6 @@ fn goals(client: Client, fixed: [Money?], caps: [Money?]) -> List<Money> {
   List.filled_by(shared.size, i => fixed[i] else shared[i])
 }
 
-// The weight of what's left of a day, and the range for its limit.
-fn plan_day(
-  client: Client,
-  campaign: Campaign,
-  rhythm: Rhythm,
-  daily: Bounds,
-  day: Date,
-  now: Moment,
-) -> Part {
-  proved require rhythm.schedule == campaign.schedule
-
-  claim is_plan_for_day(result, client, campaign, rhythm, daily, day, now)
-
-  (start, end) = (client.clocks.start_of_day(day), client.end_of(day))
-  whole = weigh(client, campaign, rhythm, start, end)
-  left = if start < now { weigh(client, campaign, rhythm, now, end) } else { whole }
-  daily.for_day(left, whole)
-}
-
-fn weigh(client: Client, campaign: Campaign, rhythm: Rhythm, start: Moment, end: Moment) -> Int {
-  proved require rhythm.schedule == campaign.schedule
-
-  claim result == weight_between(client, campaign, rhythm, start, end)
-  claim (result > 0) == client.has_time(campaign, start, end)
-
-  spans = client.spans(campaign, start, end)
-  proof spans_weigh_the_same(client, campaign, rhythm, spans, start, end)
-  rhythm.weigh(spans)
-}
-
 fn Line.ask(self) -> Ask {
   Ask { used: @used(), lock: @lock, share: @campaign.share.units, days: @days }
 }
@@ -389,26 +357,6 @@ spec fn Line.has_true_days(self, client: Client, days_left: [Date], now: Moment)
   @days.size == days_left.size and every i, day in days_left {
     is_plan_for_day(@days[i], client, @campaign, @spending.rhythm, @bounds, day, now)
   }
-}
-
-spec fn is_plan_for_day(
-  plan: Part,
-  client: Client,
-  campaign: Campaign,
-  rhythm: Rhythm,
-  daily: Bounds,
-  day: Date,
-  now: Moment,
-) -> Bool {
-  (start, end) = (client.clocks.start_of_day(day), client.end_of(day))
-  whole = weight_between(client, campaign, rhythm, start, end)
-  left = weight_between(client, campaign, rhythm, max(start, now), end)
-  (plan.weight > 0) == runs_on(client, campaign, day, now)
-    and plan.least.units == cents_of(daily.floor else 0, left, whole)
-    and match daily.ceiling {
-      some(ceiling) => plan.most.units == cents_of(ceiling, left, whole) and plan.most <= ceiling
-      none => plan.weight == 0 or plan.most == money.largest_amount
-    }
 }
 
 spec fn Line.keeps_to_ceiling(self) -> Bool {
@@ -453,11 +401,6 @@ spec fn Line.has_fair_pace(self, client: Client) -> Bool {
   @pace is some(judged) and judged.is_fair(client, @campaign, @spending.rhythm, @goal, known)
 }
 
-// Whether the campaign is scheduled for any of that day that's still to come.
-pub spec fn runs_on(client: Client, campaign: Campaign, day: Date, now: Moment) -> Bool {
-  client.has_time(campaign, max(client.clocks.start_of_day(day), now), client.end_of(day))
-}
-
 pub spec fn Line.can_run(self, client: Client, days_left: [Date], now: Moment) -> Bool {
   days_left.any(day => runs_on(client, @campaign, day, now))
 }
@@ -472,73 +415,4 @@ spec fn Line.lock_needs(self, client: Client, days_left: [Date], now: Moment) ->
 
 pub spec fn unspent(client: Client, lines: [Line]) -> Money {
   max(client.budget - lines.sum(line => line.reported + line.estimated), 0)
-}
-
-// **Nothing is unplaced** while an unlocked campaign with no ceiling can run.
-pub proof fn no_ceiling_leaves_nothing_unplaced(review: Review, position: Int) {
-  require 0 <= position < review.lines.size
-
-  spec line = review.lines[position]
-
-  claim if line.is_unlimited(review) {
-    review.lines.sum(each => each.limits.sum()) == unspent(review.client, review.lines)
-  }
-
-  if line.is_unlimited(review) {
-    prove line.days.any(day => day.most == money.largest_amount)
-    prove line.days.sum(day => day.most) >= money.largest_amount
-    prove every each in review.lines { each.limits.sum() >= 0 }
-  }
-}
-
-pub spec fn Line.is_unlimited(self, review: Review) -> Bool {
-  @lock is none
-    and @bounds.ceiling is none
-    and @can_run(review.client, review.days_left, review.now)
-}
-
-// **While a budget runs, only a campaign that can still run is called behind.**
-pub proof fn whoever_is_behind_can_still_run(review: Review, line: Line) {
-  require review.lines.any(each => identical(each, line)), review.now < review.client.end()
-  require line.pace?.verdict == :behind
-
-  claim review.client.has_time(line.campaign, review.now, review.client.end())
-
-  spec client = review.client
-  prove weight_between(client, line.campaign, line.spending.rhythm, client.start(), client.end())
-    != 0
-}
-
-// **Money that's reported is never offered again,** whatever the rules for revisions and estimates
-// are. `gone` has what the feed last says that each campaign has spent, or 0.
-pub proof fn reported_money_is_never_offered(
-  review: Review,
-  reports: Feed,
-  locks: Map<Text, Amount>,
-  gone: [Money],
-) {
-  require has_each_campaign(review.lines, review.client, reports, locks)  // as `Review.of` claims
-  require gone.size == review.client.campaigns.size
-  require every i, campaign in review.client.campaigns {
-    gone[i] == 0 or is_newest_figure(gone[i], reports, review.client, campaign)
-  }
-
-  claim review.lines.sum(line => line.limits.sum()) <= max(review.client.budget - gone.sum(), 0)
-
-  prove every i, line in review.lines { gone[i] <= line.reported }
-  prove gone.sum() <= review.lines.sum(line => line.reported + line.estimated)
-}
-
-// The report may be for any time in the period, even one that hasn't come yet.
-spec fn is_newest_figure(total: Money, reports: Feed, client: Client, campaign: Campaign) -> Bool {
-  any as_of: Moment {
-    client.start() < as_of <= client.end()
-      and reports.report_for(client.name, campaign.name, as_of) is some(report)
-      and report.total == total
-      and every later: Moment {
-        if as_of < later <= client.end() {
-          reports.report_for(client.name, campaign.name, later) is none
-        }
-      }
-  }
 }

@@ -3,8 +3,9 @@ import csv
 import time { Date }
 import ./allowances { Allowance }
 import ./clients { Client, Problem }
+import ./days { runs_on }
 import ./money { Amount, Money }
-import ./review { Line, Review, no_ceiling_leaves_nothing_unplaced, runs_on, unspent }
+import ./review { Line, Review, no_ceiling_leaves_nothing_unplaced, unspent }
 
 pub const limits_file: Str = "limits.csv"
 
