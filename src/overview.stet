@@ -4,6 +4,7 @@ import extra/tui { Run }
 import ./money { Money }
 import ./review { Review }
 import ./saved_faults { Summary }
+import ./shortfall
 import ./table_layout { columns_that_fit, narrowest_name }
 import ./wording { alarm, caution, good, muted }
 
@@ -27,7 +28,7 @@ pub fn Entry.of(review: Review, saved: Summary?) -> Entry {
     behind: review.lines.count(line => line.pace?.verdict == :behind),
     ahead: review.lines.count(line => line.pace?.verdict == :ahead),
     unreported: review.lines.count(line => line.spending.standing is none and line.estimated > 0),
-    shortfall: review.forecast_shortfall(),
+    shortfall: shortfall.of_forecast(review),
     saved,
   }
 }

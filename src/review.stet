@@ -13,9 +13,6 @@ import ./spending { Spending }
 
 part proofs/review
 
-// How far short of the budget a forecast can be without a warning.
-const tolerated_shortfall_percent = 5
-
 // A campaign's part of a review.
 pub data Line {
   // It has only the flights that bear on this budget.
@@ -168,28 +165,10 @@ pub fn Review.proposed(self) -> Money { @lines.sum(line => line.limits.sum()) }
 
 pub fn Review.forecast(self) -> Money { @lines.sum(line => line.forecast) }
 
-// How far the forecast is below the budget. It's none unless that calls for a warning.
-pub fn Review.forecast_shortfall(self) -> Money? {
-  short = max(@client.budget - @forecast(), 0)
-  is_large = short * 100 > Money(@client.budget) * tolerated_shortfall_percent
-  if is_large and @now < @client.end() { short } else { none }
-}
-
 // How far a campaign's reported total has fallen. It's 0 once the budget has ended.
 pub fn Review.fall(self, line: Line) -> Money {
   period = @client.period()
   if @now < period.end { ledger.fall_to(line.reported, line.spending.reports, period) } else { 0 }
-}
-
-// How much more the locks need than is left.
-pub fn Review.lock_shortfall(self) -> Money {
-  @lines.sum(line => line.held)
-    - @lines.sum(line => if line.lock is none { Money(0) } else { line.limits.sum() })
-}
-
-// How many more cents the floors need than the locks leave. It can be too large for Money.
-pub fn Review.floor_shortfall(self) -> i128 {
-  @lines.sum(line => i128(max(line.floor_total - line.limits.sum(), 0).units))
 }
 
 // What's left that no unlocked campaign has room for.
@@ -198,12 +177,6 @@ pub fn Review.unplaced(self) -> Money {
   claim if @lines.any(line => line.lock is none and line.has_room()) { result == 0 }
 
   max(@left(), 0) - @proposed()
-}
-
-// How far short of its lock its ceiling leaves it.
-pub fn Line.ceiling_shortfall(self) -> Money {
-  total = @lock else return 0
-  if @days.any(day => day.weight > 0) { max(total - @used(), 0) - @held } else { 0 }
 }
 
 // The bound that its limit is at, on the day at this position among the days left.

@@ -1,5 +1,6 @@
 import ./fixtures { acme, review_of, utc }
 import ./overview { Entry }
+import ./shortfall
 import ./wording
 
 fn pair() -> Client { acme(["Search,1,,,", "Office,1,mon-fri 9-17,,"]) }
@@ -182,19 +183,19 @@ test "a forecast follows recent spending, as far as the proposal lets it" {
   rows: List<Text> = ["Search,2027-01-11 00:00,140", "Office,2027-01-11 00:00,600"]
   review = review_of(pair(), rows, utc("2027-01-11 06:00"))
   expect review.lines.map(line => line.forecast) == [280, 700]
-  expect review.forecast() == 980 and review.forecast_shortfall() == 420
+  expect review.forecast() == 980 and shortfall.of_forecast(review) == 420
 }
 
 test "a forecast is short only by more than 5%, and only until the budget ends" {
   client = acme(["Search,1,,,"])
   now = each(client.start() - 48h, client.start() + 48h)
   expect review_of(client, [], now).forecast() == 1400
-  expect review_of(client, [], now, [("Search", 1330)]).forecast_shortfall() is none
-  expect review_of(client, [], now, [("Search", 1329.99)]).forecast_shortfall() == 70.01
+  expect shortfall.of_forecast(review_of(client, [], now, [("Search", 1330)])) is none
+  expect shortfall.of_forecast(review_of(client, [], now, [("Search", 1329.99)])) == 70.01
 
   rows: List<Text> = ["Search,2027-01-11 00:00,0"]
-  expect review_of(client, rows, client.end() - 1s).forecast_shortfall() == 1400
-  expect review_of(client, rows, client.end()).forecast_shortfall() is none
+  expect shortfall.of_forecast(review_of(client, rows, client.end() - 1s)) == 1400
+  expect shortfall.of_forecast(review_of(client, rows, client.end())) is none
 }
 
 test "a short day makes up for what a bound does to the others, and a day off gets nothing" {
@@ -289,13 +290,13 @@ test "whatever is locked or bounded, the limits keep to the bounds and the short
     runs = review.days_left.any(day => hours.cents_left(100, day, hour) > 0)
     needs = if runs and line.lock is some(total) { max(total - line.used(), 0).units } else { 0 }
     locks_ask += min(needs, room)
-    expect line.ceiling_shortfall().units == max(needs - room, 0)
+    expect shortfall.under_ceiling(line).units == max(needs - room, 0)
   }
 
   left = max(review.left().units, 0)
-  expect review.lock_shortfall().units == max(locks_ask - left, 0)
-  expect review.floor_shortfall() == max(floors_ask - max(left - locks_ask, 0), 0)
-  expect has_floors == (review.floor_shortfall() == 0)
+  expect shortfall.of_locks(review).units == max(locks_ask - left, 0)
+  expect shortfall.of_floors(review) == max(floors_ask - max(left - locks_ask, 0), 0)
+  expect has_floors == (shortfall.of_floors(review) == 0)
   expect review.unplaced() >= 0 and (review.unplaced() == 0 or not has_room)
 }
 

@@ -9,6 +9,7 @@ import ./help
 import ./money
 import ./overview
 import ./review { Review }
+import ./shortfall
 import ./warnings
 import ./wording { alarm, caution, chosen, muted, strong }
 
@@ -99,7 +100,7 @@ fn balance(review: Review) {
 
 fn forecast(review: Review) {
   total = "Forecast {money.show(review.forecast())}"
-  short = review.forecast_shortfall() else return ui.text(total)
+  short = shortfall.of_forecast(review) else return ui.text(total)
   ui.text("{total}, which is {money.show(short)} short of the budget.", style: caution)
 }
 

@@ -5,6 +5,7 @@ import ./feed { Feed }
 import ./money
 import ./review { Review }
 import ./saved_faults { Fault }
+import ./shortfall
 import ./wording { alarm, caution, muted }
 
 // With more, the other warnings and the keys could be pushed off a screen of 24 rows.
@@ -67,23 +68,23 @@ fn falls(review: Review, selected: Size) -> List<Text> {
 }
 
 fn cut_locks(review: Review) -> Run? {
-  missing = review.lock_shortfall()
+  missing = shortfall.of_locks(review)
   if missing <= 0 { return none }
   text = "The locks need {money.show(missing)} more than is left, so they're cut."
   Run { text, style: alarm }
 }
 
 fn cut_floors(review: Review) -> Run? {
-  cents = review.floor_shortfall()
+  cents = shortfall.of_floors(review)
   if cents <= 0 { return none }
   Run { text: "{money.show_cents(cents)} is missing for the floors, which are cut.", style: alarm }
 }
 
 // It takes one line, however many locks there are.
 fn locks_above_ceilings(review: Review) -> Run? {
-  first = try review.lines.first_where(line => line.ceiling_shortfall() > 0)
-  short = money.show(review.lines.sum(line => line.ceiling_shortfall()))
-  count = review.lines.count(line => line.ceiling_shortfall() > 0)
+  first = try review.lines.first_where(line => shortfall.under_ceiling(line) > 0)
+  short = money.show(review.lines.sum(line => shortfall.under_ceiling(line)))
+  count = review.lines.count(line => shortfall.under_ceiling(line) > 0)
   text = if count > 1 {
     "Ceilings leave {count} locks {short} short in all."
   } else {
