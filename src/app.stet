@@ -7,7 +7,7 @@ import ./limit_history { History }
 import ./locks { Locks }
 import ./money { Amount, Money }
 import ./overview { Entry }
-import ./review { Line, Review }
+import ./review { Plan, Review }
 import ./saved_faults { Summary }
 
 // What's shown of the selected campaign.
@@ -131,25 +131,25 @@ fn App.look_at(self, client: Client, now: Moment) -> (Review, Summary?) {
   (review, saved)
 }
 
-pub fn App.line(self) -> Line? { @review.lines.get(@selected) }
+pub fn App.plan(self) -> Plan? { @review.plans.get(@selected) }
 
 // Locking a campaign holds it at the total that's proposed for it now.
 pub fn App.toggle_lock(edit self, now: Moment) {
-  line = @line() else return
-  total = if line.lock is none { some(line.planned_total()) } else { none }
-  @set_lock(line.campaign.name, total, now)
+  plan = @plan() else return
+  total = if plan.lock is none { some(plan.planned_total()) } else { none }
+  @set_lock(plan.campaign.name, total, now)
 }
 
 // Moves a campaign's total by this many hundredths of the client's budget, and locks it there.
 pub fn App.nudge(edit self, percent: Int, now: Moment) {
-  line = @line() else return
+  plan = @plan() else return
   step = Money(@review.client.budget).div(100, :up) * percent
-  @set_lock(line.campaign.name, max((line.lock else line.planned_total()) + step, 0), now)
+  @set_lock(plan.campaign.name, max((plan.lock else plan.planned_total()) + step, 0), now)
 }
 
 pub fn App.begin_draft(edit self, purpose: Purpose) {
-  line = @line() else return
-  @draft = Draft { client: @review.client.name, campaign: line.campaign.name, purpose }
+  plan = @plan() else return
+  @draft = Draft { client: @review.client.name, campaign: plan.campaign.name, purpose }
 }
 
 // A draft that's refused stays open.
@@ -253,7 +253,7 @@ fn App.report_failure(edit self, text: Str) { @notice = Notice { text, is_failur
 fn App.show(edit self, position: Size, now: Moment) {
   books = copy @books
   client = books.clients[books.clients.keys()[position]]
-  was_selected = if client.name == @review.client.name { @line()?.campaign.name } else { none }
+  was_selected = if client.name == @review.client.name { @plan()?.campaign.name } else { none }
 
   @selected = client.campaigns.find_where(campaign => campaign.name == was_selected) else 0
   if @draft is some(draft)

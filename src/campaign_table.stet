@@ -3,7 +3,7 @@ import extra/term_ui as ui
 import extra/tui { Run }
 import ./bounds { Bound }
 import ./money
-import ./review { Line, Review }
+import ./review { Plan, Review }
 import ./table_layout { columns_that_fit, narrowest_name }
 import ./wording { locked }
 
@@ -35,11 +35,11 @@ pub fn show(review: Review, selected: Size, width: Size, most_rows: Size) -> Siz
   ui.table_list(
     "campaigns of {review.client.name}",
     columns,
-    review.lines.size,
+    review.plans.size,
     selected,
     height: :at_most(most_rows),
     cell: (row, column) => {
-      content = cell(review, review.lines[row], shown[column].0)
+      content = cell(review, review.plans[row], shown[column].0)
       ui.label(content.text, style: content.style, align: columns[column].align)
     },
   )
@@ -48,39 +48,39 @@ pub fn show(review: Review, selected: Size, width: Size, most_rows: Size) -> Siz
 fn width_of(review: Review, column: Column) -> Size {
   if column is :campaign { return narrowest_name }
 
-  widths = review.lines.map(line => tui.display_width(cell(review, line, column).text))
+  widths = review.plans.map(plan => tui.display_width(cell(review, plan, column).text))
   max(widths.max() else 0, column.title.size)
 }
 
-fn cell(review: Review, line: Line, column: Column) -> Run {
+fn cell(review: Review, plan: Plan, column: Column) -> Run {
   match column {
-    :campaign => Run { text: marked_name(line) }
-    :pace => wording.pace(review, line)
-    :reported => Run { text: money.show(line.reported) }
-    :age => match line.spending.standing {
+    :campaign => Run { text: marked_name(plan) }
+    :pace => wording.pace(review, plan)
+    :reported => Run { text: money.show(plan.reported) }
+    :age => match plan.spending.standing {
       some(known) => Run { text: wording.age(review.now - known.as_of) }
       none => Run { text: "-" }
     }
-    :estimated => Run { text: "~{money.show(line.estimated)}" }
-    :goal if line.lock is none => Run { text: money.show(line.goal) }
+    :estimated => Run { text: "~{money.show(plan.estimated)}" }
+    :goal if plan.lock is none => Run { text: money.show(plan.goal) }
     // Its goal isn't the total that it's locked at.
-    :goal if line.has_ended or line.lock != line.goal => Run {
-      text: money.show(line.goal),
+    :goal if plan.has_ended or plan.lock != plan.goal => Run {
+      text: money.show(plan.goal),
       style: locked,
     }
-    :goal => Run { text: "lock {money.show(line.goal)}", style: locked }
-    :proposed => Run { text: money.show(line.limits.sum()) }
-    :today => if review.now >= review.client.start() and line.limits.first() is some(limit) {
+    :goal => Run { text: "lock {money.show(plan.goal)}", style: locked }
+    :proposed => Run { text: money.show(plan.limits.sum()) }
+    :today => if review.now >= review.client.start() and plan.limits.first() is some(limit) {
       Run { text: money.show(limit) }
     } else {
       Run { text: "-" }
     }
-    :forecast => Run { text: money.show(line.forecast) }
+    :forecast => Run { text: money.show(plan.forecast) }
   }
 }
 
 // The marks come first, since a long name is cut.
-fn marked_name(line: Line) -> Text {
-  marks = Bound.all.filter(bound => line.bounds.get(bound) is not none).map(bound => bound.mark)
-  if marks.is_empty() { line.campaign.name } else { "{marks.join("")} {line.campaign.name}" }
+fn marked_name(plan: Plan) -> Text {
+  marks = Bound.all.filter(bound => plan.bounds.get(bound) is not none).map(bound => bound.mark)
+  if marks.is_empty() { plan.campaign.name } else { "{marks.join("")} {plan.campaign.name}" }
 }

@@ -44,7 +44,8 @@ pub type Campaign {
   // No time is in two flights, or it would be counted twice.
   claim every second: Int { @flights.count(flight => flight.covers(second)) <= 1 }
 
-// A stretch of time in which a campaign has one schedule. An end that's none is open.
+// One line of campaigns.csv: a stretch of time in which a campaign has one schedule. An end that's
+// none is open.
 pub data Flight { schedule: Schedule, start: Moment?, end: Moment? }
 
 // Something in a file that can't be used.

@@ -4,7 +4,7 @@ import extra/tui { Frame, Run, Style }
 import ./axis
 import ./money { Money }
 import ./plot { Plot, dots_across }
-import ./review { Line, Review }
+import ./review { Plan, Review }
 import ./wording { muted }
 
 // How far back the chart looks. It looks a quarter as far ahead.
@@ -25,17 +25,17 @@ table Series | style: Style             | mark: Str {
 // The columns between one date on the axis and the next.
 const columns_per_date = 13
 
-pub fn show(review: Review, line: Line, zoom: Zoom) {
-  ui.canvas((edit frame) => draw(edit frame, review, line, zoom))
+pub fn show(review: Review, plan: Plan, zoom: Zoom) {
+  ui.canvas((edit frame) => draw(edit frame, review, plan, zoom))
   ui.styled_text(
     Series.all.map(series => Run { text: "{series.mark} {series.name}  ", style: series.style })
-      + [Run { text: summary(line) }],
+      + [Run { text: summary(plan) }],
     wraps: false,
   )
 }
 
-fn summary(line: Line) -> Text {
-  judged = line.pace else return ""
+fn summary(plan: Plan) -> Text {
+  judged = plan.pace else return ""
   "due at last report {money.show(judged.due)}"
 }
 
@@ -49,20 +49,20 @@ fn window(review: Review, zoom: Zoom) -> (Moment, Moment) {
 
 // The series at each of these moments, which are in order. It's none outside the time that it
 // covers.
-fn values_at(review: Review, line: Line, series: Series, moments: [Moment]) -> List<Money?> {
+fn values_at(review: Review, plan: Plan, series: Series, moments: [Moment]) -> List<Money?> {
   client = review.client
-  known_until = line.spending.reported_until(client)
+  known_until = plan.spending.reported_until(client)
   match series {
-    :normal => along_rhythm(review, line, moments)
-    :proposed => moments.map(at => proposed_total_at(review, line, at))
-    :reported => moments.map(at => total_if(at <= known_until, review, line, at))
-    :estimated => moments.map(at => total_if(known_until < at <= review.now, review, line, at))
+    :normal => along_rhythm(review, plan, moments)
+    :proposed => moments.map(at => proposed_total_at(review, plan, at))
+    :reported => moments.map(at => total_if(at <= known_until, review, plan, at))
+    :estimated => moments.map(at => total_if(known_until < at <= review.now, review, plan, at))
   }
 }
 
-fn total_if(is_covered: Bool, review: Review, line: Line, at: Moment) -> Money? {
+fn total_if(is_covered: Bool, review: Review, plan: Plan, at: Moment) -> Money? {
   if is_covered {
-    line.spending.total_for_proposal(review.client, line.campaign, at)
+    plan.spending.total_for_proposal(review.client, plan.campaign, at)
   } else {
     none
   }
@@ -70,45 +70,45 @@ fn total_if(is_covered: Bool, review: Review, line: Line, at: Moment) -> Money? 
 
 // The total at a moment to come, if each limit is spent. It goes a day at a time, since bounds can
 // take the days away from the rhythm.
-fn proposed_total_at(review: Review, line: Line, at: Moment) -> Money? {
+fn proposed_total_at(review: Review, plan: Plan, at: Moment) -> Money? {
   client = review.client
   if at < max(review.now, client.start()) { return none }
 
   date = client.day_of(at)
   position = review.days_left.partition_point(day => day < date)
-  before = line.used() + line.limits[..position].sum()
-  if position == line.days.size or line.days[position].weight == 0 { return before }
+  before = plan.used() + plan.limits[..position].sum()
+  if position == plan.days.size or plan.days[position].weight == 0 { return before }
 
   from = max(client.clocks.start_of_day(date), review.now)
-  gone = line.spending.rhythm.weigh(client.spans(line.campaign, from, at))
-  part = line.limits[position].mul_div(gone, line.days[position].weight, :down)
+  gone = plan.spending.rhythm.weigh(client.spans(plan.campaign, from, at))
+  part = plan.limits[position].mul_div(gone, plan.days[position].weight, :down)
   before + (part else panic("it's only a part"))
 }
 
 // How much of the goal the rhythm has spent by each moment.
-fn along_rhythm(review: Review, line: Line, moments: [Moment]) -> List<Money?> {
-  (client, rhythm) = (review.client, line.spending.rhythm)
-  whole = rhythm.weigh(client.spans(line.campaign, client.start(), client.end()))
+fn along_rhythm(review: Review, plan: Plan, moments: [Moment]) -> List<Money?> {
+  (client, rhythm) = (review.client, plan.spending.rhythm)
+  whole = rhythm.weigh(client.spans(plan.campaign, client.start(), client.end()))
   var amounts = List<Money?>(), weight = 0, reached = client.start()
   for at in moments {
-    weight += rhythm.weigh(client.spans(line.campaign, reached, at))
+    weight += rhythm.weigh(client.spans(plan.campaign, reached, at))
     reached = at
-    amounts.push(if whole == 0 { Money(0) } else { Money(line.goal).mul_div(weight, whole, :down) })
+    amounts.push(if whole == 0 { Money(0) } else { Money(plan.goal).mul_div(weight, whole, :down) })
   }
 
   amounts
 }
 
 // No line goes higher. An earlier report may be the highest point, since a total can fall.
-fn highest_total(review: Review, line: Line) -> Money {
+fn highest_total(review: Review, plan: Plan) -> Money {
   period = review.client.period()
-  reports = line.spending.reports.filter(report => period.has(report.as_of))
+  reports = plan.spending.reports.filter(report => period.has(report.as_of))
   peak = reports.max_by(report => report.total)?.total else 0
-  max(max(line.goal, peak), line.planned_total())
+  max(max(plan.goal, peak), plan.planned_total())
 }
 
-fn draw(edit frame: Frame, review: Review, line: Line, zoom: Zoom) {
-  label_width = axis.label_width(highest_total(review, line))
+fn draw(edit frame: Frame, review: Review, plan: Plan, zoom: Zoom) {
+  label_width = axis.label_width(highest_total(review, plan))
   left = label_width + 1
   (columns, rows) = (frame.columns - left, frame.rows - 1)
   if columns < columns_per_date or rows < 2 { return frame.put(0, 0, "No room for a chart", muted) }
@@ -119,7 +119,7 @@ fn draw(edit frame: Frame, review: Review, line: Line, zoom: Zoom) {
     last_dot + 1,
     x => from + Duration.from_seconds((to - from).seconds() * x / last_dot),
   )
-  lines = Series.all.map(series => values_at(review, line, series, moments))
+  lines = Series.all.map(series => values_at(review, plan, series, moments))
 
   amounts = lines.flat_map(values => values.filter_map(value => value))
   low = amounts.min() else panic("the normal curve covers the whole period")

@@ -11,7 +11,7 @@ fn office_review() -> Review {
 fn values(at: Str) -> List<Money?> {
   review = office_review()
   Series.all.map(
-    series => values_at(review, review.lines[0], series, [utc("2027-01-04 12:00"), utc(at)])[1]
+    series => values_at(review, review.plans[0], series, [utc("2027-01-04 12:00"), utc(at)])[1]
   )
 }
 
@@ -30,7 +30,7 @@ test "a closer look stays inside the period" {
 test "the chart has its axes, and a line at now" {
   review = office_review()
   var frame = Frame.new((60, 8))
-  draw(edit frame, review, review.lines[0], :period)
+  draw(edit frame, review, review.plans[0], :period)
   rows = frame.text().lines().map(row => Text(row))
   expect rows[2].starts_with("1,000.00┤") and rows[4].starts_with("  500.00┤")
   expect rows[0].starts_with("1,500.00┤") and rows[6].starts_with("    0.00┤⣀")
@@ -45,16 +45,16 @@ test "the estimate climbs by what saved limits allowed, to where the proposal be
   review = review_of(client, reports, now, allowed: rows.map(row => row.allowance(client)))
 
   moments = [utc("2027-01-06 00:00"), utc("2027-01-09 12:00"), now]
-  expect values_at(review, review.lines[0], :reported, moments) == [20, none, none]
-  expect values_at(review, review.lines[0], :estimated, moments) == [none, 244, 448]
-  expect values_at(review, review.lines[0], :proposed, moments) == [none, none, 448]
+  expect values_at(review, review.plans[0], :reported, moments) == [20, none, none]
+  expect values_at(review, review.plans[0], :estimated, moments) == [none, 244, 448]
+  expect values_at(review, review.plans[0], :proposed, moments) == [none, none, 448]
 }
 
 test "the proposal follows the daily limits, when a floor takes them away from the rhythm" {
   client = acme(["Shop,1,mon-fri 9-17; sat 10-14,,"])
   review = review_of(client, [], client.start(), bounded: [("Shop", Bounds { floor: 100 })])
   moments = [utc("2027-01-09 00:00"), utc("2027-01-09 12:00"), utc("2027-01-10 12:00")]
-  expect values_at(review, review.lines[0], :proposed, moments) == [600, 650, 700]
+  expect values_at(review, review.plans[0], :proposed, moments) == [600, 650, 700]
 }
 
 test "the proposal follows the rounded limits" {
@@ -62,5 +62,5 @@ test "the proposal follows the rounded limits" {
   client.step = 75
   review = review_of(client, [], client.start())
   moments = [utc("2027-01-05 00:00"), utc("2027-01-06 00:00"), client.end()]
-  expect values_at(review, review.lines[0], :proposed, moments) == [75, 225, 1400]
+  expect values_at(review, review.plans[0], :proposed, moments) == [75, 225, 1400]
 }

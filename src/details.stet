@@ -4,7 +4,7 @@ import extra/tui { Frame, Run, Style }
 import ./bounds { Bound, Bounds }
 import ./ledger
 import ./money
-import ./review { Line, Review }
+import ./review { Plan, Review }
 import ./rhythm { Weight, top_weight }
 import ./week { day_names }
 import ./wording { caution, muted, strong }
@@ -18,13 +18,13 @@ const title_width = 6
 const bars: [Str; 8] = ["▁", "▂", "▃", "▄", "▅", "▆", "▇", "█"]
 
 // A bar for each hour of the week, and each day's part of the week's spending.
-pub fn rhythm_page(review: Review, line: Line) {
-  ui.canvas((edit frame) => draw_rhythm(edit frame, review, line))
+pub fn rhythm_page(review: Review, plan: Plan) {
+  ui.canvas((edit frame) => draw_rhythm(edit frame, review, plan))
   ui.label("A taller bar is a costlier hour, and a dot is an hour off.", style: muted)
 }
 
-fn draw_rhythm(edit frame: Frame, review: Review, line: Line) {
-  weights = line.spending.rhythm.weights
+fn draw_rhythm(edit frame: Frame, review: Review, plan: Plan) {
+  weights = plan.spending.rhythm.weights
   left = 4
   hour_width = ((frame.columns - left - 5) / 24).clamp(1, 4)
   row_height = if frame.rows >= 15 { 2 } else { 1 }
@@ -57,34 +57,34 @@ fn heat(weight: Weight) -> Style {
 }
 
 // The limits as a calendar, or as a list if there's no room for a week of them in a row.
-pub fn limits_page(review: Review, line: Line) {
-  widest = line.limits.max() else return ui.label("There are no days left.")
-  mark_width = if line.bounds == Bounds {} { 0 } else { 1 }
+pub fn limits_page(review: Review, plan: Plan) {
+  widest = plan.limits.max() else return ui.label("There are no days left.")
+  mark_width = if plan.bounds == Bounds {} { 0 } else { 1 }
   amount_width = mark_width + money.show(widest).size
   ui.with_size((columns, _) => {
     has_room = title_width + 7 * (amount_width + 1) <= columns
-    if has_room { calendar(review, line) } else { day_list(review, line, amount_width) }
+    if has_room { calendar(review, plan) } else { day_list(review, plan, amount_width) }
   })
 
   rest = if review.now >= review.client.start() { " Today's is for the rest of today." } else { "" }
-  ui.label("{money.show(line.limits.sum())} in all.{rest}", style: muted)
+  ui.label("{money.show(plan.limits.sum())} in all.{rest}", style: muted)
   if review.client.step is some(step) {
-    proviso = if line.bounds == Bounds {} { "" } else { " if its bounds allow" }
+    proviso = if plan.bounds == Bounds {} { "" } else { " if its bounds allow" }
     text = "Rounded to a step of {money.show(step)}{proviso}. Its last day takes the rest."
     ui.text(text, style: muted)
   }
 
   for bound in Bound.all {
-    if describe_bound(line, bound) is some(text) { ui.text(text, style: muted) }
+    if describe_bound(plan, bound) is some(text) { ui.text(text, style: muted) }
   }
 }
 
-fn describe_bound(line: Line, bound: Bound) -> Text? {
-  daily = try line.bounds.get(bound)
+fn describe_bound(plan: Plan, bound: Bound) -> Text? {
+  daily = try plan.bounds.get(bound)
   text = "{bound.mark} {bound.name} {money.show(daily)} a day"
-  if bound is :floor and line.lock is not none { return "{text}, ignored while it's locked" }
+  if bound is :floor and plan.lock is not none { return "{text}, ignored while it's locked" }
 
-  first = line.days[0]
+  first = plan.days[0]
   today = match bound {
     :ceiling => first.most
     :floor => first.least
@@ -93,32 +93,32 @@ fn describe_bound(line: Line, bound: Bound) -> Text? {
   if first.weight > 0 and today < daily { "{text}, and {money.show(today)} today" } else { text }
 }
 
-fn marked_limit(line: Line, position: Size) -> Text {
-  "{line.bound_reached(position)?.mark else ""}{money.show(line.limits[position])}"
+fn marked_limit(plan: Plan, position: Size) -> Text {
+  "{plan.bound_reached(position)?.mark else ""}{money.show(plan.limits[position])}"
 }
 
-fn day_list(review: Review, line: Line, amount_width: Size) {
+fn day_list(review: Review, plan: Plan, amount_width: Size) {
   ui.scroll_list(
     list_name,
-    line.limits.size,
+    plan.limits.size,
     takes_focus: false,
     item: row => ui.row(gap: 2, () => {
       ui.label(wording.day(review.days_left[row]), style: muted, width: :fixed(10))
-      ui.label(marked_limit(line, row), align: :right, width: :fixed(amount_width))
+      ui.label(marked_limit(plan, row), align: :right, width: :fixed(amount_width))
     }),
   )
 }
 
-fn calendar(review: Review, line: Line) {
+fn calendar(review: Review, plan: Plan) {
   blanks = review.days_left[0].weekday() - 1
   calendar_row("From", weekday => Run { text: day_names[weekday], style: muted })
-  weeks = (blanks + line.limits.size).ceil_div(7)
+  weeks = (blanks + plan.limits.size).ceil_div(7)
   ui.scroll_list(list_name, weeks, takes_focus: false, item: row => {
     from = review.days_left[max(row * 7 - blanks, 0)]
     calendar_row(wording.day(from)[4..], weekday => {
       position = row * 7 + weekday - blanks
-      limit = line.limits.get(position) else return Run { text: "" }
-      Run { text: marked_limit(line, position), style: if limit == 0 { muted } else { Style {} } }
+      limit = plan.limits.get(position) else return Run { text: "" }
+      Run { text: marked_limit(plan, position), style: if limit == 0 { muted } else { Style {} } }
     })
   })
 }
@@ -134,8 +134,8 @@ fn calendar_row(title: Str, day: fn(Size) -> Run) {
 }
 
 // The newest comes first.
-pub fn reports_page(review: Review, line: Line) {
-  reports = line.spending.reports
+pub fn reports_page(review: Review, plan: Plan) {
+  reports = plan.spending.reports
   if reports.is_empty() { return ui.label("It has no reports yet.") }
 
   period = review.client.period()

@@ -38,7 +38,7 @@ test "managers who save at the same time don't lose each other's limits or locks
   for i, review in shown {
     (has_limits, has_lock) = outcomes[i]
     if has_limits {
-      expect rows_for(review.client.name) == review.lines.size * review.days_left.size
+      expect rows_for(review.client.name) == review.plans.size * review.days_left.size
     }
 
     if has_lock {

@@ -1,9 +1,9 @@
 // What's learned is judged by the figures that come of it in a review.
 import ./fixtures { acme, reports_of, review_of, totals_of, utc }
-import ./review { Line }
+import ./review { Plan }
 
 // A campaign's estimate, its forecast, what's due and its limits.
-fn Line.figures(self) -> List<Money> { [@estimated, @forecast, @pace?.due else 0] + @limits }
+fn Plan.figures(self) -> List<Money> { [@estimated, @forecast, @pace?.due else 0] + @limits }
 
 fn expect_near(amounts: [Money], others: [Money], within: Money) {
   expect amounts.size == others.size
@@ -12,11 +12,11 @@ fn expect_near(amounts: [Money], others: [Money], within: Money) {
 
 // The campaign spent one of the amounts in each `gap`: `earlier` up to the budget's start, and
 // `current` from then on. It's now eight days into the budget.
-fn line_after(earlier: [Int], current: [Int], gap: Duration) -> Line {
+fn plan_after(earlier: [Int], current: [Int], gap: Duration) -> Plan {
   client = acme(["S,1,,,"])
   rows = reports_of("S", totals_of(earlier), client.start() - gap * earlier.size, gap)
     + reports_of("S", totals_of(current), client.start(), gap)
-  review_of(client, rows, client.start() + 24h * 8).lines[0]
+  review_of(client, rows, client.start() + 24h * 8).plans[0]
 }
 
 type Factor = Int where 2 <= it <= 1000
@@ -29,8 +29,8 @@ test "the size of an earlier budget changes no figure" (
   factor: Factor,
 ) {
   spent = current[..count].map(amount => Int(amount))
-  small = line_after(earlier.map(amount => Int(amount)), spent, 12h)
-  large = line_after(earlier.map(amount => Int(amount) * factor), spent, 12h)
+  small = plan_after(earlier.map(amount => Int(amount)), spent, 12h)
+  large = plan_after(earlier.map(amount => Int(amount) * factor), spent, 12h)
   expect_near(small.figures(), large.figures(), 0.05)
 }
 
@@ -41,8 +41,8 @@ test "a steady budget of any size and length changes nothing for a steady one af
   count: ReportCount,
 ) {
   spent = List.filled(count, Int(current))
-  after = line_after(List.filled(earlier_count, Int(earlier)), spent, 18h)
-  expect after.figures() == line_after([], spent, 18h).figures()
+  after = plan_after(List.filled(earlier_count, Int(earlier)), spent, 18h)
+  expect after.figures() == plan_after([], spent, 18h).figures()
 }
 
 test "an earlier budget of any size teaches which days cost more" (
@@ -52,21 +52,21 @@ test "an earlier budget of any size teaches which days cost more" (
   // Weekends cost twice as much, and this budget spends its share to within 1%.
   week = [1, 1, 1, 1, 1, 2, 2]
   earlier = List.filled_by(28, day => week[day % 7] * size)
-  line = line_after(earlier, List.filled_by(count, day => week[day % 7] * 78), 24h)
-  expect_near(line.limits, [78, 78, 78, 78, 156, 156], 2)
+  plan = plan_after(earlier, List.filled_by(count, day => week[day % 7] * 78), 24h)
+  expect_near(plan.limits, [78, 78, 78, 78, 156, 156], 2)
 }
 
 test "a budget that has seen only cheap days isn't taken for a small one" {
   cheap = each(1, 2, 20, 50)
   week = [cheap, cheap, 100, 100, 100, 100, 100]
-  line = line_after(List.filled_by(28, day => week[day % 7] * 10), week[..2], 24h)
-  expect_near([line.estimated], [Money(500 + cheap)], 25)
+  plan = plan_after(List.filled_by(28, day => week[day % 7] * 10), week[..2], 24h)
+  expect_near([plan.estimated], [Money(500 + cheap)], 25)
 }
 
 test "spending on days that cost nothing in the earlier budget doesn't inflate the other days" {
   // It was launched on the last Thursday before this budget, and now spends 100.00 a day.
   earlier = List.filled(24, 0) + List.filled(4, each(1, 100, 10_000))
-  expect 700 < line_after(earlier, [100, 100], 24h).used() < 900
+  expect 700 < plan_after(earlier, [100, 100], 24h).used() < 900
 }
 
 // Each runs from 9 to 10 on Mondays.
@@ -101,7 +101,7 @@ test "after a day of reports, a steady campaign keeps its level through any brea
     + [resumes.start_of_day() + 1h * hours_after]
   now = resumes.start_of_day() + 24h * 9
   review = review_of(client, times.map(at => "S,{at},{hours_run(client, at)}"), now)
-  expect review.lines[0].used() == Money(hours_run(client, now))
+  expect review.plans[0].used() == Money(hours_run(client, now))
 }
 
 fn hours_run(client: Client, until: Moment) -> Int {
@@ -170,9 +170,9 @@ test "a line whose dates meet neither the budget nor earlier reports changes not
   ) + reports_of("S", totals_of(current[..count].map(amount => Int(amount))), start, 10h)
   var listed: List<Text> = ["S,1,{weeks[0].schedule},2026-12-21,2026-12-23"]
   if runs_in_budget { listed.push("S,1,{weeks[1].schedule},2027-01-04,2027-01-17") }
-  was = review_of(acme(listed.map(row => row[..])), rows, start + 1h * hour).lines[0]
+  was = review_of(acme(listed.map(row => row[..])), rows, start + 1h * hour).plans[0]
 
   listed.push("S,1,{weeks[2].schedule},{other.dates}")
-  line = review_of(acme(listed.map(row => row[..])), rows, start + 1h * hour).lines[0]
-  expect line.figures() == was.figures() and line.spending == was.spending
+  plan = review_of(acme(listed.map(row => row[..])), rows, start + 1h * hour).plans[0]
+  expect plan.figures() == was.figures() and plan.spending == was.spending
 }

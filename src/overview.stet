@@ -25,9 +25,9 @@ pub fn Entry.of(review: Review, saved: Summary?) -> Entry {
     name: review.client.name,
     left: review.left(),
     days_left: review.days_left.size,
-    behind: review.lines.count(line => line.pace?.verdict == :behind),
-    ahead: review.lines.count(line => line.pace?.verdict == :ahead),
-    unreported: review.lines.count(line => line.spending.standing is none and line.estimated > 0),
+    behind: review.plans.count(plan => plan.pace?.verdict == :behind),
+    ahead: review.plans.count(plan => plan.pace?.verdict == :ahead),
+    unreported: review.plans.count(plan => plan.spending.standing is none and plan.estimated > 0),
     shortfall: shortfall.of_forecast(review),
     saved,
   }

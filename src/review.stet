@@ -14,7 +14,7 @@ import ./spending { Spending }
 part proofs/review
 
 // A campaign's part of a review.
-pub data Line {
+pub data Plan {
   // It has only the flights that bear on this budget.
   campaign: Campaign,
   spending: Spending,
@@ -46,20 +46,20 @@ pub type Review {
   pub readonly client: Client,
   pub readonly now: Moment,
   pub readonly days_left: List<Date>,
-  pub readonly lines: List<Line>,
+  pub readonly plans: List<Plan>,
 }
   // **Never over.** Whatever is shown or saved comes from a Review, whose limits fit in the budget
   // along with all that's been spent. If that's already over the budget, they're all zero.
-  claim @lines.sum(line => line.limits.sum())
-    <= max(@client.budget - @lines.sum(line => line.reported + line.estimated), 0)
-  claim every line in @lines { line.estimated >= 0 and line.limits.all(limit => limit >= 0) }
-  claim @lines.all_distinct(line => line.campaign.name)
+  claim @plans.sum(plan => plan.limits.sum())
+    <= max(@client.budget - @plans.sum(plan => plan.reported + plan.estimated), 0)
+  claim every plan in @plans { plan.estimated >= 0 and plan.limits.all(limit => limit >= 0) }
+  claim @plans.all_distinct(plan => plan.campaign.name)
   // What's reported is what the campaign's reports say.
-  claim every line in @lines { line.is_true_to_reports(@client, @now) }
+  claim every plan in @plans { plan.is_true_to_reports(@client, @now) }
   // Each pace is judged by the time in which that campaign was scheduled to run.
-  claim every line in @lines { line.has_fair_pace(@client) }
+  claim every plan in @plans { plan.has_fair_pace(@client) }
   // A campaign has ended just when its time in a running budget is over, and then aims for no more.
-  claim every line in @lines { line.ends_with_its_time(@client, @now) }
+  claim every plan in @plans { plan.ends_with_its_time(@client, @now) }
   // Each campaign has a limit for each of the period's days, from today on.
   claim every day: Date {
     @days_left.has(day)
@@ -67,43 +67,43 @@ pub type Review {
         and @client.clocks.to_local(@now).date <= day)
   }
   claim @days_left.all_distinct(day => day)
-  claim every line in @lines { line.limits.size == @days_left.size }
+  claim every plan in @plans { plan.limits.size == @days_left.size }
   // Each day's range comes from the campaign's bounds, and from how much of that day is left.
-  claim every line in @lines { line.has_true_days(@client, @days_left, @now) }
+  claim every plan in @plans { plan.has_true_days(@client, @days_left, @now) }
   // **No ceiling is passed,** whatever is locked.
-  claim every line in @lines { line.keeps_to_ceiling() }
+  claim every plan in @plans { plan.keeps_to_ceiling() }
   // **Floors hold** if the locks leave enough for all of them.
-  claim every line in @lines {
-    line.floor_total == if line.lock is none { line.days.sum(day => day.least) } else { 0 }
+  claim every plan in @plans {
+    plan.floor_total == if plan.lock is none { plan.days.sum(day => day.least) } else { 0 }
   }
-  claim if @lines.sum(line => line.held) + @lines.sum(line => line.floor_total)
-      <= unspent(@client, @lines) {
-        every line in @lines { line.lock is not none or line.keeps_to_floor() }
+  claim if @plans.sum(plan => plan.held) + @plans.sum(plan => plan.floor_total)
+      <= unspent(@client, @plans) {
+        every plan in @plans { plan.lock is not none or plan.keeps_to_floor() }
       }
   // **A day off gets nothing.**
-  claim every line in @lines {
+  claim every plan in @plans {
     every i, day in @days_left {
-      runs_on(@client, line.campaign, day, @now) or line.limits.get(i) == 0
+      runs_on(@client, plan.campaign, day, @now) or plan.limits.get(i) == 0
     }
   }
   // **Nothing is stranded** while an unlocked campaign has room.
-  claim if @lines.any(line => line.lock is none and line.has_room()) {
-    @lines.sum(line => line.limits.sum()) == unspent(@client, @lines)
+  claim if @plans.any(plan => plan.lock is none and plan.has_room()) {
+    @plans.sum(plan => plan.limits.sum()) == unspent(@client, @plans)
   }
   // **Locks hold** if there's enough for all of them. Otherwise they're cut in proportion, which
   // leaves nothing for the other campaigns.
-  claim every line in @lines {
-    line.held == min(line.lock_needs(@client, @days_left, @now), line.days.sum(day => day.most))
+  claim every plan in @plans {
+    plan.held == min(plan.lock_needs(@client, @days_left, @now), plan.days.sum(day => day.most))
   }
-  claim if @lines.sum(line => line.held) <= unspent(@client, @lines) {
-    every line in @lines { line.lock is none or line.limits.sum() == line.held }
+  claim if @plans.sum(plan => plan.held) <= unspent(@client, @plans) {
+    every plan in @plans { plan.lock is none or plan.limits.sum() == plan.held }
   } else {
-    every line in @lines {
+    every plan in @plans {
       is_share(
-        line.limits.sum(),
-        unspent(@client, @lines),
-        line.held.units,
-        @lines.sum(each => each.held).units,
+        plan.limits.sum(),
+        unspent(@client, @plans),
+        plan.held.units,
+        @plans.sum(each => each.held).units,
       )
     }
   }
@@ -119,22 +119,22 @@ pub fn Review.of(
   now: Moment,
 ) -> Review {
   claim identical(result.client, client) and result.now == now
-  claim has_each_campaign(result.lines, client, reports, locks)
-  claim every line in result.lines { line.has_own_bounds(bounded) }
-  claim every line in result.lines { line.holds_back(client, allowed, now) }
+  claim has_each_campaign(result.plans, client, reports, locks)
+  claim every plan in result.plans { plan.has_own_bounds(bounded) }
+  claim every plan in result.plans { plan.holds_back(client, allowed, now) }
 
   // **Money that saved limits let go is never offered again.**
-  claim result.lines.sum(line => line.limits.sum()).units <= max(
-    client.budget.units - result.lines.sum(line => line.cents_let_go(client, allowed, now)),
+  claim result.plans.sum(plan => plan.limits.sum()).units <= max(
+    client.budget.units - result.plans.sum(plan => plan.cents_let_go(client, allowed, now)),
     0,
   )
 
   days_left = days_from(client, now)
   assessed = assess(client, reports, locks, bounded, allowed, days_left, now)
-  asks = assessed.map(line => line.ask())
-  left = max(client.budget - assessed.sum(line => line.reported + line.estimated), 0)
+  asks = assessed.map(plan => plan.ask())
+  left = max(client.budget - assessed.sum(plan => plan.reported + plan.estimated), 0)
   proposed = limits.propose(left, asks, client.step)
-  lines = List.filled_by(assessed.size, i => Line {
+  plans = List.filled_by(assessed.size, i => Plan {
     ..assessed[i],
     held: asks[i].held(),
     floor_total: asks[i].floor(),
@@ -142,45 +142,45 @@ pub fn Review.of(
     forecast: assessed[i].spending.forecast(client, assessed[i].campaign, proposed[i].sum(), now),
   })
 
-  prove every line in lines { line.has_true_days(client, days_left, now) }
-  prove every line in lines {
-    line.can_run(client, days_left, now) or line.days.all(day => day.weight == 0)
+  prove every plan in plans { plan.has_true_days(client, days_left, now) }
+  prove every plan in plans {
+    plan.can_run(client, days_left, now) or plan.days.all(day => day.weight == 0)
   }
 
-  prove lines.sum(line => line.held) == asks.sum(ask => ask.exact_held())
-  prove lines.sum(line => line.floor_total) == asks.sum(ask => ask.exact_floor())
-  prove lines.sum(line => line.limits.sum()) == proposed.sum(days => days.sum())
-  prove unspent(client, lines) == left
-  Review { client, now, days_left, lines }
+  prove plans.sum(plan => plan.held) == asks.sum(ask => ask.exact_held())
+  prove plans.sum(plan => plan.floor_total) == asks.sum(ask => ask.exact_floor())
+  prove plans.sum(plan => plan.limits.sum()) == proposed.sum(days => days.sum())
+  prove unspent(client, plans) == left
+  Review { client, now, days_left, plans }
 }
 
-pub fn Review.reported(self) -> Money { @lines.sum(line => Money(line.reported)) }
+pub fn Review.reported(self) -> Money { @plans.sum(plan => Money(plan.reported)) }
 
-pub fn Review.estimated(self) -> Money { @lines.sum(line => line.estimated) }
+pub fn Review.estimated(self) -> Money { @plans.sum(plan => plan.estimated) }
 
 // It's negative if the client is over its budget.
 pub fn Review.left(self) -> Money { @client.budget - @reported() - @estimated() }
 
-pub fn Review.proposed(self) -> Money { @lines.sum(line => line.limits.sum()) }
+pub fn Review.proposed(self) -> Money { @plans.sum(plan => plan.limits.sum()) }
 
-pub fn Review.forecast(self) -> Money { @lines.sum(line => line.forecast) }
+pub fn Review.forecast(self) -> Money { @plans.sum(plan => plan.forecast) }
 
 // How far a campaign's reported total has fallen. It's 0 once the budget has ended.
-pub fn Review.fall(self, line: Line) -> Money {
+pub fn Review.fall(self, plan: Plan) -> Money {
   period = @client.period()
-  if @now < period.end { ledger.fall_to(line.reported, line.spending.reports, period) } else { 0 }
+  if @now < period.end { ledger.fall_to(plan.reported, plan.spending.reports, period) } else { 0 }
 }
 
 // What's left that no unlocked campaign has room for.
 pub fn Review.unplaced(self) -> Money {
-  claim result >= 0 and result + @lines.sum(line => line.limits.sum()) == unspent(@client, @lines)
-  claim if @lines.any(line => line.lock is none and line.has_room()) { result == 0 }
+  claim result >= 0 and result + @plans.sum(plan => plan.limits.sum()) == unspent(@client, @plans)
+  claim if @plans.any(plan => plan.lock is none and plan.has_room()) { result == 0 }
 
   max(@left(), 0) - @proposed()
 }
 
 // The bound that its limit is at, on the day at this position among the days left.
-pub fn Line.bound_reached(self, position: Size) -> Bound? {
+pub fn Plan.bound_reached(self, position: Size) -> Bound? {
   (day, limit) = (@days[position], @limits[position])
   if day.weight == 0 { return none }
   if @bounds.ceiling is not none and limit == day.most { return :ceiling }
@@ -188,10 +188,10 @@ pub fn Line.bound_reached(self, position: Size) -> Bound? {
   none
 }
 
-pub fn Line.used(self) -> Money { @reported + @estimated }
+pub fn Plan.used(self) -> Money { @reported + @estimated }
 
 // What it will have spent in the period if it uses all of its limits.
-pub fn Line.planned_total(self) -> Money { @used() + @limits.sum() }
+pub fn Plan.planned_total(self) -> Money { @used() + @limits.sum() }
 
 // Everything about each campaign but its limits.
 fn assess(
@@ -202,29 +202,29 @@ fn assess(
   allowed: [Allowance],
   days_left: [Date],
   now: Moment,
-) -> List<Line> {
+) -> List<Plan> {
   claim has_each_campaign(result, client, reports, locks)
-  claim every line in result { line.estimated >= 0 and line.is_true_to_reports(client, now) }
-  claim every line in result { line.holds_back(client, allowed, now) }
-  claim every line in result {
-    line.has_fair_pace(client) and line.ends_with_its_time(client, now)
+  claim every plan in result { plan.estimated >= 0 and plan.is_true_to_reports(client, now) }
+  claim every plan in result { plan.holds_back(client, allowed, now) }
+  claim every plan in result {
+    plan.has_fair_pace(client) and plan.ends_with_its_time(client, now)
   }
 
-  claim every line in result { line.has_own_bounds(bounded) }
-  claim every line in result { line.has_true_days(client, days_left, now) }
+  claim every plan in result { plan.has_own_bounds(bounded) }
+  claim every plan in result { plan.has_true_days(client, days_left, now) }
 
   // The estimates don't depend on locks or bounds, or those could free money that's already spent.
   unset: List<Money?> = List.filled(client.campaigns.size, none)
   planned = goals(client, unset, unset)
   by_campaign = allowed.group_by(allowance => allowance.campaign)
-  lines = List.filled_by(client.campaigns.size, i => {
+  plans = List.filled_by(client.campaigns.size, i => {
     history = reports.history(client.name, client.campaigns[i].name)
     campaign = without_other_dates(client, client.campaigns[i], history)
     own = by_campaign.get(campaign.name) else []
     prove own == allowed.filter(allowance => allowance.campaign == campaign.name)
     spent = Spending.of(client, campaign, history, own, planned[i], now)
     daily = bounded.get(campaign.name) else Bounds {}
-    Line {
+    Plan {
       campaign,
       reported: spent.reported(),
       estimated: spent.unreported(client, campaign, now),
@@ -236,18 +236,18 @@ fn assess(
     }
   })
 
-  prove every line in lines { line.holds_back(client, allowed, now) }
-  prove every line in lines { line.has_true_days(client, days_left, now) }
-  prove every line in lines { line.has_ended == is_over(client, line.campaign, now) }
+  prove every plan in plans { plan.holds_back(client, allowed, now) }
+  prove every plan in plans { plan.has_true_days(client, days_left, now) }
+  prove every plan in plans { plan.has_ended == is_over(client, plan.campaign, now) }
   aims = goals(
     client,
-    lines.map(line => line.fixed_goal(client, now)),
-    lines.map(line => line.goal_cap(client, now)),
+    plans.map(plan => plan.fixed_goal(client, now)),
+    plans.map(plan => plan.goal_cap(client, now)),
   )
-  List.filled_by(lines.size, i => Line {
-    ..lines[i],
+  List.filled_by(plans.size, i => Plan {
+    ..plans[i],
     goal: aims[i],
-    pace: lines[i].pace_toward(aims[i], client),
+    pace: plans[i].pace_toward(aims[i], client),
   })
 }
 
@@ -270,19 +270,19 @@ fn has_ended(client: Client, campaign: Campaign, now: Moment) -> Bool {
 }
 
 // It's none if the goal is a share.
-fn Line.fixed_goal(self, client: Client, now: Moment) -> Money? {
+fn Plan.fixed_goal(self, client: Client, now: Moment) -> Money? {
   if @has_ended { return @used() }
   total: Money = try @lock
   min(@goal_cap(client, now) else total, total)
 }
 
 // The highest total that its ceiling lets it reach. It's none once the budget has ended.
-fn Line.goal_cap(self, client: Client, now: Moment) -> Money? {
+fn Plan.goal_cap(self, client: Client, now: Moment) -> Money? {
   if @bounds.ceiling is none or now >= client.end() { return none }
   @used() + @days.sum(day => day.most)
 }
 
-fn Line.pace_toward(self, goal: Goal, client: Client) -> Pace? {
+fn Plan.pace_toward(self, goal: Goal, client: Client) -> Pace? {
   if @has_ended { return none }
   Pace.of(client, @campaign, @spending.rhythm, goal, try @spending.standing)
 }
@@ -304,59 +304,59 @@ fn goals(client: Client, fixed: [Money?], caps: [Money?]) -> List<Money> {
   List.filled_by(shared.size, i => fixed[i] else shared[i])
 }
 
-fn Line.ask(self) -> Ask {
+fn Plan.ask(self) -> Ask {
   Ask { used: @used(), lock: @lock, share: @campaign.share.units, days: @days }
 }
 
-// There's a line for each of the client's campaigns, with that campaign's own reports and lock.
+// There's a plan for each of the client's campaigns, with that campaign's own reports and lock.
 spec fn has_each_campaign(
-  lines: [Line],
+  plans: [Plan],
   client: Client,
   reports: Feed,
   locks: Map<Text, Amount>,
 ) -> Bool {
-  lines.size == client.campaigns.size and every i, campaign in client.campaigns {
-    client.is_same_in_budget(lines[i].campaign, campaign)
-      and reports.is_history(lines[i].spending.reports, client.name, campaign.name)
-      and lines[i].lock == locks.get(campaign.name)
+  plans.size == client.campaigns.size and every i, campaign in client.campaigns {
+    client.is_same_in_budget(plans[i].campaign, campaign)
+      and reports.is_history(plans[i].spending.reports, client.name, campaign.name)
+      and plans[i].lock == locks.get(campaign.name)
   }
 }
 
-spec fn Line.has_own_bounds(self, bounded: Map<Text, Bounds>) -> Bool {
+spec fn Plan.has_own_bounds(self, bounded: Map<Text, Bounds>) -> Bool {
   @bounds == (bounded.get(@campaign.name) else Bounds {})
 }
 
-spec fn Line.has_true_days(self, client: Client, days_left: [Date], now: Moment) -> Bool {
+spec fn Plan.has_true_days(self, client: Client, days_left: [Date], now: Moment) -> Bool {
   @days.size == days_left.size and every i, day in days_left {
     is_plan_for_day(@days[i], client, @campaign, @spending.rhythm, @bounds, day, now)
   }
 }
 
-spec fn Line.keeps_to_ceiling(self) -> Bool {
+spec fn Plan.keeps_to_ceiling(self) -> Bool {
   @limits.size == @days.size and every i, day in @days { @limits[i] <= day.most }
 }
 
-spec fn Line.keeps_to_floor(self) -> Bool {
+spec fn Plan.keeps_to_floor(self) -> Bool {
   @limits.size == @days.size and every i, day in @days { @limits[i] >= day.least }
 }
 
-spec fn Line.is_true_to_reports(self, client: Client, now: Moment) -> Bool {
+spec fn Plan.is_true_to_reports(self, client: Client, now: Moment) -> Bool {
   @spending.is_true_to_reports(client, now)
     and @reported == max(@spending.standing?.total else 0, @spending.postdated else 0)
 }
 
-spec fn Line.holds_back(self, client: Client, allowed: [Allowance], now: Moment) -> Bool {
+spec fn Plan.holds_back(self, client: Client, allowed: [Allowance], now: Moment) -> Bool {
   (@reported + @estimated).units >= @cents_let_go(client, allowed, now)
 }
 
 // Its total at its newest report, and all that its own saved limits have allowed since.
-spec fn Line.cents_let_go(self, client: Client, allowed: [Allowance], now: Moment) -> Int {
+spec fn Plan.cents_let_go(self, client: Client, allowed: [Allowance], now: Moment) -> Int {
   own = allowed.filter(allowance => allowance.campaign == @campaign.name)
   (@spending.standing?.total else 0).units
     + @spending.cents_allowed_since(client, @campaign, own, now)
 }
 
-spec fn Line.ends_with_its_time(self, client: Client, now: Moment) -> Bool {
+spec fn Plan.ends_with_its_time(self, client: Client, now: Moment) -> Bool {
   @has_ended == is_over(client, @campaign, now)
     and (not @has_ended or @goal == @reported + @estimated)
 }
@@ -368,24 +368,24 @@ spec fn is_over(client: Client, campaign: Campaign, now: Moment) -> Bool {
     and not client.has_time(campaign, now, client.end())
 }
 
-spec fn Line.has_fair_pace(self, client: Client) -> Bool {
+spec fn Plan.has_fair_pace(self, client: Client) -> Bool {
   if @has_ended { return @pace is none }
   known = @spending.standing else return @pace is none
   @pace is some(judged) and judged.is_fair(client, @campaign, @spending.rhythm, @goal, known)
 }
 
-pub spec fn Line.can_run(self, client: Client, days_left: [Date], now: Moment) -> Bool {
+pub spec fn Plan.can_run(self, client: Client, days_left: [Date], now: Moment) -> Bool {
   days_left.any(day => runs_on(client, @campaign, day, now))
 }
 
-pub spec fn Line.has_room(self) -> Bool { @limits.sum() < @days.sum(day => day.most) }
+pub spec fn Plan.has_room(self) -> Bool { @limits.sum() < @days.sum(day => day.most) }
 
 // What would bring it to its locked total, if it hasn't passed that and can still run.
-spec fn Line.lock_needs(self, client: Client, days_left: [Date], now: Moment) -> Money {
+spec fn Plan.lock_needs(self, client: Client, days_left: [Date], now: Moment) -> Money {
   total = @lock else return 0
   if @can_run(client, days_left, now) { max(total - @reported - @estimated, 0) } else { 0 }
 }
 
-pub spec fn unspent(client: Client, lines: [Line]) -> Money {
-  max(client.budget - lines.sum(line => line.reported + line.estimated), 0)
+pub spec fn unspent(client: Client, plans: [Plan]) -> Money {
+  max(client.budget - plans.sum(plan => plan.reported + plan.estimated), 0)
 }

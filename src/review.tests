@@ -10,42 +10,42 @@ const first_week: List<Text> = ["Search,2027-01-11 00:00,350", "Office,2027-01-1
 test "the estimate is held back, and today's limit is for the rest of today" {
   review = review_of(pair(), first_week, utc("2027-01-11 06:00"))
   expect review.reported() == 650 and review.estimated() == 12.50 and review.left() == 737.50
-  expect review.lines[0].limits == [37.50, 50, 50, 50, 50, 50, 50]
-  expect review.lines[1].limits == [80, 80, 80, 80, 80, 0, 0]
-  expect review.lines.map(line => line.pace?.verdict) == [some(:on_pace), some(:behind)]
+  expect review.plans[0].limits == [37.50, 50, 50, 50, 50, 50, 50]
+  expect review.plans[1].limits == [80, 80, 80, 80, 80, 0, 0]
+  expect review.plans.map(plan => plan.pace?.verdict) == [some(:on_pace), some(:behind)]
 }
 
 test "a revision changes what's left by the difference" {
   review = review_of(pair(), first_week + ["Office,2027-01-11 00:00,350"], utc("2027-01-11 00:00"))
   expect review.left() == 700 and review.proposed() == 700
-  expect review.lines[1].pace?.verdict == :on_pace
+  expect review.plans[1].pace?.verdict == :on_pace
 }
 
 test "a lock moves the goals, and not the estimates" {
   review = review_of(pair(), [], utc("2027-01-11 00:00"), [("Search", 400)])
-  expect review.lines.map(line => line.goal) == [400, 1000]
-  expect review.lines.map(line => line.estimated) == [350, 350]
-  expect review.lines.map(line => line.limits.sum()) == [50, 650]
+  expect review.plans.map(plan => plan.goal) == [400, 1000]
+  expect review.plans.map(plan => plan.estimated) == [350, 350]
+  expect review.plans.map(plan => plan.limits.sum()) == [50, 650]
 }
 
 test "a late report doesn't make a campaign behind" {
   review = review_of(pair(), ["Search,2027-01-05 00:00,50"], utc("2027-01-15 00:00"))
-  expect review.lines.map(line => line.pace?.verdict) == [some(:on_pace), none]
+  expect review.plans.map(plan => plan.pace?.verdict) == [some(:on_pace), none]
 }
 
 test "a campaign isn't behind before its first day, and is given nothing for those days" {
   client = acme(["Search,1,,,", "Sale,1,,2027-01-16,", "Last year,5,,,2026-12-31"])
   review = review_of(client, ["Sale,2027-01-14 00:00,0"], utc("2027-01-14 00:00"))
-  expect review.lines[1].pace == Pace { due: 0, verdict: :on_pace }
-  expect review.lines[1].limits == [0, 0, 350, 350] and review.lines[2].goal == 0
+  expect review.plans[1].pace == Pace { due: 0, verdict: :on_pace }
+  expect review.plans[1].limits == [0, 0, 350, 350] and review.plans[2].goal == 0
 }
 
 test "a campaign isn't behind for a weekend before it began to run on them, or for a break" {
   client = acme(["Office,1,mon-fri,,2027-01-10", "Office,1,,2027-01-13,"])
   as_of = each("2027-01-09 00:00", "2027-01-11 00:00", "2027-01-13 00:00")
   review = review_of(client, ["Office,{as_of},700"], utc(as_of))
-  expect review.lines[0].pace == Pace { due: 700, verdict: :on_pace }
-  expect review.lines[0].limits.filter(limit => limit > 0) == [140, 140, 140, 140, 140]
+  expect review.plans[0].pace == Pace { due: 700, verdict: :on_pace }
+  expect review.plans[0].limits.filter(limit => limit > 0) == [140, 140, 140, 140, 140]
 }
 
 test "reports that keep coming while a campaign is off don't change its pace" (totals: [u8; 5]) {
@@ -56,10 +56,10 @@ test "reports that keep coming while a campaign is off don't change its pace" (t
   }
 
   friday = utc("2027-01-08 17:00")
-  before = review_of(pair(), rows, friday).lines[1].pace
+  before = review_of(pair(), rows, friday).plans[1].pace
   for hours in 1..=64 by 9 {
     rows.push("Office,{friday + 1h * hours},{total}")
-    expect review_of(pair(), rows, friday + 1h * hours).lines[1].pace == before
+    expect review_of(pair(), rows, friday + 1h * hours).plans[1].pace == before
   }
 }
 
@@ -78,10 +78,10 @@ test "a break changes no pace, whatever was learned before it" (
   }
 
   stopped = utc("2027-01-08 00:00")
-  before = review_of(client, rows, stopped, locks).lines[1].pace
+  before = review_of(client, rows, stopped, locks).plans[1].pace
   for hours in 12..=192 by 36 {
     if is_reported { rows.push("Sale,{stopped + 1h * hours},{so_far}") }
-    expect review_of(client, rows, stopped + 1h * hours, locks).lines[1].pace == before
+    expect review_of(client, rows, stopped + 1h * hours, locks).plans[1].pace == before
   }
 }
 
@@ -144,7 +144,7 @@ test "a campaign is ended just when its time in a running budget is over, and th
   if lock is some(total) { locks.push(("Sale", Money(Int(total)))) }
 
   review = review_of(client, rows, client.start() + 1h * hour, locks)
-  (sale, search) = (review.lines[0], review.lines[1])
+  (sale, search) = (review.plans[0], review.plans[1])
   hours_on = List
     .filled_by(336, at => at)
     .filter(
@@ -163,26 +163,26 @@ test "a campaign is ended just when its time in a running budget is over, and th
     expect sale.goal == (sale.lock else if hours_on.is_empty() { 0 } else { 600 })
   }
 
-  expect search.goal == max(Money(1200) - sale.goal, 0) and review.lines[2].goal == 200
+  expect search.goal == max(Money(1200) - sale.goal, 0) and review.plans[2].goal == 200
 }
 
 test "once the budget has ended, a campaign that stopped early has its whole share again" {
   client = acme(["Sale,1,,,2027-01-05", "Search,1,,,"])
-  sale = review_of(client, ["Sale,2027-01-06 00:00,100"], client.end()).lines[0]
+  sale = review_of(client, ["Sale,2027-01-06 00:00,100"], client.end()).plans[0]
   expect sale.goal == 700 and sale.pace == Pace { due: 700, verdict: :behind }
 }
 
 test "an ended campaign's goal can pass the largest amount" {
   client = acme(["Sale,1,,,2027-01-05", "Search,1,,,"])
   review = review_of(client, ["Sale,2027-01-05 00:00,1000000000000"], utc("2027-01-07 00:00"))
-  expect review.lines[0].goal > 1_000_000_000_000 and review.lines[1].goal == 0
+  expect review.plans[0].goal > 1_000_000_000_000 and review.plans[1].goal == 0
 }
 
 test "a forecast follows recent spending, as far as the proposal lets it" {
   // Search has spent 20.00 a day and Office 120.00, so only Office is held back by its limits.
   rows: List<Text> = ["Search,2027-01-11 00:00,140", "Office,2027-01-11 00:00,600"]
   review = review_of(pair(), rows, utc("2027-01-11 06:00"))
-  expect review.lines.map(line => line.forecast) == [280, 700]
+  expect review.plans.map(plan => plan.forecast) == [280, 700]
   expect review.forecast() == 980 and shortfall.of_forecast(review) == 420
 }
 
@@ -208,7 +208,7 @@ test "a short day makes up for what a bound does to the others, and a day off ge
   )
 
   review = review_of(client, [], utc("2027-01-07 00:00"), bounded: [("Shop", daily)])
-  expect review.lines[0].limits == List.filled(5, weekday) + [saturday, 0]
+  expect review.plans[0].limits == List.filled(5, weekday) + [saturday, 0]
 }
 
 test "today's bounds are cut by the rhythm, and not by the clock" {
@@ -218,8 +218,8 @@ test "today's bounds are cut by the rhythm, and not by the clock" {
   })
 
   bounded: List<(Text, Bounds)> = [("Search", Bounds { ceiling: 100, floor: 100 })]
-  line = review_of(acme(["Search,1,,,"]), rows, utc("2027-01-11 12:00"), [], bounded).lines[0]
-  expect 74 < line.limits[0] < 76 and line.days[0].least == line.limits[0] and line.limits[1] == 100
+  plan = review_of(acme(["Search,1,,,"]), rows, utc("2027-01-11 12:00"), [], bounded).plans[0]
+  expect 74 < plan.limits[0] < 76 and plan.days[0].least == plan.limits[0] and plan.limits[1] == 100
 }
 
 // A campaign's hours on weekdays, and whether it has them at weekends too.
@@ -273,24 +273,24 @@ test "whatever is locked or bounded, the limits keep to the bounds and the short
 ) {
   review = review_of_three(drawn, hour, each(none, some(money.Step(Money.units(step)))))
   var locks_ask = 0, floors_ask = 0, has_room = false, has_floors = true
-  for i, line in review.lines {
+  for i, plan in review.plans {
     (hours, daily) = (hours_of_three[i], drawn[i].bounds())
     var room = 0
     for position, day in review.days_left {
-      limit = line.limits[position].units
+      limit = plan.limits[position].units
       ceiling = hours.cents_left(daily.ceiling else 1_000_000, day, hour)
-      floor = if line.lock is none { hours.cents_left(daily.floor else 0, day, hour) } else { 0 }
+      floor = if plan.lock is none { hours.cents_left(daily.floor else 0, day, hour) } else { 0 }
       expect limit <= ceiling
       room += ceiling
       floors_ask += floor
-      if limit < ceiling and line.lock is none { has_room = true }
+      if limit < ceiling and plan.lock is none { has_room = true }
       if limit < floor { has_floors = false }
     }
 
     runs = review.days_left.any(day => hours.cents_left(100, day, hour) > 0)
-    needs = if runs and line.lock is some(total) { max(total - line.used(), 0).units } else { 0 }
+    needs = if runs and plan.lock is some(total) { max(total - plan.used(), 0).units } else { 0 }
     locks_ask += min(needs, room)
-    expect shortfall.under_ceiling(line).units == max(needs - room, 0)
+    expect shortfall.under_ceiling(plan).units == max(needs - room, 0)
   }
 
   left = max(review.left().units, 0)
@@ -307,7 +307,7 @@ test "a ceiling caps a goal until the budget ends, and the others share the diff
   rows: List<Text> = ["Slow,2027-01-11 00:00,130"]
   for (at, aims) in [("2027-01-11 00:00", [200, 400, 800]), ("2027-01-18 00:00", [350, 350, 700])] {
     review = review_of(client, rows, utc(at), locks, bounded)
-    expect review.lines.map(line => line.goal) == aims.map(aim => Money(aim))
+    expect review.plans.map(plan => plan.goal) == aims.map(aim => Money(aim))
   }
 }
 
@@ -315,23 +315,23 @@ test "no goal is out of its ceiling's reach, floors change none, and bounds chan
   drawn: [Drawn; 3],
   hour: Hour,
 ) {
-  lines = review_of_three(drawn, hour).lines
+  plans = review_of_three(drawn, hour).plans
   unbounded = review_of_three(drawn.map(one => Drawn { ..one, floor: none, headroom: none }), hour)
-  for i, line in lines {
-    plain = unbounded.lines[i]
-    expect line.estimated == plain.estimated
+  for i, plan in plans {
+    plain = unbounded.plans[i]
+    expect plan.estimated == plain.estimated
 
-    if hour >= 336 or lines.all(one => one.bounds.ceiling is none) {
-      expect line.goal == plain.goal
+    if hour >= 336 or plans.all(one => one.bounds.ceiling is none) {
+      expect plan.goal == plain.goal
       continue
     }
 
-    daily = line.bounds.ceiling else 1_000_000
+    daily = plan.bounds.ceiling else 1_000_000
     room = unbounded.days_left.sum(day => hours_of_three[i].cents_left(daily, day, hour))
-    reach = line.used() + Money.units(room)
-    expect min(plain.goal - 0.01, reach) <= line.goal <= reach
-    if line.lock is not none { expect line.goal == min(plain.goal, reach) }
-    if line.lock is none and line.goal < reach { expect lines.sum(one => Money(one.goal)) >= 1400 }
+    reach = plan.used() + Money.units(room)
+    expect min(plain.goal - 0.01, reach) <= plan.goal <= reach
+    if plan.lock is not none { expect plan.goal == min(plain.goal, reach) }
+    if plan.lock is none and plan.goal < reach { expect plans.sum(one => Money(one.goal)) >= 1400 }
   }
 }
 
@@ -341,9 +341,9 @@ test "a step changes nothing but how a campaign's total falls on its days" (
   step: Cents,
 ) {
   plain = review_of_three(drawn, hour)
-  for i, line in review_of_three(drawn, hour, Money.units(step)).lines {
-    unrounded = plain.lines[i]
-    expect line.limits.sum() == unrounded.limits.sum()
-    expect Line { ..line, limits: unrounded.limits } == unrounded
+  for i, plan in review_of_three(drawn, hour, Money.units(step)).plans {
+    unrounded = plain.plans[i]
+    expect plan.limits.sum() == unrounded.limits.sum()
+    expect Plan { ..plan, limits: unrounded.limits } == unrounded
   }
 }

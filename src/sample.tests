@@ -11,5 +11,5 @@ test "the sample reads back cleanly, and has a campaign for each verdict" {
   expect read.problems.is_empty() and read.unlisted.is_empty()
 
   shown = Review.of(listed[bikes], read, Map(), Map(), [], now)
-  expect shown.lines.filter_map(line => line.pace?.verdict) == [:on_pace, :ahead, :behind, :on_pace]
+  expect shown.plans.filter_map(plan => plan.pace?.verdict) == [:on_pace, :ahead, :behind, :on_pace]
 }

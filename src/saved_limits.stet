@@ -5,7 +5,7 @@ import ./allowances { Allowance }
 import ./clients { Client, Problem }
 import ./days { runs_on }
 import ./money { Amount, Money }
-import ./review { Line, Review, no_ceiling_leaves_nothing_unplaced, unspent }
+import ./review { Plan, Review, no_ceiling_leaves_nothing_unplaced, unspent }
 
 pub const limits_file: Str = "limits.csv"
 
@@ -50,9 +50,9 @@ pub fn text<T: csv.Csv>(rows: [T]) -> Text {
 pub fn replace_client(rows: [Row], review: Review) -> List<Row> {
   // **Never over.** The client's rows add up to what's proposed, which is no more than what's left.
   claim result.filter(row => row.client == review.client.name).sum(row => Money(row.limit))
-    == review.lines.sum(line => line.limits.sum())
+    == review.plans.sum(plan => plan.limits.sum())
   claim result.filter(row => row.client == review.client.name).sum(row => Money(row.limit))
-    <= max(review.client.budget - review.lines.sum(line => line.reported + line.estimated), 0)
+    <= max(review.client.budget - review.plans.sum(plan => plan.reported + plan.estimated), 0)
 
   // Each campaign has one row for each of the days left, with its own limit for that date.
   claim are_rows_of(result.filter(row => row.client == review.client.name), review)
@@ -71,58 +71,58 @@ pub fn replace_client(rows: [Row], review: Review) -> List<Row> {
 
 fn rows_of(review: Review) -> List<Row> {
   claim result.all(row => row.client == review.client.name)
-  claim result.sum(row => Money(row.limit)) == review.lines.sum(line => line.limits.sum())
+  claim result.sum(row => Money(row.limit)) == review.plans.sum(plan => plan.limits.sum())
   claim are_rows_of(result, review)
 
   var rows = List<Row>()
-  for done, line in review.lines {
+  for done, plan in review.plans {
     invariant every row in rows {
-      review.lines[..done].any(each => each.campaign.name == row.campaign)
+      review.plans[..done].any(each => each.campaign.name == row.campaign)
     }
 
     invariant every i in 0..done {
-      are_rows_of_line(rows_for(rows, review.lines[i]), review, review.lines[i])
+      are_rows_of_plan(rows_for(rows, review.plans[i]), review, review.plans[i])
     }
 
-    added = rows_of_line(review, line)
-    prove rows_for(rows, line) == [] and rows_for(added, line) == added
-    prove every i in 0..done { rows_for(added, review.lines[i]) == [] }
+    added = rows_of_plan(review, plan)
+    prove rows_for(rows, plan) == [] and rows_for(added, plan) == added
+    prove every i in 0..done { rows_for(added, review.plans[i]) == [] }
     rows.append(added)
   }
 
   rows
 }
 
-fn rows_of_line(review: Review, line: Line) -> List<Row> {
+fn rows_of_plan(review: Review, plan: Plan) -> List<Row> {
   claim result.all(row => row.client == review.client.name)
-  claim result.sum(row => Money(row.limit)) == line.limits.sum()
-  claim if line.limits.size == review.days_left.size { are_rows_of_line(result, review, line) }
+  claim result.sum(row => Money(row.limit)) == plan.limits.sum()
+  claim if plan.limits.size == review.days_left.size { are_rows_of_plan(result, review, plan) }
 
   saved_at = review.now.round_down(1s)
-  List.filled_by(line.limits.size, day => Row {
+  List.filled_by(plan.limits.size, day => Row {
     client: review.client.name,
-    campaign: line.campaign.name,
+    campaign: plan.campaign.name,
     date: review.days_left[day],
-    limit: line.limits[day],
+    limit: plan.limits[day],
     counts_from: max(review.client.clocks.start_of_day(review.days_left[day]), saved_at),
     saved_at,
   })
 }
 
 spec fn are_rows_of(rows: [Row], review: Review) -> Bool {
-  rows.all(row => review.lines.any(line => line.campaign.name == row.campaign))
-    and every line in review.lines { are_rows_of_line(rows_for(rows, line), review, line) }
+  rows.all(row => review.plans.any(plan => plan.campaign.name == row.campaign))
+    and every plan in review.plans { are_rows_of_plan(rows_for(rows, plan), review, plan) }
 }
 
-spec fn rows_for(rows: [Row], line: Line) -> List<Row> {
-  rows.filter(row => row.campaign == line.campaign.name)
+spec fn rows_for(rows: [Row], plan: Plan) -> List<Row> {
+  rows.filter(row => row.campaign == plan.campaign.name)
 }
 
-spec fn are_rows_of_line(rows: [Row], review: Review, line: Line) -> Bool {
-  rows.size == review.days_left.size and rows.size == line.limits.size and every i, row in rows {
-    row.campaign == line.campaign.name
+spec fn are_rows_of_plan(rows: [Row], review: Review, plan: Plan) -> Bool {
+  rows.size == review.days_left.size and rows.size == plan.limits.size and every i, row in rows {
+    row.campaign == plan.campaign.name
       and row.date == review.days_left[i]
-      and row.limit == line.limits[i]
+      and row.limit == plan.limits[i]
       and row.saved_at == review.now.round_down(1s)
       and row.counts_from == max(review.client.clocks.start_of_day(row.date), row.saved_at)
   }
@@ -131,49 +131,49 @@ spec fn are_rows_of_line(rows: [Row], review: Review, line: Line) -> Bool {
 // The rules for sharing, as they'd be seen by someone who has only a client's saved rows.
 pub proof fn saved_rows_keep_the_rules(rows: [Row], review: Review) {
   spec saved = replace_client(rows, review).filter(row => row.client == review.client.name)
-  spec left = unspent(review.client, review.lines)
+  spec left = unspent(review.client, review.plans)
 
   // **Nothing is stranded** while an unlocked campaign has room.
-  claim if review.lines.any(line => line.lock is none and line.has_room()) {
+  claim if review.plans.any(plan => plan.lock is none and plan.has_room()) {
     saved.sum(row => Money(row.limit)) == left
   }
 
   // One that can run has room for anything, if it has no ceiling.
-  claim every i in 0..review.lines.size {
-    if review.lines[i].is_unlimited(review) { saved.sum(row => Money(row.limit)) == left }
+  claim every i in 0..review.plans.size {
+    if review.plans[i].is_unlimited(review) { saved.sum(row => Money(row.limit)) == left }
   } by {
     no_ceiling_leaves_nothing_unplaced(review, i)
   }
 
   // **No ceiling is passed.**
-  claim every line in review.lines {
-    if line.bounds.ceiling is some(ceiling) {
-      every i, row in rows_for(saved, line) { row.limit <= line.days[i].most <= ceiling }
+  claim every plan in review.plans {
+    if plan.bounds.ceiling is some(ceiling) {
+      every i, row in rows_for(saved, plan) { row.limit <= plan.days[i].most <= ceiling }
     }
   }
 
   // **Floors hold** if the locks leave enough for all of them.
-  claim every line in review.lines {
-    if review.lines.sum(each => each.held) + review.lines.sum(each => each.floor_total) <= left
-        and line.lock is none {
-      every i, row in rows_for(saved, line) { row.limit >= line.days[i].least }
+  claim every plan in review.plans {
+    if review.plans.sum(each => each.held) + review.plans.sum(each => each.floor_total) <= left
+        and plan.lock is none {
+      every i, row in rows_for(saved, plan) { row.limit >= plan.days[i].least }
     }
   }
 
   // **Locks hold** if there's enough for all of them.
-  claim every line in review.lines {
-    if review.lines.sum(each => each.held) <= left
-        and line.lock is some(total)
-        and line.can_run(review.client, review.days_left, review.now) {
-      rows_for(saved, line).sum(row => Money(row.limit))
-        == min(max(total - line.reported - line.estimated, 0), line.days.sum(day => day.most))
+  claim every plan in review.plans {
+    if review.plans.sum(each => each.held) <= left
+        and plan.lock is some(total)
+        and plan.can_run(review.client, review.days_left, review.now) {
+      rows_for(saved, plan).sum(row => Money(row.limit))
+        == min(max(total - plan.reported - plan.estimated, 0), plan.days.sum(day => day.most))
     }
   }
 
   // **A day off gets nothing.**
-  claim every line in review.lines {
-    every row in rows_for(saved, line) {
-      row.limit == 0 or runs_on(review.client, line.campaign, row.date, review.now)
+  claim every plan in review.plans {
+    every row in rows_for(saved, plan) {
+      row.limit == 0 or runs_on(review.client, plan.campaign, row.date, review.now)
     }
   }
 }

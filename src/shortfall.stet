@@ -1,6 +1,6 @@
 // How far a review falls short of the budget, or of what managers have asked for.
 import ./money { Money }
-import ./review { Line, Review }
+import ./review { Plan, Review }
 
 // How far short of the budget a forecast can be without a warning.
 const tolerated_percent = 5
@@ -15,17 +15,17 @@ pub fn of_forecast(review: Review) -> Money? {
 
 // How much more the locks need than is left.
 pub fn of_locks(review: Review) -> Money {
-  review.lines.sum(line => line.held)
-    - review.lines.sum(line => if line.lock is none { Money(0) } else { line.limits.sum() })
+  review.plans.sum(plan => plan.held)
+    - review.plans.sum(plan => if plan.lock is none { Money(0) } else { plan.limits.sum() })
 }
 
 // How many more cents the floors need than the locks leave. It can be too large for Money.
 pub fn of_floors(review: Review) -> i128 {
-  review.lines.sum(line => i128(max(line.floor_total - line.limits.sum(), 0).units))
+  review.plans.sum(plan => i128(max(plan.floor_total - plan.limits.sum(), 0).units))
 }
 
 // How far short of its lock a campaign's ceiling leaves it.
-pub fn under_ceiling(line: Line) -> Money {
-  total = line.lock else return 0
-  if line.days.any(day => day.weight > 0) { max(total - line.used(), 0) - line.held } else { 0 }
+pub fn under_ceiling(plan: Plan) -> Money {
+  total = plan.lock else return 0
+  if plan.days.any(day => day.weight > 0) { max(total - plan.used(), 0) - plan.held } else { 0 }
 }

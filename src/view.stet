@@ -42,7 +42,7 @@ fn client_screen(edit app: App, now: Moment) {
   balance(app.review.value)
   forecast(app.review.value)
   ui.with_size((columns, rows) => {
-    if app.review.lines.is_empty() { return ui.label("It has no campaigns in campaigns.csv.") }
+    if app.review.plans.is_empty() { return ui.label("It has no campaigns in campaigns.csv.") }
     app.selected =
       campaign_table.show(app.review.value, app.selected, columns, max(rows * 2 / 5, 2))
     page_tabs(edit app, columns)
@@ -119,18 +119,18 @@ fn page_tabs(edit app: App, columns: Size) {
     }
 
     ui.column(width: :fill, children: () => ui.separator())
-    own = " Its forecast {money.show(app.review.lines[app.selected].forecast)}"
+    own = " Its forecast {money.show(app.review.plans[app.selected].forecast)}"
     if tabs_width + own.size <= columns { ui.label(own) }
   })
 }
 
 fn page(edit app: App) {
-  (review, line) = (app.review.value, app.review.lines[app.selected])
-  ui.component("{review.client.name} {line.campaign.name} {app.page}", () => match app.page {
-    :curve => curve.show(review, line, app.zoom)
-    :rhythm => details.rhythm_page(review, line)
-    :limits => details.limits_page(review, line)
-    :reports => details.reports_page(review, line)
+  (review, plan) = (app.review.value, app.review.plans[app.selected])
+  ui.component("{review.client.name} {plan.campaign.name} {app.page}", () => match app.page {
+    :curve => curve.show(review, plan, app.zoom)
+    :rhythm => details.rhythm_page(review, plan)
+    :limits => details.limits_page(review, plan)
+    :reports => details.reports_page(review, plan)
   })
 
   // The table has the focus, and would otherwise take these keys.

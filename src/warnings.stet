@@ -52,10 +52,10 @@ pub fn file_trouble(app: App) -> Run? {
 
 // If there are too many to name, the ones that are named follow the selected campaign.
 fn falls(review: Review, selected: Size) -> List<Text> {
-  amounts = review.lines.map(line => review.fall(line))
+  amounts = review.plans.map(plan => review.fall(plan))
   fallen = List.filled_by(amounts.size, i => i).filter(i => amounts[i] > 0)
   texts = fallen.map(i => {
-    name = review.lines[i].campaign.name
+    name = review.plans[i].campaign.name
     "{name}'s total has fallen by {money.show(amounts[i])}. It counts as a credit."
   })
 
@@ -82,9 +82,9 @@ fn cut_floors(review: Review) -> Run? {
 
 // It takes one line, however many locks there are.
 fn locks_above_ceilings(review: Review) -> Run? {
-  first = try review.lines.first_where(line => shortfall.under_ceiling(line) > 0)
-  short = money.show(review.lines.sum(line => shortfall.under_ceiling(line)))
-  count = review.lines.count(line => shortfall.under_ceiling(line) > 0)
+  first = try review.plans.first_where(plan => shortfall.under_ceiling(plan) > 0)
+  short = money.show(review.plans.sum(plan => shortfall.under_ceiling(plan)))
+  count = review.plans.count(plan => shortfall.under_ceiling(plan) > 0)
   text = if count > 1 {
     "Ceilings leave {count} locks {short} short in all."
   } else {
@@ -102,8 +102,8 @@ fn unplaced_money(review: Review) -> Run? {
 }
 
 fn postdated_report(review: Review) -> Run? {
-  line = try review.lines.first_where(each => each.spending.postdated is not none)
-  text = "{line.campaign.name} has a report that's dated in the future. It counts as spent."
+  plan = try review.plans.first_where(each => each.spending.postdated is not none)
+  text = "{plan.campaign.name} has a report that's dated in the future. It counts as spent."
   Run { text, style: caution }
 }
 

@@ -3,36 +3,36 @@ part of review
 
 // **Nothing is unplaced** while an unlocked campaign with no ceiling can run.
 pub proof fn no_ceiling_leaves_nothing_unplaced(review: Review, position: Int) {
-  require 0 <= position < review.lines.size
+  require 0 <= position < review.plans.size
 
-  spec line = review.lines[position]
+  spec plan = review.plans[position]
 
-  claim if line.is_unlimited(review) {
-    review.lines.sum(each => each.limits.sum()) == unspent(review.client, review.lines)
+  claim if plan.is_unlimited(review) {
+    review.plans.sum(each => each.limits.sum()) == unspent(review.client, review.plans)
   }
 
-  if line.is_unlimited(review) {
-    prove line.days.any(day => day.most == money.largest_amount)
-    prove line.days.sum(day => day.most) >= money.largest_amount
-    prove every each in review.lines { each.limits.sum() >= 0 }
+  if plan.is_unlimited(review) {
+    prove plan.days.any(day => day.most == money.largest_amount)
+    prove plan.days.sum(day => day.most) >= money.largest_amount
+    prove every each in review.plans { each.limits.sum() >= 0 }
   }
 }
 
-pub spec fn Line.is_unlimited(self, review: Review) -> Bool {
+pub spec fn Plan.is_unlimited(self, review: Review) -> Bool {
   @lock is none
     and @bounds.ceiling is none
     and @can_run(review.client, review.days_left, review.now)
 }
 
 // **While a budget runs, only a campaign that can still run is called behind.**
-pub proof fn whoever_is_behind_can_still_run(review: Review, line: Line) {
-  require review.lines.any(each => identical(each, line)), review.now < review.client.end()
-  require line.pace?.verdict == :behind
+pub proof fn whoever_is_behind_can_still_run(review: Review, plan: Plan) {
+  require review.plans.any(each => identical(each, plan)), review.now < review.client.end()
+  require plan.pace?.verdict == :behind
 
-  claim review.client.has_time(line.campaign, review.now, review.client.end())
+  claim review.client.has_time(plan.campaign, review.now, review.client.end())
 
   spec client = review.client
-  prove weight_between(client, line.campaign, line.spending.rhythm, client.start(), client.end())
+  prove weight_between(client, plan.campaign, plan.spending.rhythm, client.start(), client.end())
     != 0
 }
 
@@ -44,16 +44,16 @@ pub proof fn reported_money_is_never_offered(
   locks: Map<Text, Amount>,
   gone: [Money],
 ) {
-  require has_each_campaign(review.lines, review.client, reports, locks)  // as `Review.of` claims
+  require has_each_campaign(review.plans, review.client, reports, locks)  // as `Review.of` claims
   require gone.size == review.client.campaigns.size
   require every i, campaign in review.client.campaigns {
     gone[i] == 0 or is_newest_figure(gone[i], reports, review.client, campaign)
   }
 
-  claim review.lines.sum(line => line.limits.sum()) <= max(review.client.budget - gone.sum(), 0)
+  claim review.plans.sum(plan => plan.limits.sum()) <= max(review.client.budget - gone.sum(), 0)
 
-  prove every i, line in review.lines { gone[i] <= line.reported }
-  prove gone.sum() <= review.lines.sum(line => line.reported + line.estimated)
+  prove every i, plan in review.plans { gone[i] <= plan.reported }
+  prove gone.sum() <= review.plans.sum(plan => plan.reported + plan.estimated)
 }
 
 // The report may be for any time in the period, even one that hasn't come yet.

@@ -8,10 +8,10 @@ import ./desk { Desk, append, down, pair_spending, replace_in, right, saved_tota
 with Fs, Disk, FileInfo, FileControl = disk_with_books()
 
 fn Desk.gives_daily(self, s: Money, t: Money) -> Bool {
-  @app.review.lines.map(line => line.limits) == [List.filled(25, s), List.filled(25, t)]
+  @app.review.plans.map(plan => plan.limits) == [List.filled(25, s), List.filled(25, t)]
 }
 
-fn Desk.goals(self) -> List<Money> { @app.review.lines.map(line => Money(line.goal)) }
+fn Desk.goals(self) -> List<Money> { @app.review.plans.map(plan => Money(plan.goal)) }
 
 test "c sets a ceiling for every manager, and an empty entry removes it" {
   var desk = Desk.new("2027-01-07 00:00", [pair_spending(50, 5)])
@@ -38,7 +38,7 @@ test "a bound is judged by what another manager has set since the screen was dra
   _ = other.press("f7\r")
   expect desk.press("\r").contains("A floor of 7.00 can't be above")
   _ = desk.press("0\r")
-  expect desk.app.review.lines[0].bounds == Bounds { ceiling: 60, floor: 7 }
+  expect desk.app.review.plans[0].bounds == Bounds { ceiling: 60, floor: 7 }
 }
 
 test "a mistyped bound removes nothing, and neither does an empty total" {
@@ -56,7 +56,7 @@ test "a bound isn't shown as set if it can't be saved, or while a file is broken
   _ = desk.wait()
   message = if is_broken { "Nothing was changed." } else { "The ceiling may not be saved." }
   expect desk.press("c6\r").contains(message)
-  expect desk.app.review.lines[0].bounds.ceiling is none and not io.exists("books/locks.json")
+  expect desk.app.review.plans[0].bounds.ceiling is none and not io.exists("books/locks.json")
 }
 
 test "money that no ceiling has room for is unplaced, and the rest can be saved" {
@@ -65,7 +65,7 @@ test "money that no ceiling has room for is unplaced, and the rest can be saved"
   expect desk.gives_daily(80, 6) and desk.goals() == [2300, 180]
 
   at_noon = Desk.new("2027-01-07 12:00")
-  expect at_noon.app.review.lines.map(line => line.limits[0]) == [40, 3]
+  expect at_noon.app.review.plans.map(plan => plan.limits[0]) == [40, 3]
   expect desk.press("s").contains("2,150.00 in all") and saved_total("A") == 2150
 }
 

@@ -43,7 +43,7 @@ pub fn Desk.wait(edit self, time: Duration = 1s) -> Text {
   @press("")
 }
 
-pub fn Desk.limits(self, campaign: Size = 0) -> List<Money> { @app.review.lines[campaign].limits }
+pub fn Desk.limits(self, campaign: Size = 0) -> List<Money> { @app.review.plans[campaign].limits }
 
 pub fn append(file: Str, text: Str) { io.save("books/{file}", io.read_text("books/{file}") + text) }
 

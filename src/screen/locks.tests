@@ -67,8 +67,8 @@ test "it says when the locks ask for too much, or leave money over" {
 fn Desk.begin_on(edit self, first_day: Str) -> (Amount?, Amount?, Money) {
   replace_in("clients.csv", "{@app.review.client.first_day}", first_day)
   _ = @wait()
-  line = @app.review.lines[0]
-  (line.lock, line.bounds.ceiling, @app.review.proposed())
+  plan = @app.review.plans[0]
+  (plan.lock, plan.bounds.ceiling, @app.review.proposed())
 }
 
 test "a lock and a bound come back with their first day, unless they were set for another" {

@@ -74,7 +74,7 @@ test "amounts of every size are shown whole" {
   expect desk.press("").contains("{money.show(Money(peak))}┤")
   screen = desk.press("3")
   limits = screen.cut_text("←→ client").0.cut_text("4 Reports").1 else never
-  expect desk.app.review.lines[0].limits.all(limit => limits.words().has(money.show(limit)))
+  expect desk.app.review.plans[0].limits.all(limit => limits.words().has(money.show(limit)))
   expect not limits.contains("…")
   expect desk.press("4").contains(money.show(Money(peak)))
   expect desk.press("a").contains(money.show(desk.app.review.left().abs()))

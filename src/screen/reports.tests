@@ -31,7 +31,7 @@ test "one stray report changes neither the estimate nor the limits, and is marke
   stray = each(0, 3000)
   reports = reports_of("S", [100, 200, stray, 400, 500])
   var desk = Desk.new("2027-01-07 00:00", [Account { reports }])
-  expect desk.app.review.lines[0].limits == List.filled(25, Money(100))
+  expect desk.app.review.plans[0].limits == List.filled(25, Money(100))
   screen = desk.press("4")
   expect screen.contains("reported 500.00 - since 100.00") and screen.count("out of line") == 1
   expect screen.contains("Mon 4 Jan 00:00 {stray.with_commas()}.00 out of line")
@@ -95,7 +95,7 @@ test "each campaign that's below an unmarked report is named, with how far" (
   for i, name in names {
     screen = desk.press("4")
     unmarked = screen.lines().filter_map(line => money.parse(try line.cut_text("Jan 00:00 ").1))
-    fall = (unmarked.max() else never) - desk.app.review.lines[i].reported
+    fall = (unmarked.max() else never) - desk.app.review.plans[i].reported
     for shown in [screen, desk.press(down)] {
       expect shown.contains("{name}'s total has fallen") == (fall > 0)
       expect fall <= 0 or shown.contains("{name}'s total has fallen by {money.show(fall)}.")
