@@ -3,7 +3,7 @@ import csv
 import time { Date }
 import tzdata
 import zone { Zone }
-import ./money { Amount, Step }
+import ./money { Amount, Money, Step }
 import ./period { Period }
 import ./schedule { Schedule }
 import ./week { Hour, Span, hour_at, hours_in_week, seconds_between, seconds_in }
@@ -78,6 +78,16 @@ pub fn Client.end_of(self, day: Date) -> Moment {
 }
 
 pub fn Client.day_of(self, moment: Moment) -> Date { @clocks.to_local(moment).date }
+
+// Each campaign's part of the budget, going by the shares alone.
+pub fn Client.shares(self) -> List<Money> {
+  money.divide(@budget, @campaigns.map(campaign => @weight_in_budget(campaign)))
+}
+
+// A campaign that's never scheduled in the period has no share.
+pub fn Client.weight_in_budget(self, campaign: Campaign) -> Int {
+  if @runs_between(campaign, @start(), @end()) { campaign.share.units } else { 0 }
+}
 
 // The campaign with only the flights that meet the budget, or the time from `from` to `to`.
 pub fn Client.narrow(self, campaign: Campaign, from: Moment, to: Moment) -> Campaign {

@@ -214,15 +214,14 @@ fn assess(
   claim every plan in result { plan.has_true_days(client, days_left, now) }
 
   // The estimates don't depend on locks or bounds, or those could free money that's already spent.
-  unset: List<Money?> = List.filled(client.campaigns.size, none)
-  planned = goals(client, unset, unset)
+  shares = client.shares()
   by_campaign = allowed.group_by(allowance => allowance.campaign)
   plans = List.filled_by(client.campaigns.size, i => {
     history = reports.history(client.name, client.campaigns[i].name)
     campaign = without_other_dates(client, client.campaigns[i], history)
     own = by_campaign.get(campaign.name) else []
     prove own == allowed.filter(allowance => allowance.campaign == campaign.name)
-    spent = Spending.of(client, campaign, history, own, planned[i], now)
+    spent = Spending.of(client, campaign, history, own, shares[i], now)
     daily = bounded.get(campaign.name) else Bounds {}
     Plan {
       campaign,
@@ -288,16 +287,12 @@ fn Plan.pace_toward(self, goal: Goal, client: Client) -> Pace? {
 }
 
 // `fixed` and `caps` have an entry for each campaign. Those with no fixed goal share what the
-// others leave, as far as their caps allow. One that's never scheduled in the period has no share.
+// others leave, as far as their caps allow.
 fn goals(client: Client, fixed: [Money?], caps: [Money?]) -> List<Money> {
   rest = max(client.budget - fixed.sum(goal => goal else 0), 0)
   parts = List.filled_by(client.campaigns.size, i => {
-    campaign = client.campaigns[i]
-    if fixed[i] is none and client.runs_between(campaign, client.start(), client.end()) {
-      Part { weight: campaign.share.units, most: min(caps[i] else rest, rest) }
-    } else {
-      Part {}
-    }
+    weight = if fixed[i] is none { client.weight_in_budget(client.campaigns[i]) } else { 0 }
+    if weight > 0 { Part { weight, most: min(caps[i] else rest, rest) } } else { Part {} }
   })
 
   shared = divide_within(min(rest, parts.sum(part => part.most)), parts)
