@@ -7,7 +7,8 @@ import ./limit_history { History }
 import ./locks { Locks }
 import ./money { Amount, Money }
 import ./overview { Entry }
-import ./review { Plan, Review }
+import ./plan { Plan }
+import ./review { Review }
 import ./saved_faults { Summary }
 
 // What's shown of the selected campaign.
@@ -136,20 +137,24 @@ pub fn App.plan(self) -> Plan? { @review.plans.get(@selected) }
 // Locking a campaign holds it at the total that's proposed for it now.
 pub fn App.toggle_lock(edit self, now: Moment) {
   plan = @plan() else return
-  total = if plan.lock is none { some(plan.planned_total()) } else { none }
-  @set_lock(plan.campaign.name, total, now)
+  total = if plan.status.lock is none { some(plan.planned_total()) } else { none }
+  @set_lock(plan.status.campaign.name, total, now)
 }
 
 // Moves a campaign's total by this many hundredths of the client's budget, and locks it there.
 pub fn App.nudge(edit self, percent: Int, now: Moment) {
   plan = @plan() else return
   step = Money(@review.client.budget).div(100, :up) * percent
-  @set_lock(plan.campaign.name, max((plan.lock else plan.planned_total()) + step, 0), now)
+  @set_lock(
+    plan.status.campaign.name,
+    max((plan.status.lock else plan.planned_total()) + step, 0),
+    now,
+  )
 }
 
 pub fn App.begin_draft(edit self, purpose: Purpose) {
   plan = @plan() else return
-  @draft = Draft { client: @review.client.name, campaign: plan.campaign.name, purpose }
+  @draft = Draft { client: @review.client.name, campaign: plan.status.campaign.name, purpose }
 }
 
 // A draft that's refused stays open.
@@ -253,7 +258,11 @@ fn App.report_failure(edit self, text: Str) { @notice = Notice { text, is_failur
 fn App.show(edit self, position: Size, now: Moment) {
   books = copy @books
   client = books.clients[books.clients.keys()[position]]
-  was_selected = if client.name == @review.client.name { @plan()?.campaign.name } else { none }
+  was_selected = if client.name == @review.client.name {
+    @plan()?.status.campaign.name
+  } else {
+    none
+  }
 
   @selected = client.campaigns.find_where(campaign => campaign.name == was_selected) else 0
   if @draft is some(draft)

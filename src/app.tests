@@ -104,7 +104,7 @@ test "whoever saves and however often, each screen holds back what the platform 
         exact = platform.estimate(name, reported_days.get(name) else 0, hour)
 
         // Each part of a day is rounded up: one for each save, and one for the time before them.
-        expect -0.001 < F64(manager.review.plans[i].estimated.units) - exact < F64(saves + 1)
+        expect -0.001 < F64(manager.review.plans[i].status.estimated.units) - exact < F64(saves + 1)
       }
     }
   }

@@ -3,7 +3,9 @@ import extra/term_ui as ui
 import extra/tui { Run }
 import ./bounds { Bound }
 import ./money
-import ./review { Plan, Review }
+import ./plan { Plan }
+import ./review { Review }
+import ./status { Status }
 import ./table_layout { columns_that_fit, narrowest_name }
 import ./wording { locked }
 
@@ -53,18 +55,19 @@ fn width_of(review: Review, column: Column) -> Size {
 }
 
 fn cell(review: Review, plan: Plan, column: Column) -> Run {
+  status = plan.status
   match column {
-    :campaign => Run { text: marked_name(plan) }
+    :campaign => Run { text: marked_name(status) }
     :pace => wording.pace(review, plan)
-    :reported => Run { text: money.show(plan.reported) }
-    :age => match plan.spending.standing {
+    :reported => Run { text: money.show(status.reported) }
+    :age => match status.spending.standing {
       some(known) => Run { text: wording.age(review.now - known.as_of) }
       none => Run { text: "-" }
     }
-    :estimated => Run { text: "~{money.show(plan.estimated)}" }
-    :goal if plan.lock is none => Run { text: money.show(plan.goal) }
+    :estimated => Run { text: "~{money.show(status.estimated)}" }
+    :goal if status.lock is none => Run { text: money.show(plan.goal) }
     // Its goal isn't the total that it's locked at.
-    :goal if plan.has_ended or plan.lock != plan.goal => Run {
+    :goal if status.has_ended or status.lock != plan.goal => Run {
       text: money.show(plan.goal),
       style: locked,
     }
@@ -80,7 +83,7 @@ fn cell(review: Review, plan: Plan, column: Column) -> Run {
 }
 
 // The marks come first, since a long name is cut.
-fn marked_name(plan: Plan) -> Text {
-  marks = Bound.all.filter(bound => plan.bounds.get(bound) is not none).map(bound => bound.mark)
-  if marks.is_empty() { plan.campaign.name } else { "{marks.join("")} {plan.campaign.name}" }
+fn marked_name(status: Status) -> Text {
+  marks = Bound.all.filter(bound => status.bounds.get(bound) is not none).map(bound => bound.mark)
+  if marks.is_empty() { status.campaign.name } else { "{marks.join("")} {status.campaign.name}" }
 }

@@ -3,8 +3,9 @@ import extra/term_ui as ui
 import extra/tui { Frame, Run, Style }
 import ./axis
 import ./money { Money }
+import ./plan { Plan }
 import ./plot { Plot, dots_across }
-import ./review { Plan, Review }
+import ./review { Review }
 import ./wording { muted }
 
 // How far back the chart looks. It looks a quarter as far ahead.
@@ -51,7 +52,7 @@ fn window(review: Review, zoom: Zoom) -> (Moment, Moment) {
 // covers.
 fn values_at(review: Review, plan: Plan, series: Series, moments: [Moment]) -> List<Money?> {
   client = review.client
-  known_until = plan.spending.reported_until(client)
+  known_until = plan.status.spending.reported_until(client)
   match series {
     :normal => along_rhythm(review, plan, moments)
     :proposed => moments.map(at => proposed_total_at(review, plan, at))
@@ -62,7 +63,7 @@ fn values_at(review: Review, plan: Plan, series: Series, moments: [Moment]) -> L
 
 fn total_if(is_covered: Bool, review: Review, plan: Plan, at: Moment) -> Money? {
   if is_covered {
-    plan.spending.total_for_proposal(review.client, plan.campaign, at)
+    plan.status.spending.total_for_proposal(review.client, plan.status.campaign, at)
   } else {
     none
   }
@@ -76,22 +77,22 @@ fn proposed_total_at(review: Review, plan: Plan, at: Moment) -> Money? {
 
   date = client.day_of(at)
   position = review.days_left.partition_point(day => day < date)
-  before = plan.used() + plan.limits[..position].sum()
-  if position == plan.days.size or plan.days[position].weight == 0 { return before }
+  before = plan.status.used() + plan.limits[..position].sum()
+  if position == plan.status.days.size or plan.status.days[position].weight == 0 { return before }
 
   from = max(client.clocks.start_of_day(date), review.now)
-  gone = plan.spending.rhythm.weigh(client.spans(plan.campaign, from, at))
-  part = plan.limits[position].mul_div(gone, plan.days[position].weight, :down)
+  gone = plan.status.spending.rhythm.weigh(client.spans(plan.status.campaign, from, at))
+  part = plan.limits[position].mul_div(gone, plan.status.days[position].weight, :down)
   before + (part else panic("it's only a part"))
 }
 
 // How much of the goal the rhythm has spent by each moment.
 fn along_rhythm(review: Review, plan: Plan, moments: [Moment]) -> List<Money?> {
-  (client, rhythm) = (review.client, plan.spending.rhythm)
-  whole = rhythm.weigh(client.spans(plan.campaign, client.start(), client.end()))
+  (client, rhythm) = (review.client, plan.status.spending.rhythm)
+  whole = rhythm.weigh(client.spans(plan.status.campaign, client.start(), client.end()))
   var amounts = List<Money?>(), weight = 0, reached = client.start()
   for at in moments {
-    weight += rhythm.weigh(client.spans(plan.campaign, reached, at))
+    weight += rhythm.weigh(client.spans(plan.status.campaign, reached, at))
     reached = at
     amounts.push(if whole == 0 { Money(0) } else { Money(plan.goal).mul_div(weight, whole, :down) })
   }
@@ -102,7 +103,7 @@ fn along_rhythm(review: Review, plan: Plan, moments: [Moment]) -> List<Money?> {
 // No line goes higher. An earlier report may be the highest point, since a total can fall.
 fn highest_total(review: Review, plan: Plan) -> Money {
   period = review.client.period()
-  reports = plan.spending.reports.filter(report => period.has(report.as_of))
+  reports = plan.status.spending.reports.filter(report => period.has(report.as_of))
   peak = reports.max_by(report => report.total)?.total else 0
   max(max(plan.goal, peak), plan.planned_total())
 }

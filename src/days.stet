@@ -11,7 +11,7 @@ pub fn days_from(client: Client, now: Moment) -> List<Date> {
 }
 
 // The weight of what's left of a day, and the range for its limit.
-pub fn plan_day(
+pub fn part_for_day(
   client: Client,
   campaign: Campaign,
   rhythm: Rhythm,
@@ -21,7 +21,7 @@ pub fn plan_day(
 ) -> Part {
   proved require rhythm.schedule == campaign.schedule
 
-  claim is_plan_for_day(result, client, campaign, rhythm, daily, day, now)
+  claim is_part_for_day(result, client, campaign, rhythm, daily, day, now)
 
   (start, end) = (client.clocks.start_of_day(day), client.end_of(day))
   whole = weigh(client, campaign, rhythm, start, end)
@@ -40,8 +40,8 @@ fn weigh(client: Client, campaign: Campaign, rhythm: Rhythm, start: Moment, end:
   rhythm.weigh(spans)
 }
 
-pub spec fn is_plan_for_day(
-  plan: Part,
+pub spec fn is_part_for_day(
+  found: Part,
   client: Client,
   campaign: Campaign,
   rhythm: Rhythm,
@@ -52,11 +52,11 @@ pub spec fn is_plan_for_day(
   (start, end) = (client.clocks.start_of_day(day), client.end_of(day))
   whole = weight_between(client, campaign, rhythm, start, end)
   left = weight_between(client, campaign, rhythm, max(start, now), end)
-  (plan.weight > 0) == runs_on(client, campaign, day, now)
-    and plan.least.units == cents_of(daily.floor else 0, left, whole)
+  (found.weight > 0) == runs_on(client, campaign, day, now)
+    and found.least.units == cents_of(daily.floor else 0, left, whole)
     and match daily.ceiling {
-      some(ceiling) => plan.most.units == cents_of(ceiling, left, whole) and plan.most <= ceiling
-      none => plan.weight == 0 or plan.most == money.largest_amount
+      some(ceiling) => found.most.units == cents_of(ceiling, left, whole) and found.most <= ceiling
+      none => found.weight == 0 or found.most == money.largest_amount
     }
 }
 

@@ -4,8 +4,10 @@ import extra/tui { Frame, Run, Style }
 import ./bounds { Bound, Bounds }
 import ./ledger
 import ./money
-import ./review { Plan, Review }
+import ./plan { Plan }
+import ./review { Review }
 import ./rhythm { Weight, top_weight }
+import ./status { Status }
 import ./week { day_names }
 import ./wording { caution, muted, strong }
 
@@ -18,13 +20,13 @@ const title_width = 6
 const bars: [Str; 8] = ["▁", "▂", "▃", "▄", "▅", "▆", "▇", "█"]
 
 // A bar for each hour of the week, and each day's part of the week's spending.
-pub fn rhythm_page(review: Review, plan: Plan) {
-  ui.canvas((edit frame) => draw_rhythm(edit frame, review, plan))
+pub fn rhythm_page(review: Review, status: Status) {
+  ui.canvas((edit frame) => draw_rhythm(edit frame, review, status))
   ui.label("A taller bar is a costlier hour, and a dot is an hour off.", style: muted)
 }
 
-fn draw_rhythm(edit frame: Frame, review: Review, plan: Plan) {
-  weights = plan.spending.rhythm.weights
+fn draw_rhythm(edit frame: Frame, review: Review, status: Status) {
+  weights = status.spending.rhythm.weights
   left = 4
   hour_width = ((frame.columns - left - 5) / 24).clamp(1, 4)
   row_height = if frame.rows >= 15 { 2 } else { 1 }
@@ -59,7 +61,7 @@ fn heat(weight: Weight) -> Style {
 // The limits as a calendar, or as a list if there's no room for a week of them in a row.
 pub fn limits_page(review: Review, plan: Plan) {
   widest = plan.limits.max() else return ui.label("There are no days left.")
-  mark_width = if plan.bounds == Bounds {} { 0 } else { 1 }
+  mark_width = if plan.status.bounds == Bounds {} { 0 } else { 1 }
   amount_width = mark_width + money.show(widest).size
   ui.with_size((columns, _) => {
     has_room = title_width + 7 * (amount_width + 1) <= columns
@@ -69,22 +71,22 @@ pub fn limits_page(review: Review, plan: Plan) {
   rest = if review.now >= review.client.start() { " Today's is for the rest of today." } else { "" }
   ui.label("{money.show(plan.limits.sum())} in all.{rest}", style: muted)
   if review.client.step is some(step) {
-    proviso = if plan.bounds == Bounds {} { "" } else { " if its bounds allow" }
+    proviso = if plan.status.bounds == Bounds {} { "" } else { " if its bounds allow" }
     text = "Rounded to a step of {money.show(step)}{proviso}. Its last day takes the rest."
     ui.text(text, style: muted)
   }
 
   for bound in Bound.all {
-    if describe_bound(plan, bound) is some(text) { ui.text(text, style: muted) }
+    if describe_bound(plan.status, bound) is some(text) { ui.text(text, style: muted) }
   }
 }
 
-fn describe_bound(plan: Plan, bound: Bound) -> Text? {
-  daily = try plan.bounds.get(bound)
+fn describe_bound(status: Status, bound: Bound) -> Text? {
+  daily = try status.bounds.get(bound)
   text = "{bound.mark} {bound.name} {money.show(daily)} a day"
-  if bound is :floor and plan.lock is not none { return "{text}, ignored while it's locked" }
+  if bound is :floor and status.lock is not none { return "{text}, ignored while it's locked" }
 
-  first = plan.days[0]
+  first = status.days[0]
   today = match bound {
     :ceiling => first.most
     :floor => first.least
@@ -134,8 +136,8 @@ fn calendar_row(title: Str, day: fn(Size) -> Run) {
 }
 
 // The newest comes first.
-pub fn reports_page(review: Review, plan: Plan) {
-  reports = plan.spending.reports
+pub fn reports_page(review: Review, status: Status) {
+  reports = status.spending.reports
   if reports.is_empty() { return ui.label("It has no reports yet.") }
 
   period = review.client.period()

@@ -8,9 +8,10 @@
 import ./clients { Campaign, Client }
 import ./ledger
 import ./money { Money }
-import ./review { Plan, Review }
+import ./review { Review }
 import ./saved_limits { Row }
 import ./spending { Spending }
+import ./status { Status }
 
 // `rows` are the client's limits for today and later, and `first` is the earliest to count.
 pub fn of(rows: [Row], first: Row, review: Review) -> Money {
@@ -20,18 +21,18 @@ pub fn of(rows: [Row], first: Row, review: Review) -> Money {
   today = review.client.day_of(review.now)
   var total = rows.filter(row => row.date > today).sum(row => Money(row.limit))
   for plan in review.plans {
-    todays = rows.filter(row => row.date == today and row.campaign == plan.campaign.name)
-    total += total_by_tonight(review, plan, first, todays.sum(row => Money(row.limit)))
+    todays = rows.filter(row => row.date == today and row.campaign == plan.status.campaign.name)
+    total += total_by_tonight(review, plan.status, first, todays.sum(row => Money(row.limit)))
   }
 
   max(total - review.client.budget, 0)
 }
 
 // What a campaign will have spent if it uses all of today's limit.
-fn total_by_tonight(review: Review, plan: Plan, first: Row, todays_limit: Money) -> Money {
-  (client, campaign) = (review.client, plan.campaign)
-  relearned = without_out_of_line(review, plan)
-  in_line = relearned else plan.spending
+fn total_by_tonight(review: Review, status: Status, first: Row, todays_limit: Money) -> Money {
+  (client, campaign) = (review.client, status.campaign)
+  relearned = without_out_of_line(review, status)
+  in_line = relearned else status.spending
 
   from = min(first.counts_from, review.now)
   var before = max(
@@ -42,7 +43,7 @@ fn total_by_tonight(review: Review, plan: Plan, first: Row, todays_limit: Money)
   // Skipping a report can give a higher estimate than a save makes. The save's own stands for that
   // day, or saving again wouldn't clear the warning.
   if in_line.reported_until(client) <= from <= first.saved_at {
-    before = min(before, plan.reported + plan.spending.unreported(client, campaign, from))
+    before = min(before, status.reported + status.spending.unreported(client, campaign, from))
   }
 
   max(before + todays_limit, in_line.reported())
@@ -50,10 +51,10 @@ fn total_by_tonight(review: Review, plan: Plan, first: Row, todays_limit: Money)
 
 // The campaign's spending as if this budget's reports that are out of line had never come. It's
 // none if there are none.
-fn without_out_of_line(review: Review, plan: Plan) -> Spending? {
-  reports = ledger.without_out_of_line(plan.spending.reports, review.client.period())
-  if reports.size == plan.spending.reports.size { return none }
-  plan.spending.with_reports(review.client, plan.campaign, reports, review.now)
+fn without_out_of_line(review: Review, status: Status) -> Spending? {
+  reports = ledger.without_out_of_line(status.spending.reports, review.client.period())
+  if reports.size == status.spending.reports.size { return none }
+  status.spending.with_reports(review.client, status.campaign, reports, review.now)
 }
 
 // It's the usual total, but it goes by the limits if the estimate passes them by less than a step.

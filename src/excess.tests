@@ -48,7 +48,7 @@ fn Saves.excess(self, reports: [Text], hour: Int) -> Money {
 }
 
 fn Saves.times_out_of_line(self, reports: [Text]) -> List<Moment> {
-  listed = @review(reports, 0).plans[0].spending.reports
+  listed = @review(reports, 0).plans[0].status.spending.reports
   List
     .filled_by(listed.size, i => i)
     .filter(i => ledger.is_out_of_line(listed, i, @client.period()))

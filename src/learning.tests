@@ -1,9 +1,9 @@
 // What's learned is judged by the figures that come of it in a review.
 import ./fixtures { acme, reports_of, review_of, totals_of, utc }
-import ./review { Plan }
+import ./plan { Plan }
 
 // A campaign's estimate, its forecast, what's due and its limits.
-fn Plan.figures(self) -> List<Money> { [@estimated, @forecast, @pace?.due else 0] + @limits }
+fn Plan.figures(self) -> List<Money> { [@status.estimated, @forecast, @pace?.due else 0] + @limits }
 
 fn expect_near(amounts: [Money], others: [Money], within: Money) {
   expect amounts.size == others.size
@@ -60,13 +60,13 @@ test "a budget that has seen only cheap days isn't taken for a small one" {
   cheap = each(1, 2, 20, 50)
   week = [cheap, cheap, 100, 100, 100, 100, 100]
   plan = plan_after(List.filled_by(28, day => week[day % 7] * 10), week[..2], 24h)
-  expect_near([plan.estimated], [Money(500 + cheap)], 25)
+  expect_near([plan.status.estimated], [Money(500 + cheap)], 25)
 }
 
 test "spending on days that cost nothing in the earlier budget doesn't inflate the other days" {
   // It was launched on the last Thursday before this budget, and now spends 100.00 a day.
   earlier = List.filled(24, 0) + List.filled(4, each(1, 100, 10_000))
-  expect 700 < plan_after(earlier, [100, 100], 24h).used() < 900
+  expect 700 < plan_after(earlier, [100, 100], 24h).status.used() < 900
 }
 
 // Each runs from 9 to 10 on Mondays.
@@ -101,7 +101,7 @@ test "after a day of reports, a steady campaign keeps its level through any brea
     + [resumes.start_of_day() + 1h * hours_after]
   now = resumes.start_of_day() + 24h * 9
   review = review_of(client, times.map(at => "S,{at},{hours_run(client, at)}"), now)
-  expect review.plans[0].used() == Money(hours_run(client, now))
+  expect review.plans[0].status.used() == Money(hours_run(client, now))
 }
 
 fn hours_run(client: Client, until: Moment) -> Int {
@@ -174,5 +174,5 @@ test "a line whose dates meet neither the budget nor earlier reports changes not
 
   listed.push("S,1,{weeks[2].schedule},{other.dates}")
   plan = review_of(acme(listed.map(row => row[..])), rows, start + 1h * hour).plans[0]
-  expect plan.figures() == was.figures() and plan.spending == was.spending
+  expect plan.figures() == was.figures() and plan.status.spending == was.status.spending
 }

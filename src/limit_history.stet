@@ -68,7 +68,9 @@ pub fn History.replaced_by(self, review: Review) -> List<Replaced> {
   // The file would grow forever, so an earlier budget's limits go once a report has come after
   // them.
   reported = Set.of(
-    review.plans.filter(plan => plan.spending.standing is not none).map(plan => plan.campaign.name)
+    review.plans
+      .filter(plan => plan.status.spending.standing is not none)
+      .map(plan => plan.status.campaign.name)
   )
   @replaced.filter(earlier => earlier.client != client.name)
     + own.filter(earlier => earlier.date >= client.first_day or not reported.has(earlier.campaign))

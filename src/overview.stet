@@ -27,7 +27,9 @@ pub fn Entry.of(review: Review, saved: Summary?) -> Entry {
     days_left: review.days_left.size,
     behind: review.plans.count(plan => plan.pace?.verdict == :behind),
     ahead: review.plans.count(plan => plan.pace?.verdict == :ahead),
-    unreported: review.plans.count(plan => plan.spending.standing is none and plan.estimated > 0),
+    unreported: review.plans.count(
+      plan => plan.status.spending.standing is none and plan.status.estimated > 0
+    ),
     shortfall: shortfall.of_forecast(review),
     saved,
   }

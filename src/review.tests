@@ -1,5 +1,6 @@
 import ./fixtures { acme, review_of, utc }
 import ./overview { Entry }
+import ./pace { Pace }
 import ./shortfall
 import ./wording
 
@@ -24,7 +25,7 @@ test "a revision changes what's left by the difference" {
 test "a lock moves the goals, and not the estimates" {
   review = review_of(pair(), [], utc("2027-01-11 00:00"), [("Search", 400)])
   expect review.plans.map(plan => plan.goal) == [400, 1000]
-  expect review.plans.map(plan => plan.estimated) == [350, 350]
+  expect review.plans.map(plan => plan.status.estimated) == [350, 350]
   expect review.plans.map(plan => plan.limits.sum()) == [50, 650]
 }
 
@@ -157,10 +158,10 @@ test "a campaign is ended just when its time in a running budget is over, and th
     entry = Entry.of(review, none)
     expect entry.behind == 0 and entry.ahead == 0
     expect entry.unreported
-      == if sale.spending.standing is none and sale.estimated > 0 { 3 } else { 2 }
-    expect sale.goal == sale.reported + sale.estimated
+      == if sale.status.spending.standing is none and sale.status.estimated > 0 { 3 } else { 2 }
+    expect sale.goal == sale.status.reported + sale.status.estimated
   } else {
-    expect sale.goal == (sale.lock else if hours_on.is_empty() { 0 } else { 600 })
+    expect sale.goal == (sale.status.lock else if hours_on.is_empty() { 0 } else { 600 })
   }
 
   expect search.goal == max(Money(1200) - sale.goal, 0) and review.plans[2].goal == 200
@@ -219,7 +220,9 @@ test "today's bounds are cut by the rhythm, and not by the clock" {
 
   bounded: List<(Text, Bounds)> = [("Search", Bounds { ceiling: 100, floor: 100 })]
   plan = review_of(acme(["Search,1,,,"]), rows, utc("2027-01-11 12:00"), [], bounded).plans[0]
-  expect 74 < plan.limits[0] < 76 and plan.days[0].least == plan.limits[0] and plan.limits[1] == 100
+  expect 74 < plan.limits[0] < 76
+    and plan.status.days[0].least == plan.limits[0]
+    and plan.limits[1] == 100
 }
 
 // A campaign's hours on weekdays, and whether it has them at weekends too.
@@ -279,16 +282,26 @@ test "whatever is locked or bounded, the limits keep to the bounds and the short
     for position, day in review.days_left {
       limit = plan.limits[position].units
       ceiling = hours.cents_left(daily.ceiling else 1_000_000, day, hour)
-      floor = if plan.lock is none { hours.cents_left(daily.floor else 0, day, hour) } else { 0 }
+      floor = if plan.status.lock is none {
+        hours.cents_left(daily.floor else 0, day, hour)
+      } else {
+        0
+      }
+
       expect limit <= ceiling
       room += ceiling
       floors_ask += floor
-      if limit < ceiling and plan.lock is none { has_room = true }
+      if limit < ceiling and plan.status.lock is none { has_room = true }
       if limit < floor { has_floors = false }
     }
 
     runs = review.days_left.any(day => hours.cents_left(100, day, hour) > 0)
-    needs = if runs and plan.lock is some(total) { max(total - plan.used(), 0).units } else { 0 }
+    needs = if runs and plan.status.lock is some(total) {
+      max(total - plan.status.used(), 0).units
+    } else {
+      0
+    }
+
     locks_ask += min(needs, room)
     expect shortfall.under_ceiling(plan).units == max(needs - room, 0)
   }
@@ -319,19 +332,21 @@ test "no goal is out of its ceiling's reach, floors change none, and bounds chan
   unbounded = review_of_three(drawn.map(one => Drawn { ..one, floor: none, headroom: none }), hour)
   for i, plan in plans {
     plain = unbounded.plans[i]
-    expect plan.estimated == plain.estimated
+    expect plan.status.estimated == plain.status.estimated
 
-    if hour >= 336 or plans.all(one => one.bounds.ceiling is none) {
+    if hour >= 336 or plans.all(one => one.status.bounds.ceiling is none) {
       expect plan.goal == plain.goal
       continue
     }
 
-    daily = plan.bounds.ceiling else 1_000_000
+    daily = plan.status.bounds.ceiling else 1_000_000
     room = unbounded.days_left.sum(day => hours_of_three[i].cents_left(daily, day, hour))
-    reach = plan.used() + Money.units(room)
+    reach = plan.status.used() + Money.units(room)
     expect min(plain.goal - 0.01, reach) <= plan.goal <= reach
-    if plan.lock is not none { expect plan.goal == min(plain.goal, reach) }
-    if plan.lock is none and plan.goal < reach { expect plans.sum(one => Money(one.goal)) >= 1400 }
+    if plan.status.lock is not none { expect plan.goal == min(plain.goal, reach) }
+    if plan.status.lock is none and plan.goal < reach {
+      expect plans.sum(one => Money(one.goal)) >= 1400
+    }
   }
 }
 

@@ -29,7 +29,7 @@ pub fn Summary.of(rows: [Row], review: Review) -> Summary? {
 
 fn passes_a_ceiling(rows: [Row], review: Review) -> Bool {
   today = review.client.day_of(review.now)
-  bounded = Map.of(review.plans, plan => (plan.campaign.name, plan.bounds))
+  bounded = Map.of(review.plans, plan => (plan.status.campaign.name, plan.status.bounds))
   rows.any(row => {
     ceiling = bounded.get(row.campaign)?.ceiling else return false
     today < row.date <= review.client.last_day and row.limit > ceiling
@@ -38,5 +38,5 @@ fn passes_a_ceiling(rows: [Row], review: Review) -> Bool {
 
 fn covers(rows: [Row], review: Review) -> Bool {
   saved = Set.of(rows.map(row => (row.campaign, row.date)))
-  review.plans.all(plan => review.days_left.all(day => saved.has((plan.campaign.name, day))))
+  review.plans.all(plan => review.days_left.all(day => saved.has((plan.status.campaign.name, day))))
 }

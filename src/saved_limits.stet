@@ -5,7 +5,8 @@ import ./allowances { Allowance }
 import ./clients { Client, Problem }
 import ./days { runs_on }
 import ./money { Amount, Money }
-import ./review { Plan, Review, no_ceiling_leaves_nothing_unplaced, unspent }
+import ./plan { Plan }
+import ./review { Review, is_unlimited, no_ceiling_leaves_nothing_unplaced, unspent }
 
 pub const limits_file: Str = "limits.csv"
 
@@ -51,8 +52,10 @@ pub fn replace_client(rows: [Row], review: Review) -> List<Row> {
   // **Never over.** The client's rows add up to what's proposed, which is no more than what's left.
   claim result.filter(row => row.client == review.client.name).sum(row => Money(row.limit))
     == review.plans.sum(plan => plan.limits.sum())
-  claim result.filter(row => row.client == review.client.name).sum(row => Money(row.limit))
-    <= max(review.client.budget - review.plans.sum(plan => plan.reported + plan.estimated), 0)
+  claim result.filter(row => row.client == review.client.name).sum(row => Money(row.limit)) <= max(
+    review.client.budget - review.plans.sum(plan => plan.status.reported + plan.status.estimated),
+    0,
+  )
 
   // Each campaign has one row for each of the days left, with its own limit for that date.
   claim are_rows_of(result.filter(row => row.client == review.client.name), review)
@@ -77,7 +80,7 @@ fn rows_of(review: Review) -> List<Row> {
   var rows = List<Row>()
   for done, plan in review.plans {
     invariant every row in rows {
-      review.plans[..done].any(each => each.campaign.name == row.campaign)
+      review.plans[..done].any(each => each.status.campaign.name == row.campaign)
     }
 
     invariant every i in 0..done {
@@ -101,7 +104,7 @@ fn rows_of_plan(review: Review, plan: Plan) -> List<Row> {
   saved_at = review.now.round_down(1s)
   List.filled_by(plan.limits.size, day => Row {
     client: review.client.name,
-    campaign: plan.campaign.name,
+    campaign: plan.status.campaign.name,
     date: review.days_left[day],
     limit: plan.limits[day],
     counts_from: max(review.client.clocks.start_of_day(review.days_left[day]), saved_at),
@@ -110,17 +113,17 @@ fn rows_of_plan(review: Review, plan: Plan) -> List<Row> {
 }
 
 spec fn are_rows_of(rows: [Row], review: Review) -> Bool {
-  rows.all(row => review.plans.any(plan => plan.campaign.name == row.campaign))
+  rows.all(row => review.plans.any(plan => plan.status.campaign.name == row.campaign))
     and every plan in review.plans { are_rows_of_plan(rows_for(rows, plan), review, plan) }
 }
 
 spec fn rows_for(rows: [Row], plan: Plan) -> List<Row> {
-  rows.filter(row => row.campaign == plan.campaign.name)
+  rows.filter(row => row.campaign == plan.status.campaign.name)
 }
 
 spec fn are_rows_of_plan(rows: [Row], review: Review, plan: Plan) -> Bool {
   rows.size == review.days_left.size and rows.size == plan.limits.size and every i, row in rows {
-    row.campaign == plan.campaign.name
+    row.campaign == plan.status.campaign.name
       and row.date == review.days_left[i]
       and row.limit == plan.limits[i]
       and row.saved_at == review.now.round_down(1s)
@@ -134,46 +137,48 @@ pub proof fn saved_rows_keep_the_rules(rows: [Row], review: Review) {
   spec left = unspent(review.client, review.plans)
 
   // **Nothing is stranded** while an unlocked campaign has room.
-  claim if review.plans.any(plan => plan.lock is none and plan.has_room()) {
+  claim if review.plans.any(plan => plan.status.lock is none and plan.has_room()) {
     saved.sum(row => Money(row.limit)) == left
   }
 
   // One that can run has room for anything, if it has no ceiling.
   claim every i in 0..review.plans.size {
-    if review.plans[i].is_unlimited(review) { saved.sum(row => Money(row.limit)) == left }
+    if is_unlimited(review.plans[i], review) { saved.sum(row => Money(row.limit)) == left }
   } by {
     no_ceiling_leaves_nothing_unplaced(review, i)
   }
 
   // **No ceiling is passed.**
   claim every plan in review.plans {
-    if plan.bounds.ceiling is some(ceiling) {
-      every i, row in rows_for(saved, plan) { row.limit <= plan.days[i].most <= ceiling }
+    if plan.status.bounds.ceiling is some(ceiling) {
+      every i, row in rows_for(saved, plan) { row.limit <= plan.status.days[i].most <= ceiling }
     }
   }
 
   // **Floors hold** if the locks leave enough for all of them.
   claim every plan in review.plans {
     if review.plans.sum(each => each.held) + review.plans.sum(each => each.floor_total) <= left
-        and plan.lock is none {
-      every i, row in rows_for(saved, plan) { row.limit >= plan.days[i].least }
+        and plan.status.lock is none {
+      every i, row in rows_for(saved, plan) { row.limit >= plan.status.days[i].least }
     }
   }
 
   // **Locks hold** if there's enough for all of them.
   claim every plan in review.plans {
     if review.plans.sum(each => each.held) <= left
-        and plan.lock is some(total)
-        and plan.can_run(review.client, review.days_left, review.now) {
-      rows_for(saved, plan).sum(row => Money(row.limit))
-        == min(max(total - plan.reported - plan.estimated, 0), plan.days.sum(day => day.most))
+        and plan.status.lock is some(total)
+        and plan.status.can_run(review.client, review.days_left, review.now) {
+      rows_for(saved, plan).sum(row => Money(row.limit)) == min(
+        max(total - plan.status.reported - plan.status.estimated, 0),
+        plan.status.days.sum(day => day.most),
+      )
     }
   }
 
   // **A day off gets nothing.**
   claim every plan in review.plans {
     every row in rows_for(saved, plan) {
-      row.limit == 0 or runs_on(review.client, plan.campaign, row.date, review.now)
+      row.limit == 0 or runs_on(review.client, plan.status.campaign, row.date, review.now)
     }
   }
 }

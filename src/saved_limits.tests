@@ -74,9 +74,9 @@ fn check_saved_file(sent: [Sent], locked: [(Name, Amount?)], hour: Int) {
   rows = parse(text(replace_client([], review)))
   var left = Money(1400), needs = Map<Name, Money>(), is_any_open = false
   for name in Name.all {
-    plan = review.plans.first_where(each => each.campaign.name == name.name) else never
-    expect plan.reported == reported_by(sent, name, hour)
-    used = plan.reported + plan.estimated
+    plan = review.plans.first_where(each => each.status.campaign.name == name.name) else never
+    expect plan.status.reported == reported_by(sent, name, hour)
+    used = plan.status.reported + plan.status.estimated
     left -= used
 
     can_run = runs_in(name, hour, 14 * 24)

@@ -1,6 +1,7 @@
 // How far a review falls short of the budget, or of what managers have asked for.
 import ./money { Money }
-import ./review { Plan, Review }
+import ./plan { Plan }
+import ./review { Review }
 
 // How far short of the budget a forecast can be without a warning.
 const tolerated_percent = 5
@@ -16,7 +17,7 @@ pub fn of_forecast(review: Review) -> Money? {
 // How much more the locks need than is left.
 pub fn of_locks(review: Review) -> Money {
   review.plans.sum(plan => plan.held)
-    - review.plans.sum(plan => if plan.lock is none { Money(0) } else { plan.limits.sum() })
+    - review.plans.sum(plan => if plan.status.lock is none { Money(0) } else { plan.limits.sum() })
 }
 
 // How many more cents the floors need than the locks leave. It can be too large for Money.
@@ -26,6 +27,10 @@ pub fn of_floors(review: Review) -> i128 {
 
 // How far short of its lock a campaign's ceiling leaves it.
 pub fn under_ceiling(plan: Plan) -> Money {
-  total = plan.lock else return 0
-  if plan.days.any(day => day.weight > 0) { max(total - plan.used(), 0) - plan.held } else { 0 }
+  total = plan.status.lock else return 0
+  if plan.status.days.any(day => day.weight > 0) {
+    max(total - plan.status.used(), 0) - plan.held
+  } else {
+    0
+  }
 }

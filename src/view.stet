@@ -126,11 +126,11 @@ fn page_tabs(edit app: App, columns: Size) {
 
 fn page(edit app: App) {
   (review, plan) = (app.review.value, app.review.plans[app.selected])
-  ui.component("{review.client.name} {plan.campaign.name} {app.page}", () => match app.page {
+  ui.component("{review.client.name} {plan.status.campaign.name} {app.page}", () => match app.page {
     :curve => curve.show(review, plan, app.zoom)
-    :rhythm => details.rhythm_page(review, plan)
+    :rhythm => details.rhythm_page(review, plan.status)
     :limits => details.limits_page(review, plan)
-    :reports => details.reports_page(review, plan)
+    :reports => details.reports_page(review, plan.status)
   })
 
   // The table has the focus, and would otherwise take these keys.

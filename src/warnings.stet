@@ -52,10 +52,10 @@ pub fn file_trouble(app: App) -> Run? {
 
 // If there are too many to name, the ones that are named follow the selected campaign.
 fn falls(review: Review, selected: Size) -> List<Text> {
-  amounts = review.plans.map(plan => review.fall(plan))
+  amounts = review.plans.map(plan => plan.status.fall(review.client, review.now))
   fallen = List.filled_by(amounts.size, i => i).filter(i => amounts[i] > 0)
   texts = fallen.map(i => {
-    name = review.plans[i].campaign.name
+    name = review.plans[i].status.campaign.name
     "{name}'s total has fallen by {money.show(amounts[i])}. It counts as a credit."
   })
 
@@ -88,7 +88,7 @@ fn locks_above_ceilings(review: Review) -> Run? {
   text = if count > 1 {
     "Ceilings leave {count} locks {short} short in all."
   } else {
-    "The ceiling leaves {first.campaign.name}'s lock {short} short."
+    "The ceiling leaves {first.status.campaign.name}'s lock {short} short."
   }
 
   Run { text, style: caution }
@@ -102,8 +102,8 @@ fn unplaced_money(review: Review) -> Run? {
 }
 
 fn postdated_report(review: Review) -> Run? {
-  plan = try review.plans.first_where(each => each.spending.postdated is not none)
-  text = "{plan.campaign.name} has a report that's dated in the future. It counts as spent."
+  plan = try review.plans.first_where(each => each.status.spending.postdated is not none)
+  text = "{plan.status.campaign.name} has a report that's dated in the future. It counts as spent."
   Run { text, style: caution }
 }
 

@@ -1,7 +1,8 @@
 // The words and colors that the screen uses for figures.
 import time { Date }
 import extra/tui { Run, Style }
-import ./review { Plan, Review }
+import ./plan { Plan }
+import ./review { Review }
 import ./week { day_names }
 
 pub const muted = Style { dim: true }
@@ -41,16 +42,17 @@ pub fn period(review: Review) -> Text {
 
 // The verdict, with how far the campaign is from what's due.
 pub fn pace(review: Review, plan: Plan) -> Run {
-  if plan.has_ended { return Run { text: "ended", style: muted } }
+  status = plan.status
+  if status.has_ended { return Run { text: "ended", style: muted } }
 
   client = review.client
   until = min(review.now, client.end())
-  if plan.reported == 0 and not client.runs_between(plan.campaign, client.start(), until) {
+  if status.reported == 0 and not client.runs_between(status.campaign, client.start(), until) {
     return Run { text: "not begun", style: muted }
   }
 
   judged = plan.pace else return Run { text: "no report", style: muted }
-  gap = ((plan.spending.standing?.total else 0) - judged.due).abs()
+  gap = ((status.spending.standing?.total else 0) - judged.due).abs()
   percent = if gap < judged.due * 10 { " {gap.units * 100 / judged.due.units}%" } else { "" }
   match judged.verdict {
     :behind => Run { text: "behind{percent}", style: caution }

@@ -7,21 +7,21 @@ pub proof fn no_ceiling_leaves_nothing_unplaced(review: Review, position: Int) {
 
   spec plan = review.plans[position]
 
-  claim if plan.is_unlimited(review) {
+  claim if is_unlimited(plan, review) {
     review.plans.sum(each => each.limits.sum()) == unspent(review.client, review.plans)
   }
 
-  if plan.is_unlimited(review) {
-    prove plan.days.any(day => day.most == money.largest_amount)
-    prove plan.days.sum(day => day.most) >= money.largest_amount
+  if is_unlimited(plan, review) {
+    prove plan.status.days.any(day => day.most == money.largest_amount)
+    prove plan.status.days.sum(day => day.most) >= money.largest_amount
     prove every each in review.plans { each.limits.sum() >= 0 }
   }
 }
 
-pub spec fn Plan.is_unlimited(self, review: Review) -> Bool {
-  @lock is none
-    and @bounds.ceiling is none
-    and @can_run(review.client, review.days_left, review.now)
+pub spec fn is_unlimited(plan: Plan, review: Review) -> Bool {
+  plan.status.lock is none
+    and plan.status.bounds.ceiling is none
+    and plan.status.can_run(review.client, review.days_left, review.now)
 }
 
 // **While a budget runs, only a campaign that can still run is called behind.**
@@ -29,11 +29,16 @@ pub proof fn whoever_is_behind_can_still_run(review: Review, plan: Plan) {
   require review.plans.any(each => identical(each, plan)), review.now < review.client.end()
   require plan.pace?.verdict == :behind
 
-  claim review.client.has_time(plan.campaign, review.now, review.client.end())
+  claim review.client.has_time(plan.status.campaign, review.now, review.client.end())
 
   spec client = review.client
-  prove weight_between(client, plan.campaign, plan.spending.rhythm, client.start(), client.end())
-    != 0
+  prove weight_between(
+    client,
+    plan.status.campaign,
+    plan.status.spending.rhythm,
+    client.start(),
+    client.end(),
+  ) != 0
 }
 
 // **Money that's reported is never offered again,** whatever the rules for revisions and estimates
@@ -52,8 +57,8 @@ pub proof fn reported_money_is_never_offered(
 
   claim review.plans.sum(plan => plan.limits.sum()) <= max(review.client.budget - gone.sum(), 0)
 
-  prove every i, plan in review.plans { gone[i] <= plan.reported }
-  prove gone.sum() <= review.plans.sum(plan => plan.reported + plan.estimated)
+  prove every i, plan in review.plans { gone[i] <= plan.status.reported }
+  prove gone.sum() <= review.plans.sum(plan => plan.status.reported + plan.status.estimated)
 }
 
 // The report may be for any time in the period, even one that hasn't come yet.

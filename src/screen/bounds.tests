@@ -38,7 +38,7 @@ test "a bound is judged by what another manager has set since the screen was dra
   _ = other.press("f7\r")
   expect desk.press("\r").contains("A floor of 7.00 can't be above")
   _ = desk.press("0\r")
-  expect desk.app.review.plans[0].bounds == Bounds { ceiling: 60, floor: 7 }
+  expect desk.app.review.plans[0].status.bounds == Bounds { ceiling: 60, floor: 7 }
 }
 
 test "a mistyped bound removes nothing, and neither does an empty total" {
@@ -56,7 +56,8 @@ test "a bound isn't shown as set if it can't be saved, or while a file is broken
   _ = desk.wait()
   message = if is_broken { "Nothing was changed." } else { "The ceiling may not be saved." }
   expect desk.press("c6\r").contains(message)
-  expect desk.app.review.plans[0].bounds.ceiling is none and not io.exists("books/locks.json")
+  expect desk.app.review.plans[0].status.bounds.ceiling is none
+    and not io.exists("books/locks.json")
 }
 
 test "money that no ceiling has room for is unplaced, and the rest can be saved" {

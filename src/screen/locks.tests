@@ -68,7 +68,7 @@ fn Desk.begin_on(edit self, first_day: Str) -> (Amount?, Amount?, Money) {
   replace_in("clients.csv", "{@app.review.client.first_day}", first_day)
   _ = @wait()
   plan = @app.review.plans[0]
-  (plan.lock, plan.bounds.ceiling, @app.review.proposed())
+  (plan.status.lock, plan.status.bounds.ceiling, @app.review.proposed())
 }
 
 test "a lock and a bound come back with their first day, unless they were set for another" {

@@ -95,7 +95,7 @@ test "each campaign that's below an unmarked report is named, with how far" (
   for i, name in names {
     screen = desk.press("4")
     unmarked = screen.lines().filter_map(line => money.parse(try line.cut_text("Jan 00:00 ").1))
-    fall = (unmarked.max() else never) - desk.app.review.plans[i].reported
+    fall = (unmarked.max() else never) - desk.app.review.plans[i].status.reported
     for shown in [screen, desk.press(down)] {
       expect shown.contains("{name}'s total has fallen") == (fall > 0)
       expect fall <= 0 or shown.contains("{name}'s total has fallen by {money.show(fall)}.")

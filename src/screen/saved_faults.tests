@@ -108,7 +108,7 @@ test "a ceiling changes no saved limit or held money, and is warned of until the
   _ = desk.wait(24h)
   expect desk.press("{down}c6\r").contains("saved limits are above a ceiling")
   [s, t] = copy desk.app.review.plans else panic("there are two")
-  expect t.estimated == 60.80 and t.forecast == 155 and saved_total("A") == 2770
+  expect t.status.estimated == 60.80 and t.forecast == 155 and saved_total("A") == 2770
   expect t.limits.sum() == 144 and s.limits.sum() == 2515.20
   expect not desk.press("s").contains("above a ceiling")
 }

@@ -59,7 +59,7 @@ test "rounded limits are saved and held back, even once the step is removed" {
   replace_in("clients.csv", "UTC,1.00", "UTC,")
   desk.app.follow(desk.now)
   expect desk.app.review.client.step is none and io.read_text("books/limits.csv") == saved
-  expect desk.app.review.plans[1].estimated == 61
+  expect desk.app.review.plans[1].status.estimated == 61
 }
 
 test "a change of step is followed, for that client alone" {
