@@ -31,6 +31,8 @@ pub fn acme(campaign_rows: [Str]) -> Client {
   listed["Acme"]
 }
 
+pub fn pair() -> Client { acme(["Search,1,,,", "Office,1,mon-fri 9-17,,"]) }
+
 // Each of `reports` is a line of reports.csv without its client.
 pub fn review_of(
   client: Client,

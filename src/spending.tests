@@ -1,4 +1,4 @@
-import ./fixtures { acme, utc }
+import ./fixtures { acme, review_of, utc }
 import ./ledger { Ledger }
 
 data Case { client: Client, spending: Spending, now: Moment }
@@ -38,6 +38,13 @@ test "nothing is estimated for hours off, or outside the period" {
   expect case([("2027-01-08 17:00", 700)], "2027-01-11 09:00", "mon-fri 9-17").unreported() == 0
   expect case([], "2027-01-01 00:00").unreported() == 0
   expect case([], "2030-01-01 00:00").unreported() == 1400
+}
+
+test "nothing is estimated for a break, or after a campaign's last day" {
+  client = acme(["Sale,1,,,2027-01-07", "Sale,1,,2027-01-13,", "Launch,1,,,2027-01-07"])
+  rows = ["Sale", "Launch"].map(name => "{name},2027-01-08 00:00,400")
+  expect review_of(client, rows, utc("2027-01-13 00:00")).estimated() == 0
+  expect review_of(client, rows, utc("2027-01-14 00:00")).estimated() == 100
 }
 
 test "an earlier period's reports teach the rhythm, and aren't counted as spent" {
