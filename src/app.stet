@@ -1,10 +1,10 @@
 // The state of the interface, and what the user can do to it. The caller says what time it is.
 import ./bounds { Bound, Crossed }
 import ./clients { Client, Problem }
+import ./controls { Controls }
 import ./curve { Zoom }
 import ./folder { Books, Stamps }
 import ./limit_history { History }
-import ./locks { Locks }
 import ./money { Amount, Money }
 import ./overview { Entry }
 import ./plan { Plan }
@@ -40,7 +40,7 @@ pub type App {
   path: Path,
   stamps: Stamps,
   pub readonly books: Frozen<Books>,
-  locks: Frozen<Locks>,
+  controls: Frozen<Controls>,
   history: Frozen<History>,
   // Why the files couldn't be read the last time. The screen then keeps the figures that it had.
   pub readonly trouble: Problem? = none,
@@ -61,15 +61,15 @@ pub type App {
 pub fn App.open(path: Path, now: Moment) -> App {
   stamps = folder.read_stamps(path)
   books = folder.read_books(path)
-  locked = folder.read_locks(path)
+  controls = folder.read_controls(path)
   history = folder.read_history(path)
   client = books.clients.values()[0]
   own = history.of(client.name)
   review = Review.of(
     client,
     books.feed,
-    locked.of(client),
-    locked.bounds_of(client),
+    controls.locks_of(client),
+    controls.bounds_of(client),
     own.allowances(client),
     now,
   )
@@ -78,7 +78,7 @@ pub fn App.open(path: Path, now: Moment) -> App {
     stamps,
     saved: Summary.of(own.rows, review),
     books: Frozen.of(books),
-    locks: Frozen.of(locked),
+    controls: Frozen.of(controls),
     history: Frozen.of(history),
     review: Frozen.of(review),
   }
@@ -123,8 +123,8 @@ fn App.look_at(self, client: Client, now: Moment) -> (Review, Summary?) {
   review = Review.of(
     client,
     @books.feed,
-    @locks.of(client),
-    @locks.bounds_of(client),
+    @controls.locks_of(client),
+    @controls.bounds_of(client),
     own.allowances(client),
     now,
   )
@@ -281,8 +281,8 @@ fn App.read_changes(edit self) -> Bool {
   {
     // The stamps come first, so that a change during the read is noticed the next time.
     stamps = folder.read_stamps(@path)
-    locked = folder.read_locks(@path)
-    has_changed = stamps != @stamps or locked != @locks.value
+    controls = folder.read_controls(@path)
+    has_changed = stamps != @stamps or controls != @controls.value
     history = if stamps.limits == @stamps.limits {
       copy @history
     } else {
@@ -290,7 +290,7 @@ fn App.read_changes(edit self) -> Bool {
     }
 
     if stamps.books != @stamps.books { @books = Frozen.of(folder.read_books(@path)) }
-    (@stamps, @locks, @history, @trouble) = (stamps, Frozen.of(locked), history, none)
+    (@stamps, @controls, @history, @trouble) = (stamps, Frozen.of(controls), history, none)
     has_changed
   } catch problem {
     @trouble = problem

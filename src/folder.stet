@@ -2,9 +2,9 @@
 import io
 import ./bounds { Bound }
 import ./clients { Client, Problem, campaigns_file, clients_file }
+import ./controls { Controls, locks_file }
 import ./feed { Feed, reports_file }
 import ./limit_history { History, Replaced, replaced_file }
-import ./locks { Locks, locks_file }
 import ./money { Amount }
 import ./review { Review }
 import ./saved_limits { Row, limits_file }
@@ -31,20 +31,20 @@ pub fn read_stamps(folder: Path) -> Stamps {
   }
 }
 
-pub fn read_locks(folder: Path) -> Locks { Locks.parse(read_if_there(folder, locks_file)) }
+pub fn read_controls(folder: Path) -> Controls { Controls.parse(read_if_there(folder, locks_file)) }
 
 pub fn save_lock(folder: Path, client: Client, campaign: Str, total: Amount?) {
-  update_locks(folder, (edit saved) => saved.set(client, campaign, total))
+  update_controls(folder, (edit saved) => saved.set_lock(client, campaign, total))
 }
 
 pub fn save_bound(folder: Path, client: Client, campaign: Str, bound: Bound, amount: Amount?) {
-  update_locks(folder, (edit saved) => saved.set_bound(client, campaign, bound, amount))
+  update_controls(folder, (edit saved) => saved.set_bound(client, campaign, bound, amount))
 }
 
 // It changes the file as it is now, so it keeps and heeds what others have set meanwhile.
-fn update_locks<E>(folder: Path, change: readonly fn(edit Locks) fails E) {
+fn update_controls<E>(folder: Path, change: readonly fn(edit Controls) fails E) {
   io.update("{folder}/{locks_file}", wait: longest_wait, f: contents => {
-    var saved = Locks.parse(contents)
+    var saved = Controls.parse(contents)
     change(edit saved)
     saved.text().into_bytes()
   }) catch io.Error(e) {

@@ -42,7 +42,7 @@ test "managers who save at the same time don't lose each other's limits or locks
     }
 
     if has_lock {
-      expect read_locks("books").of(review.client).get("Search") == 5
+      expect read_controls("books").locks_of(review.client).get("Search") == 5
     }
   }
 }
@@ -55,7 +55,9 @@ test "if nothing fails, managers who save at the same time both succeed" {
     save_lock("books", review.client, "Search", 5)
   })
 
-  expect rows_for("Acme") == 14 and rows_for("Birch") == 3 and read_locks("books").locks.size == 2
+  expect rows_for("Acme") == 14
+    and rows_for("Birch") == 3
+    and read_controls("books").locks.size == 2
 }
 
 test "a save that's cut short leaves all of the client's limits or none, and keeps the others" {
@@ -105,7 +107,7 @@ test "managers who set bounds at once lose nothing, and can't put a floor above 
     true
   }))
 
-  saved = read_locks("books")
+  saved = read_controls("books")
   search = saved.bounds_of(client)["Search"]
   expect accepted[0] != accepted[1]
   expect (search.ceiling == 6) == accepted[0] and (search.floor == 7) == accepted[1]

@@ -1,7 +1,7 @@
 // These go from the text of the files that are read to the text of limits.csv, so they cover the
 // parsing and writing on each side of the proofs.
+import ./controls { Controls }
 import ./fixtures { acme, review_of, utc }
-import ./locks { Locks }
 
 type Name = search | office | sale
 
@@ -61,9 +61,9 @@ fn Sent.line(self) -> Text {
 
 // The locks as they're read back from their file, once each of these has been set in turn.
 fn locks_after(changes: [(Name, Amount?)], client: Client) -> List<(Text, Amount)> {
-  var saved = Locks {}
-  for (name, total) in changes { saved.set(client, name.name, total) }
-  Locks.parse(saved.text()).of(client).map((campaign, total) => (campaign, total))
+  var saved = Controls {}
+  for (name, total) in changes { saved.set_lock(client, name.name, total) }
+  Controls.parse(saved.text()).locks_of(client).map((campaign, total) => (campaign, total))
 }
 
 // Only the estimates are taken from the program.

@@ -85,7 +85,7 @@ test "a lock and a bound come back with their first day, unless they were set fo
 test "a lock that would pass the largest amount stays as it was" {
   var desk = Desk.new()
   expect desk.press("e1000000000000\r+").contains("That total is too large.")
-  expect folder.read_locks("books").locks.map(lock => lock.total) == [1_000_000_000_000]
+  expect folder.read_controls("books").locks.map(lock => lock.total) == [1_000_000_000_000]
 }
 
 test "a lock that can't be saved isn't shown as set" {

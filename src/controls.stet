@@ -1,4 +1,5 @@
-// The totals and the daily bounds that managers have fixed for campaigns, as locks.json holds them.
+// The controls that managers have set for campaigns, which are locks and daily bounds. locks.json
+// holds both.
 import json { Json }
 import time { Date }
 import ./bounds { Bound, Bounds }
@@ -15,19 +16,24 @@ pub data Bounded { client: Text, campaign: Text, first_day: Date, daily: Bounds 
 
 // A version from before bounds refuses a file that names them, which keeps it from saving limits
 // above a ceiling. So `bounds` is none, and isn't written, while there aren't any.
-pub data Locks { locks: List<Lock> = [], bounds: List<Bounded>? = none }
-pub Locks is Json { is_saved = true }
+pub data Controls { locks: List<Lock> = [], bounds: List<Bounded>? = none }
+pub Controls is Json { is_saved = true }
 
 // `contents` is none if there's no file yet.
-pub fn Locks.parse(contents: [u8]?) -> Locks {
-  saved = contents else return Locks {}
-  json.decode_saved<Locks>(saved) catch e { fail Problem { file: locks_file, message: "{e}" } }
+pub fn Controls.parse(contents: [u8]?) -> Controls {
+  saved = contents else return Controls {}
+  json.decode_saved<Controls>(saved) catch e { fail Problem { file: locks_file, message: "{e}" } }
 }
 
-pub fn Locks.text(self) -> Text { json.pretty(json.encode(self)) + "\n" }
+pub fn Controls.text(self) -> Text { json.pretty(json.encode(self)) + "\n" }
+
+// Whether an entry for that name and first day is this client's, for its current budget.
+fn is_budget_of(client: Client, name: Str, first_day: Date) -> Bool {
+  name == client.name and first_day == client.first_day
+}
 
 // The total for each of the client's campaigns that's locked, by its name.
-pub fn Locks.of(self, client: Client) -> Map<Text, Amount> {
+pub fn Controls.locks_of(self, client: Client) -> Map<Text, Amount> {
   // It has each campaign that's locked for this budget, at a total of its own, and no other.
   claim every lock in @locks {
     if lock.client == client.name and lock.first_day == client.first_day {
@@ -39,12 +45,12 @@ pub fn Locks.of(self, client: Client) -> Map<Text, Amount> {
     @locks.has(Lock { client: client.name, campaign, first_day: client.first_day, total })
   }
 
-  current = @locks.filter(lock => lock.client == client.name and lock.first_day == client.first_day)
+  current = @locks.filter(lock => is_budget_of(client, lock.client, lock.first_day))
   Map.of(current, lock => (lock.campaign, lock.total))
 }
 
 // Locks the campaign at `total`, or unlocks it if that's none.
-pub fn Locks.set(edit self, client: Client, campaign: Str, total: Amount?) {
+pub fn Controls.set_lock(edit self, client: Client, campaign: Str, total: Amount?) {
   // The campaign is left with just the lock that was asked for, or with none.
   claim @locks.filter(lock => is_for(lock, client, campaign)) == match total {
     some(amount) => [
@@ -54,7 +60,7 @@ pub fn Locks.set(edit self, client: Client, campaign: Str, total: Amount?) {
   }
 
   // So that's what a review is given.
-  claim @of(client).get(campaign) == total
+  claim @locks_of(client).get(campaign) == total
 
   // No other campaign's lock is lost, changed or added.
   claim @locks.filter(lock => not is_for(lock, client, campaign))
@@ -68,7 +74,7 @@ pub fn Locks.set(edit self, client: Client, campaign: Str, total: Amount?) {
 }
 
 // The bounds of each of the client's campaigns that has any, by its name.
-pub fn Locks.bounds_of(self, client: Client) -> Map<Text, Bounds> {
+pub fn Controls.bounds_of(self, client: Client) -> Map<Text, Bounds> {
   claim every entry in (@bounds else []) {
     if entry.client == client.name and entry.first_day == client.first_day {
       result.has(entry.campaign)
@@ -84,14 +90,12 @@ pub fn Locks.bounds_of(self, client: Client) -> Map<Text, Bounds> {
     })
   }
 
-  current = (@bounds else []).filter(
-    entry => entry.client == client.name and entry.first_day == client.first_day
-  )
+  current = (@bounds else []).filter(entry => is_budget_of(client, entry.client, entry.first_day))
   Map.of(current, entry => (entry.campaign, entry.daily))
 }
 
 // Sets one of the campaign's bounds, or removes it if `amount` is none.
-pub fn Locks.set_bound(edit self, client: Client, campaign: Str, bound: Bound, amount: Amount?) {
+pub fn Controls.set_bound(edit self, client: Client, campaign: Str, bound: Bound, amount: Amount?) {
   claim if fails { identical(self, old self) }
   claim if succeeds {
     if @bounds_of(client) returns found {
@@ -113,7 +117,7 @@ pub fn Locks.set_bound(edit self, client: Client, campaign: Str, bound: Bound, a
   @bounds = if entries.is_empty() { none } else { entries }
 }
 
-spec fn Locks.bounds_of_others(self, client: Client, campaign: Str) -> List<Bounded> {
+spec fn Controls.bounds_of_others(self, client: Client, campaign: Str) -> List<Bounded> {
   (@bounds else []).filter(entry => entry.client != client.name or entry.campaign != campaign)
 }
 
