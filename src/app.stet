@@ -1,7 +1,6 @@
 // The state of the interface, and what the user can do to it. The caller says what time it is.
-import ./bounds { Bound, Crossed }
 import ./clients { Client, Problem }
-import ./controls { Controls }
+import ./controls { Control, Controls }
 import ./curve { Zoom }
 import ./folder { Books, Stamps }
 import ./limit_history { History }
@@ -26,12 +25,10 @@ pub data Notice { text: Text, is_failure: Bool = false }
 pub data Draft {
   client: Text,
   campaign: Text,
-  purpose: Purpose,
+  control: Control,
   typed: Text = "",
   refusal: Text? = none,
 }
-
-pub type Purpose = lock | daily(Bound)
 
 pub data Overview { entries: List<Entry>, selected: Size }
 
@@ -152,26 +149,23 @@ pub fn App.nudge(edit self, percent: Int, now: Moment) {
   )
 }
 
-pub fn App.begin_draft(edit self, purpose: Purpose) {
+pub fn App.begin_draft(edit self, control: Control) {
   plan = @plan() else return
-  @draft = Draft { client: @review.client.name, campaign: plan.status.campaign.name, purpose }
+  @draft = Draft { client: @review.client.name, campaign: plan.status.campaign.name, control }
 }
 
 // A draft that's refused stays open.
 pub fn App.finish_draft(edit self, now: Moment) {
   draft = @draft.take() else return
   amount = money.parse(draft.typed)
-  removes_bound = draft.purpose is :daily(_) and draft.typed.is_blank()
+  removes_bound = draft.control is :daily(_) and draft.typed.is_blank()
   if amount is none and not removes_bound {
     return @refuse(draft, "Type an amount such as 1,250.00")
   }
 
-  match draft.purpose {
-    :lock => @set_lock(draft.campaign, amount, now)
-    :daily(bound) => @set_bound(draft.campaign, bound, amount, now) catch Crossed(crossed) {
-      (floor, ceiling) = (money.show(crossed.floor), money.show(crossed.ceiling))
-      @refuse(draft, "A floor of {floor} can't be above a ceiling of {ceiling}.")
-    }
+  @set_control(draft.campaign, draft.control, amount, now) catch crossed {
+    (floor, ceiling) = (money.show(crossed.floor), money.show(crossed.ceiling))
+    @refuse(draft, "A floor of {floor} can't be above a ceiling of {ceiling}.")
   }
 }
 
@@ -222,34 +216,27 @@ fn App.refusal_to_save(self, name: Str) -> Text? {
   none
 }
 
-// A lock is saved at once, and the screen then shows what the file holds.
-fn App.set_lock(edit self, campaign: Str, total: Money?, now: Moment) {
+// A lock or a bound is saved at once, and the screen then shows what the file holds. It fails with
+// Crossed if a floor would be above a ceiling.
+fn App.set_control(edit self, campaign: Str, control: Control, wanted: Money?, now: Moment) {
   if @trouble is some(problem) { return @report_failure("Nothing was changed. {problem}") }
 
-  amount: Amount? = if total is some(wanted) {
-    Amount.of(wanted) else return @report_failure("That total is too large.")
+  amount: Amount? = if wanted is some(total) {
+    Amount.of(total) else return @report_failure("That total is too large.")
   } else {
     none
   }
 
-  folder.save_lock(@path, @review.client, campaign, amount) catch problem {
-    return @report_failure("The lock may not be saved. {problem}")
+  folder.save_control(@path, @review.client, campaign, control, amount) catch Problem(problem) {
+    return @report_failure("The {control.title()} may not be saved. {problem}")
   }
 
   @notice = none
   @follow(now)
 }
 
-// A bound is saved as a lock is. It fails with Crossed if the floor would be above the ceiling.
-fn App.set_bound(edit self, campaign: Str, bound: Bound, amount: Amount?, now: Moment) {
-  if @trouble is some(problem) { return @report_failure("Nothing was changed. {problem}") }
-
-  folder.save_bound(@path, @review.client, campaign, bound, amount) catch Problem(problem) {
-    return @report_failure("The {bound.name} may not be saved. {problem}")
-  }
-
-  @notice = none
-  @follow(now)
+fn App.set_lock(edit self, campaign: Str, total: Money?, now: Moment) {
+  @set_control(campaign, :lock, total, now) catch _ { panic("only a bound can cross another") }
 }
 
 fn App.report_failure(edit self, text: Str) { @notice = Notice { text, is_failure: true } }

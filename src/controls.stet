@@ -8,6 +8,13 @@ import ./money { Amount }
 
 pub const locks_file: Str = "locks.json"
 
+// One of the things that can be set for a campaign.
+pub type Control = lock | daily(Bound)
+
+pub fn Control.title(self) -> Str {
+  if self is :daily(bound) { bound.name } else { "lock" }
+}
+
 // A lock is for the budget that begins on `first_day`, so the next budget starts without it.
 pub data Lock { client: Text, campaign: Text, first_day: Date, total: Amount }
 

@@ -1,8 +1,7 @@
 // Reads and writes the files in the folder that the program was started on.
 import io
-import ./bounds { Bound }
 import ./clients { Client, Problem, campaigns_file, clients_file }
-import ./controls { Controls, locks_file }
+import ./controls { Control, Controls, locks_file }
 import ./feed { Feed, reports_file }
 import ./limit_history { History, Replaced, replaced_file }
 import ./money { Amount }
@@ -33,19 +32,22 @@ pub fn read_stamps(folder: Path) -> Stamps {
 
 pub fn read_controls(folder: Path) -> Controls { Controls.parse(read_if_there(folder, locks_file)) }
 
-pub fn save_lock(folder: Path, client: Client, campaign: Str, total: Amount?) {
-  update_controls(folder, (edit saved) => saved.set_lock(client, campaign, total))
-}
-
-pub fn save_bound(folder: Path, client: Client, campaign: Str, bound: Bound, amount: Amount?) {
-  update_controls(folder, (edit saved) => saved.set_bound(client, campaign, bound, amount))
-}
-
-// It changes the file as it is now, so it keeps and heeds what others have set meanwhile.
-fn update_controls<E>(folder: Path, change: readonly fn(edit Controls) fails E) {
+// Sets a lock or a bound, or removes it if `amount` is none. It changes the file as it is now, so
+// it keeps and heeds what others have set meanwhile.
+pub fn save_control(
+  folder: Path,
+  client: Client,
+  campaign: Str,
+  control: Control,
+  amount: Amount?,
+) {
   io.update("{folder}/{locks_file}", wait: longest_wait, f: contents => {
     var saved = Controls.parse(contents)
-    change(edit saved)
+    match control {
+      :lock => saved.set_lock(client, campaign, amount)
+      :daily(bound) => saved.set_bound(client, campaign, bound, amount)
+    }
+
     saved.text().into_bytes()
   }) catch io.Error(e) {
     fail problem_with(locks_file, e)

@@ -1,5 +1,6 @@
 import sim
 import tasks
+import ./bounds { Bound }
 import ./fixtures { disk_with_books, utc }
 
 with Fs, Disk, FileInfo, FileControl = disk_with_books()
@@ -25,7 +26,7 @@ test "managers who save at the same time don't lose each other's limits or locks
       }
 
       has_lock = {
-        save_lock("books", review.client, "Search", 5)
+        save_control("books", review.client, "Search", :lock, 5)
         true
       } catch _ {
         false
@@ -52,7 +53,7 @@ test "if nothing fails, managers who save at the same time both succeed" {
   shown = reviews()
   _ = tasks.map(shown, review => {
     save_limits(take_turn("books"), review)
-    save_lock("books", review.client, "Search", 5)
+    save_control("books", review.client, "Search", :lock, 5)
   })
 
   expect rows_for("Acme") == 14
@@ -102,8 +103,11 @@ test "managers who set bounds at once lose nothing, and can't put a floor above 
   ]
 
   accepted = simulate(only: [], () => tasks.map(changes, ((campaign, bound, amount)) => {
-    save_bound("books", client, campaign, bound, amount) catch bounds.Crossed(_) { return false }
-    save_lock("books", client, campaign, 5)
+    save_control("books", client, campaign, :daily(bound), amount) catch bounds.Crossed(_) {
+      return false
+    }
+
+    save_control("books", client, campaign, :lock, 5)
     true
   }))
 

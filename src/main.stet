@@ -26,21 +26,14 @@ const time_to_stop = 5s
 // No other code writes a file, so none can get round the rules for locks and limits.
 claim never uses files except [
   files.read,
-  folder.save_lock,
-  folder.save_bound,
+  folder.save_control,
   folder.take_turn,
   folder.save_limits,
   sample.write,
 ]
 
 // And limits are saved only by `App.save`, which first checks that no file is in doubt.
-claim never uses files except [
-  files.read,
-  folder.save_lock,
-  folder.save_bound,
-  App.save,
-  sample.write,
-]
+claim never uses files except [files.read, folder.save_control, App.save, sample.write]
 
 // Takes over the terminal, runs the view until it ends, and then puts the terminal back.
 fn run_on_screen(edit app: App) -> ui.Ending {

@@ -148,8 +148,8 @@ fn page(edit app: App) {
 }
 
 fn draft_dialog(edit app: App, now: Moment) {
-  Draft { campaign, purpose, .. } = copy app.draft else return
-  (title, prompt, action) = match purpose {
+  Draft { campaign, control, .. } = copy app.draft else return
+  (title, prompt, action) = match control {
     :lock =>
       ("Lock {campaign}", "Its total for the whole period, including what it has spent:", "lock")
     :daily(bound) => (
