@@ -2,6 +2,7 @@
 import ./clients { Client, Problem }
 import ./controls { Control, Controls }
 import ./curve { Zoom }
+import ./feed { Feed }
 import ./folder { Books, Stamps }
 import ./limit_history { History }
 import ./money { Amount, Money }
@@ -60,20 +61,11 @@ pub fn App.open(path: Path, now: Moment) -> App {
   books = folder.read_books(path)
   controls = folder.read_controls(path)
   history = folder.read_history(path)
-  client = books.clients.values()[0]
-  own = history.of(client.name)
-  review = Review.of(
-    client,
-    books.feed,
-    controls.locks_of(client),
-    controls.bounds_of(client),
-    own.allowances(client),
-    now,
-  )
+  (review, saved) = look_at(books.clients.values()[0], books.feed, controls, history, now)
   App {
     path,
     stamps,
-    saved: Summary.of(own.rows, review),
+    saved,
     books: Frozen.of(books),
     controls: Frozen.of(controls),
     history: Frozen.of(history),
@@ -107,26 +99,12 @@ pub fn App.open_listed_client(edit self, now: Moment) {
 
 fn App.list_clients(edit self, selected_name: Str, now: Moment) {
   entries = @books.clients.map((_, client) => {
-    (review, saved) = @look_at(client, now)
+    (review, saved) = look_at(client, @books.feed, @controls.value, @history.value, now)
     Entry.of(review, saved)
   })
 
   selected = entries.find_where(entry => entry.name == selected_name) else 0
   @overview = Overview { entries, selected }
-}
-
-fn App.look_at(self, client: Client, now: Moment) -> (Review, Summary?) {
-  own = @history.of(client.name)
-  review = Review.of(
-    client,
-    @books.feed,
-    @controls.locks_of(client),
-    @controls.bounds_of(client),
-    own.allowances(client),
-    now,
-  )
-  saved = Summary.of(own.rows, review)
-  (review, saved)
 }
 
 pub fn App.plan(self) -> Plan? { @review.plans.get(@selected) }
@@ -259,7 +237,7 @@ fn App.show(edit self, position: Size, now: Moment) {
     @report_failure("That campaign is no longer listed.")
   }
 
-  (review, saved) = @look_at(client, now)
+  (review, saved) = look_at(client, @books.feed, @controls.value, @history.value, now)
   (@review, @saved) = (Frozen.of(review), saved)
 }
 
@@ -283,4 +261,18 @@ fn App.read_changes(edit self) -> Bool {
     @trouble = problem
     false
   }
+}
+
+fn look_at(
+  client: Client,
+  reports: Feed,
+  controls: Controls,
+  history: History,
+  now: Moment,
+) -> (Review, Summary?) {
+  own = history.of(client.name)
+  (locks, bounded) = (controls.locks_of(client), controls.bounds_of(client))
+  review = Review.of(client, reports, locks, bounded, own.allowances(client), now)
+  saved = Summary.of(own.rows, review)
+  (review, saved)
 }
