@@ -51,7 +51,7 @@ fn Platform.load(edit self, now: Int) {
   }
 }
 
-// In cents. A campaign usually spends 10.00 a day, and its plan of 100.00 stands in until it
+// In cents. A campaign usually spends 10.00 a day, and its share of 100.00 stands in until it
 // reports.
 fn Platform.estimate(self, name: Name, reported_days: Int, now: Int) -> F64 {
   hourly = (if reported_days > 0 { 1000.0 } else { 10_000.0 }) / F64(name.closes - name.opens)

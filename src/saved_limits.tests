@@ -34,7 +34,7 @@ fn runs_in(name: Name, from: Int, to: Int) -> Bool {
   any hour in max(from, 0)..to { is_on(name, hour) }
 }
 
-// What NOTES.md says has been reported, going by the lines as they came.
+// What README.md says has been reported, going by the lines as they came.
 fn reported_by(sent: [Sent], name: Name, hour: Int) -> Money {
   own = sent.filter(report => report.name == name and 1 <= report.day <= 14)
   newest_day = own.map(report => Int(report.day)).filter(day => day * 24 <= hour).max()
