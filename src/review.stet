@@ -123,6 +123,10 @@ pub fn Review.of(
     forecast: statuses[i].spending.forecast(client, statuses[i].campaign, proposed[i].sum(), now),
   })
 
+  // Without this step, it takes a long search to show what's left.
+  prove plans.sum(plan => plan.status.reported + plan.status.estimated)
+    == statuses.sum(status => status.reported + status.estimated)
+
   prove every plan in plans { plan.status.has_true_days(client, days_left, now) }
   prove every plan in plans {
     plan.status.can_run(client, days_left, now) or plan.status.days.all(day => day.weight == 0)

@@ -12,6 +12,7 @@ pub proof fn no_ceiling_leaves_nothing_unplaced(review: Review, position: Int) {
   }
 
   if is_unlimited(plan, review) {
+    // With no ceiling, any one day that it runs has room for the whole budget.
     prove plan.status.days.any(day => day.most == money.largest_amount)
     prove plan.status.days.sum(day => day.most) >= money.largest_amount
     prove every each in review.plans { each.limits.sum() >= 0 }
